@@ -1,0 +1,93 @@
+// Records which stand-in belongs to which original. Every stand-in is chosen and written with this
+// module's consent. Names and numbers come here as keys, with no case, accents or separators.
+
+// A person's place in the order of listing, or a number's key.
+pub type Original = person(Size) | number(Text)
+
+pub type Refusal = listed | taken
+
+pub type Ledger {
+  // Every real name, short form and number.
+  pub readonly listed: Set<Text> = Set(),
+  // A number's stand-in has one key, and a person's has one for each part of the name.
+  pub readonly stand_ins: Map<Original, List<Text>> = Map(),
+  // Those keys, and each short form that has been made from them.
+  pub readonly owners: Map<Text, Original> = Map(),
+}
+  claim every original, keys in @stand_ins {
+    every key in keys { @owners.get(key) == original }
+  }
+
+pub fn Ledger.new() -> Ledger { Ledger {} }
+
+// Says that nothing in `earlier` has been forgotten or changed.
+pub spec fn Ledger.keeps(self, earlier: Ledger) -> Bool {
+  (every key in earlier.listed { @listed.has(key) })
+    and (every original, keys in earlier.stand_ins { @stand_ins.get(original) == keys })
+    and (every key, owner in earlier.owners { @owners.get(key) == owner })
+}
+
+pub fn Ledger.list(edit self, key: Str) {
+  claim @listed.has(key) and @keeps(old self)
+
+  @listed.add(key)
+}
+
+pub fn Ledger.is_free(self, key: Str) -> Bool { not @listed.has(key) and not @owners.has(key) }
+
+// Gives an original its stand-in. Returns false if it already has one, or if a key isn't free.
+pub fn Ledger.assign(edit self, original: Original, keys: [Text]) -> Bool {
+  claim result == (not (old @stand_ins).has(original) and keys.all(key => (old self).is_free(key)))
+  claim if result { @stand_ins.get(original) == keys } else { identical(self, old self) }
+  claim if result {
+    every key in keys { not @listed.has(key) }
+  }
+
+  claim @keeps(old self)
+
+  if @stand_ins.has(original) or not keys.all(key => @is_free(key)) { return false }
+  for at, key in keys {
+    invariant every done in keys[..at] { @owners.get(done) == original }
+    invariant every other, owner in old @owners { @owners.get(other) == owner }
+
+    @owners[key] = original
+  }
+
+  @stand_ins[original] = keys
+  true
+}
+
+// Asks to write `key` in place of an original. If that's allowed, nobody else can ever have it.
+pub fn Ledger.reserve(edit self, original: Original, key: Str) -> Refusal? {
+  claim (result is none) == (not @listed.has(key) and @owners.get(key) == original)
+  claim if (old self).is_free(key) { result is none }
+  claim @keeps(old self)
+
+  if @listed.has(key) { return :listed }
+  if @owners.get(key) is some(owner) {
+    return if owner == original { none } else { :taken }
+  }
+
+  @owners[key] = original
+  none
+}
+
+pub proof fn stand_ins_are_never_shared(ledger: Ledger, a: Original, b: Original, key: Text) {
+  require ledger.stand_ins.has(a) and ledger.stand_ins.has(b)
+  require ledger.stand_ins[a].has(key) and ledger.stand_ins[b].has(key)
+
+  claim a == b
+}
+
+// If two originals were each allowed to be written as `key`, however far apart, they're the same.
+pub proof fn forms_are_never_shared(
+  earlier: Ledger,
+  later: Ledger,
+  a: Original,
+  b: Original,
+  key: Text,
+) {
+  require later.keeps(earlier) and earlier.owners.get(key) == a and later.owners.get(key) == b
+
+  claim a == b
+}
