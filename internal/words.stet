@@ -1,0 +1,112 @@
+// Splits text into the words that names and numbers are made of.
+
+import text_search
+import unicode
+
+// A `glyph` is one character of a script that doesn't put spaces around names, such as Chinese.
+pub type Kind = letters | digits | glyph
+
+// The key is the word in lower case, without accents, and with digits from 0 to 9.
+pub data Word { start: Size, end: Size, kind: Kind, key: Text }
+
+pub data Span { start: Size, end: Size }
+
+pub type Case = lower | upper | mixed
+
+// A word also ends where letters meet digits, and before a capital that follows a small letter, so
+// "AnnSmith88" is three words.
+pub fn split(text: Str) -> List<Word> {
+  var words = List<Word>(), is_open = false, was_lower = false
+  for (at, c) in unicode.char_indices(text) {
+    end = at + c.utf8_size()
+    if kind_of(c) is some(kind) {
+      continues = is_open
+        and kind != :glyph
+        and words[words.size - 1].kind == kind
+        and not (was_lower and unicode.is_upper(c))
+
+      if not continues { words.push(Word { start: at, end, kind, key: "" }) }
+      edit word = words[words.size - 1]
+      word.end = end
+      add_key(edit word.key, c)
+      is_open = true
+      was_lower = unicode.is_lower(c)
+    } else if is_open and is_mark(c) {
+      edit word = words[words.size - 1]
+      word.end = end
+      add_key(edit word.key, c)
+    } else if not is_invisible(c) or c == zero_width_space {
+      is_open = false
+    }
+  }
+
+  // A few letters, such as the stroke that stretches an Arabic word, spell nothing by themselves.
+  words.retain(word => not word.key.is_empty())
+  words
+}
+
+// Returns the keys of all the words in `text`, joined.
+pub fn key(text: Str) -> Text { split(text).map(word => word.key).join("") }
+
+// Returns how many bytes of a key come from `c`, when it's inside a word.
+pub fn key_size(c: Char) -> Size {
+  var part = ""
+  if kind_of(c) is not none or is_mark(c) { add_key(edit part, c) }
+  part.size
+}
+
+// Returns the text between word `at` and the one before it. There's a gap at each end, too.
+pub fn gap_before(text: Str, words: [Word], at: Size) -> Str {
+  start = if at == 0 { 0 } else { words[at - 1].end }
+  text[start..if at == words.size { text.size } else { words[at].start }]
+}
+
+// A single capital is `mixed`, since nothing says that it's shouted.
+pub fn case_of(text: Str) -> Case {
+  chars = text.char_list()
+  capitals = chars.count(c => unicode.is_upper(c))
+  if chars.any(c => unicode.is_lower(c)) {
+    if capitals == 0 { :lower } else { :mixed }
+  } else {
+    if capitals > 1 { :upper } else { :mixed }
+  }
+}
+
+pub fn is_blank(c: Char) -> Bool {
+  c.is_space() or unicode.category(c) == :space_separator or is_invisible(c)
+}
+
+pub fn is_dash(c: Char) -> Bool { unicode.category(c) == :dash_punctuation or c == '−' }
+
+pub fn is_apostrophe(c: Char) -> Bool { c is '\'' | '’' | '‘' | 'ʼ' | 'ʻ' | '`' | '´' }
+
+const zero_width_space: Char = '\u{200b}'
+
+fn is_invisible(c: Char) -> Bool { Int(c) > 127 and unicode.is_default_ignorable(c) }
+
+fn is_mark(c: Char) -> Bool {
+  Int(c) > 127
+    and unicode.category(c) is :nonspacing_mark | :spacing_mark | :enclosing_mark
+    and not is_invisible(c)
+}
+
+fn kind_of(c: Char) -> Kind? {
+  if c is 'a'..='z' | 'A'..='Z' { return :letters }
+  if unicode.is_digit(c) { return :digits }
+  if not unicode.is_letter(c) or is_apostrophe(c) or is_invisible(c) { return none }
+  match unicode.script(c) {
+    :han | :hiragana | :katakana | :hangul | :thai | :lao | :khmer | :myanmar => :glyph
+    else => :letters
+  }
+}
+
+fn add_key(edit key: Text, c: Char) {
+  if Int(c) <= 127 {
+    key.push_char(c.lower_ascii())
+  } else if unicode.digit_value(c) is some(digit) {
+    key.add_int(digit)
+  } else {
+    // Decomposing first gives an accented letter one key, however it was typed.
+    key.add(text_search.fold(unicode.nfkd("{c}")))
+  }
+}
