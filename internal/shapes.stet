@@ -1,0 +1,125 @@
+// Reads the shapes of identifiers, and finds the numbers in a text that fit them.
+
+import ./checks { Check }
+import ./words { Span, Word }
+
+// In a pattern, # is a digit, @ is a letter and * is either. Letters and digits stand for
+// themselves, and anything else marks a place where a number may be broken up.
+pub data Shape { pattern: Text, check: Check = :unchecked }
+
+pub type Slot = digit | letter | either | fixed(u8)
+
+pub type Template {
+  pub readonly shape: Shape,
+  pub readonly slots: List<Slot>,
+  // The slots that may have a separator before them.
+  breaks: Set<Int>,
+}
+
+// `template` is a position in the list that was searched for.
+pub data Number { span: Span, key: Text, template: Size }
+
+// A scrap is a word that fits a shape, but only together with part of another number.
+pub data Found { numbers: List<Number>, scraps: List<Span> }
+
+type Candidate { first: Size, end: Size, key: Text, template: Size, is_confirmed: Bool }
+
+// Returns none if the pattern isn't ASCII, has nothing to vary, or has no # for a check digit.
+pub fn Template.read(shape: Shape) -> Template? {
+  if not shape.pattern.bytes.is_ascii() { return none }
+  var slots = List<Slot>(), breaks = Set<Int>()
+  for byte in shape.pattern.bytes {
+    match byte {
+      '#' => slots.push(:digit)
+      '@' => slots.push(:letter)
+      '*' => slots.push(:either)
+      '0'..='9' | 'a'..='z' | 'A'..='Z' => slots.push(:fixed(byte.lower_ascii()))
+      else => breaks.add(slots.size)
+    }
+  }
+
+  if slots.all(slot => slot is :fixed(_)) { return none }
+  if shape.check.positions(slots.size).any(at => slots.get(at) != :digit) { return none }
+  Template { shape, slots, breaks }
+}
+
+pub fn Template.fits(self, key: [u8]) -> Bool { key.size == @slots.size and @fits_at(0, key) }
+
+// Numbers come back in the order of the text, and don't overlap.
+pub fn find(text: Str, all: [Word], templates: [Template]) -> Found {
+  var candidates = List<Candidate>()
+  for first in 0..all.size {
+    for index, template in templates {
+      end = template.end_of_match(text, all, first) else continue
+      key = all[first..end].map(word => word.key).join("")
+      is_confirmed = template.shape.check != :unchecked and template.shape.check.accepts(key)
+      candidates.push(Candidate { first, end, key, template: index, is_confirmed })
+    }
+  }
+
+  // "2026 4111 1111 1111 1111" fits a card's shape in two places, and the check digit tells which
+  // is meant. Failing that, the longest wins, and then the first.
+  candidates.sort_by(candidate => (not candidate.is_confirmed, -candidate.key.size))
+  var numbers = List<Number>(), is_taken = List.filled(all.size, false)
+  for candidate in candidates {
+    if is_taken[candidate.first..candidate.end].has(true) { continue }
+    for at in candidate.first..candidate.end { is_taken[at] = true }
+    span = Span { start: all[candidate.first].start, end: all[candidate.end - 1].end }
+    numbers.push(Number { span, key: candidate.key, template: candidate.template })
+  }
+
+  // That choice can be wrong, so what's left of the losers may be part of a real number.
+  var scraps = List<Span>()
+  for candidate in candidates {
+    for at in candidate.first..candidate.end {
+      if not is_taken[at] { scraps.push(Span { start: all[at].start, end: all[at].end }) }
+      is_taken[at] = true
+    }
+  }
+
+  numbers.sort_by_int(number => number.span.start)
+  scraps.sort_by_int(scrap => scrap.start)
+  Found { numbers, scraps }
+}
+
+// Returns the word after a number that starts at word `first`.
+fn Template.end_of_match(self, text: Str, all: [Word], first: Size) -> Size? {
+  var filled = 0
+  for at in first..all.size {
+    if not @fits_at(filled, all[at].key) { return none }
+    if at > first and not @may_have_gap(filled, words.gap_before(text, all, at)) { return none }
+    filled += all[at].key.size
+    if filled == @slots.size { return at + 1 }
+  }
+
+  none
+}
+
+fn Template.may_have_gap(self, slot: Int, gap: Str) -> Bool {
+  gap.is_empty() or (@breaks.has(slot) and gap.char_list().all(c => @is_separator(c)))
+}
+
+fn Template.is_separator(self, c: Char) -> Bool {
+  words.is_blank(c)
+    or words.is_dash(c)
+    or c is '.' | '/' | '_'
+    or (c is not '#' | '@' | '*' and @shape.pattern.contains("{c}"))
+}
+
+fn Template.fits_at(self, first_slot: Int, key: [u8]) -> Bool {
+  if key.size > @slots.size - first_slot { return false }
+  for at, byte in key {
+    if not @slots[first_slot + at].holds(byte) { return false }
+  }
+
+  true
+}
+
+fn Slot.holds(self, byte: u8) -> Bool {
+  match self {
+    :digit => byte.is_digit()
+    :letter => byte is 'a'..='z'
+    :either => byte is '0'..='9' | 'a'..='z'
+    :fixed(wanted) => byte == wanted
+  }
+}
