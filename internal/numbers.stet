@@ -1,0 +1,74 @@
+// Invents replacement numbers, and writes them the way that the originals were written.
+
+import random { Rng }
+import unicode
+import ./ledger { Ledger }
+import ./shapes { Template }
+import ./words
+
+// Gives a number its stand-in. Returns false if every number of its shape is real or in use.
+pub fn assign(edit ledger: Ledger, key: Str, template: Template, edit rng: Rng) -> Bool {
+  claim ledger.keeps(old ledger)
+
+  check = template.shape.check
+  check_positions = check.positions(key.size)
+  var draft = copy key.bytes, varied = List<Size>()
+  for at, slot in template.slots {
+    if slot is :fixed(_) or check_positions.has(at) { continue }
+    varied.push(at)
+    draft[at] = u8(if key[at].is_digit() { '0' + rng.below(10) } else { 'a' + rng.below(26) })
+  }
+
+  // Counting on from a random start finds the last free number, where more draws might not.
+  start = copy draft
+  loop {
+    invariant ledger.keeps(old ledger)
+
+    if check.complete(draft) is some(bytes) {
+      stand_in = bytes.into_text() else panic("a number's key is ASCII")
+      if ledger.assign(:number(key), [stand_in]) { return true }
+    }
+
+    advance(edit draft, varied)
+    if draft == start { return false }
+  }
+}
+
+// Writes `key` with the separators, the case and the style of digits that `original` has.
+pub fn write_like(original: Str, key: Str) -> Text {
+  var written = "", used = 0, previous_end = 0
+  for word in words.split(original) {
+    written.add(original[previous_end..word.start])
+    previous_end = word.end
+    for c in original[word.start..word.end].chars {
+      size = words.key_size(c)
+      for byte in key.bytes[used..used + size] { written.push_char(styled_like(c, byte)) }
+      used += size
+    }
+  }
+
+  written
+}
+
+fn styled_like(model: Char, byte: u8) -> Char {
+  if unicode.digit_value(model) is some(value) {
+    zero = Int(model) - value
+    return Char.of(u32(zero + byte - '0')) else panic("Unicode's digits come in runs of ten")
+  }
+
+  if unicode.is_upper(model) { unicode.upper_char(Char(byte)) } else { Char(byte) }
+}
+
+// Moves to the next number, as an odometer does.
+fn advance(edit draft: [u8], varied: [Size]) {
+  for at in reverse varied {
+    match draft[at] {
+      '9' => draft[at] = '0'
+      'z' => draft[at] = 'a'
+      else => {
+        draft[at] += 1
+        return
+      }
+    }
+  }
+}

@@ -1,0 +1,122 @@
+import standins { Batch, Listing, Mapping, Masked, Place, Pool, Shape }
+
+const card = Shape { pattern: "4### #### #### ####", check: :luhn }
+const iban = Shape { pattern: "GB## @@@@ #### #### #### ##", check: :iban }
+const pool = Pool { random_numbers: [7] }
+
+fn hide(documents: [Text], shapes: [Shape], take earlier: Mapping = Mapping.new()) -> Batch {
+  standins.rewrite(documents, Listing { shapes }, pool, earlier)
+}
+
+// The two checks are written out again here, in the way that their standards describe them.
+fn passes_luhn(number: Str) -> Bool {
+  var digits = ""
+  for place, byte in number.bytes.reversed() { digits.add_int((byte - '0') * (1 + place % 2)) }
+  digits.bytes.sum(byte => Int(byte - '0')) % 10 == 0
+}
+
+fn passes_iban(number: Str) -> Bool {
+  var digits = "", remainder = 0
+  for byte in (number[4..] + number[..4]).bytes {
+    digits.add_int(if byte.is_digit() { byte - '0' } else { byte - 'A' + 10 })
+  }
+
+  for byte in digits.bytes { remainder = (remainder * 10 + byte - '0') % 97 }
+  remainder == 1
+}
+
+fn outline(text: Str) -> List<u8> {
+  text.bytes.map(b => match b {
+    '0'..='9' => '9'
+    'a'..='z' => 'a'
+    'A'..='Z' => 'A'
+    else => b
+  })
+}
+
+test "a card keeps its layout and prefix, and gets a valid check digit" (seed: u64, body: u32) {
+  original = "4000-11{Int(body).zero_pad(10)}"
+  batch = standins.rewrite(
+    [original],
+    Listing { shapes: [card] },
+    Pool { random_numbers: [seed] },
+    Mapping.new(),
+  )
+
+  stand_in = batch.documents[0]
+  expect stand_in != original and stand_in.starts_with("4")
+  expect outline(stand_in) == outline(original) and passes_luhn(stand_in.replace("-", ""))
+}
+
+test "an IBAN gets valid check digits" (seed: u64) {
+  original = "GB82 WEST 1234 5698 7654 32"
+  batch = standins.rewrite(
+    [original],
+    Listing { shapes: [iban] },
+    Pool { random_numbers: [seed] },
+    Mapping.new(),
+  )
+
+  stand_in = batch.documents[0]
+  expect stand_in != original and stand_in.starts_with("GB")
+  expect outline(stand_in) == outline(original) and passes_iban(stand_in.replace(" ", ""))
+}
+
+test "a number has one stand-in however it's written, in this batch and the next" {
+  first = hide(["GB82 WEST 1234 5698 7654 32", "gb82west12345698765432"], [iban])
+  expect first.documents[0].replace(" ", "").lower_ascii() == first.documents[1]
+  later = hide(["To GB82 WEST 1234 5698 7654 32."], [], first.mapping)
+  expect later.documents == ["To {first.documents[0]}."] and later.masked.is_empty()
+}
+
+test "digits of another script stay in that script" {
+  batch = hide(["123456", "１２３４５６"], [Shape { pattern: "######" }])
+  expect batch.documents[1].char_list().map(c => Int(c) - Int('０'))
+    == batch.documents[0].bytes.map(b => Int(b - '0'))
+}
+
+test "where a shape allows a letter or a digit, the original decides" {
+  expect outline(hide(["a1B2"], [Shape { pattern: "****" }]).documents[0]) == outline("a1B2")
+}
+
+test "the last free numbers are found, and then the batch fails" {
+  shapes = [Shape { pattern: "##" }]
+  originals = List.filled_by(50, n => (n * 2).zero_pad(2))
+  batch = hide(originals, shapes)
+  expect batch.documents.sorted() == List.filled_by(50, n => (n * 2 + 1).zero_pad(2))
+  expect hide(originals + ["01"], shapes) fails :numbers_used_up("##")
+}
+
+test "a listed number is never invented, though no document has it" {
+  numbers: List<Text> = ["0", "1", "2", "3", "4", "5", "6", "8"]
+  listing = Listing { shapes: [Shape { pattern: "#" }], numbers }
+  expect standins.rewrite(["9"], listing, pool, Mapping.new()).documents == ["7"]
+}
+
+test "a stand-in that turns out to be real is masked from then on" {
+  first = hide(["123456"], [Shape { pattern: "######" }])
+  real = first.documents[0]
+  later = hide(["No. 123456", real], [], first.mapping)
+  expect later.documents[0] == "No. [number]"
+  expect later.documents[1] != real and later.documents[1] != "123456"
+  places = [Place { document: 0, start: 4, end: 10 }]
+  expect later.masked == [Masked { text: "123456", reason: :stand_in_is_listed, places }]
+}
+
+test "what's left of an overlapping number is masked" {
+  batch = hide(["4000 4111 1111 1111 1111", "4111 1111 1111 1111"], [card])
+  expect batch.documents[0] == "[number] {batch.documents[1]}"
+  expect batch.masked.map(masked => masked.reason) == [:overlaps_number]
+}
+
+test "a bad listing or pool is refused" {
+  expect hide([], [card, Shape { pattern: "ACC" }]) fails :bad_shape(1)
+  listing = Listing { shapes: [card], numbers: ["4111 1111"] }
+  expect standins.rewrite([], listing, pool, Mapping.new()) fails :number_fits_no_shape(0)
+  expect standins.rewrite(
+    [],
+    Listing {},
+    Pool { random_numbers: [] },
+    Mapping.new(),
+  ) fails :no_random_numbers
+}
