@@ -1,0 +1,151 @@
+// Works out the ways in which a person's name may be written.
+
+import unicode
+import ./words
+
+// Each part may have several words, or be left out.
+pub data Person {
+  given: Text = "",
+  middle: Text = "",
+  family: Text = "",
+  nicknames: List<Text> = [],
+  other_family_names: List<Text> = [],
+  // This tells apart people with the same name, who are otherwise taken to be one.
+  id: Text = "",
+}
+
+// A stand-in's keys are in this order. It only has a middle name if the person does.
+pub type Part = given | family | middle
+
+// `plural` is the s of "the Smiths".
+pub type Role = whole(Part) | initial(Part) | plural
+
+// `size` is this piece's share of the form's key, and `breaks` are where its own words meet.
+pub data Piece { role: Role, size: Size, breaks: List<Size> }
+
+// "A. O'Brien" has the key "aobrien", and two pieces.
+pub data Form { key: Text, pieces: List<Piece> }
+
+// The keys of the words in one way to write a piece.
+type Spelling = List<Text>
+
+// A capital is a whole part of the name, and a small letter is its initial. If a text fits two of
+// one person's forms, the earlier one is used.
+const layouts: List<List<Role>> =
+  "GMF GmF gMF gmF FGM FGm Fgm GF MF GM FG gF Fg Gf G F M Fs gmf gf".words()
+    .map(layout => layout.bytes.map(role_of))
+
+// Words that don't name anyone when they're taken out of a longer name, as in "van der Berg".
+const particles: List<Text> = """
+  al bin da das de del della den der di do dos du el ibn la las le los st ten ter van von
+  ii iii iv jr sr
+  """.words()
+  .map(word => "{word}")
+
+table role_of(letter: u8) -> Role {
+  'G'  => :whole(:given)
+  'M'  => :whole(:middle)
+  'F'  => :whole(:family)
+  'g'  => :initial(:given)
+  'm'  => :initial(:middle)
+  'f'  => :initial(:family)
+  else => :plural
+}
+
+pub fn Person.label(self) -> Text {
+  name = unicode.words("{@given} {@middle} {@family}").join(" ")
+  if @id.is_empty() { name } else { "{name} ({@id})" }
+}
+
+// Two entries are the same person if these are equal. Accents count, unlike in a key.
+pub fn Person.identity(self) -> List<Text> {
+  [@given, @middle, @family].map(part => unicode.name_key(unicode.words(part).join(" "))) + [@id]
+}
+
+pub fn Person.forms(self) -> List<Form> {
+  names = Part.all.map(part => @names(part))
+  wholes = names.map(of_part => of_part.flat_map(whole_spellings))
+  initials = names.map(of_part => of_part.flat_map(initial_spellings))
+  var forms = List<Form>()
+  for layout in layouts {
+    var partial: List<Form> = [Form { key: "", pieces: [] }]
+    for role in layout {
+      partial = match role {
+        :whole(part) => extended(partial, role, wholes[Int(part)])
+        :initial(part) => extended(partial, role, initials[Int(part)])
+        :plural => extended(partial, role, [["s"]])
+      }
+    }
+
+    for form in take partial { forms.push_unique(form) }
+  }
+
+  forms
+}
+
+pub fn Form.is_only_initials(self) -> Bool { @pieces.all(piece => piece.role is :initial(_)) }
+
+// Returns each name that can fill a part, and each word of those that means something by itself.
+fn Person.names(self, part: Part) -> List<Text> {
+  listed: List<Text> = match part {
+    :given => [@given] + @nicknames
+    :middle => [@middle]
+    :family => [@family] + @other_family_names
+  }
+
+  var names = List<Text>()
+  for name in listed {
+    names.push_unique(name)
+    for word in separate_words(name) {
+      if word.char_count() > 1 and not particles.has(words.key(word)) { names.push_unique(word) }
+    }
+  }
+
+  names
+}
+
+// Unlike `words.split`, this leaves "McDonald" and "O'Brien" whole.
+fn separate_words(name: Str) -> List<Str> {
+  unicode
+    .split_where(name, c => words.is_blank(c) or words.is_dash(c) or c is '.' | ',')
+    .filter(word => not word.is_empty())
+}
+
+fn whole_spellings(name: Str) -> List<Spelling> {
+  spelling = words.split(name).map(word => word.key)
+
+  // A name that was listed as "J." or "J. R." has only initials.
+  is_initials = separate_words(name).all(word => initial_of(word) == words.key(word))
+  if spelling.is_empty() or is_initials { [] } else { [spelling] }
+}
+
+// "Jean-Pierre" can be "J." or "J.-P.".
+fn initial_spellings(name: Str) -> List<Spelling> {
+  letters = separate_words(name).filter_map(initial_of)
+  match letters {
+    [] => []
+    [_] => [letters]
+    [first, ..] => [[first], letters]
+  }
+}
+
+// Only a script with capitals has initials.
+fn initial_of(word: Str) -> Text? {
+  first = try word.char_list().first_where(c => words.key_size(c) > 0)
+  if unicode.is_upper(first) or unicode.is_lower(first) { words.key("{first}") } else { none }
+}
+
+fn extended(forms: [Form], role: Role, spellings: [Spelling]) -> List<Form> {
+  forms.flat_map(form => spellings.map(spelling => form.followed_by(role, spelling)))
+}
+
+fn Form.followed_by(self, role: Role, spelling: [Text]) -> Form {
+  var key = @key, breaks = List<Size>()
+  for at, word in spelling {
+    if at > 0 { breaks.push(key.size - @key.size) }
+    key.add(word)
+  }
+
+  piece = Piece { role, size: key.size - @key.size, breaks }
+  Form { key, pieces: @pieces + [piece] }
+}
