@@ -62,6 +62,8 @@ pub fn Person.identity(self) -> List<Text> {
   [@given, @middle, @family].map(part => unicode.name_key(unicode.words(part).join(" "))) + [@id]
 }
 
+pub fn Person.has_middle_name(self) -> Bool { not words.key(@middle).is_empty() }
+
 pub fn Person.forms(self) -> List<Form> {
   names = Part.all.map(part => @names(part))
   wholes = names.map(of_part => of_part.flat_map(whole_spellings))

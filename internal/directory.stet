@@ -1,0 +1,119 @@
+// Everyone who has been listed, indexed by the forms of their names.
+
+import ./forms { Form, Person, Piece }
+
+pub data Member {
+  label: Text,
+  has_middle_name: Bool,
+  // The readings that are this person's initials and nothing more.
+  initials: List<Size> = [],
+}
+
+// One way to read a key, and the people whom it could then mean.
+pub data Reading { layout: Size, people: List<Size> }
+
+// It only grows, so positions in its lists are permanent.
+pub type Directory {
+  // Adding these again, in order, rebuilds all the rest.
+  pub readonly entries: Set<Person> = Set(),
+  pub readonly members: List<Member> = [],
+  positions: Map<List<Text>, Size> = Map(),
+  // Many readings have the same pieces, so those are only stored once.
+  layouts: Set<List<Piece>> = Set(),
+  pub readonly readings: List<Reading> = [],
+  pub readonly readings_by_key: Map<Text, List<Size>> = Map(),
+  // The start of each key, up to each place where it may have a gap.
+  pub readonly prefixes: Set<Text> = Set(),
+  pub readonly longest_key: Size = 0,
+}
+
+pub fn Directory.new() -> Directory { Directory {} }
+
+// Adds a person, or more names for one who is already here. Returns the keys of the entry's forms,
+// or none if it doesn't name anyone.
+pub fn Directory.add(edit self, person: Person) -> List<Text>? {
+  if @entries.has(person) { return [] }
+  all = person.forms()
+  if all.is_empty() { return none }
+  @entries.add(person)
+
+  position = @positions.get_or_insert(person.identity(), @members.size)
+  if position == @members.size {
+    @members.push(Member { label: person.label(), has_middle_name: person.has_middle_name() })
+  }
+
+  for form in all {
+    reading = @reading_of(form)
+    @include(reading, position)
+    if form.is_only_initials() { @members[position].initials.push_unique(reading) }
+  }
+
+  all.map(form => form.key)
+}
+
+pub fn Directory.pieces(self, reading: Size) -> [Piece] {
+  @layouts.key_at(@readings[reading].layout)
+}
+
+// Returns the person whom these readings mean, unless they could mean someone else too.
+pub fn Directory.sole_person(self, readings: [Size]) -> Size? {
+  require every reading in readings { reading < @readings.size }
+
+  claim if result is some(person) {
+    every reading in readings {
+      every other in @readings[reading].people { other == person }
+    }
+  }
+
+  // A form that has only one meaning isn't masked.
+  claim every person: Size {
+    if readings.size > 0 and readings.all(reading => @readings[reading].people == [person]) {
+      result == person
+    }
+  }
+
+  person = try @readings[try readings.first()].people.first()
+  is_alone = readings.all(reading => @readings[reading].people.all(other => other == person))
+  if is_alone { person } else { none }
+}
+
+// Names everyone whom these readings could mean, in the order that they were listed.
+pub fn Directory.labels(self, readings: [Size]) -> List<Text> {
+  var people = readings.flat_map(reading => copy @readings[reading].people).sorted()
+  people.dedup()
+  people.map(person => @members[person].label)
+}
+
+// Says whether some form of this person's initials is nobody else's.
+pub fn Directory.has_own_initials(self, person: Size) -> Bool {
+  @members[person].initials.any(reading => @sole_person([reading]) is not none)
+}
+
+// A person's forms are added together, so looking at the last person catches most repeats. The
+// others come from a second entry for someone, and do no harm.
+fn Directory.include(edit self, reading: Size, person: Size) {
+  edit people = @readings[reading].people
+  if people.last() != person { people.push(person) }
+}
+
+// Finds the reading for a form, and adds it if it's new.
+fn Directory.reading_of(edit self, form: Form) -> Size {
+  @layouts.add(form.pieces)
+  layout = @layouts.position(form.pieces) else panic("it was just added")
+  edit known = @readings_by_key.get_or_insert(form.key, [])
+  if known.first_where(reading => @readings[reading].layout == layout) is some(reading) {
+    return reading
+  }
+
+  known.push(@readings.size)
+  @readings.push(Reading { layout, people: [] })
+  @longest_key = max(@longest_key, form.key.size)
+  var start = 0
+  for piece in form.pieces {
+    if start > 0 { @prefixes.add(form.key[..start]) }
+    for offset in piece.breaks { @prefixes.add(form.key[..start + offset]) }
+    start += piece.size
+  }
+
+  @readings.size - 1
+}
