@@ -55,6 +55,20 @@ pub fn key_size(c: Char) -> Size {
   part.size
 }
 
+// Returns where in the text a word has spelled the first `used` bytes of its key.
+pub fn offset_in(text: Str, word: Word, used: Int) -> Size {
+  if used == 0 { return word.start }
+  if used == word.key.size { return word.end }
+  var spelled = 0
+  for (at, c) in unicode.char_indices(text[word.start..word.end]) {
+    size = key_size(c)
+    if spelled >= used and size > 0 { return word.start + at }
+    spelled += size
+  }
+
+  word.end
+}
+
 // Returns the text between word `at` and the one before it. There's a gap at each end, too.
 pub fn gap_before(text: Str, words: [Word], at: Size) -> Str {
   start = if at == 0 { 0 } else { words[at - 1].end }

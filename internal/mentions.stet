@@ -1,0 +1,182 @@
+// Finds where a text mentions the listed people.
+
+import unicode
+import ./directory { Directory }
+import ./forms { Piece, Role }
+import ./words { Span, Word }
+
+// The text that one piece of a form matched. It's glued if it starts inside a word, as the surname
+// in "asmith" does.
+pub data Segment { role: Role, span: Span, is_glued: Bool }
+
+// `readings` has every reading that fits, and `segments` are those of the first.
+pub data Mention { span: Span, readings: List<Size>, segments: List<Segment> }
+
+// A mention, and the word after it.
+type Match { mention: Mention, end: Size }
+
+type Search { text: Str, all: [Word], directory: read Directory }
+
+// Mentions come back in the order of the text, and don't overlap. The longest one wins.
+pub fn find(text: Str, all: [Word], directory: Directory) -> List<Mention> {
+  search = Search { text, all, directory }
+  var mentions = List<Mention>(), next = 0
+  for first in 0..all.size {
+    if first < next { continue }
+    matches = search.matches_at(first)
+    best = matches.last_where(found => not search.runs_into_next_name(first, found)) else continue
+    mentions.push(best.mention)
+    next = best.end
+  }
+
+  mentions
+}
+
+// Returns the mentions that start at a word, from the shortest to the longest.
+fn Search.matches_at(self, first: Size) -> List<Match> {
+  var matches = List<Match>(), key = ""
+  for end in first + 1..=@all.size {
+    key.add(@all[end - 1].key)
+    if key.size > @directory.longest_key { break }
+    if @directory.readings_by_key.get(key) is some(readings) {
+      if @mention(first, end, readings) is some(mention) { matches.push(Match { mention, end }) }
+    }
+
+    if not @gap(end).is_empty() and not @directory.prefixes.has(key) { break }
+  }
+
+  matches
+}
+
+// "Lee, Ann Smith" is two people, even if Ann Lee is listed.
+fn Search.runs_into_next_name(self, first: Size, found: Match) -> Bool {
+  for at in first + 1..found.end {
+    if @gap(at).has(',') and @matches_at(at).any(next => next.end > found.end) { return true }
+  }
+
+  false
+}
+
+fn Search.mention(self, first: Size, end: Size, candidates: [Size]) -> Mention? {
+  var readings = List<Size>(), first_segments = List<Segment>()
+  for reading in candidates {
+    segments = @segments(first, @directory.pieces(reading)) else continue
+    if not @is_plausible(first, end, segments) { continue }
+    if readings.is_empty() { first_segments = segments }
+    readings.push(reading)
+  }
+
+  if readings.is_empty() { return none }
+  span = Span { start: @all[first].start, end: @all[end - 1].end }
+  Mention { span, readings, segments: first_segments }
+}
+
+// Divides the words from `first` among the pieces of a form that has their key. Returns none if
+// they're broken up in the wrong places, as "to by" is for Toby.
+fn Search.segments(self, first: Size, pieces: [Piece]) -> List<Segment>? {
+  var segments = List<Segment>(), at = first, used = 0
+  for piece in pieces {
+    start = words.offset_in(@text, @all[at], used)
+    is_glued = used > 0
+    var filled = 0, end = start
+    while filled < piece.size {
+      if filled > 0 and not @may_join_words(at, piece, filled) { return none }
+      step = min(piece.size - filled, @all[at].key.size - used)
+      filled += step
+      used += step
+      end = words.offset_in(@text, @all[at], used)
+      if used == @all[at].key.size {
+        at += 1
+        used = 0
+      }
+    }
+
+    // One character, such as Æ, can't be two pieces.
+    if start == end { return none }
+    segments.push(Segment { role: piece.role, span: Span { start, end }, is_glued })
+  }
+
+  segments
+}
+
+// Says whether the gap before word `at` can be inside a piece, as in "O'Brien" or "St. John".
+fn Search.may_join_words(self, at: Size, piece: Piece, filled: Int) -> Bool {
+  gap = @gap(at)
+  if gap.is_empty() { return true }
+  if not piece.breaks.has(filled) { return false }
+  may_be_abbreviated = @all[at - 1].key.char_count() <= 2
+  rest = if may_be_abbreviated { gap.trim_prefix(".") } else { gap }
+  is_connector(gap)
+    or rest.char_list().all(c => words.is_blank(c) or words.is_dash(c) or words.is_apostrophe(c))
+}
+
+fn Search.is_plausible(self, first: Size, end: Size, segments: [Segment]) -> Bool {
+  for at in 1..segments.size {
+    if not @may_follow(segments[at - 1], segments[at]) { return false }
+  }
+
+  if segments.all(is_initial) { return @are_bare_initials(first, end) }
+  (not is_initial(segments[0]) or @may_open_with_initial(first, segments))
+    and (not is_initial(segments[segments.size - 1]) or @may_close_with_initial(end, segments))
+}
+
+fn Search.may_follow(self, previous: Segment, next: Segment) -> Bool {
+  if next.role == :plural {
+    return next.is_glued and words.case_of(@at(previous)) != :lower
+  }
+
+  gap = @text[previous.span.end..next.span.start]
+  is_connector(gap) or match unicode.trim_where(gap, words.is_blank) {
+    "" => true
+    "." => is_initial(previous)
+    "," => previous.role == :whole(:family)
+    else => false
+  }
+}
+
+// "A.S.", "A. S." and "AS" are initials. "as", "A S", "iOS" and the end of "U.A.S." aren't.
+fn Search.are_bare_initials(self, first: Size, end: Size) -> Bool {
+  words.case_of(@text[@all[first].start..@all[end - 1].end]) == :upper
+    and every at in first + 1..end { @gap(at).starts_with(".") }
+    and not @is_attached(first, first - 1)
+    and not @is_attached(end, end)
+}
+
+// "A. Smith", "a. smith" and "asmith" open with an initial. "a smith" and "it's Smith" don't.
+fn Search.may_open_with_initial(self, first: Size, segments: [Segment]) -> Bool {
+  // A letter before a very short surname is too often a plain word, as "the" is for Tom He.
+  if segments[1].is_glued { return @all[first].key.char_count() > 3 }
+  is_a_word = @at(segments[0]) is "a" | "i" | "I" and @gap(first + 1).is_blank()
+  is_suffix = first > 0 and @gap(first).char_list() is [c] and words.is_apostrophe(c)
+  not is_a_word and not is_suffix and not @is_attached(first, first - 1)
+}
+
+// "Ann S." and "AnnS" close with an initial. "Ann I think", "Ann e-mailed" and "anns" don't.
+fn Search.may_close_with_initial(self, end: Size, segments: [Segment]) -> Bool {
+  last = segments[segments.size - 1]
+  if last.is_glued { return false }
+  after = @gap(end)
+  is_a_word = @at(last) is "a" | "A" | "i" | "I" and not after.starts_with(".")
+  is_prefix =
+    end < @all.size and after.char_list() is [c] and (words.is_apostrophe(c) or words.is_dash(c))
+
+  not is_a_word and not is_prefix and not @is_attached(end, end)
+}
+
+// Says whether gap `at` ties a mention to the word `neighbor`, because they touch, or because
+// they're both part of an abbreviation.
+fn Search.is_attached(self, at: Size, neighbor: Int) -> Bool {
+  word = @all.get(neighbor) else return false
+  word.kind != :glyph and (@gap(at).is_empty() or (@gap(at) == "." and word.key.size == 1))
+}
+
+fn Search.gap(self, at: Size) -> Str { words.gap_before(@text, @all, at) }
+
+fn Search.at(self, segment: Segment) -> Str { @text[segment.span.start..segment.span.end] }
+
+fn is_initial(segment: Segment) -> Bool { segment.role is :initial(_) }
+
+// These take the place of a space in file names and handles.
+fn is_connector(gap: Str) -> Bool {
+  gap.char_list() is [c] and (c is '.' | '_' | '+' or words.is_dash(c))
+}
