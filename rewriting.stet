@@ -89,7 +89,7 @@ fn Mapping.replacement(edit self, text: Str, subject: Subject) -> Replacement {
 
   match subject {
     :number(key, _) => {
-      stand_in = @ledger.stand_ins[:number(key)][0]
+      stand_in = @ledger.stand_ins[:number(key)][0].key
       approve(edit @ledger, :number(key), numbers.write_like(text, stand_in))
     }
     :scrap => :mask(:overlaps_number)

@@ -1,29 +1,36 @@
 // Records which stand-in belongs to which original. Every stand-in is chosen and written with this
-// module's consent. Names and numbers come here as keys, with no case, accents or separators.
+// module's consent. It compares keys, which have no case, accents or separators.
+
+import ./words
 
 // A person's place in the order of listing, or a number's key.
 pub type Original = person(Size) | number(Text)
+
+// An invented name or number.
+pub data Alias { text: Text, key: Text }
 
 pub type Refusal = listed | taken
 
 pub type Ledger {
   // Every real name, short form and number.
   pub readonly listed: Set<Text> = Set(),
-  // A number's stand-in has one key, and a person's has one for each part of the name.
-  pub readonly stand_ins: Map<Original, List<Text>> = Map(),
-  // Those keys, and each short form that has been made from them.
+  // A number's stand-in has one alias, and a person's has one for each part of the name.
+  pub readonly stand_ins: Map<Original, List<Alias>> = Map(),
+  // Their keys, and each short form that has been made from them.
   pub readonly owners: Map<Text, Original> = Map(),
 }
-  claim every original, keys in @stand_ins {
-    every key in keys { @owners.get(key) == original }
+  claim every original, aliases in @stand_ins {
+    every alias in aliases { @owners.get(alias.key) == original }
   }
+
+pub fn Alias.new(text: Str) -> Alias { Alias { text, key: words.key(text) } }
 
 pub fn Ledger.new() -> Ledger { Ledger {} }
 
 // Says that nothing in `earlier` has been forgotten or changed.
 pub spec fn Ledger.keeps(self, earlier: Ledger) -> Bool {
   (every key in earlier.listed { @listed.has(key) })
-    and (every original, keys in earlier.stand_ins { @stand_ins.get(original) == keys })
+    and (every original, aliases in earlier.stand_ins { @stand_ins.get(original) == aliases })
     and (every key, owner in earlier.owners { @owners.get(key) == owner })
 }
 
@@ -36,24 +43,25 @@ pub fn Ledger.list(edit self, key: Str) {
 pub fn Ledger.is_free(self, key: Str) -> Bool { not @listed.has(key) and not @owners.has(key) }
 
 // Gives an original its stand-in. Returns false if it already has one, or if a key isn't free.
-pub fn Ledger.assign(edit self, original: Original, keys: [Text]) -> Bool {
-  claim result == (not (old @stand_ins).has(original) and keys.all(key => (old self).is_free(key)))
-  claim if result { @stand_ins.get(original) == keys } else { identical(self, old self) }
+pub fn Ledger.assign(edit self, original: Original, aliases: [Alias]) -> Bool {
+  claim result
+    == (not (old @stand_ins).has(original) and aliases.all(alias => (old self).is_free(alias.key)))
+  claim if result { @stand_ins.get(original) == aliases } else { identical(self, old self) }
   claim if result {
-    every key in keys { not @listed.has(key) }
+    every alias in aliases { not @listed.has(alias.key) }
   }
 
   claim @keeps(old self)
 
-  if @stand_ins.has(original) or not keys.all(key => @is_free(key)) { return false }
-  for at, key in keys {
-    invariant every done in keys[..at] { @owners.get(done) == original }
+  if @stand_ins.has(original) or not aliases.all(alias => @is_free(alias.key)) { return false }
+  for at, alias in aliases {
+    invariant every done in aliases[..at] { @owners.get(done.key) == original }
     invariant every other, owner in old @owners { @owners.get(other) == owner }
 
-    @owners[key] = original
+    @owners[alias.key] = original
   }
 
-  @stand_ins[original] = keys
+  @stand_ins[original] = aliases
   true
 }
 
@@ -74,7 +82,8 @@ pub fn Ledger.reserve(edit self, original: Original, key: Str) -> Refusal? {
 
 pub proof fn stand_ins_are_never_shared(ledger: Ledger, a: Original, b: Original, key: Text) {
   require ledger.stand_ins.has(a) and ledger.stand_ins.has(b)
-  require ledger.stand_ins[a].has(key) and ledger.stand_ins[b].has(key)
+  require ledger.stand_ins[a].any(alias => alias.key == key)
+  require ledger.stand_ins[b].any(alias => alias.key == key)
 
   claim a == b
 }

@@ -32,6 +32,13 @@ pub fn find(text: Str, all: [Word], directory: Directory) -> List<Mention> {
   mentions
 }
 
+// Says whether a mention is written as a handle or a file name is, with no room for a space.
+pub fn Mention.is_run_together(self, text: Str) -> Bool {
+  @segments.count(segment => segment.role != :plural) > 1
+    and not @segments.all(is_initial)
+    and not text[@span.start..@span.end].char_list().any(words.is_blank)
+}
+
 // Returns the mentions that start at a word, from the shortest to the longest.
 fn Search.matches_at(self, first: Size) -> List<Match> {
   var matches = List<Match>(), key = ""

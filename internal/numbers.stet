@@ -2,7 +2,7 @@
 
 import random { Rng }
 import unicode
-import ./ledger { Ledger }
+import ./ledger { Alias, Ledger }
 import ./shapes { Template }
 import ./words
 
@@ -26,7 +26,7 @@ pub fn assign(edit ledger: Ledger, key: Str, template: Template, edit rng: Rng) 
 
     if check.complete(draft) is some(bytes) {
       stand_in = bytes.into_text() else panic("a number's key is ASCII")
-      if ledger.assign(:number(key), [stand_in]) { return true }
+      if ledger.assign(:number(key), [Alias(stand_in)]) { return true }
     }
 
     advance(edit draft, varied)

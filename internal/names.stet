@@ -1,0 +1,159 @@
+// Chooses invented names from the pool, and writes them the way that the originals were written.
+
+import random { Rng }
+import unicode
+import ./directory { Directory }
+import ./ledger { Alias, Ledger }
+import ./mentions { Mention }
+import ./words { Case }
+
+// The names that are still free, in random order. No two have the same key.
+pub type Supply { given: List<Alias>, family: List<Alias> }
+
+// `in_documents` has the keys of the batch's words. A name that's among them is passed over, so
+// that a stand-in isn't mistaken for someone real who wasn't listed, such as the agent.
+pub fn Supply.new(
+  given_names: [Text],
+  family_names: [Text],
+  ledger: Ledger,
+  in_documents: Set<Text>,
+  edit rng: Rng,
+) -> Supply {
+  given = usable(given_names, ledger, in_documents)
+  family = usable(family_names, ledger, in_documents)
+  var supply = Supply {
+    given: given.filter((key, _) => not family.has(key)).values(),
+    family: family.filter((key, _) => not given.has(key)).values(),
+  }
+
+  // A name that's in both lists can still only be used once.
+  for key, name in given {
+    if not family.has(key) { continue }
+    edit shorter = if supply.given.size <= supply.family.size {
+      supply.given
+    } else {
+      supply.family
+    }
+
+    shorter.push(name)
+  }
+
+  rng.shuffle(edit supply.given)
+  rng.shuffle(edit supply.family)
+  supply
+}
+
+// Gives a person their stand-in. Returns false if there aren't enough names left.
+pub fn Supply.assign(edit self, edit ledger: Ledger, directory: Directory, person: Size) -> Bool {
+  claim ledger.keeps(old ledger)
+
+  has_middle_name = directory.members[person].has_middle_name
+  if @family.is_empty() or @given.size < if has_middle_name { 2 } else { 1 } { return false }
+
+  // Initials are scarce, so they aren't spent on someone whose own are masked anyway.
+  wants_initials = directory.has_own_initials(person)
+  (given_at, family_at) = if wants_initials {
+    @with_free_initials(ledger) else (0, 0)
+  } else {
+    (0, 0)
+  }
+
+  var name: List<Alias> = [@given.swap_remove(given_at), @family.swap_remove(family_at)]
+  if has_middle_name { name.push(@given.swap_remove(0)) }
+  if not ledger.assign(:person(person), name) { panic("the supply has only free names") }
+
+  // If they were taken after all, that's reported where they're written.
+  if wants_initials {
+    _ = ledger.reserve(:person(person), initials_key(name[0], name[1]))
+  }
+
+  true
+}
+
+// Writes a stand-in in the same form as a mention, with the same case and punctuation.
+pub fn write_like(document: Str, mention: Mention, stand_in: [Alias]) -> Text {
+  is_compact = mention.is_run_together(document)
+  var written = "", copied = mention.span.start
+  for segment in mention.segments {
+    written.add(document[copied..segment.span.start])
+    copied = segment.span.end
+    original = document[segment.span.start..segment.span.end]
+    style = words.case_of(original)
+    written.add(match segment.role {
+      :whole(part) => in_case(spelled(stand_in[Int(part)], is_compact), style)
+      :initial(part) => {
+        letter = initial(spelled(stand_in[Int(part)], is_compact))
+        in_case(letter, if style == :lower { :lower } else { :upper })
+      }
+      :plural => original
+    })
+  }
+
+  written
+}
+
+fn usable(names: [Text], ledger: Ledger, in_documents: Set<Text>) -> Map<Text, Alias> {
+  var found = Map<Text, Alias>()
+  for name in names {
+    alias = Alias(unicode.trim(name))
+    has_listed_word = words.split(name).any(word => ledger.listed.has(word.key))
+    if ledger.is_free(alias.key) and not has_listed_word and not in_documents.has(alias.key) {
+      found[alias.key] = alias
+    }
+  }
+
+  found
+}
+
+// Returns the positions of a given name and a family name whose initials nobody has.
+fn Supply.with_free_initials(self, ledger: Ledger) -> (Size, Size)? {
+  families = first_with_each_initial(@family)
+  for given_at in first_with_each_initial(@given) {
+    for family_at in families {
+      if ledger.is_free(initials_key(@given[given_at], @family[family_at])) {
+        return (given_at, family_at)
+      }
+    }
+  }
+
+  none
+}
+
+fn first_with_each_initial(names: [Alias]) -> List<Size> {
+  var seen = Set<Text>(), positions = List<Size>()
+  for at, name in names {
+    if seen.add(name.key.first_chars(1)) { positions.push(at) }
+  }
+
+  positions
+}
+
+fn initials_key(given: Alias, family: Alias) -> Text {
+  words.key(initial(given.text) + initial(family.text))
+}
+
+fn initial(name: Str) -> Text {
+  unicode.first_graphemes(name[words.split(name)[0].start..], 1)
+}
+
+// A compact name is fit for a handle: "Zoë O'Neil" becomes "Zoe" and "ONeil".
+fn spelled(name: Alias, is_compact: Bool) -> Text {
+  if not is_compact { return name.text }
+  words.split(name.text)
+    .map(word => {
+      if word.key.bytes.is_ascii() {
+        word.key[..1].upper_ascii() + word.key[1..]
+      } else {
+        name.text[word.start..word.end]
+      }
+    })
+    .join("")
+}
+
+fn in_case(text: Str, style: Case) -> Text {
+  match style {
+    :lower => unicode.lower(text)
+    :upper => unicode.upper(text)
+    :mixed => text
+  }
+}
