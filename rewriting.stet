@@ -2,41 +2,68 @@
 
 part of standins
 
-const number_mask = "[number]"
-
 type Find { span: Span, subject: Subject }
-type Subject = number(key: Text, template: Size) | scrap
 
-type Replacement = stand_in(Text) | mask(Reason)
+type Subject =
+  | person(Size, Mention)
+  | several_people(readings: List<Size>)
+  | number(key: Text, template: Size)
+  | scrap
 
-type Report { masks: Map<(Text, Reason), List<Place>> = Map() }
+type Replacement = stand_in(Text) | mask(Cause)
 
-// Returns what has to be hidden in a document, in order.
-fn Mapping.find_in(self, document: Str) -> List<Find> {
-  found = shapes.find(document, words.split(document), @templates)
-  var finds = found.scraps.map(span => Find { span, subject: :scrap })
-  for number in found.numbers {
-    finds.push(Find { span: number.span, subject: :number(number.key, number.template) })
+// A common name can mean thousands of people, so they're only named once, for the report.
+type Cause = ambiguous(readings: List<Size>) | other(Reason)
+
+type Report { masks: Map<(Text, Cause), List<Place>> = Map() }
+
+table mask_for(subject: Subject) -> Str {
+  :person(_, _) or :several_people(_) => "[name]"
+  :number(_, _) or :scrap             => "[number]"
+}
+
+// Returns what has to be hidden in a document, in order. Its numbers are listed as real, and the
+// keys of its words are added to `vocabulary`.
+fn Mapping.find_in(edit self, document: Str, edit vocabulary: Set<Text>) -> List<Find> {
+  claim @keeps(old self)
+
+  all = words.split(document)
+  for word in all {
+    if word.kind != :digits { vocabulary.add(word.key) }
   }
 
+  found = shapes.find(document, all, @templates)
+  for number in found.numbers { @ledger.list(number.key) }
+
+  people = mentions.find(document, all, @directory, found.numbers.map(number => number.span))
+  merged(
+    people.map(mention => Find { span: mention.span, subject: @subject_of(mention) })
+      + found.numbers.map(it => Find { span: it.span, subject: :number(it.key, it.template) })
+      + found.scraps.map(span => Find { span, subject: :scrap })
+  )
+}
+
+fn Mapping.subject_of(self, mention: Mention) -> Subject {
+  person = @directory.sole_person(mention.readings) else return :several_people(mention.readings)
+  :person(person, mention)
+}
+
+// Puts finds in order. One that's inside an earlier one, as a number may be inside a name, is
+// dropped.
+fn merged(take finds: List<Find>) -> List<Find> {
   finds.sort_by_int(find => find.span.start)
-  finds
-}
-
-fn Mapping.list_numbers_in(edit self, finds: [List<Find>]) {
-  claim @keeps(old self)
-
-  for in_document in finds {
-    for find in in_document {
-      if find.subject is :number(key, _) { @ledger.list(key) }
-    }
+  var kept = List<Find>()
+  for find in take finds {
+    if kept.last() is some(previous) and find.span.end <= previous.span.end { continue }
+    kept.push(find)
   }
+
+  kept
 }
 
-fn Mapping.assign_stand_ins(edit self, finds: [List<Find>], pool: Pool) fails Problem {
+fn Mapping.assign_numbers(edit self, finds: [List<Find>], edit rng: Rng) fails Problem {
   claim @keeps(old self)
 
-  var rng = pool.generator(@ledger.stand_ins.size)
   for in_document in finds {
     for find in in_document {
       :number(key, at) = find.subject else continue
@@ -46,6 +73,42 @@ fn Mapping.assign_stand_ins(edit self, finds: [List<Find>], pool: Pool) fails Pr
       }
     }
   }
+}
+
+// Only people who are mentioned get a stand-in, so a long list doesn't need a large pool.
+fn Mapping.assign_names(
+  edit self,
+  finds: [List<Find>],
+  pool: Pool,
+  vocabulary: Set<Text>,
+  edit rng: Rng,
+) fails Problem {
+  claim @keeps(old self)
+
+  newcomers = @people_without_stand_ins(finds)
+  if newcomers.is_empty() { return }
+  for name in pool.given_names + pool.family_names {
+    if words.split(name).all(word => word.kind == :digits) { fail :pool_name_has_no_letter(name) }
+  }
+
+  var supply = Supply.new(pool.given_names, pool.family_names, @ledger, vocabulary, edit rng)
+  for done, person in newcomers {
+    if not supply.assign(edit @ledger, @directory, person) {
+      fail :names_used_up(newcomers.size - done)
+    }
+  }
+}
+
+fn Mapping.people_without_stand_ins(self, finds: [List<Find>]) -> List<Size> {
+  var people = Set<Size>()
+  for in_document in finds {
+    for find in in_document {
+      :person(person, _) = find.subject else continue
+      if not @ledger.stand_ins.has(:person(person)) { people.add(person) }
+    }
+  }
+
+  people.into_list()
 }
 
 // The draws don't depend on the originals, so knowing the pool doesn't help to undo them. `used`
@@ -71,12 +134,12 @@ fn Mapping.write(
     Span { start, end } = find.span
     written.add(document[copied..start])
     copied = end
-    match @replacement(document[start..end], find.subject) {
+    match @replacement(document, find) {
       :stand_in(text) => written.add(text)
-      :mask(reason) => {
-        written.add(number_mask)
+      :mask(cause) => {
+        written.add(mask_for(find.subject))
         place = Place { document: index, start, end }
-        report.masks.get_or_insert((document[start..end], reason), []).push(place)
+        report.masks.get_or_insert((document[start..end], cause), []).push(place)
       }
     }
   }
@@ -84,15 +147,23 @@ fn Mapping.write(
   written + document[copied..]
 }
 
-fn Mapping.replacement(edit self, text: Str, subject: Subject) -> Replacement {
+fn Mapping.replacement(edit self, document: Str, find: Find) -> Replacement {
   claim @keeps(old self)
+  claim if find.subject is :several_people(readings) { result == :mask(:ambiguous(readings)) }
 
-  match subject {
+  match find.subject {
+    :person(person, mention) => {
+      stand_in = @ledger.stand_ins[:person(person)]
+      written = names.write_like(document, mention, stand_in)
+      approve(edit @ledger, :person(person), written)
+    }
+    :several_people(readings) => :mask(:ambiguous(readings))
     :number(key, _) => {
       stand_in = @ledger.stand_ins[:number(key)][0].key
-      approve(edit @ledger, :number(key), numbers.write_like(text, stand_in))
+      written = numbers.write_like(document[find.span.start..find.span.end], stand_in)
+      approve(edit @ledger, :number(key), written)
     }
-    :scrap => :mask(:overlaps_number)
+    :scrap => :mask(:other(:overlaps_number))
   }
 }
 
@@ -106,11 +177,18 @@ fn approve(edit ledger: Ledger, original: Original, take text: Text) -> Replacem
 
   match ledger.reserve(original, words.key(text)) {
     none => :stand_in(text)
-    some(:listed) => :mask(:stand_in_is_listed)
-    some(:taken) => :mask(:stand_in_is_taken)
+    some(:listed) => :mask(:other(:stand_in_is_listed))
+    some(:taken) => :mask(:other(:stand_in_is_taken))
   }
 }
 
-fn Report.masked(self) -> List<Masked> {
-  @masks.map(((text, reason), places) => Masked { text, reason, places })
+fn Report.masked(self, directory: Directory) -> List<Masked> {
+  @masks.map(((text, cause), places) => {
+    reason: Reason = match cause {
+      :ambiguous(readings) => :ambiguous(directory.labels(readings))
+      :other(other) => other
+    }
+
+    Masked { text, reason, places }
+  })
 }

@@ -7,16 +7,22 @@ part rewriting
 
 import random { Rng }
 import ./internal/checks
+import ./internal/directory { Directory }
+import ./internal/forms
 import ./internal/ledger { Ledger, Original }
+import ./internal/mentions { Mention }
+import ./internal/names { Supply }
 import ./internal/numbers
 import ./internal/shapes { Template }
 import ./internal/words { Span }
 
+pub type Person = forms.Person
 pub type Shape = shapes.Shape
 pub type Check = checks.Check
 
 // What to hide. The Mapping remembers it, so a later batch only has to list what's new.
 pub data Listing {
+  people: List<Person> = [],
   shapes: List<Shape> = [],
   // Real numbers that must never be invented, though they may not be in this batch.
   numbers: List<Text> = [],
@@ -24,12 +30,15 @@ pub data Listing {
 
 // What stand-ins are made from. Every batch can use the same pool.
 pub data Pool {
+  // Each person who is mentioned uses up one of each, and another given name for a middle name.
+  given_names: List<Text> = [],
+  family_names: List<Text> = [],
   // These seed every choice, so the same inputs always give the same batch. One is enough.
   random_numbers: List<u64>,
 }
 
 // Everything that has been listed, and its stand-ins. It undoes the rewriting, so keep it private.
-pub type Mapping { ledger: Ledger, templates: List<Template> }
+pub type Mapping { ledger: Ledger, directory: Directory, templates: List<Template> }
 
 // Only `documents` is meant to be shared. The rest holds originals.
 pub data Batch { documents: List<Text>, mapping: Mapping, masked: List<Masked> }
@@ -38,6 +47,8 @@ pub data Batch { documents: List<Text>, mapping: Mapping, masked: List<Masked> }
 pub data Masked { text: Text, reason: Reason, places: List<Place> }
 
 pub type Reason =
+  // It could mean any of these people.
+  | ambiguous(List<Text>)
   // Its stand-in has turned out to be a real name or number.
   | stand_in_is_listed
   // Its stand-in would read the same as someone else's.
@@ -50,24 +61,32 @@ pub data Place { document: Size, start: Size, end: Size }
 
 // These give positions in the Listing, and never an original, so that they're safe to log.
 pub type Problem =
+  | person_has_no_name(Size)
   | bad_shape(Size)
   | number_fits_no_shape(Size)
   | no_random_numbers
+  | pool_name_has_no_letter(Text)
+  | names_used_up(people_left: Size)
   | numbers_used_up(pattern: Text)
 
 Problem is Shown {
   fn text(self) -> Text {
     match self {
+      :person_has_no_name(at) => "people[{at}] has no name"
       :bad_shape(at) => "shapes[{at}] must be ASCII, with a #, @ or *, and a # for each check digit"
       :number_fits_no_shape(at) => "numbers[{at}] doesn't fit any shape"
       :no_random_numbers => "the pool needs at least one random number"
+      :pool_name_has_no_letter(name) => "the pool's name '{name}' has no letter"
+      :names_used_up(left) => "the pool has no free name for {left.with_noun("person", "people")}"
       :numbers_used_up(pattern) => "every number of the shape {pattern} is real or already in use"
     }
   }
 }
 
 // The mapping to pass with a first batch.
-pub fn Mapping.new() -> Mapping { Mapping { ledger: Ledger.new(), templates: [] } }
+pub fn Mapping.new() -> Mapping {
+  Mapping { ledger: Ledger.new(), directory: Directory.new(), templates: [] }
+}
 
 // Says that whatever `earlier` listed is still listed, and has the stand-in that it had there.
 pub spec fn Mapping.keeps(self, earlier: Mapping) -> Bool { @ledger.keeps(earlier.ledger) }
@@ -81,20 +100,29 @@ pub fn rewrite(documents: [Text], listing: Listing, pool: Pool, take earlier: Ma
   mapping.list(listing)
 
   // All the originals are found before any stand-in is chosen, so that none can be chosen as one.
-  finds = documents.map(document => mapping.find_in(document))
-  mapping.list_numbers_in(finds)
-  mapping.assign_stand_ins(finds, pool)
+  var finds = List<List<Find>>(), vocabulary = Set<Text>()
+  for document in documents { finds.push(mapping.find_in(document, edit vocabulary)) }
+
+  var rng = pool.generator(mapping.ledger.stand_ins.size)
+  mapping.assign_numbers(finds, edit rng)
+  mapping.assign_names(finds, pool, vocabulary, edit rng)
 
   var rewritten = List<Text>(), report = Report {}
   for index, document in documents {
     rewritten.push(mapping.write(index, document, finds[index], edit report))
   }
 
-  Batch { documents: rewritten, mapping, masked: report.masked() }
+  masked = report.masked(mapping.directory)
+  Batch { documents: rewritten, mapping, masked }
 }
 
 fn Mapping.list(edit self, listing: Listing) fails Problem {
   claim @keeps(old self)
+
+  for at, person in listing.people {
+    keys = @directory.add(person) else fail :person_has_no_name(at)
+    for key in keys { @ledger.list(key) }
+  }
 
   for at, shape in listing.shapes {
     template = Template.read(shape) else fail :bad_shape(at)

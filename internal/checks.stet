@@ -21,7 +21,7 @@ pub fn Check.accepts(self, key: [u8]) -> Bool {
 }
 
 // Returns the positions of the check digits in a number of this size.
-pub fn Check.positions(self, size: Size) -> List<Int> {
+internal fn Check.positions(self, size: Size) -> List<Int> {
   match self {
     :unchecked => []
     :iban => [2, 3]
@@ -30,7 +30,7 @@ pub fn Check.positions(self, size: Size) -> List<Int> {
 }
 
 // Returns the number with its check digits put right, or none if no digits would do.
-pub fn Check.complete(self, key: [u8]) -> List<u8>? {
+internal fn Check.complete(self, key: [u8]) -> List<u8>? {
   claim if result is some(number) { @accepts(number) and number.size == key.size }
 
   positions = @positions(key.size)

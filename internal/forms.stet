@@ -52,19 +52,19 @@ table role_of(letter: u8) -> Role {
   else => :plural
 }
 
-pub fn Person.label(self) -> Text {
+internal fn Person.label(self) -> Text {
   name = unicode.words("{@given} {@middle} {@family}").join(" ")
   if @id.is_empty() { name } else { "{name} ({@id})" }
 }
 
 // Two entries are the same person if these are equal. Accents count, unlike in a key.
-pub fn Person.identity(self) -> List<Text> {
+internal fn Person.identity(self) -> List<Text> {
   [@given, @middle, @family].map(part => unicode.name_key(unicode.words(part).join(" "))) + [@id]
 }
 
-pub fn Person.has_middle_name(self) -> Bool { not words.key(@middle).is_empty() }
+internal fn Person.has_middle_name(self) -> Bool { not words.key(@middle).is_empty() }
 
-pub fn Person.forms(self) -> List<Form> {
+internal fn Person.forms(self) -> List<Form> {
   names = Part.all.map(part => @names(part))
   wholes = names.map(of_part => of_part.flat_map(whole_spellings))
   initials = names.map(of_part => of_part.flat_map(initial_spellings))

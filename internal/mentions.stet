@@ -15,11 +15,13 @@ pub data Mention { span: Span, readings: List<Size>, segments: List<Segment> }
 // A mention, and the word after it.
 type Match { mention: Mention, end: Size }
 
-type Search { text: Str, all: [Word], directory: read Directory }
+// `splits_number` has an item for each gap.
+type Search { text: Str, all: [Word], directory: read Directory, splits_number: List<Bool> }
 
-// Mentions come back in the order of the text, and don't overlap. The longest one wins.
-pub fn find(text: Str, all: [Word], directory: Directory) -> List<Mention> {
-  search = Search { text, all, directory }
+// Mentions come back in the order of the text, and don't overlap. The longest one wins. None
+// takes in just part of one of `numbers`, which would leave the rest of it showing.
+pub fn find(text: Str, all: [Word], directory: Directory, numbers: [Span] = []) -> List<Mention> {
+  search = Search { text, all, directory, splits_number: gaps_inside(numbers, all) }
   var mentions = List<Mention>(), next = 0
   for first in 0..all.size {
     if first < next { continue }
@@ -37,6 +39,16 @@ pub fn Mention.is_run_together(self, text: Str) -> Bool {
   @segments.count(segment => segment.role != :plural) > 1
     and not @segments.all(is_initial)
     and not text[@span.start..@span.end].char_list().any(words.is_blank)
+}
+
+fn gaps_inside(spans: [Span], all: [Word]) -> List<Bool> {
+  var is_inside = List.filled(all.size + 1, false)
+  for span in spans {
+    second = all.partition_point(word => word.start <= span.start)
+    for at in second..all.partition_point(word => word.start < span.end) { is_inside[at] = true }
+  }
+
+  is_inside
 }
 
 // Returns the mentions that start at a word, from the shortest to the longest.
@@ -65,6 +77,7 @@ fn Search.runs_into_next_name(self, first: Size, found: Match) -> Bool {
 }
 
 fn Search.mention(self, first: Size, end: Size, candidates: [Size]) -> Mention? {
+  if @splits_number[first] or @splits_number[end] { return none }
   var readings = List<Size>(), first_segments = List<Segment>()
   for reading in candidates {
     segments = @segments(first, @directory.pieces(reading)) else continue

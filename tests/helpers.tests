@@ -1,0 +1,19 @@
+import standins { Batch, Listing, Mapping, Person, Pool }
+
+pub const ann = Person { given: "Ann", family: "Smith" }
+pub const bob = Person { given: "Bob", family: "Smith" }
+
+// With one name of each kind, a test knows which stand-in it will get.
+pub fn only(given: Str, family: Str) -> Pool {
+  Pool { given_names: [given], family_names: [family], random_numbers: [1] }
+}
+
+// A batch in which Ann Smith has become Mira Varga.
+pub fn with_ann(document: Str, person: Person = ann) -> Batch {
+  standins.rewrite([document], Listing { people: [person] }, only("Mira", "Varga"), Mapping.new())
+}
+
+// The batch after `earlier`, in which a newcomer becomes Tom Holt.
+pub fn next(earlier: Batch, document: Str, people: [Person]) -> Batch {
+  standins.rewrite([document], Listing { people }, only("Tom", "Holt"), earlier.mapping)
+}

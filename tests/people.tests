@@ -1,0 +1,74 @@
+import standins { Listing, Mapping, Masked, Person, Place, Pool, Shape }
+import ./helpers { ann, bob, next, only, with_ann }
+
+fn rewritten(document: Str) -> Text { with_ann(document).documents[0] }
+
+test rewritten {
+  ""                                 => ""
+  "Nobody here. \r\n"                => "Nobody here. \r\n"
+  "Ann Smith, or Ms Smith, or Ann"   => "Mira Varga, or Ms Varga, or Mira"
+  "A. Smith, Ann S. and A.S. signed" => "M. Varga, Mira V. and M.V. signed"
+  "SMITH, ANN"                       => "VARGA, MIRA"
+  "hi its ann, the Smiths' tenant"   => "hi its mira, the Vargas' tenant"
+}
+
+test "a later batch remembers people, and needs no pool for them" {
+  first = with_ann("Ann")
+  later = standins.rewrite(["Smith"], Listing {}, Pool { random_numbers: [2] }, first.mapping)
+  expect later.documents == ["Varga"]
+}
+
+test "a surname that two people share is masked and reported" {
+  batch = next(with_ann("Ann"), "Smith? A. Smith and Bob Smith. Smith!", [bob])
+  expect batch.documents == ["[name]? M. Varga and Tom Holt. [name]!"]
+  places = [Place { document: 0, start: 0, end: 5 }, Place { document: 0, start: 31, end: 36 }]
+  expect batch.masked
+    == [Masked { text: "Smith", reason: :ambiguous(["Ann Smith", "Bob Smith"]), places }]
+}
+
+test "initials that two people share are masked, even if one is never mentioned" {
+  batch = next(with_ann("Ann"), "A.S., A. Smith", [Person { given: "Al", family: "Sato" }])
+  expect batch.documents == ["[name]., M. Varga"]
+}
+
+test "namesakes are masked" {
+  expect next(with_ann("Ann"), "Ann Smith", [Person { ..ann, id: "2" }]).documents == ["[name]"]
+}
+
+test "listing someone again can add a nickname or a former surname" {
+  again = Person { ..ann, nicknames: ["Nan"], other_family_names: ["Jones"] }
+  batch = next(with_ann("Ann"), "Nan Jones, Ann Smith", [again, ann])
+  expect batch.documents == ["Mira Varga, Mira Varga"]
+}
+
+test "a form of a stand-in that's later listed is masked, and the other forms stay" {
+  real = Person { given: "Ida", family: "Varga" }
+  batch = next(with_ann("Ann"), "Ann Smith; Smith; Ida Varga", [real])
+  expect batch.documents == ["Mira Varga; [name]; Tom Holt"]
+  expect batch.masked.map(masked => masked.reason) == [:stand_in_is_listed]
+}
+
+test "two people never get the same initials" {
+  listing = Listing { people: [Person { given: "Bob", family: "Li" }] }
+  batch =
+    standins.rewrite(["Bob Li, BL, AS"], listing, only("Max", "Voss"), with_ann("Ann").mapping)
+  expect batch.documents == ["Max Voss, [name], MV"]
+  expect batch.masked.map(masked => masked.reason) == [:stand_in_is_taken]
+}
+
+test "a name doesn't cut a number in two" {
+  listing = Listing { people: [ann], shapes: [Shape { pattern: "SMITH-####" }] }
+  batch = standins.rewrite(["Ann Smith-1234"], listing, only("Mira", "Varga"), Mapping.new())
+  expect batch.documents[0].starts_with("Mira ") and not batch.documents[0].contains("1234")
+}
+
+test "a nameless person, a blank pool name or too small a pool is refused" {
+  expect next(with_ann(""), "", [bob, Person {}]) fails :person_has_no_name(1)
+  expect next(with_ann(""), "Ann and Bob", [bob]) fails :names_used_up(1)
+  expect standins.rewrite(
+    ["Ann"],
+    Listing { people: [ann] },
+    only("Mira", "-"),
+    Mapping.new(),
+  ) fails :pool_name_has_no_letter("-")
+}
