@@ -1,6 +1,8 @@
 // Everyone who has been listed, indexed by the forms of their names.
 
 import ./forms { Form, Person, Piece }
+import ./handles
+import ./words
 
 pub data Member {
   label: Text,
@@ -22,6 +24,8 @@ pub type Directory {
   layouts: Set<List<Piece>> = Set(),
   pub readonly readings: List<Reading> = [],
   pub readonly readings_by_key: Map<Text, List<Size>> = Map(),
+  // A whole email address has a reading of its own, since "ann" may be shared where it isn't.
+  pub readonly reading_by_address: Map<Text, Size> = Map(),
   // The start of each key, up to each place where it may have a gap.
   pub readonly prefixes: Set<Text> = Set(),
   pub readonly longest_key: Size = 0,
@@ -29,8 +33,8 @@ pub type Directory {
 
 pub fn Directory.new() -> Directory { Directory {} }
 
-// Adds a person, or more names for one who is already here. Returns the keys of the entry's forms,
-// or none if it doesn't name anyone.
+// Adds a person, or more names for one who is already here. Returns the keys of the entry's forms
+// and mailboxes, or none if it doesn't name anyone.
 pub fn Directory.add(edit self, person: Person) -> List<Text>? {
   if @entries.has(person) { return [] }
   all = person.forms()
@@ -48,11 +52,24 @@ pub fn Directory.add(edit self, person: Person) -> List<Text>? {
     if form.is_only_initials() { @members[position].initials.push_unique(reading) }
   }
 
-  all.map(form => form.key)
+  var keys = all.map(form => form.key)
+  for handle in person.handles {
+    address = handles.address_key(handle) else continue
+    @include(@reading_of_address(address), position)
+    keys.push(words.key(address.cut_last('@').0))
+  }
+
+  keys
 }
 
 pub fn Directory.pieces(self, reading: Size) -> [Piece] {
   @layouts.key_at(@readings[reading].layout)
+}
+
+// Returns the readings of a key that could mean one person.
+pub fn Directory.readings_of(self, key: Str, person: Size) -> List<Size> {
+  readings = @readings_by_key.get(key) else return []
+  readings.filter(reading => @readings[reading].people.has(person))
 }
 
 // Returns the person whom these readings mean, unless they could mean someone else too.
@@ -96,10 +113,23 @@ fn Directory.include(edit self, reading: Size, person: Size) {
   if people.last() != person { people.push(person) }
 }
 
+fn Directory.layout_of(edit self, pieces: [Piece]) -> Size {
+  @layouts.add(pieces)
+  @layouts.position(pieces) else panic("it was just added")
+}
+
+fn Directory.reading_of_address(edit self, address: Str) -> Size {
+  reading = @reading_by_address.get_or_insert(address, @readings.size)
+  if reading == @readings.size {
+    @readings.push(Reading { layout: @layout_of([]), people: [] })
+  }
+
+  reading
+}
+
 // Finds the reading for a form, and adds it if it's new.
 fn Directory.reading_of(edit self, form: Form) -> Size {
-  @layouts.add(form.pieces)
-  layout = @layouts.position(form.pieces) else panic("it was just added")
+  layout = @layout_of(form.pieces)
   edit known = @readings_by_key.get_or_insert(form.key, [])
   if known.first_where(reading => @readings[reading].layout == layout) is some(reading) {
     return reading

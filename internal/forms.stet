@@ -1,6 +1,7 @@
 // Works out the ways in which a person's name may be written.
 
 import unicode
+import ./handles
 import ./words
 
 // Each part may have several words, or be left out.
@@ -10,6 +11,8 @@ pub data Person {
   family: Text = "",
   nicknames: List<Text> = [],
   other_family_names: List<Text> = [],
+  // Email addresses and user names. Those that are made from the name are found without this.
+  handles: List<Text> = [],
   // This tells apart people with the same name, who are otherwise taken to be one.
   id: Text = "",
 }
@@ -18,7 +21,7 @@ pub data Person {
 pub type Part = given | family | middle
 
 // `plural` is the s of "the Smiths".
-pub type Role = whole(Part) | initial(Part) | plural
+pub type Role = whole(Part) | initial(Part) | plural | handle
 
 // `size` is this piece's share of the form's key, and `breaks` are where its own words meet.
 pub data Piece { role: Role, size: Size, breaks: List<Size> }
@@ -28,6 +31,8 @@ pub data Form { key: Text, pieces: List<Piece> }
 
 // The keys of the words in one way to write a piece.
 type Spelling = List<Text>
+
+const empty_form = Form { key: "", pieces: [] }
 
 // A capital is a whole part of the name, and a small letter is its initial. If a text fits two of
 // one person's forms, the earlier one is used.
@@ -70,16 +75,23 @@ internal fn Person.forms(self) -> List<Form> {
   initials = names.map(of_part => of_part.flat_map(initial_spellings))
   var forms = List<Form>()
   for layout in layouts {
-    var partial: List<Form> = [Form { key: "", pieces: [] }]
+    var partial: List<Form> = [empty_form]
     for role in layout {
       partial = match role {
         :whole(part) => extended(partial, role, wholes[Int(part)])
         :initial(part) => extended(partial, role, initials[Int(part)])
         :plural => extended(partial, role, [["s"]])
+        :handle => panic("no layout has a handle")
       }
     }
 
     for form in take partial { forms.push_unique(form) }
+  }
+
+  for handle in @handles {
+    name = handles.user_name(handle) else continue
+    spelling = words.split(name).map(word => word.key)
+    if not spelling.is_empty() { forms.push_unique(empty_form.followed_by(:handle, spelling)) }
   }
 
   forms

@@ -3,6 +3,7 @@
 import unicode
 import ./directory { Directory }
 import ./forms { Piece, Role }
+import ./handles { Run, is_connector }
 import ./words { Span, Word }
 
 // The text that one piece of a form matched. It's glued if it starts inside a word, as the surname
@@ -10,18 +11,25 @@ import ./words { Span, Word }
 pub data Segment { role: Role, span: Span, is_glued: Bool }
 
 // `readings` has every reading that fits, and `segments` are those of the first.
-pub data Mention { span: Span, readings: List<Size>, segments: List<Segment> }
+pub data Mention { span: Span, readings: List<Size>, segments: List<Segment>, is_handle: Bool }
 
 // A mention, and the word after it.
 type Match { mention: Mention, end: Size }
 
-// `splits_number` has an item for each gap.
-type Search { text: Str, all: [Word], directory: read Directory, splits_number: List<Bool> }
+// `runs` has an item for each word, and `splits_number` for each gap.
+type Search {
+  text: Str,
+  all: [Word],
+  directory: read Directory,
+  runs: List<Run>,
+  splits_number: List<Bool>,
+}
 
 // Mentions come back in the order of the text, and don't overlap. The longest one wins. None
 // takes in just part of one of `numbers`, which would leave the rest of it showing.
 pub fn find(text: Str, all: [Word], directory: Directory, numbers: [Span] = []) -> List<Mention> {
-  search = Search { text, all, directory, splits_number: gaps_inside(numbers, all) }
+  runs = handles.runs(text, all)
+  search = Search { text, all, directory, runs, splits_number: gaps_inside(numbers, all) }
   var mentions = List<Mention>(), next = 0
   for first in 0..all.size {
     if first < next { continue }
@@ -36,6 +44,7 @@ pub fn find(text: Str, all: [Word], directory: Directory, numbers: [Span] = []) 
 
 // Says whether a mention is written as a handle or a file name is, with no room for a space.
 pub fn Mention.is_run_together(self, text: Str) -> Bool {
+  if @is_handle { return true }
   @segments.count(segment => segment.role != :plural) > 1
     and not @segments.all(is_initial)
     and not text[@span.start..@span.end].char_list().any(words.is_blank)
@@ -53,6 +62,7 @@ fn gaps_inside(spans: [Span], all: [Word]) -> List<Bool> {
 
 // Returns the mentions that start at a word, from the shortest to the longest.
 fn Search.matches_at(self, first: Size) -> List<Match> {
+  if @listed_address(first) is some(found) { return [found] }
   var matches = List<Match>(), key = ""
   for end in first + 1..=@all.size {
     key.add(@all[end - 1].key)
@@ -67,10 +77,35 @@ fn Search.matches_at(self, first: Size) -> List<Match> {
   matches
 }
 
-// "Lee, Ann Smith" is two people, even if Ann Lee is listed.
+// Matches the mailbox of a listed address. The domain is then searched like any other text.
+fn Search.listed_address(self, first: Size) -> Match? {
+  Run { end, kind, .. } = @runs[first]
+  if kind != :mailbox or @runs[first].first != first { return none }
+  if @splits_number[first] or @splits_number[end] { return none }
+  address = try handles.address_key(@text[@all[first].start..@all[@runs[end].end - 1].end])
+  reading = try @directory.reading_by_address.get(address)
+
+  // A mailbox that's made from its owner's name keeps that form.
+  owner = @directory.readings[reading].people[0]
+  key = @all[first..end].map(word => word.key).join("")
+  own_forms = @directory.readings_of(key, owner)
+  span = @span(first, end)
+  segments: List<Segment> = match @mention(first, end, own_forms) {
+    some(mention) => mention.segments
+    none => [Segment { role: :handle, span, is_glued: false }]
+  }
+
+  Match { mention: Mention { span, readings: [reading], segments, is_handle: true }, end }
+}
+
+// "Lee, Ann Smith" and "Lee ann@mail.com" are each two mentions, even if Ann Lee is listed.
 fn Search.runs_into_next_name(self, first: Size, found: Match) -> Bool {
   for at in first + 1..found.end {
-    if @gap(at).has(',') and @matches_at(at).any(next => next.end > found.end) { return true }
+    starts_handle = @runs[at].first == at and @runs[at].kind != :plain
+    if starts_handle and @runs[at].kind == :mailbox and @all[at].kind != :glyph { return true }
+    if starts_handle or @gap(at).has(',') {
+      if @matches_at(at).any(next => next.end > found.end) { return true }
+    }
   }
 
   false
@@ -87,8 +122,8 @@ fn Search.mention(self, first: Size, end: Size, candidates: [Size]) -> Mention? 
   }
 
   if readings.is_empty() { return none }
-  span = Span { start: @all[first].start, end: @all[end - 1].end }
-  Mention { span, readings, segments: first_segments }
+  is_handle = @is_in_handle(first, end)
+  Mention { span: @span(first, end), readings, segments: first_segments, is_handle }
 }
 
 // Divides the words from `first` among the pieces of a form that has their key. Returns none if
@@ -124,6 +159,7 @@ fn Search.may_join_words(self, at: Size, piece: Piece, filled: Int) -> Bool {
   gap = @gap(at)
   if gap.is_empty() { return true }
   if not piece.breaks.has(filled) { return false }
+  if piece.role == :handle and not gap.char_list().any(words.is_blank) { return not gap.has('@') }
   may_be_abbreviated = @all[at - 1].key.char_count() <= 2
   rest = if may_be_abbreviated { gap.trim_prefix(".") } else { gap }
   is_connector(gap)
@@ -133,6 +169,14 @@ fn Search.may_join_words(self, at: Size, piece: Piece, filled: Int) -> Bool {
 fn Search.is_plausible(self, first: Size, end: Size, segments: [Segment]) -> Bool {
   for at in 1..segments.size {
     if not @may_follow(segments[at - 1], segments[at]) { return false }
+  }
+
+  if @is_in_handle(first, end) {
+    if segments.any(segment => segment.role == :plural) { return false }
+
+    // Two letters are only someone's initials if they're the whole handle, as in as@mail.com.
+    run = @runs[first]
+    return not segments.all(is_initial) or (run.first == first and run.end == end)
   }
 
   if segments.all(is_initial) { return @are_bare_initials(first, end) }
@@ -190,13 +234,16 @@ fn Search.is_attached(self, at: Size, neighbor: Int) -> Bool {
   word.kind != :glyph and (@gap(at).is_empty() or (@gap(at) == "." and word.key.size == 1))
 }
 
+fn Search.is_in_handle(self, first: Size, end: Size) -> Bool {
+  @runs[first].kind != :plain and end <= @runs[first].end
+}
+
+fn Search.span(self, first: Size, end: Size) -> Span {
+  Span { start: @all[first].start, end: @all[end - 1].end }
+}
+
 fn Search.gap(self, at: Size) -> Str { words.gap_before(@text, @all, at) }
 
 fn Search.at(self, segment: Segment) -> Str { @text[segment.span.start..segment.span.end] }
 
 fn is_initial(segment: Segment) -> Bool { segment.role is :initial(_) }
-
-// These take the place of a space in file names and handles.
-fn is_connector(gap: Str) -> Bool {
-  gap.char_list() is [c] and (c is '.' | '_' | '+' or words.is_dash(c))
-}

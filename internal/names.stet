@@ -86,10 +86,20 @@ pub fn write_like(document: Str, mention: Mention, stand_in: [Alias]) -> Text {
         in_case(letter, if style == :lower { :lower } else { :upper })
       }
       :plural => original
+      :handle => handle_like(original, stand_in)
     })
   }
 
   written
+}
+
+// "sunny_girl88" becomes "mira_varga". Nothing of a listed handle is kept but its connector.
+fn handle_like(original: Str, stand_in: [Alias]) -> Text {
+  connector =
+    original.bytes.first_where(byte => byte is '.' | '_' | '-').map(byte => "{Char(byte)}")
+  handle = stand_in[..2].map(name => spelled(name, true)).join(connector else "")
+  has_capitals = original.char_list().any(unicode.is_upper)
+  in_case(handle, if has_capitals { words.case_of(original) } else { :lower })
 }
 
 fn usable(names: [Text], ledger: Ledger, in_documents: Set<Text>) -> Map<Text, Alias> {

@@ -1,0 +1,62 @@
+import standins { Listing, Mapping, Person, Shape }
+import ./helpers { ann, next, only, with_ann }
+
+const online = Person {
+  ..ann,
+  handles: ["sunny.girl88@mail.example", "@Gamer#7", "info@plumbing.example", "asmith@a.example"],
+}
+
+fn rewritten(document: Str) -> Text { with_ann(document, online).documents[0] }
+
+test "handles that are made from the name keep their form" {
+  (original, stand_in) = each(
+    ("ann.smith@b.example", "mira.varga@b.example"),
+    ("<ASmith@b.example>", "<MVarga@b.example>"),
+    ("anns@b.example", "mirav@b.example"),
+    ("smitha+shop@b.example", "vargam+shop@b.example"),
+    ("as@b.example", "mv@b.example"),
+    ("@ann_s and anns88", "@mira_v and mirav88"),
+    ("ann@smith.example", "mira@varga.example"),
+    ("Smith ann@b.example", "Varga mira@b.example"),
+  )
+
+  expect with_ann(original).documents[0] == stand_in
+}
+
+test rewritten {
+  "sunny.girl88@mail.example" => "mira.varga@mail.example"
+  "my login is SunnyGirl88"   => "my login is MiraVarga"
+  "ask @gamer#7"              => "ask @miravarga"
+  "asmith@a.example"          => "mvarga@a.example"
+  "INFO@plumbing.example."    => "MIRAVARGA@plumbing.example."
+  "info@b.example has info"   => "info@b.example has info"
+  "a sunny girl at as.com"    => "a sunny girl at as.com"
+}
+
+test "a listed address is its owner's, where the mailbox alone could be either's" {
+  al = Person { given: "Al", family: "Smith", handles: ["asmith@c.example"] }
+  batch = next(with_ann("Ann", online), "asmith@a.example asmith@c.example asmith@d.example", [al])
+  expect batch.documents == ["mvarga@a.example tholt@c.example [name]@d.example"]
+  expect batch.masked.map(masked => masked.reason) == [:ambiguous(["Ann Smith", "Al Smith"])]
+}
+
+test "an address that two people list is masked" {
+  partner = Person { given: "Jo", family: "Li", handles: ["info@plumbing.example"] }
+  batch = next(with_ann("Ann", online), "info@plumbing.example", [partner])
+  expect batch.documents == ["[name]@plumbing.example"]
+}
+
+test "a handle with an account number in it goes as a whole" {
+  listing = Listing {
+    people: [Person { ..ann, handles: ["sunny123456"] }],
+    shapes: [Shape { pattern: "######" }],
+  }
+
+  batch = standins.rewrite(["sunny123456"], listing, only("Mira", "Varga"), Mapping.new())
+  expect batch.documents == ["miravarga"]
+}
+
+test "a stand-in's address is never one that's listed" {
+  real = Person { given: "Jo", family: "Li", handles: ["mv@b.example"] }
+  expect next(with_ann("Ann"), "as@b.example", [real]).documents == ["[name]@b.example"]
+}
