@@ -7,24 +7,33 @@ type Find { span: Span, subject: Subject }
 type Subject =
   | person(Size, Mention)
   | several_people(readings: List<Size>)
+  | ordinary_word
   | number(key: Text, template: Size)
   | scrap
 
-type Replacement = stand_in(Text) | mask(Cause)
+type Replacement = stand_in(Text) | mask(Cause) | unchanged
 
 // A common name can mean thousands of people, so they're only named once, for the report.
 type Cause = ambiguous(readings: List<Size>) | other(Reason)
 
-type Report { masks: Map<(Text, Cause), List<Place>> = Map() }
+type Report {
+  masks: Map<(Text, Cause), List<Place>> = Map(),
+  words: Map<Text, List<Place>> = Map(),
+}
 
 table mask_for(subject: Subject) -> Str {
-  :person(_, _) or :several_people(_) => "[name]"
-  :number(_, _) or :scrap             => "[number]"
+  :person(_, _) or :several_people(_) or :ordinary_word => "[name]"
+  :number(_, _) or :scrap                               => "[number]"
 }
 
 // Returns what has to be hidden in a document, in order. Its numbers are listed as real, and the
 // keys of its words are added to `vocabulary`.
-fn Mapping.find_in(edit self, document: Str, edit vocabulary: Set<Text>) -> List<Find> {
+fn Mapping.find_in(
+  edit self,
+  document: Str,
+  ordinary_words: Set<Text>,
+  edit vocabulary: Set<Text>,
+) -> List<Find> {
   claim @keeps(old self)
 
   all = words.split(document)
@@ -36,14 +45,21 @@ fn Mapping.find_in(edit self, document: Str, edit vocabulary: Set<Text>) -> List
   for number in found.numbers { @ledger.list(number.key) }
 
   people = mentions.find(document, all, @directory, found.numbers.map(number => number.span))
-  merged(
-    people.map(mention => Find { span: mention.span, subject: @subject_of(mention) })
-      + found.numbers.map(it => Find { span: it.span, subject: :number(it.key, it.template) })
-      + found.scraps.map(span => Find { span, subject: :scrap })
-  )
+  var finds = List<Find>()
+  for mention in people {
+    finds.push(Find { span: mention.span, subject: @subject_of(document, mention, ordinary_words) })
+  }
+
+  for number in found.numbers {
+    finds.push(Find { span: number.span, subject: :number(number.key, number.template) })
+  }
+
+  for span in found.scraps { finds.push(Find { span, subject: :scrap }) }
+  merged(finds)
 }
 
-fn Mapping.subject_of(self, mention: Mention) -> Subject {
+fn Mapping.subject_of(self, document: Str, mention: Mention, ordinary_words: Set<Text>) -> Subject {
+  if ordinary.is_word(document, mention, ordinary_words) { return :ordinary_word }
   person = @directory.sole_person(mention.readings) else return :several_people(mention.readings)
   :person(person, mention)
 }
@@ -134,12 +150,17 @@ fn Mapping.write(
     Span { start, end } = find.span
     written.add(document[copied..start])
     copied = end
+    original = document[start..end]
+    place = Place { document: index, start, end }
     match @replacement(document, find) {
       :stand_in(text) => written.add(text)
       :mask(cause) => {
         written.add(mask_for(find.subject))
-        place = Place { document: index, start, end }
-        report.masks.get_or_insert((document[start..end], cause), []).push(place)
+        report.masks.get_or_insert((original, cause), []).push(place)
+      }
+      :unchanged => {
+        written.add(original)
+        report.words.get_or_insert(original, []).push(place)
       }
     }
   }
@@ -163,6 +184,7 @@ fn Mapping.replacement(edit self, document: Str, find: Find) -> Replacement {
       written = numbers.write_like(document[find.span.start..find.span.end], stand_in)
       approve(edit @ledger, :number(key), written)
     }
+    :ordinary_word => :unchanged
     :scrap => :mask(:other(:overlaps_number))
   }
 }

@@ -13,6 +13,7 @@ import ./internal/ledger { Ledger, Original }
 import ./internal/mentions { Mention }
 import ./internal/names { Supply }
 import ./internal/numbers
+import ./internal/ordinary
 import ./internal/shapes { Template }
 import ./internal/words { Span }
 
@@ -20,12 +21,17 @@ pub type Person = forms.Person
 pub type Shape = shapes.Shape
 pub type Check = checks.Check
 
+// Everyday words that are also names or initials, such as "will" and "PM".
+pub const english_words: List<Text> = ordinary.english
+
 // What to hide. The Mapping remembers it, so a later batch only has to list what's new.
 pub data Listing {
   people: List<Person> = [],
   shapes: List<Shape> = [],
   // Real numbers that must never be invented, though they may not be in this batch.
   numbers: List<Text> = [],
+  // These aren't taken for names, when they're written exactly so. They only apply to this batch.
+  ordinary_words: List<Text> = english_words,
 }
 
 // What stand-ins are made from. Every batch can use the same pool.
@@ -41,10 +47,18 @@ pub data Pool {
 pub type Mapping { ledger: Ledger, directory: Directory, templates: List<Template> }
 
 // Only `documents` is meant to be shared. The rest holds originals.
-pub data Batch { documents: List<Text>, mapping: Mapping, masked: List<Masked> }
+pub data Batch {
+  documents: List<Text>,
+  mapping: Mapping,
+  masked: List<Masked>,
+  left_alone: List<LeftAlone>,
+}
 
 // A piece of text that got a neutral mask in place of a stand-in.
 pub data Masked { text: Text, reason: Reason, places: List<Place> }
+
+// An ordinary word that could also be a listed person's name, and is still in the documents.
+pub data LeftAlone { text: Text, places: List<Place> }
 
 pub type Reason =
   // It could mean any of these people.
@@ -101,7 +115,10 @@ pub fn rewrite(documents: [Text], listing: Listing, pool: Pool, take earlier: Ma
 
   // All the originals are found before any stand-in is chosen, so that none can be chosen as one.
   var finds = List<List<Find>>(), vocabulary = Set<Text>()
-  for document in documents { finds.push(mapping.find_in(document, edit vocabulary)) }
+  ordinary_words = Set.of(listing.ordinary_words)
+  for document in documents {
+    finds.push(mapping.find_in(document, ordinary_words, edit vocabulary))
+  }
 
   var rng = pool.generator(mapping.ledger.stand_ins.size)
   mapping.assign_numbers(finds, edit rng)
@@ -113,7 +130,8 @@ pub fn rewrite(documents: [Text], listing: Listing, pool: Pool, take earlier: Ma
   }
 
   masked = report.masked(mapping.directory)
-  Batch { documents: rewritten, mapping, masked }
+  left_alone = report.words.map((text, places) => LeftAlone { text, places })
+  Batch { documents: rewritten, mapping, masked, left_alone }
 }
 
 fn Mapping.list(edit self, listing: Listing) fails Problem {

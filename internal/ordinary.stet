@@ -1,0 +1,28 @@
+// Tells a name from an everyday word that's spelled like one. Replacing the word would do more than
+// garble the text: "I mira call you" shows that Mira stands for Will.
+
+import unicode
+import ./mentions { Mention }
+
+// The lines are names, then an initial and a surname run together, and then initials.
+pub const english: List<Text> = """
+  an art best bill case chase day do drew early fee grant he long mark max may miles page park pat
+  post price read rich sales small so to view way well will
+  award bring cross shall still
+  AM A.M FAQ GB ID IT MB NO OK PC PDF PIN PM P.M P.S SMS TV UK U.K US U.S VAT
+  """.words()
+  .map(word => "{word}")
+
+// A word has to be written exactly as it is in `ordinary`, apart from a closing dot. It's still a
+// name in a handle, or after a title.
+pub fn is_word(document: Str, mention: Mention, ordinary: Set<Text>) -> Bool {
+  text = document[mention.span.start..mention.span.end]
+  (ordinary.has(text) or ordinary.has("{text}."))
+    and not mention.is_handle
+    and not ends_with_title(document[..mention.span.start])
+}
+
+fn ends_with_title(text: Str) -> Bool {
+  (_, word) = unicode.split_suffix_where(text.trim_end().trim_suffix("."), unicode.is_letter)
+  word.lower_ascii() is "mr" | "mrs" | "ms" | "mx" | "miss" | "dr"
+}
