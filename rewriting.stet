@@ -42,7 +42,7 @@ fn Mapping.find_in(
   }
 
   found = shapes.find(document, all, @templates)
-  for number in found.numbers { @ledger.list(number.key) }
+  for number in found.numbers { @list_number(number.key) }
 
   people = mentions.find(document, all, @directory, found.numbers.map(number => number.span))
   var finds = List<Find>()

@@ -3,13 +3,14 @@
 
 pub module
 
-part rewriting
+part rewriting, saving
 
+import json { Json }
 import random { Rng }
 import ./internal/checks
 import ./internal/directory { Directory }
 import ./internal/forms
-import ./internal/ledger { Ledger, Original }
+import ./internal/ledger { Alias, Ledger, Original }
 import ./internal/mentions { Mention }
 import ./internal/names { Supply }
 import ./internal/numbers
@@ -44,7 +45,13 @@ pub data Pool {
 }
 
 // Everything that has been listed, and its stand-ins. It undoes the rewriting, so keep it private.
-pub type Mapping { ledger: Ledger, directory: Directory, templates: List<Template> }
+pub type Mapping {
+  ledger: Ledger,
+  directory: Directory,
+  templates: List<Template>,
+  // The keys of the real numbers, whether they were listed or found.
+  numbers: Set<Text>,
+}
 
 // Only `documents` is meant to be shared. The rest holds originals.
 pub data Batch {
@@ -99,7 +106,7 @@ Problem is Shown {
 
 // The mapping to pass with a first batch.
 pub fn Mapping.new() -> Mapping {
-  Mapping { ledger: Ledger.new(), directory: Directory.new(), templates: [] }
+  Mapping { ledger: Ledger.new(), directory: Directory.new(), templates: [], numbers: Set() }
 }
 
 // Says that whatever `earlier` listed is still listed, and has the stand-in that it had there.
@@ -150,6 +157,13 @@ fn Mapping.list(edit self, listing: Listing) fails Problem {
   for at, number in listing.numbers {
     key = words.key(number)
     if not @templates.any(template => template.fits(key)) { fail :number_fits_no_shape(at) }
-    @ledger.list(key)
+    @list_number(key)
   }
+}
+
+fn Mapping.list_number(edit self, key: Str) {
+  claim @keeps(old self)
+
+  @numbers.add(key)
+  @ledger.list(key)
 }

@@ -62,6 +62,9 @@ pub fn Directory.add(edit self, person: Person) -> List<Text>? {
   keys
 }
 
+// The person has to have been added.
+pub fn Directory.position(self, person: Person) -> Size { @positions[person.identity()] }
+
 pub fn Directory.pieces(self, reading: Size) -> [Piece] {
   @layouts.key_at(@readings[reading].layout)
 }

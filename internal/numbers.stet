@@ -50,6 +50,13 @@ pub fn write_like(original: Str, key: Str) -> Text {
   written
 }
 
+// Says whether two keys have their digits and their letters in the same places.
+pub fn have_same_shape(a: [u8], b: [u8]) -> Bool {
+  a.size == b.size and every at in 0..a.size {
+    (a[at].is_digit() and b[at].is_digit()) or (a[at] is 'a'..='z' and b[at] is 'a'..='z')
+  }
+}
+
 fn styled_like(model: Char, byte: u8) -> Char {
   if unicode.digit_value(model) is some(value) {
     zero = Int(model) - value

@@ -1,0 +1,98 @@
+// Saves a Mapping as JSON, and reads it back. The indexes aren't saved, but built again.
+
+part of standins
+
+// No field here has a default, so that some other JSON is never read as an empty mapping.
+data Saved is Json { people: List<SavedPerson>, shapes: List<Shape>, numbers: List<SavedNumber> }
+
+// Someone who was listed in several ways has several entries, and the first has their stand-in.
+data SavedPerson { person: Person, stand_in: List<Text>, short_forms: List<Text> }
+
+data SavedNumber { original: Text, stand_in: Text? }
+
+// The reason says where the damage is, and never quotes an original.
+pub data DamagedMapping { reason: Text }
+
+DamagedMapping is Shown {
+  fn text(self) -> Text { "the saved mapping is damaged: {@reason}" }
+}
+
+pub fn Mapping.to_json(self) -> Text {
+  var short_forms = Map<Original, List<Text>>()
+  for key, owner in @ledger.owners {
+    if not @ledger.stand_ins[owner].any(alias => alias.key == key) {
+      short_forms.get_or_insert(owner, []).push(key)
+    }
+  }
+
+  var people = List<SavedPerson>(), seen = Set<Size>()
+  for person in @directory.entries {
+    position = @directory.position(person)
+    var entry = SavedPerson { person, stand_in: [], short_forms: [] }
+    if seen.add(position) and @ledger.stand_ins.get(:person(position)) is some(aliases) {
+      entry.stand_in = aliases.map(alias => alias.text)
+      entry.short_forms = short_forms.get(:person(position)) else []
+    }
+
+    people.push(entry)
+  }
+
+  saved_numbers = @numbers.map(original => SavedNumber {
+    original,
+    stand_in: @ledger.stand_ins.get(:number(original)).map(aliases => aliases[0].text),
+  })
+
+  shapes_listed = @templates.map(template => template.shape)
+  json.encode(Saved { people, shapes: shapes_listed, numbers: saved_numbers })
+}
+
+// Refuses a mapping that breaks the rules, such as one that gives two people the same stand-in.
+pub fn Mapping.from_json(text: Str) -> Mapping fails DamagedMapping {
+  saved = json.decode_saved<Saved>(text) catch e {
+    fail DamagedMapping { reason: "'{e.logged_path()}' can't be read" }
+  }
+
+  var mapping = Mapping.new(), listed = List<Text>()
+  for at, shape in saved.shapes {
+    mapping.templates.push(Template.read(shape) else fail damaged("shapes", at))
+  }
+
+  for at, entry in saved.people {
+    listed.append(mapping.directory.add(entry.person) else fail damaged("people", at))
+    if not mapping.restore_person(entry) { fail damaged("people", at) }
+  }
+
+  for at, entry in saved.numbers {
+    if not mapping.restore_number(entry) { fail damaged("numbers", at) }
+  }
+
+  // This comes last, since a stand-in may have been listed after it was assigned.
+  for key in listed { mapping.ledger.list(key) }
+  for entry in saved.numbers { mapping.list_number(entry.original) }
+  mapping
+}
+
+fn damaged(list: Str, at: Size) -> DamagedMapping {
+  DamagedMapping { reason: "{list}[{at}] is malformed, or clashes with an earlier entry" }
+}
+
+fn Mapping.restore_person(edit self, entry: SavedPerson) -> Bool {
+  if entry.stand_in.is_empty() { return entry.short_forms.is_empty() }
+  position = @directory.position(entry.person)
+  original = Original.person(position)
+  aliases = entry.stand_in.map(name => Alias(name))
+  parts = if @directory.members[position].has_middle_name { 3 } else { 2 }
+  if aliases.size != parts or aliases.any(alias => alias.key.is_empty()) { return false }
+  if not @ledger.assign(original, aliases) { return false }
+  for key in entry.short_forms {
+    if @ledger.reserve(original, key) is not none { return false }
+  }
+
+  true
+}
+
+fn Mapping.restore_number(edit self, entry: SavedNumber) -> Bool {
+  stand_in = entry.stand_in else return true
+  numbers.have_same_shape(entry.original, stand_in)
+    and @ledger.assign(:number(entry.original), [Alias(stand_in)])
+}

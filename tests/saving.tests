@@ -1,0 +1,55 @@
+import standins { DamagedMapping, Listing, Mapping, Person, Pool, Shape }
+import ./helpers { ann, next, only, with_ann }
+
+// This is what users have on disk, so it has to go on being read.
+const saved = `{"people":[`
+  + `{"person":{"given":"Ann","family":"Smith","handles":["sunny88"]},`
+  + `"stand_in":["Mira","Varga"],"short_forms":["mv"]},`
+  + `{"person":{"given":"Bob","family":"Li"},"stand_in":["Tom","Holt"],"short_forms":["th"]}],`
+  + `"shapes":[{"pattern":"###-#","check":"luhn"}],`
+  + `"numbers":[{"original":"1230","stand_in":"4564"},{"original":"7773"}]}`
+
+test "a saved mapping gives the same stand-ins" {
+  pool = Pool { random_numbers: [9] }
+  batch = standins.rewrite(["A.S., sunny88, Li, 123-0"], Listing {}, pool, Mapping.from_json(saved))
+  expect batch.documents == ["M.V., miravarga, Holt, 456-4"]
+}
+
+test "saving keeps who has which initials" {
+  mapping = Mapping.from_json(with_ann("Ann").mapping.to_json())
+  listing = Listing { people: [Person { given: "Bob", family: "Li" }] }
+  batch = standins.rewrite(["BL, AS"], listing, only("Max", "Voss"), mapping)
+  expect batch.documents == ["[name], MV"]
+}
+
+test "saving keeps a listed number from being invented" {
+  numbers: List<Text> = ["0", "1", "2", "3", "4", "5", "6", "8"]
+  listing = Listing { shapes: [Shape { pattern: "#" }], numbers }
+  pool = Pool { random_numbers: [each(1, 2, 3)] }
+  text = standins.rewrite([], listing, pool, Mapping.new()).mapping.to_json()
+  expect standins.rewrite(["9"], Listing {}, pool, Mapping.from_json(text)).documents == ["7"]
+}
+
+test "a mapping reads back though one of its stand-ins has since been listed" {
+  people: List<Person> = [Person { given: "Ida", family: "Varga" }, Person { ..ann, id: "2" }]
+  text = next(with_ann("Ann"), "Ida", people).mapping.to_json()
+  expect Mapping.from_json(text).to_json() == text
+}
+
+test "a damaged mapping is refused" {
+  (good, bad) = each(
+    (saved[..], "\{}"),
+    (`"7773"}]}`, `"77`),
+    (`"Holt"`, `"VARGA"`),
+    (`"Holt"`, `"-"`),
+    (`"Tom",`, ""),
+    (`"th"`, `"mv"`),
+    (`"given":"Bob","family":"Li"`, `"given":"Ann","family":"Smith"`),
+    (`"given":"Bob","family":"Li"`, ""),
+    (`"4564"`, `"456"`),
+    (`"7773"`, `"7773","stand_in":"4564"`),
+    (`###-#`, ""),
+  )
+
+  expect Mapping.from_json(saved.replace(good, bad)) fails DamagedMapping { .. }
+}
