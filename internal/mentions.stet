@@ -155,7 +155,7 @@ fn Search.segments(self, first: Size, pieces: [Piece]) -> List<Segment>? {
 }
 
 // Says whether the gap before word `at` can be inside a piece, as in "O'Brien" or "St. John".
-fn Search.may_join_words(self, at: Size, piece: Piece, filled: Int) -> Bool {
+fn Search.may_join_words(self, at: Size, piece: Piece, filled: Size) -> Bool {
   gap = @gap(at)
   if gap.is_empty() { return true }
   if not piece.breaks.has(filled) { return false }

@@ -1,0 +1,192 @@
+// Runs generated batches through a small, crowded world, and checks the rules in NOTES.md against a
+// model that shares no code with the package.
+
+import standins { Listing, Mapping, Person, Pool, Shape }
+
+// Mira and Varga are in the pool too, and Lee is both a given name and a surname.
+type Given = ann | al | lee | mira
+type Family = smith | sato | lee | varga
+type Form = full | reversed | surname | first_name | initial_and_surname | initials | handle
+
+data Customer { given: Given, family: Family }
+type Digit = Int where 0 <= it <= 9
+type Mention = name(Customer, Form) | number(Digit, Digit)
+type Mentions = List<Mention> where it.size <= 6
+
+data Round { mentions: Mentions, is_saved: Bool }
+type Rounds = List<Round> where it.size <= 4
+
+// What a stand-in was written for. `owner` is a full name or a number.
+data Use { owner: Text, original: Text, stand_in: Text }
+
+fn capitalized(word: Str) -> Text { word[..1].upper_ascii() + word[1..] }
+
+fn spell(given: Str, family: Str, form: Form) -> Text {
+  match form {
+    :full => "{given} {family}"
+    :reversed => "{family}, {given}"
+    :surname => family
+    :first_name => given
+    :initial_and_surname => "{given[..1]}. {family}"
+    :initials => "{given[..1]}.{family[..1]}"
+    :handle => "{given[..1]}{family}".lower_ascii()
+  }
+}
+
+fn Customer.person(self) -> Person {
+  Person { given: capitalized(@given.name), family: capitalized(@family.name) }
+}
+
+fn Customer.spelled(self, form: Form) -> Text { spell(@person().given, @person().family, form) }
+
+fn Mention.text(self) -> Text {
+  match self {
+    :name(customer, form) => customer.spelled(form)
+    :number(tens, ones) => "{tens}{ones}"
+  }
+}
+
+fn Mention.owner(self) -> Text {
+  if self is :name(customer, _) { customer.spelled(:full) } else { @text() }
+}
+
+// Counts the listed people whose name could be written this way.
+fn meanings(text: Str, listed: Set<Customer>) -> Int {
+  listed.count(customer => Form.all.any(form => customer.spelled(form) == text))
+}
+
+fn pool(seed: u64) -> Pool {
+  letters = "ABCDEFGHIJKLMNOPQRST".char_list()
+  Pool {
+    given_names: letters.map(letter => "{letter}ira"),
+    family_names: letters.map(letter => "{letter}arga") + ["Varga"],
+    random_numbers: [seed],
+  }
+}
+
+test "the rules hold across batches" (rounds: Rounds, seed: u64) {
+  var mapping = Mapping.new(), listed = Set<Customer>(), numbers = Set<Text>(), uses = List<Use>()
+  var mentions = List<Mention>()
+  for index, round in rounds {
+    var people = List<Person>()
+    for mention in round.mentions {
+      match mention {
+        :name(customer, _) => if listed.add(customer) { people.push(customer.person()) }
+        :number(_, _) => numbers.add(mention.text())
+      }
+    }
+
+    // Each batch repeats what the earlier ones said, to see that it comes out the same.
+    mentions.extend(round.mentions)
+    documents = mentions.map(mention => "<{mention.text()}>")
+    listing = Listing { people, shapes: [Shape { pattern: "##" }] }
+    batch = standins.rewrite(documents, listing, pool(seed), mapping)
+    mapping = if round.is_saved {
+      Mapping.from_json(batch.mapping.to_json())
+    } else {
+      batch.mapping
+    }
+
+    for at, mention in mentions {
+      original = mention.text()
+      written = batch.documents[at].trim_prefix("<").trim_suffix(">")
+      report = batch.masked.first_where(masked => masked.places.any(place => place.document == at))
+      is_ambiguous = report?.reason is some(:ambiguous(_))
+      expect is_ambiguous == (meanings(original, listed) > 1)
+      expect (report is not none) == (written is "[name]" | "[number]")
+      if report is not none {
+        // Apart from scarce initials, a mask takes something that was listed late.
+        expect is_ambiguous or mention is :name(_, :initials) or index > 0
+        continue
+      }
+
+      expect meanings(written, listed) == 0 and not numbers.has(written)
+      for use in uses {
+        if use.original == original { expect use.stand_in == written }
+        if use.stand_in == written { expect use.owner == mention.owner() }
+      }
+
+      uses.push(Use { owner: mention.owner(), original, stand_in: written })
+    }
+  }
+}
+
+test "every form of a name is the same form of one stand-in" (customer: Customer, seed: u64) {
+  documents = Form.all.map(form => customer.spelled(form))
+  listing = Listing { people: [customer.person()] }
+  batch = standins.rewrite(documents, listing, pool(seed), Mapping.new())
+  [given, family] = batch.documents[0].words().list() else panic("a full name has two words")
+
+  // Nothing says which part of Lee Lee's name a lone "Lee" is.
+  for at, form in Form.all {
+    if customer.given.name == customer.family.name and form is :reversed | :surname { continue }
+    expect batch.documents[at] == spell(given, family, form)
+  }
+}
+
+const fragments: List<Text> = [
+  "Ann",
+  "SMITH",
+  "smith",
+  "A",
+  "S",
+  "s",
+  "Æ",
+  "ß",
+  "\u{301}",
+  "\u{200b}",
+  "王",
+  "O'Brien",
+  "x7",
+  "4111",
+  "1234",
+  "１２",
+  " ",
+  " ",
+  ". ",
+  ".",
+  ",",
+  "-",
+  "_",
+  "@",
+  "'",
+  "\n",
+  "b.example",
+]
+
+type Fragment = Int where 0 <= it < 27
+
+fn joined(parts: [Fragment]) -> Text { parts.map(part => fragments[part]).join("") }
+
+test "no listed word survives between spaces, whatever is around it" (
+  before: List<Fragment>,
+  after: List<Fragment>,
+  odd_name: List<Fragment>,
+  odd_handle: List<Fragment>,
+) {
+  odd = Person {
+    given: "Jo",
+    family: joined(odd_name.first_items(5)),
+    handles: [joined(odd_handle)],
+  }
+
+  listing = Listing {
+    people: [Person { given: "Ann", middle: "Quill", family: "Smith" }, odd],
+    shapes: [Shape { pattern: "#### ####", check: :luhn }, Shape { pattern: "@@-####" }],
+  }
+
+  document = "{joined(before)} Quill 8642 9753 {joined(after)} {odd.family} {odd.handles[0]}"
+  batch = standins.rewrite([document], listing, pool(1), Mapping.new())
+  expect not batch.documents[0].contains("Quill") and not batch.documents[0].contains("8642 9753")
+
+  again =
+    standins.rewrite([document], Listing {}, pool(2), Mapping.from_json(batch.mapping.to_json()))
+  expect again.documents == batch.documents and again.masked == batch.masked
+}
+
+test "text with nothing listed in it comes back as it was" (document: Text) {
+  // The name is too long to be in the document.
+  given = "zq".repeat(document.size + 1)
+  listing = Listing { people: [Person { given }], shapes: [Shape { pattern: "{given}-#" }] }
+  expect standins.rewrite([document], listing, pool(1), Mapping.new()).documents == [document]
+}
