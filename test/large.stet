@@ -1,0 +1,70 @@
+// Rewrites a large batch for a long customer list, and then text that's built to be slow.
+
+import random { Rng }
+import standins { Listing, Mapping, Person, Pool, Shape }
+
+const customers = 50_000
+const transcripts = 20_000
+
+data Wrong { what: Text }
+
+// Real names start with one letter and invented ones with another, so a leak is easy to see.
+fn name(first: Str, number: Int) -> Text {
+  first + Text.from_chars(number.zero_pad(5).bytes.map(digit => Char(digit - '0' + 'k')))
+}
+
+fn customer(number: Int) -> Person {
+  Person {
+    given: name("Xa", number % 2_000),
+    family: name("Xe", number),
+    handles: ["{name("xo", number)}88@mail.example"],
+  }
+}
+
+fn transcript(edit rng: Rng) -> Text {
+  Person { given, family, handles, .. } = customer(rng.below(customers))
+  card = "4{rng.below(1_000).zero_pad(3)} 1111 2222 {rng.below(10_000).zero_pad(4)}"
+  filler = "Agent: Thank you for waiting, I will check what happened to that order.\n".repeat(6)
+  "{given} {family} <{handles[0]}>: my card is {card}.\n{filler}Bye, {given}. Ms {family} left."
+}
+
+fn timed(what: Str, since: MonotonicTime) { Console.print("{what}: {Clock.monotonic() - since}") }
+
+fn main() {
+  var rng = random.new(1)
+  documents = List.filled_by(transcripts, _ => transcript(edit rng))
+  listing = Listing {
+    people: List.filled_by(customers, customer),
+    shapes: [Shape { pattern: "4### #### #### ####", check: :luhn }],
+  }
+
+  pool = Pool {
+    given_names: List.filled_by(transcripts, number => name("Ya", number)),
+    family_names: List.filled_by(transcripts, number => name("Ye", number)),
+    random_numbers: [1],
+  }
+
+  var start = Clock.monotonic()
+  batch = standins.rewrite(documents, listing, pool, Mapping.new())
+  timed("{documents.sum(document => document.size).with_commas()} bytes", start)
+  if batch.documents.any(
+    text => text.has('X') or text.contains("<x") or text.contains("1111 2222")
+  ) {
+    fail Wrong { what: "an original is still there" }
+  }
+
+  if batch.masked.sum(masked => masked.places.size) != transcripts {
+    fail Wrong { what: "each transcript has just one shared given name" }
+  }
+
+  start = Clock.monotonic()
+  mapping = Mapping.from_json(batch.mapping.to_json())
+  timed("saving and reading the mapping", start)
+
+  start = Clock.monotonic()
+  awkward =
+    ["X.", "4111 ", "xakkkkk.", "Xekkkkk, ", "a@", " ", "王", "x"].map(it => it.repeat(100_000))
+  later = standins.rewrite(documents[..100] + awkward, Listing {}, pool, mapping)
+  timed("awkward text", start)
+  if later.documents[..100] != batch.documents[..100] { fail Wrong { what: "a stand-in changed" } }
+}
