@@ -8,7 +8,7 @@ import ./mentions { Mention }
 import ./words { Case }
 
 // The names that are still free, in random order. No two have the same key.
-pub type Supply { given: List<Alias>, family: List<Alias> }
+pub type Supply { given: List<Alias>, family: List<Alias>, may_have_free_initials: Bool = true }
 
 // `in_documents` has the keys of the batch's words. A name that's among them is passed over, so
 // that a stand-in isn't mistaken for someone real who wasn't listed, such as the agent.
@@ -116,7 +116,9 @@ fn usable(names: [Text], ledger: Ledger, in_documents: Set<Text>) -> Map<Text, A
 }
 
 // Returns the positions of a given name and a family name whose initials nobody has.
-fn Supply.with_free_initials(self, ledger: Ledger) -> (Size, Size)? {
+fn Supply.with_free_initials(edit self, ledger: Ledger) -> (Size, Size)? {
+  if not @may_have_free_initials { return none }
+  if ledger.is_free(initials_key(@given[0], @family[0])) { return (0, 0) }
   families = first_with_each_initial(@family)
   for given_at in first_with_each_initial(@given) {
     for family_at in families {
@@ -126,6 +128,8 @@ fn Supply.with_free_initials(self, ledger: Ledger) -> (Size, Size)? {
     }
   }
 
+  // Initials never come free again, and each search reads the whole pool.
+  @may_have_free_initials = false
   none
 }
 
