@@ -108,7 +108,7 @@ fn Person.names(self, part: Part) -> List<Text> {
   }
 
   var names = List<Text>()
-  for name in listed {
+  for name in listed + listed.map(without_umlauts) {
     names.push_unique(name)
     for word in separate_words(name) {
       if word.char_count() > 1 and not particles.has(words.key(word)) { names.push_unique(word) }
@@ -116,6 +116,17 @@ fn Person.names(self, part: Part) -> List<Text> {
   }
 
   names
+}
+
+// Müller is mueller in an email address.
+fn without_umlauts(name: Str) -> Text {
+  if name.bytes.is_ascii() { return name }
+  var spelled = unicode.lower(unicode.nfc(name))
+  for (letter, pair) in [("ä", "ae"), ("ö", "oe"), ("ü", "ue"), ("ø", "oe"), ("å", "aa")] {
+    spelled = spelled.replace(letter, pair)
+  }
+
+  spelled
 }
 
 // Unlike `words.split`, this leaves "McDonald" and "O'Brien" whole.

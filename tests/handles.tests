@@ -60,3 +60,9 @@ test "a stand-in's address is never one that's listed" {
   real = Person { given: "Jo", family: "Li", handles: ["mv@b.example"] }
   expect next(with_ann("Ann"), "as@b.example", [real]).documents == ["[name]@b.example"]
 }
+
+test "an umlaut may be dropped or spelled out" {
+  person = Person { given: "Jürgen", family: "Müller" }
+  expect with_ann("juergen.mueller@b.example jmuller@b.example", person).documents
+    == ["mira.varga@b.example mvarga@b.example"]
+}
