@@ -8,6 +8,7 @@ type Subject =
   | person(Size, Mention)
   | several_people(readings: List<Size>)
   | ordinary_word
+  | buried_name
   | number(key: Text, template: Size)
   | scrap
 
@@ -22,8 +23,8 @@ type Report {
 }
 
 table mask_for(subject: Subject) -> Str {
-  :person(_, _) or :several_people(_) or :ordinary_word => "[name]"
-  :number(_, _) or :scrap                               => "[number]"
+  :person(_, _) or :several_people(_) or :ordinary_word or :buried_name => "[name]"
+  :number(_, _) or :scrap => "[number]"
 }
 
 // Returns what has to be hidden in a document, in order. Its numbers are listed as real, and the
@@ -55,6 +56,10 @@ fn Mapping.find_in(
   }
 
   for span in found.scraps { finds.push(Find { span, subject: :scrap }) }
+  for span in mentions.find_buried(document, all, @directory) {
+    finds.push(Find { span, subject: :buried_name })
+  }
+
   merged(finds)
 }
 
@@ -185,6 +190,7 @@ fn Mapping.replacement(edit self, document: Str, find: Find) -> Replacement {
       approve(edit @ledger, :number(key), written)
     }
     :ordinary_word => :unchanged
+    :buried_name => :mask(:other(:contains_name))
     :scrap => :mask(:other(:overlaps_number))
   }
 }

@@ -6,6 +6,9 @@ import ./forms { Piece, Role }
 import ./handles { Run, is_connector }
 import ./words { Span, Word }
 
+// Shorter names turn up inside other words by chance, as Port does in support@mail.com.
+const shortest_buried_name = 5
+
 // The text that one piece of a form matched. It's glued if it starts inside a word, as the surname
 // in "asmith" does.
 pub data Segment { role: Role, span: Span, is_glued: Bool }
@@ -40,6 +43,29 @@ pub fn find(text: Str, all: [Word], directory: Directory, numbers: [Span] = []) 
   }
 
   mentions
+}
+
+// Returns the words in handles that have a listed name somewhere in them, as "smithfamily" has.
+// They may also be part of a mention.
+pub fn find_buried(text: Str, all: [Word], directory: Directory) -> List<Span> {
+  var spans = List<Span>()
+  for at, run in handles.runs(text, all) {
+    if run.kind != :plain and all[at].kind == :letters and has_name_inside(all[at].key, directory) {
+      spans.push(Span { start: all[at].start, end: all[at].end })
+    }
+  }
+
+  spans
+}
+
+fn has_name_inside(key: Str, directory: Directory) -> Bool {
+  for start in 0..key.size {
+    for end in start + shortest_buried_name..=min(key.size, start + directory.longest_key) {
+      if directory.is_whole_name(key.slice(start, end) else continue) { return true }
+    }
+  }
+
+  false
 }
 
 // Says whether a mention is written as a handle or a file name is, with no room for a space.

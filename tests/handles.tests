@@ -1,4 +1,4 @@
-import standins { Listing, Mapping, Person, Shape }
+import standins { Listing, Mapping, Person, Reason, Shape }
 import ./helpers { ann, next, only, with_ann }
 
 const online = Person {
@@ -65,4 +65,10 @@ test "an umlaut may be dropped or spelled out" {
   person = Person { given: "Jürgen", family: "Müller" }
   expect with_ann("juergen.mueller@b.example jmuller@b.example", person).documents
     == ["mira.varga@b.example mvarga@b.example"]
+}
+
+test "a name inside a longer handle is masked, unless it's short enough to be chance" {
+  batch = with_ann("theannsmith@b.example, planning@smithlaw.example, mrsmith7, a blacksmith")
+  expect batch.documents == ["[name]@b.example, planning@[name].example, [name]7, a blacksmith"]
+  expect batch.masked.map(masked => masked.reason) == List.filled(3, Reason.contains_name)
 }
