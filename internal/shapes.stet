@@ -22,7 +22,14 @@ pub data Number { span: Span, key: Text, template: Size }
 // A scrap is a word that fits a shape, but only together with part of another number.
 pub data Found { numbers: List<Number>, scraps: List<Span> }
 
-type Candidate { first: Size, end: Size, key: Text, template: Size, is_confirmed: Bool }
+type Candidate {
+  first: Size,
+  end: Size,
+  key: Text,
+  template: Size,
+  is_confirmed: Bool,
+  is_regrouped: Bool,
+}
 
 // Returns none if the pattern isn't ASCII, has nothing to vary, or has no # for a check digit.
 pub fn Template.read(shape: Shape) -> Template? {
@@ -50,16 +57,19 @@ pub fn find(text: Str, all: [Word], templates: [Template]) -> Found {
   var candidates = List<Candidate>()
   for first in 0..all.size {
     for index, template in templates {
-      end = template.end_of_match(text, all, first) else continue
+      (end, is_regrouped) = template.end_of_match(text, all, first) else continue
       key = all[first..end].map(word => word.key).join("")
       is_confirmed = template.shape.check != :unchecked and template.shape.check.accepts(key)
-      candidates.push(Candidate { first, end, key, template: index, is_confirmed })
+      if is_regrouped and not is_confirmed { continue }
+      candidates.push(Candidate { first, end, key, template: index, is_confirmed, is_regrouped })
     }
   }
 
   // "2026 4111 1111 1111 1111" fits a card's shape in two places, and the check digit tells which
   // is meant. Failing that, the longest wins, and then the first.
-  candidates.sort_by(candidate => (not candidate.is_confirmed, -candidate.key.size))
+  candidates.sort_by(
+    candidate => (candidate.is_regrouped, not candidate.is_confirmed, -candidate.key.size)
+  )
   var numbers = List<Number>(), is_taken = List.filled(all.size, false)
   for candidate in candidates {
     if is_taken[candidate.first..candidate.end].has(true) { continue }
@@ -82,14 +92,21 @@ pub fn find(text: Str, all: [Word], templates: [Template]) -> Found {
   Found { numbers, scraps }
 }
 
-// Returns the word after a number that starts at word `first`.
-fn Template.end_of_match(self, text: Str, all: [Word], first: Size) -> Size? {
-  var filled = 0
+// Returns the word after a number that starts at word `first`, and whether it has spaces where the
+// pattern has none, as one that was read aloud may. Other separators there are more likely to mean
+// dates or prices.
+fn Template.end_of_match(self, text: Str, all: [Word], first: Size) -> (Size, Bool)? {
+  var filled = 0, is_regrouped = false
   for at in first..all.size {
     if not @fits_at(filled, all[at].key) { return none }
-    if at > first and not @may_have_gap(filled, words.gap_before(text, all, at)) { return none }
+    gap = words.gap_before(text, all, at)
+    if at > first and not @may_have_gap(filled, gap) {
+      if gap != " " { return none }
+      is_regrouped = true
+    }
+
     filled += all[at].key.size
-    if filled == @slots.size { return at + 1 }
+    if filled == @slots.size { return (at + 1, is_regrouped) }
   }
 
   none
