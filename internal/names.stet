@@ -8,7 +8,13 @@ import ./mentions { Mention }
 import ./words { Case }
 
 // The names that are still free, in random order. No two have the same key.
-pub type Supply { given: List<Alias>, family: List<Alias>, may_have_free_initials: Bool = true }
+pub type Supply {
+  given: List<Alias>,
+  family: List<Alias>,
+  // Initials have to keep clear of these too, or reserving J.O. would use up Jo.
+  keys: Set<Text>,
+  may_have_free_initials: Bool = true,
+}
 
 // `in_documents` has the keys of the batch's words. A name that's among them is passed over, so
 // that a stand-in isn't mistaken for someone real who wasn't listed, such as the agent.
@@ -24,6 +30,7 @@ pub fn Supply.new(
   var supply = Supply {
     given: given.filter((key, _) => not family.has(key)).values(),
     family: family.filter((key, _) => not given.has(key)).values(),
+    keys: Set.of(given.keys() + family.keys()),
   }
 
   // A name that's in both lists can still only be used once.
@@ -51,19 +58,13 @@ pub fn Supply.assign(edit self, edit ledger: Ledger, directory: Directory, perso
   if @family.is_empty() or @given.size < if has_middle_name { 2 } else { 1 } { return false }
 
   // Initials are scarce, so they aren't spent on someone whose own are masked anyway.
-  wants_initials = directory.has_own_initials(person)
-  (given_at, family_at) = if wants_initials {
-    @with_free_initials(ledger) else (0, 0)
-  } else {
-    (0, 0)
-  }
-
+  pair = if directory.has_own_initials(person) { @with_free_initials(ledger) } else { none }
+  (given_at, family_at) = pair else (0, 0)
   var name: List<Alias> = [@given.swap_remove(given_at), @family.swap_remove(family_at)]
   if has_middle_name { name.push(@given.swap_remove(0)) }
   if not ledger.assign(:person(person), name) { panic("the supply has only free names") }
 
-  // If they were taken after all, that's reported where they're written.
-  if wants_initials {
+  if pair is not none {
     _ = ledger.reserve(:person(person), initials_key(name[0], name[1]))
   }
 
@@ -118,19 +119,22 @@ fn usable(names: [Text], ledger: Ledger, in_documents: Set<Text>) -> Map<Text, A
 // Returns the positions of a given name and a family name whose initials nobody has.
 fn Supply.with_free_initials(edit self, ledger: Ledger) -> (Size, Size)? {
   if not @may_have_free_initials { return none }
-  if ledger.is_free(initials_key(@given[0], @family[0])) { return (0, 0) }
+  if @has_free_initials(ledger, 0, 0) { return (0, 0) }
   families = first_with_each_initial(@family)
   for given_at in first_with_each_initial(@given) {
     for family_at in families {
-      if ledger.is_free(initials_key(@given[given_at], @family[family_at])) {
-        return (given_at, family_at)
-      }
+      if @has_free_initials(ledger, given_at, family_at) { return (given_at, family_at) }
     }
   }
 
   // Initials never come free again, and each search reads the whole pool.
   @may_have_free_initials = false
   none
+}
+
+fn Supply.has_free_initials(self, ledger: Ledger, given_at: Size, family_at: Size) -> Bool {
+  key = initials_key(@given[given_at], @family[family_at])
+  ledger.is_free(key) and not @keys.has(key)
 }
 
 fn first_with_each_initial(names: [Alias]) -> List<Size> {

@@ -55,3 +55,8 @@ test rewritten {
   "asmith"          => "eoneil"
   "Ann_Smith"       => "Emile_ONeil"
 }
+
+test "one person's initials don't take a short name from the pool" (seed: u64) {
+  people = [Person { given: "Ann", family: "Smith" }, Person { given: "Bob", family: "Li" }]
+  expect not cast(people, ["Jan", "Jo"], ["Okafor", "Olsen"], seed).has("none")
+}
