@@ -97,7 +97,7 @@ Problem is Shown {
     match self {
       :person_has_no_name(at) => "people[{at}] has no name"
       :bad_shape(at) => "shapes[{at}] must be ASCII, with a #, @ or *, and a # for each check digit"
-      :number_fits_no_shape(at) => "numbers[{at}] doesn't fit any shape"
+      :number_fits_no_shape(at) => "numbers[{at}] doesn't fit any shape, as it's written"
       :no_random_numbers => "the pool needs at least one random number"
       :pool_name_has_no_letter(name) => "the pool's name '{name}' has no letter"
       :names_used_up(left) => "the pool has no free name for {left.with_noun("person", "people")}"
@@ -158,7 +158,10 @@ fn Mapping.list(edit self, listing: Listing) fails Problem {
 
   for at, number in listing.numbers {
     key = words.key(number)
-    if not @templates.any(template => template.fits(key)) { fail :number_fits_no_shape(at) }
+
+    // A number that isn't found as it's listed would be missed in the documents too.
+    found = shapes.find(number, words.split(number), @templates)
+    if not found.numbers.any(it => it.key == key) { fail :number_fits_no_shape(at) }
     @list_number(key)
   }
 }

@@ -50,8 +50,6 @@ pub fn Template.read(shape: Shape) -> Template? {
   Template { shape, slots, breaks }
 }
 
-pub fn Template.fits(self, key: [u8]) -> Bool { key.size == @slots.size and @fits_at(0, key) }
-
 // Numbers come back in the order of the text, and don't overlap.
 pub fn find(text: Str, all: [Word], templates: [Template]) -> Found {
   var candidates = List<Candidate>()

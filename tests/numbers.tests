@@ -120,3 +120,8 @@ test "a bad listing or pool is refused" {
     Mapping.new(),
   ) fails :no_random_numbers
 }
+
+test "a listed number has to be written in a way that its shape would find" {
+  listing = Listing { shapes: [Shape { pattern: "########" }], numbers: ["1234-5678"] }
+  expect standins.rewrite([], listing, pool, Mapping.new()) fails :number_fits_no_shape(0)
+}
