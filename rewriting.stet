@@ -64,6 +64,13 @@ fn Mapping.find_in(
 }
 
 fn Mapping.subject_of(self, document: Str, mention: Mention, ordinary_words: Set<Text>) -> Subject {
+  // A mention is only pinned on someone if none of its readings could mean anyone else.
+  claim if result is :person(person, _) {
+    every reading in mention.readings {
+      every other in @directory.readings[reading].people { other == person }
+    }
+  }
+
   if ordinary.is_word(document, mention, ordinary_words) { return :ordinary_word }
   person = @directory.sole_person(mention.readings) else return :several_people(mention.readings)
   :person(person, mention)
@@ -176,6 +183,16 @@ fn Mapping.write(
 fn Mapping.replacement(edit self, document: Str, find: Find) -> Replacement {
   claim @keeps(old self)
   claim if find.subject is :several_people(readings) { result == :mask(:ambiguous(readings)) }
+
+  // Whatever the subject, a stand-in isn't a real name or number, and is this subject's alone.
+  claim if result is :stand_in(text) { not @ledger.listed.has(words.key(text)) }
+  claim if result is :stand_in(text) {
+    match find.subject {
+      :person(person, _) => @ledger.owners.get(words.key(text)) == Original.person(person)
+      :number(key, _) => @ledger.owners.get(words.key(text)) == Original.number(key)
+      else => false
+    }
+  }
 
   match find.subject {
     :person(person, mention) => {
