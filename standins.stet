@@ -79,6 +79,18 @@ pub type Reason =
   // It may be one end of a number that overlaps the one beside it.
   | overlaps_number
 
+Reason is Shown {
+  fn text(self) -> Text {
+    match self {
+      :ambiguous(people) => "could mean {people.join(" or ")}"
+      :stand_in_is_listed => "its stand-in is a real name or number"
+      :stand_in_is_taken => "its stand-in would read the same as someone else's"
+      :contains_name => "has a listed name inside it"
+      :overlaps_number => "may be part of the number beside it"
+    }
+  }
+}
+
 // A range of bytes in one of the original documents, which are counted from 0.
 pub data Place { document: Size, start: Size, end: Size }
 

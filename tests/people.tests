@@ -24,6 +24,8 @@ test "a surname that two people share is masked and reported" {
   places = [Place { document: 0, start: 0, end: 5 }, Place { document: 0, start: 31, end: 36 }]
   expect batch.masked
     == [Masked { text: "Smith", reason: :ambiguous(["Ann Smith", "Bob Smith"]), places }]
+
+  expect "{batch.masked[0].reason}" == "could mean Ann Smith or Bob Smith"
 }
 
 test "initials that two people share are masked, even if one is never mentioned" {
