@@ -14,3 +14,22 @@
 4. A short form that could mean two people is never pinned on either. It's masked and reported.
 5. A replacement number has the shape of the original, and valid check digits.
 6. No listed name, and nothing that fits a listed shape, stays in a document unreported. All other text stays exactly as it was.
+
+## Other rules that a user would notice
+- Nobody can be unlisted, and no shape withdrawn, except by starting a new mapping.
+- A form that becomes ambiguous when a later batch lists someone is masked from then on. Someone who is listed but never mentioned counts too.
+- The longest form wins. "Ann Smith" is masked if Ann Smith and Ann Marie Smith are both listed.
+- Someone who isn't listed but shares a word with a listed person has that word replaced: Zed Smith becomes Zed Varga.
+- A nickname, a former surname, and each word of a compound name get the same stand-in as the main name. Particles such as "van" don't count alone.
+- All of a person's listed handles become their stand-in name, so two addresses of theirs at one domain can read alike. A handle that isn't listed keeps its digits.
+- A listed address is its owner's, even if the same mailbox at another domain is ambiguous. Its mailbox also counts by itself, unless it's generic (info, sales), all digits, or under three letters.
+- A capital after a small letter starts a new word, and so does a digit. So Ann is found in "DearAnn", and Donald in "McDonald".
+- Bare initials need capitals, unless they're a whole handle. In prose, "asmith" is a form, but "anns" and "lwu" (three letters) aren't.
+- A name inside a longer handle is only noticed if it has at least five letters, or fewer in a script whose letters take several bytes.
+- An ordinary word is a name after all in a handle, or after Mr, Mrs, Ms, Mx, Miss or Dr. The list applies only to the batch that it's passed with.
+- In Chinese, Japanese, Korean, Thai, Lao, Khmer and Burmese, a name is found anywhere in the text.
+- A number never starts or ends in the middle of a run of digits. It may have single spaces where its pattern has none only if its check digit is right.
+- Of numbers that overlap, one that's spaced like its pattern wins, then one whose check digit is right, then the longest, then the first.
+- A number keeps the stand-in that it got from the first shape that found it. `*` keeps a digit a digit and a letter a letter.
+- `:iban` keeps the IBAN's own two check digits valid, and not a country's further checks inside it.
+- An invented number is only known not to be one that was listed or found. It may be some stranger's.
