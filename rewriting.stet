@@ -37,18 +37,18 @@ fn Mapping.find_in(
 ) -> List<Find> {
   claim @keeps(old self)
 
-  all = words.split(document)
-  for word in all {
+  passage = Passage(document)
+  for word in passage.words {
     if word.kind != :digits { vocabulary.add(word.key) }
   }
 
-  found = shapes.find(document, all, @templates)
+  found = shapes.find(passage, @templates)
   for number in found.numbers { @list_number(number.key) }
 
-  people = mentions.find(document, all, @directory, found.numbers.map(number => number.span))
+  people = mentions.find(passage, @directory, found.numbers.map(number => number.span))
   var finds = List<Find>()
   for mention in people {
-    finds.push(Find { span: mention.span, subject: @subject_of(document, mention, ordinary_words) })
+    finds.push(Find { span: mention.span, subject: @subject_of(passage, mention, ordinary_words) })
   }
 
   for number in found.numbers {
@@ -56,14 +56,19 @@ fn Mapping.find_in(
   }
 
   for span in found.scraps { finds.push(Find { span, subject: :scrap }) }
-  for span in mentions.find_buried(document, all, @directory) {
+  for span in mentions.find_buried(passage, @directory) {
     finds.push(Find { span, subject: :buried_name })
   }
 
   merged(finds)
 }
 
-fn Mapping.subject_of(self, document: Str, mention: Mention, ordinary_words: Set<Text>) -> Subject {
+fn Mapping.subject_of(
+  self,
+  passage: Passage,
+  mention: Mention,
+  ordinary_words: Set<Text>,
+) -> Subject {
   // A mention is only pinned on someone if none of its readings could mean anyone else.
   claim if result is :person(person, _) {
     every reading in mention.readings {
@@ -71,7 +76,7 @@ fn Mapping.subject_of(self, document: Str, mention: Mention, ordinary_words: Set
     }
   }
 
-  if ordinary.is_word(document, mention, ordinary_words) { return :ordinary_word }
+  if ordinary.is_word(passage, mention, ordinary_words) { return :ordinary_word }
   person = @directory.sole_person(mention.readings) else return :several_people(mention.readings)
   :person(person, mention)
 }
@@ -164,7 +169,7 @@ fn Mapping.write(
     copied = end
     original = document[start..end]
     place = Place { document: index, start, end }
-    match @replacement(document, find) {
+    match @replacement(original, find.subject) {
       :stand_in(text) => written.add(text)
       :mask(cause) => {
         written.add(mask_for(find.subject))
@@ -180,30 +185,30 @@ fn Mapping.write(
   written + document[copied..]
 }
 
-fn Mapping.replacement(edit self, document: Str, find: Find) -> Replacement {
+fn Mapping.replacement(edit self, original: Str, subject: Subject) -> Replacement {
   claim @keeps(old self)
-  claim if find.subject is :several_people(readings) { result == :mask(:ambiguous(readings)) }
+  claim if subject is :several_people(readings) { result == :mask(:ambiguous(readings)) }
 
   // Whatever the subject, a stand-in isn't a real name or number, and is this subject's alone.
   claim if result is :stand_in(text) { not @ledger.listed.has(words.key(text)) }
   claim if result is :stand_in(text) {
-    match find.subject {
+    match subject {
       :person(person, _) => @ledger.owners.get(words.key(text)) == Original.person(person)
       :number(key, _) => @ledger.owners.get(words.key(text)) == Original.number(key)
       else => false
     }
   }
 
-  match find.subject {
+  match subject {
     :person(person, mention) => {
       stand_in = @ledger.stand_ins[:person(person)]
-      written = names.write_like(document, mention, stand_in)
+      written = names.write_like(mention, stand_in)
       approve(edit @ledger, :person(person), written)
     }
     :several_people(readings) => :mask(:ambiguous(readings))
     :number(key, _) => {
       stand_in = @ledger.stand_ins[:number(key)][0].key
-      written = numbers.write_like(document[find.span.start..find.span.end], stand_in)
+      written = numbers.write_like(original, stand_in)
       approve(edit @ledger, :number(key), written)
     }
     :ordinary_word => :unchanged

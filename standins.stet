@@ -16,7 +16,7 @@ import ./internal/names { Supply }
 import ./internal/numbers
 import ./internal/ordinary
 import ./internal/shapes { Template }
-import ./internal/words { Span }
+import ./internal/words { Passage, Span }
 
 pub type Person = forms.Person
 pub type Shape = shapes.Shape
@@ -172,7 +172,7 @@ fn Mapping.list(edit self, listing: Listing) fails Problem {
     key = words.key(number)
 
     // A number that isn't found as it's listed would be missed in the documents too.
-    found = shapes.find(number, words.split(number), @templates)
+    found = shapes.find(Passage(number), @templates)
     if not found.numbers.any(it => it.key == key) { fail :number_fits_no_shape(at) }
     @list_number(key)
   }

@@ -34,6 +34,7 @@ internal fn Check.complete(self, key: [u8]) -> List<u8>? {
   claim if result is some(number) { @accepts(number) and number.size == key.size }
 
   positions = @positions(key.size)
+  if positions.any(at => key.get(at) is none) { return none }
   var number = copy key
   for value in 0..10.pow(positions.size) {
     digits = value.zero_pad(positions.size)

@@ -43,3 +43,7 @@ test "an IBAN's check digits run from 02 to 98" {
     expect number[2..4].parse_digits(10) is some(2..=98)
   }
 }
+
+test "a number with no room for its check digits can't be completed" {
+  expect Check.luhn.complete("") is none and Check.iban.complete("gb0") is none
+}

@@ -1,7 +1,7 @@
 // Recognizes email addresses and user names, where a name may be run together more freely.
 
 import unicode
-import ./words { Word }
+import ./words { Passage }
 
 // - plain: ordinary text.
 // - mailbox: what comes before the @ of an address.
@@ -20,11 +20,11 @@ const generic_mailboxes: List<Text> = """
   .map(word => "{word}")
 
 // Returns the run that each word is in.
-pub fn runs(text: Str, all: [Word]) -> List<Run> {
+pub fn runs(passage: Passage) -> List<Run> {
   var found = List<Run>(), first = 0
-  for end in 1..=all.size {
-    if end < all.size and is_joined(text, all, end) { continue }
-    found.grow_to(end, Run { first, end, kind: kind_of(text, all, first, end) })
+  for end in 1..=passage.words.size {
+    if end < passage.words.size and is_joined(passage, end) { continue }
+    found.grow_to(end, Run { first, end, kind: kind_of(passage, first, end) })
     first = end
   }
 
@@ -52,18 +52,18 @@ pub fn is_connector(gap: Str) -> Bool {
   gap.char_list() is [c] and (c is '.' | '_' | '+' or words.is_dash(c))
 }
 
-fn is_joined(text: Str, all: [Word], at: Size) -> Bool {
-  if all[at - 1].kind == :glyph or all[at].kind == :glyph { return false }
-  gap = words.gap_before(text, all, at)
+fn is_joined(passage: Passage, at: Size) -> Bool {
+  if passage.words[at - 1..at + 1].any(word => word.kind == :glyph) { return false }
+  gap = passage.gap_before(at)
   (gap is "'" | "’" or gap.bytes.all(byte => byte is '.' | '_' | '+' | '-'))
     and not gap.contains("..")
     and not gap.contains("--")
 }
 
-fn kind_of(text: Str, all: [Word], first: Size, end: Size) -> Kind {
-  after = words.gap_before(text, all, end)
-  if end < all.size and after.trim_start_chars("_") == "@" { return :mailbox }
-  if words.gap_before(text, all, first).trim_end_chars("_").ends_with("@") { return :after_at }
-  has_digits = all[first..end].any(word => word.kind == :digits)
-  if has_digits or text[all[first].start..all[end - 1].end].has('_') { :coded } else { :plain }
+fn kind_of(passage: Passage, first: Size, end: Size) -> Kind {
+  after = passage.gap_before(end)
+  if end < passage.words.size and after.trim_start_chars("_") == "@" { return :mailbox }
+  if passage.gap_before(first).trim_end_chars("_").ends_with("@") { return :after_at }
+  has_digits = passage.words[first..end].any(word => word.kind == :digits)
+  if has_digits or passage.slice(first, end).has('_') { :coded } else { :plain }
 }

@@ -4,7 +4,7 @@ import unicode
 import ./directory { Directory }
 import ./forms { Piece, Role }
 import ./handles { Run, is_connector }
-import ./words { Span, Word }
+import ./words { Passage, Span, Word }
 
 // Shorter names turn up inside other words by chance, as Port does in support@mail.com.
 const shortest_buried_name = 5
@@ -14,15 +14,20 @@ const shortest_buried_name = 5
 pub data Segment { role: Role, span: Span, is_glued: Bool }
 
 // `readings` has every reading that fits, and `segments` are those of the first.
-pub data Mention { span: Span, readings: List<Size>, segments: List<Segment>, is_handle: Bool }
+pub data Mention {
+  span: Span,
+  text: Text,
+  readings: List<Size>,
+  segments: List<Segment>,
+  is_handle: Bool,
+}
 
 // A mention, and the word after it.
 type Match { mention: Mention, end: Size }
 
 // `runs` has an item for each word, and `splits_number` for each gap.
 type Search {
-  text: Str,
-  all: [Word],
+  passage: read Passage,
   directory: read Directory,
   runs: List<Run>,
   splits_number: List<Bool>,
@@ -30,11 +35,11 @@ type Search {
 
 // Mentions come back in the order of the text, and don't overlap. The longest one wins. None
 // takes in just part of one of `numbers`, which would leave the rest of it showing.
-pub fn find(text: Str, all: [Word], directory: Directory, numbers: [Span] = []) -> List<Mention> {
-  runs = handles.runs(text, all)
-  search = Search { text, all, directory, runs, splits_number: gaps_inside(numbers, all) }
+pub fn find(passage: Passage, directory: Directory, numbers: [Span] = []) -> List<Mention> {
+  runs = handles.runs(passage)
+  search = Search { passage, directory, runs, splits_number: gaps_inside(numbers, passage.words) }
   var mentions = List<Mention>(), next = 0
-  for first in 0..all.size {
+  for first in 0..passage.words.size {
     if first < next { continue }
     matches = search.matches_at(first)
     best = matches.last_where(found => not search.runs_into_next_name(first, found)) else continue
@@ -47,11 +52,12 @@ pub fn find(text: Str, all: [Word], directory: Directory, numbers: [Span] = []) 
 
 // Returns the words in handles that have a listed name somewhere in them, as "smithfamily" has.
 // They may also be part of a mention.
-pub fn find_buried(text: Str, all: [Word], directory: Directory) -> List<Span> {
+pub fn find_buried(passage: Passage, directory: Directory) -> List<Span> {
   var spans = List<Span>()
-  for at, run in handles.runs(text, all) {
-    if run.kind != :plain and all[at].kind == :letters and has_name_inside(all[at].key, directory) {
-      spans.push(Span { start: all[at].start, end: all[at].end })
+  for at, run in handles.runs(passage) {
+    word = passage.words[at]
+    if run.kind != :plain and word.kind == :letters and has_name_inside(word.key, directory) {
+      spans.push(passage.span(at, at + 1))
     }
   }
 
@@ -68,12 +74,17 @@ fn has_name_inside(key: Str, directory: Directory) -> Bool {
   false
 }
 
+// Returns part of a mention, by its offsets in the whole passage.
+pub fn Mention.slice(self, start: Size, end: Size) -> Str {
+  @text[start - @span.start..end - @span.start]
+}
+
 // Says whether a mention is written as a handle or a file name is, with no room for a space.
-pub fn Mention.is_run_together(self, text: Str) -> Bool {
+pub fn Mention.is_run_together(self) -> Bool {
   if @is_handle { return true }
   @segments.count(segment => segment.role != :plural) > 1
     and not @segments.all(is_initial)
-    and not text[@span.start..@span.end].char_list().any(words.is_blank)
+    and not @text.char_list().any(words.is_blank)
 }
 
 fn gaps_inside(spans: [Span], all: [Word]) -> List<Bool> {
@@ -90,8 +101,8 @@ fn gaps_inside(spans: [Span], all: [Word]) -> List<Bool> {
 fn Search.matches_at(self, first: Size) -> List<Match> {
   if @listed_address(first) is some(found) { return [found] }
   var matches = List<Match>(), key = ""
-  for end in first + 1..=@all.size {
-    key.add(@all[end - 1].key)
+  for end in first + 1..=@passage.words.size {
+    key.add(@passage.words[end - 1].key)
     if key.size > @directory.longest_key { break }
     if @directory.readings_by_key.get(key) is some(readings) {
       if @mention(first, end, readings) is some(mention) { matches.push(Match { mention, end }) }
@@ -108,27 +119,31 @@ fn Search.listed_address(self, first: Size) -> Match? {
   Run { end, kind, .. } = @runs[first]
   if kind != :mailbox or @runs[first].first != first { return none }
   if @splits_number[first] or @splits_number[end] { return none }
-  address = try handles.address_key(@text[@all[first].start..@all[@runs[end].end - 1].end])
+  address = try handles.address_key(@passage.slice(first, @runs[end].end))
   reading = try @directory.reading_by_address.get(address)
 
   // A mailbox that's made from its owner's name keeps that form.
   owner = @directory.readings[reading].people[0]
-  key = @all[first..end].map(word => word.key).join("")
+  key = @passage.key(first, end)
   own_forms = @directory.readings_of(key, owner)
-  span = @span(first, end)
+  span = @passage.span(first, end)
   segments: List<Segment> = match @mention(first, end, own_forms) {
     some(mention) => mention.segments
     none => [Segment { role: :handle, span, is_glued: false }]
   }
 
-  Match { mention: Mention { span, readings: [reading], segments, is_handle: true }, end }
+  text = @passage.slice(first, end)
+  Match { mention: Mention { span, text, readings: [reading], segments, is_handle: true }, end }
 }
 
 // "Lee, Ann Smith" and "Lee ann@mail.com" are each two mentions, even if Ann Lee is listed.
 fn Search.runs_into_next_name(self, first: Size, found: Match) -> Bool {
   for at in first + 1..found.end {
     starts_handle = @runs[at].first == at and @runs[at].kind != :plain
-    if starts_handle and @runs[at].kind == :mailbox and @all[at].kind != :glyph { return true }
+    if starts_handle and @runs[at].kind == :mailbox and @passage.words[at].kind != :glyph {
+      return true
+    }
+
     if starts_handle or @gap(at).has(',') {
       if @matches_at(at).any(next => next.end > found.end) { return true }
     }
@@ -149,7 +164,13 @@ fn Search.mention(self, first: Size, end: Size, candidates: [Size]) -> Mention? 
 
   if readings.is_empty() { return none }
   is_handle = @is_in_handle(first, end)
-  Mention { span: @span(first, end), readings, segments: first_segments, is_handle }
+  Mention {
+    span: @passage.span(first, end),
+    text: @passage.slice(first, end),
+    readings,
+    segments: first_segments,
+    is_handle,
+  }
 }
 
 // Divides the words from `first` among the pieces of a form that has their key. Returns none if
@@ -157,16 +178,16 @@ fn Search.mention(self, first: Size, end: Size, candidates: [Size]) -> Mention? 
 fn Search.segments(self, first: Size, pieces: [Piece]) -> List<Segment>? {
   var segments = List<Segment>(), at = first, used = 0
   for piece in pieces {
-    start = words.offset_in(@text, @all[at], used)
+    start = @passage.offset_in(at, used)
     is_glued = used > 0
     var filled = 0, end = start
     while filled < piece.size {
       if filled > 0 and not @may_join_words(at, piece, filled) { return none }
-      step = min(piece.size - filled, @all[at].key.size - used)
+      step = min(piece.size - filled, @passage.words[at].key.size - used)
       filled += step
       used += step
-      end = words.offset_in(@text, @all[at], used)
-      if used == @all[at].key.size {
+      end = @passage.offset_in(at, used)
+      if used == @passage.words[at].key.size {
         at += 1
         used = 0
       }
@@ -186,7 +207,7 @@ fn Search.may_join_words(self, at: Size, piece: Piece, filled: Size) -> Bool {
   if gap.is_empty() { return true }
   if not piece.breaks.has(filled) { return false }
   if piece.role == :handle and not gap.char_list().any(words.is_blank) { return not gap.has('@') }
-  may_be_abbreviated = @all[at - 1].key.char_count() <= 2
+  may_be_abbreviated = @passage.words[at - 1].key.char_count() <= 2
   rest = if may_be_abbreviated { gap.trim_prefix(".") } else { gap }
   is_connector(gap)
     or rest.char_list().all(c => words.is_blank(c) or words.is_dash(c) or words.is_apostrophe(c))
@@ -215,7 +236,7 @@ fn Search.may_follow(self, previous: Segment, next: Segment) -> Bool {
     return next.is_glued and words.case_of(@at(previous)) != :lower
   }
 
-  gap = @text[previous.span.end..next.span.start]
+  gap = @passage.text[previous.span.end..next.span.start]
   is_connector(gap) or match unicode.trim_where(gap, words.is_blank) {
     "" => true
     "." => is_initial(previous)
@@ -226,7 +247,7 @@ fn Search.may_follow(self, previous: Segment, next: Segment) -> Bool {
 
 // "A.S.", "A. S." and "AS" are initials. "as", "A S", "iOS" and the end of "U.A.S." aren't.
 fn Search.are_bare_initials(self, first: Size, end: Size) -> Bool {
-  words.case_of(@text[@all[first].start..@all[end - 1].end]) == :upper
+  words.case_of(@passage.slice(first, end)) == :upper
     and every at in first + 1..end { @gap(at).starts_with(".") }
     and not @is_attached(first, first - 1)
     and not @is_attached(end, end)
@@ -235,7 +256,7 @@ fn Search.are_bare_initials(self, first: Size, end: Size) -> Bool {
 // "A. Smith", "a. smith" and "asmith" open with an initial. "a smith" and "it's Smith" don't.
 fn Search.may_open_with_initial(self, first: Size, segments: [Segment]) -> Bool {
   // A letter before a very short surname is too often a plain word, as "the" is for Tom He.
-  if segments[1].is_glued { return @all[first].key.char_count() > 3 }
+  if segments[1].is_glued { return @passage.words[first].key.char_count() > 3 }
   is_a_word = @at(segments[0]) is "a" | "i" | "I" and @gap(first + 1).is_blank()
   is_suffix = first > 0 and @gap(first).char_list() is [c] and words.is_apostrophe(c)
   not is_a_word and not is_suffix and not @is_attached(first, first - 1)
@@ -247,8 +268,9 @@ fn Search.may_close_with_initial(self, end: Size, segments: [Segment]) -> Bool {
   if last.is_glued { return false }
   after = @gap(end)
   is_a_word = @at(last) is "a" | "A" | "i" | "I" and not after.starts_with(".")
-  is_prefix =
-    end < @all.size and after.char_list() is [c] and (words.is_apostrophe(c) or words.is_dash(c))
+  is_prefix = end < @passage.words.size
+    and after.char_list() is [c]
+    and (words.is_apostrophe(c) or words.is_dash(c))
 
   not is_a_word and not is_prefix and not @is_attached(end, end)
 }
@@ -256,7 +278,7 @@ fn Search.may_close_with_initial(self, end: Size, segments: [Segment]) -> Bool {
 // Says whether gap `at` ties a mention to the word `neighbor`, because they touch, or because
 // they're both part of an abbreviation.
 fn Search.is_attached(self, at: Size, neighbor: Int) -> Bool {
-  word = @all.get(neighbor) else return false
+  word = @passage.words.get(neighbor) else return false
   word.kind != :glyph and (@gap(at).is_empty() or (@gap(at) == "." and word.key.size == 1))
 }
 
@@ -264,12 +286,8 @@ fn Search.is_in_handle(self, first: Size, end: Size) -> Bool {
   @runs[first].kind != :plain and end <= @runs[first].end
 }
 
-fn Search.span(self, first: Size, end: Size) -> Span {
-  Span { start: @all[first].start, end: @all[end - 1].end }
-}
+fn Search.gap(self, at: Size) -> Str { @passage.gap_before(at) }
 
-fn Search.gap(self, at: Size) -> Str { words.gap_before(@text, @all, at) }
-
-fn Search.at(self, segment: Segment) -> Str { @text[segment.span.start..segment.span.end] }
+fn Search.at(self, segment: Segment) -> Str { @passage.text[segment.span.start..segment.span.end] }
 
 fn is_initial(segment: Segment) -> Bool { segment.role is :initial(_) }

@@ -14,7 +14,7 @@ const people: List<Person> = [
 fn marked(text: Str) -> Text {
   var directory = Directory.new(), shown = "", copied = 0
   for person in people { _ = directory.add(person) }
-  for mention in find(text, words.split(text), directory) {
+  for mention in find(words.Passage(text), directory) {
     Span { start, end } = mention.span
     who = directory.sole_person(mention.readings).map(person => "{person}") else "?"
     shown.add("{text[copied..start]}[{who} {text[start..end]}]")

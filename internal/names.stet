@@ -72,13 +72,13 @@ pub fn Supply.assign(edit self, edit ledger: Ledger, directory: Directory, perso
 }
 
 // Writes a stand-in in the same form as a mention, with the same case and punctuation.
-pub fn write_like(document: Str, mention: Mention, stand_in: [Alias]) -> Text {
-  is_compact = mention.is_run_together(document)
+pub fn write_like(mention: Mention, stand_in: [Alias]) -> Text {
+  is_compact = mention.is_run_together()
   var written = "", copied = mention.span.start
   for segment in mention.segments {
-    written.add(document[copied..segment.span.start])
+    written.add(mention.slice(copied, segment.span.start))
     copied = segment.span.end
-    original = document[segment.span.start..segment.span.end]
+    original = mention.slice(segment.span.start, segment.span.end)
     style = words.case_of(original)
     written.add(match segment.role {
       :whole(part) => in_case(spelled(stand_in[Int(part)], is_compact), style)

@@ -41,8 +41,8 @@ test "initials that are real are avoided while there's a choice" (seed: u64) {
 fn rewritten(text: Str) -> Text {
   var directory = Directory.new()
   _ = directory.add(ann)
-  mention = mentions.find(text, words.split(text), directory)[0]
-  write_like(text, mention, [Alias("Émile"), Alias("O'Neil"), Alias("Jo")])
+  mention = mentions.find(words.Passage(text), directory)[0]
+  write_like(mention, [Alias("Émile"), Alias("O'Neil"), Alias("Jo")])
 }
 
 test rewritten {

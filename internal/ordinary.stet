@@ -3,6 +3,7 @@
 
 import unicode
 import ./mentions { Mention }
+import ./words { Passage }
 
 // The lines are names, then an initial and a surname run together, and then initials.
 pub const english: List<Text> = """
@@ -15,11 +16,10 @@ pub const english: List<Text> = """
 
 // A word has to be written exactly as it is in `ordinary`, apart from a closing dot. It's still a
 // name in a handle, or after a title.
-pub fn is_word(document: Str, mention: Mention, ordinary: Set<Text>) -> Bool {
-  text = document[mention.span.start..mention.span.end]
-  (ordinary.has(text) or ordinary.has("{text}."))
+pub fn is_word(passage: Passage, mention: Mention, ordinary: Set<Text>) -> Bool {
+  (ordinary.has(mention.text) or ordinary.has("{mention.text}."))
     and not mention.is_handle
-    and not ends_with_title(document[..mention.span.start])
+    and not ends_with_title(passage.text[..mention.span.start])
 }
 
 fn ends_with_title(text: Str) -> Bool {

@@ -1,7 +1,7 @@
 // Reads the shapes of identifiers, and finds the numbers in a text that fit them.
 
 import ./checks { Check }
-import ./words { Span, Word }
+import ./words { Passage, Span }
 
 // In a pattern, # is a digit, @ is a letter and * is either. Letters and digits stand for
 // themselves, and anything else marks a place where a number may be broken up.
@@ -51,12 +51,12 @@ pub fn Template.read(shape: Shape) -> Template? {
 }
 
 // Numbers come back in the order of the text, and don't overlap.
-pub fn find(text: Str, all: [Word], templates: [Template]) -> Found {
+pub fn find(passage: Passage, templates: [Template]) -> Found {
   var candidates = List<Candidate>()
-  for first in 0..all.size {
+  for first in 0..passage.words.size {
     for index, template in templates {
-      (end, is_regrouped) = template.end_of_match(text, all, first) else continue
-      key = all[first..end].map(word => word.key).join("")
+      (end, is_regrouped) = template.end_of_match(passage, first) else continue
+      key = passage.key(first, end)
       is_confirmed = template.shape.check != :unchecked and template.shape.check.accepts(key)
       if is_regrouped and not is_confirmed { continue }
       candidates.push(Candidate { first, end, key, template: index, is_confirmed, is_regrouped })
@@ -68,11 +68,11 @@ pub fn find(text: Str, all: [Word], templates: [Template]) -> Found {
   candidates.sort_by(
     candidate => (candidate.is_regrouped, not candidate.is_confirmed, -candidate.key.size)
   )
-  var numbers = List<Number>(), is_taken = List.filled(all.size, false)
+  var numbers = List<Number>(), is_taken = List.filled(passage.words.size, false)
   for candidate in candidates {
     if is_taken[candidate.first..candidate.end].has(true) { continue }
     for at in candidate.first..candidate.end { is_taken[at] = true }
-    span = Span { start: all[candidate.first].start, end: all[candidate.end - 1].end }
+    span = passage.span(candidate.first, candidate.end)
     numbers.push(Number { span, key: candidate.key, template: candidate.template })
   }
 
@@ -80,7 +80,7 @@ pub fn find(text: Str, all: [Word], templates: [Template]) -> Found {
   var scraps = List<Span>()
   for candidate in candidates {
     for at in candidate.first..candidate.end {
-      if not is_taken[at] { scraps.push(Span { start: all[at].start, end: all[at].end }) }
+      if not is_taken[at] { scraps.push(passage.span(at, at + 1)) }
       is_taken[at] = true
     }
   }
@@ -93,17 +93,17 @@ pub fn find(text: Str, all: [Word], templates: [Template]) -> Found {
 // Returns the word after a number that starts at word `first`, and whether it has spaces where the
 // pattern has none, as one that was read aloud may. Other separators there are more likely to mean
 // dates or prices.
-fn Template.end_of_match(self, text: Str, all: [Word], first: Size) -> (Size, Bool)? {
+fn Template.end_of_match(self, passage: Passage, first: Size) -> (Size, Bool)? {
   var filled = 0, is_regrouped = false
-  for at in first..all.size {
-    if not @fits_at(filled, all[at].key) { return none }
-    gap = words.gap_before(text, all, at)
+  for at in first..passage.words.size {
+    if not @fits_at(filled, passage.words[at].key) { return none }
+    gap = passage.gap_before(at)
     if at > first and not @may_have_gap(filled, gap) {
       if gap != " " { return none }
       is_regrouped = true
     }
 
-    filled += all[at].key.size
+    filled += passage.words[at].key.size
     if filled == @slots.size { return (at + 1, is_regrouped) }
   }
 

@@ -9,6 +9,9 @@ pub type Kind = letters | digits | glyph
 // The key is the word in lower case, without accents, and with digits from 0 to 9.
 pub data Word { start: Size, end: Size, kind: Kind, key: Text }
 
+// A text together with its words, so that the two can't get out of step.
+pub type Passage { pub readonly text: Str, pub readonly words: List<Word> }
+
 pub data Span { start: Size, end: Size }
 
 pub type Case = lower | upper | mixed
@@ -45,6 +48,8 @@ pub fn split(text: Str) -> List<Word> {
   words
 }
 
+pub fn Passage.new(text: Str) -> Passage { Passage { text, words: split(text) } }
+
 // Returns the keys of all the words in `text`, joined.
 pub fn key(text: Str) -> Text { split(text).map(word => word.key).join("") }
 
@@ -55,12 +60,13 @@ pub fn key_size(c: Char) -> Size {
   part.size
 }
 
-// Returns where in the text a word has spelled the first `used` bytes of its key.
-pub fn offset_in(text: Str, word: Word, used: Int) -> Size {
+// Returns where in the text word `index` has spelled the first `used` bytes of its key.
+pub fn Passage.offset_in(self, index: Size, used: Int) -> Size {
+  word = @words[index]
   if used == 0 { return word.start }
   if used == word.key.size { return word.end }
   var spelled = 0
-  for (at, c) in unicode.char_indices(text[word.start..word.end]) {
+  for (at, c) in unicode.char_indices(@text[word.start..word.end]) {
     size = key_size(c)
     if spelled >= used and size > 0 { return word.start + at }
     spelled += size
@@ -70,9 +76,22 @@ pub fn offset_in(text: Str, word: Word, used: Int) -> Size {
 }
 
 // Returns the text between word `at` and the one before it. There's a gap at each end, too.
-pub fn gap_before(text: Str, words: [Word], at: Size) -> Str {
-  start = if at == 0 { 0 } else { words[at - 1].end }
-  text[start..if at == words.size { text.size } else { words[at].start }]
+pub fn Passage.gap_before(self, at: Size) -> Str {
+  start = if at == 0 { 0 } else { @words[at - 1].end }
+  @text[start..if at == @words.size { @text.size } else { @words[at].start }]
+}
+
+// These three are about the words from `first` up to `end`.
+pub fn Passage.span(self, first: Size, end: Size) -> Span {
+  Span { start: @words[first].start, end: @words[end - 1].end }
+}
+
+pub fn Passage.slice(self, first: Size, end: Size) -> Str {
+  @text[@words[first].start..@words[end - 1].end]
+}
+
+pub fn Passage.key(self, first: Size, end: Size) -> Text {
+  @words[first..end].map(word => word.key).join("")
 }
 
 // A single capital is `mixed`, since nothing says that it's shouted.
