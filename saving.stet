@@ -91,8 +91,9 @@ fn Mapping.restore_person(edit self, entry: SavedPerson) -> Bool {
   true
 }
 
+// Which shape found a number isn't saved, so any shape that fits it will do.
 fn Mapping.restore_number(edit self, entry: SavedNumber) -> Bool {
-  stand_in = entry.stand_in else return true
-  numbers.have_same_shape(entry.original, stand_in)
+  stand_in = entry.stand_in else return @templates.any(template => template.fits(entry.original))
+  @templates.any(template => numbers.may_replace(template, entry.original, stand_in))
     and @ledger.assign(:number(entry.original), [Alias(stand_in)])
 }

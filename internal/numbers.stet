@@ -50,8 +50,16 @@ pub fn write_like(original: Str, key: Str) -> Text {
   written
 }
 
+// Says whether `stand_in` is one that this template could have given to `original`.
+pub fn may_replace(template: Template, original: [u8], stand_in: [u8]) -> Bool {
+  template.fits(original)
+    and template.fits(stand_in)
+    and have_same_shape(original, stand_in)
+    and template.shape.check.accepts(stand_in)
+}
+
 // Says whether two keys have their digits and their letters in the same places.
-pub fn have_same_shape(a: [u8], b: [u8]) -> Bool {
+fn have_same_shape(a: [u8], b: [u8]) -> Bool {
   a.size == b.size and every at in 0..a.size {
     (a[at].is_digit() and b[at].is_digit()) or (a[at] is 'a'..='z' and b[at] is 'a'..='z')
   }

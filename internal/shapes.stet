@@ -50,6 +50,9 @@ pub fn Template.read(shape: Shape) -> Template? {
   Template { shape, slots, breaks }
 }
 
+// Says whether a key has what each slot asks for. Its check digits may be wrong.
+pub fn Template.fits(self, key: [u8]) -> Bool { key.size == @slots.size and @fits_at(0, key) }
+
 // Numbers come back in the order of the text, and don't overlap.
 pub fn find(passage: Passage, templates: [Template]) -> Found {
   var candidates = List<Candidate>()

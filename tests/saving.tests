@@ -53,3 +53,37 @@ test "a damaged mapping is refused" {
 
   expect Mapping.from_json(saved.replace(good, bad)) fails DamagedMapping { .. }
 }
+
+// A mapping with a card's shape, two others, and one number.
+fn with_number(fields: Str) -> Text {
+  `{"people":[],"shapes":[{"pattern":"4### #### #### ####","check":"luhn"},`
+    + `{"pattern":"5### #### #### ####","check":"luhn"},{"pattern":"AC-**"}],`
+    + `"numbers":[{`
+    + fields
+    + `}]}`
+}
+
+fn reads(original: Str, stand_in: Str) -> Bool {
+  text = with_number(`"original":"` + original + `","stand_in":"` + stand_in + `"`)
+  _ = Mapping.from_json(text) catch _ { return false }
+  true
+}
+
+// A saved stand-in has to have its original's shape, and a valid check digit.
+test reads {
+  "4111111111111111", "4000000000000002" => true
+  "4111111111111112", "4000000000000002" => true
+  "5555555555554444", "5000000000000009" => true
+  "4111111111111111", "4000000000000001" => false
+  "4111111111111111", "5000000000000009" => false
+  "6111111111111111", "4000000000000002" => false
+  "acx1", "acy2"                         => true
+  "acx1", "ac2y"                         => false
+  "acx1", "ady2"                         => false
+  "acx1", "acY2"                         => false
+}
+
+test "a saved number that no shape would find is refused, since it could be invented" {
+  original = each("4111-1111-1111-1111", "ACX1", "411", "")
+  expect Mapping.from_json(with_number(`"original":"` + original + `"`)) fails DamagedMapping { .. }
+}
