@@ -10,27 +10,62 @@ import ./words
 pub fn assign(edit ledger: Ledger, key: Str, template: Template, edit rng: Rng) -> Bool {
   claim ledger.keeps(old ledger)
 
+  stand_in = invent(ledger, template, outline(key), edit rng) else return false
+  ledger.assign(:number(key), [Alias { text: stand_in, key: stand_in }])
+}
+
+// Two numbers with the same outline would be given the same stand-in, so it tells nothing more
+// about which of them it hides.
+pub fn stand_in_hides_original(
+  ledger: Ledger,
+  template: Template,
+  rng: Rng,
+  a: Str,
+  b: Str,
+) -> ProofOnly<Bool> {
+  require a.size == b.size and every at in 0..a.size { a[at].is_digit() == b[at].is_digit() }
+  require not ledger.stand_ins.has(:number(a)) and not ledger.stand_ins.has(:number(b))
+
+  claim result
+
+  var with_a = copy ledger, with_b = copy ledger, rng_a = copy rng, rng_b = copy rng
+  has_a = assign(edit with_a, a, template, edit rng_a)
+  has_b = assign(edit with_b, b, template, edit rng_b)
+  proof_only(
+    has_a == has_b
+      and with_a.stand_ins.get(:number(a)) == with_b.stand_ins.get(:number(b))
+      and identical(rng_a, rng_b)
+  )
+}
+
+// Says which places have a digit. It's all that a stand-in may take from its original.
+fn outline(key: [u8]) -> List<Bool> { key.map(byte => byte.is_digit()) }
+
+fn invent(ledger: Ledger, template: Template, is_digit: [Bool], edit rng: Rng) -> Text? {
   check = template.shape.check
-  check_positions = check.positions(key.size)
-  var draft = copy key.bytes, varied = List<Size>()
+  check_positions = check.positions(is_digit.size)
+  var draft = List<u8>(), varied = List<Size>()
   for at, slot in template.slots {
-    if slot is :fixed(_) or check_positions.has(at) { continue }
-    varied.push(at)
-    draft[at] = u8(if key[at].is_digit() { '0' + rng.below(10) } else { 'a' + rng.below(26) })
+    if slot is :fixed(byte) {
+      draft.push(byte)
+    } else if check_positions.has(at) {
+      draft.push('0')
+    } else {
+      varied.push(at)
+      draft.push(u8(if is_digit[at] { '0' + rng.below(10) } else { 'a' + rng.below(26) }))
+    }
   }
 
   // Counting on from a random start finds the last free number, where more draws might not.
   start = copy draft
   loop {
-    invariant ledger.keeps(old ledger)
-
     if check.complete(draft) is some(bytes) {
-      stand_in = bytes.into_text() else panic("a number's key is ASCII")
-      if ledger.assign(:number(key), [Alias(stand_in)]) { return true }
+      number = bytes.into_text() else panic("a number's key is ASCII")
+      if ledger.is_free(number) { return number }
     }
 
     advance(edit draft, varied)
-    if draft == start { return false }
+    if draft == start { return none }
   }
 }
 

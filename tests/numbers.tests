@@ -1,3 +1,4 @@
+import random
 import standins { Batch, Listing, Mapping, Masked, Place, Pool, Shape }
 
 const card = Shape { pattern: "4### #### #### ####", check: :luhn }
@@ -124,4 +125,57 @@ test "a bad listing or pool is refused" {
 test "a listed number has to be written in a way that its shape would find" {
   listing = Listing { shapes: [Shape { pattern: "########" }], numbers: ["1234-5678"] }
   expect standins.rewrite([], listing, pool, Mapping.new()) fails :number_fits_no_shape(0)
+}
+
+// Fills a pattern's places from a seed. A * is a digit at an even position, and else a letter.
+fn filled(pattern: Str, seed: u64) -> Text {
+  var rng = random.new(seed), number = ""
+  for at, byte in pattern.bytes {
+    is_digit = byte == '#' or (byte == '*' and at % 2 == 0)
+    if is_digit {
+      number.add_int(rng.below(10))
+    } else {
+      number.push_char(Char(if byte is '@' | '*' { u8('A' + rng.below(26)) } else { byte }))
+    }
+  }
+
+  number
+}
+
+const long_shapes: List<Shape> = [
+  card,
+  iban,
+  Shape { pattern: "#############", check: :ean },
+  Shape { pattern: "#########", check: :aba },
+  Shape { pattern: "### ### ####", check: :mod11 },
+  Shape { pattern: "ID-********-@@@@-########-********-########" },
+]
+
+fn stand_in_for(original: Str, shape: Shape, random_numbers: [u64]) -> Text {
+  listing = Listing { shapes: [shape] }
+  standins.rewrite([original], listing, Pool { random_numbers }, Mapping.new()).documents[0]
+}
+
+test "a stand-in is the same whichever number it hides" (a: u64, b: u64, seed: u64) {
+  for shape in long_shapes {
+    expect stand_in_for(filled(shape.pattern, a), shape, [seed])
+      == stand_in_for(filled(shape.pattern, b), shape, [seed])
+  }
+}
+
+test "every place that can vary takes every digit or letter" {
+  shape = long_shapes[each(0..long_shapes.size)]
+  originals = List.filled_by(400, seed => filled(shape.pattern, u64(seed)))
+  stand_ins = hide(originals, [shape]).documents
+  for at, byte in shape.pattern.bytes {
+    choices = if byte is not '#' | '@' | '*' {
+      1
+    } else if originals[0][at].is_digit() {
+      10
+    } else {
+      26
+    }
+
+    expect Set.of(stand_ins.map(stand_in => stand_in[at])).size == choices
+  }
 }
