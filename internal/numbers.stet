@@ -44,15 +44,18 @@ fn outline(key: [u8]) -> List<Bool> { key.map(byte => byte.is_digit()) }
 fn invent(ledger: Ledger, template: Template, is_digit: [Bool], edit rng: Rng) -> Text? {
   check = template.shape.check
   check_positions = check.positions(is_digit.size)
-  var draft = List<u8>(), varied = List<Size>()
+  var draft = List<u8>(), digits = List<Size>(), letters = List<Size>()
   for at, slot in template.slots {
     if slot is :fixed(byte) {
       draft.push(byte)
     } else if check_positions.has(at) {
       draft.push('0')
+    } else if is_digit[at] {
+      digits.push(at)
+      draft.push(u8('0' + rng.below(10)))
     } else {
-      varied.push(at)
-      draft.push(u8(if is_digit[at] { '0' + rng.below(10) } else { 'a' + rng.below(26) }))
+      letters.push(at)
+      draft.push(u8('a' + rng.below(26)))
     }
   }
 
@@ -62,9 +65,11 @@ fn invent(ledger: Ledger, template: Template, is_digit: [Bool], edit rng: Rng) -
     if check.complete(draft) is some(bytes) {
       number = bytes.into_text() else panic("a number's key is ASCII")
       if ledger.is_free(number) { return number }
+      advance(edit draft, letters)
     }
 
-    advance(edit draft, varied)
+    // If these digits have no check digit, other letters wouldn't help, and they're never tried.
+    if letters.all(at => draft[at] == start[at]) { advance(edit draft, digits) }
     if draft == start { return none }
   }
 }

@@ -179,3 +179,27 @@ test "every place that can vary takes every digit or letter" {
     expect Set.of(stand_ins.map(stand_in => stand_in[at])).size == choices
   }
 }
+
+test "digits that have no check digit are passed over, however many letters follow" (seed: u64) {
+  shape = Shape { pattern: "#-@@@@@@@@@@-#", check: :mod11 }
+  originals = List.filled_by(30, n => filled(shape.pattern, seed ^ u64(n)))
+  for stand_in in hide(originals, [shape]).documents {
+    expect (2 * Int(stand_in[0] - '0') + Int(stand_in[13] - '0')) % 11 == 0
+  }
+}
+
+test "a shape whose fixed digits have no check digit is used up at once" {
+  shape = Shape { pattern: "6-@@@@@@@@@@-#", check: :mod11 }
+  expect hide(["6-ABCDEFGHIJ-0"], [shape]) fails :numbers_used_up(shape.pattern)
+}
+
+test "the last free number is found among letters and digits" {
+  var all = List<Text>()
+  for letter in 'A'..='Z' {
+    for digit in 0..10 { all.push("{Char(letter)}{digit}") }
+  }
+
+  free = all.remove(each(0, 9, 137, 259))
+  listing = Listing { shapes: [Shape { pattern: "@#" }], numbers: all }
+  expect standins.rewrite(["M5"], listing, pool, Mapping.new()).documents == [free]
+}
