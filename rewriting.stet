@@ -27,6 +27,10 @@ table mask_for(subject: Subject) -> Str {
   :number(_, _) or :scrap => "[number]"
 }
 
+spec fn fits_its_template(subject: Subject, templates: [Template]) -> Bool {
+  if subject is :number(key, at) { shapes.is_described(key, at, templates) } else { true }
+}
+
 // Returns what has to be hidden in a document, in order. Its numbers are listed as real, and the
 // keys of its words are added to `vocabulary`.
 fn Mapping.find_in(
@@ -35,7 +39,8 @@ fn Mapping.find_in(
   ordinary_words: Set<Text>,
   edit vocabulary: Set<Text>,
 ) -> List<Find> {
-  claim @keeps(old self)
+  claim @keeps(old self) and identical(@templates, old @templates)
+  claim every find in result { fits_its_template(find.subject, @templates) }
 
   passage = Passage(document)
   for word in passage.words {
@@ -84,6 +89,8 @@ fn Mapping.subject_of(
 // Puts finds in order. One that's inside an earlier one, as a number may be inside a name, is
 // dropped.
 fn merged(take finds: List<Find>) -> List<Find> {
+  claim every find in result { (old finds).has(find) }
+
   finds.sort_by_int(find => find.span.start)
   var kept = List<Find>()
   for find in take finds {
@@ -95,6 +102,10 @@ fn merged(take finds: List<Find>) -> List<Find> {
 }
 
 fn Mapping.assign_numbers(edit self, finds: [List<Find>], edit rng: Rng) fails Problem {
+  proved require every in_document in finds {
+    every find in in_document { fits_its_template(find.subject, @templates) }
+  }
+
   claim @keeps(old self)
 
   for in_document in finds {

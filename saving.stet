@@ -95,5 +95,5 @@ fn Mapping.restore_person(edit self, entry: SavedPerson) -> Bool {
 fn Mapping.restore_number(edit self, entry: SavedNumber) -> Bool {
   stand_in = entry.stand_in else return @templates.any(template => template.fits(entry.original))
   @templates.any(template => numbers.may_replace(template, entry.original, stand_in))
-    and @ledger.assign(:number(entry.original), [Alias(stand_in)])
+    and @ledger.assign(:number(entry.original), [Alias { text: stand_in, key: stand_in }])
 }

@@ -52,6 +52,8 @@ pub type Mapping {
   // The keys of the real numbers, whether they were listed or found.
   numbers: Set<Text>,
 }
+  // Every number's stand-in has its shape, and valid check digits.
+  claim numbers.are_replacements(@ledger, @templates)
 
 // Only `documents` is meant to be shared. The rest holds originals.
 pub data Batch {

@@ -32,6 +32,11 @@ internal fn Check.positions(self, size: Size) -> List<Int> {
 // Returns the number with its check digits put right, or none if no digits would do.
 internal fn Check.complete(self, key: [u8]) -> List<u8>? {
   claim if result is some(number) { @accepts(number) and number.size == key.size }
+  claim if result is some(number) {
+    every at in 0..key.size {
+      if @positions(key.size).has(at) { number[at].is_digit() } else { number[at] == key[at] }
+    }
+  }
 
   positions = @positions(key.size)
   if positions.any(at => key.get(at) is none) { return none }

@@ -52,6 +52,9 @@ pub fn Ledger.assign(edit self, original: Original, aliases: [Alias]) -> Bool {
   }
 
   claim @keeps(old self)
+  claim every other: Original {
+    other == original or @stand_ins.get(other) == (old @stand_ins).get(other)
+  }
 
   if @stand_ins.has(original) or not aliases.all(alias => @is_free(alias.key)) { return false }
   for at, alias in aliases {

@@ -53,6 +53,9 @@ pub fn Supply.new(
 // Gives a person their stand-in. Returns false if there aren't enough names left.
 pub fn Supply.assign(edit self, edit ledger: Ledger, directory: Directory, person: Size) -> Bool {
   claim ledger.keeps(old ledger)
+  claim every key: Text {
+    ledger.stand_ins.get(:number(key)) == (old ledger).stand_ins.get(:number(key))
+  }
 
   has_middle_name = directory.members[person].has_middle_name
   if @family.is_empty() or @given.size < if has_middle_name { 2 } else { 1 } { return false }

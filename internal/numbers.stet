@@ -2,13 +2,43 @@
 
 import random { Rng }
 import unicode
-import ./ledger { Alias, Ledger }
-import ./shapes { Template }
+import ./ledger { Alias, Ledger, Original }
+import ./shapes { Slot, Template }
 import ./words
+
+// Says that `stand_in` fits the template that `original` fits, has its digits and its letters in
+// the same places, and has valid check digits.
+pub spec fn is_replacement(template: Template, original: [u8], stand_in: [u8]) -> Bool {
+  template.describes(original)
+    and template.describes(stand_in)
+    and (every at in 0..original.size { stand_in[at].is_digit() == original[at].is_digit() })
+    and template.shape.check.accepts(stand_in)
+}
+
+// Says that each number's stand-in is a replacement by one of these templates.
+pub spec fn are_replacements(ledger: Ledger, templates: [Template]) -> Bool {
+  every original, aliases in ledger.stand_ins {
+    if original is :number(key) {
+      aliases.size == 1
+        and any template in templates { is_replacement(template, key, aliases[0].key) }
+    }
+  }
+}
 
 // Gives a number its stand-in. Returns false if every number of its shape is real or in use.
 pub fn assign(edit ledger: Ledger, key: Str, template: Template, edit rng: Rng) -> Bool {
+  proved require template.describes(key)
+
   claim ledger.keeps(old ledger)
+  claim if result {
+    ledger.stand_ins.get(:number(key)) is some([alias]) and is_replacement(template, key, alias.key)
+  }
+
+  claim every other: Original {
+    if not result or other != :number(key) {
+      ledger.stand_ins.get(other) == (old ledger).stand_ins.get(other)
+    }
+  }
 
   stand_in = invent(ledger, template, outline(key), edit rng) else return false
   ledger.assign(:number(key), [Alias { text: stand_in, key: stand_in }])
@@ -23,8 +53,9 @@ pub fn stand_in_hides_original(
   a: Str,
   b: Str,
 ) -> ProofOnly<Bool> {
-  require a.size == b.size and every at in 0..a.size { a[at].is_digit() == b[at].is_digit() }
-  require not ledger.stand_ins.has(:number(a)) and not ledger.stand_ins.has(:number(b))
+  proved require template.describes(a) and template.describes(b)
+  proved require every at in 0..a.size { a[at].is_digit() == b[at].is_digit() }
+  proved require not ledger.stand_ins.has(:number(a)) and not ledger.stand_ins.has(:number(b))
 
   claim result
 
@@ -41,11 +72,37 @@ pub fn stand_in_hides_original(
 // Says which places have a digit. It's all that a stand-in may take from its original.
 fn outline(key: [u8]) -> List<Bool> { key.map(byte => byte.is_digit()) }
 
+spec fn suits(slot: Slot, is_digit: Bool) -> Bool {
+  match slot {
+    :digit => is_digit
+    :letter => not is_digit
+    :either => true
+    :fixed(byte) => byte.is_digit() == is_digit
+  }
+}
+
 fn invent(ledger: Ledger, template: Template, is_digit: [Bool], edit rng: Rng) -> Text? {
+  proved require is_digit.size == template.slots.size
+  proved require every at, slot in template.slots { suits(slot, is_digit[at]) }
+
+  claim if result is some(number) {
+    template.describes(number)
+      and (every at in 0..number.size { number[at].is_digit() == is_digit[at] })
+      and template.shape.check.accepts(number)
+  }
+
   check = template.shape.check
   check_positions = check.positions(is_digit.size)
   var draft = List<u8>(), digits = List<Size>(), letters = List<Size>()
   for at, slot in template.slots {
+    invariant draft.size == at
+    invariant every done in 0..at {
+      template.slots[done].describes(draft[done]) and draft[done].is_digit() == is_digit[done]
+    }
+
+    invariant every place in digits { place < at and template.slots[place] is not :fixed(_) }
+    invariant every place in letters { place < at and template.slots[place] is not :fixed(_) }
+
     if slot is :fixed(byte) {
       draft.push(byte)
     } else if check_positions.has(at) {
@@ -62,6 +119,9 @@ fn invent(ledger: Ledger, template: Template, is_digit: [Bool], edit rng: Rng) -
   // Counting on from a random start finds the last free number, where more draws might not.
   start = copy draft
   loop {
+    invariant template.describes(draft)
+    invariant every at in 0..draft.size { draft[at].is_digit() == is_digit[at] }
+
     if check.complete(draft) is some(bytes) {
       number = bytes.into_text() else panic("a number's key is ASCII")
       if ledger.is_free(number) { return number }
@@ -92,6 +152,8 @@ pub fn write_like(original: Str, key: Str) -> Text {
 
 // Says whether `stand_in` is one that this template could have given to `original`.
 pub fn may_replace(template: Template, original: [u8], stand_in: [u8]) -> Bool {
+  claim if result { is_replacement(template, original, stand_in) }
+
   template.fits(original)
     and template.fits(stand_in)
     and have_same_shape(original, stand_in)
@@ -116,14 +178,21 @@ fn styled_like(model: Char, byte: u8) -> Char {
 
 // Moves to the next number, as an odometer does.
 fn advance(edit draft: [u8], varied: [Size]) {
+  claim every at in 0..draft.size {
+    (draft[at].is_digit() == (old draft)[at].is_digit())
+      and ((draft[at] is 'a'..='z') == ((old draft)[at] is 'a'..='z'))
+      and (varied.has(at) or draft[at] == (old draft)[at])
+  }
+
   for at in reverse varied {
     match draft[at] {
       '9' => draft[at] = '0'
       'z' => draft[at] = 'a'
-      else => {
+      '0'..='8' | 'a'..='y' => {
         draft[at] += 1
         return
       }
+      else => panic("only digits and letters vary")
     }
   }
 }

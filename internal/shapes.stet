@@ -15,6 +15,7 @@ pub type Template {
   // The slots that may have a separator before them.
   breaks: Set<Int>,
 }
+  claim every at in @shape.check.positions(@slots.size) { @slots.get(at) == Slot.digit }
 
 // `template` is a position in the list that was searched for.
 pub data Number { span: Span, key: Text, template: Size }
@@ -50,21 +51,38 @@ pub fn Template.read(shape: Shape) -> Template? {
   Template { shape, slots, breaks }
 }
 
-// Says whether a key has what each slot asks for. Its check digits may be wrong.
-pub fn Template.fits(self, key: [u8]) -> Bool { key.size == @slots.size and @fits_at(0, key) }
+// Says that a key has what each slot asks for. Its check digits may be wrong.
+pub spec fn Template.describes(self, key: [u8]) -> Bool {
+  key.size == @slots.size and every at, slot in @slots { slot.describes(key[at]) }
+}
+
+pub spec fn Slot.describes(self, byte: u8) -> Bool {
+  match self {
+    :digit => '0' <= byte <= '9'
+    :letter => 'a' <= byte <= 'z'
+    :either => '0' <= byte <= '9' or 'a' <= byte <= 'z'
+    :fixed(wanted) => byte == wanted
+  }
+}
+
+pub fn Template.fits(self, key: [u8]) -> Bool {
+  claim result == @describes(key)
+
+  key.size == @slots.size and @fits_at(0, key)
+}
+
+// Says that a key fits the template at position `at`.
+pub spec fn is_described(key: Text, at: Size, templates: [Template]) -> Bool {
+  opaque
+
+  at < templates.size and templates[at].describes(key)
+}
 
 // Numbers come back in the order of the text, and don't overlap.
 pub fn find(passage: Passage, templates: [Template]) -> Found {
-  var candidates = List<Candidate>()
-  for first in 0..passage.words.size {
-    for index, template in templates {
-      (end, is_regrouped) = template.end_of_match(passage, first) else continue
-      key = passage.key(first, end)
-      is_confirmed = template.shape.check != :unchecked and template.shape.check.accepts(key)
-      if is_regrouped and not is_confirmed { continue }
-      candidates.push(Candidate { first, end, key, template: index, is_confirmed, is_regrouped })
-    }
-  }
+  claim every number in result.numbers { is_described(number.key, number.template, templates) }
+
+  var candidates = find_candidates(passage, templates)
 
   // "2026 4111 1111 1111 1111" fits a card's shape in two places, and the check digit tells which
   // is meant. Failing that, the longest wins, and then the first.
@@ -73,6 +91,8 @@ pub fn find(passage: Passage, templates: [Template]) -> Found {
   )
   var numbers = List<Number>(), is_taken = List.filled(passage.words.size, false)
   for candidate in candidates {
+    invariant every number in numbers { is_described(number.key, number.template, templates) }
+
     if is_taken[candidate.first..candidate.end].has(true) { continue }
     for at in candidate.first..candidate.end { is_taken[at] = true }
     span = passage.span(candidate.first, candidate.end)
@@ -93,12 +113,37 @@ pub fn find(passage: Passage, templates: [Template]) -> Found {
   Found { numbers, scraps }
 }
 
+fn find_candidates(passage: Passage, templates: [Template]) -> List<Candidate> {
+  claim every candidate in result { is_described(candidate.key, candidate.template, templates) }
+
+  var candidates = List<Candidate>()
+  for first in 0..passage.words.size {
+    for index, template in templates {
+      (end, is_regrouped) = template.end_of_match(passage, first) else continue
+      key = passage.key(first, end)
+      is_confirmed = template.shape.check != :unchecked and template.shape.check.accepts(key)
+      if is_regrouped and not is_confirmed { continue }
+      prove is_described(key, index, templates)
+      candidates.push(Candidate { first, end, key, template: index, is_confirmed, is_regrouped })
+    }
+  }
+
+  candidates
+}
+
 // Returns the word after a number that starts at word `first`, and whether it has spaces where the
 // pattern has none, as one that was read aloud may. Other separators there are more likely to mean
 // dates or prices.
 fn Template.end_of_match(self, passage: Passage, first: Size) -> (Size, Bool)? {
+  claim if result is some((end, _)) { @describes(words.joined_keys(passage.words, first, end)) }
+
   var filled = 0, is_regrouped = false
   for at in first..passage.words.size {
+    spec so_far = words.joined_keys(passage.words, first, at)
+
+    invariant filled == so_far.size <= @slots.size
+    invariant every done in 0..filled { @slots[done].describes(so_far[done]) }
+
     if not @fits_at(filled, passage.words[at].key) { return none }
     gap = passage.gap_before(at)
     if at > first and not @may_have_gap(filled, gap) {

@@ -91,7 +91,24 @@ pub fn Passage.slice(self, first: Size, end: Size) -> Str {
 }
 
 pub fn Passage.key(self, first: Size, end: Size) -> Text {
-  @words[first..end].map(word => word.key).join("")
+  claim result.bytes == joined_keys(@words, first, end)
+
+  var joined = ""
+  for at in first..end {
+    invariant joined.bytes == joined_keys(@words, first, at)
+
+    joined.add(@words[at].key)
+  }
+
+  joined
+}
+
+pub spec fn joined_keys(all: [Word], first: Int, end: Int) -> [u8] {
+  if 0 <= first < end <= all.size {
+    joined_keys(all, first, end - 1) + all[end - 1].key.bytes
+  } else {
+    []
+  }
 }
 
 // A single capital is `mixed`, since nothing says that it's shouted.
