@@ -1,0 +1,55 @@
+// The pool's random numbers are all that's secret about the draws, so each of them has to count.
+
+import standins { Listing, Mapping, Person, Pool, Shape }
+
+const shapes = [Shape { pattern: "#".repeat(30) }]
+const letters = "BCDFGHJKLMNPRSTVWZ".char_list()
+
+fn pool(random_numbers: [u64]) -> Pool {
+  Pool {
+    given_names: letters.map(letter => "{letter}ira"),
+    family_names: letters.map(letter => "{letter}olt"),
+    random_numbers,
+  }
+}
+
+// The stand-ins of one number, and of a dozen people's given names and surnames.
+fn drawn(random_numbers: [u64], given: Str = "ena", family: Str = "oss") -> List<Text> {
+  people =
+    letters[..12].map(letter => Person { given: "{letter}{given}", family: "{letter}{family}" })
+  documents: List<Text> = [
+    "7".repeat(30),
+    people.map(person => person.given).join("; "),
+    people.map(person => person.family).join("; "),
+  ]
+
+  listing = Listing { people, shapes }
+  standins.rewrite(documents, listing, pool(random_numbers), Mapping.new()).documents
+}
+
+fn all_differ(a: [Text], b: [Text]) -> Bool {
+  every at in 0..a.size { a[at] != b[at] }
+}
+
+test "changing any bit of any random number changes every choice" {
+  var random_numbers = List.filled(each(1, 2, 3, 9), u64(5))
+  before = drawn(random_numbers)
+  random_numbers[each(0..random_numbers.size)] ^= u64(1) << each(0, 31, 32, 63)
+  expect all_differ(drawn(random_numbers), before)
+}
+
+test "random numbers don't cancel out, and their order counts" (a: u64, b: u64) {
+  expect all_differ(drawn([a]), drawn([a, b]))
+  expect all_differ(drawn([a, a]), drawn([b, b])) == (a != b)
+  expect all_differ(drawn([a, b]), drawn([b, a])) == (a != b)
+}
+
+test "the same random numbers give the same stand-ins, whatever the real names" (seed: u64) {
+  expect drawn([seed]) == drawn([seed], given: "ulian", family: "ackenzie")
+}
+
+test "a later batch with the same pool doesn't count on from an earlier stand-in" (seed: u64) {
+  first = standins.rewrite(["1".repeat(30)], Listing { shapes }, pool([seed]), Mapping.new())
+  later = standins.rewrite(["2".repeat(30)], Listing {}, pool([seed]), first.mapping)
+  expect first.documents[0][..20] != later.documents[0][..20]
+}
