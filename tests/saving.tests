@@ -87,3 +87,13 @@ test "a saved number that no shape would find is refused, since it could be inve
   original = each("4111-1111-1111-1111", "ACX1", "411", "")
   expect Mapping.from_json(with_number(`"original":"` + original + `"`)) fails DamagedMapping { .. }
 }
+
+test "saving keeps whose a longer short form is" {
+  // Ann's "A. Smith" becomes "M. Varga", which rules out "Mvarg A." and the surname Mvarga.
+  mapping = Mapping.from_json(with_ann("A. Smith").mapping.to_json())
+  listing = Listing { people: [Person { given: "Bob", family: "Li" }] }
+  batch = standins.rewrite(["Bob L., A. Smith"], listing, only("Mvarg", "Adler"), mapping)
+  expect batch.documents == ["[name]., M. Varga"]
+  expect batch.masked.map(masked => masked.reason) == [:stand_in_is_taken]
+  expect standins.rewrite(["Bob"], listing, only("Tom", "Mvarga"), mapping) fails :names_used_up(1)
+}
