@@ -2,7 +2,7 @@
 
 import unicode
 import ./handles
-import ./words
+import ./words { Passage }
 
 // Each part may have several words, or be left out.
 pub data Person {
@@ -24,13 +24,14 @@ pub type Part = given | family | middle
 pub type Role = whole(Part) | initial(Part) | plural | handle
 
 // `size` is this piece's share of the form's key, and `breaks` are where its own words meet.
-pub data Piece { role: Role, size: Size, breaks: List<Size> }
+// `joiners` are the gaps that it was listed with there, such as the & of "tom&jerry".
+pub data Piece { role: Role, size: Size, breaks: List<Size>, joiners: List<Text> }
 
 // "A. O'Brien" has the key "aobrien", and two pieces.
 pub data Form { key: Text, pieces: List<Piece> }
 
-// The keys of the words in one way to write a piece.
-type Spelling = List<Text>
+// One way to write a piece: the keys of its words, and what was between them.
+data Spelling { keys: List<Text>, joiners: List<Text> = [] }
 
 const empty_form = Form { key: "", pieces: [] }
 
@@ -80,7 +81,7 @@ internal fn Person.forms(self) -> List<Form> {
       partial = match role {
         :whole(part) => extended(partial, role, wholes[Int(part)])
         :initial(part) => extended(partial, role, initials[Int(part)])
-        :plural => extended(partial, role, [["s"]])
+        :plural => extended(partial, role, [Spelling { keys: ["s"] }])
         :handle => panic("no layout has a handle")
       }
     }
@@ -90,8 +91,8 @@ internal fn Person.forms(self) -> List<Form> {
 
   for handle in @handles {
     name = handles.user_name(handle) else continue
-    spelling = words.split(name).map(word => word.key)
-    if not spelling.is_empty() { forms.push_unique(empty_form.followed_by(:handle, spelling)) }
+    spelling = Spelling.of(name)
+    if not spelling.keys.is_empty() { forms.push_unique(empty_form.followed_by(:handle, spelling)) }
   }
 
   forms
@@ -132,16 +133,29 @@ fn without_umlauts(name: Str) -> Text {
 // Unlike `words.split`, this leaves "McDonald" and "O'Brien" whole.
 fn separate_words(name: Str) -> List<Str> {
   unicode
-    .split_where(name, c => words.is_blank(c) or words.is_dash(c) or c is '.' | ',')
+    .split_where(name, c => words.is_blank(c) or words.is_dash(c) or c is '.' | ',' | '/' | '・')
     .filter(word => not word.is_empty())
 }
 
+fn Spelling.of(text: Str) -> Spelling {
+  passage = Passage(text)
+  var joiners = List<Text>()
+  for at in 1..passage.words.size {
+    gap = passage.gap_before(at)
+    if not gap.is_empty() { joiners.push_unique(gap) }
+  }
+
+  Spelling { keys: passage.words.map(word => word.key), joiners }
+}
+
 fn whole_spellings(name: Str) -> List<Spelling> {
-  spelling = words.split(name).map(word => word.key)
+  // Words that have a space between them are found one by one, as in "Smith (Jones)".
+  var spelling = Spelling.of(name)
+  spelling.joiners.retain(gap => not gap.char_list().any(words.is_blank))
 
   // A name that was listed as "J." or "J. R." has only initials.
   is_initials = separate_words(name).all(word => initial_of(word) == words.key(word))
-  if spelling.is_empty() or is_initials { [] } else { [spelling] }
+  if spelling.keys.is_empty() or is_initials { [] } else { [spelling] }
 }
 
 // "Jean-Pierre" can be "J." or "J.-P.".
@@ -149,8 +163,8 @@ fn initial_spellings(name: Str) -> List<Spelling> {
   letters = separate_words(name).filter_map(initial_of)
   match letters {
     [] => []
-    [_] => [letters]
-    [first, ..] => [[first], letters]
+    [_] => [Spelling { keys: letters }]
+    [first, ..] => [Spelling { keys: [first] }, Spelling { keys: letters }]
   }
 }
 
@@ -164,13 +178,13 @@ fn extended(forms: [Form], role: Role, spellings: [Spelling]) -> List<Form> {
   forms.flat_map(form => spellings.map(spelling => form.followed_by(role, spelling)))
 }
 
-fn Form.followed_by(self, role: Role, spelling: [Text]) -> Form {
+fn Form.followed_by(self, role: Role, spelling: Spelling) -> Form {
   var key = @key, breaks = List<Size>()
-  for at, word in spelling {
+  for at, word in spelling.keys {
     if at > 0 { breaks.push(key.size - @key.size) }
     key.add(word)
   }
 
-  piece = Piece { role, size: key.size - @key.size, breaks }
+  piece = Piece { role, size: key.size - @key.size, breaks, joiners: spelling.joiners }
   Form { key, pieces: @pieces + [piece] }
 }

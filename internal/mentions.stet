@@ -139,6 +139,7 @@ fn Search.listed_address(self, first: Size) -> Match? {
 // "Lee, Ann Smith" and "Lee ann@mail.com" are each two mentions, even if Ann Lee is listed.
 fn Search.runs_into_next_name(self, first: Size, found: Match) -> Bool {
   for at in first + 1..found.end {
+    if @was_listed_with(found.mention, @gap(at)) { continue }
     starts_handle = @runs[at].first == at and @runs[at].kind != :plain
     if starts_handle and @runs[at].kind == :mailbox and @passage.words[at].kind != :glyph {
       return true
@@ -150,6 +151,11 @@ fn Search.runs_into_next_name(self, first: Size, found: Match) -> Bool {
   }
 
   false
+}
+
+// Says whether a gap is part of the name or handle itself, as the & of tom&jerry@mail.com is.
+fn Search.was_listed_with(self, mention: Mention, gap: Str) -> Bool {
+  mention.readings.any(reading => @directory.pieces(reading).any(piece => piece.joiners.has(gap)))
 }
 
 fn Search.mention(self, first: Size, end: Size, candidates: [Size]) -> Mention? {
@@ -206,6 +212,7 @@ fn Search.may_join_words(self, at: Size, piece: Piece, filled: Size) -> Bool {
   gap = @gap(at)
   if gap.is_empty() { return true }
   if not piece.breaks.has(filled) { return false }
+  if piece.joiners.has(gap) { return true }
   if piece.role == :handle and not gap.char_list().any(words.is_blank) { return not gap.has('@') }
   may_be_abbreviated = @passage.words[at - 1].key.char_count() <= 2
   rest = if may_be_abbreviated { gap.trim_prefix(".") } else { gap }

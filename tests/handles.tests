@@ -33,6 +33,21 @@ test rewritten {
   "a sunny girl at as.com"    => "a sunny girl at as.com"
 }
 
+test "a listed handle is replaced, however long it is and whatever is between its words" {
+  (handle, stand_in) = each(
+    ("sunny.girl.from.the.green.valley@b.example", "mira.varga@b.example"),
+    ("thesunniestgirlinthewholegreenvalley", "miravarga"),
+    ("tom&jerry@b.example", "miravarga@b.example"),
+    ("sunny..girl@b.example", "mira.varga@b.example"),
+    ("sunny--girl@b.example", "mira-varga@b.example"),
+    ("sunny@girl@b.example", "miravarga@b.example"),
+    ("sunny | girl", "miravarga"),
+  )
+
+  batch = with_ann("to {handle} now", Person { ..ann, handles: [handle] })
+  expect batch.documents == ["to {stand_in} now"] and batch.masked.is_empty()
+}
+
 test "a listed address is its owner's, where the mailbox alone could be either's" {
   al = Person { given: "Al", family: "Smith", handles: ["asmith@c.example"] }
   batch = next(with_ann("Ann", online), "asmith@a.example asmith@c.example asmith@d.example", [al])

@@ -12,6 +12,17 @@ test rewritten {
   "hi its ann, the Smiths' tenant"   => "hi its mira, the Vargas' tenant"
 }
 
+test "a name is found with the punctuation that it was listed with" {
+  family = each("Gal·la", "N!xau", "Ke$ha", "Smith/Jones", "ジョン・スミス")
+  expect with_ann("Ann {family}, or {family}", Person { ..ann, family }).documents
+    == ["Mira Varga, or Varga"]
+}
+
+test "a slash or a katakana dot joins a compound name, whose words count alone" {
+  person = Person { given: "メアリー・アン", family: "Smith/Jones" }
+  expect with_ann("Jones, アン; Smith", person).documents == ["Varga, Mira; Varga"]
+}
+
 test "a later batch remembers people, and needs no pool for them" {
   first = with_ann("Ann")
   later = standins.rewrite(["Smith"], Listing {}, Pool { random_numbers: [2] }, first.mapping)
