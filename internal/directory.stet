@@ -26,6 +26,8 @@ pub type Directory {
   pub readonly readings_by_key: Map<Text, List<Size>> = Map(),
   // A whole email address has a reading of its own, since "ann" may be shared where it isn't.
   pub readonly reading_by_address: Map<Text, Size> = Map(),
+  // The keys of the domains that each generic mailbox, such as info, was listed with.
+  pub readonly domains_by_mailbox: Map<Text, Set<Text>> = Map(),
   // The start of each key, up to each place where it may have a gap.
   pub readonly prefixes: Set<Text> = Set(),
   pub readonly longest_key: Size = 0,
@@ -56,7 +58,11 @@ pub fn Directory.add(edit self, person: Person) -> List<Text>? {
   for handle in person.handles {
     address = handles.address_key(handle) else continue
     @include(@reading_of_address(address), position)
-    keys.push(words.key(address.cut_last('@').0))
+    (mailbox, domain) = address.cut_last('@')
+    keys.push(words.key(mailbox))
+    if handles.user_name(handle) is none {
+      @add_generic(words.key(mailbox), words.key(domain else ""))
+    }
   }
 
   keys
@@ -120,6 +126,11 @@ pub fn Directory.has_own_initials(self, person: Size) -> Bool {
 fn Directory.include(edit self, reading: Size, person: Size) {
   edit people = @readings[reading].people
   if people.last() != person { people.push(person) }
+}
+
+fn Directory.add_generic(edit self, mailbox: Str, domain: Str) {
+  @domains_by_mailbox.get_or_insert(mailbox, Set()).add(domain)
+  @longest_key = max(@longest_key, max(mailbox.size, domain.size))
 }
 
 fn Directory.layout_of(edit self, pieces: [Piece]) -> Size {

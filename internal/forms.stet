@@ -140,11 +140,7 @@ fn separate_words(name: Str) -> List<Str> {
 fn Spelling.of(text: Str) -> Spelling {
   passage = Passage(text)
   var joiners = List<Text>()
-  for at in 1..passage.words.size {
-    gap = passage.gap_before(at)
-    if not gap.is_empty() { joiners.push_unique(gap) }
-  }
-
+  for at in 1..passage.words.size { joiners.push_unique(passage.gap_before(at)) }
   Spelling { keys: passage.words.map(word => word.key), joiners }
 }
 

@@ -50,8 +50,9 @@ pub fn find(passage: Passage, directory: Directory, numbers: [Span] = []) -> Lis
   mentions
 }
 
-// Returns the words in handles that have a listed name somewhere in them, as "smithfamily" has.
-// They may also be part of a mention.
+// Returns the words in handles that have a listed name somewhere in them, as "smithfamily" has,
+// and the words of each generic mailbox that's followed by its listed domain. They may also be part
+// of a mention.
 pub fn find_buried(passage: Passage, directory: Directory) -> List<Span> {
   var spans = List<Span>()
   for at, run in handles.runs(passage) {
@@ -59,9 +60,38 @@ pub fn find_buried(passage: Passage, directory: Directory) -> List<Span> {
     if run.kind != :plain and word.kind == :letters and has_name_inside(word.key, directory) {
       spans.push(passage.span(at, at + 1))
     }
+
+    if passage.gap_before(at).has('@') { spans.append(generic_mailbox(passage, directory, at)) }
   }
 
   spans
+}
+
+// A generic mailbox is only a mention if its address stands apart, which jo@mail.com's doesn't.
+// The domain starts at word `at`.
+fn generic_mailbox(passage: Passage, directory: Directory, at: Size) -> List<Span> {
+  var mailbox = "", spans = List<Span>()
+  for first in reverse 0..at {
+    mailbox.insert(0, passage.words[first].key)
+    if mailbox.size > directory.longest_key { break }
+    domains = directory.domains_by_mailbox.get(mailbox) else continue
+    if starts_with_any(passage.words[at..], domains, directory.longest_key) {
+      for word in first..at { spans.push(passage.span(word, word + 1)) }
+    }
+  }
+
+  spans
+}
+
+fn starts_with_any(following: [Word], keys: Set<Text>, longest: Size) -> Bool {
+  var key = ""
+  for word in following {
+    key.add(word.key)
+    if key.size > longest { break }
+    if keys.has(key) { return true }
+  }
+
+  false
 }
 
 fn has_name_inside(key: Str, directory: Directory) -> Bool {
@@ -139,7 +169,7 @@ fn Search.listed_address(self, first: Size) -> Match? {
 // "Lee, Ann Smith" and "Lee ann@mail.com" are each two mentions, even if Ann Lee is listed.
 fn Search.runs_into_next_name(self, first: Size, found: Match) -> Bool {
   for at in first + 1..found.end {
-    if @was_listed_with(found.mention, @gap(at)) { continue }
+    if @was_listed_with(found.mention, at) { continue }
     starts_handle = @runs[at].first == at and @runs[at].kind != :plain
     if starts_handle and @runs[at].kind == :mailbox and @passage.words[at].kind != :glyph {
       return true
@@ -153,9 +183,13 @@ fn Search.runs_into_next_name(self, first: Size, found: Match) -> Bool {
   false
 }
 
-// Says whether a gap is part of the name or handle itself, as the & of tom&jerry@mail.com is.
-fn Search.was_listed_with(self, mention: Mention, gap: Str) -> Bool {
-  mention.readings.any(reading => @directory.pieces(reading).any(piece => piece.joiners.has(gap)))
+// Says whether gap `at` is part of the name or handle itself, as the & of tom&jerry@mail.com is.
+fn Search.was_listed_with(self, mention: Mention, at: Size) -> Bool {
+  start = @passage.words[at].start
+  mention.segments.any(segment => segment.span.start < start < segment.span.end)
+    and mention.readings.any(
+      reading => @directory.pieces(reading).any(piece => piece.joiners.has(@gap(at)))
+    )
 }
 
 fn Search.mention(self, first: Size, end: Size, candidates: [Size]) -> Mention? {

@@ -41,6 +41,7 @@ test "a listed handle is replaced, however long it is and whatever is between it
     ("sunny..girl@b.example", "mira.varga@b.example"),
     ("sunny--girl@b.example", "mira-varga@b.example"),
     ("sunny@girl@b.example", "miravarga@b.example"),
+    ("王ming@b.example", "miravarga@b.example"),
     ("sunny | girl", "miravarga"),
   )
 
@@ -53,6 +54,25 @@ test "a listed address is its owner's, where the mailbox alone could be either's
   batch = next(with_ann("Ann", online), "asmith@a.example asmith@c.example asmith@d.example", [al])
   expect batch.documents == ["mvarga@a.example tholt@c.example [name]@d.example"]
   expect batch.masked.map(masked => masked.reason) == [:ambiguous(["Ann Smith", "Al Smith"])]
+}
+
+test "a listed address with a generic mailbox is masked where it can't be told from its neighbors" {
+  (handle, document, masked) = each(
+    ("jo@b.example", "jo@b.example's inbox", "[name]@b.example's inbox"),
+    ("jo@b.example", "jo@b.example.Thanks", "[name]@b.example.Thanks"),
+    ("jo@b.example", "mail-jo@b.example", "mail-[name]@b.example"),
+    ("r&d@b.example", "r&d@b.example", "[name]&[name]@b.example"),
+    ("info@例え.jp", "info@例え.jp", "[name]@例え.jp"),
+    ("info@xn--bcher-kva.example", "info@xn--bcher-kva.example", "[name]@xn--bcher-kva.example"),
+  )
+
+  batch = with_ann(document, Person { ..ann, handles: [handle] })
+  expect batch.documents == [masked] and batch.masked.all(it => it.reason == :contains_name)
+}
+
+test "the same mailbox is left alone at another domain, or inside a longer word" {
+  document = "jo@b.examples, jo@c.example, mojo@b.example, jo b.example"
+  expect with_ann(document, Person { ..ann, handles: ["jo@b.example"] }).documents == [document]
 }
 
 test "an address that two people list is masked" {

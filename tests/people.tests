@@ -13,7 +13,7 @@ test rewritten {
 }
 
 test "a name is found with the punctuation that it was listed with" {
-  family = each("Gal·la", "N!xau", "Ke$ha", "Smith/Jones", "ジョン・スミス")
+  family = each("Gal·la", "N!xau", "Ke$ha", "Smith/Jones", "ジョン・スミス", "Quy王qu@qu")
   expect with_ann("Ann {family}, or {family}", Person { ..ann, family }).documents
     == ["Mira Varga, or Varga"]
 }

@@ -184,6 +184,41 @@ test "no listed word survives between spaces, whatever is around it" (
   expect again.documents == batch.documents and again.masked == batch.masked
 }
 
+const marks = " .,-_'&/@+!·–(\n".char_list()
+const syllables: List<Text> = ["qu", "Qu", "QUO", "é", "q", "7", "王", "info"]
+
+type Mark = Int where 0 <= it < 15
+type Syllable = Int where 0 <= it < 8
+type Gap = List<Mark> where it.size <= 2
+type Tail = List<(Gap, Syllable)> where it.size <= 3
+
+fn with_tail(start: Str, tail: Tail) -> Text {
+  start
+    + tail
+      .map(((gap, at)) => Text.from_chars(gap.map(mark => marks[mark])) + syllables[at])
+      .join("")
+}
+
+test "a name that's written just as it was listed never stays" (tail: Tail) {
+  family = with_tail("Quy", tail)
+  listing = Listing { people: [Person { given: "Ann", family }] }
+  batch = standins.rewrite(["<{family}>", "Ann {family}"], listing, pool(1), Mapping.new())
+  expect not batch.documents.any(document => document.contains("Quy"))
+}
+
+test "a handle that's written just as it was listed never stays" (
+  first: Syllable,
+  tail: Tail,
+  domain: Tail?,
+  after: Gap,
+) {
+  handle = with_tail(syllables[first], tail) + (domain.map(it => with_tail("@b", it)) else "")
+  listing = Listing { people: [Person { given: "Ann", handles: [handle] }] }
+  document = "to <{handle}{with_tail("", [(after, 6)])}"
+  batch = standins.rewrite([document], listing, pool(1), Mapping.new())
+  expect not batch.documents[0].starts_with("to <{handle}")
+}
+
 test "text with nothing listed in it comes back as it was" (document: Text) {
   // The name is too long to be in the document.
   given = "zq".repeat(document.size + 1)
