@@ -52,22 +52,29 @@ pub fn Mapping.from_json(text: Str) -> Mapping fails DamagedMapping {
     fail DamagedMapping { reason: "'{e.logged_path()}' can't be read" }
   }
 
-  var mapping = Mapping.new(), listed = List<Text>()
+  var templates = List<Template>()
   for at, shape in saved.shapes {
-    mapping.templates.push(Template.read(shape) else fail damaged("shapes", at))
+    templates.push(Template.read(shape) else fail damaged("shapes", at))
   }
 
+  var directory = Directory.new(), ledger = Ledger.new(), listed = Set<Text>()
   for at, entry in saved.people {
-    listed.append(mapping.directory.add(entry.person) else fail damaged("people", at))
-    if not mapping.restore_person(entry) { fail damaged("people", at) }
+    invariant every person in directory.entries { has_every_form(listed, person) }
+    invariant numbers.are_replacements(ledger, templates)
+
+    listed.extend(directory.add(entry.person) else fail damaged("people", at))
+    if not entry.restore(edit ledger, directory) { fail damaged("people", at) }
   }
 
   for at, entry in saved.numbers {
-    if not mapping.restore_number(entry) { fail damaged("numbers", at) }
+    invariant numbers.are_replacements(ledger, templates)
+
+    if not entry.restore(edit ledger, templates) { fail damaged("numbers", at) }
   }
 
   // This comes last, since a stand-in may have been listed after it was assigned.
-  for key in listed { mapping.ledger.list(key) }
+  ledger.list_all(listed.keys())
+  var mapping = Mapping { ledger, directory, templates, numbers: Set() }
   for entry in saved.numbers { mapping.list_number(entry.original) }
   mapping
 }
@@ -76,24 +83,32 @@ fn damaged(list: Str, at: Size) -> DamagedMapping {
   DamagedMapping { reason: "{list}[{at}] is malformed, or clashes with an earlier entry" }
 }
 
-fn Mapping.restore_person(edit self, entry: SavedPerson) -> Bool {
-  if entry.stand_in.is_empty() { return entry.short_forms.is_empty() }
-  position = @directory.position(entry.person)
+fn SavedPerson.restore(self, edit ledger: Ledger, directory: Directory) -> Bool {
+  claim every key: Text {
+    ledger.stand_ins.get(:number(key)) == (old ledger).stand_ins.get(:number(key))
+  }
+
+  if @stand_in.is_empty() { return @short_forms.is_empty() }
+  position = directory.position(@person)
   original = Original.person(position)
-  aliases = entry.stand_in.map(name => Alias(name))
-  parts = if @directory.members[position].has_middle_name { 3 } else { 2 }
+  aliases = @stand_in.map(name => Alias(name))
+  parts = if directory.members[position].has_middle_name { 3 } else { 2 }
   if aliases.size != parts or aliases.any(alias => alias.key.is_empty()) { return false }
-  if not @ledger.assign(original, aliases) { return false }
-  for key in entry.short_forms {
-    if @ledger.reserve(original, key) is not none { return false }
+  if not ledger.assign(original, aliases) { return false }
+  for key in @short_forms {
+    if ledger.reserve(original, key) is not none { return false }
   }
 
   true
 }
 
 // Which shape found a number isn't saved, so any shape that fits it will do.
-fn Mapping.restore_number(edit self, entry: SavedNumber) -> Bool {
-  stand_in = entry.stand_in else return @templates.any(template => template.fits(entry.original))
-  @templates.any(template => numbers.may_replace(template, entry.original, stand_in))
-    and @ledger.assign(:number(entry.original), [Alias { text: stand_in, key: stand_in }])
+fn SavedNumber.restore(self, edit ledger: Ledger, templates: [Template]) -> Bool {
+  proved require numbers.are_replacements(ledger, templates)
+
+  claim numbers.are_replacements(ledger, templates)
+
+  stand_in = @stand_in else return templates.any(template => template.fits(@original))
+  templates.any(template => numbers.may_replace(template, @original, stand_in))
+    and ledger.assign(:number(@original), [Alias { text: stand_in, key: stand_in }])
 }

@@ -8,7 +8,7 @@ part rewriting, saving
 import json { Json }
 import random { Rng }
 import ./internal/checks
-import ./internal/directory { Directory }
+import ./internal/directory { Directory, has_every_form }
 import ./internal/forms
 import ./internal/ledger { Alias, Ledger, Original }
 import ./internal/mentions { Mention }
@@ -54,6 +54,10 @@ pub type Mapping {
 }
   // Every number's stand-in has its shape, and valid check digits.
   claim numbers.are_replacements(@ledger, @templates)
+
+  // Whoever and whatever has been listed is recorded as real, so it's never written as a stand-in.
+  claim every person in @directory.entries { has_every_form(@ledger.listed, person) }
+  claim every key in @numbers { @ledger.listed.has(key) }
 
 // Only `documents` is meant to be shared. The rest holds originals.
 pub data Batch {
@@ -126,12 +130,30 @@ pub fn Mapping.new() -> Mapping {
 }
 
 // Says that whatever `earlier` listed is still listed, and has the stand-in that it had there.
-pub spec fn Mapping.keeps(self, earlier: Mapping) -> Bool { @ledger.keeps(earlier.ledger) }
+pub spec fn Mapping.keeps(self, earlier: Mapping) -> Bool {
+  @ledger.keeps(earlier.ledger)
+    and @directory.keeps(earlier.directory)
+    and earlier.templates.is_prefix_of(@templates)
+    and every key in earlier.numbers { @numbers.has(key) }
+}
+
+// Says that everyone and everything in a listing is on record.
+pub spec fn Mapping.records(self, listing: Listing) -> Bool {
+  (every person in listing.people { @directory.entries.has(person) })
+    and (every shape in listing.shapes {
+      any template in @templates { template.shape == shape }
+    })
+    and (every number in listing.numbers {
+      if words.key(number) returns key { @numbers.has(key) }
+    })
+}
 
 // Rewrites a batch of documents. `earlier` is the mapping from the batch before this one.
 pub fn rewrite(documents: [Text], listing: Listing, pool: Pool, take earlier: Mapping) -> Batch
     fails Problem {
-  claim if succeeds { result.mapping.keeps(old earlier) }
+  claim if succeeds {
+    result.mapping.keeps(old earlier) and result.mapping.records(listing)
+  }
 
   var mapping = earlier
   mapping.list(listing)
@@ -159,18 +181,52 @@ pub fn rewrite(documents: [Text], listing: Listing, pool: Pool, take earlier: Ma
 
 fn Mapping.list(edit self, listing: Listing) fails Problem {
   claim @keeps(old self)
+  claim if succeeds { @records(listing) }
 
-  for at, person in listing.people {
-    keys = @directory.add(person) else fail :person_has_no_name(at)
-    for key in keys { @ledger.list(key) }
+  @list_people(listing.people)
+  @list_shapes(listing.shapes)
+  @list_numbers(listing.numbers)
+}
+
+fn Mapping.list_people(edit self, people: [Person]) fails Problem {
+  claim @keeps(old self)
+  claim if succeeds {
+    every person in people { @directory.entries.has(person) }
   }
 
-  for at, shape in listing.shapes {
+  for at, person in people {
+    invariant @keeps(old self)
+    invariant every entry in @directory.entries { has_every_form(@ledger.listed, entry) }
+    invariant every done in people[..at] { @directory.entries.has(done) }
+
+    keys = @directory.add(person) else fail :person_has_no_name(at)
+    @ledger.list_all(keys)
+  }
+}
+
+fn Mapping.list_shapes(edit self, listed: [Shape]) fails Problem {
+  claim @keeps(old self)
+  claim if succeeds {
+    every shape in listed {
+      any template in @templates { template.shape == shape }
+    }
+  }
+
+  for at, shape in listed {
     template = Template.read(shape) else fail :bad_shape(at)
     if not @templates.any(known => known.shape == shape) { @templates.push(template) }
   }
+}
 
-  for at, number in listing.numbers {
+fn Mapping.list_numbers(edit self, listed: [Text]) fails Problem {
+  claim @keeps(old self)
+  claim if succeeds {
+    every number in listed {
+      if words.key(number) returns key { @numbers.has(key) }
+    }
+  }
+
+  for at, number in listed {
     key = words.key(number)
 
     // A number that isn't found as it's listed would be missed in the documents too.
@@ -181,7 +237,8 @@ fn Mapping.list(edit self, listing: Listing) fails Problem {
 }
 
 fn Mapping.list_number(edit self, key: Str) {
-  claim @keeps(old self)
+  claim @keeps(old self) and @numbers.has(key)
+  claim identical(@directory, old @directory) and identical(@templates, old @templates)
 
   @numbers.add(key)
   @ledger.list(key)

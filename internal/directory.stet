@@ -32,39 +32,83 @@ pub type Directory {
   pub readonly prefixes: Set<Text> = Set(),
   pub readonly longest_key: Size = 0,
 }
+  // Different people never share a position, which is what their stand-ins are recorded under.
+  claim every _, position in @positions { position < @members.size }
+  claim every a, of_a in @positions {
+    every b, of_b in @positions { a == b or of_a != of_b }
+  }
+
+  // Everyone is recorded under every form of their name.
+  claim every person in @entries { @has_indexed(person) }
+
+pub spec fn Directory.has_indexed(self, person: Person) -> Bool {
+  if person.forms() returns all and person.identity() returns identity {
+    @positions.get(identity) is some(position)
+      and every form in all { @may_mean(form.key, position) }
+  }
+}
+
+// Says that some reading of `key` could mean the person at `position`.
+pub spec fn Directory.may_mean(self, key: Text, position: Size) -> Bool {
+  @readings_by_key.get(key) is some(readings)
+    and any reading in readings { @includes(reading, position) }
+}
+
+spec fn Directory.includes(self, reading: Size, position: Size) -> Bool {
+  reading < @readings.size and @readings[reading].people.has(position)
+}
+
+// Says that nobody in `earlier` has been dropped or moved.
+pub spec fn Directory.keeps(self, earlier: Directory) -> Bool {
+  (every person in earlier.entries { @entries.has(person) })
+    and (every identity, position in earlier.positions { @positions.get(identity) == position })
+}
+
+// Says that `keys` has every form of a person's name.
+pub spec fn has_every_form(keys: Set<Text>, person: Person) -> Bool {
+  if person.forms() returns all {
+    every form in all { keys.has(form.key) }
+  }
+}
 
 pub fn Directory.new() -> Directory { Directory {} }
 
 // Adds a person, or more names for one who is already here. Returns the keys of the entry's forms
 // and mailboxes, or none if it doesn't name anyone.
 pub fn Directory.add(edit self, person: Person) -> List<Text>? {
+  claim @keeps(old self)
+  claim if result is not none { @entries.has(person) }
+  claim every entry in @entries {
+    (old @entries).has(entry) or (entry == person and result is not none)
+  }
+
+  claim if result is some(keys) and not (old @entries).has(person) and person.forms() returns all {
+    every form in all { keys.has(form.key) }
+  }
+
   if @entries.has(person) { return [] }
   all = person.forms()
   if all.is_empty() { return none }
-  @entries.add(person)
 
   position = @positions.get_or_insert(person.identity(), @members.size)
   if position == @members.size {
     @members.push(Member { label: person.label(), has_middle_name: person.has_middle_name() })
   }
 
-  for form in all {
-    reading = @reading_of(form)
-    @include(reading, position)
-    if form.is_only_initials() { @members[position].initials.push_unique(reading) }
+  for at, form in all {
+    invariant every done in all[..at] { @may_mean(done.key, position) }
+
+    @index_form(form, position)
   }
 
   var keys = all.map(form => form.key)
   for handle in person.handles {
-    address = handles.address_key(handle) else continue
-    @include(@reading_of_address(address), position)
-    (mailbox, domain) = address.cut_last('@')
-    keys.push(words.key(mailbox))
-    if handles.user_name(handle) is none {
-      @add_generic(words.key(mailbox), words.key(domain else ""))
-    }
+    invariant every form in all { @may_mean(form.key, position) and keys.has(form.key) }
+
+    if @index_address(handle, position) is some(mailbox) { keys.push(mailbox) }
   }
 
+  @entries.add(person)
   keys
 }
 
@@ -121,9 +165,41 @@ pub fn Directory.has_own_initials(self, person: Size) -> Bool {
   @members[person].initials.any(reading => @sole_person([reading]) is not none)
 }
 
+// Says that the same people are here as in `earlier`, and no key has lost a meaning.
+spec fn Directory.only_adds_meanings(self, earlier: Directory) -> Bool {
+  identical(@entries, earlier.entries)
+    and identical(@positions, earlier.positions)
+    and every key: Text, position: Size {
+      if earlier.may_mean(key, position) { @may_mean(key, position) }
+    }
+}
+
+fn Directory.index_form(edit self, form: Form, person: Size) {
+  claim @only_adds_meanings(old self) and @may_mean(form.key, person)
+
+  reading = @reading_of(form)
+  @include(reading, person)
+  if form.is_only_initials() { @members[person].initials.push_unique(reading) }
+}
+
+// Returns the key of the handle's mailbox, or none if it isn't an address.
+fn Directory.index_address(edit self, handle: Str, person: Size) -> Text? {
+  claim @only_adds_meanings(old self)
+
+  address = try handles.address_key(handle)
+  @include(@reading_of_address(address), person)
+  (mailbox, domain) = address.cut_last('@')
+  key = words.key(mailbox)
+  if handles.user_name(handle) is none { @add_generic(key, words.key(domain else "")) }
+  key
+}
+
 // A person's forms are added together, so looking at the last person catches most repeats. The
 // others come from a second entry for someone, and do no harm.
 fn Directory.include(edit self, reading: Size, person: Size) {
+  claim @only_adds_meanings(old self) and @includes(reading, person)
+  claim identical(@readings_by_key, old @readings_by_key)
+
   edit people = @readings[reading].people
   if people.last() != person { people.push(person) }
 }
@@ -139,6 +215,8 @@ fn Directory.layout_of(edit self, pieces: [Piece]) -> Size {
 }
 
 fn Directory.reading_of_address(edit self, address: Str) -> Size {
+  claim @only_adds_meanings(old self)
+
   reading = @reading_by_address.get_or_insert(address, @readings.size)
   if reading == @readings.size {
     @readings.push(Reading { layout: @layout_of([]), people: [] })
@@ -149,6 +227,9 @@ fn Directory.reading_of_address(edit self, address: Str) -> Size {
 
 // Finds the reading for a form, and adds it if it's new.
 fn Directory.reading_of(edit self, form: Form) -> Size {
+  claim @only_adds_meanings(old self)
+  claim @readings_by_key.get(form.key) is some(readings) and readings.has(result)
+
   layout = @layout_of(form.pieces)
   edit known = @readings_by_key.get_or_insert(form.key, [])
   if known.first_where(reading => @readings[reading].layout == layout) is some(reading) {

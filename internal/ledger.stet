@@ -40,6 +40,13 @@ pub fn Ledger.list(edit self, key: Str) {
   @listed.add(key)
 }
 
+pub fn Ledger.list_all(edit self, keys: [Text]) {
+  claim @keeps(old self) and identical(@stand_ins, old @stand_ins)
+  claim every key in keys { @listed.has(key) }
+
+  @listed.extend(keys)
+}
+
 pub fn Ledger.is_free(self, key: Str) -> Bool { not @listed.has(key) and not @owners.has(key) }
 
 // Gives an original its stand-in. Returns false if it already has one, or if a key isn't free.
