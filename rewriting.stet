@@ -4,6 +4,9 @@ part of standins
 
 type Find { span: Span, subject: Subject }
 
+// `numbers` has the keys of all that were found, even one that's inside a name.
+type Scan { finds: List<Find>, numbers: List<Text> }
+
 type Subject =
   | person(Size, Mention)
   | several_people(readings: List<Size>)
@@ -27,33 +30,67 @@ table mask_for(subject: Subject) -> Str {
   :number(_, _) or :scrap => "[number]"
 }
 
-spec fn fits_its_template(subject: Subject, templates: [Template]) -> Bool {
-  if subject is :number(key, at) { shapes.is_described(key, at, templates) } else { true }
-}
-
-// Returns what has to be hidden in a document, in order. Its numbers are listed as real, and the
-// keys of its words are added to `vocabulary`.
+// Returns what has to be hidden in each document. Their numbers are listed as real, and the keys of
+// their words are added to `vocabulary`.
 fn Mapping.find_in(
   edit self,
-  document: Str,
+  documents: [Text],
+  ordinary_words: Set<Text>,
+  edit vocabulary: Set<Text>,
+) -> List<List<Find>> {
+  claim @only_adds_to_ledger(old self) and result.size == documents.size
+  claim every at, document in documents { @has_scanned(document, ordinary_words, result[at]) }
+
+  var finds = List<List<Find>>()
+  for at, document in documents {
+    invariant @only_adds_to_ledger(old self) and finds.size == at
+    invariant every done in 0..at { @has_scanned(documents[done], ordinary_words, finds[done]) }
+
+    finds.push(@find_in_one(document, ordinary_words, edit vocabulary))
+  }
+
+  finds
+}
+
+fn Mapping.find_in_one(
+  edit self,
+  document: Text,
   ordinary_words: Set<Text>,
   edit vocabulary: Set<Text>,
 ) -> List<Find> {
-  claim @keeps(old self) and identical(@templates, old @templates)
-  claim every find in result { fits_its_template(find.subject, @templates) }
+  claim @only_adds_to_ledger(old self) and @has_scanned(document, ordinary_words, result)
 
   passage = Passage(document)
   for word in passage.words {
     if word.kind != :digits { vocabulary.add(word.key) }
   }
 
-  found = shapes.find(passage, @templates)
-  for number in found.numbers { @list_number(number.key) }
+  found = scan(passage, @directory, @templates, ordinary_words)
+  for at, key in found.numbers {
+    invariant @only_adds_to_ledger(old self)
+    invariant every done in found.numbers[..at] { @numbers.has(done) }
 
-  people = mentions.find(passage, @directory, found.numbers.map(number => number.span))
+    @list_number(key)
+  }
+
+  found.finds
+}
+
+// The finds come back in the order of the text.
+fn scan(
+  passage: Passage,
+  directory: Directory,
+  templates: [Template],
+  ordinary_words: Set<Text>,
+) -> Scan {
+  claim every find in result.finds { find.subject.is_sound(directory, templates) }
+
+  found = shapes.find(passage, templates)
+  people = mentions.find(passage, directory, found.numbers.map(number => number.span))
   var finds = List<Find>()
   for mention in people {
-    finds.push(Find { span: mention.span, subject: @subject_of(passage, mention, ordinary_words) })
+    subject = subject_of(passage, mention, directory, ordinary_words)
+    finds.push(Find { span: mention.span, subject })
   }
 
   for number in found.numbers {
@@ -61,28 +98,30 @@ fn Mapping.find_in(
   }
 
   for span in found.scraps { finds.push(Find { span, subject: :scrap }) }
-  for span in mentions.find_buried(passage, @directory) {
+  for span in mentions.find_buried(passage, directory) {
     finds.push(Find { span, subject: :buried_name })
   }
 
-  merged(finds)
+  Scan { finds: merged(finds), numbers: found.numbers.map(number => number.key) }
 }
 
-fn Mapping.subject_of(
-  self,
+fn subject_of(
   passage: Passage,
   mention: Mention,
+  directory: Directory,
   ordinary_words: Set<Text>,
 ) -> Subject {
-  // A mention is only pinned on someone if none of its readings could mean anyone else.
-  claim if result is :person(person, _) {
-    every reading in mention.readings {
-      every other in @directory.readings[reading].people { other == person }
+  claim result is not :number(_, _) and result.is_sound(directory, [])
+
+  // Only a word that the caller calls ordinary is left in the text.
+  claim if result is :ordinary_word {
+    not mention.is_handle and any word in ordinary_words {
+      word == mention.text or word.bytes == mention.text.bytes + ['.']
     }
   }
 
   if ordinary.is_word(passage, mention, ordinary_words) { return :ordinary_word }
-  person = @directory.sole_person(mention.readings) else return :several_people(mention.readings)
+  person = directory.sole_person(mention.readings) else return :several_people(mention.readings)
   :person(person, mention)
 }
 
@@ -90,10 +129,19 @@ fn Mapping.subject_of(
 // dropped.
 fn merged(take finds: List<Find>) -> List<Find> {
   claim every find in result { (old finds).has(find) }
+  claim every find in old finds {
+    any kept in result { covers(kept.span, find.span) }
+  }
 
   finds.sort_by_int(find => find.span.start)
+  spec sorted = finds
   var kept = List<Find>()
-  for find in take finds {
+  for at, find in take finds {
+    invariant every one in kept { sorted[..at].has(one) }
+    invariant every done in sorted[..at] {
+      any one in kept { covers(one.span, done.span) }
+    }
+
     if kept.last() is some(previous) and find.span.end <= previous.span.end { continue }
     kept.push(find)
   }
@@ -103,10 +151,10 @@ fn merged(take finds: List<Find>) -> List<Find> {
 
 fn Mapping.assign_numbers(edit self, finds: [List<Find>], edit rng: Rng) fails Problem {
   proved require every in_document in finds {
-    every find in in_document { fits_its_template(find.subject, @templates) }
+    every find in in_document { find.subject.is_sound(@directory, @templates) }
   }
 
-  claim @keeps(old self)
+  claim @only_adds_to_ledger(old self)
 
   for in_document in finds {
     for find in in_document {
@@ -127,7 +175,7 @@ fn Mapping.assign_names(
   vocabulary: Set<Text>,
   edit rng: Rng,
 ) fails Problem {
-  claim @keeps(old self)
+  claim @only_adds_to_ledger(old self)
 
   newcomers = @people_without_stand_ins(finds)
   if newcomers.is_empty() { return }

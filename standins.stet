@@ -3,7 +3,7 @@
 
 pub module
 
-part rewriting, saving
+part promises, rewriting, saving
 
 import json { Json }
 import random { Rng }
@@ -129,25 +129,6 @@ pub fn Mapping.new() -> Mapping {
   Mapping { ledger: Ledger.new(), directory: Directory.new(), templates: [], numbers: Set() }
 }
 
-// Says that whatever `earlier` listed is still listed, and has the stand-in that it had there.
-pub spec fn Mapping.keeps(self, earlier: Mapping) -> Bool {
-  @ledger.keeps(earlier.ledger)
-    and @directory.keeps(earlier.directory)
-    and earlier.templates.is_prefix_of(@templates)
-    and every key in earlier.numbers { @numbers.has(key) }
-}
-
-// Says that everyone and everything in a listing is on record.
-pub spec fn Mapping.records(self, listing: Listing) -> Bool {
-  (every person in listing.people { @directory.entries.has(person) })
-    and (every shape in listing.shapes {
-      any template in @templates { template.shape == shape }
-    })
-    and (every number in listing.numbers {
-      if words.key(number) returns key { @numbers.has(key) }
-    })
-}
-
 // Rewrites a batch of documents. `earlier` is the mapping from the batch before this one.
 pub fn rewrite(documents: [Text], listing: Listing, pool: Pool, take earlier: Mapping) -> Batch
     fails Problem {
@@ -159,11 +140,8 @@ pub fn rewrite(documents: [Text], listing: Listing, pool: Pool, take earlier: Ma
   mapping.list(listing)
 
   // All the originals are found before any stand-in is chosen, so that none can be chosen as one.
-  var finds = List<List<Find>>(), vocabulary = Set<Text>()
-  ordinary_words = Set.of(listing.ordinary_words)
-  for document in documents {
-    finds.push(mapping.find_in(document, ordinary_words, edit vocabulary))
-  }
+  var vocabulary = Set<Text>()
+  finds = mapping.find_in(documents, Set.of(listing.ordinary_words), edit vocabulary)
 
   var rng = pool.generator(mapping.ledger.stand_ins.size)
   mapping.assign_numbers(finds, edit rng)
