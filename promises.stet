@@ -21,11 +21,27 @@ pub spec fn Mapping.records(self, listing: Listing) -> Bool {
     })
 }
 
+// Says that the batch's document at `index` is what `document` has to become.
+pub spec fn Batch.rewrites(self, index: Size, document: Text, ordinary_words: Set<Text>) -> Bool {
+  opaque
+
+  index < @documents.size and any finds: List<Find>, replacements: List<Replacement> {
+    @mapping.has_scanned(document, ordinary_words, finds)
+      and are_approved(@mapping.ledger, document, finds, replacements)
+      and is_rewritten(document, finds, replacements, @documents[index])
+  }
+}
+
 // Says that nothing has been lost, and that the people and the shapes are the same.
 spec fn Mapping.only_adds_to_ledger(self, earlier: Mapping) -> Bool {
   @keeps(earlier)
     and identical(@directory, earlier.directory)
     and identical(@templates, earlier.templates)
+}
+
+// Says that nothing has been listed either, so what was approved before still is.
+spec fn Mapping.only_reserves(self, earlier: Mapping) -> Bool {
+  @only_adds_to_ledger(earlier) and identical(@ledger.listed, earlier.ledger.listed)
 }
 
 // Says that these are the finds of a search for everyone and every shape that's listed, and that
@@ -58,4 +74,140 @@ spec fn Subject.is_sound(self, directory: Directory, templates: [Template]) -> B
 
 spec fn covers(outer: Span, inner: Span) -> Bool {
   outer.start <= inner.start and inner.end <= outer.end
+}
+
+spec fn are_approved(
+  ledger: Ledger,
+  document: Text,
+  finds: [Find],
+  replacements: [Replacement],
+) -> Bool {
+  replacements.size == finds.size and every at, find in finds {
+    document.slice(find.span.start, find.span.end) is some(original)
+      and is_approved(ledger, original, find.subject, replacements[at])
+  }
+}
+
+// Says what has to replace a find. A person or a number gets its stand-in in the ledger, written as
+// the original was, unless that would clash.
+spec fn is_approved(
+  ledger: Ledger,
+  original: Str,
+  subject: Subject,
+  replacement: Replacement,
+) -> Bool {
+  opaque
+
+  match subject {
+    :person(person, mention) => ledger.stand_ins.get(:person(person)) is some(name)
+      and if names.write_like(mention, name) returns text {
+        is_verdict(ledger, :person(person), text, replacement)
+      }
+    :number(key, _) => ledger.stand_ins.get(:number(key)) is some([number, ..])
+      and if numbers.write_like(original, number.key) returns text {
+        words.key(text) == number.key and is_verdict(ledger, :number(key), text, replacement)
+      }
+    :several_people(readings) => replacement == :mask(:ambiguous(readings))
+    :ordinary_word => replacement is :unchanged
+    :buried_name => replacement is :mask(:other(:contains_name))
+    :scrap => replacement is :mask(:other(:overlaps_number))
+  }
+}
+
+// A stand-in is written if it isn't real and is its original's alone, and only then.
+spec fn is_verdict(
+  ledger: Ledger,
+  original: Original,
+  text: Text,
+  replacement: Replacement,
+) -> Bool {
+  if words.key(text) returns key {
+    match replacement {
+      :stand_in(written) =>
+        written == text and not ledger.listed.has(key) and ledger.owners.get(key) == original
+      :mask(:other(:stand_in_is_listed)) => ledger.listed.has(key)
+      :mask(:other(:stand_in_is_taken)) =>
+        ledger.owners.get(key) is some(owner) and owner != original
+      else => false
+    }
+  }
+}
+
+// Says that `written` is the document with each find replaced, and all its other bytes as they
+// were.
+spec fn is_rewritten(
+  document: Text,
+  finds: [Find],
+  replacements: [Replacement],
+  written: Text,
+) -> Bool {
+  opaque
+
+  are_in_order(finds, finds.size)
+    and end_of(finds, finds.size) <= document.size
+    and written.bytes
+      == spliced(document, finds, replacements, finds.size)
+        + between(document, end_of(finds, finds.size), document.size)
+}
+
+// The next three are about the first `count` finds.
+spec fn are_in_order(finds: [Find], count: Int) -> Bool {
+  every at, find in finds {
+    at >= count or end_of(finds, at) <= find.span.start <= find.span.end
+  }
+}
+
+spec fn end_of(finds: [Find], count: Int) -> Int {
+  if 0 < count <= finds.size { finds[count - 1].span.end } else { 0 }
+}
+
+spec fn spliced(document: Text, finds: [Find], replacements: [Replacement], count: Int) -> [u8] {
+  if count <= 0 or count > finds.size or count > replacements.size { return [] }
+  last = finds[count - 1]
+  shown: [u8] = match replacements[count - 1] {
+    :stand_in(text) => text.bytes
+    :mask(_) => if last.subject is :number(_, _) | :scrap {
+      "[number]".bytes
+    } else {
+      "[name]".bytes
+    }
+    :unchanged => between(document, last.span.start, last.span.end)
+  }
+
+  spliced(document, finds, replacements, count - 1)
+    + between(document, end_of(finds, count - 1), last.span.start)
+    + shown
+}
+
+spec fn between(document: Text, start: Int, end: Int) -> [u8] {
+  if 0 <= start <= end <= document.size { document.bytes[start..end] } else { [] }
+}
+
+proof fn approvals_last(
+  earlier: Ledger,
+  later: Ledger,
+  document: Text,
+  finds: [Find],
+  replacements: [Replacement],
+) {
+  require later.keeps(earlier) and identical(later.listed, earlier.listed)
+  require are_approved(earlier, document, finds, replacements)
+
+  claim are_approved(later, document, finds, replacements)
+}
+
+proof fn rewrites_by(
+  batch: Batch,
+  index: Size,
+  document: Text,
+  ordinary_words: Set<Text>,
+  finds: List<Find>,
+  replacements: List<Replacement>,
+) {
+  require index < batch.documents.size
+    and batch.mapping.has_scanned(document, ordinary_words, finds)
+  require are_approved(batch.mapping.ledger, document, finds, replacements)
+  require is_rewritten(document, finds, replacements, batch.documents[index])
+
+  claim batch.rewrites(index, document, ordinary_words)
 }

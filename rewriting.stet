@@ -212,40 +212,54 @@ fn Pool.generator(self, used: Size) -> Rng fails Problem {
   rng
 }
 
-fn Mapping.write(
+// Decides what goes in the place of each find.
+fn Mapping.replacements(
   edit self,
-  index: Size,
-  document: Str,
-  finds: [Find],
-  edit report: Report,
-) -> Text {
-  claim @keeps(old self)
+  documents: [Text],
+  finds: [List<Find>],
+) -> List<List<Replacement>> {
+  proved require finds.size == documents.size
 
-  var written = "", copied = 0
-  for find in finds {
-    Span { start, end } = find.span
-    written.add(document[copied..start])
-    copied = end
-    original = document[start..end]
-    place = Place { document: index, start, end }
-    match @replacement(original, find.subject) {
-      :stand_in(text) => written.add(text)
-      :mask(cause) => {
-        written.add(mask_for(find.subject))
-        report.masks.get_or_insert((original, cause), []).push(place)
-      }
-      :unchanged => {
-        written.add(original)
-        report.words.get_or_insert(original, []).push(place)
-      }
+  claim @only_reserves(old self) and result.size == documents.size
+  claim every at, document in documents { are_approved(@ledger, document, finds[at], result[at]) }
+
+  var all = List<List<Replacement>>()
+  for at, document in documents {
+    invariant @only_reserves(old self) and all.size == at
+    invariant every done in 0..at {
+      are_approved(@ledger, documents[done], finds[done], all[done])
+    }
+
+    spec before = @ledger
+    all.push(@replacements_in(document, finds[at]))
+    prove every done in 0..at {
+      are_approved(@ledger, documents[done], finds[done], all[done])
+    } by {
+      approvals_last(before, @ledger, documents[done], finds[done], all[done])
     }
   }
 
-  written + document[copied..]
+  all
+}
+
+fn Mapping.replacements_in(edit self, document: Text, finds: [Find]) -> List<Replacement> {
+  claim @only_reserves(old self) and are_approved(@ledger, document, finds, result)
+
+  var chosen = List<Replacement>()
+  for at, find in finds {
+    invariant @only_reserves(old self) and are_approved(@ledger, document, finds[..at], chosen)
+
+    spec before = @ledger
+    replacement = @replacement(document[find.span.start..find.span.end], find.subject)
+    proof approvals_last(before, @ledger, document, finds[..at], chosen)
+    chosen.push(replacement)
+  }
+
+  chosen
 }
 
 fn Mapping.replacement(edit self, original: Str, subject: Subject) -> Replacement {
-  claim @keeps(old self)
+  claim @only_reserves(old self) and is_approved(@ledger, original, subject, result)
   claim if subject is :several_people(readings) { result == :mask(:ambiguous(readings)) }
 
   // Whatever the subject, a stand-in isn't a real name or number, and is this subject's alone.
@@ -268,6 +282,7 @@ fn Mapping.replacement(edit self, original: Str, subject: Subject) -> Replacemen
     :number(key, _) => {
       stand_in = @ledger.stand_ins[:number(key)][0].key
       written = numbers.write_like(original, stand_in)
+      if words.key(written) != stand_in { panic("a number reads as the key it was written from") }
       approve(edit @ledger, :number(key), written)
     }
     :ordinary_word => :unchanged
@@ -279,7 +294,8 @@ fn Mapping.replacement(edit self, original: Str, subject: Subject) -> Replacemen
 // Every stand-in passes through here just as it will be written, since a short form can clash
 // where the whole name doesn't, and a later batch can list what was once free.
 fn approve(edit ledger: Ledger, original: Original, take text: Text) -> Replacement {
-  claim ledger.keeps(old ledger)
+  claim ledger.keeps(old ledger) and identical(ledger.listed, (old ledger).listed)
+  claim is_verdict(ledger, original, old text, result)
   claim if result is :stand_in(written) {
     not ledger.listed.has(words.key(written)) and ledger.owners.get(words.key(written)) == original
   }
@@ -288,6 +304,43 @@ fn approve(edit ledger: Ledger, original: Original, take text: Text) -> Replacem
     none => :stand_in(text)
     some(:listed) => :mask(:other(:stand_in_is_listed))
     some(:taken) => :mask(:other(:stand_in_is_taken))
+  }
+}
+
+fn write(document: Text, finds: [Find], replacements: [Replacement]) -> Text {
+  proved require replacements.size == finds.size
+
+  claim is_rewritten(document, finds, replacements, result)
+
+  var written = "", copied = 0
+  for at, find in finds {
+    invariant copied == end_of(finds, at) <= document.size and are_in_order(finds, at)
+    invariant written.bytes == spliced(document, finds, replacements, at)
+
+    Span { start, end } = find.span
+    written.add(document[copied..start])
+    copied = end
+    original = document[start..end]
+    match replacements[at] {
+      :stand_in(text) => written.add(text)
+      :mask(_) => written.add(mask_for(find.subject))
+      :unchanged => written.add(original)
+    }
+  }
+
+  written + document[copied..]
+}
+
+fn Report.add(edit self, index: Size, document: Text, finds: [Find], replacements: [Replacement]) {
+  for at, find in finds {
+    Span { start, end } = find.span
+    original = document[start..end]
+    place = Place { document: index, start, end }
+    match replacements[at] {
+      :stand_in(_) => {}
+      :mask(cause) => @masks.get_or_insert((original, copy cause), []).push(place)
+      :unchanged => @words.get_or_insert(original, []).push(place)
+    }
   }
 }
 

@@ -136,25 +136,46 @@ pub fn rewrite(documents: [Text], listing: Listing, pool: Pool, take earlier: Ma
     result.mapping.keeps(old earlier) and result.mapping.records(listing)
   }
 
+  // Each document is its original with just the finds replaced, each as the mapping approves.
+  claim if succeeds { result.documents.size == documents.size }
+  claim if succeeds {
+    every index, document in documents {
+      result.rewrites(index, document, Set.of(listing.ordinary_words))
+    }
+  }
+
   var mapping = earlier
   mapping.list(listing)
 
   // All the originals are found before any stand-in is chosen, so that none can be chosen as one.
   var vocabulary = Set<Text>()
-  finds = mapping.find_in(documents, Set.of(listing.ordinary_words), edit vocabulary)
+  ordinary_words = Set.of(listing.ordinary_words)
+  finds = mapping.find_in(documents, ordinary_words, edit vocabulary)
 
   var rng = pool.generator(mapping.ledger.stand_ins.size)
   mapping.assign_numbers(finds, edit rng)
   mapping.assign_names(finds, pool, vocabulary, edit rng)
 
+  replacements = mapping.replacements(documents, finds)
   var rewritten = List<Text>(), report = Report {}
   for index, document in documents {
-    rewritten.push(mapping.write(index, document, finds[index], edit report))
+    invariant rewritten.size == index
+    invariant every done in 0..index {
+      is_rewritten(documents[done], finds[done], replacements[done], rewritten[done])
+    }
+
+    rewritten.push(write(document, finds[index], replacements[index]))
+    report.add(index, document, finds[index], replacements[index])
   }
 
   masked = report.masked(mapping.directory)
   left_alone = report.words.map((text, places) => LeftAlone { text, places })
-  Batch { documents: rewritten, mapping, masked, left_alone }
+  batch = Batch { documents: rewritten, mapping, masked, left_alone }
+  prove every index, document in documents { batch.rewrites(index, document, ordinary_words) } by {
+    rewrites_by(batch, index, document, ordinary_words, finds[index], replacements[index])
+  }
+
+  batch
 }
 
 fn Mapping.list(edit self, listing: Listing) fails Problem {
