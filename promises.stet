@@ -29,7 +29,82 @@ pub spec fn Batch.rewrites(self, index: Size, document: Text, ordinary_words: Se
     @mapping.has_scanned(document, ordinary_words, finds)
       and are_approved(@mapping.ledger, document, finds, replacements)
       and is_rewritten(document, finds, replacements, @documents[index])
+      and @reports(index, document, finds, replacements)
   }
+}
+
+// Says that each find that didn't get a stand-in is in a report, with its text and its place.
+spec fn Batch.reports(
+  self,
+  index: Size,
+  document: Text,
+  finds: [Find],
+  replacements: [Replacement],
+) -> Bool {
+  replacements.size == finds.size and every at, find in finds {
+    place = Place { document: index, start: find.span.start, end: find.span.end }
+    document.slice(place.start, place.end) is some(original) and match replacements[at] {
+      :stand_in(_) => true
+      :mask(cause) => any entry in @masked {
+        entry.text == original and entry.places.has(place) and explains(entry.reason, cause)
+      }
+      :unchanged => any entry in @left_alone { entry.text == original and entry.places.has(place) }
+    }
+  }
+}
+
+spec fn explains(reason: Reason, cause: Cause) -> Bool {
+  match cause {
+    :ambiguous(_) => reason is :ambiguous(_)
+    :other(other) => reason == other
+  }
+}
+
+// The same, of a report that's still being gathered.
+spec fn Report.has_all(
+  self,
+  index: Size,
+  document: Text,
+  finds: [Find],
+  replacements: [Replacement],
+) -> Bool {
+  replacements.size == finds.size
+    and every at, find in finds { @has(index, document, find.span, replacements[at]) }
+}
+
+spec fn Report.has(
+  self,
+  index: Size,
+  document: Text,
+  span: Span,
+  replacement: Replacement,
+) -> Bool {
+  opaque
+
+  place = Place { document: index, start: span.start, end: span.end }
+  document.slice(span.start, span.end) is some(original) and match replacement {
+    :stand_in(_) => true
+    :mask(cause) => @masks.get((original, cause)) is some(places) and places.has(place)
+    :unchanged => @words.get(original) is some(places) and places.has(place)
+  }
+}
+
+spec fn Report.keeps(self, earlier: Report) -> Bool {
+  every index: Size, document: Text, span: Span, replacement: Replacement {
+    if earlier.has(index, document, span, replacement) { @has(index, document, span, replacement) }
+  }
+}
+
+// Says that each of this report's entries is in the lists that a batch returns.
+spec fn Report.is_in(self, masked: [Masked], left_alone: [LeftAlone]) -> Bool {
+  (every (text, cause), places in @masks {
+    any entry in masked {
+      entry.text == text and entry.places == places and explains(entry.reason, cause)
+    }
+  })
+    and (every text, places in @words {
+      any entry in left_alone { entry.text == text and entry.places == places }
+    })
 }
 
 // Says that nothing has been lost, and that the people and the shapes are the same.
@@ -198,6 +273,7 @@ proof fn approvals_last(
 
 proof fn rewrites_by(
   batch: Batch,
+  report: Report,
   index: Size,
   document: Text,
   ordinary_words: Set<Text>,
@@ -208,6 +284,10 @@ proof fn rewrites_by(
     and batch.mapping.has_scanned(document, ordinary_words, finds)
   require are_approved(batch.mapping.ledger, document, finds, replacements)
   require is_rewritten(document, finds, replacements, batch.documents[index])
+  require report.has_all(index, document, finds, replacements)
+    and report.is_in(batch.masked, batch.left_alone)
 
   claim batch.rewrites(index, document, ordinary_words)
+
+  prove batch.reports(index, document, finds, replacements)
 }

@@ -331,26 +331,50 @@ fn write(document: Text, finds: [Find], replacements: [Replacement]) -> Text {
   written + document[copied..]
 }
 
-fn Report.add(edit self, index: Size, document: Text, finds: [Find], replacements: [Replacement]) {
+fn Report.add_all(
+  edit self,
+  index: Size,
+  document: Text,
+  finds: [Find],
+  replacements: [Replacement],
+) {
+  proved require replacements.size == finds.size
+
+  claim @keeps(old self) and @has_all(index, document, finds, replacements)
+
   for at, find in finds {
-    Span { start, end } = find.span
-    original = document[start..end]
-    place = Place { document: index, start, end }
-    match replacements[at] {
-      :stand_in(_) => {}
-      :mask(cause) => @masks.get_or_insert((original, copy cause), []).push(place)
-      :unchanged => @words.get_or_insert(original, []).push(place)
-    }
+    invariant @keeps(old self)
+    invariant every done in 0..at { @has(index, document, finds[done].span, replacements[done]) }
+
+    @add(index, document, find.span, replacements[at])
   }
 }
 
-fn Report.masked(self, directory: Directory) -> List<Masked> {
-  @masks.map(((text, cause), places) => {
+fn Report.add(edit self, index: Size, document: Text, span: Span, replacement: Replacement) {
+  claim @keeps(old self) and @has(index, document, span, replacement)
+
+  original = document[span.start..span.end]
+  place = Place { document: index, start: span.start, end: span.end }
+  match replacement {
+    :stand_in(_) => {}
+    :mask(cause) => @masks.get_or_insert((original, copy cause), []).push(place)
+    :unchanged => @words.get_or_insert(original, []).push(place)
+  }
+}
+
+fn Report.entries(self, directory: Directory) -> (List<Masked>, List<LeftAlone>) {
+  claim @is_in(result.0, result.1)
+
+  var masked = List<Masked>(), left_alone = List<LeftAlone>()
+  for (text, cause), places in @masks {
     reason: Reason = match cause {
       :ambiguous(readings) => :ambiguous(directory.labels(readings))
       :other(other) => other
     }
 
-    Masked { text, reason, places }
-  })
+    masked.push(Masked { text, reason, places })
+  }
+
+  for text, places in @words { left_alone.push(LeftAlone { text, places }) }
+  (masked, left_alone)
 }

@@ -137,6 +137,7 @@ pub fn rewrite(documents: [Text], listing: Listing, pool: Pool, take earlier: Ma
   }
 
   // Each document is its original with just the finds replaced, each as the mapping approves.
+  // Each find that has no stand-in is reported.
   claim if succeeds { result.documents.size == documents.size }
   claim if succeeds {
     every index, document in documents {
@@ -162,17 +163,17 @@ pub fn rewrite(documents: [Text], listing: Listing, pool: Pool, take earlier: Ma
     invariant rewritten.size == index
     invariant every done in 0..index {
       is_rewritten(documents[done], finds[done], replacements[done], rewritten[done])
+        and report.has_all(done, documents[done], finds[done], replacements[done])
     }
 
     rewritten.push(write(document, finds[index], replacements[index]))
-    report.add(index, document, finds[index], replacements[index])
+    report.add_all(index, document, finds[index], replacements[index])
   }
 
-  masked = report.masked(mapping.directory)
-  left_alone = report.words.map((text, places) => LeftAlone { text, places })
+  (masked, left_alone) = report.entries(mapping.directory)
   batch = Batch { documents: rewritten, mapping, masked, left_alone }
   prove every index, document in documents { batch.rewrites(index, document, ordinary_words) } by {
-    rewrites_by(batch, index, document, ordinary_words, finds[index], replacements[index])
+    rewrites_by(batch, report, index, document, ordinary_words, finds[index], replacements[index])
   }
 
   batch
