@@ -1,0 +1,336 @@
+// Works out what generated transcripts have to become, byte for byte, and what has to be reported.
+// The model shares no code with the package, and learns the stand-ins from the saved mapping.
+
+import json { Json }
+import standins { Batch, Listing, Mapping, Person, Place, Pool, Reason }
+
+// Lee can be any part of a name, and Mira and Varga are in the pool too. After each name come the
+// words of it that count alone.
+table Given   | names: Str {
+  ann         | "Ann"
+  amy         | "Amy"
+  lee         | "Lee"
+  mira        | "Mira"
+  jean_pierre | "Jean-Pierre|Jean|Pierre"
+}
+
+table Family   | names: Str {
+  smith        | "Smith"
+  lee          | "Lee"
+  varga        | "Varga"
+  smith_jones  | "Smith-Jones|Smith|Jones"
+  van_der_berg | "Van der Berg|Berg"
+}
+
+type Extra = lee | nan | amy
+
+// `joiner` is what goes between the two names of its stand-in.
+table Handle | mailbox: Str                     | domain: Str  | joiner: Str {
+  login      | "sunny88"                        | ""           | ""
+  generic    | "info"                           | "@a.example" | ""
+  long       | "the_sunniest.one.in.the.valley" | "@b.example" | "_"
+}
+
+data Customer {
+  given: Given,
+  middle: Extra?,
+  family: Family,
+  is_namesake: Bool,
+  nickname: Extra?,
+  former_family: Family?,
+  handle: Handle?,
+}
+
+// A capital is a whole part of the name, and a small letter its initial.
+const layouts: List<Text> = "G F|G|F|g. F|G f|g.f|F, G|F, g|Fs|G M F|G m. F|g. M F|g.m. F|F, G M|F, G m|F, g.m|M F|G M|M|g.m.f".split(
+  '|'
+).map(layout => "{layout}")
+
+type Layout = Int where 0 <= it < 20
+type Style = plain(Layout) | shouted(Layout) | dotted_mailbox | glued_mailbox | listed_handle
+
+// The numbers pick among whatever there is to pick from.
+data Mention { customer: u8, given: u8, family: u8, style: Style, filler: u8 }
+
+const fillers: List<Text> = ["; ", " and ", "!\r\n", " (née 2027) ", "：好的。", " > "]
+
+data Round {
+  customers: [Customer; 2],
+  documents: [[Mention; 4]; 2],
+  is_lee_ordinary: Bool,
+  is_saved: Bool,
+}
+
+data Name { given: Text, middle: Text, family: Text }
+
+fn capitalized(word: Str) -> Text { word[..1].upper_ascii() + word[1..] }
+
+fn key_of(text: Str) -> Text {
+  Text.from_chars(text.lower_ascii().char_list().filter(c => c is 'a'..='z' | '0'..='9'))
+}
+
+fn variants(names: Str) -> List<Text> { names.split('|').map(name => "{name}") }
+
+fn pick(choices: [Text], number: u8) -> Text { choices[number % choices.size] }
+
+fn Customer.person(self) -> Person {
+  Person {
+    given: variants(@given.names)[0],
+    middle: @middle.map(name => capitalized(name.name)) else "",
+    family: variants(@family.names)[0],
+    nicknames: if @nickname is some(name) { [capitalized(name.name)] } else { [] },
+    other_family_names: if @former_family is some(name) { [variants(name.names)[0]] } else { [] },
+    handles: if @handle is some(handle) { [handle.mailbox + handle.domain] } else { [] },
+    id: if @is_namesake { "2" } else { "" },
+  }
+}
+
+// Entries with the same label are the same person.
+fn label(person: Person) -> Text {
+  "{person.given} {person.middle} {person.family}".replace("  ", " ")
+    + if person.id.is_empty() { "" } else { " ({person.id})" }
+}
+
+fn Customer.given_names(self) -> List<Text> { variants(@given.names) + @person().nicknames }
+
+fn Customer.family_names(self) -> List<Text> {
+  variants(@family.names) + (@former_family.map(name => variants(name.names)) else [])
+}
+
+// Returns none if the layout needs a middle name, and there isn't one.
+fn Name.spelled(self, layout: Str) -> Text? {
+  if @middle.is_empty() and layout.lower_ascii().has('m') { return none }
+  var text = ""
+  for c in layout.chars {
+    match c {
+      'G' => text.add(@given)
+      'M' => text.add(@middle)
+      'F' => text.add(@family)
+      'g' => text.add(@given[..1])
+      'm' => text.add(@middle[..1])
+      'f' => text.add(@family[..1])
+      else => text.push_char(c)
+    }
+  }
+
+  text
+}
+
+// One way to write someone. `layout` is empty for a listed handle.
+data Meaning { owner: Text, layout: Text }
+
+// Who is listed, under each text that could mean them, and which keys are real.
+data World {
+  customers: List<Customer> = [],
+  meanings: Map<Text, List<Meaning>> = Map(),
+  real: Set<Text> = Set(),
+}
+
+fn World.add(edit self, customer: Customer) {
+  @customers.push(customer)
+  person = customer.person()
+  for given in customer.given_names() {
+    for family in customer.family_names() {
+      for layout in layouts {
+        text = Name { given, middle: person.middle, family }.spelled(layout) else continue
+        @add_text(text, Meaning { owner: label(person), layout })
+        @add_text(text.replace(",", ""), Meaning {
+          owner: label(person),
+          layout: layout.replace(",", ""),
+        })
+      }
+    }
+  }
+
+  if customer.handle is some(handle) {
+    @add_text(handle.mailbox, Meaning { owner: label(person), layout: "" })
+  }
+}
+
+fn World.add_text(edit self, text: Str, meaning: Meaning) {
+  @meanings.get_or_insert(text, []).push_unique(meaning)
+  @real.add(key_of(text))
+}
+
+// Returns a mention as it's spelled in `meanings`, and how it's then styled.
+fn Mention.plain_text(self, customer: Customer) -> (Text, Style) {
+  name = Name {
+    given: pick(customer.given_names(), @given),
+    middle: customer.person().middle,
+    family: pick(customer.family_names(), @family),
+  }
+
+  text = match @style {
+    :plain(at) | :shouted(at) => name.spelled(layouts[at]) else name.spelled(layouts[at % 9])
+    :dotted_mailbox => name.spelled("G F")
+    :glued_mailbox => name.spelled("g. F")
+    :listed_handle => customer.handle.map(handle => "{handle.mailbox}")
+  }
+
+  if text is some(found) { (found, @style) } else { (name.family, :plain(0)) }
+}
+
+fn styled(text: Str, style: Style) -> Text {
+  match style {
+    :plain(_) | :listed_handle => text
+    :shouted(_) => text.upper_ascii()
+    :dotted_mailbox => text.lower_ascii().replace(" ", ".")
+    :glued_mailbox => key_of(text)
+  }
+}
+
+data SavedPerson { person: Person, stand_in: List<Text> }
+data Saved is Json { people: List<SavedPerson> }
+
+fn stand_ins_in(mapping: Mapping) -> Map<Text, Name> {
+  var found = Map<Text, Name>()
+  for entry in json.decode<Saved>(mapping.to_json()).people {
+    [given, family, ..] = entry.stand_in else continue
+    found[label(entry.person)] = Name { given, middle: entry.stand_in.get(2) else "", family }
+  }
+
+  found
+}
+
+// A mention in a document, and the text that follows it.
+data Part { plain: Text, style: Style, joiner: Text, after: Text }
+
+fn World.part(self, mention: Mention) -> Part {
+  customer = @customers[mention.customer % @customers.size]
+  (plain, style) = mention.plain_text(customer)
+  ending: Str = match style {
+    :listed_handle => customer.handle?.domain else ""
+    :dotted_mailbox | :glued_mailbox => "@c.example"
+    :plain(_) | :shouted(_) => if plain[plain.size - 1] is 'A'..='Z' { "." } else { "" }
+  }
+
+  Part {
+    plain,
+    style,
+    joiner: customer.handle?.joiner else "",
+    after: ending + pick(fillers, mention.filler),
+  }
+}
+
+// Returns how a stand-in may be written for a part. Nothing says which of Lee Lee's names "Lee" is.
+fn Part.stand_ins(self, meanings: [Meaning], name: Name) -> List<Text> {
+  if @style is :listed_handle { return ["{name.given}{@joiner}{name.family}".lower_ascii()] }
+  meanings.filter_map(meaning => name.spelled(meaning.layout).map(text => styled(text, @style)))
+}
+
+// What has to hold from one batch to the next.
+data History { stand_ins: Map<Text, Name> = Map(), owners: Map<Text, Text> = Map() }
+
+fn History.check_stand_ins(edit self, stand_ins: Map<Text, Name>, world: World) {
+  for owner, name in @stand_ins { expect stand_ins.get(owner) == name }
+  for owner, name in stand_ins {
+    for word in [name.given, name.middle, name.family] {
+      if word.is_empty() { continue }
+      if not @stand_ins.has(owner) { expect not world.real.has(key_of(word)) }
+      expect @owners.get_or_insert(key_of(word), owner) == owner
+    }
+  }
+
+  @stand_ins = stand_ins
+}
+
+fn History.could_be_anothers(self, text: Str, owner: Str) -> Bool {
+  @stand_ins.any(
+    (other, name) => other != owner
+      and layouts.any(layout => name.spelled(layout).map(it => key_of(it)) == key_of(text))
+  )
+}
+
+fn reason_at(batch: Batch, text: Str, place: Place) -> Reason? {
+  batch.masked
+    .first_where(masked => masked.text == text and masked.places.has(place))
+    .map(masked => masked.reason)
+}
+
+// Checks what became of one part, which is at the start of `rest`, and returns that text.
+fn History.check_part(edit self, world: World, part: Part, rest: Str, reason: Reason?) -> Text {
+  meanings = world.meanings[part.plain]
+  owners = Set.of(meanings.map(meaning => meaning.owner)).keys().sorted()
+  if owners.size > 1 {
+    expect reason is some(:ambiguous(people)) and people.sorted() == owners
+    return "[name]"
+  }
+
+  owner = owners[0]
+  allowed = part.stand_ins(meanings, @stand_ins[owner])
+  if reason is some(why) {
+    expect match why {
+      :stand_in_is_listed => allowed.any(text => world.real.has(key_of(text)))
+      :stand_in_is_taken => allowed.any(text => @could_be_anothers(text, owner))
+      else => false
+    }
+
+    return "[name]"
+  }
+
+  text = allowed.first_where(text => rest.starts_with(text + part.after)) else allowed[0]
+  expect not world.real.has(key_of(text))
+  expect @owners.get_or_insert(key_of(text), owner) == owner
+  text
+}
+
+fn pool(seed: u64) -> Pool {
+  letters = "ABEFKLMNPRSTVW".char_list()
+  Pool {
+    given_names: letters.flat_map(letter => ["{letter}ira", "{letter}oki"].map(it => it)),
+    family_names: letters.map(letter => "{letter}arga"),
+    random_numbers: [seed],
+  }
+}
+
+test "transcripts come out as the model says, batch after batch" (rounds: [Round; 3], seed: u64) {
+  var mapping = Mapping.new(), world = World {}, history = History {}
+  var transcripts = List<List<Part>>()
+  for round in rounds {
+    for customer in round.customers { world.add(customer) }
+
+    // Each batch repeats the earlier documents, which newcomers may have made ambiguous.
+    for mentions in round.documents {
+      transcripts.push(mentions.map(mention => world.part(mention)))
+    }
+
+    documents = transcripts.map(
+      parts => parts.map(part => styled(part.plain, part.style) + part.after).join("")
+    )
+    listing = Listing {
+      people: round.customers.map(customer => customer.person()),
+      ordinary_words: if round.is_lee_ordinary { ["Lee"] } else { [] },
+    }
+
+    batch = standins.rewrite(documents, listing, pool(seed), mapping)
+    mapping = if round.is_saved {
+      Mapping.from_json(batch.mapping.to_json())
+    } else {
+      batch.mapping
+    }
+
+    history.check_stand_ins(stand_ins_in(mapping), world)
+
+    var masks = 0, left_alone = List<Place>()
+    for document, parts in transcripts {
+      var start = 0, rest = batch.documents[document][..]
+      for part in parts {
+        original = styled(part.plain, part.style)
+        place = Place { document, start, end: start + original.size }
+        reason = reason_at(batch, original, place)
+        if reason is not none { masks += 1 }
+        is_ordinary = listing.ordinary_words.has(original)
+        if is_ordinary { left_alone.push(place) }
+        text = if is_ordinary { original } else { history.check_part(world, part, rest, reason) }
+        expect rest.starts_with(text + part.after)
+        rest = rest[text.size + part.after.size..]
+        start = place.end + part.after.size
+      }
+
+      expect rest.is_empty()
+    }
+
+    expect batch.masked.sum(masked => masked.places.size) == masks
+    expect batch.left_alone.flat_map(word => copy word.places) == left_alone
+  }
+}
