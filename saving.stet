@@ -57,12 +57,12 @@ pub fn Mapping.from_json(text: Str) -> Mapping fails DamagedMapping {
     templates.push(Template.read(shape) else fail damaged("shapes", at))
   }
 
-  var directory = Directory.new(), ledger = Ledger.new(), listed = Set<Text>()
+  var directory = Directory.new(), ledger = Ledger.new(), listed = List<Text>()
   for at, entry in saved.people {
-    invariant every person in directory.entries { has_every_form(listed, person) }
+    invariant every person in directory.entries { lists_every_form(listed, person) }
     invariant numbers.are_replacements(ledger, templates)
 
-    listed.extend(directory.add(entry.person) else fail damaged("people", at))
+    listed.append(directory.add(entry.person) else fail damaged("people", at))
     if not entry.restore(edit ledger, directory) { fail damaged("people", at) }
   }
 
@@ -73,7 +73,7 @@ pub fn Mapping.from_json(text: Str) -> Mapping fails DamagedMapping {
   }
 
   // This comes last, since a stand-in may have been listed after it was assigned.
-  ledger.list_all(listed.keys())
+  ledger.list_all(listed)
   var mapping = Mapping { ledger, directory, templates, numbers: Set() }
   for entry in saved.numbers { mapping.list_number(entry.original) }
   mapping

@@ -8,7 +8,7 @@ part promises, rewriting, saving
 import json { Json }
 import random { Rng }
 import ./internal/checks
-import ./internal/directory { Directory, has_every_form }
+import ./internal/directory { Directory, has_every_form, lists_every_form }
 import ./internal/forms
 import ./internal/ledger { Alias, Ledger, Original }
 import ./internal/mentions { Mention }

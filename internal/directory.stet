@@ -71,6 +71,13 @@ pub spec fn has_every_form(keys: Set<Text>, person: Person) -> Bool {
   }
 }
 
+// The same, of a list.
+pub spec fn lists_every_form(keys: [Text], person: Person) -> Bool {
+  if person.forms() returns all {
+    every form in all { keys.has(form.key) }
+  }
+}
+
 pub fn Directory.new() -> Directory { Directory {} }
 
 // Adds a person, or more names for one who is already here. Returns the keys of the entry's forms
@@ -82,9 +89,7 @@ pub fn Directory.add(edit self, person: Person) -> List<Text>? {
     (old @entries).has(entry) or (entry == person and result is not none)
   }
 
-  claim if result is some(keys) and not (old @entries).has(person) and person.forms() returns all {
-    every form in all { keys.has(form.key) }
-  }
+  claim if result is some(keys) { (old @entries).has(person) or lists_every_form(keys, person) }
 
   if @entries.has(person) { return [] }
   all = person.forms()
