@@ -1,3 +1,4 @@
+import random
 import standins { Batch, Listing, Mapping, Person, Pool }
 
 pub const ann = Person { given: "Ann", family: "Smith" }
@@ -16,4 +17,19 @@ pub fn with_ann(document: Str, person: Person = ann) -> Batch {
 // The batch after `earlier`, in which a newcomer becomes Tom Holt.
 pub fn next(earlier: Batch, document: Str, people: [Person]) -> Batch {
   standins.rewrite([document], Listing { people }, only("Tom", "Holt"), earlier.mapping)
+}
+
+// Fills a pattern's places from a seed. A * is a digit at an even position, and else a letter.
+pub fn filled(pattern: Str, seed: u64) -> Text {
+  var rng = random.new(seed), number = ""
+  for at, byte in pattern.bytes {
+    is_digit = byte == '#' or (byte == '*' and at % 2 == 0)
+    if is_digit {
+      number.add_int(rng.below(10))
+    } else {
+      number.push_char(Char(if byte is '@' | '*' { u8('A' + rng.below(26)) } else { byte }))
+    }
+  }
+
+  number
 }

@@ -1,5 +1,5 @@
-import random
 import standins { Batch, Listing, Mapping, Masked, Place, Pool, Shape }
+import ./helpers { filled }
 
 const card = Shape { pattern: "4### #### #### ####", check: :luhn }
 const iban = Shape { pattern: "GB## @@@@ #### #### #### ##", check: :iban }
@@ -125,21 +125,6 @@ test "a bad listing or pool is refused" {
 test "a listed number has to be written in a way that its shape would find" {
   listing = Listing { shapes: [Shape { pattern: "########" }], numbers: ["1234-5678"] }
   expect standins.rewrite([], listing, pool, Mapping.new()) fails :number_fits_no_shape(0)
-}
-
-// Fills a pattern's places from a seed. A * is a digit at an even position, and else a letter.
-fn filled(pattern: Str, seed: u64) -> Text {
-  var rng = random.new(seed), number = ""
-  for at, byte in pattern.bytes {
-    is_digit = byte == '#' or (byte == '*' and at % 2 == 0)
-    if is_digit {
-      number.add_int(rng.below(10))
-    } else {
-      number.push_char(Char(if byte is '@' | '*' { u8('A' + rng.below(26)) } else { byte }))
-    }
-  }
-
-  number
 }
 
 const long_shapes: List<Shape> = [

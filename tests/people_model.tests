@@ -277,7 +277,7 @@ fn History.check_part(edit self, world: World, part: Part, rest: Str, reason: Re
 fn pool(seed: u64) -> Pool {
   letters = "ABEFKLMNPRSTVW".char_list()
   Pool {
-    given_names: letters.flat_map(letter => ["{letter}ira", "{letter}oki"].map(it => it)),
+    given_names: letters.map(letter => "{letter}ira") + letters.map(letter => "{letter}oki"),
     family_names: letters.map(letter => "{letter}arga"),
     random_numbers: [seed],
   }
