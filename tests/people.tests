@@ -54,6 +54,31 @@ test "listing someone again can add a nickname or a former surname" {
   expect batch.documents == ["Mira Varga, Mira Varga"]
 }
 
+test "every nickname and every former surname counts, with each of the others" {
+  nicknames: List<Text> = ["Nan", "Annie", "Nancy", "Nina"]
+  other_family_names: List<Text> = ["Jones", "Ng", "Okoro", "Weiss"]
+  (given, family) = (nicknames[each(0..4)], other_family_names[each(0..4)])
+  person = Person { ..ann, nicknames, other_family_names }
+  expect with_ann("{given} {family}; {family}; {given}", person).documents
+    == ["Mira Varga; Varga; Mira"]
+}
+
+test "a pool name that's anywhere in the batch is passed over" (seed: u64) {
+  pool = Pool {
+    given_names: ["Mira", "Kim"],
+    family_names: ["Holt", "Varga"],
+    random_numbers: [seed],
+  }
+
+  batch = standins.rewrite(
+    ["Ann Smith", "Agent: KIM holt"],
+    Listing { people: [ann] },
+    pool,
+    Mapping.new(),
+  )
+  expect batch.documents == ["Mira Varga", "Agent: KIM holt"]
+}
+
 test "a form of a stand-in that's later listed is masked, and the other forms stay" {
   real = Person { given: "Ida", family: "Varga" }
   batch = next(with_ann("Ann"), "Ann Smith; Smith; Ida Varga", [real])
