@@ -147,8 +147,8 @@ spec fn Subject.is_sound(self, directory: Directory, templates: [Template]) -> B
   }
 }
 
-spec fn covers(outer: Span, inner: Span) -> Bool {
-  outer.start <= inner.start and inner.end <= outer.end
+spec fn is_covered(span: Span, finds: [Find]) -> Bool {
+  any find in finds { find.span.start <= span.start and span.end <= find.span.end }
 }
 
 spec fn are_approved(

@@ -85,23 +85,40 @@ fn scan(
 ) -> Scan {
   claim every find in result.finds { find.subject.is_sound(directory, templates) }
 
+  // Nothing that the searches turn up is lost.
+  claim if shapes.find(passage, templates) returns found {
+    (every number in found.numbers {
+      is_covered(number.span, result.finds) and result.numbers.has(number.key)
+    })
+      and (every span in found.scraps { is_covered(span, result.finds) })
+      and if mentions.find(
+        passage,
+        directory,
+        found.numbers.map(number => number.span),
+      ) returns people {
+        every mention in people { is_covered(mention.span, result.finds) }
+      }
+  }
+
+  claim if mentions.find_buried(passage, directory) returns spans {
+    every span in spans { is_covered(span, result.finds) }
+  }
+
   found = shapes.find(passage, templates)
   people = mentions.find(passage, directory, found.numbers.map(number => number.span))
-  var finds = List<Find>()
-  for mention in people {
-    subject = subject_of(passage, mention, directory, ordinary_words)
-    finds.push(Find { span: mention.span, subject })
-  }
+  buried = mentions.find_buried(passage, directory)
+  var finds = people.map(mention => Find {
+    span: mention.span,
+    subject: subject_of(passage, mention, directory, ordinary_words),
+  })
 
-  for number in found.numbers {
-    finds.push(Find { span: number.span, subject: :number(number.key, number.template) })
-  }
+  finds += found.numbers.map(number => Find {
+    span: number.span,
+    subject: :number(number.key, number.template),
+  })
 
-  for span in found.scraps { finds.push(Find { span, subject: :scrap }) }
-  for span in mentions.find_buried(passage, directory) {
-    finds.push(Find { span, subject: :buried_name })
-  }
-
+  finds += found.scraps.map(span => Find { span, subject: :scrap })
+  finds += buried.map(span => Find { span, subject: :buried_name })
   Scan { finds: merged(finds), numbers: found.numbers.map(number => number.key) }
 }
 
@@ -129,18 +146,14 @@ fn subject_of(
 // dropped.
 fn merged(take finds: List<Find>) -> List<Find> {
   claim every find in result { (old finds).has(find) }
-  claim every find in old finds {
-    any kept in result { covers(kept.span, find.span) }
-  }
+  claim every find in old finds { is_covered(find.span, result) }
 
   finds.sort_by_int(find => find.span.start)
   spec sorted = finds
   var kept = List<Find>()
   for at, find in take finds {
     invariant every one in kept { sorted[..at].has(one) }
-    invariant every done in sorted[..at] {
-      any one in kept { covers(one.span, done.span) }
-    }
+    invariant every done in sorted[..at] { is_covered(done.span, kept) }
 
     if kept.last() is some(previous) and find.span.end <= previous.span.end { continue }
     kept.push(find)
