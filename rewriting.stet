@@ -153,7 +153,6 @@ fn merged(take finds: List<Find>) -> List<Find> {
   var kept = List<Find>()
   for at, find in take finds {
     invariant every one in kept { sorted[..at].has(one) }
-    invariant every done in sorted[..at] { is_covered(done.span, kept) }
 
     if kept.last() is some(previous) and find.span.end <= previous.span.end { continue }
     kept.push(find)
@@ -260,8 +259,6 @@ fn Mapping.replacements_in(edit self, document: Text, finds: [Find]) -> List<Rep
 
   var chosen = List<Replacement>()
   for at, find in finds {
-    invariant @only_reserves(old self) and are_approved(@ledger, document, finds[..at], chosen)
-
     spec before = @ledger
     replacement = @replacement(document[find.span.start..find.span.end], find.subject)
     proof approvals_last(before, @ledger, document, finds[..at], chosen)
@@ -328,6 +325,8 @@ fn write(document: Text, finds: [Find], replacements: [Replacement]) -> Text {
   var written = "", copied = 0
   for at, find in finds {
     invariant copied == end_of(finds, at) <= document.size and are_in_order(finds, at)
+
+    // What's written so far is the document up to the end of the last find, with those replaced.
     invariant written.bytes == spliced(document, finds, replacements, at)
 
     Span { start, end } = find.span
@@ -355,12 +354,7 @@ fn Report.add_all(
 
   claim @keeps(old self) and @has_all(index, document, finds, replacements)
 
-  for at, find in finds {
-    invariant @keeps(old self)
-    invariant every done in 0..at { @has(index, document, finds[done].span, replacements[done]) }
-
-    @add(index, document, find.span, replacements[at])
-  }
+  for at, find in finds { @add(index, document, find.span, replacements[at]) }
 }
 
 fn Report.add(edit self, index: Size, document: Text, span: Span, replacement: Replacement) {

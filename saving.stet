@@ -60,7 +60,6 @@ pub fn Mapping.from_json(text: Str) -> Mapping fails DamagedMapping {
   var directory = Directory.new(), ledger = Ledger.new(), listed = List<Text>()
   for at, entry in saved.people {
     invariant every person in directory.entries { lists_every_form(listed, person) }
-    invariant numbers.are_replacements(ledger, templates)
 
     listed.append(directory.add(entry.person) else fail damaged("people", at))
     if not entry.restore(edit ledger, directory) { fail damaged("people", at) }

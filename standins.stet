@@ -161,6 +161,8 @@ pub fn rewrite(documents: [Text], listing: Listing, pool: Pool, take earlier: Ma
   var rewritten = List<Text>(), report = Report {}
   for index, document in documents {
     invariant rewritten.size == index
+
+    // Each document so far has been written and reported from the same replacements.
     invariant every done in 0..index {
       is_rewritten(documents[done], finds[done], replacements[done], rewritten[done])
         and report.has_all(done, documents[done], finds[done], replacements[done])

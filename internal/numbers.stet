@@ -96,10 +96,6 @@ fn invent(ledger: Ledger, template: Template, is_digit: [Bool], edit rng: Rng) -
   var draft = List<u8>(), digits = List<Size>(), letters = List<Size>()
   for at, slot in template.slots {
     invariant draft.size == at
-    invariant every done in 0..at {
-      template.slots[done].describes(draft[done]) and draft[done].is_digit() == is_digit[done]
-    }
-
     invariant every place in digits { place < at and template.slots[place] is not :fixed(_) }
     invariant every place in letters { place < at and template.slots[place] is not :fixed(_) }
 

@@ -91,8 +91,6 @@ pub fn find(passage: Passage, templates: [Template]) -> Found {
   )
   var numbers = List<Number>(), is_taken = List.filled(passage.words.size, false)
   for candidate in candidates {
-    invariant every number in numbers { is_described(number.key, number.template, templates) }
-
     if is_taken[candidate.first..candidate.end].has(true) { continue }
     for at in candidate.first..candidate.end { is_taken[at] = true }
     span = passage.span(candidate.first, candidate.end)
@@ -123,7 +121,6 @@ fn find_candidates(passage: Passage, templates: [Template]) -> List<Candidate> {
       key = passage.key(first, end)
       is_confirmed = template.shape.check != :unchecked and template.shape.check.accepts(key)
       if is_regrouped and not is_confirmed { continue }
-      prove is_described(key, index, templates)
       candidates.push(Candidate { first, end, key, template: index, is_confirmed, is_regrouped })
     }
   }

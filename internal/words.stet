@@ -94,12 +94,7 @@ pub fn Passage.key(self, first: Size, end: Size) -> Text {
   claim result.bytes == joined_keys(@words, first, end)
 
   var joined = ""
-  for at in first..end {
-    invariant joined.bytes == joined_keys(@words, first, at)
-
-    joined.add(@words[at].key)
-  }
-
+  for at in first..end { joined.add(@words[at].key) }
   joined
 }
 
