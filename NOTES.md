@@ -6,6 +6,7 @@
 3. **Is a number with a wrong check digit an identifier?** It's taken as one, since a mistyped card number gives away nearly all of the real one. Its stand-in has a valid check digit.
 4. **Is "will" a mention of Will?** A short list of ordinary words, which the caller can replace, is left alone and reported. Any other word that spells a listed name is replaced.
 5. **The "random numbers" in the pool** are taken as the seed of every choice, and not as ready-made account numbers.
+6. **A pattern's own letters can spell a listed name,** as in `SMITH-####` with Ann Smith listed. Rules 5 and 6 then pull apart. The letters are taken as part of the shape and not as a mention, so they stay in each such number, unreported.
 
 ## Rules that must always hold
 1. A person or a number keeps the same stand-in, in every document and every later batch.
@@ -20,9 +21,11 @@
 - A form that becomes ambiguous when a later batch lists someone is masked from then on. Someone who is listed but never mentioned counts too.
 - The longest form wins. "Ann Smith" is masked if Ann Smith and Ann Marie Smith are both listed.
 - Someone who isn't listed but shares a word with a listed person has that word replaced: Zed Smith becomes Zed Varga.
-- A nickname, a former surname, and each word of a compound name get the same stand-in as the main name. Particles such as "van" don't count alone.
+- A nickname, a former surname, and each word of a compound name get the same stand-in as the main name. A space, a dash, a dot, a comma, a slash or ・ separates those words. Particles such as "van" don't count alone.
 - All of a person's listed handles become their stand-in name, so two addresses of theirs at one domain can read alike. A handle that isn't listed keeps its digits.
 - A listed address is its owner's, even if the same mailbox at another domain is ambiguous. Its mailbox also counts by itself, unless it's generic (info, sales), all digits, or under three letters.
+- If a listed address with such a mailbox is joined to other text (jo@b.example's), or has unusual characters (r&d@), the mailbox is masked and reported.
+- A name or a handle is also found with the punctuation that it was listed with, such as Gal·la or tom&jerry@.
 - A capital after a small letter starts a new word, and so does a digit. So Ann is found in "DearAnn", and Donald in "McDonald".
 - Bare initials need capitals, unless they're a whole handle. In prose, "asmith" is a form, but "anns" and "lwu" (three letters) aren't.
 - A name inside a longer handle is only noticed if it has at least five letters, or fewer in a script whose letters take several bytes.
@@ -31,5 +34,6 @@
 - A number never starts or ends in the middle of a run of digits. It may have single spaces where its pattern has none only if its check digit is right.
 - Of numbers that overlap, one that's spaced like its pattern wins, then one whose check digit is right, then the longest, then the first.
 - A number keeps the stand-in that it got from the first shape that found it. `*` keeps a digit a digit and a letter a letter.
+- A saved mapping is refused unless each number fits one of its shapes, and its stand-in is valid for a shape that the number fits. Which shape found it isn't saved, so any of those will do.
 - `:iban` keeps the IBAN's own two check digits valid, and not a country's further checks inside it.
 - An invented number is only known not to be one that was listed or found. It may be some stranger's.

@@ -63,23 +63,43 @@ Where no stand-in would be safe, the document gets `[name]` or `[number]`, and `
 | `:ambiguous(people)` | could mean any of these people |
 | `:stand_in_is_listed` | would become a real name or number, usually one that was listed in a later batch |
 | `:stand_in_is_taken` | would become someone else's short form, usually their initials |
-| `:contains_name` | is a handle with a listed name inside it, such as smithfamily@ |
+| `:contains_name` | is a handle with a listed name inside it, such as smithfamily@, or a listed address such as info@ that's joined to other text |
 | `:overlaps_number` | fits a shape together with part of the number beside it |
 
 Everyday words such as "will", "bill" and "PM" aren't taken for names when they stand alone. They stay in the document, so **read `batch.left_alone` before you share it.** `Listing.ordinary_words` replaces that list, which is `standins.english_words`. With `[]`, every such word is replaced.
 
-`rewrite` fails with a `Problem` if the listing or the pool is malformed, or if the pool or a shape has no free stand-in left. Your mapping is then as it was.
+`rewrite` fails with a `Problem` if the listing or the pool is malformed, or if the pool or a shape has no free stand-in left. Your mapping is then as it was. `Mapping.from_json` fails with `DamagedMapping` if a stand-in is shared, or a number's has the wrong shape or check digit.
 
 ## What it doesn't find
 People who aren't listed, misspellings, inflections (Петрова for Петров), a name inside a longer word of prose, and encoded text. List the variants that you know of. Addresses, dates and other details that can identify someone stay, and so does an email address's domain, apart from listed names in it.
 
 ## What's proved, and what's tested
-Proved, ignoring case, accents and separators when two texts are compared:
-- `rewrite` never drops or changes a stand-in in the mapping, or forgets that something is listed.
-- No mapping, even one read from JSON, gives two people or numbers the same stand-in, or the same part of one.
-- Each stand-in that's chosen for a place in a document, in its full or short form, isn't among the originals recorded so far. It belongs to that person or number alone, then and in later batches.
-- A mention isn't linked to a person if a form that it matched is recorded for anyone else.
+Texts are compared without case, accents or separators. The proofs are about calls that return: that `rewrite` accepts a good batch, and doesn't panic, is only tested. promises.stet defines the terms of its claims.
 
-Checked at run time: each invented number passes its check before it's used.
+**Proved of `rewrite`:**
+- It never drops or changes a stand-in in the mapping, or forgets a person, a shape or a real number.
+- Everyone and everything in the listing is recorded, and so is each number that's found in the batch.
+- Each document that it returns is the original with just the finds replaced, and every other byte as it was. No mention or number that the searches turn up is left out of the finds, unless it's inside another.
+- A find that's linked to a person or a number gets that one's stand-in from the mapping. What's written isn't a recorded original, and belongs to that person or number alone, then and in later batches. If it would clash it's masked, and not otherwise.
+- A mention isn't linked to a person if a reading that it matched is recorded for anyone else.
+- Each mask, and each word that's left alone, is in a report with its text and its place.
 
-Only tested: finding names, handles and numbers and recording them as originals; making each form from the mapping's stand-in and putting it into the document; the reports; the check digit formulas, against published numbers; and that a saved mapping reads back the same. tests/rules.tests checks the rules from end to end against a model. test/large.stet rewrites 10 MB for 50,000 listed people, which takes about two seconds and 450 MB.
+**Proved of every mapping,** even one that's read from JSON:
+- No two people or numbers have the same stand-in, or the same part of one.
+- Each form that's worked out for a listed person is recorded as real, and as possibly meaning them.
+- A number's stand-in fits a listed shape that its original fits, has its letters and digits in the same places, and passes that shape's check.
+
+**Proved of the step that invents a number:** it would give the same stand-in to any other new number with its letters and digits in the same places. The real number only counts as one of those to avoid.
+
+**Checked at run time:** check digits are found by trying them until the check passes, and a saved stand-in is checked as it's read. A number that's written into a document is checked to read as its stand-in, and the finds are checked to be in order.
+
+**Only tested,** which is where the proofs stop:
+- Which forms a name has, which text matches them or a shape, and which words are ordinary. So it's tests that say that no listed name stays, and that a shared form matches everyone it could mean.
+- That a listed address's generic mailbox, such as info, is recorded as real.
+- Writing a stand-in in a mention's form, or with a number's separators, and what counts as case, an accent or a separator.
+- Reading a pattern, and the check digit formulas, against published numbers and a second version.
+- Whom an `:ambiguous` report names, and that the reports have nothing extra.
+- That all of the pool's random numbers count, and that a name is drawn without regard to the real one, apart from avoiding clashes.
+- That a saved mapping reads back with all that it had.
+
+tests/people_model.tests and tests/numbers_model.tests work out every byte and report of generated batches by models that share no code with the package. tests/rules.tests tries a crowded world and odd text. test/large.stet rewrites 10 MB for 50,000 listed people, which takes about two seconds and 450 MB.
