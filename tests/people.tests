@@ -110,3 +110,9 @@ test "a nameless person, a blank pool name or too small a pool is refused" {
     Mapping.new(),
   ) fails :pool_name_has_no_letter("-")
 }
+
+test "people who are listed by only a handle or a nickname aren't taken for one person" {
+  first = with_ann("sunny88@a.example", Person { handles: ["sunny88@a.example"] })
+  later = next(first, "sunny88@a.example, grumpy@b.example", [Person { handles: ["grumpy"] }])
+  expect later.documents == ["miravarga@a.example, tomholt@b.example"]
+}
