@@ -39,7 +39,7 @@ Dear Ines,
 **Share only `batch.documents`.** The mapping and the reports hold the originals. Run batches one after another, each from the last one's mapping, since two that start from the same mapping can hand out the same stand-in. demo/main.stet is a longer example.
 
 ## People
-A `Person` has `given`, `middle` and `family` names, and may have `nicknames`, `other_family_names` and `handles` (email addresses and user names). Two entries with the same name are one person, unless their `id`s differ. Case and accents are ignored in a document, and the stand-in follows its case and punctuation.
+A `Person` has `given`, `middle` and `family` names, and may have `nicknames`, `other_family_names` and `handles` (email addresses and user names). Two entries with the same name are one person, unless their `id`s differ. Entries with no name, such as those with only a handle, are different people unless they're alike or have the same `id`. Case and accents are ignored in a document, and the stand-in follows its case and punctuation.
 
 | If Ann Smith is Mira Varga | becomes |
 |-|-|

@@ -59,14 +59,26 @@ table role_of(letter: u8) -> Role {
 }
 
 internal fn Person.label(self) -> Text {
-  name = unicode.words("{@given} {@middle} {@family}").join(" ")
+  name = if @has_name() {
+    unicode.words("{@given} {@middle} {@family}").join(" ")
+  } else {
+    @aliases().join(", ")
+  }
+
   if @id.is_empty() { name } else { "{name} ({@id})" }
 }
 
-// Two entries are the same person if these are equal. Accents count, unlike in a key.
+// Two entries are the same person if these are equal. Accents count, unlike in a key. With no name
+// and no id, only the rest of the entry can say who it is.
 internal fn Person.identity(self) -> List<Text> {
-  [@given, @middle, @family].map(part => unicode.name_key(unicode.words(part).join(" "))) + [@id]
+  var names: List<Text> = [@given, @middle, @family]
+  if not @has_name() and @id.is_empty() { names.append(@aliases()) }
+  names.map(name => unicode.name_key(unicode.words(name).join(" "))) + [@id]
 }
+
+fn Person.has_name(self) -> Bool { not words.key("{@given} {@middle} {@family}").is_empty() }
+
+fn Person.aliases(self) -> List<Text> { @nicknames + @other_family_names + @handles }
 
 internal fn Person.has_middle_name(self) -> Bool { not words.key(@middle).is_empty() }
 

@@ -116,3 +116,9 @@ test "people who are listed by only a handle or a nickname aren't taken for one 
   later = next(first, "sunny88@a.example, grumpy@b.example", [Person { handles: ["grumpy"] }])
   expect later.documents == ["miravarga@a.example, tomholt@b.example"]
 }
+
+test "a report calls someone who has no name by what was listed" {
+  both = [Person { handles: ["sunny88"] }, Person { nicknames: ["Sun"], handles: ["sunny88"] }]
+  expect next(with_ann(""), "sunny88", both).masked.map(masked => masked.reason)
+    == [:ambiguous(["sunny88", "Sun, sunny88"])]
+}

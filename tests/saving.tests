@@ -97,3 +97,11 @@ test "saving keeps whose a longer short form is" {
   expect batch.masked.map(masked => masked.reason) == [:stand_in_is_taken]
   expect standins.rewrite(["Bob"], listing, only("Tom", "Mvarga"), mapping) fails :names_used_up(1)
 }
+
+test "of nameless people who were saved with one stand-in, the first keeps it" {
+  text = `{"people":[{"person":{"handles":["sunny"]},"stand_in":["Mira","Varga"],"short_forms":[]},`
+    + `{"person":{"handles":["grumpy"]},"stand_in":[],"short_forms":[]}],"shapes":[],"numbers":[]}`
+  batch =
+    standins.rewrite(["sunny, grumpy"], Listing {}, only("Tom", "Holt"), Mapping.from_json(text))
+  expect batch.documents == ["miravarga, tomholt"]
+}
