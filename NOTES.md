@@ -26,7 +26,8 @@
 - A listed address is its owner's, even if the same mailbox at another domain is ambiguous. Its mailbox also counts by itself, unless it's generic (info, sales), all digits, or under three letters.
 - If a listed address with such a mailbox is joined to other text (jo@b.example's), or has unusual characters (r&d@), the mailbox is masked and reported.
 - A name or a handle is also found with the punctuation that it was listed with, such as Gal·la or tom&jerry@.
-- A capital after a small letter starts a new word, and so does a digit. So Ann is found in "DearAnn", and Donald in "McDonald".
+- A capital after a small letter starts a new word, and so does a digit or a change of script. So Ann is found in "DearAnn" and "ユーザーAnn", and Donald in "McDonald".
+- After digits or a Latin word, the Japanese ー counts as a dash in a number.
 - Bare initials need capitals, unless they're a whole handle. In prose, "asmith" is a form, but "anns" and "lwu" (three letters) aren't.
 - A name inside a longer handle is only noticed if it has at least five letters, or fewer in a script whose letters take several bytes.
 - An ordinary word is a name after all in a handle, or after Mr, Mrs, Ms, Mx, Miss or Dr. The list applies only to the batch that it's passed with.

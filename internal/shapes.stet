@@ -162,6 +162,7 @@ fn Template.may_have_gap(self, slot: Int, gap: Str) -> Bool {
 fn Template.is_separator(self, c: Char) -> Bool {
   words.is_blank(c)
     or words.is_dash(c)
+    or words.is_long_vowel(c)
     or c is '.' | '/' | '_'
     or (c is not '#' | '@' | '*' and @shape.pattern.contains("{c}"))
 }

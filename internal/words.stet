@@ -16,18 +16,26 @@ pub data Span { start: Size, end: Size }
 
 pub type Case = lower | upper | mixed
 
-// A word also ends where letters meet digits, and before a capital that follows a small letter, so
-// "AnnSmith88" is three words.
+// A word also ends where letters meet digits or letters of another script, and before a capital
+// that follows a small letter, so "AnnSmith88" is three words.
 pub fn split(text: Str) -> List<Word> {
-  var words = List<Word>(), is_open = false, was_lower = false
+  var words = List<Word>(), is_open = false, was_lower = false, script = unicode.Script.latin
   for (at, c) in unicode.char_indices(text) {
     end = at + c.utf8_size()
-    if kind_of(c) is some(kind) {
+    if is_long_vowel(c) and words.last() is some(last) and last.key.bytes.is_ascii() {
+      is_open = false
+    } else if kind_of(c) is some(kind) {
+      changes_script = kind == :letters and script_of(c) != script
+
+      // The stroke that stretches an Arabic word is in no script, and doesn't break the word.
+      if changes_script and key_size(c) == 0 { continue }
       continues = is_open
         and kind != :glyph
         and words[words.size - 1].kind == kind
+        and not changes_script
         and not (was_lower and unicode.is_upper(c))
 
+      if changes_script { script = script_of(c) }
       if not continues { words.push(Word { start: at, end, kind, key: "" }) }
       edit word = words[words.size - 1]
       word.end = end
@@ -43,7 +51,7 @@ pub fn split(text: Str) -> List<Word> {
     }
   }
 
-  // A few letters, such as the stroke that stretches an Arabic word, spell nothing by themselves.
+  // A few letters spell nothing by themselves.
   words.retain(word => not word.key.is_empty())
   words
 }
@@ -125,6 +133,9 @@ pub fn is_dash(c: Char) -> Bool { unicode.category(c) == :dash_punctuation or c 
 
 pub fn is_apostrophe(c: Char) -> Bool { c is '\'' | '’' | '‘' | 'ʼ' | 'ʻ' | '`' | '´' }
 
+// The Japanese ー is a letter after kana. After digits or a Latin word, it's typed for a dash.
+pub fn is_long_vowel(c: Char) -> Bool { c is 'ー' | 'ｰ' }
+
 const zero_width_space: Char = '\u{200b}'
 
 fn is_invisible(c: Char) -> Bool { Int(c) > 127 and unicode.is_default_ignorable(c) }
@@ -139,10 +150,15 @@ fn kind_of(c: Char) -> Kind? {
   if c is 'a'..='z' | 'A'..='Z' { return :letters }
   if unicode.is_digit(c) { return :digits }
   if not unicode.is_letter(c) or is_apostrophe(c) or is_invisible(c) { return none }
+  if is_long_vowel(c) { return :glyph }
   match unicode.script(c) {
     :han | :hiragana | :katakana | :hangul | :thai | :lao | :khmer | :myanmar => :glyph
     else => :letters
   }
+}
+
+fn script_of(letter: Char) -> unicode.Script {
+  if Int(letter) <= 127 { :latin } else { unicode.script(letter) }
 }
 
 fn add_key(edit key: Text, c: Char) {

@@ -23,12 +23,13 @@ test "a number is found after a Japanese long vowel, and with that mark for a da
 }
 
 // The first and last letter of each stretch of Unicode that's in one script, other than Latin. That
-// takes in the letters that scripts share, such as ー.
+// takes in the letters that scripts share, such as ー, but not Latin ones in a mathematical font.
 fn foreign_letters() -> List<Char> {
   letters = List
     .filled_by(0x2_0000, code => Char.of(u32(code)))
     .filter_map(c => c)
     .filter(c => unicode.is_letter(c) and unicode.script(c) != :latin)
+    .filter(c => not unicode.nfkd("{c}").bytes.is_ascii())
 
   var chosen = List<Char>()
   for at, c in letters {
