@@ -122,3 +122,13 @@ test "a report calls someone who has no name by what was listed" {
   expect next(with_ann(""), "sunny88", both).masked.map(masked => masked.reason)
     == [:ambiguous(["sunny88", "Sun, sunny88"])]
 }
+
+test "someone who goes by their initials is found by them alone" {
+  person = each(
+    Person { given: "T.J.", family: "Miller" },
+    Person { given: "Thomas", family: "Miller", nicknames: ["T.J."] },
+  )
+
+  expect with_ann("Thanks, T.J. or TJ, tj@b.example, T. J. Miller", person).documents
+    == ["Thanks, M. or M, m@b.example, M. Varga"]
+}
