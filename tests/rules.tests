@@ -206,6 +206,41 @@ test "a name that's written just as it was listed never stays" (tail: Tail) {
   expect not batch.documents.any(document => document.contains("Quy"))
 }
 
+type Field = given | middle | family | nickname | former_family
+type Piece = initial | accented_initial | particle | word | glyph
+type Joiner = nothing | dot | dot_and_space | space | dash
+
+table piece_text(piece: Piece) -> Str {
+  :initial          => "Q"
+  :accented_initial => "É"
+  :particle         => "De"
+  :word             => "Quy"
+  :glyph            => "王"
+}
+
+table joiner_text(joiner: Joiner) -> Str {
+  :nothing       => ""
+  :dot           => "."
+  :dot_and_space => ". "
+  :space         => " "
+  :dash          => "-"
+}
+
+test "a name of two letters or more never stays, whichever field lists it" {
+  joiner = joiner_text(each(Joiner.all))
+  name = piece_text(each(Piece.all)) + joiner + piece_text(each(Piece.all))
+  person = match each(Field.all) {
+    :given => Person { given: name, family: "Smith" }
+    :middle => Person { given: "Ann", middle: name, family: "Smith" }
+    :family => Person { given: "Ann", family: name }
+    :nickname => Person { given: "Ann", family: "Smith", nicknames: [name] }
+    :former_family => Person { given: "Ann", family: "Smith", other_family_names: [name] }
+  }
+
+  batch = standins.rewrite(["<{name}>"], Listing { people: [person] }, pool(1), Mapping.new())
+  expect not batch.documents[0].contains(name)
+}
+
 test "a handle that's written just as it was listed never stays" (
   first: Syllable,
   tail: Tail,
