@@ -29,6 +29,7 @@
 - A capital after a small letter starts a new word, and so does a digit or a change of script. So Ann is found in "DearAnn" and "ユーザーAnn", and Donald in "McDonald".
 - After digits or a Latin word, the Japanese ー counts as a dash in a number.
 - Bare initials need capitals, unless they're a whole handle. In prose, "asmith" is a form, but "anns" and "lwu" (three letters) aren't.
+- A name that's listed as initials, such as T.J., counts by itself too, and becomes the stand-in's initial. A single letter doesn't.
 - A name inside a longer handle is only noticed if it has at least five letters, or fewer in a script whose letters take several bytes.
 - An ordinary word is a name after all in a handle, or after Mr, Mrs, Ms, Mx, Miss or Dr. The list applies only to the batch that it's passed with.
 - In Chinese, Japanese, Korean, Thai, Lao, Khmer and Burmese, a name is found anywhere in the text.

@@ -101,6 +101,15 @@ internal fn Person.forms(self) -> List<Form> {
     for form in take partial { forms.push_unique(form) }
   }
 
+  // Someone who goes by "T.J." is known by that alone, which a single initial isn't enough for.
+  for part in Part.all {
+    for name in names[Int(part)] {
+      if is_initials(name) and initial_spellings(name) is [_, letters] {
+        forms.push_unique(empty_form.followed_by(:initial(part), letters))
+      }
+    }
+  }
+
   for handle in @handles {
     name = handles.user_name(handle) else continue
     spelling = Spelling.of(name)
@@ -160,10 +169,12 @@ fn whole_spellings(name: Str) -> List<Spelling> {
   // Words that have a space between them are found one by one, as in "Smith (Jones)".
   var spelling = Spelling.of(name)
   spelling.joiners.retain(gap => not gap.char_list().any(words.is_blank))
+  if spelling.keys.is_empty() or is_initials(name) { [] } else { [spelling] }
+}
 
-  // A name that was listed as "J." or "J. R." has only initials.
-  is_initials = separate_words(name).all(word => initial_of(word) == words.key(word))
-  if spelling.keys.is_empty() or is_initials { [] } else { [spelling] }
+// Says whether a name was listed as "J." or "J. R." is.
+fn is_initials(name: Str) -> Bool {
+  separate_words(name).all(word => initial_of(word) == words.key(word))
 }
 
 // "Jean-Pierre" can be "J." or "J.-P.".

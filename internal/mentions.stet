@@ -267,7 +267,7 @@ fn Search.is_plausible(self, first: Size, end: Size, segments: [Segment]) -> Boo
     return not segments.all(is_initial) or (run.first == first and run.end == end)
   }
 
-  if segments.all(is_initial) { return @are_bare_initials(first, end) }
+  if segments.all(is_initial) { return @are_bare_initials(first, end, segments) }
   (not is_initial(segments[0]) or @may_open_with_initial(first, segments))
     and (not is_initial(segments[segments.size - 1]) or @may_close_with_initial(end, segments))
 }
@@ -287,9 +287,10 @@ fn Search.may_follow(self, previous: Segment, next: Segment) -> Bool {
 }
 
 // "A.S.", "A. S." and "AS" are initials. "as", "A S", "iOS" and the end of "U.A.S." aren't.
-fn Search.are_bare_initials(self, first: Size, end: Size) -> Bool {
+// A name that was listed as initials is one segment, and needs no dots.
+fn Search.are_bare_initials(self, first: Size, end: Size, segments: [Segment]) -> Bool {
   words.case_of(@passage.slice(first, end)) == :upper
-    and every at in first + 1..end { @gap(at).starts_with(".") }
+    and (segments.size == 1 or every at in first + 1..end { @gap(at).starts_with(".") })
     and not @is_attached(first, first - 1)
     and not @is_attached(end, end)
 }
