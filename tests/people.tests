@@ -132,3 +132,12 @@ test "someone who goes by their initials is found by them alone" {
   expect with_ann("Thanks, T.J. or TJ, tj@b.example, T. J. Miller", person).documents
     == ["Thanks, M. or M, m@b.example, M. Varga"]
 }
+
+test "a nickname from one entry goes with a former surname from another" {
+  first = with_ann("Ann", Person { ..ann, nicknames: ["Nan"] })
+  again = Person { ..ann, other_family_names: ["Jones"] }
+  expect next(first, "N. Jones, N.J., njones", [again]).documents == ["M. Varga, M.V., mvarga"]
+
+  ned = Person { given: "Ned", family: "Jones" }
+  expect next(first, "N. Jones", [again, ned]).documents == ["[name]"]
+}
