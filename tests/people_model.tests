@@ -54,8 +54,12 @@ data Mention { customer: u8, given: u8, family: u8, style: Style, filler: u8 }
 
 const fillers: List<Text> = ["; ", " and ", "!\r\n", " (née 2027) ", "：好的。", " > "]
 
+// Someone who is listed again, with other names beside their main one.
+data Repeat { customer: u8, nickname: Extra?, former_family: Family? }
+
 data Round {
   customers: [Customer; 2],
+  repeat: Repeat?,
   documents: [[Mention; 4]; 2],
   is_lee_ordinary: Bool,
   is_saved: Bool,
@@ -126,11 +130,25 @@ data World {
   real: Set<Text> = Set(),
 }
 
+// A person's names go together, whichever entries listed them.
+fn World.entries_for(self, customer: Customer) -> List<Customer> {
+  @customers.filter(other => label(other.person()) == label(customer.person()))
+}
+
+fn World.given_names(self, customer: Customer) -> List<Text> {
+  @entries_for(customer).flat_map(entry => entry.given_names())
+}
+
+fn World.family_names(self, customer: Customer) -> List<Text> {
+  @entries_for(customer).flat_map(entry => entry.family_names())
+}
+
 fn World.add(edit self, customer: Customer) {
   @customers.push(customer)
   person = customer.person()
-  for given in customer.given_names() {
-    for family in customer.family_names() {
+  (given_names, family_names) = (@given_names(customer), @family_names(customer))
+  for given in given_names {
+    for family in family_names {
       for layout in layouts {
         text = Name { given, middle: person.middle, family }.spelled(layout) else continue
         @add_text(text, Meaning { owner: label(person), layout })
@@ -153,11 +171,11 @@ fn World.add_text(edit self, text: Str, meaning: Meaning) {
 }
 
 // Returns a mention as it's spelled in `meanings`, and how it's then styled.
-fn Mention.plain_text(self, customer: Customer) -> (Text, Style) {
+fn Mention.plain_text(self, world: World, customer: Customer) -> (Text, Style) {
   name = Name {
-    given: pick(customer.given_names(), @given),
+    given: pick(world.given_names(customer), @given),
     middle: customer.person().middle,
-    family: pick(customer.family_names(), @family),
+    family: pick(world.family_names(customer), @family),
   }
 
   text = match @style {
@@ -197,7 +215,7 @@ data Part { plain: Text, style: Style, joiner: Text, after: Text }
 
 fn World.part(self, mention: Mention) -> Part {
   customer = @customers[mention.customer % @customers.size]
-  (plain, style) = mention.plain_text(customer)
+  (plain, style) = mention.plain_text(self, customer)
   ending: Str = match style {
     :listed_handle => customer.handle?.domain else ""
     :dotted_mailbox | :glued_mailbox => "@c.example"
@@ -287,7 +305,17 @@ test "transcripts come out as the model says, batch after batch" (rounds: [Round
   var mapping = Mapping.new(), world = World {}, history = History {}
   var transcripts = List<List<Part>>()
   for round in rounds {
-    for customer in round.customers { world.add(customer) }
+    var customers = round.customers.map(customer => customer)
+    if round.repeat is some(again) {
+      all = world.customers + customers
+      customers.push(Customer {
+        ..all[again.customer % all.size],
+        nickname: again.nickname,
+        former_family: again.former_family,
+      })
+    }
+
+    for customer in customers { world.add(customer) }
 
     // Each batch repeats the earlier documents, which newcomers may have made ambiguous.
     for mentions in round.documents {
@@ -298,7 +326,7 @@ test "transcripts come out as the model says, batch after batch" (rounds: [Round
       parts => parts.map(part => styled(part.plain, part.style) + part.after).join("")
     )
     listing = Listing {
-      people: round.customers.map(customer => customer.person()),
+      people: customers.map(customer => customer.person()),
       ordinary_words: if round.is_lee_ordinary { ["Lee"] } else { [] },
     }
 
