@@ -9,6 +9,9 @@ pub data Member {
   has_middle_name: Bool,
   // The readings that are this person's initials and nothing more.
   initials: List<Size> = [],
+  // These are gathered from all of the person's entries.
+  nicknames: List<Text> = [],
+  other_family_names: List<Text> = [],
 }
 
 // One way to read a key, and the people whom it could then mean.
@@ -92,7 +95,7 @@ pub fn Directory.add(edit self, person: Person) -> List<Text>? {
   claim if result is some(keys) { (old @entries).has(person) or lists_every_form(keys, person) }
 
   if @entries.has(person) { return [] }
-  all = person.forms()
+  var all = person.forms()
   if all.is_empty() { return none }
 
   position = @positions.get_or_insert(person.identity(), @members.size)
@@ -100,6 +103,7 @@ pub fn Directory.add(edit self, person: Person) -> List<Text>? {
     @members.push(Member { label: person.label(), has_middle_name: person.has_middle_name() })
   }
 
+  all.append(@members[position].add_names(person))
   for at, form in all {
     invariant every done in all[..at] { @may_mean(done.key, position) }
 
@@ -115,6 +119,16 @@ pub fn Directory.add(edit self, person: Person) -> List<Text>? {
 
   @entries.add(person)
   keys
+}
+
+// Takes in an entry's names. Returns the forms that they make together with earlier entries' names,
+// as a nickname from one does with a former surname from another.
+fn Member.add_names(edit self, entry: Person) -> List<Form> {
+  known = @nicknames.size + @other_family_names.size
+  for name in entry.nicknames { @nicknames.push_unique(name) }
+  for name in entry.other_family_names { @other_family_names.push_unique(name) }
+  if known == 0 or known == @nicknames.size + @other_family_names.size { return [] }
+  Person { ..entry, nicknames: @nicknames, other_family_names: @other_family_names }.forms()
 }
 
 // The person has to have been added.
