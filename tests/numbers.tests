@@ -188,3 +188,10 @@ test "the last free number is found among letters and digits" {
   listing = Listing { shapes: [Shape { pattern: "@#" }], numbers: all }
   expect standins.rewrite(["M5"], listing, pool, Mapping.new()).documents == [free]
 }
+
+const unspaced_card = Shape { pattern: "4###############", check: :luhn }
+
+test "a card is found with non-breaking spaces, where its pattern has no spaces" {
+  batch = hide(["4111\u{a0}1111\u{a0}1111\u{a0}1111", "4111111111111111"], [unspaced_card])
+  expect batch.documents[0].replace("\u{a0}", "") == batch.documents[1]
+}
