@@ -1,4 +1,5 @@
 import standins { Batch, Listing, Mapping, Masked, Place, Pool, Shape }
+import unicode
 import ./helpers { filled }
 
 const card = Shape { pattern: "4### #### #### ####", check: :luhn }
@@ -194,4 +195,15 @@ const unspaced_card = Shape { pattern: "4###############", check: :luhn }
 test "a card is found with non-breaking spaces, where its pattern has no spaces" {
   batch = hide(["4111\u{a0}1111\u{a0}1111\u{a0}1111", "4111111111111111"], [unspaced_card])
   expect batch.documents[0].replace("\u{a0}", "") == batch.documents[1]
+}
+
+test "every kind of space in a number is treated as a plain one is" {
+  shape = each(card, unspaced_card, Shape { pattern: "################" })
+  number = each("4111 1111 1111 1111", "41 11 11 11 11 11 11 11", "4111 1111 1111 1112")
+  plain = hide([number], [shape]).documents[0]
+  for code in 0..0x1_0000 {
+    c = Char.of(u32(code)) else continue
+    if unicode.category(c) != :space_separator { continue }
+    expect hide([number.replace(" ", "{c}")], [shape]).documents == [plain.replace(" ", "{c}")]
+  }
 }
