@@ -144,7 +144,7 @@ fn Template.end_of_match(self, passage: Passage, first: Size) -> (Size, Bool)? {
     if not @fits_at(filled, passage.words[at].key) { return none }
     gap = passage.gap_before(at)
     if at > first and not @may_have_gap(filled, gap) {
-      if gap != " " { return none }
+      if not words.is_one_space(gap) { return none }
       is_regrouped = true
     }
 

@@ -129,6 +129,10 @@ pub fn is_blank(c: Char) -> Bool {
   c.is_space() or unicode.category(c) == :space_separator or is_invisible(c)
 }
 
+pub fn is_one_space(gap: Str) -> Bool {
+  gap.char_list() is [c] and unicode.category(c) == :space_separator
+}
+
 pub fn is_dash(c: Char) -> Bool { unicode.category(c) == :dash_punctuation or c == '−' }
 
 pub fn is_apostrophe(c: Char) -> Bool { c is '\'' | '’' | '‘' | 'ʼ' | 'ʻ' | '`' | '´' }
