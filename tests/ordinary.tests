@@ -25,3 +25,8 @@ test "the caller's words replace the usual ones" {
   batch = standins.rewrite(["will, W.P."], listing, only("Mira", "Varga"), Mapping.new())
   expect batch.documents == ["mira, W.P."]
 }
+
+test "Don isn't mentioned in don't, or Mr Ye in Yes" {
+  don = Person { given: "Don", family: "Ye" }
+  expect with_ann("Don Ye: Yes, I don't know", don).documents == ["Mira Varga: Yes, I don't know"]
+}
