@@ -30,3 +30,35 @@ test "Don isn't mentioned in don't, or Mr Ye in Yes" {
   don = Person { given: "Don", family: "Ye" }
   expect with_ann("Don Ye: Yes, I don't know", don).documents == ["Mira Varga: Yes, I don't know"]
 }
+
+const contractions: List<Text> = """
+  ain't aren't can't couldn't didn't doesn't don't hadn't hasn't haven't isn't mustn't shan't
+  shouldn't wasn't weren't won't wouldn't we're you're they're I've we've you've they've
+  """.words()
+  .map(word => "{word}")
+
+fn capitalized(word: Str) -> Text { word[..1].upper_ascii() + word[1..] }
+
+test "half of a contraction isn't a name, though the same word is one elsewhere" {
+  contraction = contractions[each(0..contractions.size)]
+  apostrophe = each("'", "’")
+  word = contraction.replace("'", apostrophe)
+  everyday = "{word}; {capitalized(word)}; {word.upper_ascii()}"
+  for half in contraction.split('\'') {
+    if half.size == 1 { continue }
+    name = capitalized(half)
+    batch = with_ann("{everyday}; {name}{apostrophe}s; '{name}'", Person { given: name })
+    expect batch.documents == ["{everyday}; Mira{apostrophe}s; 'Mira'"]
+  }
+}
+
+test "a contraction hides no name in a handle, or in a name that has an apostrophe" {
+  expect with_ann("don't@b.example", Person { given: "Don" }).documents == ["mira't@b.example"]
+  expect with_ann("Van't Hoff", Person { family: "Van't Hoff" }).documents == ["Varga"]
+}
+
+test "an everyday word that looks like a family's name is left alone, and reported" {
+  word = each("Has", "His", "Was", "Yes")
+  batch = with_ann("{word}; {word.upper_ascii()}", Person { family: word[..2] })
+  expect batch.documents == ["{word}; {word.upper_ascii()}"] and batch.left_alone.size == 2
+}
