@@ -31,6 +31,7 @@
 - Bare initials need capitals, unless they're a whole handle. In prose, "asmith" is a form, but "anns" and "lwu" (three letters) aren't.
 - A name that's listed as initials, such as T.J., counts by itself too, and becomes the stand-in's initial. A single letter doesn't.
 - A name inside a longer handle is only noticed if it has at least five letters, or fewer in a script whose letters take several bytes.
+- Half of an English contraction isn't a mention, so "don't" stays, unreported, though Don is listed.
 - An ordinary word is a name after all in a handle, or after Mr, Mrs, Ms, Mx, Miss or Dr. The list applies only to the batch that it's passed with.
 - In Chinese, Japanese, Korean, Thai, Lao, Khmer and Burmese, a name is found anywhere in the text.
 - A number never starts or ends in the middle of a run of digits. It may have single spaces where its pattern has none only if its check digit is right.

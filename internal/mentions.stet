@@ -9,6 +9,13 @@ import ./words { Passage, Span, Word }
 // Shorter names turn up inside other words by chance, as Port does in support@mail.com.
 const shortest_buried_name = 5
 
+// The keys of the contractions that a name could be half of.
+const contractions: List<Text> = """
+  aint arent cant couldnt didnt doesnt dont hadnt hasnt havent isnt mustnt shant shouldnt wasnt
+  werent wont wouldnt were youre theyre ive weve youve theyve
+  """.words()
+  .map(word => "{word}")
+
 // The text that one piece of a form matched. It's glued if it starts inside a word, as the surname
 // in "asmith" does.
 pub data Segment { role: Role, span: Span, is_glued: Bool }
@@ -267,6 +274,7 @@ fn Search.is_plausible(self, first: Size, end: Size, segments: [Segment]) -> Boo
     return not segments.all(is_initial) or (run.first == first and run.end == end)
   }
 
+  if @is_in_contraction(first) or @is_in_contraction(end) { return false }
   if segments.all(is_initial) { return @are_bare_initials(first, end, segments) }
   (not is_initial(segments[0]) or @may_open_with_initial(first, segments))
     and (not is_initial(segments[segments.size - 1]) or @may_close_with_initial(end, segments))
@@ -315,6 +323,15 @@ fn Search.may_close_with_initial(self, end: Size, segments: [Segment]) -> Bool {
     and (words.is_apostrophe(c) or words.is_dash(c))
 
   not is_a_word and not is_prefix and not @is_attached(end, end)
+}
+
+// Says whether gap `at` is the apostrophe of a word such as "don't", which doesn't mention Don.
+fn Search.is_in_contraction(self, at: Size) -> Bool {
+  0 < at < @passage.words.size
+    and @gap(at).char_list() is [c]
+    and words.is_apostrophe(c)
+    and @passage.words[at].key is "t" | "re" | "ve"
+    and contractions.has(@passage.key(at - 1, at + 1))
 }
 
 // Says whether gap `at` ties a mention to the word `neighbor`, because they touch, or because

@@ -5,11 +5,13 @@ import unicode
 import ./mentions { Mention }
 import ./words { Passage }
 
-// The lines are names, then an initial and a surname run together, and then initials.
+// The lines are names, then an initial and a surname run together, a surname with an s, and then
+// initials.
 pub const english: List<Text> = """
   an art best bill case chase day do drew early fee grant he long mark max may miles page park pat
   post price read rich sales small so to view way well will
   award bring cross shall still
+  Has HAS His HIS Was WAS Yes YES
   AM A.M FAQ GB ID IT MB NO OK PC PDF PIN PM P.M P.S SMS TV UK U.K US U.S VAT
   """.words()
   .map(word => "{word}")
