@@ -207,3 +207,8 @@ test "every kind of space in a number is treated as a plain one is" {
     expect hide([number.replace(" ", "{c}")], [shape]).documents == [plain.replace(" ", "{c}")]
   }
 }
+
+test "a long run of consecutive numbers doesn't hold up a batch" {
+  originals = List.filled_by(40_000, n => "{10_000 + n}")
+  expect Set.of(hide(originals, [Shape { pattern: "#####" }]).documents).size == originals.size
+}
