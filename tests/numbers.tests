@@ -212,3 +212,15 @@ test "a long run of consecutive numbers doesn't hold up a batch" {
   originals = List.filled_by(40_000, n => "{10_000 + n}")
   expect Set.of(hide(originals, [Shape { pattern: "#####" }]).documents).size == originals.size
 }
+
+// Counting on from a real number to the next free one is slow, and it shows as a pile of stand-ins.
+test "stand-ins are spread over the free numbers, wherever the real ones lie" (seed: u64) {
+  (pattern, first) = each(("####", 0), ("####", 3_000), ("####", 7_000), ("A-####", 5_000))
+  numbers = List.filled_by(3_000, n => pattern.replace("####", (first + n).zero_pad(4)))
+  listing = Listing { shapes: [Shape { pattern }], numbers }
+  batch = standins.rewrite(numbers[..350], listing, Pool { random_numbers: [seed] }, Mapping.new())
+
+  // Each free hundred gets five on average, and forty is far beyond chance.
+  by_hundred = batch.documents.group_by(number => "{number[..number.size - 2]}")
+  expect by_hundred.all((_, stand_ins) => stand_ins.size < 40)
+}
