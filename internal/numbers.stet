@@ -2,6 +2,7 @@
 
 import random { Rng }
 import unicode
+import ./checks { Check }
 import ./ledger { Alias, Ledger, Original }
 import ./shapes { Slot, Template }
 import ./words
@@ -105,29 +106,42 @@ fn invent(ledger: Ledger, template: Template, is_digit: [Bool], edit rng: Rng) -
       draft.push('0')
     } else if is_digit[at] {
       digits.push(at)
-      draft.push(u8('0' + rng.below(10)))
+      draft.push('0')
     } else {
       letters.push(at)
-      draft.push(u8('a' + rng.below(26)))
+      draft.push('a')
     }
   }
 
-  // Counting on from a random start finds the last free number, where more draws might not.
+  // Draws and counting take turns. A draw jumps clear of a long run of real numbers, and counting
+  // finds the last free number, or that there's none.
+  varied = digits + letters
+  redraw(edit draft, varied, edit rng)
   start = copy draft
+  var drawn = copy draft
   loop {
-    invariant template.describes(draft)
-    invariant every at in 0..draft.size { draft[at].is_digit() == is_digit[at] }
+    invariant template.describes(draft) and template.describes(drawn)
+    invariant every at in 0..draft.size {
+      draft[at].is_digit() == is_digit[at] and drawn[at].is_digit() == is_digit[at]
+    }
 
-    if check.complete(draft) is some(bytes) {
-      number = bytes.into_text() else panic("a number's key is ASCII")
+    if completed(check, draft) is some(number) {
       if ledger.is_free(number) { return number }
       advance(edit draft, letters)
     }
+
+    redraw(edit drawn, varied, edit rng)
+    if completed(check, drawn) is some(number) and ledger.is_free(number) { return number }
 
     // If these digits have no check digit, other letters wouldn't help, and they're never tried.
     if letters.all(at => draft[at] == start[at]) { advance(edit draft, digits) }
     if draft == start { return none }
   }
+}
+
+fn completed(check: Check, draft: [u8]) -> Text? {
+  bytes = try check.complete(draft)
+  bytes.into_text() else panic("a number's key is ASCII")
 }
 
 // Writes `key` with the separators, the case and the style of digits that `original` has.
@@ -172,13 +186,30 @@ fn styled_like(model: Char, byte: u8) -> Char {
   if unicode.is_upper(model) { unicode.upper_char(Char(byte)) } else { Char(byte) }
 }
 
+// Says that only the places in `varied` differ, and that each still has a digit or a letter.
+spec fn only_varies(before: [u8], after: [u8], varied: [Size]) -> Bool {
+  after.size == before.size and every at in 0..after.size {
+    (after[at].is_digit() == before[at].is_digit())
+      and ((after[at] is 'a'..='z') == (before[at] is 'a'..='z'))
+      and (varied.has(at) or after[at] == before[at])
+  }
+}
+
+fn redraw(edit draft: [u8], varied: [Size], edit rng: Rng) {
+  claim only_varies(old draft, draft, varied)
+
+  for at in varied {
+    match draft[at] {
+      '0'..='9' => draft[at] = u8('0' + rng.below(10))
+      'a'..='z' => draft[at] = u8('a' + rng.below(26))
+      else => panic("only digits and letters vary")
+    }
+  }
+}
+
 // Moves to the next number, as an odometer does.
 fn advance(edit draft: [u8], varied: [Size]) {
-  claim every at in 0..draft.size {
-    (draft[at].is_digit() == (old draft)[at].is_digit())
-      and ((draft[at] is 'a'..='z') == ((old draft)[at] is 'a'..='z'))
-      and (varied.has(at) or draft[at] == (old draft)[at])
-  }
+  claim only_varies(old draft, draft, varied)
 
   for at in reverse varied {
     match draft[at] {
