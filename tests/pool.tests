@@ -1,6 +1,7 @@
 // The pool's random numbers are all that's secret about the draws, so each of them has to count.
 
 import standins { Listing, Mapping, Person, Pool, Shape }
+import ./helpers { ann, only }
 
 const shapes = [Shape { pattern: "#".repeat(30) }]
 const letters = "BCDFGHJKLMNPRSTVWZ".char_list()
@@ -52,4 +53,22 @@ test "a later batch with the same pool doesn't count on from an earlier stand-in
   first = standins.rewrite(["1".repeat(30)], Listing { shapes }, pool([seed]), Mapping.new())
   later = standins.rewrite(["2".repeat(30)], Listing {}, pool([seed]), first.mapping)
   expect first.documents[0][..20] != later.documents[0][..20]
+}
+
+// Says whether a batch would make Ann Smith's surname `name`, if that's all that the pool has.
+fn is_usable(name: Str, document: Str, others: [Person] = []) -> Bool {
+  listing = Listing { people: [ann] + others }
+  _ = standins.rewrite(["Smith", document], listing, only("Mira", name), Mapping.new()) catch e {
+    expect e is :names_used_up(1)
+    return false
+  }
+
+  true
+}
+
+test "a pool name of several words is passed over if it's in the batch, or has a listed name" {
+  expect not is_usable("O'Neil", "Agent O'Neil")
+  expect not is_usable("McKay", "Agent McKay")
+  expect not is_usable("小红", "客服小红")
+  expect not is_usable("O'Neil-Varga", "", [Person { family: "O'Neil" }])
 }
