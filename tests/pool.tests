@@ -1,6 +1,7 @@
 // The pool's random numbers are all that's secret about the draws, so each of them has to count.
 
 import standins { Listing, Mapping, Person, Pool, Shape }
+import unicode
 import ./helpers { ann, only }
 
 const shapes = [Shape { pattern: "#".repeat(30) }]
@@ -71,4 +72,42 @@ test "a pool name of several words is passed over if it's in the batch, or has a
   expect not is_usable("McKay", "Agent McKay")
   expect not is_usable("小红", "客服小红")
   expect not is_usable("O'Neil-Varga", "", [Person { family: "O'Neil" }])
+}
+
+type Syllable = mc | o | van | kay | neil | xiao | hong
+type Joint = nothing | space | dash | apostrophe
+
+table syllable_text(syllable: Syllable) -> Str {
+  :mc   => "Mc"
+  :o    => "O"
+  :van  => "van"
+  :kay  => "Kay"
+  :neil => "Néil"
+  :xiao => "小"
+  :hong => "红"
+}
+
+table joint_text(joint: Joint) -> Str {
+  :nothing    => ""
+  :space      => " "
+  :dash       => "-"
+  :apostrophe => "'"
+}
+
+test "a pool name is passed over just when it's in the batch, or has a listed name in it" (
+  a: Syllable,
+  joint: Joint,
+  b: Syllable,
+) {
+  (first, last) = (syllable_text(a), syllable_text(b))
+  name = first + joint_text(joint) + last
+  for written in [name, unicode.upper(name), unicode.lower(name), first + last] {
+    expect not is_usable(name, "Agent {written}: hello")
+  }
+
+  expect is_usable(name, "{first} and {last}")
+  expect is_usable("{name}-Varga", "Agent {name}: hello")
+
+  listed = [Person { handles: [name] }]
+  expect not is_usable("{name}-Varga", "", listed) and not is_usable("Varga {name}", "", listed)
 }
