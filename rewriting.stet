@@ -30,13 +30,13 @@ table mask_for(subject: Subject) -> Str {
   :number(_, _) or :scrap => "[number]"
 }
 
-// Returns what has to be hidden in each document. Their numbers are listed as real, and the keys of
-// their words are added to `vocabulary`.
+// Returns what has to be hidden in each document. Their numbers are listed as real, and the pool's
+// names are looked for in them too.
 fn Mapping.find_in(
   edit self,
   documents: [Text],
   ordinary_words: Set<Text>,
-  edit vocabulary: Set<Text>,
+  edit pool_names: Sightings,
 ) -> List<List<Find>> {
   claim @only_adds_to_ledger(old self) and result.size == documents.size
   claim every at, document in documents { @has_scanned(document, ordinary_words, result[at]) }
@@ -46,7 +46,7 @@ fn Mapping.find_in(
     invariant @only_adds_to_ledger(old self) and finds.size == at
     invariant every done in 0..at { @has_scanned(documents[done], ordinary_words, finds[done]) }
 
-    finds.push(@find_in_one(document, ordinary_words, edit vocabulary))
+    finds.push(@find_in_one(document, ordinary_words, edit pool_names))
   }
 
   finds
@@ -56,15 +56,12 @@ fn Mapping.find_in_one(
   edit self,
   document: Text,
   ordinary_words: Set<Text>,
-  edit vocabulary: Set<Text>,
+  edit pool_names: Sightings,
 ) -> List<Find> {
   claim @only_adds_to_ledger(old self) and @has_scanned(document, ordinary_words, result)
 
   passage = Passage(document)
-  for word in passage.words {
-    if word.kind != :digits { vocabulary.add(word.key) }
-  }
-
+  pool_names.look_in(passage)
   found = scan(passage, @directory, @templates, ordinary_words)
   for at, key in found.numbers {
     invariant @only_adds_to_ledger(old self)
@@ -184,7 +181,7 @@ fn Mapping.assign_names(
   edit self,
   finds: [List<Find>],
   pool: Pool,
-  vocabulary: Set<Text>,
+  in_documents: Set<Text>,
   edit rng: Rng,
 ) fails Problem {
   claim @only_adds_to_ledger(old self)
@@ -195,7 +192,7 @@ fn Mapping.assign_names(
     if words.split(name).all(word => word.kind == :digits) { fail :pool_name_has_no_letter(name) }
   }
 
-  var supply = Supply.new(pool.given_names, pool.family_names, @ledger, vocabulary, edit rng)
+  var supply = Supply.new(pool.given_names, pool.family_names, @ledger, in_documents, edit rng)
   for done, person in newcomers {
     if not supply.assign(edit @ledger, @directory, person) {
       fail :names_used_up(newcomers.size - done)

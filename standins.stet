@@ -16,6 +16,7 @@ import ./internal/names { Supply }
 import ./internal/numbers
 import ./internal/ordinary
 import ./internal/shapes { Template }
+import ./internal/sightings { Sightings }
 import ./internal/words { Passage, Span }
 
 pub type Person = forms.Person
@@ -149,13 +150,13 @@ pub fn rewrite(documents: [Text], listing: Listing, pool: Pool, take earlier: Ma
   mapping.list(listing)
 
   // All the originals are found before any stand-in is chosen, so that none can be chosen as one.
-  var vocabulary = Set<Text>()
+  var pool_names = Sightings(pool.given_names + pool.family_names)
   ordinary_words = Set.of(listing.ordinary_words)
-  finds = mapping.find_in(documents, ordinary_words, edit vocabulary)
+  finds = mapping.find_in(documents, ordinary_words, edit pool_names)
 
   var rng = pool.generator(mapping.ledger.stand_ins.size)
   mapping.assign_numbers(finds, edit rng)
-  mapping.assign_names(finds, pool, vocabulary, edit rng)
+  mapping.assign_names(finds, pool, pool_names.seen, edit rng)
 
   replacements = mapping.replacements(documents, finds)
   var rewritten = List<Text>(), report = Report {}

@@ -5,7 +5,7 @@ import unicode
 import ./directory { Directory }
 import ./ledger { Alias, Ledger }
 import ./mentions { Mention }
-import ./words { Case }
+import ./words { Case, Passage }
 
 // The names that are still free, in random order. No two have the same key.
 pub type Supply {
@@ -16,8 +16,8 @@ pub type Supply {
   may_have_free_initials: Bool = true,
 }
 
-// `in_documents` has the keys of the batch's words. A name that's among them is passed over, so
-// that a stand-in isn't mistaken for someone real who wasn't listed, such as the agent.
+// `in_documents` has the keys of the names that occur in the batch. Those are passed over, so that
+// a stand-in isn't mistaken for someone real who wasn't listed, such as the agent.
 pub fn Supply.new(
   given_names: [Text],
   family_names: [Text],
@@ -110,13 +110,19 @@ fn usable(names: [Text], ledger: Ledger, in_documents: Set<Text>) -> Map<Text, A
   var found = Map<Text, Alias>()
   for name in names {
     alias = Alias(unicode.trim(name))
-    has_listed_word = words.split(name).any(word => ledger.listed.has(word.key))
-    if ledger.is_free(alias.key) and not has_listed_word and not in_documents.has(alias.key) {
-      found[alias.key] = alias
-    }
+    if in_documents.has(alias.key) or has_listed_words(name, ledger) { continue }
+    if ledger.is_free(alias.key) { found[alias.key] = alias }
   }
 
   found
+}
+
+// Says whether any words in a row spell something real, as two of those in "O'Neil-Varga" may.
+fn has_listed_words(name: Str, ledger: Ledger) -> Bool {
+  passage = Passage(name)
+  any first in 0..passage.words.size {
+    any end in first + 1..=passage.words.size { ledger.listed.has(passage.key(first, end)) }
+  }
 }
 
 // Returns the positions of a given name and a family name whose initials nobody has.
