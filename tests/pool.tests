@@ -111,3 +111,12 @@ test "a pool name is passed over just when it's in the batch, or has a listed na
   listed = [Person { handles: [name] }]
   expect not is_usable("{name}-Varga", "", listed) and not is_usable("Varga {name}", "", listed)
 }
+
+const either: List<Text> = ["Blair", "Jordan", "Kai", "Morgan", "Quinn", "Remy"]
+
+test "one list of six names is enough for two people who have middle names" {
+  people = [Person { ..ann, middle: "Eve" }, Person { given: "Bob", middle: "Ian", family: "Li" }]
+  shared = Pool { given_names: either, family_names: either, random_numbers: [1] }
+  batch = standins.rewrite(["Ann Eve Smith Bob Ian Li"], Listing { people }, shared, Mapping.new())
+  expect batch.documents[0].words().map(name => "{name}").sorted() == either
+}
