@@ -120,3 +120,42 @@ test "one list of six names is enough for two people who have middle names" {
   batch = standins.rewrite(["Ann Eve Smith Bob Ian Li"], Listing { people }, shared, Mapping.new())
   expect batch.documents[0].words().map(name => "{name}").sorted() == either
 }
+
+type Few = Int where 0 <= it <= 6
+
+// Names such as Qaax and Qabx, which clash with nothing that begins with another letter.
+fn invented(first: Str, count: Int) -> List<Text> {
+  List.filled_by(count, n => "{first}{Char(u8('a' + n))}x")
+}
+
+test "a batch runs out of names only if the pool has too few" (
+  has_middle_names: [Bool; 3],
+  only_given: Few,
+  only_family: Few,
+  for_both: Few,
+) {
+  var people = List<Person>()
+  for at, family in invented("Re", 3) {
+    people.push(Person {
+      given: "Ann",
+      middle: if has_middle_names[at] { "Eve" } else { "" },
+      family,
+    })
+  }
+
+  names = Pool {
+    given_names: invented("Qa", only_given) + invented("Qe", for_both),
+    family_names: invented("Qo", only_family) + invented("Qe", for_both),
+    random_numbers: [1],
+  }
+
+  given_needed = 3 + has_middle_names.count(has => has)
+  is_enough = max(given_needed - only_given, 0) + max(3 - only_family, 0) <= for_both
+  documents = people.map(person => person.family)
+  _ = standins.rewrite(documents, Listing { people }, names, Mapping.new()) catch e {
+    expect e is :names_used_up(_) and not is_enough
+    return
+  }
+
+  expect is_enough
+}
