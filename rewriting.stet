@@ -192,7 +192,9 @@ fn Mapping.assign_names(
     if words.split(name).all(word => word.kind == :digits) { fail :pool_name_has_no_letter(name) }
   }
 
-  var supply = Supply.new(pool.given_names, pool.family_names, @ledger, in_documents, edit rng)
+  middle_names = newcomers.count(person => @directory.members[person].has_middle_name)
+  var supply =
+    Supply.new(pool.given_names, pool.family_names, middle_names, @ledger, in_documents, edit rng)
   for done, person in newcomers {
     if not supply.assign(edit @ledger, @directory, person) {
       fail :names_used_up(newcomers.size - done)

@@ -21,6 +21,7 @@ pub type Supply {
 pub fn Supply.new(
   given_names: [Text],
   family_names: [Text],
+  middle_names_needed: Size,
   ledger: Ledger,
   in_documents: Set<Text>,
   edit rng: Rng,
@@ -33,10 +34,10 @@ pub fn Supply.new(
     keys: Set.of(given.keys() + family.keys()),
   }
 
-  // A name that's in both lists can still only be used once.
+  // A name that's in both lists can still only be used once, so it goes where it's needed more.
   for key, name in given {
     if not family.has(key) { continue }
-    edit shorter = if supply.given.size <= supply.family.size {
+    edit shorter = if supply.given.size - middle_names_needed <= supply.family.size {
       supply.given
     } else {
       supply.family

@@ -9,7 +9,9 @@ fn cast(people: [Person], given: [Text], family: [Text], seed: u64 = 1) -> List<
     for key in directory.add(person) else panic("has a name") { ledger.list(key) }
   }
 
-  var supply = Supply.new(given, family, ledger, Set.of(["kim"].map(key => "{key}")), edit rng)
+  middle_names = directory.members.count(member => member.has_middle_name)
+  var supply =
+    Supply.new(given, family, middle_names, ledger, Set.of(["kim"].map(key => "{key}")), edit rng)
   List.filled_by(people.size, person => {
     if not supply.assign(edit ledger, directory, person) { return "none" }
     ledger.stand_ins[:person(person)].map(alias => alias.text).join(" ")
