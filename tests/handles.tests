@@ -107,3 +107,12 @@ test "a name inside a longer handle is masked, unless it's short enough to be ch
   expect batch.documents == ["[name]@b.example, planning@[name].example, [name]7, a blacksmith"]
   expect batch.masked.map(masked => masked.reason) == List.filled(3, Reason.contains_name)
 }
+
+test "a handle doesn't become a real one by the digits that it keeps" {
+  real = Person { given: "Jo", family: "Li", handles: ["mira88@b.example"] }
+  listing = Listing { people: [ann, real] }
+  batch =
+    standins.rewrite(["ann88@b.example, ann89, Ann"], listing, only("Mira", "Varga"), Mapping.new())
+  expect batch.documents == ["[name]88@b.example, mira89, Mira"]
+  expect batch.masked.map(masked => masked.reason) == [:stand_in_is_listed]
+}
