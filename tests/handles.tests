@@ -116,3 +116,12 @@ test "a handle doesn't become a real one by the digits that it keeps" {
   expect batch.documents == ["[name]88@b.example, mira89, Mira"]
   expect batch.masked.map(masked => masked.reason) == [:stand_in_is_listed]
 }
+
+test "whatever a handle would become, it's masked once that's listed as real" {
+  form = each("ann", "smith", "ann.smith", "asmith", "anns", "Ann_S")
+  handle = each("", "7", "the_") + form + each("88", ".shop1", "_x") + each("", "@b.example")
+  first = with_ann(handle)
+  later = next(first, handle, [Person { given: "Jo", family: "Li", handles: first.documents }])
+  expect first.masked.is_empty() and later.documents != first.documents
+  expect later.masked.map(masked => masked.reason) == [:stand_in_is_listed]
+}
