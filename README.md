@@ -61,7 +61,7 @@ Where no stand-in would be safe, the document gets `[name]` or `[number]`, and `
 | Reason | The text |
 |-|-|
 | `:ambiguous(people)` | could mean any of these people |
-| `:stand_in_is_listed` | would become a real name or number, usually one that was listed in a later batch |
+| `:stand_in_is_listed` | would become a real name, handle or number, usually one that was listed in a later batch |
 | `:stand_in_is_taken` | would become someone else's short form, usually their initials |
 | `:contains_name` | is a handle with a listed name inside it, such as smithfamily@, or a listed address such as info@ that's joined to other text |
 | `:overlaps_number` | fits a shape together with part of the number beside it |

@@ -164,7 +164,7 @@ spec fn are_approved(
 }
 
 // Says what has to replace a find. A person or a number gets its stand-in in the ledger, written as
-// the original was, unless that would clash.
+// the original was, unless that would clash, or would make the handle around it a real one.
 spec fn is_approved(
   ledger: Ledger,
   original: Str,
@@ -175,9 +175,14 @@ spec fn is_approved(
 
   match subject {
     :person(person, mention) => ledger.stand_ins.get(:person(person)) is some(name)
-      and if names.write_like(mention, name) returns text {
-        is_verdict(ledger, :person(person), text, replacement)
-      }
+      and if names.write_like(mention, name) returns text
+          and mention.handle_with(text) returns handle {
+            if ledger.listed.has(handle) {
+              replacement is :mask(:other(:stand_in_is_listed))
+            } else {
+              is_verdict(ledger, :person(person), text, replacement)
+            }
+          }
     :number(key, _) => ledger.stand_ins.get(:number(key)) is some([number, ..])
       and if numbers.write_like(original, number.key) returns text {
         words.key(text) == number.key and is_verdict(ledger, :number(key), text, replacement)

@@ -27,6 +27,8 @@ pub data Mention {
   readings: List<Size>,
   segments: List<Segment>,
   is_handle: Bool,
+  // The keys of the rest of the handle, before and after the mention, such as the 88 of "ann88".
+  rest_of_handle: (Text, Text) = ("", ""),
 }
 
 // A mention, and the word after it.
@@ -114,6 +116,11 @@ fn has_name_inside(key: Str, directory: Directory) -> Bool {
 // Returns part of a mention, by its offsets in the whole passage.
 pub fn Mention.slice(self, start: Size, end: Size) -> Str {
   @text[start - @span.start..end - @span.start]
+}
+
+// Returns the key of the whole handle that a mention is in, once `written` has taken its place.
+pub fn Mention.handle_with(self, written: Str) -> Text {
+  @rest_of_handle.0 + words.key(written) + @rest_of_handle.1
 }
 
 // Says whether a mention is written as a handle or a file name is, with no room for a space.
@@ -217,7 +224,15 @@ fn Search.mention(self, first: Size, end: Size, candidates: [Size]) -> Mention? 
     readings,
     segments: first_segments,
     is_handle,
+    rest_of_handle: if is_handle { @rest_of_run(first, end) } else { ("", "") },
   }
+}
+
+// A run that's too long to be anyone's handle is left out, since it may hold many mentions.
+fn Search.rest_of_run(self, first: Size, end: Size) -> (Text, Text) {
+  run = @runs[first]
+  if (first - run.first) + (run.end - end) > @directory.longest_key { return ("", "") }
+  (@passage.key(run.first, first), @passage.key(end, run.end))
 }
 
 // Divides the words from `first` among the pieces of a form that has their key. Returns none if
