@@ -62,3 +62,14 @@ test "an everyday word that looks like a family's name is left alone, and report
   batch = with_ann("{word}; {word.upper_ascii()}", Person { family: word[..2] })
   expect batch.documents == ["{word}; {word.upper_ascii()}"] and batch.left_alone.size == 2
 }
+
+// Counts the places that are left alone in a text of 100,000 units, where `name` is ordinary.
+fn left_alone_in(unit: Str, name: Str) -> Int {
+  listing = Listing { people: [Person { family: name }], ordinary_words: [name] }
+  batch = standins.rewrite([unit.repeat(100_000)], listing, only("Mira", "Varga"), Mapping.new())
+  batch.left_alone.sum(word => word.places.size)
+}
+
+test "a long text without spaces isn't read again for each ordinary word" {
+  expect left_alone_in("很高", "高") == 100_000
+}
