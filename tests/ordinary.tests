@@ -73,3 +73,8 @@ fn left_alone_in(unit: Str, name: Str) -> Int {
 test "a long text without spaces isn't read again for each ordinary word" {
   expect left_alone_in("很高", "高") == 100_000
 }
+
+test "nor is any other long text, whatever is between its ordinary words" {
+  (unit, name) = each(("May", "May"), ("May ", "May"), ("May.", "May"), ("ดีMay", "May"), ("ก", "ก"))
+  expect left_alone_in(unit, name) == 100_000
+}
