@@ -25,6 +25,8 @@ pub fn is_word(passage: Passage, mention: Mention, ordinary: Set<Text>) -> Bool 
 }
 
 fn ends_with_title(text: Str) -> Bool {
-  (_, word) = unicode.split_suffix_where(text.trim_end().trim_suffix("."), unicode.is_letter)
+  // This is enough for the longest title and the character before it, however long the word is.
+  ending = text.trim_end().trim_suffix(".").last_bytes(8)
+  (_, word) = unicode.split_suffix_where(ending, unicode.is_letter)
   word.lower_ascii() is "mr" | "mrs" | "ms" | "mx" | "miss" | "dr"
 }
