@@ -64,7 +64,17 @@ fn pool(seed: u64) -> Pool {
   }
 }
 
-test "the rules hold across batches" (rounds: Rounds, seed: u64) {
+test "the rules hold across batches" (rounds: Rounds, seed: u64) { check_rules(rounds, seed) }
+
+// Generated lists are mostly too short for two people to clash.
+test "the rules hold across full batches" (full: [([Mention; 6], Bool); 4], seed: u64) {
+  check_rules(
+    full.map(((mentions, is_saved)) => Round { mentions: mentions.map(it => it), is_saved }),
+    seed,
+  )
+}
+
+fn check_rules(rounds: [Round], seed: u64) {
   var mapping = Mapping.new(), listed = Set<Customer>(), numbers = Set<Text>(), uses = List<Use>()
   var mentions = List<Mention>()
   for index, round in rounds {
