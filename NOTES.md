@@ -4,9 +4,13 @@
 1. **A later batch can list a real name or number that is already someone's stand-in.** "Always the same stand-in" and "no stand-in equals a listed original" then pull apart. The mapping keeps the stand-in, and each form of it that equals an original is masked and reported from then on. Listing everyone, and every known number, in the first batch avoids it.
 2. **There are only so many initials.** If a person's stand-in initials would be someone else's, real or invented, their bare initials are masked and reported, and the batch doesn't fail.
 3. **Is a number with a wrong check digit an identifier?** It's taken as one, since a mistyped card number gives away nearly all of the real one. Its stand-in has a valid check digit.
-4. **Is "will" a mention of Will?** A short list of ordinary words, which the caller can replace, is left alone and reported. Any other word that spells a listed name is replaced.
+4. **Is "will" a mention of Will?** A short list of ordinary words, which the caller can replace, is left alone and reported. Any other word that spells a listed name is replaced, even the first of "Will you wait?", which shows a reader whom the stand-in hides.
 5. **The "random numbers" in the pool** are taken as the seed of every choice, and not as ready-made account numbers.
-6. **A pattern's own letters can spell a listed name,** as in `SMITH-####` with Ann Smith listed. Rules 5 and 6 then pull apart. The letters are taken as part of the shape and not as a mention, so they stay in each such number, unreported.
+6. **A pattern's own letters can spell a listed name,** as in `SMITH-####` with Ann Smith listed. Rules 5 and 6 then pull apart. The letters are taken as part of the shape and not as a mention, so they stay in each such number, unreported. That includes prose that happens to fit: "Ann Smith 2027" becomes "Mira Smith 5364". Such a shape could be refused, or its letters reported.
+7. **Should a known number be found however it's grouped?** It's only found where it fits a shape. With the pattern `########`, a listed 12345678 stays, unreported, as "1234-5678" or "1234 5678". So does a valid card with dashes where its pattern has no breaks, and a card's last four digits. Looking for those too would also replace some dates and prices.
+8. **Are two entries with the same name and different addresses one person?** They're taken as one unless their `id`s differ, so that a later batch can add an address. Two real John Smiths who are listed without ids share a stand-in, unreported. They could be told apart by their handles, and the name masked.
+9. **Is "Smith, Ann" always one mention?** It's taken as one, even across a line break. So with Ann and Bob Smith listed, "Mr Smith, Ann is out" pins Smith on Ann, against rule 4. Masking it would also mask each "Smith, Ann" in a list of customers.
+10. **How much of a name may stay where it looks like other text?** These stay, unreported: a one-letter surname (Mr O), the initial in "Ann S's" or "Smith A", and O'Brien for someone who was listed as Obrien. Finding them would also replace some ordinary words.
 
 ## Rules that must always hold
 1. A person or a number keeps the same stand-in, in every document and every later batch.
@@ -22,7 +26,7 @@
 - The longest form wins. "Ann Smith" is masked if Ann Smith and Ann Marie Smith are both listed.
 - Someone who isn't listed but shares a word with a listed person has that word replaced: Zed Smith becomes Zed Varga.
 - A nickname, a former surname, and each word of a compound name get the same stand-in as the main name. A space, a dash, a dot, a comma, a slash or ・ separates those words. Particles such as "van" don't count alone.
-- All of a person's listed handles become their stand-in name, so two addresses of theirs at one domain can read alike. A handle that isn't listed keeps its digits.
+- All of a person's listed handles become their stand-in name, so two addresses of theirs at one domain can read alike. A handle that isn't listed keeps its digits and its other words, and the name in it is masked if the whole would become a listed handle.
 - A listed address is its owner's, even if the same mailbox at another domain is ambiguous. Its mailbox also counts by itself, unless it's generic (info, sales), all digits, or under three letters.
 - If a listed address with such a mailbox is joined to other text (jo@b.example's), or has unusual characters (r&d@), the mailbox is masked and reported.
 - A name or a handle is also found with the punctuation that it was listed with, such as Gal·la or tom&jerry@.
@@ -34,7 +38,7 @@
 - Half of an English contraction isn't a mention, so "don't" stays, unreported, though Don is listed.
 - An ordinary word is a name after all in a handle, or after Mr, Mrs, Ms, Mx, Miss or Dr. The list applies only to the batch that it's passed with.
 - In Chinese, Japanese, Korean, Thai, Lao, Khmer and Burmese, a name is found anywhere in the text.
-- A number never starts or ends in the middle of a run of digits. It may have single spaces where its pattern has none only if its check digit is right.
+- A number never starts or ends in the middle of a run of digits. It may have single spaces, of any kind, where its pattern has none only if its check digit is right.
 - Of numbers that overlap, one that's spaced like its pattern wins, then one whose check digit is right, then the longest, then the first.
 - A number keeps the stand-in that it got from the first shape that found it. `*` keeps a digit a digit and a letter a letter.
 - A saved mapping is refused unless each number fits one of its shapes, and its stand-in is valid for a shape that the number fits. Which shape found it isn't saved, so any of those will do.

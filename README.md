@@ -48,7 +48,7 @@ A `Person` has `given`, `middle` and `family` names, and may have `nicknames`, `
 | ann.smith@ / asmith@ / @anns88 | mira.varga@ / mvarga@ / @mirav88 |
 | sunny_girl88, if it's in her `handles` | mira_varga |
 
-Each person who is mentioned uses up a given name and a family name from the pool, and a second given name if they have a middle name. Pool names that are listed, or that occur in the batch, are passed over.
+Each person who is mentioned uses up a given name and a family name from the pool, and a second given name if they have a middle name. Pool names that have a listed name among their words, or that occur in the batch, are passed over.
 
 ## Numbers
 In a `Shape`'s pattern, `#` is a digit, `@` a letter and `*` either. Letters and digits stand for themselves, and are kept. Anything else marks a place where a number may have spaces, dashes, dots or slashes, or nothing. The `check` is `:luhn`, `:iban`, `:ean`, `:aba`, `:mod11` or, by default, `:unchecked`.
@@ -71,7 +71,7 @@ Everyday words such as "will", "bill" and "PM" aren't taken for names when they 
 `rewrite` fails with a `Problem` if the listing or the pool is malformed, or if the pool or a shape has no free stand-in left. Your mapping is then as it was. `Mapping.from_json` fails with `DamagedMapping` if a stand-in is shared, or a number's has the wrong shape or check digit.
 
 ## What it doesn't find
-People who aren't listed, misspellings, inflections (Петрова for Петров), a name inside a longer word of prose, and encoded text. List the variants that you know of. Addresses, dates and other details that can identify someone stay, and so does an email address's domain, apart from listed names in it.
+People who aren't listed, misspellings, inflections (Петрова for Петров), a name inside a longer word of prose, a one-letter name by itself, and encoded text. List the variants that you know of. Part of a number isn't found, nor is one that's broken up where its pattern isn't, unless that's by single spaces and its check digit is right. So give a pattern every break that people may write. Addresses, dates and other details that can identify someone stay, and so does an email address's domain, apart from listed names in it.
 
 ## What's proved, and what's tested
 Texts are compared without case, accents or separators. The proofs are about calls that return: that `rewrite` accepts a good batch, and doesn't panic, is only tested. promises.stet defines the terms of its claims.
@@ -80,13 +80,13 @@ Texts are compared without case, accents or separators. The proofs are about cal
 - It never drops or changes a stand-in in the mapping, or forgets a person, a shape or a real number.
 - Everyone and everything in the listing is recorded, and so is each number that's found in the batch.
 - Each document that it returns is the original with just the finds replaced, and every other byte as it was. No mention or number that the searches turn up is left out of the finds, unless it's inside another.
-- A find that's linked to a person or a number gets that one's stand-in from the mapping. What's written isn't a recorded original, and belongs to that person or number alone, then and in later batches. If it would clash it's masked, and not otherwise.
+- A find that's linked to a person or a number gets that one's stand-in from the mapping. What's written isn't a recorded original, and belongs to that person or number alone, then and in later batches. If it would clash, alone or with the rest of its handle, it's masked, and not otherwise.
 - A mention isn't linked to a person if a reading that it matched is recorded for anyone else.
 - Each mask, and each word that's left alone, is in a report with its text and its place.
 
 **Proved of every mapping,** even one that's read from JSON:
 - No two people or numbers have the same stand-in, or the same part of one.
-- Each form that's worked out for a listed person is recorded as real, and as possibly meaning them.
+- Each form that's worked out from one entry for a person is recorded as real, and as possibly meaning them.
 - A number's stand-in fits a listed shape that its original fits, has its letters and digits in the same places, and passes that shape's check.
 
 **Proved of the step that invents a number:** it would give the same stand-in to any other new number with its letters and digits in the same places. The real number only counts as one of those to avoid.
@@ -94,12 +94,13 @@ Texts are compared without case, accents or separators. The proofs are about cal
 **Checked at run time:** check digits are found by trying them until the check passes, and a saved stand-in is checked as it's read. A number that's written into a document is checked to read as its stand-in, and the finds are checked to be in order.
 
 **Only tested,** which is where the proofs stop:
-- Which forms a name has, which text matches them or a shape, and which words are ordinary. So it's tests that say that no listed name stays, and that a shared form matches everyone it could mean.
+- Which entries are one person. The proofs about different people start from that.
+- Which forms a name has, including those that mix two entries for someone, which text matches them or a shape, and which words are ordinary. So it's tests that say that no listed name stays, that a shared form matches everyone it could mean, and that any other form is linked and not masked.
 - That a listed address's generic mailbox, such as info, is recorded as real.
-- Writing a stand-in in a mention's form, or with a number's separators, and what counts as case, an accent or a separator.
+- Writing a stand-in in a mention's form, or with a number's separators, what the rest of a handle is, and what counts as case, an accent or a separator.
 - Reading a pattern, and the check digit formulas, against published numbers and a second version.
 - Whom an `:ambiguous` report names, and that the reports have nothing extra.
-- That all of the pool's random numbers count, and that a name is drawn without regard to the real one, apart from avoiding clashes.
+- Which pool names are passed over, that all of the pool's random numbers count, and that a name is drawn without regard to the real one, apart from avoiding clashes.
 - That a saved mapping reads back with all that it had.
 
 tests/people_model.tests and tests/numbers_model.tests work out every byte and report of generated batches by models that share no code with the package. tests/rules.tests tries a crowded world and odd text. test/large.stet rewrites 10 MB for 50,000 listed people, which takes about two seconds and 450 MB.
