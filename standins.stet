@@ -198,8 +198,11 @@ fn Mapping.list_people(edit self, people: [Person]) fails Problem {
   }
 
   for at, person in people {
+    // Adding someone drops nobody who was listed in an earlier batch.
     invariant @keeps(old self)
     invariant every entry in @directory.entries { has_every_form(@ledger.listed, entry) }
+
+    // Nor anyone who came earlier in this one.
     invariant every done in people[..at] { @directory.entries.has(done) }
 
     keys = @directory.add(person) else fail :person_has_no_name(at)
