@@ -33,3 +33,10 @@ pub fn filled(pattern: Str, seed: u64) -> Text {
 
   number
 }
+
+// The check is written out again here, in the way that its standard describes it.
+pub fn passes_luhn(number: Str) -> Bool {
+  var digits = ""
+  for place, byte in number.bytes.reversed() { digits.add_int((byte - '0') * (1 + place % 2)) }
+  digits.bytes.sum(byte => Int(byte - '0')) % 10 == 0
+}

@@ -1,6 +1,6 @@
 import standins { Batch, Listing, Mapping, Masked, Place, Pool, Shape }
 import unicode
-import ./helpers { filled }
+import ./helpers { filled, passes_luhn }
 
 const card = Shape { pattern: "4### #### #### ####", check: :luhn }
 const iban = Shape { pattern: "GB## @@@@ #### #### #### ##", check: :iban }
@@ -10,13 +10,7 @@ fn hide(documents: [Text], shapes: [Shape], take earlier: Mapping = Mapping.new(
   standins.rewrite(documents, Listing { shapes }, pool, earlier)
 }
 
-// The two checks are written out again here, in the way that their standards describe them.
-fn passes_luhn(number: Str) -> Bool {
-  var digits = ""
-  for place, byte in number.bytes.reversed() { digits.add_int((byte - '0') * (1 + place % 2)) }
-  digits.bytes.sum(byte => Int(byte - '0')) % 10 == 0
-}
-
+// This check is written out again here, in the way that its standard describes it.
 fn passes_iban(number: Str) -> Bool {
   var digits = "", remainder = 0
   for byte in (number[4..] + number[..4]).bytes {
