@@ -1,7 +1,8 @@
 // Numbers that aren't grouped as their patterns are.
 
 import standins { Batch, Listing, Mapping, Pool, Shape }
-import ./helpers { passes_luhn }
+import unicode
+import ./helpers { filled, passes_luhn }
 
 const account = Shape { pattern: "########" }
 const card = Shape { pattern: "4###############", check: :luhn }
@@ -46,4 +47,89 @@ test "a date stays, though its digits pass a short shape's check" {
   expect passes_luhn("20270104")
   listing = Listing { shapes: [Shape { ..account, check: :luhn }] }
   expect hide(["2027-01-04"], listing).documents == ["2027-01-04"]
+}
+
+// Puts `gaps[at]` before each character of a number but the first.
+fn grouped(number: Str, gaps: [Text]) -> Text {
+  var text: Text = number[..1]
+  for at in 1..number.size { text.add(gaps[at] + number[at..=at]) }
+  text
+}
+
+table Gap      | text: Str {
+  nothing      | ""
+  space        | " "
+  dash         | "-"
+  narrow_space | "\u{202f}"
+  en_dash      | "–"
+}
+
+type Source = listed | earlier_batch | saved_batch | document_before | document_after | further_on
+
+const varied_shapes: List<Shape> = [
+  account,
+  card,
+  Shape { pattern: "###.###" },
+  Shape { pattern: "### ### ####", check: :mod11 },
+  Shape { pattern: "ORD/****-@@#" },
+  Shape { pattern: "GB## @@@@ #### #### #### ##", check: :iban },
+]
+
+fn run_together(number: Str) -> Text {
+  Text.from_chars(number.char_list().filter(c => c is '0'..='9' | 'A'..='Z'))
+}
+
+test "a known number gets its one stand-in, wherever it's known from and however it's grouped" (
+  pick: u8,
+  seed: u64,
+  drawn: [Gap; 22],
+) {
+  shape = varied_shapes[pick % varied_shapes.size]
+  number = filled(shape.pattern, seed)
+  gaps = drawn.map(gap => "{gap.text}")
+  regrouped = "<{grouped(run_together(number), gaps)}>"
+  listing = Listing { shapes: [shape] }
+  for source in Source.all {
+    earlier = hide([number], listing).mapping
+    batch = match source {
+      :listed => hide([regrouped], Listing { ..listing, numbers: [number] })
+      :earlier_batch => hide([regrouped], Listing {}, earlier)
+      :saved_batch => hide([regrouped], Listing {}, Mapping.from_json(earlier.to_json()))
+      :document_before => hide([number, regrouped], listing)
+      :document_after => hide([regrouped, number], listing)
+      :further_on => hide(["{regrouped} {number}"], listing)
+    }
+
+    stand_in = hide([number], Listing {}, batch.mapping).documents[0]
+    expect stand_in != number and batch.masked.is_empty()
+    expect batch.documents.join("").contains("<{grouped(run_together(stand_in), gaps)}>")
+  }
+}
+
+test "every kind of space or dash can split a known number or a valid card, and nothing else can" {
+  listing = Listing { shapes: [account, card], numbers: ["12345678"] }
+  marks = List
+      .filled_by(0x3100, code => Char.of(u32(code)))
+      .filter_map(c => c)
+      .filter(c => c.is_space() or unicode.is_punctuation_or_symbol(c))
+    + "ーｰ－﹣".char_list()
+
+  for (start, end) in [("1234", "5678"), ("41111111", "11111111")] {
+    batch = hide(["{start}{end}"] + marks.map(c => "{start}{c}{end}"), listing)
+    stand_in = batch.documents[0]
+    for at, c in marks {
+      splits = unicode.category(c) is :space_separator | :dash_punctuation or c is '−' | 'ー' | 'ｰ'
+      number = if splits { stand_in } else { start + end }
+      expect batch.documents[at + 1] == "{number[..start.size]}{c}{number[start.size..]}"
+    }
+  }
+}
+
+// A number is only found here once another has taken the digits that it overlapped.
+test "a number that's found because another is known is then known too" {
+  documents: List<Text> = ["782-904", "123-455 782 904", "123455"]
+  batch = hide(documents, Listing { shapes: [Shape { pattern: "######", check: :luhn }] })
+  (first, second) = (batch.documents[2], batch.documents[0].replace("-", ""))
+  expect second != "782904" and batch.masked.is_empty()
+  expect batch.documents[1] == "{first[..3]}-{first[3..]} {second[..3]} {second[3..]}"
 }
