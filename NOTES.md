@@ -7,7 +7,6 @@
 4. **Is "will" a mention of Will?** A short list of ordinary words, which the caller can replace, is left alone and reported. Any other word that spells a listed name is replaced, even the first of "Will you wait?", which shows a reader whom the stand-in hides.
 5. **The "random numbers" in the pool** are taken as the seed of every choice, and not as ready-made account numbers.
 6. **A pattern's own letters can spell a listed name,** as in `SMITH-####` with Ann Smith listed. Rules 5 and 6 then pull apart. The letters are taken as part of the shape and not as a mention, so they stay in each such number, unreported. That includes prose that happens to fit: "Ann Smith 2027" becomes "Mira Smith 5364". Such a shape could be refused, or its letters reported.
-7. **Should a known number be found however it's grouped?** It's only found where it fits a shape. With the pattern `########`, a listed 12345678 stays, unreported, as "1234-5678" or "1234 5678". So does a valid card with dashes where its pattern has no breaks, and a card's last four digits. Looking for those too would also replace some dates and prices.
 8. **Are two entries with the same name and different addresses one person?** They're taken as one unless their `id`s differ, so that a later batch can add an address. Two real John Smiths who are listed without ids share a stand-in, unreported. They could be told apart by their handles, and the name masked.
 9. **Is "Smith, Ann" always one mention?** It's taken as one, even across a line break. So with Ann and Bob Smith listed, "Mr Smith, Ann is out" pins Smith on Ann, against rule 4. Masking it would also mask each "Smith, Ann" in a list of customers.
 10. **How much of a name may stay where it looks like other text?** These stay, unreported: a one-letter surname (Mr O), the initial in "Ann S's" or "Smith A", and O'Brien for someone who was listed as Obrien. Finding them would also replace some ordinary words.
@@ -19,6 +18,7 @@
 4. A short form that could mean two people is never pinned on either. It's masked and reported.
 5. A replacement number has the shape of the original, and valid check digits.
 6. No listed name, and nothing that fits a listed shape, stays in a document unreported. All other text stays exactly as it was.
+7. A known number of six or more letters and digits never stays in a document unreported because of single spaces or dashes in it, whatever the order of the documents.
 
 ## Other rules that a user would notice
 - Nobody can be unlisted, and no shape withdrawn, except by starting a new mapping.
@@ -38,7 +38,8 @@
 - Half of an English contraction isn't a mention, so "don't" stays, unreported, though Don is listed.
 - An ordinary word is a name after all in a handle, or after Mr, Mrs, Ms, Mx, Miss or Dr. The list applies only to the batch that it's passed with.
 - In Chinese, Japanese, Korean, Thai, Lao, Khmer and Burmese, a name is found anywhere in the text.
-- A number never starts or ends in the middle of a run of digits. It may have single spaces, of any kind, where its pattern has none only if its check digit is right.
+- A number never starts or ends in the middle of a run of digits.
+- A number in `Listing.numbers` has to be written so that it would be found even if it weren't known. With the pattern `########`, "1234-5678" is refused there.
 - Of numbers that overlap, one that's spaced like its pattern wins, then one whose check digit is right, then the longest, then the first.
 - A number keeps the stand-in that it got from the first shape that found it. `*` keeps a digit a digit and a letter a letter.
 - A saved mapping is refused unless each number fits one of its shapes, and its stand-in is valid for a shape that the number fits. Which shape found it isn't saved, so any of those will do.

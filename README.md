@@ -55,6 +55,16 @@ In a `Shape`'s pattern, `#` is a digit, `@` a letter and `*` either. Letters and
 
 Everything that fits a shape is replaced, even if its own check digit is wrong. Put real numbers that may turn up in later batches in `Listing.numbers`, and they'll never be invented.
 
+People group numbers as they please, so these are also found where their pattern has no break. They get the number's one stand-in, grouped as the text was.
+
+| A number | may have, between any two of its letters and digits |
+|-|-|
+| that's known, and has six or more of them | a single space or a single dash, of any kind |
+| whose check digit is right, and has twelve or more | the same |
+| whose check digit is right, and has fewer | a single space, of any kind |
+
+A number is known if it's listed, or was found in an earlier batch, or is found anywhere in this one.
+
 ## Masks and reports
 Where no stand-in would be safe, the document gets `[name]` or `[number]`, and `batch.masked` has the text, its places (byte ranges in the originals) and the reason.
 
@@ -71,7 +81,7 @@ Everyday words such as "will", "bill" and "PM" aren't taken for names when they 
 `rewrite` fails with a `Problem` if the listing or the pool is malformed, or if the pool or a shape has no free stand-in left. Your mapping is then as it was. `Mapping.from_json` fails with `DamagedMapping` if a stand-in is shared, or a number's has the wrong shape or check digit.
 
 ## What it doesn't find
-People who aren't listed, misspellings, inflections (Петрова for Петров), a name inside a longer word of prose, a one-letter name by itself, and encoded text. List the variants that you know of. Part of a number isn't found, nor is one that's broken up where its pattern isn't, unless that's by single spaces and its check digit is right. So give a pattern every break that people may write. Addresses, dates and other details that can identify someone stay, and so does an email address's domain, apart from listed names in it.
+People who aren't listed, misspellings, inflections (Петрова for Петров), a name inside a longer word of prose, a one-letter name by itself, and encoded text. List the variants that you know of. Part of a number, such as a card's last four digits, isn't looked for. Dots, slashes, line breaks and longer gaps only count where the pattern has a break, and so do spaces and dashes in a number that the table above leaves out. So give a pattern every break that people may write. Addresses, dates and other details that can identify someone stay, and so does an email address's domain, apart from listed names in it.
 
 ## What's proved, and what's tested
 Texts are compared without case, accents or separators. The proofs are about calls that return: that `rewrite` accepts a good batch, and doesn't panic, is only tested. promises.stet defines the terms of its claims.
@@ -79,6 +89,7 @@ Texts are compared without case, accents or separators. The proofs are about cal
 **Proved of `rewrite`:**
 - It never drops or changes a stand-in in the mapping, or forgets a person, a shape or a real number.
 - Everyone and everything in the listing is recorded, and so is each number that's found in the batch.
+- Each document's finds are those of a search that knows every number in the returned mapping, even one that was found further on.
 - Each document that it returns is the original with just the finds replaced, and every other byte as it was. No mention or number that the searches turn up is left out of the finds, unless it's inside another.
 - A find that's linked to a person or a number gets that one's stand-in from the mapping. What's written isn't a recorded original, and belongs to that person or number alone, then and in later batches. If it would clash, alone or with the rest of its handle, it's masked, and not otherwise.
 - A mention isn't linked to a person if a reading that it matched is recorded for anyone else.
@@ -95,7 +106,7 @@ Texts are compared without case, accents or separators. The proofs are about cal
 
 **Only tested,** which is where the proofs stop:
 - Which entries are one person. The proofs about different people start from that.
-- Which forms a name has, including those that mix two entries for someone, which text matches them or a shape, and which words are ordinary. So it's tests that say that no listed name stays, that a shared form matches everyone it could mean, and that any other form is linked and not masked.
+- Which forms a name has, including those that mix two entries for someone, which text matches them or a shape, and which words are ordinary. So it's tests that say that no listed name stays, nor any known number however it's grouped, that a shared form matches everyone it could mean, and that any other form is linked and not masked.
 - That a listed address's generic mailbox, such as info, is recorded as real.
 - Writing a stand-in in a mention's form, or with a number's separators, what the rest of a handle is, and what counts as case, an accent or a separator.
 - Reading a pattern, and the check digit formulas, against published numbers and a second version.
@@ -103,4 +114,4 @@ Texts are compared without case, accents or separators. The proofs are about cal
 - Which pool names are passed over, that all of the pool's random numbers count, and that a name is drawn without regard to the real one, apart from avoiding clashes.
 - That a saved mapping reads back with all that it had.
 
-tests/people_model.tests and tests/numbers_model.tests work out every byte and report of generated batches by models that share no code with the package. tests/rules.tests tries a crowded world and odd text. test/large.stet rewrites 10 MB for 50,000 listed people, which takes about two seconds and 450 MB.
+tests/people_model.tests, tests/numbers_model.tests and tests/regrouped_model.tests work out every byte and report of generated batches by models that share no code with the package. tests/rules.tests tries a crowded world and odd text. test/large.stet rewrites 10 MB for 50,000 listed people, which takes about two seconds and 450 MB.

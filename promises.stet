@@ -114,13 +114,18 @@ spec fn Mapping.only_adds_to_ledger(self, earlier: Mapping) -> Bool {
     and identical(@templates, earlier.templates)
 }
 
-// Says that nothing has been listed either, so what was approved before still is.
-spec fn Mapping.only_reserves(self, earlier: Mapping) -> Bool {
-  @only_adds_to_ledger(earlier) and identical(@ledger.listed, earlier.ledger.listed)
+// Says that no number has become known either, so a search finds what it did before.
+spec fn Mapping.only_assigns(self, earlier: Mapping) -> Bool {
+  @only_adds_to_ledger(earlier) and identical(@numbers, earlier.numbers)
 }
 
-// Says that these are the finds of a search for everyone and every shape that's listed, and that
-// the numbers it found are recorded as real.
+// Says that nothing has been listed either, so what was approved before still is.
+spec fn Mapping.only_reserves(self, earlier: Mapping) -> Bool {
+  @only_assigns(earlier) and identical(@ledger.listed, earlier.ledger.listed)
+}
+
+// Says that these are the finds of a search for everyone, every shape and every number that's on
+// record, and that the numbers it found are among those.
 spec fn Mapping.has_scanned(
   self,
   document: Text,
@@ -129,9 +134,35 @@ spec fn Mapping.has_scanned(
 ) -> Bool {
   (every find in finds { find.subject.is_sound(@directory, @templates) })
     and if Passage(document) returns passage
-        and scan(passage, @directory, @templates, ordinary_words) returns found {
+        and scan(passage, @directory, @templates, @numbers, ordinary_words) returns found {
           identical(finds, found.finds) and every key in found.numbers { @numbers.has(key) }
         }
+}
+
+// Says that a search would give `found`, now or when more numbers are on record, until it's stale.
+spec fn Mapping.is_scan(self, document: Text, ordinary_words: Set<Text>, found: Scan) -> Bool {
+  (every find in found.finds { find.subject.is_sound(@directory, @templates) })
+    and every later: Set<Text> {
+      if found.is_current(@numbers, later)
+          and Passage(document) returns passage
+          and scan(passage, @directory, @templates, later, ordinary_words) returns again {
+        identical(found, again)
+      }
+    }
+}
+
+spec fn Mapping.are_scans(
+  self,
+  documents: [Text],
+  ordinary_words: Set<Text>,
+  scans: [Scan],
+) -> Bool {
+  scans.size == documents.size
+    and every at, document in documents { @is_scan(document, ordinary_words, scans[at]) }
+}
+
+spec fn Scan.is_current(self, known: Set<Text>, later: Set<Text>) -> Bool {
+  (every key in known { later.has(key) }) and (every key in @unknown { not later.has(key) })
 }
 
 // A mention is only pinned on someone if none of its readings could mean anyone else, and a number

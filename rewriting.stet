@@ -4,8 +4,9 @@ part of standins
 
 type Find { span: Span, subject: Subject }
 
-// `numbers` has the keys of all that were found, even one that's inside a name.
-type Scan { finds: List<Find>, numbers: List<Text> }
+// `numbers` has the keys of all that were found, even one that's inside a name. `unknown` has the
+// keys of text that would have counted as a number if it had been a known one.
+type Scan { finds: List<Find>, numbers: List<Text>, unknown: List<Text> }
 
 type Subject =
   | person(Size, Mention)
@@ -41,36 +42,74 @@ fn Mapping.find_in(
   claim @only_adds_to_ledger(old self) and result.size == documents.size
   claim every at, document in documents { @has_scanned(document, ordinary_words, result[at]) }
 
-  var finds = List<List<Find>>()
+  var scans = List<Scan>()
   for at, document in documents {
-    invariant @only_adds_to_ledger(old self) and finds.size == at
+    invariant scans.size == at and @are_scans(documents[..at], ordinary_words, scans)
+
+    scans.push(@find_in_one(document, ordinary_words, edit pool_names))
+  }
+
+  // A document is scanned again if it has a number in other groups that has since become known.
+  // That can settle an overlap another way, and so turn up yet another number.
+  loop {
+    invariant @only_adds_to_ledger(old self) and @are_scans(documents, ordinary_words, scans)
+
+    @list_found(scans)
+    if not scans.any(found => found.is_stale(@numbers)) { break }
+    for at, document in documents {
+      invariant @are_scans(documents, ordinary_words, scans)
+
+      if scans[at].is_stale(@numbers) {
+        scans[at] = @find_in_one(document, ordinary_words, edit pool_names)
+      }
+    }
+  }
+
+  var finds = List<List<Find>>()
+  for at, found in take scans {
+    invariant finds.size == at
     invariant every done in 0..at { @has_scanned(documents[done], ordinary_words, finds[done]) }
 
-    finds.push(@find_in_one(document, ordinary_words, edit pool_names))
+    finds.push(take found.finds)
   }
 
   finds
 }
 
 fn Mapping.find_in_one(
-  edit self,
+  self,
   document: Text,
   ordinary_words: Set<Text>,
   edit pool_names: Sightings,
-) -> List<Find> {
-  claim @only_adds_to_ledger(old self) and @has_scanned(document, ordinary_words, result)
+) -> Scan {
+  claim @is_scan(document, ordinary_words, result)
 
   passage = Passage(document)
   pool_names.look_in(passage)
-  found = scan(passage, @directory, @templates, ordinary_words)
-  for at, key in found.numbers {
-    invariant @only_adds_to_ledger(old self)
-    invariant every done in found.numbers[..at] { @numbers.has(done) }
-
-    @list_number(key)
+  found = scan(passage, @directory, @templates, @numbers, ordinary_words)
+  prove every later: Set<Text> {
+    if found.is_current(@numbers, later)
+        and scan(passage, @directory, @templates, later, ordinary_words) returns again {
+      identical(found, again)
+    }
+  } by {
+    shapes.only_unknown_numbers_matter(passage, @templates, @numbers, later)
   }
 
-  found.finds
+  found
+}
+
+fn Scan.is_stale(self, known: Set<Text>) -> Bool { @unknown.any(key => known.has(key)) }
+
+fn Mapping.list_found(edit self, scans: [Scan]) {
+  claim @only_adds_to_ledger(old self)
+  claim every found in scans {
+    every key in found.numbers { @numbers.has(key) }
+  }
+
+  for found in scans {
+    for key in found.numbers { @list_number(key) }
+  }
 }
 
 // The finds come back in the order of the text.
@@ -78,12 +117,13 @@ fn scan(
   passage: Passage,
   directory: Directory,
   templates: [Template],
+  known: Set<Text>,
   ordinary_words: Set<Text>,
 ) -> Scan {
   claim every find in result.finds { find.subject.is_sound(directory, templates) }
 
   // Nothing that the searches turn up is lost.
-  claim if shapes.find(passage, templates) returns found {
+  claim if shapes.find(passage, templates, known) returns found {
     (every number in found.numbers {
       is_covered(number.span, result.finds) and result.numbers.has(number.key)
     })
@@ -101,7 +141,7 @@ fn scan(
     every span in spans { is_covered(span, result.finds) }
   }
 
-  found = shapes.find(passage, templates)
+  found = shapes.find(passage, templates, known)
   people = mentions.find(passage, directory, found.numbers.map(number => number.span))
   buried = mentions.find_buried(passage, directory)
   var finds = people.map(mention => Find {
@@ -116,7 +156,11 @@ fn scan(
 
   finds += found.scraps.map(span => Find { span, subject: :scrap })
   finds += buried.map(span => Find { span, subject: :buried_name })
-  Scan { finds: merged(finds), numbers: found.numbers.map(number => number.key) }
+  Scan {
+    finds: merged(finds),
+    numbers: found.numbers.map(number => number.key),
+    unknown: found.unknown,
+  }
 }
 
 fn subject_of(
@@ -163,7 +207,7 @@ fn Mapping.assign_numbers(edit self, finds: [List<Find>], edit rng: Rng) fails P
     every find in in_document { find.subject.is_sound(@directory, @templates) }
   }
 
-  claim @only_adds_to_ledger(old self)
+  claim @only_assigns(old self)
 
   for in_document in finds {
     for find in in_document {
@@ -184,7 +228,7 @@ fn Mapping.assign_names(
   in_documents: Set<Text>,
   edit rng: Rng,
 ) fails Problem {
-  claim @only_adds_to_ledger(old self)
+  claim @only_assigns(old self)
 
   newcomers = @people_without_stand_ins(finds)
   if newcomers.is_empty() { return }

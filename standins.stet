@@ -235,8 +235,8 @@ fn Mapping.list_numbers(edit self, listed: [Text]) fails Problem {
   for at, number in listed {
     key = words.key(number)
 
-    // A number that isn't found as it's listed would be missed in the documents too.
-    found = shapes.find(Passage(number), @templates)
+    // A number has to be found as it's written, without the help of being known.
+    found = shapes.find(Passage(number), @templates, Set())
     if not found.numbers.any(it => it.key == key) { fail :number_fits_no_shape(at) }
     @list_number(key)
   }

@@ -3,6 +3,10 @@
 import ./checks { Check }
 import ./words { Passage, Span }
 
+// Below these sizes, a date or a price would too often spell a known number, or pass a check.
+const shortest_known_regrouped = 6
+const shortest_valid_with_dashes = 12
+
 // In a pattern, # is a digit, @ is a letter and * is either. Letters and digits stand for
 // themselves, and anything else marks a place where a number may be broken up.
 pub data Shape { pattern: Text, check: Check = :unchecked }
@@ -21,7 +25,11 @@ pub type Template {
 pub data Number { span: Span, key: Text, template: Size }
 
 // A scrap is a word that fits a shape, but only together with part of another number.
-pub data Found { numbers: List<Number>, scraps: List<Span> }
+// `unknown` has the keys of text that was only passed over because it isn't a known number.
+pub data Found { numbers: List<Number>, scraps: List<Span>, unknown: List<Text> }
+
+// What a number has where its pattern has no break. One that's `dashed` may have spaces too.
+type Grouping = as_pattern | spaced | dashed
 
 type Candidate {
   first: Size,
@@ -30,6 +38,7 @@ type Candidate {
   template: Size,
   is_confirmed: Bool,
   is_regrouped: Bool,
+  must_be_known: Bool,
 }
 
 // Returns none if the pattern isn't ASCII, has nothing to vary, or has no # for a check digit.
@@ -78,11 +87,47 @@ pub spec fn is_described(key: Text, at: Size, templates: [Template]) -> Bool {
   at < templates.size and templates[at].describes(key)
 }
 
-// Numbers come back in the order of the text, and don't overlap.
-pub fn find(passage: Passage, templates: [Template]) -> Found {
+// Numbers come back in the order of the text, and don't overlap. `known` has the keys of real ones.
+pub fn find(passage: Passage, templates: [Template], known: Set<Text>) -> Found {
   claim every number in result.numbers { is_described(number.key, number.template, templates) }
 
-  var candidates = find_candidates(passage, templates)
+  all = find_candidates(passage, templates)
+  (numbers, scraps) = choose(passage, all.filter(it => it.counts(known)))
+  unknown = all.filter(it => not it.counts(known)).map(it => it.key)
+  Found { numbers, scraps, unknown }
+}
+
+// Getting to know more numbers changes nothing, unless one of them was passed over.
+pub proof fn only_unknown_numbers_matter(
+  passage: Passage,
+  templates: [Template],
+  earlier: Set<Text>,
+  later: Set<Text>,
+) {
+  require every key in earlier { later.has(key) }
+
+  claim if find(passage, templates, earlier) returns before
+      and find(passage, templates, later) returns after {
+    if (every key in before.unknown { not later.has(key) }) { identical(before, after) }
+  }
+
+  if find_candidates(passage, templates) returns all {
+    if all.all(it => it.counts(earlier) == it.counts(later)) {
+      filter_same(all, it => it.counts(earlier), it => it.counts(later))
+      filter_same(all, it => not it.counts(earlier), it => not it.counts(later))
+    }
+  }
+}
+
+fn Candidate.counts(self, known: Set<Text>) -> Bool { not @must_be_known or known.has(@key) }
+
+// Settles overlaps, and returns the numbers and the scraps.
+fn choose(passage: Passage, take candidates: List<Candidate>) -> (List<Number>, List<Span>) {
+  claim every number in result.0 {
+    any candidate in old candidates {
+      number.key == candidate.key and number.template == candidate.template
+    }
+  }
 
   // "2026 4111 1111 1111 1111" fits a card's shape in two places, and the check digit tells which
   // is meant. Failing that, the longest wins, and then the first.
@@ -108,7 +153,7 @@ pub fn find(passage: Passage, templates: [Template]) -> Found {
 
   numbers.sort_by_int(number => number.span.start)
   scraps.sort_by_int(scrap => scrap.start)
-  Found { numbers, scraps }
+  (numbers, scraps)
 }
 
 fn find_candidates(passage: Passage, templates: [Template]) -> List<Candidate> {
@@ -117,24 +162,41 @@ fn find_candidates(passage: Passage, templates: [Template]) -> List<Candidate> {
   var candidates = List<Candidate>()
   for first in 0..passage.words.size {
     for index, template in templates {
-      (end, is_regrouped) = template.end_of_match(passage, first) else continue
+      (end, grouping) = template.end_of_match(passage, first) else continue
       key = passage.key(first, end)
       is_confirmed = template.shape.check != :unchecked and template.shape.check.accepts(key)
-      if is_regrouped and not is_confirmed { continue }
-      candidates.push(Candidate { first, end, key, template: index, is_confirmed, is_regrouped })
+      must_be_known = not grouping.is_convincing(is_confirmed, key.size)
+      if must_be_known and key.size < shortest_known_regrouped { continue }
+      candidates.push(Candidate {
+        first,
+        end,
+        key,
+        template: index,
+        is_confirmed,
+        is_regrouped: grouping != :as_pattern,
+        must_be_known,
+      })
     }
   }
 
   candidates
 }
 
-// Returns the word after a number that starts at word `first`, and whether it has spaces where the
-// pattern has none, as one that was read aloud may. Other separators there are more likely to mean
-// dates or prices.
-fn Template.end_of_match(self, passage: Passage, first: Size) -> (Size, Bool)? {
+// Says whether text that's grouped this way is taken for a number, even if it isn't a known one.
+fn Grouping.is_convincing(self, is_confirmed: Bool, size: Size) -> Bool {
+  match self {
+    :as_pattern => true
+    :spaced => is_confirmed
+    :dashed => is_confirmed and size >= shortest_valid_with_dashes
+  }
+}
+
+// Returns the word after a number that starts at word `first`, and how it's grouped. Where the
+// pattern has no break, all but a single space or dash is more likely to mean a date or a price.
+fn Template.end_of_match(self, passage: Passage, first: Size) -> (Size, Grouping)? {
   claim if result is some((end, _)) { @describes(words.joined_keys(passage.words, first, end)) }
 
-  var filled = 0, is_regrouped = false
+  var filled = 0, grouping = Grouping.as_pattern
   for at in first..passage.words.size {
     spec so_far = words.joined_keys(passage.words, first, at)
 
@@ -144,12 +206,16 @@ fn Template.end_of_match(self, passage: Passage, first: Size) -> (Size, Bool)? {
     if not @fits_at(filled, passage.words[at].key) { return none }
     gap = passage.gap_before(at)
     if at > first and not @may_have_gap(filled, gap) {
-      if not words.is_one_space(gap) { return none }
-      is_regrouped = true
+      if words.is_one_space(gap) {
+        if grouping == :as_pattern { grouping = :spaced }
+      } else {
+        if not words.is_one_dash(gap) { return none }
+        grouping = :dashed
+      }
     }
 
     filled += passage.words[at].key.size
-    if filled == @slots.size { return (at + 1, is_regrouped) }
+    if filled == @slots.size { return (at + 1, grouping) }
   }
 
   none

@@ -133,6 +133,8 @@ pub fn is_one_space(gap: Str) -> Bool {
   gap.char_list() is [c] and unicode.category(c) == :space_separator
 }
 
+pub fn is_one_dash(gap: Str) -> Bool { gap.char_list() is [c] and (is_dash(c) or is_long_vowel(c)) }
+
 pub fn is_dash(c: Char) -> Bool { unicode.category(c) == :dash_punctuation or c == '−' }
 
 pub fn is_apostrophe(c: Char) -> Bool { c is '\'' | '’' | '‘' | 'ʼ' | 'ʻ' | '`' | '´' }

@@ -107,20 +107,22 @@ test "a known number gets its one stand-in, wherever it's known from and however
 }
 
 test "every kind of space or dash can split a known number or a valid card, and nothing else can" {
-  listing = Listing { shapes: [account, card], numbers: ["12345678"] }
   marks = List
       .filled_by(0x3100, code => Char.of(u32(code)))
       .filter_map(c => c)
       .filter(c => c.is_space() or unicode.is_punctuation_or_symbol(c))
     + "ーｰ－﹣".char_list()
 
-  for (start, end) in [("1234", "5678"), ("41111111", "11111111")] {
-    batch = hide(["{start}{end}"] + marks.map(c => "{start}{c}{end}"), listing)
-    stand_in = batch.documents[0]
+  for (listing, start, end) in [
+    (Listing { shapes: [account], numbers: ["12345678"] }, "1234", "5678"),
+    (Listing { shapes: [card] }, "41111111", "11111111"),
+  ] {
+    batch = hide(marks.map(c => "{start}{c}{end}"), listing)
+    stand_in = hide([start + end], Listing {}, batch.mapping).documents[0]
     for at, c in marks {
       splits = unicode.category(c) is :space_separator | :dash_punctuation or c is '−' | 'ー' | 'ｰ'
       number = if splits { stand_in } else { start + end }
-      expect batch.documents[at + 1] == "{number[..start.size]}{c}{number[start.size..]}"
+      expect batch.documents[at] == "{number[..start.size]}{c}{number[start.size..]}"
     }
   }
 }
