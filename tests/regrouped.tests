@@ -135,3 +135,22 @@ test "a number that's found because another is known is then known too" {
   expect second != "782904" and batch.masked.is_empty()
   expect batch.documents[1] == "{first[..3]}-{first[3..]} {second[..3]} {second[3..]}"
 }
+
+// Each link is like the second document above, and only comes apart once the one before it has.
+test "a long chain of such numbers doesn't hold up a batch" {
+  var groups: List<Text> = ["12345"]
+  for n in 0..8_001 {
+    endings = List.filled_by(10, last => "{n.zero_pad(4)}{last}")
+    groups.push(endings.first_where(it => passes_luhn(groups[n] + it)) else panic("one passes"))
+  }
+
+  links = List.filled_by(4_000, n => "{groups[2 * n]}-{groups[2 * n + 1..2 * n + 4].join(" ")}")
+  documents = [groups[0] + groups[1]] + if each(true, false) { links } else { [links.join("; ")] }
+  batch = hide(documents, Listing { shapes: [Shape { pattern: "##########", check: :luhn }] })
+  written = batch.documents[1..].join("; ").split_text("; ").map(link => "{link}")
+  for at, link in links {
+    expect written[at][..11] != link[..11] and written[at][12..] != link[12..]
+  }
+
+  expect batch.masked.is_empty()
+}
