@@ -41,6 +41,7 @@
 - A number never starts or ends in the middle of a run of digits.
 - A number in `Listing.numbers` has to be written so that it would be found even if it weren't known. With the pattern `########`, "1234-5678" is refused there.
 - Of numbers that overlap, one that's spaced like its pattern wins, then one whose check digit is right, then the longest, then the first.
+- A number that becomes known can win an overlap, and so uncover another, which is then known too. If such a chain goes on past eight numbers, every regrouped number in the batch that only lost an overlap counts as known.
 - A number keeps the stand-in that it got from the first shape that found it. `*` keeps a digit a digit and a letter a letter.
 - A saved mapping is refused unless each number fits one of its shapes, and its stand-in is valid for a shape that the number fits. Which shape found it isn't saved, so any of those will do.
 - `:iban` keeps the IBAN's own two check digits valid, and not a country's further checks inside it.

@@ -141,6 +141,8 @@ spec fn Mapping.has_scanned(
 
 // Says that a search would give `found`, now or when more numbers are on record, until it's stale.
 spec fn Mapping.is_scan(self, document: Text, ordinary_words: Set<Text>, found: Scan) -> Bool {
+  opaque
+
   (every find in found.finds { find.subject.is_sound(@directory, @templates) })
     and every later: Set<Text> {
       if found.is_current(@numbers, later)
@@ -292,6 +294,18 @@ spec fn spliced(document: Text, finds: [Find], replacements: [Replacement], coun
 
 spec fn between(document: Text, start: Int, end: Int) -> [u8] {
   if 0 <= start <= end <= document.size { document.bytes[start..end] } else { [] }
+}
+
+proof fn scans_last(
+  earlier: Mapping,
+  later: Mapping,
+  documents: [Text],
+  ordinary_words: Set<Text>,
+  scans: [Scan],
+) {
+  require later.only_adds_to_ledger(earlier) and earlier.are_scans(documents, ordinary_words, scans)
+
+  claim later.are_scans(documents, ordinary_words, scans)
 }
 
 proof fn approvals_last(

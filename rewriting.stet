@@ -2,6 +2,9 @@
 
 part of standins
 
+// Even random digits settle in a few rounds of scanning, but text can be built to take thousands.
+const most_exact_rounds = 8
+
 type Find { span: Span, subject: Subject }
 
 // `numbers` has the keys of all that were found, even one that's inside a name. `unknown` has the
@@ -51,11 +54,16 @@ fn Mapping.find_in(
 
   // A document is scanned again if it has a number in other groups that has since become known.
   // That can settle an overlap another way, and so turn up yet another number.
+  var rounds = 1
   loop {
     invariant @only_adds_to_ledger(old self) and @are_scans(documents, ordinary_words, scans)
 
+    spec before = self
     @list_found(scans)
     if not scans.any(found => found.is_stale(@numbers)) { break }
+    if rounds == most_exact_rounds { @list_contenders(documents) }
+    proof scans_last(before, self, documents, ordinary_words, scans)
+    rounds += 1
     for at, document in documents {
       invariant @are_scans(documents, ordinary_words, scans)
 
@@ -109,6 +117,15 @@ fn Mapping.list_found(edit self, scans: [Scan]) {
 
   for found in scans {
     for key in found.numbers { @list_number(key) }
+  }
+}
+
+// Takes every number that another round could turn up for a real one, so that the next is the last.
+fn Mapping.list_contenders(edit self, documents: [Text]) {
+  claim @only_adds_to_ledger(old self)
+
+  for document in documents {
+    for key in shapes.contenders(Passage(document), @templates) { @list_number(key) }
   }
 }
 

@@ -97,6 +97,14 @@ pub fn find(passage: Passage, templates: [Template], known: Set<Text>) -> Found 
   Found { numbers, scraps, unknown }
 }
 
+// Returns the keys of the regrouped numbers that are found if they win their overlaps. Once these
+// are known, knowing more can't turn up a new number.
+pub fn contenders(passage: Passage, templates: [Template]) -> List<Text> {
+  find_candidates(passage, templates)
+    .filter(it => it.is_regrouped and not it.must_be_known)
+    .map(it => it.key)
+}
+
 // Getting to know more numbers changes nothing, unless one of them was passed over.
 pub proof fn only_unknown_numbers_matter(
   passage: Passage,
