@@ -8,7 +8,6 @@
 5. **The "random numbers" in the pool** are taken as the seed of every choice, and not as ready-made account numbers.
 6. **A pattern's own letters can spell a listed name,** as in `SMITH-####` with Ann Smith listed. Rules 5 and 6 then pull apart. The letters are taken as part of the shape and not as a mention, so they stay in each such number, unreported. That includes prose that happens to fit: "Ann Smith 2027" becomes "Mira Smith 5364". Such a shape could be refused, or its letters reported.
 8. **Are two entries with the same name and different addresses one person?** They're taken as one unless their `id`s differ, so that a later batch can add an address. Two real John Smiths who are listed without ids share a stand-in, unreported. They could be told apart by their handles, and the name masked.
-9. **Is "Smith, Ann" always one mention?** It's taken as one, even across a line break. So with Ann and Bob Smith listed, "Mr Smith, Ann is out" pins Smith on Ann, against rule 4. Masking it would also mask each "Smith, Ann" in a list of customers.
 10. **How much of a name may stay where it looks like other text?** These stay, unreported: a one-letter surname (Mr O), the initial in "Ann S's" or "Smith A", and O'Brien for someone who was listed as Obrien. Finding them would also replace some ordinary words.
 
 ## Rules that must always hold
@@ -24,6 +23,7 @@
 - Nobody can be unlisted, and no shape withdrawn, except by starting a new mapping.
 - A form that becomes ambiguous when a later batch lists someone is masked from then on. Someone who is listed but never mentioned counts too.
 - The longest form wins. "Ann Smith" is masked if Ann Smith and Ann Marie Smith are both listed.
+- A family name and a given name stay one mention, even after a title or across a line break, if they're run into one word (smithann), are a listed address, or could also be read as another name or someone else's handle. So "Mr Lee Kim" gets one mask if Lee Kim and Kim Lee are both listed.
 - Someone who isn't listed but shares a word with a listed person has that word replaced: Zed Smith becomes Zed Varga.
 - A nickname, a former surname, and each word of a compound name get the same stand-in as the main name. A space, a dash, a dot, a comma, a slash or ・ separates those words. Particles such as "van" don't count alone.
 - All of a person's listed handles become their stand-in name, so two addresses of theirs at one domain can read alike. A handle that isn't listed keeps its digits and its other words, and the name in it is masked if the whole would become a listed handle.

@@ -48,6 +48,8 @@ A `Person` has `given`, `middle` and `family` names, and may have `nicknames`, `
 | ann.smith@ / asmith@ / @anns88 | mira.varga@ / mvarga@ / @mirav88 |
 | sunny_girl88, if it's in her `handles` | mira_varga |
 
+"Smith, Ann" is one mention. But a family name followed by a whole given name is two, each judged by itself, if a title (Mr, Mrs, Ms, Mx, Miss or Dr) comes just before it, or if there's a line break between them. So with Bob Smith listed too, "Mr Smith, Ann is out" becomes "Mr [name], Mira is out". **The text can't always settle this.** "Ask Smith, Ann is out" and "Mr Smith, A." are taken for Ann alone, and "Ms Smith, Ann M." has its surname masked and keeps its middle initial, even if it's all about her.
+
 Each person who is mentioned uses up a given name and a family name from the pool, and a second given name if they have a middle name. Pool names that have a listed name among their words, or that occur in the batch, are passed over.
 
 ## Numbers

@@ -4,6 +4,7 @@ import unicode
 import ./directory { Directory }
 import ./forms { Piece, Role }
 import ./handles { Run, is_connector }
+import ./ordinary
 import ./words { Passage, Span, Word }
 
 // Shorter names turn up inside other words by chance, as Port does in support@mail.com.
@@ -149,13 +150,45 @@ fn Search.matches_at(self, first: Size) -> List<Match> {
     key.add(@passage.words[end - 1].key)
     if key.size > @directory.longest_key { break }
     if @directory.readings_by_key.get(key) is some(readings) {
-      if @mention(first, end, readings) is some(mention) { matches.push(Match { mention, end }) }
+      if @mention(first, end, readings) is some(mention)
+          and not @is_two_mentions(first, mention, matches) {
+        matches.push(Match { mention, end })
+      }
     }
 
     if not @gap(end).is_empty() and not @directory.prefixes.has(key) { break }
   }
 
   matches
+}
+
+// Words that are also a name in another way stay together, as "Mr Lee Kim" does if Lee Kim and
+// Kim Lee are both listed. A handle that's just the person's own name doesn't count as another way.
+fn Search.is_two_mentions(self, first: Size, mention: Mention, shorter: [Match]) -> Bool {
+  if not mention.readings.any(reading => @comes_apart(first, reading, shorter)) { return false }
+  is_one_persons = @directory.sole_person(mention.readings) is not none
+  mention.readings.all(
+    reading => @comes_apart(first, reading, shorter)
+      or (is_one_persons and @directory.pieces(reading)[0].role == :handle)
+  )
+}
+
+// "Mr Smith, Ann" may be about two people, and so may "Smith," with "Ann" on the next line.
+// `shorter` has the other mentions that start at word `first`.
+fn Search.comes_apart(self, first: Size, reading: Size, shorter: [Match]) -> Bool {
+  pieces = @directory.pieces(reading)
+  if pieces is not [Piece { role: :whole(:family), .. }, Piece { role: :whole(:given), .. }, ..] {
+    return false
+  }
+
+  segments = @segments(first, pieces) else panic("a mention's readings fit it")
+  (family, given) = (segments[0].span, segments[1].span)
+
+  // Each half has to be found by itself, as those of "smithann" and "smith.annm@" wouldn't be.
+  shorter.any(found => found.mention.span == family)
+    and not segments.any(segment => segment.is_glued and is_initial(segment))
+    and (ordinary.ends_with_title(@passage.text[..family.start])
+      or @passage.text[family.end..given.start].char_list().any(words.is_line_break))
 }
 
 // Matches the mailbox of a listed address. The domain is then searched like any other text.

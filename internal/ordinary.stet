@@ -24,7 +24,7 @@ pub fn is_word(passage: Passage, mention: Mention, ordinary: Set<Text>) -> Bool 
     and not ends_with_title(passage.text[..mention.span.start])
 }
 
-fn ends_with_title(text: Str) -> Bool {
+pub fn ends_with_title(text: Str) -> Bool {
   // This is enough for the longest title and the character before it, however long the word is.
   ending = text.trim_end().trim_suffix(".").last_bytes(8)
   (_, word) = unicode.split_suffix_where(ending, unicode.is_letter)

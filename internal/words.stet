@@ -129,6 +129,8 @@ pub fn is_blank(c: Char) -> Bool {
   c.is_space() or unicode.category(c) == :space_separator or is_invisible(c)
 }
 
+pub fn is_line_break(c: Char) -> Bool { c is '\n'..='\r' | '\u{85}' | '\u{2028}' | '\u{2029}' }
+
 pub fn is_one_space(gap: Str) -> Bool {
   gap.char_list() is [c] and unicode.category(c) == :space_separator
 }
