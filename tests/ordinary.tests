@@ -78,3 +78,19 @@ test "nor is any other long text, whatever is between its ordinary words" {
   (unit, name) = each(("May", "May"), ("May ", "May"), ("May.", "May"), ("ดีMay", "May"), ("ก", "ก"))
   expect left_alone_in(unit, name) == 100_000
 }
+
+test "a word that only ends like a title doesn't make the next one a name" {
+  batch = with_ann("Those we dismiss will be told", Person { given: "Will", family: "Smith" })
+  expect batch.documents == ["Those we dismiss will be told"] and batch.masked.is_empty()
+  places = [Place { document: 0, start: 17, end: 21 }]
+  expect batch.left_alone == [LeftAlone { text: "will", places }]
+}
+
+test "each title counts, but not as the end of a word, however many bytes its letters take" {
+  title = each("mr", "mrs", "ms", "mx", "miss", "dr") + each(" ", ". ")
+  expect with_ann("{title}will; a {title}will", will).documents == ["{title}mira; a {title}mira"]
+  for start in ["a", "é", "ḁ", "\u{1df00}", "overdis"] {
+    batch = with_ann("{start}{title}will", will)
+    expect batch.documents == ["{start}{title}will"] and batch.left_alone.size == 1
+  }
+}
