@@ -125,3 +125,8 @@ test "nor are words that could be one person's name or another's handle" {
   batch = standins.rewrite(["Ms smith.ann"], listing, only("Mira", "Varga"), Mapping.new())
   expect batch.documents == ["Ms [name]"]
 }
+
+test "a title counts before a non-breaking space, and after a word in another script" {
+  expect with_both(["Mr\u{a0}Smith, Ann is out", "请联系Mr Smith, Ann不在"]).documents
+    == ["Mr\u{a0}[name], Mira is out", "请联系Mr [name], Mira不在"]
+}
