@@ -2,7 +2,7 @@
 
 import standins { Listing, Mapping, Person, Shape }
 import unicode
-import ./helpers { ann, only, with_ann }
+import ./helpers { ann, bob, only, with_ann }
 
 const shapes: List<Shape> = [Shape { pattern: "AB-####" }, Shape { pattern: "#### ####" }]
 
@@ -59,4 +59,17 @@ test "a name in another script is found whole, and beside a Latin word" {
 
 test "an Arabic name is found when it's stretched" {
   expect with_ann("محـــمد", Person { family: "محمد" }).documents == ["Varga"]
+}
+
+test "a title is a word as any other is, whatever script is before it or space is after it" {
+  spaces =
+    List.filled_by(0x3100, code => Char.of(u32(code))).filter_map(c => c).filter(c => c.is_space())
+
+  titles = foreign_letters().map(c => "{c}Miss ") + spaces.map(c => "Dr.{c}") + ["DearMr "]
+  listing = Listing { people: [ann, bob], ordinary_words: ["ann"] }
+  documents = titles.map(title => "{title}Smith, Ann; {title}ann")
+  batch = standins.rewrite(documents, listing, only("Mira", "Varga"), Mapping.new())
+  for at, title in titles {
+    expect batch.documents[at] == "{title}[name], Mira; {title}mira"
+  }
 }
