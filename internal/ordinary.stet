@@ -26,7 +26,7 @@ pub fn is_word(passage: Passage, mention: Mention, ordinary: Set<Text>) -> Bool 
 
 pub fn ends_with_title(text: Str) -> Bool {
   // This is enough for the longest title and the character before it, however long the word is.
-  ending = text.trim_end().trim_suffix(".").last_bytes(8)
-  (_, word) = unicode.split_suffix_where(ending, unicode.is_letter)
-  word.lower_ascii() is "mr" | "mrs" | "ms" | "mx" | "miss" | "dr"
+  ending = unicode.split_suffix_where(text, words.is_blank).0.trim_suffix(".").last_bytes(8)
+  start = words.split(ending).last()?.start else return false
+  ending[start..].lower_ascii() is "mr" | "mrs" | "ms" | "mx" | "miss" | "dr"
 }
