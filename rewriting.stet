@@ -224,7 +224,7 @@ fn Mapping.assign_numbers(edit self, finds: [List<Find>], edit rng: Rng) fails P
     every find in in_document { find.subject.is_sound(@directory, @templates) }
   }
 
-  claim @only_assigns(old self)
+  claim @only_assigns(old self) and numbers.stay_valid(@ledger, old @ledger, @templates)
 
   for in_document in finds {
     for find in in_document {

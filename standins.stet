@@ -137,6 +137,11 @@ pub fn rewrite(documents: [Text], listing: Listing, pool: Pool, take earlier: Ma
     result.mapping.keeps(old earlier) and result.mapping.records(listing)
   }
 
+  // A number that passes a listed shape's check isn't given a stand-in that passes none of those.
+  claim if succeeds {
+    numbers.stay_valid(result.mapping.ledger, (old earlier).ledger, result.mapping.templates)
+  }
+
   // Each document is its original with just the finds replaced, each as the mapping approves.
   // Each find that has no stand-in is reported.
   claim if succeeds { result.documents.size == documents.size }

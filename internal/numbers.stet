@@ -26,6 +26,21 @@ pub spec fn are_replacements(ledger: Ledger, templates: [Template]) -> Bool {
   }
 }
 
+// Says that a key fits a template that has a check, and passes it.
+pub spec fn is_valid(template: Template, key: [u8]) -> Bool {
+  template.shape.check != :unchecked and template.describes(key) and template.shape.check.accepts(key)
+}
+
+// Says that each valid number that had no stand-in in `earlier` has one that's valid in the same way.
+pub spec fn stay_valid(ledger: Ledger, earlier: Ledger, templates: [Template]) -> Bool {
+  every key: Text {
+    if ledger.stand_ins.get(:number(key)) is some(aliases) and not earlier.stand_ins.has(:number(key))
+      and (any template in templates { is_valid(template, key) }) {
+      aliases.size == 1 and any template in templates { is_valid(template, key) and is_valid(template, aliases[0].key) }
+    }
+  }
+}
+
 // Gives a number its stand-in. Returns false if every number of its shape is real or in use.
 pub fn assign(edit ledger: Ledger, key: Str, template: Template, edit rng: Rng) -> Bool {
   proved require template.describes(key)

@@ -1,5 +1,6 @@
 // Numbers that fit more than one of the listed shapes.
 
+import random
 import standins { Listing, Mapping, Pool, Shape }
 import ./helpers { passes_luhn }
 
@@ -27,4 +28,49 @@ test "a valid card gets a valid stand-in, though an unchecked shape found it fir
     expect written == "{digits[..4]} {digits[4..8]} {digits[8..12]} {digits[12..]} and {digits}"
     expect digits != "4111111111111111" and digits.starts_with("4") and passes_luhn(digits)
   }
+}
+
+// Each has its own start and its own breaks. 4111111111111111 passes Luhn, and fails the EAN check.
+const candidates: List<Shape> = [
+  any_sixteen,
+  Shape { pattern: "41##.####.####.####", check: :ean },
+  Shape { pattern: "411#####.########", check: :luhn },
+  Shape { pattern: "4111.############", check: :luhn },
+  Shape { pattern: "5###############", check: :luhn },
+]
+
+// The stand-in that this shape gives when it's the only one.
+fn alone(shape: Shape, number: Str, seed: u64) -> Text { hide([number], [shape], seed)[0] }
+
+test "the shape that found a number is used if its check passes, and else the first whose does" (
+  seed: u64,
+) {
+  var shapes = copy candidates, rng = random.new(seed)
+  rng.shuffle(edit shapes)
+  first_valid = shapes.first_where(shape => candidates[2..4].has(shape)) else panic("there are two")
+  for (text, shape) in [
+    ("41111111.11111111", candidates[2]),
+    ("4111.111111111111", candidates[3]),
+    ("4111.1111.1111.1111", first_valid),
+    ("4111 1111 1111 1111", first_valid),
+    ("41-11111111111111", first_valid),
+    ("4111111111111111", first_valid),
+  ] {
+    expect hide([text], shapes, seed)[0].replace(".", "").replace(" ", "").replace("-", "")
+      == alone(shape, "4111111111111111", seed)
+  }
+}
+
+test "a number that passes no check keeps to the shape that found it" (seed: u64) {
+  expect hide(["4111 1111 1111 1112"], [card, any_sixteen], seed)[0].replace(" ", "")
+    == alone(any_sixteen, "4111111111111112", seed)
+}
+
+test "a stand-in that was given before the checked shape was listed stays, and can be saved" {
+  pool = Pool { random_numbers: [7] }
+  first =
+    standins.rewrite(["4111111111111111"], Listing { shapes: [any_sixteen] }, pool, Mapping.new())
+  expect not first.documents[0].starts_with("4")
+  saved = standins.rewrite([], Listing { shapes: [card] }, pool, first.mapping).mapping.to_json()
+  expect hide(["4111111111111111"], [], 8, Mapping.from_json(saved)) == first.documents
 }
