@@ -11,11 +11,11 @@
 10. **How much of a name may stay where it looks like other text?** These stay, unreported: a one-letter surname (Mr O), the initial in "Ann S's" or "Smith A", and O'Brien for someone who was listed as Obrien. Finding them would also replace some ordinary words.
 
 ## Rules that must always hold
-1. A person or a number keeps the same stand-in, in every document and every later batch.
+1. A person or a number keeps the same stand-in, in every document and every later batch, however it's written.
 2. Two different people or numbers never share a stand-in, or a short form of one.
 3. No stand-in is a listed name, a short form of one, or a real number that was listed or found.
 4. A short form that could mean two people is never pinned on either. It's masked and reported.
-5. A replacement number has the shape of the original, and valid check digits.
+5. A replacement number has the shape of the original, and valid check digits, however the original was grouped.
 6. No listed name, and nothing that fits a listed shape, stays in a document unreported. All other text stays exactly as it was.
 7. A known number of six or more letters and digits never stays in a document unreported because of single spaces or dashes in it, whatever the order of the documents.
 
@@ -42,7 +42,7 @@
 - A number in `Listing.numbers` has to be written so that it would be found even if it weren't known. With the pattern `########`, "1234-5678" is refused there.
 - Of numbers that overlap, one that's spaced like its pattern wins, then one whose check digit is right, then the longest, then the first.
 - A number that becomes known can win an overlap, and so uncover another, which is then known too. If such a chain goes on past eight numbers, every regrouped number in the batch that only lost an overlap counts as known.
-- A number keeps the stand-in that it got from the first shape that found it. `*` keeps a digit a digit and a letter a letter.
-- A saved mapping is refused unless each number fits one of its shapes, and its stand-in is valid for a shape that the number fits. Which shape found it isn't saved, so any of those will do.
+- A number that passes no listed shape's check gets its stand-in from the first shape that found it. Only the fixed letters and digits of the shape that's used are kept. `*` keeps a digit a digit and a letter a letter.
+- A saved mapping is refused unless each number fits one of its shapes, and its stand-in is valid for a shape that the number fits. Which shape was used isn't saved, so any of those will do.
 - `:iban` keeps the IBAN's own two check digits valid, and not a country's further checks inside it.
 - An invented number is only known not to be one that was listed or found. It may be some stranger's.

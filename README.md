@@ -57,6 +57,8 @@ In a `Shape`'s pattern, `#` is a digit, `@` a letter and `*` either. Letters and
 
 Everything that fits a shape is replaced, even if its own check digit is wrong. Put real numbers that may turn up in later batches in `Listing.numbers`, and they'll never be invented.
 
+If a new number fits a listed shape that has a check, and passes it, so does its stand-in, whichever shape found it. If several qualify, the one that found it is used if it's among them, and else the first listed. Listing a shape later doesn't change a stand-in that was already given.
+
 People group numbers as they please, so these are also found where their pattern has no break. They get the number's one stand-in, grouped as the text was.
 
 | A number | may have, between any two of its letters and digits |
@@ -94,6 +96,7 @@ Texts are compared without case, accents or separators. The proofs are about cal
 - Each document's finds are those of a search that knows every number in the returned mapping, even one that was found further on.
 - Each document that it returns is the original with just the finds replaced, and every other byte as it was. No mention or number that the searches turn up is left out of the finds, unless it's inside another.
 - A find that's linked to a person or a number gets that one's stand-in from the mapping. What's written isn't a recorded original, and belongs to that person or number alone, then and in later batches. If it would clash, alone or with the rest of its handle, it's masked, and not otherwise.
+- If a number fits any listed shapes that have a check, and passes, then a stand-in that's newly given to it fits and passes one of those.
 - A mention isn't linked to a person if a reading that it matched is recorded for anyone else.
 - Each mask, and each word that's left alone, is in a report with its text and its place.
 
@@ -102,7 +105,7 @@ Texts are compared without case, accents or separators. The proofs are about cal
 - Each form that's worked out from one entry for a person is recorded as real, and as possibly meaning them.
 - A number's stand-in fits a listed shape that its original fits, has its letters and digits in the same places, and passes that shape's check.
 
-**Proved of the step that invents a number:** it would give the same stand-in to any other new number with its letters and digits in the same places. The real number only counts as one of those to avoid.
+**Proved of the step that invents a number:** given the shape, it would give the same stand-in to any other new number with its letters and digits in the same places. The real number only counts as one of those to avoid. Which shape is used does depend on which checks the real one passes.
 
 **Checked at run time:** check digits are found by trying them until the check passes, and a saved stand-in is checked as it's read. A number that's written into a document is checked to read as its stand-in, and the finds are checked to be in order.
 
@@ -111,6 +114,7 @@ Texts are compared without case, accents or separators. The proofs are about cal
 - Which forms a name has, including those that mix two entries for someone, which text matches them or a shape, and which words are ordinary. So it's tests that say that no listed name stays, nor any known number however it's grouped, that a shared form matches everyone it could mean, and that any other form is linked and not masked.
 - That a listed address's generic mailbox, such as info, is recorded as real.
 - Writing a stand-in in a mention's form, or with a number's separators, what the rest of a handle is, and what counts as case, an accent or a separator.
+- Which shape is used, where several qualify.
 - Reading a pattern, and the check digit formulas, against published numbers and a second version.
 - Whom an `:ambiguous` report names, and that the reports have nothing extra.
 - Which pool names are passed over, that all of the pool's random numbers count, and that a name is drawn without regard to the real one, apart from avoiding clashes.

@@ -114,14 +114,21 @@ spec fn Mapping.only_adds_to_ledger(self, earlier: Mapping) -> Bool {
     and identical(@templates, earlier.templates)
 }
 
+// Says that nothing has been given a stand-in either.
+spec fn Mapping.only_lists(self, earlier: Mapping) -> Bool {
+  @only_adds_to_ledger(earlier) and identical(@ledger.stand_ins, earlier.ledger.stand_ins)
+}
+
 // Says that no number has become known either, so a search finds what it did before.
 spec fn Mapping.only_assigns(self, earlier: Mapping) -> Bool {
   @only_adds_to_ledger(earlier) and identical(@numbers, earlier.numbers)
 }
 
-// Says that nothing has been listed either, so what was approved before still is.
+// Says that only short forms have been added, so what was approved before still is.
 spec fn Mapping.only_reserves(self, earlier: Mapping) -> Bool {
-  @only_assigns(earlier) and identical(@ledger.listed, earlier.ledger.listed)
+  @only_assigns(earlier)
+    and @only_lists(earlier)
+    and identical(@ledger.listed, earlier.ledger.listed)
 }
 
 // Says that these are the finds of a search for everyone, every shape and every number that's on

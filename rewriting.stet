@@ -42,7 +42,7 @@ fn Mapping.find_in(
   ordinary_words: Set<Text>,
   edit pool_names: Sightings,
 ) -> List<List<Find>> {
-  claim @only_adds_to_ledger(old self) and result.size == documents.size
+  claim @only_lists(old self) and result.size == documents.size
   claim every at, document in documents { @has_scanned(document, ordinary_words, result[at]) }
 
   var scans = List<Scan>()
@@ -56,7 +56,7 @@ fn Mapping.find_in(
   // That can settle an overlap another way, and so turn up yet another number.
   var rounds = 1
   loop {
-    invariant @only_adds_to_ledger(old self) and @are_scans(documents, ordinary_words, scans)
+    invariant @only_lists(old self) and @are_scans(documents, ordinary_words, scans)
 
     spec before = self
     @list_found(scans)
@@ -110,7 +110,7 @@ fn Mapping.find_in_one(
 fn Scan.is_stale(self, known: Set<Text>) -> Bool { @unknown.any(key => known.has(key)) }
 
 fn Mapping.list_found(edit self, scans: [Scan]) {
-  claim @only_adds_to_ledger(old self)
+  claim @only_lists(old self)
   claim every found in scans {
     every key in found.numbers { @numbers.has(key) }
   }
@@ -122,7 +122,7 @@ fn Mapping.list_found(edit self, scans: [Scan]) {
 
 // Takes every number that another round could turn up for a real one, so that the next is the last.
 fn Mapping.list_contenders(edit self, documents: [Text]) {
-  claim @only_adds_to_ledger(old self)
+  claim @only_lists(old self)
 
   for document in documents {
     for key in shapes.contenders(Passage(document), @templates) { @list_number(key) }
@@ -228,8 +228,9 @@ fn Mapping.assign_numbers(edit self, finds: [List<Find>], edit rng: Rng) fails P
 
   for in_document in finds {
     for find in in_document {
-      :number(key, at) = find.subject else continue
+      :number(key, found_by) = find.subject else continue
       if @ledger.stand_ins.has(:number(key)) { continue }
+      at = numbers.template_for(key, found_by, @templates)
       if not numbers.assign(edit @ledger, key, @templates[at], edit rng) {
         fail :numbers_used_up(@templates[at].shape.pattern)
       }
@@ -246,6 +247,9 @@ fn Mapping.assign_names(
   edit rng: Rng,
 ) fails Problem {
   claim @only_assigns(old self)
+  claim every key: Text {
+    @ledger.stand_ins.get(:number(key)) == (old @ledger).stand_ins.get(:number(key))
+  }
 
   newcomers = @people_without_stand_ins(finds)
   if newcomers.is_empty() { return }

@@ -188,7 +188,7 @@ pub fn rewrite(documents: [Text], listing: Listing, pool: Pool, take earlier: Ma
 }
 
 fn Mapping.list(edit self, listing: Listing) fails Problem {
-  claim @keeps(old self)
+  claim @keeps(old self) and identical(@ledger.stand_ins, (old @ledger).stand_ins)
   claim if succeeds { @records(listing) }
 
   @list_people(listing.people)
@@ -197,7 +197,7 @@ fn Mapping.list(edit self, listing: Listing) fails Problem {
 }
 
 fn Mapping.list_people(edit self, people: [Person]) fails Problem {
-  claim @keeps(old self)
+  claim @keeps(old self) and identical(@ledger.stand_ins, (old @ledger).stand_ins)
   claim if succeeds {
     every person in people { @directory.entries.has(person) }
   }
@@ -216,7 +216,7 @@ fn Mapping.list_people(edit self, people: [Person]) fails Problem {
 }
 
 fn Mapping.list_shapes(edit self, listed: [Shape]) fails Problem {
-  claim @keeps(old self)
+  claim @keeps(old self) and identical(@ledger.stand_ins, (old @ledger).stand_ins)
   claim if succeeds {
     every shape in listed {
       any template in @templates { template.shape == shape }
@@ -230,7 +230,7 @@ fn Mapping.list_shapes(edit self, listed: [Shape]) fails Problem {
 }
 
 fn Mapping.list_numbers(edit self, listed: [Text]) fails Problem {
-  claim @keeps(old self)
+  claim @keeps(old self) and identical(@ledger.stand_ins, (old @ledger).stand_ins)
   claim if succeeds {
     every number in listed {
       if words.key(number) returns key { @numbers.has(key) }

@@ -28,17 +28,37 @@ pub spec fn are_replacements(ledger: Ledger, templates: [Template]) -> Bool {
 
 // Says that a key fits a template that has a check, and passes it.
 pub spec fn is_valid(template: Template, key: [u8]) -> Bool {
-  template.shape.check != :unchecked and template.describes(key) and template.shape.check.accepts(key)
+  template.shape.check != :unchecked
+    and template.describes(key)
+    and template.shape.check.accepts(key)
 }
 
-// Says that each valid number that had no stand-in in `earlier` has one that's valid in the same way.
+// Says that each valid number that had no stand-in in `earlier` has one that's valid in the same
+// way.
 pub spec fn stay_valid(ledger: Ledger, earlier: Ledger, templates: [Template]) -> Bool {
   every key: Text {
-    if ledger.stand_ins.get(:number(key)) is some(aliases) and not earlier.stand_ins.has(:number(key))
-      and (any template in templates { is_valid(template, key) }) {
-      aliases.size == 1 and any template in templates { is_valid(template, key) and is_valid(template, aliases[0].key) }
+    if ledger.stand_ins.get(:number(key)) is some(aliases)
+        and not earlier.stand_ins.has(:number(key))
+        and (any template in templates { is_valid(template, key) }) {
+      aliases.size == 1 and any template in templates {
+        is_valid(template, key) and is_valid(template, aliases[0].key)
+      }
     }
   }
+}
+
+// Returns the position of the template to make a number's stand-in from. One whose check it passes
+// comes before the one that found it, so that a valid card is never replaced by an invalid one.
+pub fn template_for(key: Text, found_by: Size, templates: [Template]) -> Size {
+  proved require found_by < templates.size and templates[found_by].describes(key)
+
+  claim result < templates.size and templates[result].describes(key)
+  claim if (any template in templates { is_valid(template, key) }) {
+    is_valid(templates[result], key)
+  }
+
+  if templates[found_by].confirms(key) { return found_by }
+  templates.find_where(template => template.confirms(key)) else found_by
 }
 
 // Gives a number its stand-in. Returns false if every number of its shape is real or in use.

@@ -80,6 +80,11 @@ pub fn Template.fits(self, key: [u8]) -> Bool {
   key.size == @slots.size and @fits_at(0, key)
 }
 
+// Says whether a key fits, and has check digits that show it to be a number of this kind.
+pub fn Template.confirms(self, key: [u8]) -> Bool {
+  @shape.check != :unchecked and @fits(key) and @shape.check.accepts(key)
+}
+
 // Says that a key fits the template at position `at`.
 pub spec fn is_described(key: Text, at: Size, templates: [Template]) -> Bool {
   opaque
@@ -172,7 +177,7 @@ fn find_candidates(passage: Passage, templates: [Template]) -> List<Candidate> {
     for index, template in templates {
       (end, grouping) = template.end_of_match(passage, first) else continue
       key = passage.key(first, end)
-      is_confirmed = template.shape.check != :unchecked and template.shape.check.accepts(key)
+      is_confirmed = template.confirms(key)
       must_be_known = not grouping.is_convincing(is_confirmed, key.size)
       if must_be_known and key.size < shortest_known_regrouped { continue }
       candidates.push(Candidate {
