@@ -47,7 +47,20 @@ const layouts: List<Text> = "G F|G|F|g. F|G f|g.f|F, G|F, g|Fs|G M F|G m. F|g. M
 ).map(layout => "{layout}")
 
 type Layout = Int where 0 <= it < 20
-type Style = plain(Layout) | shouted(Layout) | dotted_mailbox | glued_mailbox | listed_handle
+
+type Style =
+  | plain(Layout)
+  | shouted(Layout)
+  | dotted_mailbox
+  | glued_mailbox
+  | listed_handle
+  | split(Split)
+
+// A family name and then a given name are two mentions, if they're written in one of these ways.
+table Split | title: Str | gap: Str {
+  titled    | "Ms "      | ", "
+  two_lines | ""         | ",\n"
+}
 
 // The numbers pick among whatever there is to pick from.
 data Mention { customer: u8, given: u8, family: u8, style: Style, filler: u8 }
@@ -182,6 +195,7 @@ fn Mention.plain_text(self, world: World, customer: Customer) -> (Text, Style) {
     :plain(at) | :shouted(at) => name.spelled(layouts[at]) else name.spelled(layouts[at % 9])
     :dotted_mailbox => name.spelled("G F")
     :glued_mailbox => name.spelled("g. F")
+    :split(_) => name.spelled("F, G")
     :listed_handle => customer.handle.map(handle => "{handle.mailbox}")
   }
 
@@ -190,7 +204,7 @@ fn Mention.plain_text(self, world: World, customer: Customer) -> (Text, Style) {
 
 fn styled(text: Str, style: Style) -> Text {
   match style {
-    :plain(_) | :listed_handle => text
+    :plain(_) | :listed_handle | :split(_) => text
     :shouted(_) => text.upper_ascii()
     :dotted_mailbox => text.lower_ascii().replace(" ", ".")
     :glued_mailbox => key_of(text)
@@ -210,24 +224,31 @@ fn stand_ins_in(mapping: Mapping) -> Map<Text, Name> {
   found
 }
 
-// A mention in a document, and the text that follows it.
-data Part { plain: Text, style: Style, joiner: Text, after: Text }
+// A mention in a document, and the text around it.
+data Part { title: Text = "", plain: Text, style: Style, joiner: Text, after: Text }
 
-fn World.part(self, mention: Mention) -> Part {
+fn World.parts(self, mention: Mention) -> List<Part> {
   customer = @customers[mention.customer % @customers.size]
   (plain, style) = mention.plain_text(self, customer)
   ending: Str = match style {
     :listed_handle => customer.handle?.domain else ""
     :dotted_mailbox | :glued_mailbox => "@c.example"
-    :plain(_) | :shouted(_) => if plain[plain.size - 1] is 'A'..='Z' { "." } else { "" }
+    :plain(_) | :shouted(_) | :split(_) => if plain[plain.size - 1] is 'A'..='Z' { "." } else { "" }
   }
 
-  Part {
+  part = Part {
     plain,
     style,
     joiner: customer.handle?.joiner else "",
     after: ending + pick(fillers, mention.filler),
   }
+
+  :split(split) = style else return [part]
+  [family, given] = plain.split_text(", ").list() else panic("it has one comma")
+  [
+    Part { ..part, title: split.title, plain: family, after: split.gap },
+    Part { ..part, plain: given },
+  ]
 }
 
 // Returns how a stand-in may be written for a part. Nothing says which of Lee Lee's names "Lee" is.
@@ -319,11 +340,11 @@ test "transcripts come out as the model says, batch after batch" (rounds: [Round
 
     // Each batch repeats the earlier documents, which newcomers may have made ambiguous.
     for mentions in round.documents {
-      transcripts.push(mentions.map(mention => world.part(mention)))
+      transcripts.push(mentions.flat_map(mention => world.parts(mention)))
     }
 
     documents = transcripts.map(
-      parts => parts.map(part => styled(part.plain, part.style) + part.after).join("")
+      parts => parts.map(part => part.title + styled(part.plain, part.style) + part.after).join("")
     )
     listing = Listing {
       people: customers.map(customer => customer.person()),
@@ -343,11 +364,14 @@ test "transcripts come out as the model says, batch after batch" (rounds: [Round
     for document, parts in transcripts {
       var start = 0, rest = batch.documents[document][..]
       for part in parts {
+        expect rest.starts_with(part.title)
+        rest = rest[part.title.size..]
+        start += part.title.size
         original = styled(part.plain, part.style)
         place = Place { document, start, end: start + original.size }
         reason = reason_at(batch, original, place)
         if reason is not none { masks += 1 }
-        is_ordinary = listing.ordinary_words.has(original)
+        is_ordinary = listing.ordinary_words.has(original) and part.title.is_empty()
         if is_ordinary { left_alone.push(place) }
         text = if is_ordinary { original } else { history.check_part(world, part, rest, reason) }
         expect rest.starts_with(text + part.after)
