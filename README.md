@@ -120,4 +120,4 @@ Texts are compared without case, accents or separators. The proofs are about cal
 - Which pool names are passed over, that all of the pool's random numbers count, and that a name is drawn without regard to the real one, apart from avoiding clashes.
 - That a saved mapping reads back with all that it had.
 
-tests/people_model.tests, tests/numbers_model.tests and tests/regrouped_model.tests work out every byte and report of generated batches by models that share no code with the package. tests/rules.tests tries a crowded world and odd text. test/large.stet rewrites 10 MB for 50,000 listed people, which takes about two seconds and 450 MB.
+tests/people_model.tests, tests/numbers_model.tests and tests/regrouped_model.tests work out every byte and report of generated batches by models that share no code with the package. tests/rules.tests tries a crowded world and odd text. test/large.stet rewrites 10 MB for 50,000 listed people, which takes about two seconds and 450 MB, and then does so again with a regrouped number in each document.

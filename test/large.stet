@@ -62,9 +62,38 @@ fn main() {
   timed("saving and reading the mapping", start)
 
   start = Clock.monotonic()
-  awkward =
-    ["X.", "4111 ", "xakkkkk.", "Xekkkkk, ", "a@", " ", "王", "x"].map(it => it.repeat(100_000))
+  awkward = [
+    "X.",
+    "4111 ",
+    "xakkkkk.",
+    "Xekkkkk, ",
+    "Dr Xekkkkk,\nXakkkkk ",
+    "4-1 ",
+    "a@",
+    " ",
+    "王",
+    "x",
+  ].map(it => it.repeat(100_000))
   later = standins.rewrite(documents[..100] + awkward, Listing {}, pool, mapping)
   timed("awkward text", start)
   if later.documents[..100] != batch.documents[..100] { fail Wrong { what: "a stand-in changed" } }
+
+  // Each number is only known from the last document, so all of the others are scanned twice.
+  accounts = List.filled_by(transcripts, number => "{77_700_000 + number}")
+  regrouped =
+    List.filled_by(transcripts, at => "{documents[at]} {accounts[at][..4]}-{accounts[at][4..]}")
+  start = Clock.monotonic()
+  last = standins.rewrite(
+    regrouped + [accounts.join(", ")],
+    Listing { shapes: [Shape { pattern: "########" }] },
+    pool,
+    later.mapping,
+  )
+  timed("regrouped numbers", start)
+  for at, stand_in in last.documents[transcripts].split_text(", ").list() {
+    if not last.documents[at].ends_with(" {stand_in[..4]}-{stand_in[4..]}")
+        or stand_in == accounts[at] {
+      fail Wrong { what: "a regrouped number doesn't have its stand-in" }
+    }
+  }
 }
