@@ -1,14 +1,8 @@
 # Notes
 
 ## Open questions about the spec
-1. **A later batch can list a real name or number that is already someone's stand-in.** "Always the same stand-in" and "no stand-in equals a listed original" then pull apart. The mapping keeps the stand-in, and each form of it that equals an original is masked and reported from then on. Listing everyone, and every known number, in the first batch avoids it.
-2. **There are only so many initials.** If a person's stand-in initials would be someone else's, real or invented, their bare initials are masked and reported, and the batch doesn't fail.
-3. **Is a number with a wrong check digit an identifier?** It's taken as one, since a mistyped card number gives away nearly all of the real one. Its stand-in has a valid check digit.
-4. **Is "will" a mention of Will?** A short list of ordinary words, which the caller can replace, is left alone and reported. Any other word that spells a listed name is replaced, even the first of "Will you wait?", which shows a reader whom the stand-in hides.
-5. **The "random numbers" in the pool** are taken as the seed of every choice, and not as ready-made account numbers.
-6. **A pattern's own letters can spell a listed name,** as in `SMITH-####` with Ann Smith listed. Rules 5 and 6 then pull apart. The letters are taken as part of the shape and not as a mention, so they stay in each such number, unreported. That includes prose that happens to fit: "Ann Smith 2027" becomes "Mira Smith 5364". Such a shape could be refused, or its letters reported.
-8. **Are two entries with the same name and different addresses one person?** They're taken as one unless their `id`s differ, so that a later batch can add an address. Two real John Smiths who are listed without ids share a stand-in, unreported. They could be told apart by their handles, and the name masked.
-10. **How much of a name may stay where it looks like other text?** These stay, unreported: a one-letter surname (Mr O), the initial in "Ann S's" or "Smith A", and O'Brien for someone who was listed as Obrien. Finding them would also replace some ordinary words.
+1. **Should `Listing.numbers` take a number in other groups?** With the pattern `########`, listing "1234-5678" still fails with `number_fits_no_shape`, though that text is found in a document once 12345678 is known. A listed number has to be written so that it would be found even if it weren't known.
+2. **Should a mistyped card that an unchecked shape finds get a valid stand-in?** It passes no check, so its stand-in comes from the unchecked shape. That stand-in is then also written where the card's own shape finds the number.
 
 ## Rules that must always hold
 1. A person or a number keeps the same stand-in, in every document and every later batch, however it's written.
@@ -16,10 +10,18 @@
 3. No stand-in is a listed name, a short form of one, or a real number that was listed or found.
 4. A short form that could mean two people is never pinned on either. It's masked and reported.
 5. A replacement number has the shape of the original, and valid check digits, however the original was grouped.
-6. No listed name, and nothing that fits a listed shape, stays in a document unreported. All other text stays exactly as it was.
+6. No listed name, and nothing that fits a listed shape, stays in a document unreported, except as the rules below say. All other text stays exactly as it was.
 7. A known number of six or more letters and digits never stays in a document unreported because of single spaces or dashes in it, whatever the order of the documents.
 
 ## Other rules that a user would notice
+- A later batch can list a real name or number that is already someone's stand-in. The mapping keeps the stand-in, and each form of it that equals an original is masked and reported from then on. Listing everyone, and every known number, in the first batch avoids it.
+- If a person's stand-in initials would be someone else's, real or invented, their bare initials are masked and reported, and the batch doesn't fail.
+- A number with a wrong check digit is an identifier, since a mistyped card number gives away nearly all of the real one. Its stand-in has a valid check digit.
+- A short list of ordinary words, which the caller can replace, is left alone and reported. Any other word that spells a listed name is replaced, even the first of "Will you wait?".
+- The pool's random numbers are the seed of every choice, and not ready-made account numbers.
+- A pattern's own letters are part of the shape and not a mention, even if they spell a listed name. With `SMITH-####` and Ann Smith listed, they stay in each such number, unreported. That includes prose that happens to fit: "Ann Smith 2027" becomes "Mira Smith 5364".
+- Two entries with the same name are one person unless their `id`s differ, even if their addresses do. So two real John Smiths who are listed without ids share a stand-in, unreported.
+- These stay, unreported: a one-letter surname (Mr O), the initial in "Ann S's" or "Smith A", and O'Brien for someone who was listed as Obrien.
 - Nobody can be unlisted, and no shape withdrawn, except by starting a new mapping.
 - A form that becomes ambiguous when a later batch lists someone is masked from then on. Someone who is listed but never mentioned counts too.
 - The longest form wins. "Ann Smith" is masked if Ann Smith and Ann Marie Smith are both listed.
@@ -39,7 +41,6 @@
 - An ordinary word is a name after all in a handle, or after Mr, Mrs, Ms, Mx, Miss or Dr. The list applies only to the batch that it's passed with.
 - In Chinese, Japanese, Korean, Thai, Lao, Khmer and Burmese, a name is found anywhere in the text.
 - A number never starts or ends in the middle of a run of digits.
-- A number in `Listing.numbers` has to be written so that it would be found even if it weren't known. With the pattern `########`, "1234-5678" is refused there.
 - Of numbers that overlap, one that's spaced like its pattern wins, then one whose check digit is right, then the longest, then the first.
 - A number that becomes known can win an overlap, and so uncover another, which is then known too. If such a chain goes on past eight numbers, every regrouped number in the batch that only lost an overlap counts as known.
 - A number that passes no listed shape's check gets its stand-in from the first shape that found it. Only the fixed letters and digits of the shape that's used are kept. `*` keeps a digit a digit and a letter a letter.
