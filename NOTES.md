@@ -1,17 +1,18 @@
 # Notes
 
 ## Open questions about the spec
-1. **Should `Listing.numbers` take a number in other groups?** With the pattern `########`, listing "1234-5678" still fails with `number_fits_no_shape`, though that text is found in a document once 12345678 is known. A listed number has to be written so that it would be found even if it weren't known.
-2. **Should a mistyped card that an unchecked shape finds get a valid stand-in?** It passes no check, so its stand-in comes from the unchecked shape. That stand-in is then also written where the card's own shape finds the number.
+None.
 
 ## Rules that must always hold
 1. A person or a number keeps the same stand-in, in every document and every later batch, however it's written.
 2. Two different people or numbers never share a stand-in, or a short form of one.
 3. No stand-in is a listed name, a short form of one, or a real number that was listed or found.
-4. A short form that could mean two people is never pinned on either. It's masked and reported.
+4. A mention is never pinned on someone if it could mean anyone else who is present in that document. It's masked and reported. The people present are the document's cast, and everyone who could be meant by a mention that could mean nobody in the cast. With no cast, that's everyone whom it could mean.
 5. A replacement number has the shape of the original, and valid check digits, however the original was grouped.
 6. No listed name, and nothing that fits a listed shape, stays in a document unreported, except as the rules below say. All other text stays exactly as it was.
 7. A known number of six or more letters and digits never stays in a document unreported because of single spaces or dashes in it, whatever the order of the documents.
+8. A cast never leaves in a name that would be hidden without it, and never changes whom a mention in another document is taken for.
+9. A person has one stand-in, which is theirs alone and is nobody's real name, whatever the casts.
 
 ## Other rules that a user would notice
 - A later batch can list a real name or number that is already someone's stand-in. The mapping keeps the stand-in, and each form of it that equals an original is masked and reported from then on. Listing everyone, and every known number, in the first batch avoids it.
@@ -23,8 +24,8 @@
 - Two entries with the same name are one person unless their `id`s differ, even if their addresses do. So two real John Smiths who are listed without ids share a stand-in, unreported.
 - These stay, unreported: a one-letter surname (Mr O), the initial in "Ann S's" or "Smith A", and O'Brien for someone who was listed as Obrien.
 - Nobody can be unlisted, and no shape withdrawn, except by starting a new mapping.
-- A form that becomes ambiguous when a later batch lists someone is masked from then on. Someone who is listed but never mentioned counts too.
-- The longest form wins. "Ann Smith" is masked if Ann Smith and Ann Marie Smith are both listed.
+- A form that becomes ambiguous when a later batch lists someone is masked from then on, unless a cast settles it. Someone who is listed but never mentioned counts too.
+- The longest form wins. "Ann Smith" is masked if Ann Smith and Ann Marie Smith are both listed, unless just one of them is present.
 - A family name and a given name stay one mention, even after a title or across a line break, if they're run into one word (smithann), are a listed address, or could also be read as another name or someone else's handle. So "Mr Lee Kim" gets one mask if Lee Kim and Kim Lee are both listed.
 - Someone who isn't listed but shares a word with a listed person has that word replaced: Zed Smith becomes Zed Varga.
 - A nickname, a former surname, and each word of a compound name get the same stand-in as the main name. A space, a dash, a dot, a comma, a slash or ・ separates those words. Particles such as "van" don't count alone.
@@ -40,10 +41,15 @@
 - Half of an English contraction isn't a mention, so "don't" stays, unreported, though Don is listed.
 - An ordinary word is a name after all in a handle, or after Mr, Mrs, Ms, Mx, Miss or Dr. The list applies only to the batch that it's passed with.
 - In Chinese, Japanese, Korean, Thai, Lao, Khmer and Burmese, a name is found anywhere in the text.
+- A cast lists nothing, isn't saved, and never changes which text is a mention or which words are left alone. An entry that matches nobody fails the batch.
+- Being present uses up no pool name. Only a mention that's taken for that person does.
+- A word that's left alone, a name that's buried in a handle, and a pattern's own letters bring no guests.
+- Each mention that got a stand-in, but would have been ambiguous without a cast, is reported with the person it was taken for.
+- A listed number has to be written so that it would be found even if it weren't known. With the pattern `########`, listing "1234-5678" fails with `number_fits_no_shape`.
 - A number never starts or ends in the middle of a run of digits.
 - Of numbers that overlap, one that's spaced like its pattern wins, then one whose check digit is right, then the longest, then the first.
 - A number that becomes known can win an overlap, and so uncover another, which is then known too. If such a chain goes on past eight numbers, every regrouped number in the batch that only lost an overlap counts as known.
-- A number that passes no listed shape's check gets its stand-in from the first shape that found it. Only the fixed letters and digits of the shape that's used are kept. `*` keeps a digit a digit and a letter a letter.
+- A number that passes no listed shape's check gets its stand-in from the first shape that found it. So a mistyped card that an unchecked shape finds first gets an unchecked stand-in, even where the card's own shape finds it later. Only the fixed letters and digits of the shape that's used are kept. `*` keeps a digit a digit and a letter a letter.
 - A saved mapping is refused unless each number fits one of its shapes, and its stand-in is valid for a shape that the number fits. Which shape was used isn't saved, so any of those will do.
 - `:iban` keeps the IBAN's own two check digits valid, and not a country's further checks inside it.
 - An invented number is only known not to be one that was listed or found. It may be some stranger's.
