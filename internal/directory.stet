@@ -7,7 +7,9 @@ import ./words
 pub data Member {
   label: Text,
   has_middle_name: Bool,
-  // The readings that are this person's initials and nothing more.
+  // The readings that could mean this person, in the order of their own forms.
+  readings: List<Size> = [],
+  // Those that are their initials and nothing more.
   initials: List<Size> = [],
   // These are gathered from all of the person's entries.
   nicknames: List<Text> = [],
@@ -220,7 +222,9 @@ fn Directory.include(edit self, reading: Size, person: Size) {
   claim identical(@readings_by_key, old @readings_by_key)
 
   edit people = @readings[reading].people
-  if people.last() != person { people.push(person) }
+  if people.last() == person { return }
+  people.push(person)
+  @members[person].readings.push(reading)
 }
 
 fn Directory.add_generic(edit self, mailbox: Str, domain: Str) {

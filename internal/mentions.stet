@@ -21,12 +21,17 @@ const contractions: List<Text> = """
 // in "asmith" does.
 pub data Segment { role: Role, span: Span, is_glued: Bool }
 
+// How one reading divides a mention.
+pub data Fit { reading: Size, segments: List<Segment> }
+
 // `readings` has every reading that fits, and `segments` are those of the first.
 pub data Mention {
   span: Span,
   text: Text,
   readings: List<Size>,
   segments: List<Segment>,
+  // People may divide it differently, since "Lee" can be one's given name and another's surname.
+  fits: List<Fit>,
   is_handle: Bool,
   // The keys of the rest of the handle, before and after the mention, such as the 88 of "ann88".
   rest_of_handle: (Text, Text) = ("", ""),
@@ -119,6 +124,19 @@ pub fn Mention.slice(self, start: Size, end: Size) -> Str {
   @text[start - @span.start..end - @span.start]
 }
 
+// Returns a mention as the earliest of one person's forms that fits it. If none does, it's their
+// listed address.
+pub fn Mention.as_form_of(self, person: Size, directory: Directory) -> Mention {
+  for reading in directory.members[person].readings {
+    fit = @fits.first_where(it => it.reading == reading) else continue
+    return Mention { ..self, segments: fit.segments }
+  }
+
+  Mention { ..self, segments: as_one_handle(@span) }
+}
+
+fn as_one_handle(span: Span) -> List<Segment> { [Segment { role: :handle, span, is_glued: false }] }
+
 // Returns the key of the whole handle that a mention is in, once `written` has taken its place.
 pub fn Mention.handle_with(self, written: Str) -> Text {
   @rest_of_handle.0 + words.key(written) + @rest_of_handle.1
@@ -206,11 +224,14 @@ fn Search.listed_address(self, first: Size) -> Match? {
   span = @passage.span(first, end)
   segments: List<Segment> = match @mention(first, end, own_forms) {
     some(mention) => mention.segments
-    none => [Segment { role: :handle, span, is_glued: false }]
+    none => as_one_handle(span)
   }
 
+  // Several people may have listed the address, and it may be made from any one's name.
+  fits = @mention(first, end, @directory.readings_by_key.get(key) else [])?.fits else []
   text = @passage.slice(first, end)
-  Match { mention: Mention { span, text, readings: [reading], segments, is_handle: true }, end }
+  mention = Mention { span, text, readings: [reading], segments, fits, is_handle: true }
+  Match { mention, end }
 }
 
 // "Lee, Ann Smith" and "Lee ann@mail.com" are each two mentions, even if Ann Lee is listed.
@@ -241,21 +262,20 @@ fn Search.was_listed_with(self, mention: Mention, at: Size) -> Bool {
 
 fn Search.mention(self, first: Size, end: Size, candidates: [Size]) -> Mention? {
   if @splits_number[first] or @splits_number[end] { return none }
-  var readings = List<Size>(), first_segments = List<Segment>()
+  var fits = List<Fit>()
   for reading in candidates {
     segments = @segments(first, @directory.pieces(reading)) else continue
-    if not @is_plausible(first, end, segments) { continue }
-    if readings.is_empty() { first_segments = segments }
-    readings.push(reading)
+    if @is_plausible(first, end, segments) { fits.push(Fit { reading, segments }) }
   }
 
-  if readings.is_empty() { return none }
+  if fits.is_empty() { return none }
   is_handle = @is_in_handle(first, end)
   Mention {
     span: @passage.span(first, end),
     text: @passage.slice(first, end),
-    readings,
-    segments: first_segments,
+    readings: fits.map(fit => fit.reading),
+    segments: fits[0].segments,
+    fits,
     is_handle,
     rest_of_handle: if is_handle { @rest_of_run(first, end) } else { ("", "") },
   }

@@ -81,3 +81,39 @@ test "text that only looks like a name isn't a mention" {
   text = each("", "Annual blacksmith", "to by", "as", "A S", "U.A.S.", "iAS", "AS9", "the", "anns")
   expect marked(text) == text
 }
+
+// Returns the roles that the first mention in a text has for each of these people.
+fn roles_for_each(listed: [Person], text: Str) -> List<List<Role>> {
+  var directory = Directory.new()
+  for person in listed { _ = directory.add(person) }
+  mention = find(words.Passage(text), directory)[0]
+  List.filled_by(
+    listed.size,
+    person => mention.as_form_of(person, directory).segments.map(segment => segment.role),
+  )
+}
+
+test "a shared word is a different part of each person's name" {
+  listed = [
+    Person { given: "Bob", family: "Lee" },
+    Person { given: "Jo", middle: "Lee", family: "Ng" },
+    Person { given: "Lee", family: "Lee" },
+  ]
+
+  expect roles_for_each(listed, "Lee") == [[:whole(:family)], [:whole(:middle)], [:whole(:given)]]
+}
+
+test "a shared address keeps the form of the person whose name it's made from" {
+  bob = Person { given: "Bob", family: "Smith", handles: ["ann.smith@b.example"] }
+  ann = Person { ..bob, given: "Ann" }
+  text = each("ann.smith@b.example", "ann.smith@c.example", "Ann Smith")
+  name: List<Role> = [:whole(:given), :whole(:family)]
+  expect roles_for_each([bob, ann], text) == [[:handle], name]
+  expect roles_for_each([ann, bob], text) == [name, [:handle]]
+}
+
+test "a shared generic address is a handle, even if it spells someone else's name" {
+  bob = Person { given: "Bob", family: "Smith", handles: ["jo@b.example"] }
+  expect roles_for_each([Person { ..bob, given: "Jo" }, bob], "jo@b.example")
+    == [[:whole(:given)], [:handle]]
+}
