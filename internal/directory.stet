@@ -174,11 +174,32 @@ pub fn Directory.sole_person(self, readings: [Size]) -> Size? {
   if is_alone { person } else { none }
 }
 
-// Names everyone whom these readings could mean, in the order that they were listed.
-pub fn Directory.labels(self, readings: [Size]) -> List<Text> {
+// Returns everyone whom these readings could mean, in the order that they were listed.
+pub fn Directory.people(self, readings: [Size]) -> List<Size> {
   var people = readings.flat_map(reading => copy @readings[reading].people).sorted()
   people.dedup()
-  people.map(person => @members[person].label)
+  people
+}
+
+// Names those people.
+pub fn Directory.labels(self, readings: [Size]) -> List<Text> {
+  @people(readings).map(person => @members[person].label)
+}
+
+// A person has few readings, where a reading can have thousands of people.
+pub fn Directory.has_reading(self, person: Size, reading: Size) -> Bool {
+  @members[person].readings.has(reading)
+}
+
+// Returns the people whom two readings could both mean.
+pub fn Directory.people_of_both(self, a: Size, b: Size) -> List<Size> {
+  (rarer, other) = if @readings[a].people.size <= @readings[b].people.size {
+    (a, b)
+  } else {
+    (b, a)
+  }
+
+  @readings[rarer].people.filter(person => @has_reading(person, other))
 }
 
 // Says whether some form of this person's initials is nobody else's.
