@@ -55,7 +55,7 @@ spec fn Batch.reports(
 
 spec fn explains(reason: Reason, cause: Cause) -> Bool {
   match cause {
-    :ambiguous(_) => reason is :ambiguous(_)
+    :ambiguous(_) | :among(_) => reason is :ambiguous(_)
     :other(other) => reason == other
   }
 }
@@ -227,7 +227,8 @@ spec fn is_approved(
       and if numbers.write_like(original, number.key) returns text {
         words.key(text) == number.key and is_verdict(ledger, :number(key), text, replacement)
       }
-    :several_people(readings) => replacement == :mask(:ambiguous(readings))
+    :several_people(mention) => replacement == :mask(:ambiguous(mention.readings))
+    :several_present(group) => replacement == :mask(:among(group))
     :ordinary_word => replacement is :unchanged
     :buried_name => replacement is :mask(:other(:contains_name))
     :scrap => replacement is :mask(:other(:overlaps_number))

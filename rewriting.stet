@@ -13,7 +13,9 @@ type Scan { finds: List<Find>, numbers: List<Text>, unknown: List<Text> }
 
 type Subject =
   | person(Size, Mention)
-  | several_people(readings: List<Size>)
+  | several_people(Mention)
+  // Several who are present could be meant. `settle_all` returns the groups.
+  | several_present(group: Size)
   | ordinary_word
   | buried_name
   | number(key: Text, template: Size)
@@ -22,7 +24,7 @@ type Subject =
 type Replacement = stand_in(Text) | mask(Cause) | unchanged
 
 // A common name can mean thousands of people, so they're only named once, for the report.
-type Cause = ambiguous(readings: List<Size>) | other(Reason)
+type Cause = ambiguous(readings: List<Size>) | among(group: Size) | other(Reason)
 
 type Report {
   masks: Map<(Text, Cause), List<Place>> = Map(),
@@ -30,8 +32,9 @@ type Report {
 }
 
 table mask_for(subject: Subject) -> Str {
-  :person(_, _) or :several_people(_) or :ordinary_word or :buried_name => "[name]"
-  :number(_, _) or :scrap => "[number]"
+  :person(_, _) or :several_people(_) or :several_present(_) => "[name]"
+  :ordinary_word or :buried_name                             => "[name]"
+  :number(_, _) or :scrap                                    => "[number]"
 }
 
 // Returns what has to be hidden in each document. Their numbers are listed as real, and the pool's
@@ -196,7 +199,7 @@ fn subject_of(
   }
 
   if ordinary.is_word(passage, mention, ordinary_words) { return :ordinary_word }
-  person = directory.sole_person(mention.readings) else return :several_people(mention.readings)
+  person = directory.sole_person(mention.readings) else return :several_people(mention)
 
   // A batch keeps every mention until it's written, and only a shared one needs its fits.
   :person(person, Mention { ..mention, fits: [] })
@@ -336,7 +339,8 @@ fn Mapping.replacements_in(edit self, document: Text, finds: [Find]) -> List<Rep
 
 fn Mapping.replacement(edit self, original: Str, subject: Subject) -> Replacement {
   claim @only_reserves(old self) and is_approved(@ledger, original, subject, result)
-  claim if subject is :several_people(readings) { result == :mask(:ambiguous(readings)) }
+  claim if subject is :several_people(mention) { result == :mask(:ambiguous(mention.readings)) }
+  claim if subject is :several_present(group) { result == :mask(:among(group)) }
 
   // Whatever the subject, a stand-in isn't a real name or number, and is this subject's alone.
   claim if result is :stand_in(text) { not @ledger.listed.has(words.key(text)) }
@@ -358,7 +362,8 @@ fn Mapping.replacement(edit self, original: Str, subject: Subject) -> Replacemen
 
       approve(edit @ledger, :person(person), written)
     }
-    :several_people(readings) => :mask(:ambiguous(readings))
+    :several_people(mention) => :mask(:ambiguous(mention.readings))
+    :several_present(group) => :mask(:among(group))
     :number(key, _) => {
       stand_in = @ledger.stand_ins[:number(key)][0].key
       written = numbers.write_like(original, stand_in)
@@ -439,13 +444,18 @@ fn Report.add(edit self, index: Size, document: Text, span: Span, replacement: R
   }
 }
 
-fn Report.entries(self, directory: Directory) -> (List<Masked>, List<LeftAlone>) {
+fn Report.entries(
+  self,
+  directory: Directory,
+  groups: Set<List<Size>>,
+) -> (List<Masked>, List<LeftAlone>) {
   claim @is_in(result.0, result.1)
 
   var masked = List<Masked>(), left_alone = List<LeftAlone>()
   for (text, cause), places in @masks {
     reason: Reason = match cause {
-      :ambiguous(readings) => :ambiguous(directory.labels(readings))
+      :ambiguous(readings) => :ambiguous(directory.labels(directory.people(readings)))
+      :among(group) => :ambiguous(directory.labels(groups.key_at(group)))
       :other(other) => other
     }
 

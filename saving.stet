@@ -27,7 +27,7 @@ pub fn Mapping.to_json(self) -> Text {
 
   var people = List<SavedPerson>(), seen = Set<Size>()
   for person in @directory.entries {
-    position = @directory.position(person)
+    position = @directory.position(person) else panic("every entry is someone")
     var entry = SavedPerson { person, stand_in: [], short_forms: [] }
     if seen.add(position) and @ledger.stand_ins.get(:person(position)) is some(aliases) {
       entry.stand_in = aliases.map(alias => alias.text)
@@ -88,7 +88,7 @@ fn SavedPerson.restore(self, edit ledger: Ledger, directory: Directory) -> Bool 
   }
 
   if @stand_in.is_empty() { return @short_forms.is_empty() }
-  position = directory.position(@person)
+  position = directory.position(@person) else panic("the entry was just added")
   original = Original.person(position)
   aliases = @stand_in.map(name => Alias(name))
   parts = if directory.members[position].has_middle_name { 3 } else { 2 }

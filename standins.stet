@@ -3,10 +3,11 @@
 
 pub module
 
-part promises, rewriting, saving
+part promises, rewriting, saving, settling
 
 import json { Json }
 import random { Rng }
+import ./internal/casts { Company, Groups }
 import ./internal/checks
 import ./internal/directory { Directory, has_every_form, lists_every_form }
 import ./internal/forms
@@ -35,6 +36,10 @@ pub data Listing {
   // These aren't taken for names, when they're written exactly so. They only apply to this batch.
   ordinary_words: List<Text> = english_words,
 }
+
+// A text, and the listed people who take part in it. An entry only says who is meant, and lists
+// nothing.
+pub data Document { text: Text, cast: List<Person> = [] }
 
 // What stand-ins are made from. Every batch can use the same pool.
 pub data Pool {
@@ -75,7 +80,7 @@ pub data Masked { text: Text, reason: Reason, places: List<Place> }
 pub data LeftAlone { text: Text, places: List<Place> }
 
 pub type Reason =
-  // It could mean any of these people.
+  // It could mean any of these people, who are all present in its document.
   | ambiguous(List<Text>)
   // Its stand-in has turned out to be a real name or number.
   | stand_in_is_listed
@@ -125,6 +130,16 @@ Problem is Shown {
   }
 }
 
+// An entry in a document's cast matches nobody who is listed. Both are counted from 0. This isn't
+// a case of Problem, since that would break the programs that match all of its cases.
+pub data CastProblem { document: Size, entry: Size }
+
+CastProblem is Shown {
+  fn text(self) -> Text {
+    "documents[{@document}].cast[{@entry}] isn't anyone who is listed"
+  }
+}
+
 // The mapping to pass with a first batch.
 pub fn Mapping.new() -> Mapping {
   Mapping { ledger: Ledger.new(), directory: Directory.new(), templates: [], numbers: Set() }
@@ -153,11 +168,38 @@ pub fn rewrite(documents: [Text], listing: Listing, pool: Pool, take earlier: Ma
 
   var mapping = earlier
   mapping.list(listing)
+  rewrite_listed(documents, List.filled(documents.size, Set<Size>()), listing, pool, mapping)
+}
+
+// The same, but a mention that could mean several listed people is taken for the one who is present
+// in its document, if there's just one.
+pub fn rewrite_with_casts(
+  documents: [Document],
+  listing: Listing,
+  pool: Pool,
+  take earlier: Mapping,
+) -> Batch fails Problem | CastProblem {
+  var mapping = earlier
+  mapping.list(listing)
+  all_casts = mapping.casts_of(documents)
+  rewrite_listed(documents.map(document => document.text), all_casts, listing, pool, mapping)
+}
+
+// `listed` already has the listing in it.
+fn rewrite_listed(
+  documents: [Text],
+  all_casts: [Set<Size>],
+  listing: Listing,
+  pool: Pool,
+  take listed: Mapping,
+) -> Batch fails Problem {
+  var mapping = listed
 
   // All the originals are found before any stand-in is chosen, so that none can be chosen as one.
   var pool_names = Sightings(pool.given_names + pool.family_names)
   ordinary_words = Set.of(listing.ordinary_words)
-  finds = mapping.find_in(documents, ordinary_words, edit pool_names)
+  var finds = mapping.find_in(documents, ordinary_words, edit pool_names)
+  groups = settle_all(edit finds, all_casts, mapping.directory)
 
   var rng = pool.generator(mapping.ledger.stand_ins.size)
   mapping.assign_numbers(finds, edit rng)
@@ -178,7 +220,7 @@ pub fn rewrite(documents: [Text], listing: Listing, pool: Pool, take earlier: Ma
     report.add_all(index, document, finds[index], replacements[index])
   }
 
-  (masked, left_alone) = report.entries(mapping.directory)
+  (masked, left_alone) = report.entries(mapping.directory, groups)
   batch = Batch { documents: rewritten, mapping, masked, left_alone }
   prove every index, document in documents { batch.rewrites(index, document, ordinary_words) } by {
     rewrites_by(batch, report, index, document, ordinary_words, finds[index], replacements[index])

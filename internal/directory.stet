@@ -133,8 +133,8 @@ fn Member.add_names(edit self, entry: Person) -> List<Form> {
   Person { ..entry, nicknames: @nicknames, other_family_names: @other_family_names }.forms()
 }
 
-// The person has to have been added.
-pub fn Directory.position(self, person: Person) -> Size { @positions[person.identity()] }
+// Returns none unless this entry is the same person as one that has been added.
+pub fn Directory.position(self, person: Person) -> Size? { @positions.get(person.identity()) }
 
 pub fn Directory.pieces(self, reading: Size) -> [Piece] {
   @layouts.key_at(@readings[reading].layout)
@@ -181,9 +181,8 @@ pub fn Directory.people(self, readings: [Size]) -> List<Size> {
   people
 }
 
-// Names those people.
-pub fn Directory.labels(self, readings: [Size]) -> List<Text> {
-  @people(readings).map(person => @members[person].label)
+pub fn Directory.labels(self, people: [Size]) -> List<Text> {
+  people.map(person => @members[person].label)
 }
 
 // A person has few readings, where a reading can have thousands of people.

@@ -7,12 +7,14 @@ fn directory_of(people: [Person]) -> Directory {
   directory
 }
 
+fn Directory.named(self, key: Str) -> List<Text> { @labels(@people(@readings_by_key[key])) }
+
 fn Directory.owner(self, key: Str) -> Size? { @sole_person(@readings_by_key[key]) }
 
 test "a shared surname means both people, and an initial tells them apart" {
   directory = directory_of([ann, bob])
   expect directory.owner("smith") is none
-  expect directory.labels(directory.readings_by_key["smith"]) == ["Ann Smith", "Bob Smith"]
+  expect directory.named("smith") == ["Ann Smith", "Bob Smith"]
   expect directory.owner("asmith") == 0 and directory.owner("bsmith") == 1
 }
 
@@ -29,8 +31,7 @@ test "a second entry for a person adds to the first" {
 
 test "namesakes with ids are two people" {
   directory = directory_of([Person { ..ann, id: "17" }, Person { ..ann, id: "42" }])
-  expect directory.labels(directory.readings_by_key["annsmith"])
-    == ["Ann Smith (17)", "Ann Smith (42)"]
+  expect directory.named("annsmith") == ["Ann Smith (17)", "Ann Smith (42)"]
 
   expect not directory.has_own_initials(0)
 }
