@@ -33,7 +33,8 @@ pub spec fn Batch.rewrites(self, index: Size, document: Text, ordinary_words: Se
   }
 }
 
-// Says that each find that didn't get a stand-in is in a report, with its text and its place.
+// Says that each find that didn't get a stand-in, or only got one by a cast, is in a report, with
+// its text and its place.
 spec fn Batch.reports(
   self,
   index: Size,
@@ -44,7 +45,13 @@ spec fn Batch.reports(
   replacements.size == finds.size and every at, find in finds {
     place = Place { document: index, start: find.span.start, end: find.span.end }
     document.slice(place.start, place.end) is some(original) and match replacements[at] {
-      :stand_in(_) => true
+      :stand_in(_) => if find.settled_for() is some(person) {
+        any entry in @settled {
+          entry.text == original
+            and entry.places.has(place)
+            and is_label(entry.person, person, @mapping.directory)
+        }
+      }
       :mask(cause) => any entry in @masked {
         entry.text == original and entry.places.has(place) and explains(entry.reason, cause)
       }
@@ -60,6 +67,10 @@ spec fn explains(reason: Reason, cause: Cause) -> Bool {
   }
 }
 
+spec fn is_label(label: Text, person: Size, directory: Directory) -> Bool {
+  person < directory.members.size and label == directory.members[person].label
+}
+
 // The same, of a report that's still being gathered.
 spec fn Report.has_all(
   self,
@@ -69,29 +80,31 @@ spec fn Report.has_all(
   replacements: [Replacement],
 ) -> Bool {
   replacements.size == finds.size
-    and every at, find in finds { @has(index, document, find.span, replacements[at]) }
+    and every at, find in finds { @has(index, document, find, replacements[at]) }
 }
 
 spec fn Report.has(
   self,
   index: Size,
   document: Text,
-  span: Span,
+  find: Find,
   replacement: Replacement,
 ) -> Bool {
   opaque
 
-  place = Place { document: index, start: span.start, end: span.end }
-  document.slice(span.start, span.end) is some(original) and match replacement {
-    :stand_in(_) => true
+  place = Place { document: index, start: find.span.start, end: find.span.end }
+  document.slice(place.start, place.end) is some(original) and match replacement {
+    :stand_in(_) => if find.settled_for() is some(person) {
+      @settled.get((original, person)) is some(places) and places.has(place)
+    }
     :mask(cause) => @masks.get((original, cause)) is some(places) and places.has(place)
     :unchanged => @words.get(original) is some(places) and places.has(place)
   }
 }
 
 spec fn Report.keeps(self, earlier: Report) -> Bool {
-  every index: Size, document: Text, span: Span, replacement: Replacement {
-    if earlier.has(index, document, span, replacement) { @has(index, document, span, replacement) }
+  every index: Size, document: Text, find: Find, replacement: Replacement {
+    if earlier.has(index, document, find, replacement) { @has(index, document, find, replacement) }
   }
 }
 
@@ -105,6 +118,14 @@ spec fn Report.is_in(self, masked: [Masked], left_alone: [LeftAlone]) -> Bool {
     and (every text, places in @words {
       any entry in left_alone { entry.text == text and entry.places == places }
     })
+}
+
+spec fn Report.has_settled_in(self, entries: [Settled], directory: Directory) -> Bool {
+  every (text, person), places in @settled {
+    any entry in entries {
+      entry.text == text and entry.places == places and is_label(entry.person, person, directory)
+    }
+  }
 }
 
 // Says that nothing has been lost, and that the people and the shapes are the same.
@@ -344,6 +365,7 @@ proof fn rewrites_by(
   require is_rewritten(document, finds, replacements, batch.documents[index])
   require report.has_all(index, document, finds, replacements)
     and report.is_in(batch.masked, batch.left_alone)
+    and report.has_settled_in(batch.settled, batch.mapping.directory)
 
   claim batch.rewrites(index, document, ordinary_words)
 

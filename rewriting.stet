@@ -5,7 +5,8 @@ part of standins
 // Even random digits settle in a few rounds of scanning, but text can be built to take thousands.
 const most_exact_rounds = 8
 
-type Find { span: Span, subject: Subject }
+// A find is settled if it took a cast to say whom it means.
+type Find { span: Span, subject: Subject, is_settled: Bool = false }
 
 // `numbers` has the keys of all that were found, even one that's inside a name. `unknown` has the
 // keys of text that would have counted as a number if it had been a known one.
@@ -29,6 +30,11 @@ type Cause = ambiguous(readings: List<Size>) | among(group: Size) | other(Reason
 type Report {
   masks: Map<(Text, Cause), List<Place>> = Map(),
   words: Map<Text, List<Place>> = Map(),
+  settled: Map<(Text, Size), List<Place>> = Map(),
+}
+
+fn Find.settled_for(self) -> Size? {
+  if @is_settled and @subject is :person(person, _) { person } else { none }
 }
 
 table mask_for(subject: Subject) -> Str {
@@ -429,16 +435,19 @@ fn Report.add_all(
 
   claim @keeps(old self) and @has_all(index, document, finds, replacements)
 
-  for at, find in finds { @add(index, document, find.span, replacements[at]) }
+  for at, find in finds { @add(index, document, find, replacements[at]) }
 }
 
-fn Report.add(edit self, index: Size, document: Text, span: Span, replacement: Replacement) {
-  claim @keeps(old self) and @has(index, document, span, replacement)
+fn Report.add(edit self, index: Size, document: Text, find: Find, replacement: Replacement) {
+  claim @keeps(old self) and @has(index, document, find, replacement)
 
-  original = document[span.start..span.end]
-  place = Place { document: index, start: span.start, end: span.end }
+  Span { start, end } = find.span
+  original = document[start..end]
+  place = Place { document: index, start, end }
   match replacement {
-    :stand_in(_) => {}
+    :stand_in(_) => if find.settled_for() is some(person) {
+      @settled.get_or_insert((original, person), []).push(place)
+    }
     :mask(cause) => @masks.get_or_insert((original, copy cause), []).push(place)
     :unchanged => @words.get_or_insert(original, []).push(place)
   }
@@ -464,4 +473,15 @@ fn Report.entries(
 
   for text, places in @words { left_alone.push(LeftAlone { text, places }) }
   (masked, left_alone)
+}
+
+fn Report.settled_entries(self, directory: Directory) -> List<Settled> {
+  claim @has_settled_in(result, directory)
+
+  var entries = List<Settled>()
+  for (text, person), places in @settled {
+    entries.push(Settled { text, person: directory.members[person].label, places })
+  }
+
+  entries
 }

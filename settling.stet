@@ -38,9 +38,11 @@ fn settle(edit finds: [Find], cast: Set<Size>, directory: Directory, edit groups
     :several_people(mention) = find.subject else continue
     group = known.get(mention.readings) else groups.among(company, mention.readings)
     known[mention.readings] = group
-    find.subject = match groups.all.key_at(group) {
-      [person] => :person(person, mention.as_form_of(person, directory))
-      else => :several_present(group)
+    if groups.all.key_at(group) is [person] {
+      find.subject = :person(person, mention.as_form_of(person, directory))
+      find.is_settled = true
+    } else {
+      find.subject = :several_present(group)
     }
   }
 }

@@ -71,6 +71,7 @@ pub data Batch {
   mapping: Mapping,
   masked: List<Masked>,
   left_alone: List<LeftAlone>,
+  settled: List<Settled> = [],
 }
 
 // A piece of text that got a neutral mask in place of a stand-in.
@@ -78,6 +79,9 @@ pub data Masked { text: Text, reason: Reason, places: List<Place> }
 
 // An ordinary word that could also be a listed person's name, and is still in the documents.
 pub data LeftAlone { text: Text, places: List<Place> }
+
+// A mention that got the stand-in of `person`, but would have been ambiguous without a cast.
+pub data Settled { text: Text, person: Text, places: List<Place> }
 
 pub type Reason =
   // It could mean any of these people, who are all present in its document.
@@ -221,7 +225,8 @@ fn rewrite_listed(
   }
 
   (masked, left_alone) = report.entries(mapping.directory, groups)
-  batch = Batch { documents: rewritten, mapping, masked, left_alone }
+  settled = report.settled_entries(mapping.directory)
+  batch = Batch { documents: rewritten, mapping, masked, left_alone, settled }
   prove every index, document in documents { batch.rewrites(index, document, ordinary_words) } by {
     rewrites_by(batch, report, index, document, ordinary_words, finds[index], replacements[index])
   }

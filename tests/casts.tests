@@ -2,7 +2,7 @@
 
 import standins {
   Batch, CastProblem, Document, LeftAlone, Listing, Mapping, Masked, Person, Place, Pool, Reason,
-  Shape,
+  Settled, Shape,
 }
 import ./helpers { ann, bob, only }
 
@@ -44,6 +44,10 @@ fn masks(batch: Batch) -> List<(Text, Reason)> {
   batch.masked.map(masked => (masked.text, masked.reason))
 }
 
+fn taken_for(batch: Batch) -> List<(Text, Text)> {
+  batch.settled.map(settled => (settled.text, settled.person))
+}
+
 fn place(document: Size, start: Size, end: Size) -> Place { Place { document, start, end } }
 
 fn case_one() -> Batch {
@@ -56,6 +60,11 @@ test "short forms are taken for the one in the cast, and being present uses up n
   batch = case_one()
   expect batch.documents == ["Hi Mira. Thanks, Ms Varga. Is mira@mail.example yours? Mira Varga"]
   expect batch.masked.is_empty()
+  expect batch.settled == [
+    Settled { text: "Ann", person: "Ann Smith", places: [place(0, 3, 6)] },
+    Settled { text: "Smith", person: "Ann Smith", places: [place(0, 19, 24)] },
+    Settled { text: "ann", person: "Ann Smith", places: [place(0, 29, 32)] },
+  ]
 }
 
 test "a cast applies only to its document" {
@@ -65,6 +74,7 @@ test "a cast applies only to its document" {
   expect smith != jones and batch.documents == ["Hi {smith}", "Hi {jones}", "Hi [name]"]
   reason: Reason = :ambiguous(["Ann Smith", "Ann Jones"])
   expect batch.masked == [Masked { text: "Ann", reason, places: [place(2, 3, 6)] }]
+  expect taken_for(batch) == [("Ann", "Ann Smith"), ("Ann", "Ann Jones")]
 }
 
 test "a guest is present throughout the document" {
@@ -92,6 +102,11 @@ test "everyone whom a stranger's name could mean is a guest, in that document al
   expect masks(batch) == [
     ("Bob", :ambiguous(["Bob Smith", "Bob Lee"])),
     ("Smith", :ambiguous(["Ann Smith", "Bob Smith"])),
+  ]
+
+  expect batch.settled == [
+    Settled { text: "Ann", person: "Ann Smith", places: [place(0, 13, 16), place(1, 17, 20)] },
+    Settled { text: "Smith", person: "Ann Smith", places: [place(1, 27, 32)] },
   ]
 }
 
@@ -121,21 +136,19 @@ test "a cast tells namesakes apart, in a later batch too" {
   batch = first([starring("John Smith", [one]), starring("John Smith", [two])], [one, two], roomy)
   names = batch.documents.map(document => document.words().list())
   expect batch.masked.is_empty() and names[0][0] != names[1][0] and names[0][1] != names[1][1]
+  expect taken_for(batch) == [("John Smith", "John Smith (1)"), ("John Smith", "John Smith (2)")]
 
   saved = Mapping.from_json(batch.mapping.to_json())
   expect after(saved, [starring("Mr Smith", [two]), starring("Mr Smith", [])]).documents
     == ["Mr {names[1][1]}", "Mr [name]"]
 }
 
-fn case_seven() -> Batch {
-  mira = Person { given: "Mira", family: "Holt" }
-  after(case_one().mapping, [starring("Hi Ann. Thanks, Ms Smith.", [ann])], [mira])
-}
-
 test "a stand-in that's a real name is masked, though that person isn't present" {
-  batch = case_seven()
+  mira = Person { given: "Mira", family: "Holt" }
+  batch = after(case_one().mapping, [starring("Hi Ann. Thanks, Ms Smith.", [ann])], [mira])
   expect batch.documents == ["Hi [name]. Thanks, Ms Varga."]
   expect masks(batch) == [("Ann", :stand_in_is_listed)]
+  expect taken_for(batch) == [("Smith", "Ann Smith")]
 }
 
 test "an entry that matches nobody fails the batch, and isn't named" {
