@@ -16,7 +16,7 @@ None.
 
 ## Other rules that a user would notice
 - A later batch can list a real name or number that is already someone's stand-in. The mapping keeps the stand-in, and each form of it that equals an original is masked and reported from then on. Listing everyone, and every known number, in the first batch avoids it.
-- If a person's stand-in initials would be someone else's, real or invented, their bare initials are masked and reported, and the batch doesn't fail.
+- If a person's stand-in initials would be someone else's, real or invented, their bare initials are masked and reported, and the batch doesn't fail. Someone who shares their initials is only given free ones if a cast settles those initials in the batch where they get their stand-in.
 - A number with a wrong check digit is an identifier, since a mistyped card number gives away nearly all of the real one. Its stand-in has a valid check digit.
 - A short list of ordinary words, which the caller can replace, is left alone and reported. Any other word that spells a listed name is replaced, even the first of "Will you wait?".
 - The pool's random numbers are the seed of every choice, and not ready-made account numbers.

@@ -271,8 +271,9 @@ fn Mapping.assign_names(
   middle_names = newcomers.count(person => @directory.members[person].has_middle_name)
   var supply =
     Supply.new(pool.given_names, pool.family_names, middle_names, @ledger, in_documents, edit rng)
+  by_initials = people_with_settled_initials(finds)
   for done, person in newcomers {
-    if not supply.assign(edit @ledger, @directory, person) {
+    if not supply.assign(edit @ledger, @directory, person, by_initials.has(person)) {
       fail :names_used_up(newcomers.size - done)
     }
   }

@@ -142,6 +142,8 @@ pub fn Mention.handle_with(self, written: Str) -> Text {
   @rest_of_handle.0 + words.key(written) + @rest_of_handle.1
 }
 
+pub fn Mention.is_only_initials(self) -> Bool { @segments.all(is_initial) }
+
 // Says whether a mention is written as a handle or a file name is, with no room for a space.
 pub fn Mention.is_run_together(self) -> Bool {
   if @is_handle { return true }

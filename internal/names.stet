@@ -52,7 +52,13 @@ pub fn Supply.new(
 }
 
 // Gives a person their stand-in. Returns false if there aren't enough names left.
-pub fn Supply.assign(edit self, edit ledger: Ledger, directory: Directory, person: Size) -> Bool {
+pub fn Supply.assign(
+  edit self,
+  edit ledger: Ledger,
+  directory: Directory,
+  person: Size,
+  has_settled_initials: Bool = false,
+) -> Bool {
   claim ledger.keeps(old ledger)
   claim every key: Text {
     ledger.stand_ins.get(:number(key)) == (old ledger).stand_ins.get(:number(key))
@@ -62,7 +68,8 @@ pub fn Supply.assign(edit self, edit ledger: Ledger, directory: Directory, perso
   if @family.is_empty() or @given.size < if has_middle_name { 2 } else { 1 } { return false }
 
   // Initials are scarce, so they aren't spent on someone whose own are masked anyway.
-  pair = if directory.has_own_initials(person) { @with_free_initials(ledger) } else { none }
+  needs_initials = has_settled_initials or directory.has_own_initials(person)
+  pair = if needs_initials { @with_free_initials(ledger) } else { none }
   (given_at, family_at) = pair else (0, 0)
   var name: List<Alias> = [@given.swap_remove(given_at), @family.swap_remove(family_at)]
   if has_middle_name { name.push(@given.swap_remove(0)) }

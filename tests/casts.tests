@@ -215,3 +215,26 @@ test "a pattern's own letters bring no guests" {
   batch = standins.rewrite_with_casts(documents, listing, only("Mira", "Varga"), Mapping.new())
   expect batch.documents[0].starts_with("Mira: JONES-") and not batch.documents[0].contains("1234")
 }
+
+// Of the pool's four pairs of initials, only M.V. is nobody's.
+test "someone whose shared initials are settled gets free ones, if the pool has any" (seed: u64) {
+  others = [Person { given: "Al", family: "Vance" }, Person { given: "Meg", family: "Sato" }]
+  pool = Pool {
+    given_names: ["Alma", "Mira"],
+    family_names: ["Sand", "Varga"],
+    random_numbers: [seed],
+  }
+
+  batch =
+    first([starring("A.S.", [ann])], [ann, Person { given: "Amy", family: "Soto" }] + others, pool)
+  expect batch.documents == ["M.V."] and taken_for(batch) == [("A.S", "Ann Smith")]
+}
+
+test "settled initials are still masked if their stand-in is someone else's" {
+  (amy, al) = (Person { given: "Amy", family: "Soto" }, Person { given: "Al", family: "Sato" })
+  pool = Pool { given_names: ["Mira", "Max"], family_names: ["Varga", "Voss"], random_numbers: [1] }
+  batch = first([starring("A.S.", [amy]), starring("A.S.", [al])], [amy, al], pool)
+  expect batch.documents == ["M.V.", "[name]."]
+  expect masks(batch) == [("A.S", :stand_in_is_taken)]
+  expect taken_for(batch) == [("A.S", "Amy Soto")]
+}
