@@ -2,7 +2,7 @@
 // The model shares no code with the package, and learns the stand-ins from the saved mapping.
 
 import json { Json }
-import standins { Batch, Listing, Mapping, Person, Place, Pool, Reason }
+import standins { Batch, Document, Listing, Mapping, Person, Place, Pool, Reason, Settled }
 
 // Lee can be any part of a name, and Mira and Varga are in the pool too. After each name come the
 // words of it that count alone.
@@ -251,6 +251,26 @@ fn World.parts(self, mention: Mention) -> List<Part> {
   ]
 }
 
+fn World.owners(self, part: Part) -> List<Text> {
+  Set.of(@meanings[part.plain].map(meaning => meaning.owner)).keys().sorted()
+}
+
+fn Part.is_ordinary(self, ordinary_words: [Text]) -> Bool {
+  ordinary_words.has(styled(@plain, @style)) and @title.is_empty()
+}
+
+// The cast, and everyone who could be meant by a mention that could mean nobody in it.
+fn World.present(self, cast: [Person], parts: [Part], ordinary_words: [Text]) -> List<Text> {
+  hosts = cast.map(label)
+  var present = hosts
+  for part in parts {
+    if part.is_ordinary(ordinary_words) { continue }
+    if not @owners(part).any(owner => hosts.has(owner)) { present.append(@owners(part)) }
+  }
+
+  present
+}
+
 // Returns how a stand-in may be written for a part. Nothing says which of Lee Lee's names "Lee" is.
 fn Part.stand_ins(self, meanings: [Meaning], name: Name) -> List<Text> {
   if @style is :listed_handle { return ["{name.given}{@joiner}{name.family}".lower_ascii()] }
@@ -286,16 +306,23 @@ fn reason_at(batch: Batch, text: Str, place: Place) -> Reason? {
     .map(masked => masked.reason)
 }
 
-// Checks what became of one part, which is at the start of `rest`, and returns that text.
-fn History.check_part(edit self, world: World, part: Part, rest: Str, reason: Reason?) -> Text {
-  meanings = world.meanings[part.plain]
-  owners = Set.of(meanings.map(meaning => meaning.owner)).keys().sorted()
+// Checks what became of one part, which is at the start of `rest`, and returns that text. `owners`
+// are the people present whom it could mean.
+fn History.check_part(
+  edit self,
+  world: World,
+  part: Part,
+  owners: [Text],
+  rest: Str,
+  reason: Reason?,
+) -> Text {
   if owners.size > 1 {
     expect reason is some(:ambiguous(people)) and people.sorted() == owners
     return "[name]"
   }
 
   owner = owners[0]
+  meanings = world.meanings[part.plain].filter(meaning => meaning.owner == owner)
   allowed = part.stand_ins(meanings, @stand_ins[owner])
   if reason is some(why) {
     expect match why {
@@ -323,9 +350,31 @@ fn pool(seed: u64) -> Pool {
 }
 
 test "transcripts come out as the model says, batch after batch" (rounds: [Round; 3], seed: u64) {
+  check_transcripts(rounds, [], seed)
+}
+
+// Each round has its own casts for the six documents, and they pick among those listed so far.
+type Cast = [u8?; 3]
+
+test "they do with casts too" (rounds: [Round; 3], casts: [[Cast; 6]; 3], seed: u64) {
+  check_transcripts(rounds, casts, seed)
+}
+
+fn World.cast(self, picks: Cast) -> List<Person> {
+  picks.filter_map(choice => choice.map(at => @customers[at % @customers.size].person()))
+}
+
+fn add_settled(edit report: List<Settled>, text: Str, person: Str, place: Place) {
+  match report.find_where(entry => entry.text == text and entry.person == person) {
+    some(at) => report[at].places.push(place)
+    none => report.push(Settled { text, person, places: [place] })
+  }
+}
+
+fn check_transcripts(rounds: [Round], casts: [[Cast; 6]], seed: u64) {
   var mapping = Mapping.new(), world = World {}, history = History {}
-  var transcripts = List<List<Part>>()
-  for round in rounds {
+  var transcripts = List<List<Part>>(), mentioned = Set<Text>()
+  for index, round in rounds {
     var customers = round.customers.map(customer => customer)
     if round.repeat is some(again) {
       all = world.customers + customers
@@ -351,7 +400,17 @@ test "transcripts come out as the model says, batch after batch" (rounds: [Round
       ordinary_words: if round.is_lee_ordinary { ["Lee"] } else { [] },
     }
 
-    batch = standins.rewrite(documents, listing, pool(seed), mapping)
+    with_casts = List.filled_by(documents.size, at => Document {
+      text: documents[at],
+      cast: if casts.is_empty() { [] } else { world.cast(casts[index][at]) },
+    })
+
+    batch = if casts.is_empty() {
+      standins.rewrite(documents, listing, pool(seed), mapping)
+    } else {
+      standins.rewrite_with_casts(with_casts, listing, pool(seed), mapping)
+    }
+
     mapping = if round.is_saved {
       Mapping.from_json(batch.mapping.to_json())
     } else {
@@ -360,8 +419,9 @@ test "transcripts come out as the model says, batch after batch" (rounds: [Round
 
     history.check_stand_ins(stand_ins_in(mapping), world)
 
-    var masks = 0, left_alone = List<Place>()
+    var masks = 0, left_alone = List<Place>(), settled = List<Settled>()
     for document, parts in transcripts {
+      present = world.present(with_casts[document].cast, parts, listing.ordinary_words)
       var start = 0, rest = batch.documents[document][..]
       for part in parts {
         expect rest.starts_with(part.title)
@@ -371,9 +431,22 @@ test "transcripts come out as the model says, batch after batch" (rounds: [Round
         place = Place { document, start, end: start + original.size }
         reason = reason_at(batch, original, place)
         if reason is not none { masks += 1 }
-        is_ordinary = listing.ordinary_words.has(original) and part.title.is_empty()
+        is_ordinary = part.is_ordinary(listing.ordinary_words)
         if is_ordinary { left_alone.push(place) }
-        text = if is_ordinary { original } else { history.check_part(world, part, rest, reason) }
+        owners = world.owners(part).filter(owner => present.has(owner))
+        text = if is_ordinary {
+          original
+        } else {
+          history.check_part(world, part, owners, rest, reason)
+        }
+
+        if not is_ordinary and owners is [owner] {
+          mentioned.add(owner)
+          if reason is none and world.owners(part).size > 1 {
+            add_settled(edit settled, original, owner, place)
+          }
+        }
+
         expect rest.starts_with(text + part.after)
         rest = rest[text.size + part.after.size..]
         start = place.end + part.after.size
@@ -384,5 +457,11 @@ test "transcripts come out as the model says, batch after batch" (rounds: [Round
 
     expect batch.masked.sum(masked => masked.places.size) == masks
     expect batch.left_alone.flat_map(word => copy word.places) == left_alone
+    expect batch.settled == settled
+    expect Set.of(history.stand_ins.keys()) == mentioned
+    if with_casts.any(document => not document.cast.is_empty()) {
+      expect Set.of(batch.masked.map(masked => (masked.text, masked.reason))).size
+        == batch.masked.size
+    }
   }
 }

@@ -1,7 +1,7 @@
 // Runs generated batches through a small, crowded world, and checks the rules in NOTES.md against a
 // model that shares no code with the package.
 
-import standins { Listing, Mapping, Person, Pool, Shape }
+import standins { Batch, Document, Listing, Mapping, Person, Place, Pool, Shape }
 
 // Mira and Varga are in the pool too, and Lee is both a given name and a surname.
 type Given = ann | al | lee | mira
@@ -192,6 +192,70 @@ test "no listed word survives between spaces, whatever is around it" (
   again =
     standins.rewrite([document], Listing {}, pool(2), Mapping.from_json(batch.mapping.to_json()))
   expect again.documents == batch.documents and again.masked == batch.masked
+}
+
+// Their names and handles overlap in every way that the fragments can spell.
+const relatives: List<Person> = [
+  Person { given: "Ann", family: "Smith", handles: ["x7@b.example"] },
+  Person { given: "Ann", family: "O'Brien", handles: ["x7@b.example", "smith"] },
+  Person { given: "Smith", middle: "Ann", family: "王" },
+  Person { given: "Ann", family: "Smith", id: "2" },
+]
+
+data Scene { parts: [Fragment; 12], is_cast: [Bool; 4] }
+
+fn Scene.document(self) -> Document {
+  cast = List.filled_by(4, at => at).filter(at => @is_cast[at]).map(at => relatives[at])
+  Document { text: joined(@parts), cast }
+}
+
+const family_listing = Listing {
+  people: relatives,
+  shapes: [Shape { pattern: "@-####" }],
+  ordinary_words: ["smith"],
+}
+
+// Returns the places where a name or a number gave way to a mask, or a cast chose its stand-in.
+fn reported_places(batch: Batch) -> Set<Place> {
+  Set.of(batch.masked.flat_map(it => copy it.places) + batch.settled.flat_map(it => copy it.places))
+}
+
+test "a cast hides all that's hidden without it, in odd text too" (scenes: [Scene; 3], seed: u64) {
+  documents = scenes.map(scene => scene.document())
+  batch = standins.rewrite_with_casts(documents, family_listing, pool(seed), Mapping.new())
+
+  // Starting from that mapping gives both batches the same stand-ins.
+  plain = standins.rewrite(documents.map(it => it.text), family_listing, pool(seed), batch.mapping)
+  expect reported_places(batch) == reported_places(plain) and plain.settled.is_empty()
+  expect batch.left_alone == plain.left_alone
+  for at, document in batch.documents {
+    for name in ["Ann", "SMITH", "smith", "O'Brien", "王", "x7", "4111"] {
+      expect document.count(name) == plain.documents[at].count(name)
+    }
+  }
+}
+
+test "a cast changes nothing in another document" (scenes: [Scene; 3], seed: u64) {
+  documents = scenes.map(scene => scene.document())
+  batch = standins.rewrite_with_casts(documents, family_listing, pool(seed), Mapping.new())
+  for at, document in documents {
+    alone = standins.rewrite_with_casts([document], family_listing, pool(seed), batch.mapping)
+    expect alone.documents == [batch.documents[at]]
+  }
+}
+
+test "empty casts are the same as none" (scenes: [Scene; 3], seed: u64) {
+  texts = scenes.map(scene => joined(scene.parts))
+  batch = standins.rewrite_with_casts(
+    texts.map(text => Document { text }),
+    family_listing,
+    pool(seed),
+    Mapping.new(),
+  )
+  plain = standins.rewrite(texts, family_listing, pool(seed), Mapping.new())
+  expect batch.documents == plain.documents and batch.mapping.to_json() == plain.mapping.to_json()
+  expect batch.masked == plain.masked and batch.left_alone == plain.left_alone
+  expect batch.settled.is_empty()
 }
 
 const marks = " .,-_'&/@+!·–(\n".char_list()
