@@ -1,7 +1,7 @@
 // Rewrites a large batch for a long customer list, and then text that's built to be slow.
 
 import random { Rng }
-import standins { Listing, Mapping, Person, Pool, Shape }
+import standins { Document, Listing, Mapping, Person, Pool, Shape }
 
 const customers = 50_000
 const transcripts = 20_000
@@ -21,18 +21,49 @@ fn customer(number: Int) -> Person {
   }
 }
 
-fn transcript(edit rng: Rng) -> Text {
-  Person { given, family, handles, .. } = customer(rng.below(customers))
+fn transcript(edit rng: Rng) -> Document {
+  person = customer(rng.below(customers))
+  Person { given, family, handles, .. } = person
   card = "4{rng.below(1_000).zero_pad(3)} 1111 2222 {rng.below(10_000).zero_pad(4)}"
   filler = "Agent: Thank you for waiting, I will check what happened to that order.\n".repeat(6)
-  "{given} {family} <{handles[0]}>: my card is {card}.\n{filler}Bye, {given}. Ms {family} left."
+  text =
+    "{given} {family} <{handles[0]}>: my card is {card}.\n{filler}Bye, {given}. Ms {family} left."
+  Document { text, cast: [person] }
 }
 
 fn timed(what: Str, since: MonotonicTime) { Console.print("{what}: {Clock.monotonic() - since}") }
 
+fn check_casts(documents: [Document], listing: Listing, pool: Pool) {
+  start = Clock.monotonic()
+  batch = standins.rewrite_with_casts(documents, listing, pool, Mapping.new())
+  timed("the same, with casts", start)
+  if batch.documents.any(text => text.has('X') or text.contains("<x") or text.contains("[name]"))
+      or batch.settled.sum(settled => settled.places.size) != transcripts {
+    fail Wrong { what: "each transcript's cast settles its given name" }
+  }
+}
+
+// Half of the customers are Ann and half are Bob, so every document has 25,000 guests.
+fn check_common_names(pool: Pool) {
+  people = List.filled_by(customers, at => Person {
+    given: if at % 2 == 0 { "Ann" } else { "Bob" },
+    family: name("Xe", at),
+  })
+
+  text = "Hi Ann, Bob rang. ".repeat(5)
+  documents = List.filled_by(transcripts, at => Document { text, cast: [people[2 * at]] })
+  start = Clock.monotonic()
+  batch = standins.rewrite_with_casts(documents, Listing { people }, pool, Mapping.new())
+  timed("two given names, with casts", start)
+  if batch.settled.size != transcripts or batch.masked.map(masked => masked.text) != ["Bob"] {
+    fail Wrong { what: "each Ann is settled, and no Bob" }
+  }
+}
+
 fn main() {
   var rng = random.new(1)
-  documents = List.filled_by(transcripts, _ => transcript(edit rng))
+  with_casts = List.filled_by(transcripts, _ => transcript(edit rng))
+  documents = with_casts.map(document => document.text)
   listing = Listing {
     people: List.filled_by(customers, customer),
     shapes: [Shape { pattern: "4### #### #### ####", check: :luhn }],
@@ -56,6 +87,9 @@ fn main() {
   if batch.masked.sum(masked => masked.places.size) != transcripts {
     fail Wrong { what: "each transcript has just one shared given name" }
   }
+
+  check_casts(with_casts, listing, pool)
+  check_common_names(pool)
 
   start = Clock.monotonic()
   mapping = Mapping.from_json(batch.mapping.to_json())
