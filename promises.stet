@@ -21,15 +21,104 @@ pub spec fn Mapping.records(self, listing: Listing) -> Bool {
     })
 }
 
-// Says that the batch's document at `index` is what `document` has to become.
-pub spec fn Batch.rewrites(self, index: Size, document: Text, ordinary_words: Set<Text>) -> Bool {
+// Says that the batch's document at `index` is what `document` has to become. The search knows
+// nothing of the cast.
+pub spec fn Batch.rewrites(
+  self,
+  index: Size,
+  document: Text,
+  cast: Set<Size>,
+  ordinary_words: Set<Text>,
+) -> Bool {
   opaque
 
-  index < @documents.size and any finds: List<Find>, replacements: List<Replacement> {
-    @mapping.has_scanned(document, ordinary_words, finds)
-      and are_approved(@mapping.ledger, document, finds, replacements)
-      and is_rewritten(document, finds, replacements, @documents[index])
-      and @reports(index, document, finds, replacements)
+  index < @documents.size
+    and any found: List<Find>, finds: List<Find>, replacements: List<Replacement> {
+      @mapping.has_scanned(document, ordinary_words, found)
+        and are_settled(@mapping.directory, cast, found, finds)
+        and are_never_mistaken(@mapping.directory, cast, found, finds)
+        and are_approved(@mapping.ledger, document, finds, replacements)
+        and is_rewritten(document, finds, replacements, @documents[index])
+        and @reports(index, document, finds, replacements)
+    }
+}
+
+// The same, for the people whom the document's own entries name.
+pub spec fn Batch.rewrites_with_cast(
+  self,
+  index: Size,
+  document: Document,
+  ordinary_words: Set<Text>,
+) -> Bool {
+  any cast: Set<Size> {
+    @mapping.directory.is_cast(document.cast, cast)
+      and @rewrites(index, document.text, cast, ordinary_words)
+  }
+}
+
+// The people present are the cast, and the guests that any of the document's mentions brings.
+spec fn is_present(directory: Directory, cast: Set<Size>, found: [Find], person: Size) -> Bool {
+  cast.has(person) or any find in found {
+    find.subject is :person(_, mention) | :several_people(mention)
+      and brings(directory, cast, mention.readings, person)
+  }
+}
+
+// Says that no mention is pinned on someone if it could mean anyone else who is present.
+spec fn are_never_mistaken(
+  directory: Directory,
+  cast: Set<Size>,
+  found: [Find],
+  finds: [Find],
+) -> Bool {
+  every find in finds {
+    if find.subject is :person(person, mention) {
+      every other: Size {
+        if directory.could_mean(mention.readings, other)
+            and is_present(directory, cast, found, other) {
+          other == person
+        }
+      }
+    }
+  }
+}
+
+spec fn are_settled(directory: Directory, cast: Set<Size>, found: [Find], finds: [Find]) -> Bool {
+  finds.size == found.size
+    and every at, find in finds { is_settled_as(directory, cast, found, found[at], find) }
+}
+
+// Says what a cast makes of one of the finds in `found`. An ambiguous mention is someone's just if
+// they're the only one present whom it could mean, and every other find stays as it was.
+spec fn is_settled_as(
+  directory: Directory,
+  cast: Set<Size>,
+  found: [Find],
+  before: Find,
+  after: Find,
+) -> Bool {
+  :several_people(mention) = before.subject else return after == before
+  after.span == before.span and match after.subject {
+    :person(person, own) => after.is_settled
+      and own == Mention { ..mention, segments: own.segments }
+      and is_only_one(directory, cast, found, mention, person)
+    :several_present(_) => every person: Size {
+      not is_only_one(directory, cast, found, mention, person)
+    }
+    else => cast.is_empty() and after == before
+  }
+}
+
+spec fn is_only_one(
+  directory: Directory,
+  cast: Set<Size>,
+  found: [Find],
+  mention: Mention,
+  person: Size,
+) -> Bool {
+  every other: Size {
+    (directory.could_mean(mention.readings, other) and is_present(directory, cast, found, other))
+      == (other == person)
   }
 }
 
@@ -195,8 +284,8 @@ spec fn Scan.is_current(self, known: Set<Text>, later: Set<Text>) -> Bool {
   (every key in known { later.has(key) }) and (every key in @unknown { not later.has(key) })
 }
 
-// A mention is only pinned on someone if none of its readings could mean anyone else, and a number
-// fits the shape that found it.
+// A search only pins a mention on someone if none of its readings could mean anyone else, and a
+// number fits the shape that found it.
 spec fn Subject.is_sound(self, directory: Directory, templates: [Template]) -> Bool {
   match self {
     :person(person, mention) => every reading in mention.readings {
@@ -355,19 +444,23 @@ proof fn rewrites_by(
   report: Report,
   index: Size,
   document: Text,
+  cast: Set<Size>,
   ordinary_words: Set<Text>,
+  found: List<Find>,
   finds: List<Find>,
   replacements: List<Replacement>,
 ) {
   require index < batch.documents.size
-    and batch.mapping.has_scanned(document, ordinary_words, finds)
+    and batch.mapping.has_scanned(document, ordinary_words, found)
+  require are_settled(batch.mapping.directory, cast, found, finds)
   require are_approved(batch.mapping.ledger, document, finds, replacements)
   require is_rewritten(document, finds, replacements, batch.documents[index])
   require report.has_all(index, document, finds, replacements)
     and report.is_in(batch.masked, batch.left_alone)
     and report.has_settled_in(batch.settled, batch.mapping.directory)
 
-  claim batch.rewrites(index, document, ordinary_words)
+  claim batch.rewrites(index, document, cast, ordinary_words)
 
+  prove are_never_mistaken(batch.mapping.directory, cast, found, finds)
   prove batch.reports(index, document, finds, replacements)
 }

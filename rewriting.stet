@@ -232,7 +232,9 @@ fn merged(take finds: List<Find>) -> List<Find> {
 
 fn Mapping.assign_numbers(edit self, finds: [List<Find>], edit rng: Rng) fails Problem {
   proved require every in_document in finds {
-    every find in in_document { find.subject.is_sound(@directory, @templates) }
+    every find in in_document {
+      if find.subject is :number(_, _) { find.subject.is_sound(@directory, @templates) }
+    }
   }
 
   claim @only_assigns(old self) and numbers.stay_valid(@ledger, old @ledger, @templates)

@@ -4,10 +4,20 @@
 part of standins
 
 fn Mapping.casts_of(self, documents: [Document]) -> List<Set<Size>> fails CastProblem {
+  claim if succeeds {
+    result.size == documents.size
+      and every at, document in documents { @directory.is_cast(document.cast, result[at]) }
+  }
+
   var all = List<Set<Size>>()
   for at, document in documents {
+    invariant all.size == at
+    invariant every done in 0..at { @directory.is_cast(documents[done].cast, all[done]) }
+
     var cast = Set<Size>()
     for entry, person in document.cast {
+      invariant @directory.is_cast(document.cast[..entry], cast)
+
       cast.add(@directory.position(person) else fail CastProblem { document: at, entry })
     }
 
@@ -23,18 +33,42 @@ fn settle_all(
   all_casts: [Set<Size>],
   directory: Directory,
 ) -> Set<List<Size>> {
+  proved require all_casts.size == finds.size
+
+  claim every at, cast in all_casts { are_settled(directory, cast, (old finds)[at], finds[at]) }
+
   if all_casts.all(cast => cast.is_empty()) { return Set() }
 
   // A document with no cast goes through this too, so that it shares reports with those that have.
   var groups = Groups(directory)
-  for at, cast in all_casts { settle(edit finds[at], cast, directory, edit groups) }
+  for at, cast in all_casts {
+    invariant identical(groups.directory, directory)
+    invariant every done in 0..at {
+      are_settled(directory, all_casts[done], (old finds)[done], finds[done])
+    }
+
+    invariant every later in at..finds.size { finds[later] == (old finds)[later] }
+
+    settle(edit finds[at], cast, directory, edit groups)
+  }
+
   groups.all
 }
 
 fn settle(edit finds: [Find], cast: Set<Size>, directory: Directory, edit groups: Groups) {
+  proved require identical(groups.directory, directory)
+
+  claim identical(groups.directory, directory) and are_settled(directory, cast, old finds, finds)
+
   company = company_of(finds, cast, directory)
   var known = Map<List<Size>, Size>()
-  for edit find in finds {
+  for at, edit find in finds {
+    invariant identical(groups.directory, directory)
+    invariant every readings, group in known { groups.is_group(group, company, readings) }
+    invariant every done in 0..at {
+      is_settled_as(directory, cast, old finds, (old finds)[done], finds[done])
+    }
+
     :several_people(mention) = find.subject else continue
     group = known.get(mention.readings) else groups.among(company, mention.readings)
     known[mention.readings] = group
@@ -42,6 +76,11 @@ fn settle(edit finds: [Find], cast: Set<Size>, directory: Directory, edit groups
       find.subject = :person(person, mention.as_form_of(person, directory))
       find.is_settled = true
     } else {
+      // A group has no repeats, so it has nobody or two different people.
+      spec people = groups.all.key_at(group)
+      prove people.is_empty()
+        or (people[0] != people[1] and people.has(people[0]) and people.has(people[1]))
+      prove every person: Size { not is_only_one(directory, cast, old finds, mention, person) }
       find.subject = :several_present(group)
     }
   }
@@ -51,8 +90,18 @@ fn settle(edit finds: [Find], cast: Set<Size>, directory: Directory, edit groups
 fn company_of(finds: [Find], cast: Set<Size>, directory: Directory) -> Company {
   from cast, directory
 
+  claim identical(result.directory, directory)
+  claim every person: Size {
+    result.includes(person) == is_present(directory, cast, finds, person)
+  }
+
   var company = Company(directory, cast)
-  for find in finds {
+  for at, find in finds {
+    invariant identical(company.directory, directory) and identical(company.cast, cast)
+    invariant every person: Size {
+      company.includes(person) == is_present(directory, cast, finds[..at], person)
+    }
+
     if find.subject is :person(_, mention) | :several_people(mention) {
       company.admit(mention.readings)
     }

@@ -7,7 +7,7 @@ part promises, rewriting, saving, settling
 
 import json { Json }
 import random { Rng }
-import ./internal/casts { Company, Groups }
+import ./internal/casts { Company, Groups, brings }
 import ./internal/checks
 import ./internal/directory { Directory, has_every_form, lists_every_form }
 import ./internal/forms
@@ -166,7 +166,7 @@ pub fn rewrite(documents: [Text], listing: Listing, pool: Pool, take earlier: Ma
   claim if succeeds { result.documents.size == documents.size }
   claim if succeeds {
     every index, document in documents {
-      result.rewrites(index, document, Set.of(listing.ordinary_words))
+      result.rewrites(index, document, Set(), Set.of(listing.ordinary_words))
     }
   }
 
@@ -183,10 +183,33 @@ pub fn rewrite_with_casts(
   pool: Pool,
   take earlier: Mapping,
 ) -> Batch fails Problem | CastProblem {
+  claim if succeeds {
+    result.mapping.keeps(old earlier) and result.mapping.records(listing)
+  }
+
+  claim if succeeds {
+    numbers.stay_valid(result.mapping.ledger, (old earlier).ledger, result.mapping.templates)
+  }
+
+  // Each document is rewritten by its own cast, and no other.
+  claim if succeeds { result.documents.size == documents.size }
+  claim if succeeds {
+    every index, document in documents {
+      result.rewrites_with_cast(index, document, Set.of(listing.ordinary_words))
+    }
+  }
+
   var mapping = earlier
   mapping.list(listing)
   all_casts = mapping.casts_of(documents)
-  rewrite_listed(documents.map(document => document.text), all_casts, listing, pool, mapping)
+  batch =
+    rewrite_listed(documents.map(document => document.text), all_casts, listing, pool, mapping)
+  prove every index, document in documents {
+    batch.mapping.directory.is_cast(document.cast, all_casts[index])
+      and batch.rewrites(index, document.text, all_casts[index], Set.of(listing.ordinary_words))
+  }
+
+  batch
 }
 
 // `listed` already has the listing in it.
@@ -197,12 +220,27 @@ fn rewrite_listed(
   pool: Pool,
   take listed: Mapping,
 ) -> Batch fails Problem {
+  proved require all_casts.size == documents.size
+
+  claim if succeeds { result.mapping.only_adds_to_ledger(old listed) }
+  claim if succeeds {
+    numbers.stay_valid(result.mapping.ledger, (old listed).ledger, result.mapping.templates)
+  }
+
+  claim if succeeds { result.documents.size == documents.size }
+  claim if succeeds {
+    every index, document in documents {
+      result.rewrites(index, document, all_casts[index], Set.of(listing.ordinary_words))
+    }
+  }
+
   var mapping = listed
 
   // All the originals are found before any stand-in is chosen, so that none can be chosen as one.
   var pool_names = Sightings(pool.given_names + pool.family_names)
   ordinary_words = Set.of(listing.ordinary_words)
   var finds = mapping.find_in(documents, ordinary_words, edit pool_names)
+  spec found = finds
   groups = settle_all(edit finds, all_casts, mapping.directory)
 
   var rng = pool.generator(mapping.ledger.stand_ins.size)
@@ -227,8 +265,20 @@ fn rewrite_listed(
   (masked, left_alone) = report.entries(mapping.directory, groups)
   settled = report.settled_entries(mapping.directory)
   batch = Batch { documents: rewritten, mapping, masked, left_alone, settled }
-  prove every index, document in documents { batch.rewrites(index, document, ordinary_words) } by {
-    rewrites_by(batch, report, index, document, ordinary_words, finds[index], replacements[index])
+  prove every index, document in documents {
+    batch.rewrites(index, document, all_casts[index], ordinary_words)
+  } by {
+    rewrites_by(
+      batch,
+      report,
+      index,
+      document,
+      all_casts[index],
+      ordinary_words,
+      found[index],
+      finds[index],
+      replacements[index],
+    )
   }
 
   batch

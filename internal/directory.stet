@@ -46,6 +46,11 @@ pub type Directory {
   // Everyone is recorded under every form of their name.
   claim every person in @entries { @has_indexed(person) }
 
+  // A reading's people and a person's readings say the same thing.
+  claim every reading: Size, person: Size {
+    @includes(reading, person) == @has_reading(person, reading)
+  }
+
 pub spec fn Directory.has_indexed(self, person: Person) -> Bool {
   if person.forms() returns all and person.identity() returns identity {
     @positions.get(identity) is some(position)
@@ -59,8 +64,25 @@ pub spec fn Directory.may_mean(self, key: Text, position: Size) -> Bool {
     and any reading in readings { @includes(reading, position) }
 }
 
-spec fn Directory.includes(self, reading: Size, position: Size) -> Bool {
+pub spec fn Directory.includes(self, reading: Size, position: Size) -> Bool {
   reading < @readings.size and @readings[reading].people.has(position)
+}
+
+// Says that a mention with these readings could mean the person at `position`.
+pub spec fn Directory.could_mean(self, readings: [Size], position: Size) -> Bool {
+  any reading in readings { @includes(reading, position) }
+}
+
+// Says that `cast` has the position of each of these entries, and no other.
+pub spec fn Directory.is_cast(self, entries: [Person], cast: Set<Size>) -> Bool {
+  (every entry in entries {
+    if @position(entry) returns found { found is some(person) and cast.has(person) }
+  })
+    and (every person in cast {
+      any entry in entries {
+        if @position(entry) returns found { found == person }
+      }
+    })
 }
 
 // Says that nobody in `earlier` has been dropped or moved.
@@ -126,6 +148,8 @@ pub fn Directory.add(edit self, person: Person) -> List<Text>? {
 // Takes in an entry's names. Returns the forms that they make together with earlier entries' names,
 // as a nickname from one does with a former surname from another.
 fn Member.add_names(edit self, entry: Person) -> List<Form> {
+  claim @readings == old @readings
+
   known = @nicknames.size + @other_family_names.size
   for name in entry.nicknames { @nicknames.push_unique(name) }
   for name in entry.other_family_names { @other_family_names.push_unique(name) }
@@ -176,6 +200,8 @@ pub fn Directory.sole_person(self, readings: [Size]) -> Size? {
 
 // Returns everyone whom these readings could mean, in the order that they were listed.
 pub fn Directory.people(self, readings: [Size]) -> List<Size> {
+  claim every person: Size { result.has(person) == @could_mean(readings, person) }
+
   var people = readings.flat_map(reading => copy @readings[reading].people).sorted()
   people.dedup()
   people
@@ -187,11 +213,15 @@ pub fn Directory.labels(self, people: [Size]) -> List<Text> {
 
 // A person has few readings, where a reading can have thousands of people.
 pub fn Directory.has_reading(self, person: Size, reading: Size) -> Bool {
-  @members[person].readings.has(reading)
+  person < @members.size and @members[person].readings.has(reading)
 }
 
 // Returns the people whom two readings could both mean.
 pub fn Directory.people_of_both(self, a: Size, b: Size) -> List<Size> {
+  claim every person: Size {
+    result.has(person) == (@includes(a, person) and @includes(b, person))
+  }
+
   (rarer, other) = if @readings[a].people.size <= @readings[b].people.size {
     (a, b)
   } else {

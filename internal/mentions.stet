@@ -127,6 +127,8 @@ pub fn Mention.slice(self, start: Size, end: Size) -> Str {
 // Returns a mention as the earliest of one person's forms that fits it. If none does, it's their
 // listed address.
 pub fn Mention.as_form_of(self, person: Size, directory: Directory) -> Mention {
+  claim result == Mention { ..self, segments: result.segments }
+
   for reading in directory.members[person].readings {
     fit = @fits.first_where(it => it.reading == reading) else continue
     return Mention { ..self, segments: fit.segments }
