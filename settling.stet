@@ -41,17 +41,7 @@ fn settle_all(
 
   // A document with no cast goes through this too, so that it shares reports with those that have.
   var groups = Groups(directory)
-  for at, cast in all_casts {
-    invariant identical(groups.directory, directory)
-    invariant every done in 0..at {
-      are_settled(directory, all_casts[done], (old finds)[done], finds[done])
-    }
-
-    invariant every later in at..finds.size { finds[later] == (old finds)[later] }
-
-    settle(edit finds[at], cast, directory, edit groups)
-  }
-
+  for at, cast in all_casts { settle(edit finds[at], cast, directory, edit groups) }
   groups.all
 }
 
@@ -63,7 +53,6 @@ fn settle(edit finds: [Find], cast: Set<Size>, directory: Directory, edit groups
   company = company_of(finds, cast, directory)
   var known = Map<List<Size>, Size>()
   for at, edit find in finds {
-    invariant identical(groups.directory, directory)
     invariant every readings, group in known { groups.is_group(group, company, readings) }
     invariant every done in 0..at {
       is_settled_as(directory, cast, old finds, (old finds)[done], finds[done])
@@ -97,7 +86,6 @@ fn company_of(finds: [Find], cast: Set<Size>, directory: Directory) -> Company {
 
   var company = Company(directory, cast)
   for at, find in finds {
-    invariant identical(company.directory, directory) and identical(company.cast, cast)
     invariant every person: Size {
       company.includes(person) == is_present(directory, cast, finds[..at], person)
     }

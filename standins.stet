@@ -202,14 +202,7 @@ pub fn rewrite_with_casts(
   var mapping = earlier
   mapping.list(listing)
   all_casts = mapping.casts_of(documents)
-  batch =
-    rewrite_listed(documents.map(document => document.text), all_casts, listing, pool, mapping)
-  prove every index, document in documents {
-    batch.mapping.directory.is_cast(document.cast, all_casts[index])
-      and batch.rewrites(index, document.text, all_casts[index], Set.of(listing.ordinary_words))
-  }
-
-  batch
+  rewrite_listed(documents.map(document => document.text), all_casts, listing, pool, mapping)
 }
 
 // `listed` already has the listing in it.

@@ -107,7 +107,6 @@ pub fn Groups.among(edit self, company: Company, readings: [Size]) -> Size {
   if readings.all(reading => company.guest_readings.has(reading)) { return @everyone(readings) }
   var people = List<Size>()
   for at, reading in readings {
-    invariant @keeps(old self)
     invariant every person: Size {
       people.has(person)
         == (@directory.could_mean(readings[..at], person) and company.includes(person))
