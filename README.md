@@ -52,6 +52,44 @@ A `Person` has `given`, `middle` and `family` names, and may have `nicknames`, `
 
 Each person who is mentioned uses up a given name and a family name from the pool, and a second given name if they have a middle name. Pool names that have a listed name among their words, or that occur in the batch, are passed over.
 
+## Casts
+A short form is judged against everyone who was ever listed, so a long list masks nearly every "Hi Ann". If you know who takes part in each document, give it a cast, and call `rewrite_with_casts`.
+
+```stet
+import local/standins { Document, Listing, Mapping, Person, Pool }
+
+fn main() {
+  smith = Person { given: "Ann", family: "Smith" }
+  jones = Person { given: "Ann", family: "Jones" }
+  pool = Pool { given_names: ["Mira", "Ines"], family_names: ["Varga", "Holt"], random_numbers: [1] }
+  documents = [
+    Document { text: "Hi Ann.", cast: [smith] },
+    Document { text: "Hi Ann.", cast: [jones] },
+    Document { text: "Hi Ann. Your sister Ann Jones paid.", cast: [smith] },
+  ]
+
+  listing = Listing { people: [smith, jones] }
+  batch = standins.rewrite_with_casts(documents, listing, pool, Mapping.new())
+  for document in batch.documents { Console.print(document) }
+  for settled in batch.settled { Console.print("{settled.text}: taken for {settled.person}") }
+  for masked in batch.masked { Console.print("{masked.text}: {masked.reason}") }
+}
+```
+```
+Hi Mira.
+Hi Ines.
+Hi [name]. Your sister Ines Varga paid.
+Ann: taken for Ann Smith
+Ann: taken for Ann Jones
+Ann: could mean Ann Smith or Ann Jones
+```
+
+The people present in a document are its cast and its guests. If a mention could mean nobody in the cast, everyone whom it could mean is a guest, throughout that document, as Ann Jones is in the third. A mention of any form that could mean just one person who is present is theirs. One that could mean several of them is masked, and each different set of people gets its own report. The other reasons for a mask count everyone who is listed, present or not.
+
+**A cast can be wrong or incomplete.** If the customer Ann Smith writes of another Ann by her given name alone, that "Ann" gets Ann Smith's stand-in. The name is still hidden, but the transcript now says that they're one person. So **read `batch.settled` before you share.** It has each mention that got a stand-in but would have been ambiguous without a cast, with one entry for each text and person, in order of first place. It holds originals, like the other reports.
+
+A cast's entry has to be the same person as one that's listed, in this batch or an earlier one, so give it the same names and `id`. Otherwise the batch fails with a `CastProblem`, which has the positions of the document and the entry. A cast lists nothing, isn't saved, and never changes which text is a mention. An empty one is the same as none.
+
 ## Numbers
 In a `Shape`'s pattern, `#` is a digit, `@` a letter and `*` either. Letters and digits stand for themselves, and are kept. Anything else marks a place where a number may have spaces, dashes, dots or slashes, or nothing. The `check` is `:luhn`, `:iban`, `:ean`, `:aba`, `:mod11` or, by default, `:unchecked`.
 
@@ -74,7 +112,7 @@ Where no stand-in would be safe, the document gets `[name]` or `[number]`, and `
 
 | Reason | The text |
 |-|-|
-| `:ambiguous(people)` | could mean any of these people |
+| `:ambiguous(people)` | could mean any of these people, who are all present |
 | `:stand_in_is_listed` | would become a real name, handle or number, usually one that was listed in a later batch |
 | `:stand_in_is_taken` | would become someone else's short form, usually their initials |
 | `:contains_name` | is a handle with a listed name inside it, such as smithfamily@, or a listed address such as info@ that's joined to other text |
@@ -82,23 +120,24 @@ Where no stand-in would be safe, the document gets `[name]` or `[number]`, and `
 
 Everyday words such as "will", "bill" and "PM" aren't taken for names when they stand alone. They stay in the document, so **read `batch.left_alone` before you share it.** `Listing.ordinary_words` replaces that list, which is `standins.english_words`. With `[]`, every such word is replaced.
 
-`rewrite` fails with a `Problem` if the listing or the pool is malformed, or if the pool or a shape has no free stand-in left. Your mapping is then as it was. `Mapping.from_json` fails with `DamagedMapping` if a stand-in is shared, or a number's has the wrong shape or check digit.
+A batch fails with a `Problem` if the listing or the pool is malformed, or if the pool or a shape has no free stand-in left. Your mapping is then as it was. `Mapping.from_json` fails with `DamagedMapping` if a stand-in is shared, or a number's has the wrong shape or check digit.
 
 ## What it doesn't find
 People who aren't listed, misspellings, inflections (Петрова for Петров), a name inside a longer word of prose, a one-letter name by itself, and encoded text. List the variants that you know of. Part of a number, such as a card's last four digits, isn't looked for. Dots, slashes, line breaks and longer gaps only count where the pattern has a break, and so do spaces and dashes in a number that the table above leaves out. So give a pattern every break that people may write. Addresses, dates and other details that can identify someone stay, and so does an email address's domain, apart from listed names in it.
 
 ## What's proved, and what's tested
-Texts are compared without case, accents or separators. The proofs are about calls that return: that `rewrite` accepts a good batch, and doesn't panic, is only tested. promises.stet defines the terms of its claims.
+Texts are compared without case, accents or separators. The proofs are about calls that return: that a good batch is accepted, and doesn't panic, is only tested. promises.stet defines the terms of its claims.
 
-**Proved of `rewrite`:**
+**Proved of `rewrite` and `rewrite_with_casts`:**
 - It never drops or changes a stand-in in the mapping, or forgets a person, a shape or a real number.
 - Everyone and everything in the listing is recorded, and so is each number that's found in the batch.
-- Each document's finds are those of a search that knows every number in the returned mapping, even one that was found further on.
+- Each document's finds are those of a search that knows every number in the returned mapping, even one that was found further on. No cast changes where they are, or which words are left alone.
 - Each document that it returns is the original with just the finds replaced, and every other byte as it was. No mention or number that the searches turn up is left out of the finds, unless it's inside another.
 - A find that's linked to a person or a number gets that one's stand-in from the mapping. What's written isn't a recorded original, and belongs to that person or number alone, then and in later batches. If it would clash, alone or with the rest of its handle, it's masked, and not otherwise.
 - If a number fits any listed shapes that have a check, and passes, then a stand-in that's newly given to it fits and passes one of those.
-- A mention isn't linked to a person if a reading that it matched is recorded for anyone else.
-- Each mask, and each word that's left alone, is in a report with its text and its place.
+- A mention isn't linked to a person if a reading that it matched is recorded for anyone else who is present in its document. With no cast, that's anyone else at all.
+- If a mention is ambiguous, and a cast leaves just one person present whom it could mean, it's linked to them. A document's cast is just the people whom its own entries match, and no other document's cast counts.
+- Each mask, and each word that's left alone, is in a report with its text and its place. So is each stand-in that a cast settled, with its person.
 
 **Proved of every mapping,** even one that's read from JSON:
 - No two people or numbers have the same stand-in, or the same part of one.
@@ -110,14 +149,15 @@ Texts are compared without case, accents or separators. The proofs are about cal
 **Checked at run time:** check digits are found by trying them until the check passes, and a saved stand-in is checked as it's read. A number that's written into a document is checked to read as its stand-in, and the finds are checked to be in order.
 
 **Only tested,** which is where the proofs stop:
-- Which entries are one person. The proofs about different people start from that.
+- Which entries are one person, in a listing or a cast, and the positions in a `CastProblem`. The proofs about different people start from that.
 - Which forms a name has, including those that mix two entries for someone, which text matches them or a shape, and which words are ordinary. So it's tests that say that no listed name stays, nor any known number however it's grouped, that a shared form matches everyone it could mean, and that any other form is linked and not masked.
 - That a listed address's generic mailbox, such as info, is recorded as real.
-- Writing a stand-in in a mention's form, or with a number's separators, what the rest of a handle is, and what counts as case, an accent or a separator.
+- Writing a stand-in in a mention's form (the settled person's own, if it's shared), or with a number's separators, what the rest of a handle is, and what counts as case, an accent or a separator.
 - Which shape is used, where several qualify.
 - Reading a pattern, and the check digit formulas, against published numbers and a second version.
-- Whom an `:ambiguous` report names, and that the reports have nothing extra.
+- Whom an `:ambiguous` report names, how the reports are grouped and ordered, and that they have nothing extra.
+- That someone who is only present uses up no pool name.
 - Which pool names are passed over, that all of the pool's random numbers count, and that a name is drawn without regard to the real one, apart from avoiding clashes.
 - That a saved mapping reads back with all that it had.
 
-tests/people_model.tests, tests/numbers_model.tests and tests/regrouped_model.tests work out every byte and report of generated batches by models that share no code with the package. tests/rules.tests tries a crowded world and odd text. test/large.stet rewrites 10 MB for 50,000 listed people, which takes about two seconds and 450 MB, and then does so again with a regrouped number in each document.
+tests/people_model.tests, tests/numbers_model.tests and tests/regrouped_model.tests work out every byte and report of generated batches by models that share no code with the package. tests/rules.tests tries a crowded world and odd text. test/large.stet rewrites 10 MB for 50,000 listed people, which takes about two seconds and 450 MB, and then does so again with a cast on each document, which takes about as long, and with a regrouped number in each.

@@ -238,3 +238,21 @@ test "settled initials are still masked if their stand-in is someone else's" {
   expect masks(batch) == [("A.S", :stand_in_is_taken)]
   expect taken_for(batch) == [("A.S", "Amy Soto")]
 }
+
+test "the example in README.md comes out as it's shown" {
+  pool = Pool {
+    given_names: ["Mira", "Ines"],
+    family_names: ["Varga", "Holt"],
+    random_numbers: [1],
+  }
+
+  documents = [
+    starring("Hi Ann.", [ann]),
+    starring("Hi Ann.", [ann_jones]),
+    starring("Hi Ann. Your sister Ann Jones paid.", [ann]),
+  ]
+  batch = first(documents, [ann, ann_jones], pool)
+  expect batch.documents == ["Hi Mira.", "Hi Ines.", "Hi [name]. Your sister Ines Varga paid."]
+  expect taken_for(batch) == [("Ann", "Ann Smith"), ("Ann", "Ann Jones")]
+  expect masks(batch) == [("Ann", :ambiguous(["Ann Smith", "Ann Jones"]))]
+}
