@@ -206,9 +206,7 @@ fn subject_of(
 
   if ordinary.is_word(passage, mention, ordinary_words) { return :ordinary_word }
   person = directory.sole_person(mention.readings) else return :several_people(mention)
-
-  // A batch keeps every mention until it's written, and only a shared one needs its fits.
-  :person(person, Mention { ..mention, fits: [] })
+  :person(person, mention)
 }
 
 // Puts finds in order. One that's inside an earlier one, as a number may be inside a name, is

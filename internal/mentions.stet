@@ -31,6 +31,7 @@ pub data Mention {
   readings: List<Size>,
   segments: List<Segment>,
   // People may divide it differently, since "Lee" can be one's given name and another's surname.
+  // This is empty if `segments` is right for everyone.
   fits: List<Fit>,
   is_handle: Bool,
   // The keys of the rest of the handle, before and after the mention, such as the 88 of "ann88".
@@ -129,6 +130,7 @@ pub fn Mention.slice(self, start: Size, end: Size) -> Str {
 pub fn Mention.as_form_of(self, person: Size, directory: Directory) -> Mention {
   claim result == Mention { ..self, segments: result.segments }
 
+  if @fits.is_empty() { return self }
   for reading in directory.members[person].readings {
     fit = @fits.first_where(it => it.reading == reading) else continue
     return Mention { ..self, segments: fit.segments }
@@ -232,7 +234,9 @@ fn Search.listed_address(self, first: Size) -> Match? {
   }
 
   // Several people may have listed the address, and it may be made from any one's name.
-  fits = @mention(first, end, @directory.readings_by_key.get(key) else [])?.fits else []
+  is_shared = @directory.sole_person([reading]) is none
+  names: [Size] = if is_shared { @directory.readings_by_key.get(key) else [] } else { [] }
+  fits = @fits(first, @mention(first, end, names)?.readings else [])
   text = @passage.slice(first, end)
   mention = Mention { span, text, readings: [reading], segments, fits, is_handle: true }
   Match { mention, end }
@@ -266,23 +270,34 @@ fn Search.was_listed_with(self, mention: Mention, at: Size) -> Bool {
 
 fn Search.mention(self, first: Size, end: Size, candidates: [Size]) -> Mention? {
   if @splits_number[first] or @splits_number[end] { return none }
-  var fits = List<Fit>()
+  var readings = List<Size>(), first_segments = List<Segment>()
   for reading in candidates {
     segments = @segments(first, @directory.pieces(reading)) else continue
-    if @is_plausible(first, end, segments) { fits.push(Fit { reading, segments }) }
+    if not @is_plausible(first, end, segments) { continue }
+    if readings.is_empty() { first_segments = segments }
+    readings.push(reading)
   }
 
-  if fits.is_empty() { return none }
+  if readings.is_empty() { return none }
+  fits: List<Fit> = if readings.size > 1 { @fits(first, readings) } else { [] }
   is_handle = @is_in_handle(first, end)
   Mention {
     span: @passage.span(first, end),
     text: @passage.slice(first, end),
-    readings: fits.map(fit => fit.reading),
-    segments: fits[0].segments,
+    readings,
+    segments: first_segments,
     fits,
     is_handle,
     rest_of_handle: if is_handle { @rest_of_run(first, end) } else { ("", "") },
   }
+}
+
+fn Search.fits(self, first: Size, readings: [Size]) -> List<Fit> {
+  readings.map(reading => Fit {
+    reading,
+    segments: @segments(first, @directory.pieces(reading))
+      else panic("a mention's readings fit it"),
+  })
 }
 
 // A run that's too long to be anyone's handle is left out, since it may hold many mentions.
