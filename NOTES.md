@@ -1,7 +1,7 @@
 # Notes
 
 ## Open questions about the spec
-None.
+1. **May two numbers' endings read alike?** Two stand-ins can end in the same four digits. The ticket on endings would write both, but an ending is a short form, so rule 2 forbids it. For now, the first number to use those digits keeps them, and the other's ending is masked and reported. So is an ending that would become a real number or handle, by rule 3.
 
 ## Rules that must always hold
 1. A person or a number keeps the same stand-in, in every document and every later batch, however it's written.
@@ -13,6 +13,8 @@ None.
 7. A known number of six or more letters and digits never stays in a document unreported because of single spaces or dashes in it, whatever the order of the documents.
 8. A cast never leaves in a name that would be hidden without it, and never changes whom a mention in another document is taken for.
 9. A person has one stand-in, which is theirs alone and is nobody's real name, whatever the casts.
+10. An ending that's rewritten agrees with its number's stand-in, in every document and every later batch, whatever their order.
+11. Four digits with no cue before them are never taken for an ending.
 
 ## Other rules that a user would notice
 - A later batch can list a real name or number that is already someone's stand-in. The mapping keeps the stand-in, and each form of it that equals an original is masked and reported from then on. Listing everyone, and every known number, in the first batch avoids it.
@@ -53,3 +55,9 @@ None.
 - A saved mapping is refused unless each number fits one of its shapes, and its stand-in is valid for a shape that the number fits. Which shape was used isn't saved, so any of those will do.
 - `:iban` keeps the IBAN's own two check digits valid, and not a country's further checks inside it.
 - An invented number is only known not to be one that was listed or found. It may be some stranger's.
+- A cue's words are whole if no letter or digit touches them, so "cardEnding" isn't one. They have one space between them. Any kind of space will do, but not a tab or a line break. As elsewhere, accents are ignored, and the digits can be of any script.
+- An ending is masked from the batch in which a second number that ends that way becomes known.
+- A report on an ambiguous ending names the numbers in capitals, in the order that they became known.
+- A number whose ending is in the batch where it gets its stand-in is given one whose last four digits are free, if a hundred draws find one. Other numbers' stand-ins are chosen without regard to their endings.
+- A number that gets its stand-in from its ending alone counts as found by the shape that it fits with the most fixed letters and digits, or the first of those.
+- Four digits that are part of one of the caller's ordinary words are left alone and reported with it, even after a cue.
