@@ -1,0 +1,49 @@
+// Finds endings, which are a number's last four digits after a cue, as in "ending in 1111".
+
+import ./words { Passage, Span }
+
+const ending_size = 4
+
+// `digits` is a key, so it has 0 to 9 whatever the text's script.
+pub data Ending { span: Span, digits: Text }
+
+// Endings come back in the order of the text, whether or not any number ends that way.
+pub fn find(passage: Passage) -> List<Ending> {
+  var found = List<Ending>()
+  for at, word in passage.words {
+    if word.kind == :digits
+        and word.key.size == ending_size
+        and not touches_previous(passage, at + 1)
+        and follows_cue(passage, at) {
+      found.push(Ending { span: passage.span(at, at + 1), digits: word.key })
+    }
+  }
+
+  found
+}
+
+fn follows_cue(passage: Passage, at: Size) -> Bool {
+  gap = passage.gap_before(at)
+  if gap.cut_last('*') is (before, some(after)) {
+    return before.ends_with("*") and (after.is_empty() or words.is_one_space(after))
+  }
+
+  first = whole_word_before(passage, at) else return false
+  key = passage.key(first, at)
+  if key != "in" { return key == "ending" }
+  whole_word_before(passage, first) is some(verb) and passage.key(verb, first) is "ending" | "ends"
+}
+
+// If there's one space before word `at`, returns the first of the words that are run together
+// before it. A passage divides "eNDING" and "pEnding" at the capital, but a cue ignores case.
+fn whole_word_before(passage: Passage, at: Size) -> Size? {
+  if at == 0 or passage.words[at - 1].kind != :letters { return none }
+  if not words.is_one_space(passage.gap_before(at)) { return none }
+  var first = at - 1
+  while touches_previous(passage, first) { first -= 1 }
+  first
+}
+
+fn touches_previous(passage: Passage, at: Size) -> Bool {
+  0 < at < passage.words.size and passage.gap_before(at).is_empty()
+}
