@@ -122,8 +122,8 @@ spec fn is_only_one(
   }
 }
 
-// Says that each find that didn't get a stand-in, or only got one by a cast, is in a report, with
-// its text and its place.
+// Says that each find that was masked or left alone, or only got a stand-in by a cast, is in a
+// report, with its text and its place.
 spec fn Batch.reports(
   self,
   index: Size,
@@ -145,13 +145,14 @@ spec fn Batch.reports(
         entry.text == original and entry.places.has(place) and explains(entry.reason, cause)
       }
       :unchanged => any entry in @left_alone { entry.text == original and entry.places.has(place) }
+      :ignored => true
     }
   }
 }
 
 spec fn explains(reason: Reason, cause: Cause) -> Bool {
   match cause {
-    :ambiguous(_) | :among(_) => reason is :ambiguous(_)
+    :ambiguous(_) | :among(_) | :shared_ending(_) => reason is :ambiguous(_)
     :other(other) => reason == other
   }
 }
@@ -188,6 +189,7 @@ spec fn Report.has(
     }
     :mask(cause) => @masks.get((original, cause)) is some(places) and places.has(place)
     :unchanged => @words.get(original) is some(places) and places.has(place)
+    :ignored => true
   }
 }
 
@@ -342,6 +344,7 @@ spec fn is_approved(
     :ordinary_word => replacement is :unchanged
     :buried_name => replacement is :mask(:other(:contains_name))
     :scrap => replacement is :mask(:other(:overlaps_number))
+    :ending(_) => replacement is not :unchanged
   }
 }
 
@@ -397,12 +400,12 @@ spec fn spliced(document: Text, finds: [Find], replacements: [Replacement], coun
   last = finds[count - 1]
   shown: [u8] = match replacements[count - 1] {
     :stand_in(text) => text.bytes
-    :mask(_) => if last.subject is :number(_, _) | :scrap {
+    :mask(_) => if last.subject is :number(_, _) | :scrap | :ending(_) {
       "[number]".bytes
     } else {
       "[name]".bytes
     }
-    :unchanged => between(document, last.span.start, last.span.end)
+    :unchanged | :ignored => between(document, last.span.start, last.span.end)
   }
 
   spliced(document, finds, replacements, count - 1)

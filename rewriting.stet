@@ -21,11 +21,18 @@ type Subject =
   | buried_name
   | number(key: Text, template: Size)
   | scrap
+  // Four digits after a cue. Which numbers they could mean is only known after every search.
+  | ending(digits: Text)
 
-type Replacement = stand_in(Text) | mask(Cause) | unchanged
+// Text that's `unchanged` is reported as left alone, and text that's `ignored` isn't.
+type Replacement = stand_in(Text) | mask(Cause) | unchanged | ignored
 
 // A common name can mean thousands of people, so they're only named once, for the report.
-type Cause = ambiguous(readings: List<Size>) | among(group: Size) | other(Reason)
+type Cause =
+  | ambiguous(readings: List<Size>)
+  | among(group: Size)
+  | shared_ending(digits: Text)
+  | other(Reason)
 
 type Report {
   masks: Map<(Text, Cause), List<Place>> = Map(),
@@ -40,7 +47,7 @@ fn Find.settled_for(self) -> Size? {
 table mask_for(subject: Subject) -> Str {
   :person(_, _) or :several_people(_) or :several_present(_) => "[name]"
   :ordinary_word or :buried_name                             => "[name]"
-  :number(_, _) or :scrap                                    => "[number]"
+  :number(_, _) or :scrap or :ending(_)                      => "[number]"
 }
 
 // Returns what has to be hidden in each document. Their numbers are listed as real, and the pool's
@@ -182,6 +189,9 @@ fn scan(
 
   finds += found.scraps.map(span => Find { span, subject: :scrap })
   finds += buried.map(span => Find { span, subject: :buried_name })
+
+  // These come last, so that one that's all or part of any other find is dropped.
+  finds += endings.find(passage).map(it => Find { span: it.span, subject: :ending(it.digits) })
   Scan {
     finds: merged(finds),
     numbers: found.numbers.map(number => number.key),
@@ -228,7 +238,19 @@ fn merged(take finds: List<Find>) -> List<Find> {
   kept
 }
 
-fn Mapping.assign_numbers(edit self, finds: [List<Find>], edit rng: Rng) fails Problem {
+fn endings_in(finds: [List<Find>]) -> Set<Text> {
+  var all_digits = Set<Text>()
+  for in_document in finds {
+    for find in in_document {
+      if find.subject is :ending(digits) { all_digits.add(digits) }
+    }
+  }
+
+  all_digits
+}
+
+fn Mapping.assign_numbers(edit self, finds: [List<Find>], meanings: Meanings, edit rng: Rng)
+    fails Problem {
   proved require every in_document in finds {
     every find in in_document {
       if find.subject is :number(_, _) { find.subject.is_sound(@directory, @templates) }
@@ -241,11 +263,27 @@ fn Mapping.assign_numbers(edit self, finds: [List<Find>], edit rng: Rng) fails P
     for find in in_document {
       :number(key, found_by) = find.subject else continue
       if @ledger.stand_ins.has(:number(key)) { continue }
-      at = numbers.template_for(key, found_by, @templates)
-      if not numbers.assign(edit @ledger, key, @templates[at], edit rng) {
-        fail :numbers_used_up(@templates[at].shape.pattern)
-      }
+      @assign_number(key, found_by, edit rng)
     }
+  }
+
+  // These come last, so that a number that's also written in full gets the shape that found it.
+  for _, keys in meanings {
+    if keys.size != 1 { continue }
+    key = keys.key_at(0)
+    if @ledger.stand_ins.has(:number(key)) { continue }
+    @assign_number(key, numbers.closest_template(key, @templates), edit rng)
+  }
+}
+
+fn Mapping.assign_number(edit self, key: Text, found_by: Size, edit rng: Rng) fails Problem {
+  proved require shapes.is_described(key, found_by, @templates)
+
+  claim @only_assigns(old self) and numbers.stay_valid(@ledger, old @ledger, @templates)
+
+  at = numbers.template_for(key, found_by, @templates)
+  if not numbers.assign(edit @ledger, key, @templates[at], edit rng) {
+    fail :numbers_used_up(@templates[at].shape.pattern)
   }
 }
 
@@ -305,6 +343,7 @@ fn Mapping.replacements(
   edit self,
   documents: [Text],
   finds: [List<Find>],
+  meanings: Meanings,
 ) -> List<List<Replacement>> {
   proved require finds.size == documents.size
 
@@ -319,7 +358,7 @@ fn Mapping.replacements(
     }
 
     spec before = @ledger
-    all.push(@replacements_in(document, finds[at]))
+    all.push(@replacements_in(document, finds[at], meanings))
     prove every done in 0..at {
       are_approved(@ledger, documents[done], finds[done], all[done])
     } by {
@@ -330,13 +369,18 @@ fn Mapping.replacements(
   all
 }
 
-fn Mapping.replacements_in(edit self, document: Text, finds: [Find]) -> List<Replacement> {
+fn Mapping.replacements_in(
+  edit self,
+  document: Text,
+  finds: [Find],
+  meanings: Meanings,
+) -> List<Replacement> {
   claim @only_reserves(old self) and are_approved(@ledger, document, finds, result)
 
   var chosen = List<Replacement>()
   for at, find in finds {
     spec before = @ledger
-    replacement = @replacement(document[find.span.start..find.span.end], find.subject)
+    replacement = @replacement(document[find.span.start..find.span.end], find.subject, meanings)
     proof approvals_last(before, @ledger, document, finds[..at], chosen)
     chosen.push(replacement)
   }
@@ -344,7 +388,12 @@ fn Mapping.replacements_in(edit self, document: Text, finds: [Find]) -> List<Rep
   chosen
 }
 
-fn Mapping.replacement(edit self, original: Str, subject: Subject) -> Replacement {
+fn Mapping.replacement(
+  edit self,
+  original: Str,
+  subject: Subject,
+  meanings: Meanings,
+) -> Replacement {
   claim @only_reserves(old self) and is_approved(@ledger, original, subject, result)
   claim if subject is :several_people(mention) { result == :mask(:ambiguous(mention.readings)) }
   claim if subject is :several_present(group) { result == :mask(:among(group)) }
@@ -380,7 +429,24 @@ fn Mapping.replacement(edit self, original: Str, subject: Subject) -> Replacemen
     :ordinary_word => :unchanged
     :buried_name => :mask(:other(:contains_name))
     :scrap => :mask(:other(:overlaps_number))
+    :ending(digits) => ending_replacement(edit @ledger, original, digits, meanings[digits])
   }
+}
+
+// `keys` has the numbers that the ending could mean.
+fn ending_replacement(
+  edit ledger: Ledger,
+  original: Str,
+  digits: Text,
+  keys: Set<Text>,
+) -> Replacement {
+  if keys.is_empty() { return :ignored }
+  if keys.size > 1 { return :mask(:shared_ending(digits)) }
+  number = Original.number(keys.key_at(0))
+  stand_in = endings.last_four(ledger.stand_ins[number][0].key)
+  written = numbers.write_like(original, stand_in)
+  if words.key(written) != stand_in { panic("an ending reads as the key it was written from") }
+  approve(edit ledger, number, written)
 }
 
 // Every stand-in passes through here just as it will be written, since a short form can clash
@@ -418,7 +484,7 @@ fn write(document: Text, finds: [Find], replacements: [Replacement]) -> Text {
     match replacements[at] {
       :stand_in(text) => written.add(text)
       :mask(_) => written.add(mask_for(find.subject))
-      :unchanged => written.add(original)
+      :unchanged | :ignored => written.add(original)
     }
   }
 
@@ -451,6 +517,7 @@ fn Report.add(edit self, index: Size, document: Text, find: Find, replacement: R
     }
     :mask(cause) => @masks.get_or_insert((original, copy cause), []).push(place)
     :unchanged => @words.get_or_insert(original, []).push(place)
+    :ignored => {}
   }
 }
 
@@ -458,6 +525,7 @@ fn Report.entries(
   self,
   directory: Directory,
   groups: Set<List<Size>>,
+  meanings: Meanings,
 ) -> (List<Masked>, List<LeftAlone>) {
   claim @is_in(result.0, result.1)
 
@@ -466,6 +534,7 @@ fn Report.entries(
     reason: Reason = match cause {
       :ambiguous(readings) => :ambiguous(directory.labels(directory.people(readings)))
       :among(group) => :ambiguous(directory.labels(groups.key_at(group)))
+      :shared_ending(digits) => :ambiguous(meanings[digits].map(key => key.upper_ascii()))
       :other(other) => other
     }
 

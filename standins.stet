@@ -10,6 +10,7 @@ import random { Rng }
 import ./internal/casts { Company, Groups, brings }
 import ./internal/checks
 import ./internal/directory { Directory, has_every_form, lists_every_form }
+import ./internal/endings { Meanings }
 import ./internal/forms
 import ./internal/ledger { Alias, Ledger, Original }
 import ./internal/mentions { Mention }
@@ -84,7 +85,8 @@ pub data LeftAlone { text: Text, places: List<Place> }
 pub data Settled { text: Text, person: Text, places: List<Place> }
 
 pub type Reason =
-  // It could mean any of these people, who are all present in its document.
+  // It could mean any of these people, who are all present in its document. Or it's an ending, and
+  // could mean any of these numbers.
   | ambiguous(List<Text>)
   // Its stand-in has turned out to be a real name or number.
   | stand_in_is_listed
@@ -235,12 +237,13 @@ fn rewrite_listed(
   var finds = mapping.find_in(documents, ordinary_words, edit pool_names)
   spec found = finds
   groups = settle_all(edit finds, all_casts, mapping.directory)
+  meanings = endings.meanings(endings_in(finds), mapping.numbers)
 
   var rng = pool.generator(mapping.ledger.stand_ins.size)
-  mapping.assign_numbers(finds, edit rng)
+  mapping.assign_numbers(finds, meanings, edit rng)
   mapping.assign_names(finds, pool, pool_names.seen, edit rng)
 
-  replacements = mapping.replacements(documents, finds)
+  replacements = mapping.replacements(documents, finds, meanings)
   var rewritten = List<Text>(), report = Report {}
   for index, document in documents {
     invariant rewritten.size == index
@@ -255,7 +258,7 @@ fn rewrite_listed(
     report.add_all(index, document, finds[index], replacements[index])
   }
 
-  (masked, left_alone) = report.entries(mapping.directory, groups)
+  (masked, left_alone) = report.entries(mapping.directory, groups, meanings)
   settled = report.settled_entries(mapping.directory)
   batch = Batch { documents: rewritten, mapping, masked, left_alone, settled }
   prove every index, document in documents {

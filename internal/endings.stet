@@ -3,9 +3,13 @@
 import ./words { Passage, Span }
 
 const ending_size = 4
+const shortest_with_ending = 8
 
 // `digits` is a key, so it has 0 to 9 whatever the text's script.
 pub data Ending { span: Span, digits: Text }
+
+// The keys of the known numbers that each of a batch's endings could mean.
+pub type Meanings = Map<Text, Set<Text>>
 
 // Endings come back in the order of the text, whether or not any number ends that way.
 pub fn find(passage: Passage) -> List<Ending> {
@@ -21,6 +25,23 @@ pub fn find(passage: Passage) -> List<Ending> {
 
   found
 }
+
+// `known` has the keys of the real numbers.
+pub fn meanings(all_digits: Set<Text>, known: Set<Text>) -> Meanings {
+  var found = Meanings()
+
+  // A small batch with no endings shouldn't pay for a large mapping.
+  if all_digits.is_empty() { return found }
+  for digits in all_digits { found[digits] = Set() }
+  for key in known {
+    if key.size < shortest_with_ending { continue }
+    if edit found.get(last_four(key)) is some(keys) { keys.add(key) }
+  }
+
+  found
+}
+
+pub fn last_four(key: Str) -> Str { key[key.size - ending_size..] }
 
 fn follows_cue(passage: Passage, at: Size) -> Bool {
   gap = passage.gap_before(at)

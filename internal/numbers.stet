@@ -61,6 +61,17 @@ pub fn template_for(key: Text, found_by: Size, templates: [Template]) -> Size {
   templates.find_where(template => template.confirms(key)) else found_by
 }
 
+// Returns the position of the template that says the most about a number that no search has found.
+pub fn closest_template(key: Text, templates: [Template]) -> Size {
+  claim result < templates.size and templates[result].describes(key)
+
+  closest = templates.find_max_by(
+    template => (template.fits(key), template.slots.count(slot => slot is :fixed(_)))
+  )
+  if closest is some(at) and templates[at].fits(key) { return at }
+  panic("every known number fits a shape")
+}
+
 // Gives a number its stand-in. Returns false if every number of its shape is real or in use.
 pub fn assign(edit ledger: Ledger, key: Str, template: Template, edit rng: Rng) -> Bool {
   proved require template.describes(key)

@@ -1,0 +1,148 @@
+// A number's last four digits, after a cue.
+
+import standins { Batch, Document, Listing, Mapping, Masked, Person, Place, Shape }
+import ./helpers { ann, only, passes_luhn }
+
+const card = "4111 1111 1111 1111"
+const twin = "4000 0000 0006 1111"
+const card_shape = Shape { pattern: "4### #### #### ####", check: :luhn }
+
+fn cards(numbers: [Text]) -> Listing { Listing { shapes: [card_shape], numbers } }
+
+fn hide(documents: [Text], listing: Listing, take earlier: Mapping = Mapping.new()) -> Batch {
+  standins.rewrite(documents, listing, only("Mira", "Varga"), earlier)
+}
+
+fn reopened(batch: Batch) -> Mapping { Mapping.from_json(batch.mapping.to_json()) }
+
+test "an ending becomes the last four digits of its number's stand-in" {
+  batch = hide(["Paid with {card}, the card ending in 1111.", card], cards([]))
+  stand_in = batch.documents[1]
+  expect not stand_in.ends_with("1111")
+  expect batch.documents[0] == "Paid with {stand_in}, the card ending in {stand_in.last_bytes(4)}."
+  expect batch.masked.is_empty() and batch.left_alone.is_empty()
+}
+
+test "each cue works before the number is found, with or without casts" {
+  text = "Ending 1111, ENDS IN 1111, `**** **** **** 1111`, `**1111`"
+  batch = if each(false, true) {
+    documents = [Document { text, cast: [ann] }, Document { text: card, cast: [ann] }]
+    listing = Listing { ..cards([]), people: [ann] }
+    standins.rewrite_with_casts(documents, listing, only("Mira", "Varga"), Mapping.new())
+  } else {
+    hide([text, card], cards([]))
+  }
+
+  ending = batch.documents[1].last_bytes(4)
+  expect ending != "1111" and batch.documents[0] == text.replace("1111", ending)
+  expect batch.masked.is_empty() and batch.settled.is_empty()
+}
+
+test "a number that was only listed gets its stand-in from its ending, and keeps it" {
+  first = hide(["ending in 1111"], cards([card]))
+  later = hide([card, "ends in 1111"], Listing {}, reopened(first))
+  stand_in = later.documents[0]
+  ending = stand_in.last_bytes(4)
+  expect ending != "1111" and stand_in.starts_with("4") and passes_luhn(stand_in.replace(" ", ""))
+  expect first.documents == ["ending in {ending}"] and later.documents[1] == "ends in {ending}"
+}
+
+test "an ending that two numbers have is masked, even beside one of them" {
+  batch = hide(["{card}, ending in 1111", card], cards([card, twin]))
+  expect batch.documents[1] != card
+  expect batch.documents[0] == "{batch.documents[1]}, ending in [number]"
+  expect batch.masked == [
+    Masked {
+      text: "1111",
+      reason: :ambiguous(["4111111111111111", "4000000000061111"]),
+      places: [Place { document: 0, start: 31, end: 35 }],
+    },
+  ]
+}
+
+test "digits that aren't a known number's ending stay, unreported, and use up no stand-in" {
+  text = "ending in 2027; room 1111; pending 1111; ending in 11112; ending in 1111A; "
+    + "ending in 111; 2*1111"
+  batch = hide([text], cards([card]))
+  expect batch.documents == [text] and batch.masked.is_empty() and batch.left_alone.is_empty()
+  expect batch.mapping.to_json() == hide([], cards([card])).mapping.to_json()
+}
+
+test "only a number of eight or more letters and digits has an ending" {
+  listing = Listing {
+    shapes: [card_shape]
+      + ["########", "ZQ-####", "#######", "ACCT-####"].map(pattern => Shape { pattern }),
+    numbers: ["12345678", "ZQ-4321", "1235678", "ACCT-8642"],
+  }
+
+  batch = hide(["ending in 5678, ending in 4321, ending in 8642"], listing)
+  later = hide(["12345678", "ACCT-8642"], Listing {}, batch.mapping)
+  (plain, lettered) = (later.documents[0].last_bytes(4), later.documents[1].last_bytes(4))
+  expect plain != "5678" and lettered != "8642"
+  expect batch.documents == ["ending in {plain}, ending in 4321, ending in {lettered}"]
+}
+
+test "a whole number after a cue gets its own stand-in" {
+  listing = cards(["4000 0000 0000 4111"])
+  (batch, plain) = (hide(["ending in {card}"], listing), hide([card], listing))
+  expect batch.documents == ["ending in {plain.documents[0]}"] and batch.masked.is_empty()
+  expect batch.mapping.to_json() == plain.mapping.to_json()
+}
+
+test "digits that are a number, a scrap or part of a handle are treated as they are with no cue" {
+  (text, listing) = each(
+    ("1111", Listing { shapes: [Shape { pattern: "####" }] }),
+    ("1111 0000 0018", Listing { shapes: [Shape { pattern: "#### ####", check: :luhn }] }),
+    ("1111", Listing { people: [Person { ..ann, handles: ["1111"] }] }),
+    ("1111_sunny", Listing { people: [Person { ..ann, handles: ["1111_sunny"] }] }),
+  )
+
+  earlier = hide([], cards([card])).mapping
+  (batch, plain) = (hide(["** {text}"], listing, earlier), hide(["-- {text}"], listing, earlier))
+  expect not batch.documents[0].contains("1111")
+  expect batch.documents[0][2..] == plain.documents[0][2..] and batch.masked == plain.masked
+  expect batch.mapping.to_json() == plain.mapping.to_json()
+}
+
+test "an ending is masked once a later batch finds a second number that ends that way" {
+  first = hide([card, "**1111"], cards([]))
+  later = hide([card, "**1111", twin], Listing {}, reopened(first))
+  expect later.documents[..2] == [first.documents[0], "**[number]"]
+}
+
+test "a masked ending gives no stand-in, and its report has capitals and no separators" {
+  listing = Listing {
+    shapes: [Shape { pattern: "@@-######" }],
+    numbers: ["ZQ-001111", "ab 221111"],
+  }
+
+  batch = hide(["**1111", "ending 1111"], listing)
+  expect batch.masked.map(it => "{it.reason}") == ["could mean ZQ001111 or AB221111"]
+  expect batch.mapping.to_json() == hide([], listing).mapping.to_json()
+}
+
+test "the numbers in an old saved mapping count, and an ending keeps its style of digits" {
+  saved = `{"people":[],"shapes":[{"pattern":"########"}],`
+    + `"numbers":[{"original":"12345678","stand_in":"90210456"}]}`
+  batch = hide(["ends in 5678, **５６７８"], Listing {}, Mapping.from_json(saved))
+  expect batch.documents == ["ends in 0456, **０４５６"]
+}
+
+test "an ending doesn't change which shape a number that's written in full gets" {
+  listing = Listing { shapes: [Shape { pattern: "@@@@-######" }, Shape { pattern: "ACCT-######" }] }
+  batch = hide(["**3456", "ACCT-123456"], listing)
+  expect batch.documents[1..] == hide(["ACCT-123456"], listing).documents
+}
+
+test "a number that's only met by its ending keeps the fixed part of its shape" {
+  shapes = [Shape { pattern: "**********" }, card_shape, Shape { pattern: "ACCT-######" }]
+  first = hide(["**3456"], Listing { shapes, numbers: ["ACCT-123456"] })
+  stand_in = hide(["ACCT-123456"], Listing {}, reopened(first)).documents[0]
+  expect stand_in.starts_with("ACCT-") and stand_in.ends_with(first.documents[0][2..])
+}
+
+test "a valid number that's only met by its ending gets a valid stand-in" {
+  shapes = [Shape { pattern: "41##############" }, card_shape]
+  first = hide(["**1111"], Listing { shapes, numbers: [card] })
+  expect passes_luhn(hide([card], Listing {}, first.mapping).documents[0].replace(" ", ""))
+}
