@@ -443,7 +443,8 @@ fn ending_replacement(
   if keys.is_empty() { return :ignored }
   if keys.size > 1 { return :mask(:shared_ending(digits)) }
   number = Original.number(keys.key_at(0))
-  stand_in = endings.last_four(ledger.stand_ins[number][0].key)
+  stand_in =
+    endings.of(ledger.stand_ins[number][0].key) else panic("a stand-in is as long as its number")
   written = numbers.write_like(original, stand_in)
   if words.key(written) != stand_in { panic("an ending reads as the key it was written from") }
   approve(edit ledger, number, written)

@@ -8,7 +8,8 @@ data Saved is Json { people: List<SavedPerson>, shapes: List<Shape>, numbers: Li
 // Someone who was listed in several ways has several entries, and the first has their stand-in.
 data SavedPerson { person: Person, stand_in: List<Text>, short_forms: List<Text> }
 
-data SavedNumber { original: Text, stand_in: Text? }
+// `ending` is the stand-in's last four digits, if they're reserved as this number's short form.
+data SavedNumber { original: Text, stand_in: Text?, ending: Text? }
 
 // The reason says where the damage is, and never quotes an original.
 pub data DamagedMapping { reason: Text }
@@ -40,6 +41,7 @@ pub fn Mapping.to_json(self) -> Text {
   saved_numbers = @numbers.map(original => SavedNumber {
     original,
     stand_in: @ledger.stand_ins.get(:number(original)).map(aliases => aliases[0].text),
+    ending: short_forms.get(:number(original)).map(keys => keys[0]),
   })
 
   shapes_listed = @templates.map(template => template.shape)
@@ -107,7 +109,15 @@ fn SavedNumber.restore(self, edit ledger: Ledger, templates: [Template]) -> Bool
 
   claim numbers.are_replacements(ledger, templates)
 
-  stand_in = @stand_in else return templates.any(template => template.fits(@original))
-  templates.any(template => numbers.may_replace(template, @original, stand_in))
-    and ledger.assign(:number(@original), [Alias { text: stand_in, key: stand_in }])
+  stand_in =
+    @stand_in else return @ending is none and templates.any(template => template.fits(@original))
+
+  number = Original.number(@original)
+  if not templates.any(template => numbers.may_replace(template, @original, stand_in)) {
+    return false
+  }
+
+  if not ledger.assign(number, [Alias { text: stand_in, key: stand_in }]) { return false }
+  ending = @ending else return true
+  endings.of(stand_in) == ending and ledger.reserve(number, ending) is none
 }

@@ -42,13 +42,21 @@ test "a mapping that's saved and read back has all that it had" (rounds: Rounds,
     people = round.entries.map(entry => entry.person())
     listing = Listing {
       people,
-      shapes: [Shape { pattern: "##-#", check: :luhn }, Shape { pattern: "K-*###" }],
+      shapes: [
+        Shape { pattern: "##-#", check: :luhn },
+        Shape { pattern: "K-*###" },
+        Shape { pattern: "########" },
+      ],
       numbers: [Int(round.listed).zero_pad(3)],
     }
 
     found = Int(round.found).zero_pad(3)
-    mapping =
-      rewrite(people.map(in_many_forms) + ["{found}, K-X{found}"], listing, pool, mapping).mapping
+    mapping = rewrite(
+      people.map(in_many_forms) + ["{found}, K-X{found}, 12345{found}, **5{found}"],
+      listing,
+      pool,
+      mapping,
+    ).mapping
     expect Mapping.from_json(mapping.to_json()) == mapping
   }
 }

@@ -34,14 +34,17 @@ pub fn meanings(all_digits: Set<Text>, known: Set<Text>) -> Meanings {
   if all_digits.is_empty() { return found }
   for digits in all_digits { found[digits] = Set() }
   for key in known {
-    if key.size < shortest_with_ending { continue }
-    if edit found.get(last_four(key)) is some(keys) { keys.add(key) }
+    digits = of(key) else continue
+    if edit found.get(digits) is some(keys) { keys.add(key) }
   }
 
   found
 }
 
-pub fn last_four(key: Str) -> Str { key[key.size - ending_size..] }
+// Returns the last four of a number's key, or none if it's too short to have an ending.
+pub fn of(key: Str) -> Str? {
+  if key.size < shortest_with_ending { none } else { key[key.size - ending_size..] }
+}
 
 fn follows_cue(passage: Passage, at: Size) -> Bool {
   gap = passage.gap_before(at)

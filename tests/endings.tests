@@ -146,3 +146,21 @@ test "a valid number that's only met by its ending gets a valid stand-in" {
   first = hide(["**1111"], Listing { shapes, numbers: [card] })
   expect passes_luhn(hide([card], Listing {}, first.mapping).documents[0].replace(" ", ""))
 }
+
+// A mapping from before endings were replaced, in which two stand-ins end alike.
+const alike = `{"people":[],"shapes":[{"pattern":"########"}],"numbers":[`
+  + `{"original":"10001111","stand_in":"20009999"},{"original":"10002222","stand_in":"30009999"}]}`
+
+test "two numbers never share a rewritten ending, even after the mapping is saved" {
+  first = hide(["**2222"], Listing {}, Mapping.from_json(alike))
+  earlier = if each(false, true) { reopened(first) } else { first.mapping }
+  later = hide(["**1111, **2222, 10001111"], Listing {}, earlier)
+  expect first.documents == ["**9999"] and later.documents == ["**[number], **9999, 20009999"]
+  expect later.masked.map(it => (it.text, it.reason)) == [("1111", :stand_in_is_taken)]
+}
+
+test "an ending is masked if it would become a real number" {
+  listing = Listing { shapes: [Shape { pattern: "9###" }], numbers: ["9999"] }
+  batch = hide(["**1111"], listing, Mapping.from_json(alike))
+  expect batch.documents == ["**[number]"] and batch.masked[0].reason == :stand_in_is_listed
+}

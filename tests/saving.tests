@@ -105,3 +105,22 @@ test "of nameless people who were saved with one stand-in, the first keeps it" {
     standins.rewrite(["sunny, grumpy"], Listing {}, only("Tom", "Holt"), Mapping.from_json(text))
   expect batch.documents == ["miravarga, tomholt"]
 }
+
+test "a saved ending has to be its stand-in's, and no other number's" {
+  text = with_number(
+    `"original":"4111111111111111","stand_in":"4000000000000002","ending":"0002"},`
+      + `{"original":"4222222222222222","stand_in":"4000000000180002"},`
+      + `{"original":"4333333333333333"},{"original":"acx1","stand_in":"acy2"`
+  )
+
+  expect Mapping.from_json(text).to_json().count(`"ending":"0002"`) == 1
+  (good, bad) = each(
+    (`"0002"`, `"0003"`),
+    (`"0002"`, `"002"`),
+    (`180002"`, `180002","ending":"0002"`),
+    (`3333"`, `3333","ending":"3333"`),
+    (`"acy2"`, `"acy2","ending":"acy2"`),
+  )
+
+  expect Mapping.from_json(text.replace(good, bad)) fails DamagedMapping { .. }
+}
