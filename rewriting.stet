@@ -259,30 +259,31 @@ fn Mapping.assign_numbers(edit self, finds: [List<Find>], meanings: Meanings, ed
 
   claim @only_assigns(old self) and numbers.stay_valid(@ledger, old @ledger, @templates)
 
+  with_endings = endings.sole_meanings(meanings)
+  for key in with_endings { numbers.reserve_ending(edit @ledger, key) }
   for in_document in finds {
     for find in in_document {
       :number(key, found_by) = find.subject else continue
       if @ledger.stand_ins.has(:number(key)) { continue }
-      @assign_number(key, found_by, edit rng)
+      @assign_number(key, found_by, with_endings.has(key), edit rng)
     }
   }
 
   // These come last, so that a number that's also written in full gets the shape that found it.
-  for _, keys in meanings {
-    if keys.size != 1 { continue }
-    key = keys.key_at(0)
+  for key in with_endings {
     if @ledger.stand_ins.has(:number(key)) { continue }
-    @assign_number(key, numbers.closest_template(key, @templates), edit rng)
+    @assign_number(key, numbers.closest_template(key, @templates), needs_ending: true, edit rng)
   }
 }
 
-fn Mapping.assign_number(edit self, key: Text, found_by: Size, edit rng: Rng) fails Problem {
+fn Mapping.assign_number(edit self, key: Text, found_by: Size, needs_ending: Bool, edit rng: Rng)
+    fails Problem {
   proved require shapes.is_described(key, found_by, @templates)
 
   claim @only_assigns(old self) and numbers.stay_valid(@ledger, old @ledger, @templates)
 
   at = numbers.template_for(key, found_by, @templates)
-  if not numbers.assign(edit @ledger, key, @templates[at], edit rng) {
+  if not numbers.assign(edit @ledger, key, @templates[at], needs_ending, edit rng) {
     fail :numbers_used_up(@templates[at].shape.pattern)
   }
 }

@@ -41,6 +41,16 @@ pub fn meanings(all_digits: Set<Text>, known: Set<Text>) -> Meanings {
   found
 }
 
+// Returns the numbers that are the only ones that an ending could mean.
+pub fn sole_meanings(all: Meanings) -> Set<Text> {
+  var sole = Set<Text>()
+  for _, keys in all {
+    if keys.size == 1 { sole.add_all(keys) }
+  }
+
+  sole
+}
+
 // Returns the last four of a number's key, or none if it's too short to have an ending.
 pub fn of(key: Str) -> Str? {
   if key.size < shortest_with_ending { none } else { key[key.size - ending_size..] }

@@ -3,9 +3,13 @@
 import random { Rng }
 import unicode
 import ./checks { Check }
+import ./endings
 import ./ledger { Alias, Ledger, Original }
 import ./shapes { Slot, Template }
 import ./words
+
+// This nearly always finds a free ending until nine in ten are in use, and a shape may have none.
+const most_draws_for_ending = 100
 
 // Says that `stand_in` fits the template that `original` fits, has its digits and its letters in
 // the same places, and has valid check digits.
@@ -73,7 +77,13 @@ pub fn closest_template(key: Text, templates: [Template]) -> Size {
 }
 
 // Gives a number its stand-in. Returns false if every number of its shape is real or in use.
-pub fn assign(edit ledger: Ledger, key: Str, template: Template, edit rng: Rng) -> Bool {
+pub fn assign(
+  edit ledger: Ledger,
+  key: Str,
+  template: Template,
+  needs_ending: Bool,
+  edit rng: Rng,
+) -> Bool {
   proved require template.describes(key)
 
   claim ledger.keeps(old ledger)
@@ -87,8 +97,18 @@ pub fn assign(edit ledger: Ledger, key: Str, template: Template, edit rng: Rng) 
     }
   }
 
-  stand_in = invent(ledger, template, outline(key), edit rng) else return false
-  ledger.assign(:number(key), [Alias { text: stand_in, key: stand_in }])
+  stand_in = choose(ledger, template, outline(key), needs_ending, edit rng) else return false
+  if not ledger.assign(:number(key), [Alias { text: stand_in, key: stand_in }]) { return false }
+  if needs_ending { reserve_ending(edit ledger, key) }
+  true
+}
+
+// Keeps others from being given the ending of a number's stand-in, if it has one that's free.
+pub fn reserve_ending(edit ledger: Ledger, key: Str) {
+  claim ledger.keeps(old ledger) and identical(ledger.stand_ins, (old ledger).stand_ins)
+
+  aliases = copy (ledger.stand_ins.get(:number(key)) else return)
+  if endings.of(aliases[0].key) is some(ending) { _ = ledger.reserve(:number(key), ending) }
 }
 
 // Two numbers with the same outline would be given the same stand-in, so it tells nothing more
@@ -96,6 +116,7 @@ pub fn assign(edit ledger: Ledger, key: Str, template: Template, edit rng: Rng) 
 pub fn stand_in_hides_original(
   ledger: Ledger,
   template: Template,
+  needs_ending: Bool,
   rng: Rng,
   a: Str,
   b: Str,
@@ -107,8 +128,8 @@ pub fn stand_in_hides_original(
   claim result
 
   var with_a = copy ledger, with_b = copy ledger, rng_a = copy rng, rng_b = copy rng
-  has_a = assign(edit with_a, a, template, edit rng_a)
-  has_b = assign(edit with_b, b, template, edit rng_b)
+  has_a = assign(edit with_a, a, template, needs_ending, edit rng_a)
+  has_b = assign(edit with_b, b, template, needs_ending, edit rng_b)
   proof_only(
     has_a == has_b
       and with_a.stand_ins.get(:number(a)) == with_b.stand_ins.get(:number(b))
@@ -128,15 +149,41 @@ spec fn suits(slot: Slot, is_digit: Bool) -> Bool {
   }
 }
 
+// An ending that isn't free would be masked, so a number that needs one draws again.
+fn choose(
+  ledger: Ledger,
+  template: Template,
+  is_digit: [Bool],
+  needs_ending: Bool,
+  edit rng: Rng,
+) -> Text? {
+  proved require is_digit.size == template.slots.size
+  proved require every at, slot in template.slots { suits(slot, is_digit[at]) }
+
+  claim if result is some(number) { is_made_from(template, is_digit, number) }
+
+  if needs_ending {
+    for _ in 1..most_draws_for_ending {
+      number = try invent(ledger, template, is_digit, edit rng)
+      if endings.of(number) is some(ending) and ledger.is_free(ending) { return number }
+    }
+  }
+
+  invent(ledger, template, is_digit, edit rng)
+}
+
+spec fn is_made_from(template: Template, is_digit: [Bool], number: [u8]) -> Bool {
+  template.describes(number)
+    and number.size == is_digit.size
+    and (every at in 0..number.size { number[at].is_digit() == is_digit[at] })
+    and template.shape.check.accepts(number)
+}
+
 fn invent(ledger: Ledger, template: Template, is_digit: [Bool], edit rng: Rng) -> Text? {
   proved require is_digit.size == template.slots.size
   proved require every at, slot in template.slots { suits(slot, is_digit[at]) }
 
-  claim if result is some(number) {
-    template.describes(number)
-      and (every at in 0..number.size { number[at].is_digit() == is_digit[at] })
-      and template.shape.check.accepts(number)
-  }
+  claim if result is some(number) { is_made_from(template, is_digit, number) }
 
   check = template.shape.check
   check_positions = check.positions(is_digit.size)

@@ -164,3 +164,38 @@ test "an ending is masked if it would become a real number" {
   batch = hide(["**1111"], listing, Mapping.from_json(alike))
   expect batch.documents == ["**[number]"] and batch.masked[0].reason == :stand_in_is_listed
 }
+
+// Drawn freely, dozens of these stand-ins would end like another.
+test "a thousand new numbers each get an ending of their own" {
+  numbers = List.filled_by(1_000, at => "4000 1111 2222 {at.zero_pad(4)}")
+  texts = numbers.map(number => "**{number.last_bytes(4)}")
+  batch = if each(false, true) {
+    hide(texts, cards(numbers))
+  } else {
+    hide(texts + numbers, cards([]))
+  }
+
+  stand_ins = hide(numbers, Listing {}, reopened(batch)).documents
+  expect batch.documents[..1_000] == stand_ins.map(number => "**{number.last_bytes(4)}")
+  expect Set.of(batch.documents[..1_000]).size == 1_000
+}
+
+// These numbers have just ten endings between them.
+const few_endings = Listing { shapes: [Shape { pattern: "####000#" }] }
+
+test "new stand-ins leave room for the ending of one that was given earlier" {
+  first = hide(["12340009"], few_endings)
+  later = hide(List.filled_by(10, at => "1234000{at} **000{at}"), Listing {}, first.mapping)
+  expect later.masked.is_empty() and later.documents.all(text => text[4..8] == text[11..])
+}
+
+test "a number still gets a stand-in if its shape has no free ending" {
+  listing = Listing { shapes: [Shape { pattern: "####9999" }] }
+  batch = hide(
+    ["12349999", "**9999, **1111"],
+    listing,
+    Mapping.from_json(alike.replace("########", "#000####")),
+  )
+  expect batch.documents[0] != "12349999" and batch.documents[0].ends_with("9999")
+  expect batch.documents[1] == "**[number], **9999"
+}
