@@ -60,6 +60,30 @@ fn check_common_names(pool: Pool) {
   }
 }
 
+// Each transcript is followed by its card's ending. With so many cards, most of those are shared.
+fn check_endings(documents: [Text], listing: Listing, pool: Pool) {
+  var cards_by_ending = Map<Text, Set<Text>>(), texts = List<Text>()
+  for text in documents {
+    ending = card_in(text).last_bytes(4)
+    cards_by_ending.get_or_insert(ending, Set()).add(card_in(text))
+    texts.push("{text} Ending in {ending}")
+  }
+
+  start = Clock.monotonic()
+  batch = standins.rewrite(texts, listing, pool, Mapping.new())
+  timed("the same, with endings", start)
+  for at, text in batch.documents {
+    is_shared = cards_by_ending[texts[at].last_bytes(4)].size > 1
+    if not text.ends_with(if is_shared { "[number]" } else { card_in(text).last_bytes(4) }) {
+      fail Wrong { what: "an ending is masked if it's shared, and else agrees with its card" }
+    }
+  }
+}
+
+fn card_in(text: Str) -> Str {
+  (text.cut_text("my card is ").1 else panic("each transcript has a card")).cut('.').0
+}
+
 fn main() {
   var rng = random.new(1)
   with_casts = List.filled_by(transcripts, _ => transcript(edit rng))
@@ -89,6 +113,7 @@ fn main() {
   }
 
   check_casts(with_casts, listing, pool)
+  check_endings(documents, listing, pool)
   check_common_names(pool)
 
   start = Clock.monotonic()
@@ -103,6 +128,10 @@ fn main() {
     "Xekkkkk, ",
     "Dr Xekkkkk,\nXakkkkk ",
     "4-1 ",
+    "**1111",
+    "ending in 1111 ",
+    "aB1111 ",
+    "*",
     "a@",
     " ",
     "王",
