@@ -37,7 +37,7 @@ pub spec fn Batch.rewrites(
       @mapping.has_scanned(document, ordinary_words, found)
         and are_settled(@mapping.directory, cast, found, finds)
         and are_never_mistaken(@mapping.directory, cast, found, finds)
-        and are_approved(@mapping.ledger, document, finds, replacements)
+        and are_approved(@mapping.ledger, @mapping.numbers, document, finds, replacements)
         and is_rewritten(document, finds, replacements, @documents[index])
         and @reports(index, document, finds, replacements)
     }
@@ -299,19 +299,34 @@ spec fn Subject.is_sound(self, directory: Directory, templates: [Template]) -> B
   }
 }
 
+// An ending doesn't count, since its digits may stay as they are.
 spec fn is_covered(span: Span, finds: [Find]) -> Bool {
-  any find in finds { find.span.start <= span.start and span.end <= find.span.end }
+  any find in finds {
+    find.subject is not :ending(_) and find.span.start <= span.start and span.end <= find.span.end
+  }
+}
+
+// Says that each of these endings is a find or inside one, and that no other find is an ending.
+spec fn has_just_endings(finds: [Find], all: [Ending]) -> Bool {
+  (every ending in all {
+    is_covered(ending.span, finds)
+      or finds.has(Find { span: ending.span, subject: :ending(ending.digits) })
+  })
+    and every find in finds {
+      if find.subject is :ending(digits) { all.has(Ending { span: find.span, digits }) }
+    }
 }
 
 spec fn are_approved(
   ledger: Ledger,
+  known: Set<Text>,
   document: Text,
   finds: [Find],
   replacements: [Replacement],
 ) -> Bool {
   replacements.size == finds.size and every at, find in finds {
     document.slice(find.span.start, find.span.end) is some(original)
-      and is_approved(ledger, original, find.subject, replacements[at])
+      and is_approved(ledger, known, original, find.subject, replacements[at])
   }
 }
 
@@ -319,6 +334,7 @@ spec fn are_approved(
 // the original was, unless that would clash, or would make the handle around it a real one.
 spec fn is_approved(
   ledger: Ledger,
+  known: Set<Text>,
   original: Str,
   subject: Subject,
   replacement: Replacement,
@@ -344,7 +360,34 @@ spec fn is_approved(
     :ordinary_word => replacement is :unchanged
     :buried_name => replacement is :mask(:other(:contains_name))
     :scrap => replacement is :mask(:other(:overlaps_number))
-    :ending(_) => replacement is not :unchanged
+    :ending(digits) => is_approved_ending(ledger, known, original, digits, replacement)
+  }
+}
+
+// An ending stays if it could mean no known number, and is masked if it could mean two. Otherwise
+// it gets the last four of that number's stand-in in the ledger, unless those would clash.
+spec fn is_approved_ending(
+  ledger: Ledger,
+  known: Set<Text>,
+  original: Str,
+  digits: Text,
+  replacement: Replacement,
+) -> Bool {
+  match replacement {
+    :ignored => every key: Text { not endings.could_mean(digits, key, known) }
+    :mask(:shared_ending(masked)) => masked == digits and any a: Text, b: Text {
+      a != b and endings.could_mean(digits, a, known) and endings.could_mean(digits, b, known)
+    }
+    else => any key: Text {
+      (every other: Text { endings.could_mean(digits, other, known) == (other == key) })
+        and ledger.stand_ins.get(:number(key)) is some([number, ..])
+        and if endings.of(number.key) returns last_four {
+          last_four is some(ending)
+            and if numbers.write_like(original, ending) returns text {
+              words.key(text) == ending and is_verdict(ledger, :number(key), text, replacement)
+            }
+        }
+    }
   }
 }
 
@@ -432,14 +475,15 @@ proof fn scans_last(
 proof fn approvals_last(
   earlier: Ledger,
   later: Ledger,
+  known: Set<Text>,
   document: Text,
   finds: [Find],
   replacements: [Replacement],
 ) {
   require later.keeps(earlier) and identical(later.listed, earlier.listed)
-  require are_approved(earlier, document, finds, replacements)
+  require are_approved(earlier, known, document, finds, replacements)
 
-  claim are_approved(later, document, finds, replacements)
+  claim are_approved(later, known, document, finds, replacements)
 }
 
 proof fn rewrites_by(
@@ -456,7 +500,7 @@ proof fn rewrites_by(
   require index < batch.documents.size
     and batch.mapping.has_scanned(document, ordinary_words, found)
   require are_settled(batch.mapping.directory, cast, found, finds)
-  require are_approved(batch.mapping.ledger, document, finds, replacements)
+  require are_approved(batch.mapping.ledger, batch.mapping.numbers, document, finds, replacements)
   require is_rewritten(document, finds, replacements, batch.documents[index])
   require report.has_all(index, document, finds, replacements)
     and report.is_in(batch.masked, batch.left_alone)

@@ -174,6 +174,8 @@ fn scan(
     every span in spans { is_covered(span, result.finds) }
   }
 
+  claim if endings.find(passage) returns all { has_just_endings(result.finds, all) }
+
   found = shapes.find(passage, templates, known)
   people = mentions.find(passage, directory, found.numbers.map(number => number.span))
   buried = mentions.find_buried(passage, directory)
@@ -189,11 +191,8 @@ fn scan(
 
   finds += found.scraps.map(span => Find { span, subject: :scrap })
   finds += buried.map(span => Find { span, subject: :buried_name })
-
-  // These come last, so that one that's all or part of any other find is dropped.
-  finds += endings.find(passage).map(it => Find { span: it.span, subject: :ending(it.digits) })
   Scan {
-    finds: merged(finds),
+    finds: with_endings(merged(finds), endings.find(passage)),
     numbers: found.numbers.map(number => number.key),
     unknown: found.unknown,
   }
@@ -205,7 +204,7 @@ fn subject_of(
   directory: Directory,
   ordinary_words: Set<Text>,
 ) -> Subject {
-  claim result is not :number(_, _) and result.is_sound(directory, [])
+  claim result is not :number(_, _) | :ending(_) and result.is_sound(directory, [])
 
   // Only a word that the caller calls ordinary is left in the text.
   claim if result is :ordinary_word {
@@ -222,6 +221,8 @@ fn subject_of(
 // Puts finds in order. One that's inside an earlier one, as a number may be inside a name, is
 // dropped.
 fn merged(take finds: List<Find>) -> List<Find> {
+  proved require every find in finds { find.subject is not :ending(_) }
+
   claim every find in result { (old finds).has(find) }
   claim every find in old finds { is_covered(find.span, result) }
 
@@ -236,6 +237,31 @@ fn merged(take finds: List<Find>) -> List<Find> {
   }
 
   kept
+}
+
+// Adds the endings that aren't all or part of one of `finds`, which are in order.
+fn with_endings(take finds: List<Find>, all: [Ending]) -> List<Find> {
+  proved require every find in finds { find.subject is not :ending(_) }
+
+  claim every find in old finds { result.has(find) }
+  claim every find in result { (old finds).has(find) or find.subject is :ending(_) }
+  claim has_just_endings(result, all)
+
+  var added = List<Find>()
+  for ending in all {
+    if not is_inside_any(ending.span, finds) {
+      added.push(Find { span: ending.span, subject: :ending(ending.digits) })
+    }
+  }
+
+  finds += added
+  finds.sort_by_int(find => find.span.start)
+  finds
+}
+
+fn is_inside_any(span: Span, finds: [Find]) -> Bool {
+  next = finds.partition_point(find => find.span.end < span.end)
+  next < finds.size and finds[next].span.start <= span.start and span.end <= finds[next].span.end
 }
 
 fn endings_in(finds: [List<Find>]) -> Set<Text> {
@@ -259,18 +285,24 @@ fn Mapping.assign_numbers(edit self, finds: [List<Find>], meanings: Meanings, ed
 
   claim @only_assigns(old self) and numbers.stay_valid(@ledger, old @ledger, @templates)
 
-  with_endings = endings.sole_meanings(meanings)
-  for key in with_endings { numbers.reserve_ending(edit @ledger, key) }
+  need_endings = endings.sole_meanings(meanings)
+  for key in need_endings { numbers.reserve_ending(edit @ledger, key) }
   for in_document in finds {
+    invariant @only_assigns(old self) and numbers.stay_valid(@ledger, old @ledger, @templates)
+
     for find in in_document {
+      invariant @only_assigns(old self) and numbers.stay_valid(@ledger, old @ledger, @templates)
+
       :number(key, found_by) = find.subject else continue
       if @ledger.stand_ins.has(:number(key)) { continue }
-      @assign_number(key, found_by, with_endings.has(key), edit rng)
+      @assign_number(key, found_by, need_endings.has(key), edit rng)
     }
   }
 
   // These come last, so that a number that's also written in full gets the shape that found it.
-  for key in with_endings {
+  for key in need_endings {
+    invariant @only_assigns(old self) and numbers.stay_valid(@ledger, old @ledger, @templates)
+
     if @ledger.stand_ins.has(:number(key)) { continue }
     @assign_number(key, numbers.closest_template(key, @templates), needs_ending: true, edit rng)
   }
@@ -347,23 +379,26 @@ fn Mapping.replacements(
   meanings: Meanings,
 ) -> List<List<Replacement>> {
   proved require finds.size == documents.size
+  proved require endings.are_meanings(meanings, @numbers)
 
   claim @only_reserves(old self) and result.size == documents.size
-  claim every at, document in documents { are_approved(@ledger, document, finds[at], result[at]) }
+  claim every at, document in documents {
+    are_approved(@ledger, @numbers, document, finds[at], result[at])
+  }
 
   var all = List<List<Replacement>>()
   for at, document in documents {
     invariant @only_reserves(old self) and all.size == at
     invariant every done in 0..at {
-      are_approved(@ledger, documents[done], finds[done], all[done])
+      are_approved(@ledger, @numbers, documents[done], finds[done], all[done])
     }
 
     spec before = @ledger
     all.push(@replacements_in(document, finds[at], meanings))
     prove every done in 0..at {
-      are_approved(@ledger, documents[done], finds[done], all[done])
+      are_approved(@ledger, @numbers, documents[done], finds[done], all[done])
     } by {
-      approvals_last(before, @ledger, documents[done], finds[done], all[done])
+      approvals_last(before, @ledger, @numbers, documents[done], finds[done], all[done])
     }
   }
 
@@ -376,13 +411,15 @@ fn Mapping.replacements_in(
   finds: [Find],
   meanings: Meanings,
 ) -> List<Replacement> {
-  claim @only_reserves(old self) and are_approved(@ledger, document, finds, result)
+  proved require endings.are_meanings(meanings, @numbers)
+
+  claim @only_reserves(old self) and are_approved(@ledger, @numbers, document, finds, result)
 
   var chosen = List<Replacement>()
   for at, find in finds {
     spec before = @ledger
     replacement = @replacement(document[find.span.start..find.span.end], find.subject, meanings)
-    proof approvals_last(before, @ledger, document, finds[..at], chosen)
+    proof approvals_last(before, @ledger, @numbers, document, finds[..at], chosen)
     chosen.push(replacement)
   }
 
@@ -395,7 +432,9 @@ fn Mapping.replacement(
   subject: Subject,
   meanings: Meanings,
 ) -> Replacement {
-  claim @only_reserves(old self) and is_approved(@ledger, original, subject, result)
+  proved require endings.are_meanings(meanings, @numbers)
+
+  claim @only_reserves(old self) and is_approved(@ledger, @numbers, original, subject, result)
   claim if subject is :several_people(mention) { result == :mask(:ambiguous(mention.readings)) }
   claim if subject is :several_present(group) { result == :mask(:among(group)) }
 
@@ -405,6 +444,11 @@ fn Mapping.replacement(
     match subject {
       :person(person, _) => @ledger.owners.get(words.key(text)) == Original.person(person)
       :number(key, _) => @ledger.owners.get(words.key(text)) == Original.number(key)
+      :ending(digits) => every key: Text {
+        if endings.could_mean(digits, key, @numbers) {
+          @ledger.owners.get(words.key(text)) == Original.number(key)
+        }
+      }
       else => false
     }
   }
@@ -430,25 +474,33 @@ fn Mapping.replacement(
     :ordinary_word => :unchanged
     :buried_name => :mask(:other(:contains_name))
     :scrap => :mask(:other(:overlaps_number))
-    :ending(digits) => ending_replacement(edit @ledger, original, digits, meanings[digits])
+    :ending(digits) => @ending_replacement(original, digits, meanings)
   }
 }
 
-// `keys` has the numbers that the ending could mean.
-fn ending_replacement(
-  edit ledger: Ledger,
+fn Mapping.ending_replacement(
+  edit self,
   original: Str,
   digits: Text,
-  keys: Set<Text>,
+  meanings: Meanings,
 ) -> Replacement {
+  proved require endings.are_meanings(meanings, @numbers)
+
+  claim @only_reserves(old self) and is_approved_ending(@ledger, @numbers, original, digits, result)
+
+  keys = meanings[digits]
   if keys.is_empty() { return :ignored }
-  if keys.size > 1 { return :mask(:shared_ending(digits)) }
+  if keys.size > 1 {
+    prove keys.key_at(0) != keys.key_at(1) and keys.has(keys.key_at(0)) and keys.has(keys.key_at(1))
+    return :mask(:shared_ending(digits))
+  }
+
   number = Original.number(keys.key_at(0))
   stand_in =
-    endings.of(ledger.stand_ins[number][0].key) else panic("a stand-in is as long as its number")
+    endings.of(@ledger.stand_ins[number][0].key) else panic("a stand-in is as long as its number")
   written = numbers.write_like(original, stand_in)
   if words.key(written) != stand_in { panic("an ending reads as the key it was written from") }
-  approve(edit ledger, number, written)
+  approve(edit @ledger, number, written)
 }
 
 // Every stand-in passes through here just as it will be written, since a short form can clash

@@ -10,7 +10,7 @@ import random { Rng }
 import ./internal/casts { Company, Groups, brings }
 import ./internal/checks
 import ./internal/directory { Directory, has_every_form, lists_every_form }
-import ./internal/endings { Meanings }
+import ./internal/endings { Ending, Meanings }
 import ./internal/forms
 import ./internal/ledger { Alias, Ledger, Original }
 import ./internal/mentions { Mention }

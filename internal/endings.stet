@@ -26,14 +26,33 @@ pub fn find(passage: Passage) -> List<Ending> {
   found
 }
 
+// Says that `key` is a known number of eight or more letters and digits, and has these last four.
+pub spec fn could_mean(digits: Text, key: Text, known: Set<Text>) -> Bool {
+  known.has(key) and key.size >= 8 and key.bytes[key.size - 4..] == digits.bytes
+}
+
+pub spec fn are_meanings(all: Meanings, known: Set<Text>) -> Bool {
+  every digits, keys in all {
+    every key: Text { keys.has(key) == could_mean(digits, key, known) }
+  }
+}
+
 // `known` has the keys of the real numbers.
 pub fn meanings(all_digits: Set<Text>, known: Set<Text>) -> Meanings {
+  claim are_meanings(result, known)
+
   var found = Meanings()
 
   // A small batch with no endings shouldn't pay for a large mapping.
   if all_digits.is_empty() { return found }
   for digits in all_digits { found[digits] = Set() }
   for key in known {
+    invariant every ending, keys in found {
+      every other: Text {
+        keys.has(other) == (could_mean(ending, other, known) and not _rest.has(other))
+      }
+    }
+
     digits = of(key) else continue
     if edit found.get(digits) is some(keys) { keys.add(key) }
   }
@@ -53,6 +72,9 @@ pub fn sole_meanings(all: Meanings) -> Set<Text> {
 
 // Returns the last four of a number's key, or none if it's too short to have an ending.
 pub fn of(key: Str) -> Str? {
+  claim (result is none) == (key.size < 8)
+  claim if result is some(digits) { digits.bytes == key.bytes[key.size - 4..] }
+
   if key.size < shortest_with_ending { none } else { key[key.size - ending_size..] }
 }
 
