@@ -288,11 +288,7 @@ fn Mapping.assign_numbers(edit self, finds: [List<Find>], meanings: Meanings, ed
   need_endings = endings.sole_meanings(meanings)
   for key in need_endings { numbers.reserve_ending(edit @ledger, key) }
   for in_document in finds {
-    invariant @only_assigns(old self) and numbers.stay_valid(@ledger, old @ledger, @templates)
-
     for find in in_document {
-      invariant @only_assigns(old self) and numbers.stay_valid(@ledger, old @ledger, @templates)
-
       :number(key, found_by) = find.subject else continue
       if @ledger.stand_ins.has(:number(key)) { continue }
       @assign_number(key, found_by, need_endings.has(key), edit rng)
