@@ -107,23 +107,42 @@ People group numbers as they please, so these are also found where their pattern
 
 A number is known if it's listed, or was found in an earlier batch, or is found anywhere in this one.
 
+### Endings
+An ending is four digits in a row that come just after a cue, and have no letter or digit just after them. The cues are:
+- the whole words "ending", "ending in" or "ends in", in any case, and then one space
+- two or more asterisks in a row, with or without one space after them
+
+Only known numbers of eight or more letters and digits count, and casts make no difference.
+
+| If the digits end | they |
+|-|-|
+| just one of those numbers | become the last four of its stand-in. A number that was only listed gets its stand-in now |
+| several | become `[number]`, and are reported as ambiguous, even if one of them is written in full in that document |
+| none | stay, unreported |
+
+So `4111 1111 1111 1111, ending in 1111, **1111` becomes `4146 7145 5828 9602, ending in 9602, **9602`. Digits that are all or part of another number, a name or a handle are treated as that.
+
+**The text can't always say what four digits are.** "ending in 2027" may be a year, as may Markdown's `**2027**`, and each is replaced if a known number ends that way.
+
+An ending is a short form, so two numbers never get the same one. If two stand-ins end alike, the first number to use those digits keeps them, and the other's ending is masked and reported. A number whose ending is in the batch where it gets its stand-in is given one that ends differently, unless nearly all of its shape's endings are in use.
+
 ## Masks and reports
 Where no stand-in would be safe, the document gets `[name]` or `[number]`, and `batch.masked` has the text, its places (byte ranges in the originals) and the reason.
 
 | Reason | The text |
 |-|-|
-| `:ambiguous(people)` | could mean any of these people, who are all present |
+| `:ambiguous(people)` | could mean any of these people, who are all present. For an ending, these are numbers, without separators |
 | `:stand_in_is_listed` | would become a real name, handle or number, usually one that was listed in a later batch |
-| `:stand_in_is_taken` | would become someone else's short form, usually their initials |
+| `:stand_in_is_taken` | would become someone else's short form, usually their initials, or another number's ending |
 | `:contains_name` | is a handle with a listed name inside it, such as smithfamily@, or a listed address such as info@ that's joined to other text |
 | `:overlaps_number` | fits a shape together with part of the number beside it |
 
 Everyday words such as "will", "bill" and "PM" aren't taken for names when they stand alone. They stay in the document, so **read `batch.left_alone` before you share it.** `Listing.ordinary_words` replaces that list, which is `standins.english_words`. With `[]`, every such word is replaced.
 
-A batch fails with a `Problem` if the listing or the pool is malformed, or if the pool or a shape has no free stand-in left. Your mapping is then as it was. `Mapping.from_json` fails with `DamagedMapping` if a stand-in is shared, or a number's has the wrong shape or check digit.
+A batch fails with a `Problem` if the listing or the pool is malformed, or if the pool or a shape has no free stand-in left. Your mapping is then as it was. `Mapping.from_json` fails with `DamagedMapping` if a stand-in is shared, or a number's has the wrong shape, check digit or ending.
 
 ## What it doesn't find
-People who aren't listed, misspellings, inflections (Петрова for Петров), a name inside a longer word of prose, a one-letter name by itself, and encoded text. List the variants that you know of. Part of a number, such as a card's last four digits, isn't looked for. Dots, slashes, line breaks and longer gaps only count where the pattern has a break, and so do spaces and dashes in a number that the table above leaves out. So give a pattern every break that people may write. Addresses, dates and other details that can identify someone stay, and so does an email address's domain, apart from listed names in it.
+People who aren't listed, misspellings, inflections (Петрова for Петров), a name inside a longer word of prose, a one-letter name by itself, and encoded text. List the variants that you know of. Part of a number is only looked for if it's an ending, so "last four: 1111" and "xxxx1111" stay. Dots, slashes, line breaks and longer gaps only count where the pattern has a break, and so do spaces and dashes in a number that the table above leaves out. So give a pattern every break that people may write. Addresses, dates and other details that can identify someone stay, and so does an email address's domain, apart from listed names in it.
 
 ## What's proved, and what's tested
 Texts are compared without case, accents or separators. The proofs are about calls that return: that a good batch is accepted, and doesn't panic, is only tested. promises.stet defines the terms of its claims.
@@ -132,8 +151,9 @@ Texts are compared without case, accents or separators. The proofs are about cal
 - It never drops or changes a stand-in in the mapping, or forgets a person, a shape or a real number.
 - Everyone and everything in the listing is recorded, and so is each number that's found in the batch.
 - Each document's finds are those of a search that knows every number in the returned mapping, even one that was found further on. No cast changes where they are, or which words are left alone.
-- Each document that it returns is the original with just the finds replaced, and every other byte as it was. No mention or number that the searches turn up is left out of the finds, unless it's inside another.
+- Each document that it returns is the original with just the finds replaced, and every other byte as it was. No mention, number or ending that the searches turn up is left out of the finds, unless it's inside another.
 - A find that's linked to a person or a number gets that one's stand-in from the mapping. What's written isn't a recorded original, and belongs to that person or number alone, then and in later batches. If it would clash, alone or with the rest of its handle, it's masked, and not otherwise.
+- An ending that's among the finds stays just if no known number of eight or more letters and digits ends that way, and is masked as ambiguous just if several do. Otherwise it gets the last four of that number's stand-in from the mapping, or a mask if those would clash. So a rewritten ending agrees with its stand-in in every document and later batch. No other find gives way to an ending.
 - If a number fits any listed shapes that have a check, and passes, then a stand-in that's newly given to it fits and passes one of those.
 - A mention isn't linked to a person if a reading that it matched is recorded for anyone else who is present in its document. With no cast, that's anyone else at all.
 - If a mention is ambiguous, and a cast leaves just one person present whom it could mean, it's linked to them. A document's cast is just the people whom its own entries match, and no other document's cast counts.
@@ -144,20 +164,21 @@ Texts are compared without case, accents or separators. The proofs are about cal
 - Each form that's worked out from one entry for a person is recorded as real, and as possibly meaning them.
 - A number's stand-in fits a listed shape that its original fits, has its letters and digits in the same places, and passes that shape's check.
 
-**Proved of the step that invents a number:** given the shape, it would give the same stand-in to any other new number with its letters and digits in the same places. The real number only counts as one of those to avoid. Which shape is used does depend on which checks the real one passes.
+**Proved of the step that invents a number:** given the shape, and whether it needs a free ending, it would give the same stand-in to any other new number with its letters and digits in the same places. The real number only counts as one of those to avoid. Which shape is used does depend on which checks the real one passes.
 
-**Checked at run time:** check digits are found by trying them until the check passes, and a saved stand-in is checked as it's read. A number that's written into a document is checked to read as its stand-in, and the finds are checked to be in order.
+**Checked at run time:** check digits are found by trying them until the check passes, and a saved stand-in is checked as it's read. A number or an ending that's written into a document is checked to read as its stand-in, and the finds are checked to be in order.
 
 **Only tested,** which is where the proofs stop:
 - Which entries are one person, in a listing or a cast, and the positions in a `CastProblem`. The proofs about different people start from that.
 - Which forms a name has, including those that mix two entries for someone, which text matches them or a shape, and which words are ordinary. So it's tests that say that no listed name stays, nor any known number however it's grouped, that a shared form matches everyone it could mean, and that any other form is linked and not masked.
+- Which text is an ending. So it's tests that say that four digits with no cue are never taken for one.
 - That a listed address's generic mailbox, such as info, is recorded as real.
 - Writing a stand-in in a mention's form (the settled person's own, if it's shared), or with a number's separators, what the rest of a handle is, and what counts as case, an accent or a separator.
-- Which shape is used, where several qualify.
+- Which shape is used, where several qualify, and that a number that needs a free ending gets one.
 - Reading a pattern, and the check digit formulas, against published numbers and a second version.
-- Whom an `:ambiguous` report names, how the reports are grouped and ordered, and that they have nothing extra.
+- Which people or numbers an `:ambiguous` report names, how the reports are grouped and ordered, and that they have nothing extra.
 - That someone who is only present uses up no pool name.
 - Which pool names are passed over, that all of the pool's random numbers count, and that a name is drawn without regard to the real one, apart from avoiding clashes.
 - That a saved mapping reads back with all that it had.
 
-tests/people_model.tests, tests/numbers_model.tests and tests/regrouped_model.tests work out every byte and report of generated batches by models that share no code with the package. tests/rules.tests tries a crowded world and odd text. test/large.stet rewrites 10 MB for 50,000 listed people, which takes about two seconds and 450 MB, and then does so again with a cast on each document, which takes about as long, and with a regrouped number in each.
+tests/people_model.tests, tests/numbers_model.tests, tests/regrouped_model.tests and tests/endings_model.tests work out every byte and report of generated batches by models that share no code with the package. tests/rules.tests tries a crowded world and odd text. test/large.stet rewrites 10 MB for 50,000 listed people, which takes about two seconds and 450 MB, and then does so again with a cast on each document and with an ending in each, which take about as long, and with a regrouped number in each.
