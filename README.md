@@ -147,24 +147,27 @@ People who aren't listed, misspellings, inflections (Петрова for Петр
 ## What's proved, and what's tested
 Texts are compared without case, accents or separators. The proofs are about calls that return: that a good batch is accepted, and doesn't panic, is only tested. promises.stet defines the terms of its claims.
 
+A *find* is a piece of text that the search takes for a name, a handle, a number or an ending. **The proofs say what happens to each find. That the search finds all that it should is only tested,** and REVIEWS.md has cases where it doesn't.
+
 **Proved of `rewrite` and `rewrite_with_casts`:**
 - It never drops or changes a stand-in in the mapping, or forgets a person, a shape or a real number.
 - Everyone and everything in the listing is recorded, and so is each number that's found in the batch.
-- Each document's finds are those of a search that knows every number in the returned mapping, even one that was found further on. No cast changes where they are, or which words are left alone.
-- Each document that it returns is the original with just the finds replaced, and every other byte as it was. No mention, number or ending that the searches turn up is left out of the finds, unless it's inside another.
-- A find that's linked to a person or a number gets that one's stand-in from the mapping. What's written isn't a recorded original, and belongs to that person or number alone, then and in later batches. If it would clash, alone or with the rest of its handle, it's masked, and not otherwise.
-- An ending that's among the finds stays just if no known number of eight or more letters and digits ends that way, and is masked as ambiguous just if several do. Otherwise it gets the last four of that number's stand-in from the mapping, or a mask if those would clash. So a rewritten ending agrees with its stand-in in every document and later batch. No other find gives way to an ending.
-- If a number fits any listed shapes that have a check, and passes, then a stand-in that's newly given to it fits and passes one of those.
-- A mention isn't linked to a person if a reading that it matched is recorded for anyone else who is present in its document. With no cast, that's anyone else at all.
+- Each document is searched with every known number, even one that's first found further on in the batch. No cast changes where the finds are, or which words are left alone.
+- Each document that it returns is the original with just the finds replaced, and every other byte as it was. A find is only passed over if it's wholly inside another, and never for an ending.
+- A find that's linked to a person or a number gets that one's stand-in from the mapping. What's written, taken as a whole, isn't a recorded original, and belongs to that person or number alone, then and in later batches. If it would clash, alone or with the rest of its handle, it's masked, and not otherwise. One word of it may still be real: "Mira Varga" is written even after a later batch lists Mira Holt.
+- An ending stays just if no known number of eight or more letters and digits ends that way, and is masked as ambiguous just if several do. Otherwise it gets the last four of that number's stand-in, in every document and later batch, or a mask if those would clash. Real endings aren't recorded as originals, so those four digits may happen to be one.
+  - This leaves out digits that are all or part of another find. With the shape `##/##` listed too, "ending in 1111" is a number of that shape, and its stand-in won't agree with the card's.
+- If a new number fits and passes any listed shapes that have a check, its stand-in fits and passes one of those.
+- A mention isn't linked to a person if a form that it matched is also recorded for someone else who is present in its document. With no cast, that's anyone else at all.
 - If a mention is ambiguous, and a cast leaves just one person present whom it could mean, it's linked to them. A document's cast is just the people whom its own entries match, and no other document's cast counts.
 - Each mask, and each word that's left alone, is in a report with its text and its place. So is each stand-in that a cast settled, with its person.
 
 **Proved of every mapping,** even one that's read from JSON:
-- No two people or numbers have the same stand-in, or the same part of one.
+- No two numbers have the same stand-in, and no pool name is given to two people. Two stand-ins may still end in the same digits, or share a word, as the pool names Holt and Holt-Varga do.
 - Each form that's worked out from one entry for a person is recorded as real, and as possibly meaning them.
 - A number's stand-in fits a listed shape that its original fits, has its letters and digits in the same places, and passes that shape's check.
 
-**Proved of the step that invents a number:** given the shape, and whether it needs a free ending, it would give the same stand-in to any other new number with its letters and digits in the same places. The real number only counts as one of those to avoid. Which shape is used does depend on which checks the real one passes.
+**Proved of the step that invents a number:** it takes nothing from the real number but which places have letters and which have digits, and otherwise only avoids it, as it does every real one. The step is told which shape to use, and whether the ending has to be free. That shape does depend on which checks the real number passes.
 
 **Checked at run time:** check digits are found by trying them until the check passes, and a saved stand-in is checked as it's read. A number or an ending that's written into a document is checked to read as its stand-in, and the finds are checked to be in order.
 
@@ -172,6 +175,7 @@ Texts are compared without case, accents or separators. The proofs are about cal
 - Which entries are one person, in a listing or a cast, and the positions in a `CastProblem`. The proofs about different people start from that.
 - Which forms a name has, including those that mix two entries for someone, which text matches them or a shape, and which words are ordinary. So it's tests that say that no listed name stays, nor any known number however it's grouped, that a shared form matches everyone it could mean, and that any other form is linked and not masked.
 - Which text is an ending. So it's tests that say that four digits with no cue are never taken for one.
+- Which one is found, where names or numbers partly overlap. No proof says that the rest of the other is hidden.
 - That a listed address's generic mailbox, such as info, is recorded as real.
 - Writing a stand-in in a mention's form (the settled person's own, if it's shared), or with a number's separators, what the rest of a handle is, and what counts as case, an accent or a separator.
 - Which shape is used, where several qualify, and that a number that needs a free ending gets one.
