@@ -39,3 +39,49 @@ These follow the written rules, or no rule covers them, but each could hurt a us
 7. **Some addresses stay, unreported:** `jo+shop@b.example` if `jo@b.example` is listed, and `sunny@b.example` if it's listed as `Ann Smith <sunny@b.example>`, which is accepted.
 8. **A middle initial that wasn't listed can pin a name on someone else.** With Ann Smith and Ann Brown listed, "Ann B. Smith" gets Ann Brown's stand-in for "Ann B." and Ann Smith's for "Smith", unreported.
 9. **Two people's stand-ins can share a word.** With Holt and Holt-Varga in the pool, "Ms Smith, Mr Jones" became "Ms Holt-Varga, Mr Holt". In a real name, each such word counts as a short form.
+
+## 2027-01-07, a second review, at 9932b44
+The code is as it was for the review above, so its bugs are still open, and aren't repeated here. I called the package from a separate program, with hand-made cases for surnames in several parts, names that meet in a transcript, ordinary words beside digits, entries with no name, a dozen scripts and odd pool names. 5,000 generated runs of four batches gave the same answers whether or not the mapping was saved and read back between them. A saved mapping was refused wherever it was cut short, and 20,000 with a small change gave no panic. Megabyte documents of one repeated form, and 50,000 people who share an address or a mailbox, each took under two seconds. The only slow case was far-fetched: with a handle of 2,000 letters listed, a megabyte of hex took 49 seconds.
+
+### Bugs, worst first
+Each is a first batch, and the pool has Mira, Varga and the random number 1, unless it says otherwise.
+
+**1. A surname such as McDonald or O'Brien stays, unreported, inside a longer handle.**
+- Input: Joe McDonald is listed. The documents are `TheMcDonalds@x.example` and `McDonaldfamily@x.example`.
+- Right: each is masked and reported as `:contains_name`, as README.md says of smithfamily@. That does happen to `themcdonalds@x.example`, and case is meant to be ignored.
+- Got: both as they were, with no report.
+- Likewise, `the.o'briens@x.example` stays for Pat O'Brien, `DeLucas@x.example` for Ann DeLuca, and `realsunnygirl88@x.example` for someone with the handle `sunnygirl88`.
+
+**2. Such a surname also stays, unreported, if its owner's initial is run into it.**
+- Input: Joe McDonald is listed. The documents are `user JMcDonald` and `C:\Users\JMcDonald\`.
+- Right: it becomes `MVarga`, as `JSmith` does for Joe Smith. NOTES.md says that "asmith" is a form in prose, and `jmcdonald` and `JMCDONALD` are both replaced.
+- Got: both as they were, with no report.
+- Likewise, `user ADeLuca` stays for Ann DeLuca. For Pat O'Brien, `user PO'Brien` becomes `user MV'Brien`.
+
+**3. A full name gets part of someone else's stand-in, unreported, if the name before it ends a line.**
+- Input: James Lee, James Brown and Lee Wong are listed, and the pool also has Ines and Holt. The first document is `Thanks James`, and `Lee Wong: hello` on the next line, with James Brown and Lee Wong as its cast. The second is `Lee Wong`.
+- Right: Lee Wong has the same stand-in in both, by rule 1, or else the doubtful words are masked and reported. Neither "James" nor "Lee" is pinned on James Lee, by rule 4.
+- Got: `Thanks Mira` and `Holt Varga: hello`, but `Ines Varga` in the second, with nothing in any report. Mira Holt is the stand-in of James Lee, who isn't in the conversation. It's the same with no cast.
+- Likewise, with Ann Smith, Bob Smith and Ann Jones listed, `Tell Smith Ann Jones rang` takes "Smith Ann" for Ann Smith, as it does with a tab after "Smith". With a comma there, the answer is right.
+
+**4. An ordinary word is replaced if a dash joins it to a number, which gives away the real name.**
+- Input: Doris Day is listed. The document is `Your 30-day trial`.
+- Right: it stays, and "day" is reported as left alone, as it is in `same-day delivery`. It's in `english_words`, and isn't in a handle or after a title.
+- Got: `Your 30-varga trial`, with no report. Any reader can tell that Varga is Day.
+- Likewise, `a 3-page form` becomes `a 3-varga form` for Larry Page. With Ann May listed and "May" as an ordinary word, `7-May-2027` becomes `7-Varga-2027`.
+
+**5. An entry with only an address fails the whole batch, if its mailbox is short, generic or all digits.**
+- Input: the listing is `Person { handles: ["jo@b.example"] }`, and the document is `Write to jo@b.example`.
+- Right: `Write to miravarga@b.example`. README.md allows an entry with only a handle. That's the answer for `joe@b.example`, and for this address if the entry also has a name.
+- Got: the failure "people[0] has no name". So do `12345678@qq.example` and `info@b.example`.
+
+### For the owner to decide
+These follow the written rules, or no rule covers them, but each could hurt a user.
+1. **A one-letter label on the next line is taken for an initial, whatever the cast.** With Ann Smith as the cast and Ann Clark listed, `Hi Ann` before the line `C: Hello` gets Ann Clark's stand-in, and the label changes too, unreported. A signature's `T: 555 0100` does the same for Ann Taylor.
+2. **Everyday words that happen to spell a form are replaced, unreported, and give away the name.** "Thanks" becomes "Mvarga" for Tom Hanks, "making" becomes "mtvarga" for Mary Ann King, and "Ma'am" becomes "Varga'am" for Jack Ma. With Ann Smith and Will Smith listed, "Agent Smith will call" becomes "Agent Varga mira call", and is pinned on Will. The Korean surname 이 replaces the particle 이 too.
+3. **A listed number stays whole, unreported, in some common layouts.** A card does if a quoted email wraps it, as in `4111 1111` and then `> 1111 1111`. With `###-###-####`, so do `(555) 123-4567` and `+15551234567`.
+4. **Names in links, hashtags and encoded text stay, unreported:** `facebook.com/annsmithphoto`, `www.smithfamily.com`, `#teamsmith`, `O&#39;Brien` and `M=C3=BCller`. So does "the Joneses", though "the Smiths" is a form.
+5. **One person is easily listed as two.** The same `id` doesn't join Ann Smith to Ann Jones, or to an entry that has only a handle, so she gets two stand-ins, unreported. Pat O'Brien and Pat O’Brien, with a curly apostrophe, are two people, and so are two entries that divide Mary Ann Smith differently. Their full name is then masked, and nobody can be unlisted.
+6. **Mueller isn't Müller, though Müller is Mueller.** With Hans Mueller listed, "Herr Müller" stays, unreported, and Müller can be drawn from the pool as his own stand-in.
+7. **A number that's also a listed handle has two stand-ins.** With the handle `AB123456` and the shape `@@######`, `AB123456` became `MIRAVARGA`, but `AB 123 456` became `UB 536 456`.
+8. **A stand-in can read as someone unlisted in a later batch.** Once Ann is Mira, an agent's "Hi Ann, this is Mira" becomes "Hi Mira, this is Mira", unreported.
