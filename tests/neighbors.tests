@@ -1,5 +1,6 @@
 // Two names side by side, whose nearest words spell a third person's.
 
+import random
 import standins { Batch, Document, Listing, Mapping, Person, Pool }
 import ./helpers { ann, bob }
 
@@ -73,4 +74,100 @@ test "a surname doesn't take the given name of the person who is named next" {
   expect batch.documents[3] == "Tell {smith.words().list().reversed().join(" ")} rang"
   expect batch.documents[4] == "{smith} {jones}"
   expect batch.masked.map(it => it.reason) == [:ambiguous(["Ann Smith", "Bob Smith"])]
+}
+
+// No name reaches across a semicolon, so `divided` shows where its mentions end. This expects the
+// same mentions once those are taken out.
+fn expect_divided(divided: Text, people: [Person]) {
+  (apart, batch) = (hide([divided], people), hide([divided.replace(";", "")], people))
+  expect batch.documents[0] == apart.documents[0].replace(";", "")
+  expect batch.masked.map(it => (it.text, it.reason))
+    == apart.masked.map(it => (it.text, it.reason))
+}
+
+// Each of these is both a given name and a surname.
+const names: List<Text> = ["James", "Lee", "Wong", "Scott"]
+
+fn draw_people(edit rng: random.Rng) -> List<Person> {
+  List.filled_by(4, _ => Person { given: names[rng.below(4)], family: names[rng.below(4)] })
+}
+
+fn forms_of(person: Person) -> List<Text> {
+  Person { given, family, .. } = person
+  (g, f) = (given[..1], family[..1])
+  [
+    given,
+    family,
+    "{given} {family}",
+    "{family} {given}",
+    "{family}, {given}",
+    "{g}. {family}",
+    "{given} {f}.",
+    "{g}.{f}.",
+    "{f}",
+  ]
+}
+
+test "a line with a speaker's label, and the line above, are each read as they are alone" (
+  seed: u64,
+) {
+  var rng = random.new(seed), transcript = ""
+  people = draw_people(edit rng)
+  forms = people.flat_map(forms_of)
+  for _ in 0..20 {
+    (label, last) = (forms[rng.below(forms.size)], forms[rng.below(forms.size)])
+    line_break = ["\n", "\r\n", ",\n", " \n\n  ", "\u{2028}"][rng.below(5)]
+    transcript.add("{label}{[": ", "："][rng.below(2)]}thanks {last};{line_break}")
+  }
+
+  expect_divided(transcript, people)
+}
+
+// A name's word, and what comes after it.
+data Word { name: Text, gap: Text }
+
+// The ticket's rule, for whole given names and surnames. Each method is about two words from `at`.
+data Model { people: List<Person>, words: List<Word> }
+
+fn Model.has(self, given: Size, family: Size) -> Bool {
+  max(given, family) < @words.size
+    and not @words[min(given, family)].gap.has(':')
+    and @people.has(Person { given: @words[given].name, family: @words[family].name })
+}
+
+fn Model.is_wrapped(self, at: Size) -> Bool { @words[at].gap == "\n" }
+
+fn Model.is_name(self, at: Size) -> Bool {
+  @has(at, at + 1) or (@has(at + 1, at) and not @is_wrapped(at))
+}
+
+fn Model.survives_wrapping(self, at: Size) -> Bool {
+  @is_name(at) and not (@is_wrapped(at) and (@is_name(at + 1) or @words[at + 1].gap.has(':')))
+}
+
+fn Model.is_one_mention(self, at: Size) -> Bool {
+  @survives_wrapping(at) and not (@has(at + 1, at) and @survives_wrapping(at + 1))
+}
+
+test "a row of names is divided as the model says" (seed: u64) {
+  var rng = random.new(seed)
+  people = draw_people(edit rng)
+  words = List.filled_by(30, _ => Word {
+    name: names[rng.below(4)],
+    gap: [" ", " ", "\t", "\n", "\n", ": "][rng.below(6)],
+  })
+
+  model = Model { people, words }
+  var expected = List<Text>(), at = 0
+  while at < words.size {
+    is_pair = model.is_one_mention(at)
+    expected.push(words[at].name + if is_pair { words[at].gap + words[at + 1].name } else { "" })
+    at += if is_pair { 2 } else { 1 }
+  }
+
+  // Everyone has a namesake, so that every mention is reported.
+  namesakes = people.map(person => Person { ..person, id: "2" })
+  batch = hide([words.map(word => word.name + word.gap).join("")], people + namesakes)
+  found = batch.masked.flat_map(it => it.places.map(place => (place.start, copy it.text)))
+  expect found.sorted().map(it => it.1) == expected
 }
