@@ -2,6 +2,7 @@
 
 ## Open questions about the spec
 1. **May two numbers' endings read alike?** Two stand-ins can end in the same four digits. The ticket on endings would write both, but an ending is a short form, so rule 2 forbids it. For now, the first number to use those digits keeps them, and the other's ending is masked and reported. So is an ending that would become a real number or handle, by rule 3.
+2. **Should a name come apart before a colon, even if that leaves it showing?** "Mc" above "Donald:" would, by the rule for labels, but neither half is a name, so rule 6 forbids it. For now, it stays one mention, unless a whole name ends the line above, or the label is initials or begins with a name after them.
 
 ## Rules that must always hold
 1. A person or a number keeps the same stand-in, in every document and every later batch, however it's written.
@@ -15,6 +16,7 @@
 9. A person has one stand-in, which is theirs alone and is nobody's real name, whatever the casts.
 10. An ending that's rewritten agrees with its number's stand-in, in every document and every later batch, whatever their order.
 11. Four digits with no cue before them are never taken for an ending.
+12. A listed name that starts a line, with a colon after it, is never joined to a name on the line above.
 
 ## Other rules that a user would notice
 - A later batch can list a real name or number that is already someone's stand-in. The mapping keeps the stand-in, and each form of it that equals an original is masked and reported from then on. Listing everyone, and every known number, in the first batch avoids it.
@@ -28,7 +30,9 @@
 - Nobody can be unlisted, and no shape withdrawn, except by starting a new mapping.
 - A form that becomes ambiguous when a later batch lists someone is masked from then on, unless a cast settles it. Someone who is listed but never mentioned counts too.
 - The longest form wins. "Ann Smith" is masked if Ann Smith and Ann Marie Smith are both listed, unless just one of them is present.
-- A family name and a given name stay one mention, even after a title or across a line break, if they're run into one word (smithann), are a listed address, or could also be read as another name or someone else's handle. So "Mr Lee Kim" gets one mask if Lee Kim and Kim Lee are both listed.
+- A family name and a given name stay one mention, even after a title or across a line break, if they're run into one word (smithann), are a listed address, or could also be read as another name or someone else's handle. So "Mr Lee Kim" gets one mask if Lee Kim and Kim Lee are both listed. But another reading doesn't hold them together before a label's colon, or if the given name begins a name that reaches further.
+- A name that comes apart at a line break doesn't break up the one before it in its line. So "Smith Ann" above "Smith Bob" is two whole names.
+- A label's colon may be the wide ：, and may come after the dot that ends a name such as T.J.
 - Someone who isn't listed but shares a word with a listed person has that word replaced: Zed Smith becomes Zed Varga.
 - A nickname, a former surname, and each word of a compound name get the same stand-in as the main name. A space, a dash, a dot, a comma, a slash or ・ separates those words. Particles such as "van" don't count alone.
 - All of a person's listed handles become their stand-in name, so two addresses of theirs at one domain can read alike. A handle that isn't listed keeps its digits and its other words, and the name in it is masked if the whole would become a listed handle.

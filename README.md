@@ -50,6 +50,12 @@ A `Person` has `given`, `middle` and `family` names, and may have `nicknames`, `
 
 "Smith, Ann" is one mention. But a family name followed by a whole given name is two, each judged by itself, if a title (Mr, Mrs, Ms, Mx, Miss or Dr) comes just before it, or if there's a line break between them. So with Bob Smith listed too, "Mr Smith, Ann is out" becomes "Mr [name], Mira is out". **The text can't always settle this.** "Ask Smith, Ann is out" and "Mr Smith, A." are taken for Ann alone, and "Ms Smith, Ann M." has its surname masked and keeps its middle initial, even if it's all about her.
 
+Two names side by side can spell a third, so what would be one mention also comes apart:
+- at a line break, if the words after it begin a name that reaches further, or if a colon directly follows the mention. "Thanks James" above "Lee Wong: hello" or "Lee: hello" isn't James Lee.
+- between a family name and the whole given name after it, if that begins a name that reaches further. "Smith Ann Jones" is Smith, and then Ann Jones.
+
+**That's only a simple rule.** Any other wrapped name is one mention, so "Ask James" above "Lee about it" is James Lee. So are the first two words of "James Lee Wong" on one line, unreported, even if James Lee isn't in the cast.
+
 Each person who is mentioned uses up a given name and a family name from the pool, and a second given name if they have a middle name. Pool names that have a listed name among their words, or that occur in the batch, are passed over.
 
 ## Casts

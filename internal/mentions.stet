@@ -57,8 +57,9 @@ pub fn find(passage: Passage, directory: Directory, numbers: [Span] = []) -> Lis
   var mentions = List<Mention>(), next = 0
   for first in 0..passage.words.size {
     if first < next { continue }
-    matches = search.matches_at(first)
-    best = matches.last_where(found => not search.runs_into_next_name(first, found)) else continue
+    matches = search.unbroken_matches_at(first)
+    best = matches.last_where(found => not search.runs_into_next_name(first, found, matches))
+      else continue
     mentions.push(best.mention)
     next = best.end
   }
@@ -148,6 +149,8 @@ pub fn Mention.handle_with(self, written: Str) -> Text {
 
 pub fn Mention.is_only_initials(self) -> Bool { @segments.all(is_initial) }
 
+fn Mention.ends_in_initial(self) -> Bool { is_initial(@segments[@segments.size - 1]) }
+
 // Says whether a mention is written as a handle or a file name is, with no room for a space.
 pub fn Mention.is_run_together(self) -> Bool {
   if @is_handle { return true }
@@ -186,6 +189,45 @@ fn Search.matches_at(self, first: Size) -> List<Match> {
   matches
 }
 
+// The same, without those that come apart at a line break.
+fn Search.unbroken_matches_at(self, first: Size) -> List<Match> {
+  var matches = @matches_at(first), limit = @passage.words.size
+  for index in reverse 0..matches.size {
+    end = matches[index].end
+    if end <= limit {
+      limit = @separate_line(first, end, matches[..index]) else limit
+    }
+
+    if end > limit { matches.remove(index) }
+  }
+
+  matches
+}
+
+// Returns the first word of the last line at which a mention comes apart, as "James" and "Lee" do
+// if the second line starts with "Lee Wong" or "Lee:".
+fn Search.separate_line(self, first: Size, end: Size, shorter: [Match]) -> Size? {
+  for at in reverse first + 1..end {
+    if not words.has_line_break(@gap(at)) { continue }
+    if @matches_at(at).any(next => next.end > end) or @is_label(at, end, shorter) { return at }
+  }
+
+  none
+}
+
+// Says whether a mention's words from `at`, which starts a line, are a speaker's label.
+fn Search.is_label(self, at: Size, end: Size, shorter: [Match]) -> Bool {
+  // The last dot of "T.J.:" is part of the name.
+  is_abbreviated = @may_be_abbreviated(end - 1) and @matches_at(at).any(next => next.end == end)
+  after = if is_abbreviated { @gap(end).trim_prefix(".") } else { @gap(end) }
+  if not words.starts_with_colon(after) { return false }
+
+  // "Mc" above "Donald:" has to stay together, or neither half would be hidden.
+  if shorter.any(found => found.end == at and not found.mention.ends_in_initial()) { return true }
+  initials = @passage.words[at..end].find_where(word => not word.is_one_letter()) else return true
+  not @matches_at(at + initials).is_empty()
+}
+
 // Words that are also a name in another way stay together, as "Mr Lee Kim" does if Lee Kim and
 // Kim Lee are both listed. A handle that's just the person's own name doesn't count as another way.
 fn Search.is_two_mentions(self, first: Size, mention: Mention, shorter: [Match]) -> Bool {
@@ -200,19 +242,22 @@ fn Search.is_two_mentions(self, first: Size, mention: Mention, shorter: [Match])
 // "Mr Smith, Ann" may be about two people, and so may "Smith," with "Ann" on the next line.
 // `shorter` has the other mentions that start at word `first`.
 fn Search.comes_apart(self, first: Size, reading: Size, shorter: [Match]) -> Bool {
+  given = @given_after_family(first, reading, shorter) else return false
+  ordinary.ends_with_title(@passage.text[..@passage.words[first].start])
+    or words.has_line_break(@gap(given))
+}
+
+// If a reading is a family name and then a whole given name, returns the word that starts that.
+fn Search.given_after_family(self, first: Size, reading: Size, shorter: [Match]) -> Size? {
   pieces = @directory.pieces(reading)
   if pieces is not [Piece { role: :whole(:family), .. }, Piece { role: :whole(:given), .. }, ..] {
-    return false
+    return none
   }
 
-  segments = @segments(first, pieces) else panic("a mention's readings fit it")
-  (family, given) = (segments[0].span, segments[1].span)
-
   // Each half has to be found by itself, as those of "smithann" and "smith.annm@" wouldn't be.
-  shorter.any(found => found.mention.span == family)
-    and not segments.any(segment => segment.is_glued and is_initial(segment))
-    and (ordinary.ends_with_title(@passage.text[..family.start])
-      or @passage.text[family.end..given.start].char_list().any(words.is_line_break))
+  segments = @segments(first, pieces) else panic("a mention's readings fit it")
+  if segments.any(segment => segment.is_glued and is_initial(segment)) { return none }
+  shorter.first_where(found => found.mention.span == segments[0].span)?.end
 }
 
 // Matches the mailbox of a listed address. The domain is then searched like any other text.
@@ -242,8 +287,9 @@ fn Search.listed_address(self, first: Size) -> Match? {
   Match { mention, end }
 }
 
-// "Lee, Ann Smith" and "Lee ann@mail.com" are each two mentions, even if Ann Lee is listed.
-fn Search.runs_into_next_name(self, first: Size, found: Match) -> Bool {
+// "Lee Ann Smith", "Lee, A. Smith" and "Lee ann@mail.com" are each two mentions, even if Ann Lee is
+// listed. `all` has the mentions that start at word `first`.
+fn Search.runs_into_next_name(self, first: Size, found: Match, all: [Match]) -> Bool {
   for at in first + 1..found.end {
     if @was_listed_with(found.mention, at) { continue }
     starts_handle = @runs[at].first == at and @runs[at].kind != :plain
@@ -251,8 +297,10 @@ fn Search.runs_into_next_name(self, first: Size, found: Match) -> Bool {
       return true
     }
 
-    if starts_handle or @gap(at).has(',') {
-      if @matches_at(at).any(next => next.end > found.end) { return true }
+    starts_given_name =
+      found.mention.readings.any(reading => @given_after_family(first, reading, all) == at)
+    if starts_handle or starts_given_name or @gap(at).has(',') {
+      if @unbroken_matches_at(at).any(next => next.end > found.end) { return true }
     }
   }
 
@@ -342,11 +390,12 @@ fn Search.may_join_words(self, at: Size, piece: Piece, filled: Size) -> Bool {
   if not piece.breaks.has(filled) { return false }
   if piece.joiners.has(gap) { return true }
   if piece.role == :handle and not gap.char_list().any(words.is_blank) { return not gap.has('@') }
-  may_be_abbreviated = @passage.words[at - 1].key.char_count() <= 2
-  rest = if may_be_abbreviated { gap.trim_prefix(".") } else { gap }
+  rest = if @may_be_abbreviated(at - 1) { gap.trim_prefix(".") } else { gap }
   is_connector(gap)
     or rest.char_list().all(c => words.is_blank(c) or words.is_dash(c) or words.is_apostrophe(c))
 }
+
+fn Search.may_be_abbreviated(self, at: Size) -> Bool { @passage.words[at].key.char_count() <= 2 }
 
 fn Search.is_plausible(self, first: Size, end: Size, segments: [Segment]) -> Bool {
   for at in 1..segments.size {

@@ -56,6 +56,8 @@ pub fn split(text: Str) -> List<Word> {
   words
 }
 
+pub fn Word.is_one_letter(self) -> Bool { @kind == :letters and @key.char_count() == 1 }
+
 pub fn Passage.new(text: Str) -> Passage { Passage { text, words: split(text) } }
 
 // Returns the keys of all the words in `text`, joined.
@@ -129,7 +131,13 @@ pub fn is_blank(c: Char) -> Bool {
   c.is_space() or unicode.category(c) == :space_separator or is_invisible(c)
 }
 
-pub fn is_line_break(c: Char) -> Bool { c is '\n'..='\r' | '\u{85}' | '\u{2028}' | '\u{2029}' }
+pub fn has_line_break(gap: Str) -> Bool {
+  gap.char_list().any(c => c is '\n'..='\r' | '\u{85}' | '\u{2028}' | '\u{2029}')
+}
+
+pub fn starts_with_colon(gap: Str) -> Bool {
+  gap.char_list().first_where(c => not is_invisible(c)) is some(':' | '：')
+}
 
 pub fn is_one_space(gap: Str) -> Bool {
   gap.char_list() is [c] and unicode.category(c) == :space_separator

@@ -2,7 +2,7 @@
 
 import random
 import standins { Batch, Document, Listing, Mapping, Person, Pool }
-import ./helpers { ann, bob }
+import ./helpers { ann, bob, with_ann }
 
 const roomy = Pool {
   given_names: ["Mira", "Tomas", "Ines", "Piet"],
@@ -74,6 +74,30 @@ test "a surname doesn't take the given name of the person who is named next" {
   expect batch.documents[3] == "Tell {smith.words().list().reversed().join(" ")} rang"
   expect batch.documents[4] == "{smith} {jones}"
   expect batch.masked.map(it => it.reason) == [:ambiguous(["Ann Smith", "Bob Smith"])]
+}
+
+test "a label is apart from the line above, whatever else the two could spell" {
+  (person, text, rewritten) = each(
+    (Person { given: "T.J.", family: "Miller" }, "Hi Miller\nT.J.: hi", "Hi Varga\nM.: hi"),
+    (Person { ..ann, handles: ["ann.sales"] }, "Hi Ann\nSales: hi", "Hi Mira\nSales: hi"),
+    (ann, "Hi Ann\nS\u{200e}: hi", "Hi Mira\nS\u{200e}: hi"),
+  )
+
+  expect with_ann(text, person).documents == [rewritten]
+}
+
+test "no shorter name crosses the line break at which a longer one came apart" {
+  batch = hide(
+    ["Ann\nM. Smith: hi"],
+    [Person { ..ann, middle: "Marie" }, Person { ..ann, family: "Moore" }],
+  )
+  expect batch.documents[0].starts_with("[name]\n")
+}
+
+test "a name stays whole before a colon if neither half would be hidden" {
+  person = Person { given: "Pat", family: "O'Brien", handles: ["sunny_girl88"] }
+  expect with_ann("O'\nBrien: Pat O\nBrien: sunny\ngirl88:", person).documents
+    == ["Varga: Mira Varga: miravarga:"]
 }
 
 // No name reaches across a semicolon, so `divided` shows where its mentions end. This expects the
@@ -161,7 +185,11 @@ test "a row of names is divided as the model says" (seed: u64) {
   var expected = List<Text>(), at = 0
   while at < words.size {
     is_pair = model.is_one_mention(at)
-    expected.push(words[at].name + if is_pair { words[at].gap + words[at + 1].name } else { "" })
+    Word { name, gap } = words[at]
+    if people.any(person => person.given == name or person.family == name) {
+      expected.push(name + if is_pair { gap + words[at + 1].name } else { "" })
+    }
+
     at += if is_pair { 2 } else { 1 }
   }
 
