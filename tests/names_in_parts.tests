@@ -1,5 +1,6 @@
 // Names and handles of several parts, such as McDonald, that are run into other letters.
 
+import random { Rng }
 import standins { Listing, Mapping, Person }
 import ./helpers { ann, only, with_ann }
 
@@ -28,4 +29,59 @@ test "a name or a handle in parts is masked inside a longer handle" {
   listing = Listing { people: [joe, pat, Person { ..ann, handles: ["sunnygirl88"] }] }
   batch = standins.rewrite([document], listing, only("Mira", "Varga"), Mapping.new())
   expect batch.documents == [masked] and batch.masked.map(it => it.reason) == [:contains_name]
+}
+
+// These have no letter that's in Mira Varga, a mask or the text around them.
+const starts: List<Text> = ["O", "Du", "St", "Bou", "Quck"]
+const ends: List<Text> = ["Cook", "Dubuq", "Busch"]
+const punctuation: List<Text> = ["", "'", "’", "‘", "-", ".", "·", "$"]
+
+fn has_real_letter(text: Str) -> Bool { text.lower_ascii().bytes.any(b => "odustbqckh".has(b)) }
+
+fn pick(texts: [Text], edit rng: Rng) -> Text { texts[rng.below(texts.size)] }
+
+// Returns a name as it's listed, and as it's written, which may be without its punctuation.
+fn draw_name(edit rng: Rng) -> (Text, Text) {
+  (start, mark, end) = (pick(starts, edit rng), pick(punctuation, edit rng), pick(ends, edit rng))
+  (start + mark + end, start + pick([mark, ""], edit rng) + end)
+}
+
+test "with an initial run into it, any surname is treated as Smith is" (seed: u64) {
+  var rng = random.new(seed)
+  (family, written) = draw_name(edit rng)
+  for frame in ["user J%", "/home/J%/x", "J%'s", "J%@x.example", "DearJ%", "J%88"] {
+    (document, plain) = (frame.replace("%", written), frame.replace("%", "Smith"))
+    expect with_ann(in_each_case(document), Person { ..joe, family }).documents
+      == with_ann(in_each_case(plain), Person { ..joe, family: "Smith" }).documents
+  }
+}
+
+// "Dear" has to keep its small letters, or it would be part of the name's first word.
+fn in_each_case(text: Str) -> Text {
+  if text.starts_with("Dear") { text } else { "{text}; {text.lower_ascii()}; {text.upper_ascii()}" }
+}
+
+test "no letter of a name or a handle is left inside a longer handle" (seed: u64) {
+  var rng = random.new(seed)
+  (name, written) = draw_name(edit rng)
+  digits = pick(["", "", "88", "_88"], edit rng)
+  person = if digits.is_empty() {
+    Person { family: name }
+  } else {
+    Person { handles: [name + digits] }
+  }
+
+  for frame in ["%@x.example", "@%", "x@%.example", "z_%", "7%"] {
+    for around in ["zz%", "%zz", "z%z", "z.%z"] {
+      lower = around.replace("%", written + digits).lower_ascii()
+      mixed = Text.from_chars(lower.char_list()
+        .map(c => if rng.below(3) == 0 { c.upper_ascii() } else { c }))
+      batch = with_ann(frame.replace("%", mixed), person)
+      expect not has_real_letter(batch.documents[0]) and not batch.documents[0].contains("88")
+
+      // Where capitals set the name apart, it's a mention, as Smith is in TheSmithFamily@.
+      has_stand_in = batch.documents[0].lower_ascii().contains("varga")
+      expect batch.masked.map(it => it.reason) == if has_stand_in { [] } else { [:contains_name] }
+    }
+  }
 }
