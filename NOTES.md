@@ -43,7 +43,9 @@
 - After digits or a Latin word, the Japanese ー counts as a dash in a number.
 - Bare initials need capitals, unless they're a whole handle. In prose, "asmith" is a form, but "anns" and "lwu" (three letters) aren't.
 - A name that's listed as initials, such as T.J., counts by itself too, and becomes the stand-in's initial. A single letter doesn't.
-- A name inside a longer handle is only noticed if it has at least five letters, or fewer in a script whose letters take several bytes.
+- A name or a listed handle inside a longer handle is only noticed if it has at least five letters and digits, or fewer in a script whose letters take several bytes. It may have any capitals, but punctuation only where its own parts meet. A bare number isn't a longer handle.
+- Such a name gets one mask, which takes in each word that it touches, and any mention that it partly overlaps.
+- With an initial run into it, a surname that has a space needs its capital. "ADe Luca" is a form, but "to Neil" isn't Tom O'Neil.
 - Half of an English contraction isn't a mention, so "don't" stays, unreported, though Don is listed.
 - An ordinary word is a name after all in a handle, or after Mr, Mrs, Ms, Mx, Miss or Dr. The list applies only to the batch that it's passed with.
 - In Chinese, Japanese, Korean, Thai, Lao, Khmer and Burmese, a name is found anywhere in the text.

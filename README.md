@@ -140,7 +140,7 @@ Where no stand-in would be safe, the document gets `[name]` or `[number]`, and `
 | `:ambiguous(people)` | could mean any of these people, who are all present. For an ending, these are numbers, without separators |
 | `:stand_in_is_listed` | would become a real name, handle or number, usually one that was listed in a later batch |
 | `:stand_in_is_taken` | would become someone else's short form, usually their initials, or another number's ending |
-| `:contains_name` | is a handle with a listed name inside it, such as smithfamily@, or a listed address such as info@ that's joined to other text |
+| `:contains_name` | is a handle with a listed name or handle inside it, such as smithfamily@ or TheMcDonalds@, or a listed address such as info@ that's joined to other text |
 | `:overlaps_number` | fits a shape together with part of the number beside it |
 
 Everyday words such as "will", "bill" and "PM" aren't taken for names when they stand alone. They stay in the document, so **read `batch.left_alone` before you share it.** `Listing.ordinary_words` replaces that list, which is `standins.english_words`. With `[]`, every such word is replaced.

@@ -218,25 +218,52 @@ fn subject_of(
   :person(person, mention)
 }
 
-// Puts finds in order. One that's inside an earlier one, as a number may be inside a name, is
-// dropped.
+// Puts finds in order, so that none overlaps another.
 fn merged(take finds: List<Find>) -> List<Find> {
   proved require every find in finds { find.subject is not :ending(_) }
 
-  claim every find in result { (old finds).has(find) }
+  claim every find in result { (old finds).has(find) or find.subject is :buried_name }
   claim every find in old finds { is_covered(find.span, result) }
 
   finds.sort_by_int(find => find.span.start)
   spec sorted = finds
   var kept = List<Find>()
   for at, find in take finds {
-    invariant every one in kept { sorted[..at].has(one) }
+    invariant every one in kept { sorted[..at].has(one) or one.subject is :buried_name }
+    invariant every done in sorted[..at] { is_covered(done.span, kept) }
 
-    if kept.last() is some(previous) and find.span.end <= previous.span.end { continue }
-    kept.push(find)
+    add_last(edit kept, find)
   }
 
   kept
+}
+
+// A find that's inside the one before it, as a number may be inside a name, is dropped. Only a
+// buried name overlaps another find in any other way, and its mask then takes in both.
+fn add_last(edit kept: List<Find>, take find: Find) {
+  proved require find.subject is not :ending(_)
+  proved require every one in kept { one.subject is not :ending(_) }
+
+  claim every one in kept {
+    (old kept).has(one) or one == old find or one.subject is :buried_name
+  }
+
+  claim is_covered(old find.span, kept)
+  claim every span: Span {
+    if is_covered(span, old kept) { is_covered(span, kept) }
+  }
+
+  if kept.last()?.span is some(previous) and find.span.start < previous.end {
+    if previous.start <= find.span.start and find.span.end <= previous.end { return }
+    both = Span {
+      start: min(previous.start, find.span.start),
+      end: max(previous.end, find.span.end),
+    }
+
+    kept[kept.size - 1] = Find { span: both, subject: :buried_name }
+  } else {
+    kept.push(find)
+  }
 }
 
 // Adds the endings that aren't all or part of one of `finds`, which are in order.

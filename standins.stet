@@ -92,7 +92,7 @@ pub type Reason =
   | stand_in_is_listed
   // Its stand-in would read the same as someone else's.
   | stand_in_is_taken
-  // It's a word in a handle that has a listed name somewhere in it.
+  // It's part of a handle, and has a listed name or handle somewhere in it.
   | contains_name
   // It may be one end of a number that overlaps the one beside it.
   | overlaps_number

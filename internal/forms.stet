@@ -168,7 +168,7 @@ fn Spelling.of(text: Str) -> Spelling {
 fn whole_spellings(name: Str) -> List<Spelling> {
   // Words that have a space between them are found one by one, as in "Smith (Jones)".
   var spelling = Spelling.of(name)
-  spelling.joiners.retain(gap => not gap.char_list().any(words.is_blank))
+  spelling.joiners.retain(gap => not words.has_blank(gap))
   if spelling.keys.is_empty() or is_initials(name) { [] } else { [spelling] }
 }
 

@@ -6,8 +6,9 @@ import ./words { Passage }
 // - plain: ordinary text.
 // - mailbox: what comes before the @ of an address.
 // - after_at: a domain, or a user name such as @ann.
+// - number: digits with no letters, such as a date.
 // - coded: anything else with a digit or an underscore, such as ann_s or anns88.
-pub type Kind = plain | mailbox | after_at | coded
+pub type Kind = plain | mailbox | after_at | number | coded
 
 // Words that are joined without spaces, from `first` up to `end`.
 pub data Run { first: Size, end: Size, kind: Kind }
@@ -64,6 +65,7 @@ fn kind_of(passage: Passage, first: Size, end: Size) -> Kind {
   after = passage.gap_before(end)
   if end < passage.words.size and after.trim_start_chars("_") == "@" { return :mailbox }
   if passage.gap_before(first).trim_end_chars("_").ends_with("@") { return :after_at }
+  if passage.words[first..end].all(word => word.kind == :digits) { return :number }
   has_digits = passage.words[first..end].any(word => word.kind == :digits)
   if has_digits or passage.slice(first, end).has('_') { :coded } else { :plain }
 }

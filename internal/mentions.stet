@@ -49,11 +49,15 @@ type Search {
   splits_number: List<Bool>,
 }
 
+fn Search.new(passage: Passage, directory: Directory, numbers: [Span]) -> Search {
+  runs = handles.runs(passage)
+  Search { passage, directory, runs, splits_number: gaps_inside(numbers, passage.words) }
+}
+
 // Mentions come back in the order of the text, and don't overlap. The longest one wins. None
 // takes in just part of one of `numbers`, which would leave the rest of it showing.
 pub fn find(passage: Passage, directory: Directory, numbers: [Span] = []) -> List<Mention> {
-  runs = handles.runs(passage)
-  search = Search { passage, directory, runs, splits_number: gaps_inside(numbers, passage.words) }
+  search = Search(passage, directory, numbers)
   var mentions = List<Mention>(), next = 0
   for first in 0..passage.words.size {
     if first < next { continue }
@@ -67,21 +71,73 @@ pub fn find(passage: Passage, directory: Directory, numbers: [Span] = []) -> Lis
   mentions
 }
 
-// Returns the words in handles that have a listed name somewhere in them, as "smithfamily" has,
-// and the words of each generic mailbox that's followed by its listed domain. They may also be part
-// of a mention.
+// Returns the words in handles that have a listed name somewhere in them, as "smithfamily" has and
+// "McDonalds" have, and the words of each generic mailbox that's followed by its listed domain.
+// They may overlap each other, or a mention.
 pub fn find_buried(passage: Passage, directory: Directory) -> List<Span> {
-  var spans = List<Span>()
-  for at, run in handles.runs(passage) {
-    word = passage.words[at]
-    if run.kind != :plain and word.kind == :letters and has_name_inside(word.key, directory) {
-      spans.push(passage.span(at, at + 1))
+  search = Search(passage, directory, [])
+  var spans = List<Span>(), next_handle: Size? = none
+  for at, run in reverse search.runs {
+    // A name's own punctuation can end a run, so one may start outside it, as in xtom&jerry@.
+    if run.kind != :plain {
+      next_handle = at
+    } else if next_handle is not none and words.has_blank(search.gap(at + 1)) {
+      next_handle = none
+    }
+
+    if next_handle is some(handle) and run.kind != :number {
+      end = search.end_of_buried(at)
+      if end > handle { spans.push(passage.span(at, end)) }
     }
 
     if passage.gap_before(at).has('@') { spans.append(generic_mailbox(passage, directory, at)) }
   }
 
   spans
+}
+
+// Returns the word after the names that start anywhere in word `first`, or `first` if none does.
+fn Search.end_of_buried(self, first: Size) -> Size {
+  key = @passage.words[first].key
+  var end = if has_name_inside(key, @directory) { first + 1 } else { first }
+  for start in max(0, key.size - @directory.longest_key)..key.size {
+    end = max(end, @end_of_name_in_parts(first, start) else continue)
+  }
+
+  end
+}
+
+// The same, for those of several words that start at this offset in its key.
+fn Search.end_of_name_in_parts(self, first: Size, start: Size) -> Size? {
+  word = @passage.words[first]
+  var key: Text = try word.key.slice(start, word.key.size), end: Size? = none
+  for at in first + 1..@passage.words.size {
+    // A capital can be anywhere in a name, but other words only meet where they did as it was
+    // listed.
+    is_at_capital =
+      @gap(at).is_empty() and @passage.words[at - 1..at + 1].all(it => it.kind == :letters)
+    if not is_at_capital and (not @directory.prefixes.has(key) or words.has_blank(@gap(at))) {
+      break
+    }
+
+    for c in @passage.words[at].key.chars {
+      key.push_char(c)
+      if key.size > @directory.longest_key { return end }
+      if key.size >= shortest_buried_name and @spells_one_name(first, start, key) { end = at + 1 }
+    }
+  }
+
+  end
+}
+
+// A given name and a surname don't count together, since the text keeps them apart.
+fn Search.spells_one_name(self, first: Size, start: Size, key: Str) -> Bool {
+  readings = @directory.readings_by_key.get(key) else return false
+  readings.any(reading => {
+    pieces = @directory.pieces(reading)
+    pieces is [Piece { role: :whole(_) | :handle, .. }]
+      and @segments(first, pieces, start) is not none
+  })
 }
 
 // A generic mailbox is only a mention if its address stands apart, which jo@mail.com's doesn't.
@@ -156,7 +212,7 @@ pub fn Mention.is_run_together(self) -> Bool {
   if @is_handle { return true }
   @segments.count(segment => segment.role != :plural) > 1
     and not @segments.all(is_initial)
-    and not @text.char_list().any(words.is_blank)
+    and not words.has_blank(@text)
 }
 
 fn gaps_inside(spans: [Span], all: [Word]) -> List<Bool> {
@@ -320,8 +376,9 @@ fn Search.mention(self, first: Size, end: Size, candidates: [Size]) -> Mention? 
   if @splits_number[first] or @splits_number[end] { return none }
   var readings = List<Size>(), first_segments = List<Segment>()
   for reading in candidates {
-    segments = @segments(first, @directory.pieces(reading)) else continue
-    if not @is_plausible(first, end, segments) { continue }
+    pieces = @directory.pieces(reading)
+    segments = @segments(first, pieces) else continue
+    if not @is_plausible(first, end, pieces, segments) { continue }
     if readings.is_empty() { first_segments = segments }
     readings.push(reading)
   }
@@ -356,9 +413,10 @@ fn Search.rest_of_run(self, first: Size, end: Size) -> (Text, Text) {
 }
 
 // Divides the words from `first` among the pieces of a form that has their key. Returns none if
-// they're broken up in the wrong places, as "to by" is for Toby.
-fn Search.segments(self, first: Size, pieces: [Piece]) -> List<Segment>? {
-  var segments = List<Segment>(), at = first, used = 0
+// they're broken up in the wrong places, as "to by" is for Toby. `skipped` is how much of the
+// first word's key comes before the form.
+fn Search.segments(self, first: Size, pieces: [Piece], skipped: Int = 0) -> List<Segment>? {
+  var segments = List<Segment>(), at = first, used = skipped
   for piece in pieces {
     start = @passage.offset_in(at, used)
     is_glued = used > 0
@@ -389,7 +447,7 @@ fn Search.may_join_words(self, at: Size, piece: Piece, filled: Size) -> Bool {
   if gap.is_empty() { return true }
   if not piece.breaks.has(filled) { return false }
   if piece.joiners.has(gap) { return true }
-  if piece.role == :handle and not gap.char_list().any(words.is_blank) { return not gap.has('@') }
+  if piece.role == :handle and not words.has_blank(gap) { return not gap.has('@') }
   rest = if @may_be_abbreviated(at - 1) { gap.trim_prefix(".") } else { gap }
   is_connector(gap)
     or rest.char_list().all(c => words.is_blank(c) or words.is_dash(c) or words.is_apostrophe(c))
@@ -397,7 +455,7 @@ fn Search.may_join_words(self, at: Size, piece: Piece, filled: Size) -> Bool {
 
 fn Search.may_be_abbreviated(self, at: Size) -> Bool { @passage.words[at].key.char_count() <= 2 }
 
-fn Search.is_plausible(self, first: Size, end: Size, segments: [Segment]) -> Bool {
+fn Search.is_plausible(self, first: Size, end: Size, pieces: [Piece], segments: [Segment]) -> Bool {
   for at in 1..segments.size {
     if not @may_follow(segments[at - 1], segments[at]) { return false }
   }
@@ -412,7 +470,7 @@ fn Search.is_plausible(self, first: Size, end: Size, segments: [Segment]) -> Boo
 
   if @is_in_contraction(first) or @is_in_contraction(end) { return false }
   if segments.all(is_initial) { return @are_bare_initials(first, end, segments) }
-  (not is_initial(segments[0]) or @may_open_with_initial(first, segments))
+  (not is_initial(segments[0]) or @may_open_with_initial(first, pieces, segments))
     and (not is_initial(segments[segments.size - 1]) or @may_close_with_initial(end, segments))
 }
 
@@ -440,12 +498,35 @@ fn Search.are_bare_initials(self, first: Size, end: Size, segments: [Segment]) -
 }
 
 // "A. Smith", "a. smith" and "asmith" open with an initial. "a smith" and "it's Smith" don't.
-fn Search.may_open_with_initial(self, first: Size, segments: [Segment]) -> Bool {
+fn Search.may_open_with_initial(self, first: Size, pieces: [Piece], segments: [Segment]) -> Bool {
   // A letter before a very short surname is too often a plain word, as "the" is for Tom He.
-  if segments[1].is_glued { return @passage.words[first].key.char_count() > 3 }
+  if segments[1].is_glued {
+    name =
+      segments.find_where(segment => not is_initial(segment)) else panic("it isn't all initials")
+    return @passage.key(first, @end_of_glued(first, pieces[name], segments[name])).char_count() > 3
+  }
+
   is_a_word = @at(segments[0]) is "a" | "i" | "I" and @gap(first + 1).is_blank()
   is_suffix = first > 0 and @gap(first).char_list() is [c] and words.is_apostrophe(c)
   not is_a_word and not is_suffix and not @is_attached(first, first - 1)
+}
+
+// Returns the word after those of a name that are one with the initial in word `first`. That's all
+// of "po'brien" and "ADe Luca", but only the start of "to Neil", which isn't Tom O'Neil.
+fn Search.end_of_glued(self, first: Size, piece: Piece, name: Segment) -> Size {
+  written = @at(name)
+  is_capitalized = unicode.is_upper(written.char_list()[0]) and words.case_of(written) == :mixed
+  var end = first + 1
+  while name.is_glued and @passage.words[end - 1].end < name.span.end {
+    gap = @gap(end)
+    if not (is_capitalized or piece.joiners.has(gap) or gap.char_list().all(words.is_apostrophe)) {
+      break
+    }
+
+    end += 1
+  }
+
+  end
 }
 
 // "Ann S." and "AnnS" close with an initial. "Ann I think", "Ann e-mailed" and "anns" don't.

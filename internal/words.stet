@@ -131,6 +131,8 @@ pub fn is_blank(c: Char) -> Bool {
   c.is_space() or unicode.category(c) == :space_separator or is_invisible(c)
 }
 
+pub fn has_blank(text: Str) -> Bool { text.char_list().any(is_blank) }
+
 pub fn has_line_break(gap: Str) -> Bool {
   gap.char_list().any(c => c is '\n'..='\r' | '\u{85}' | '\u{2028}' | '\u{2029}')
 }

@@ -31,6 +31,39 @@ test "a name or a handle in parts is masked inside a longer handle" {
   expect batch.documents == [masked] and batch.masked.map(it => it.reason) == [:contains_name]
 }
 
+test "so does one with a space in it, but ordinary words aren't taken for an initial and a part" {
+  expect with_ann("ADe Luca", Person { given: "Ann", family: "De Luca" }).documents == ["MVarga"]
+  prose = "talk to Neil, sent-to-Neil"
+  expect with_ann(prose, Person { given: "Tom", family: "O'Neil" }).documents == [prose]
+}
+
+test "a name stays if it's too short, in prose, or spelled across punctuation that isn't its own" {
+  (family, document) = each(
+    ("O'Day", "the.o'days@x.example"),
+    ("McDonald", "McDonaldization, x@b.example"),
+    ("Smith", "james.mith@x.example"),
+    ("O'Brien", "to briens@x.example, jo@briens.example"),
+  )
+
+  expect with_ann(document, Person { family }).documents == [document]
+}
+
+test "part of a buried name isn't taken for someone else" {
+  (other, document) = each(
+    (Person { given: "Donald" }, "oldmcDonald@x.example"),
+    (Person { given: "Ann", family: "Oakes" }, "ann.o'briens@x.example"),
+  )
+
+  listing = Listing { people: [joe, pat, other] }
+  batch = standins.rewrite([document], listing, only("Mira", "Varga"), Mapping.new())
+  expect batch.documents == ["[name]@x.example"]
+}
+
+test "a handle of digits is masked inside a longer handle, but not inside a longer number" {
+  batch = with_ann("qq91234567, 91234567@x.example, 91234567", Person { handles: ["123456"] })
+  expect batch.documents == ["qq[name], [name]@x.example, 91234567"]
+}
+
 // These have no letter that's in Mira Varga, a mask or the text around them.
 const starts: List<Text> = ["O", "Du", "St", "Bou", "Quck"]
 const ends: List<Text> = ["Cook", "Dubuq", "Busch"]
