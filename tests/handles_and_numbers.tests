@@ -1,7 +1,7 @@
 // A listed handle whose digits would fit a shape together with the text beside it.
 
 import standins { Batch, Listing, Mapping, Masked, Person, Place, Shape }
-import ./helpers { ann, only }
+import ./helpers { ann, filled, only, with_ann }
 
 const sort_code = Shape { pattern: "##-##-##" }
 const card = Shape { pattern: "#### #### #### ####", check: :luhn }
@@ -27,4 +27,59 @@ test "what only fits a shape together with a handle is masked" {
   expect batch.documents == ["mira_varga [number]"]
   places = [Place { document: 0, start: 13, end: 18 }]
   expect batch.masked == [Masked { text: "20-45", reason: :overlaps_number, places }]
+}
+
+// Each is listed as the first of its pair, and written as the second.
+const handles: List<(Text, Text)> = [
+  ("sunny_girl88", "sunny_girl88"),
+  ("sunny_girl88", "Sunny Girl 88"),
+  ("sunny_girl88", "realsunny_girl88"),
+  ("1988dragon1988", "1988dragon1988"),
+  ("19-88.dragon@b.example", "19-88.dragon@b.example"),
+  ("88@b.example", "88@b.example"),
+  ("sunny.jo", "sunny.jo"),
+  ("jo88", "jo88"),
+  ("1988", "1988"),
+]
+
+const shapes: List<Shape> = [
+  sort_code,
+  card,
+  Shape { pattern: "## ### ###" },
+  Shape { pattern: "### ### ##" },
+  Shape { pattern: "** *** ###" },
+  Shape { pattern: "**** ### ###" },
+]
+
+test "a shape never changes what a handle becomes, whatever number is beside it" (seed: u64) {
+  (handle, written) = handles[seed % u64(handles.size)]
+  alone = with_ann(written, Person { ..ann, handles: [handle] })
+  for shape in shapes {
+    // Without an 8, these digits can't be a handle themselves.
+    number = filled(shape.pattern.replace("*", "#"), seed).replace("8", "3")
+    for frame in ["H N", "N H", "H\nN", "N/H"] {
+      batch = hide([framed(frame, written, number), number], handle, shape)
+      expect batch.documents[0] == framed(frame, alone.documents[0], batch.documents[1])
+      expect batch.masked.size == alone.masked.size
+
+      // A right check digit would make a whole handle and the piece beside it a number.
+      unchecked = Shape { pattern: shape.pattern }
+      for size in 1..number.size {
+        for piece in [
+          number[..size].trim_chars(separators),
+          number[size..].trim_chars(separators),
+        ] {
+          text = hide([framed(frame, written, piece)], handle, unchecked).documents[0]
+          rest = framed(frame, alone.documents[0], "")
+          expect if frame[0] == 'H' { text.starts_with(rest) } else { text.ends_with(rest) }
+        }
+      }
+    }
+  }
+}
+
+const separators = ascii_set(" -")
+
+fn framed(frame: Str, handle: Str, number: Str) -> Text {
+  if frame[0] == 'H' { "{handle}{frame[1..2]}{number}" } else { "{number}{frame[1..2]}{handle}" }
 }
