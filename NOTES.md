@@ -3,6 +3,7 @@
 ## Open questions about the spec
 1. **May two numbers' endings read alike?** Two stand-ins can end in the same four digits. The ticket on endings would write both, but an ending is a short form, so rule 2 forbids it. For now, the first number to use those digits keeps them, and the other's ending is masked and reported. So is an ending that would become a real number or handle, by rule 3.
 2. **Should a name come apart before a colon, even if that leaves it showing?** "Mc" above "Donald:" would, by the rule for labels, but neither half is a name, so rule 6 forbids it. For now, it stays one mention, unless a whole name ends the line above, or the label is initials or begins with a name after them.
+3. **Is a real number still one, if a whole group of it is someone's handle?** With the handle 1111 listed, the rule for handles would break up 4111 1111 1111 1111, but by rule 1 the card keeps its stand-in. For now, a fit that takes in all of a handle is a number if it's known or passes a check, and overlaps no number that leaves the handle alone.
 
 ## Rules that must always hold
 1. A person or a number keeps the same stand-in, in every document and every later batch, however it's written.
@@ -17,6 +18,7 @@
 10. An ending that's rewritten agrees with its number's stand-in, in every document and every later batch, whatever their order.
 11. Four digits with no cue before them are never taken for an ending.
 12. A listed name that starts a line, with a colon after it, is never joined to a name on the line above.
+13. Listing a shape never leaves a listed handle showing because of a number beside it.
 
 ## Other rules that a user would notice
 - A later batch can list a real name or number that is already someone's stand-in. The mapping keeps the stand-in, and each form of it that equals an original is masked and reported from then on. Listing everyone, and every known number, in the first batch avoids it.
@@ -56,7 +58,8 @@
 - A listed number has to be written so that it would be found even if it weren't known. With the pattern `########`, listing "1234-5678" fails with `number_fits_no_shape`.
 - A number never starts or ends in the middle of a run of digits.
 - Of numbers that overlap, one that's spaced like its pattern wins, then one whose check digit is right, then the longest, then the first.
-- A number that becomes known can win an overlap, and so uncover another, which is then known too. If such a chain goes on past eight numbers, every regrouped number in the batch that only lost an overlap counts as known.
+- No number takes part of a listed handle, be it digits or letters, together with text outside it. Nor does one take part of a name or a handle that's inside a longer handle. A name that's written with a space doesn't count as the handle that's made from it.
+- A number that becomes known can win an overlap, and so uncover another, which is then known too. If such a chain goes on past eight numbers, every number in the batch that's regrouped or has a handle in it, and only lost an overlap, counts as known.
 - A number that passes no listed shape's check gets its stand-in from the first shape that found it. So a mistyped card that an unchecked shape finds first gets an unchecked stand-in, even where the card's own shape finds it later. Only the fixed letters and digits of the shape that's used are kept. `*` keeps a digit a digit and a letter a letter.
 - A saved mapping is refused unless each number fits one of its shapes, and its stand-in is valid for a shape that the number fits. Which shape was used isn't saved, so any of those will do.
 - `:iban` keeps the IBAN's own two check digits valid, and not a country's further checks inside it.

@@ -113,6 +113,8 @@ People group numbers as they please, so these are also found where their pattern
 
 A number is known if it's listed, or was found in an earlier batch, or is found anywhere in this one.
 
+Where a shape only fits by joining a listed handle's digits to text outside it, the handle wins. So with `##-##-##`, the handle and the number in `sunny_girl88 20-45-67` each get their stand-in, and `sunny_girl88 20-45` becomes `mira_varga [number]`. But a number that's known or passes a check may take in the whole of a handle, such as 1111.
+
 ### Endings
 An ending is four digits in a row that come just after a cue, and have no letter or digit just after them. The cues are:
 - the whole words "ending", "ending in" or "ends in", in any case, and then one space
@@ -141,7 +143,7 @@ Where no stand-in would be safe, the document gets `[name]` or `[number]`, and `
 | `:stand_in_is_listed` | would become a real name, handle or number, usually one that was listed in a later batch |
 | `:stand_in_is_taken` | would become someone else's short form, usually their initials, or another number's ending |
 | `:contains_name` | is a handle with a listed name or handle inside it, such as smithfamily@ or TheMcDonalds@, or a listed address such as info@ that's joined to other text |
-| `:overlaps_number` | fits a shape together with part of the number beside it |
+| `:overlaps_number` | fits a shape together with a listed handle, or with part of the number beside it |
 
 Everyday words such as "will", "bill" and "PM" aren't taken for names when they stand alone. They stay in the document, so **read `batch.left_alone` before you share it.** `Listing.ordinary_words` replaces that list, which is `standins.english_words`. With `[]`, every such word is replaced.
 

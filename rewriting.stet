@@ -117,7 +117,9 @@ fn Mapping.find_in_one(
       identical(found, again)
     }
   } by {
-    shapes.only_unknown_numbers_matter(passage, @templates, @numbers, later)
+    if mentions.survey(passage, @directory) returns survey {
+      shapes.only_unknown_numbers_matter(passage, @templates, @numbers, later, survey.fences)
+    }
   }
 
   found
@@ -141,7 +143,9 @@ fn Mapping.list_contenders(edit self, documents: [Text]) {
   claim @only_lists(old self)
 
   for document in documents {
-    for key in shapes.contenders(Passage(document), @templates) { @list_number(key) }
+    passage = Passage(document)
+    survey = mentions.survey(passage, @directory)
+    for key in shapes.contenders(passage, @templates, survey.fences) { @list_number(key) }
   }
 }
 
@@ -156,29 +160,32 @@ fn scan(
   claim every find in result.finds { find.subject.is_sound(directory, templates) }
 
   // Nothing that the searches turn up is lost.
-  claim if shapes.find(passage, templates, known) returns found {
+  claim if mentions.survey(passage, directory) returns survey
+      and shapes.find(passage, templates, known, survey.fences) returns found {
     (every number in found.numbers {
       is_covered(number.span, result.finds) and result.numbers.has(number.key)
     })
       and (every span in found.scraps { is_covered(span, result.finds) })
-      and if mentions.find(
+      and if mentions.beside(
+        found.numbers.map(number => number.span),
+        survey.mentions,
         passage,
         directory,
-        found.numbers.map(number => number.span),
       ) returns people {
         every mention in people { is_covered(mention.span, result.finds) }
       }
   }
 
-  claim if mentions.find_buried(passage, directory) returns spans {
-    every span in spans { is_covered(span, result.finds) }
+  claim if mentions.survey(passage, directory) returns survey {
+    every span in survey.buried { is_covered(span, result.finds) }
   }
 
   claim if endings.find(passage) returns all { has_just_endings(result.finds, all) }
 
-  found = shapes.find(passage, templates, known)
-  people = mentions.find(passage, directory, found.numbers.map(number => number.span))
-  buried = mentions.find_buried(passage, directory)
+  survey = mentions.survey(passage, directory)
+  found = shapes.find(passage, templates, known, survey.fences)
+  number_spans = found.numbers.map(number => number.span)
+  people = mentions.beside(number_spans, take survey.mentions, passage, directory)
   var finds = people.map(mention => Find {
     span: mention.span,
     subject: subject_of(passage, mention, directory, ordinary_words),
@@ -190,7 +197,7 @@ fn scan(
   })
 
   finds += found.scraps.map(span => Find { span, subject: :scrap })
-  finds += buried.map(span => Find { span, subject: :buried_name })
+  finds += survey.buried.map(span => Find { span, subject: :buried_name })
   Scan {
     finds: with_endings(merged(finds), endings.find(passage)),
     numbers: found.numbers.map(number => number.key),

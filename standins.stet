@@ -11,6 +11,7 @@ import ./internal/casts { Company, Groups, brings }
 import ./internal/checks
 import ./internal/directory { Directory, has_every_form, lists_every_form }
 import ./internal/endings { Ending, Meanings }
+import ./internal/fences { Fences }
 import ./internal/forms
 import ./internal/ledger { Alias, Ledger, Original }
 import ./internal/mentions { Mention }
@@ -94,7 +95,7 @@ pub type Reason =
   | stand_in_is_taken
   // It's part of a handle, and has a listed name or handle somewhere in it.
   | contains_name
-  // It may be one end of a number that overlaps the one beside it.
+  // It may be one end of a number that overlaps the number or the listed handle beside it.
   | overlaps_number
 
 Reason is Shown {
@@ -334,7 +335,8 @@ fn Mapping.list_numbers(edit self, listed: [Text]) fails Problem {
     key = words.key(number)
 
     // A number has to be found as it's written, without the help of being known.
-    found = shapes.find(Passage(number), @templates, Set())
+    passage = Passage(number)
+    found = shapes.find(passage, @templates, Set(), Fences(passage))
     if not found.numbers.any(it => it.key == key) { fail :number_fits_no_shape(at) }
     @list_number(key)
   }

@@ -2,6 +2,7 @@
 
 import unicode
 import ./directory { Directory }
+import ./fences { Fences }
 import ./forms { Piece, Role }
 import ./handles { Run, is_connector }
 import ./ordinary
@@ -38,6 +39,9 @@ pub data Mention {
   rest_of_handle: (Text, Text) = ("", ""),
 }
 
+// What a text has of the listed people, before its numbers are known.
+pub data Survey { mentions: List<Mention>, buried: List<Span>, fences: Fences }
+
 // A mention, and the word after it.
 type Match { mention: Mention, end: Size }
 
@@ -51,19 +55,53 @@ type Search {
 
 fn Search.new(passage: Passage, directory: Directory, numbers: [Span]) -> Search {
   runs = handles.runs(passage)
-  Search { passage, directory, runs, splits_number: gaps_inside(numbers, passage.words) }
+  Search { passage, directory, runs, splits_number: gaps_inside(numbers, passage) }
 }
 
-// Mentions come back in the order of the text, and don't overlap. The longest one wins. None
-// takes in just part of one of `numbers`, which would leave the rest of it showing.
-pub fn find(passage: Passage, directory: Directory, numbers: [Span] = []) -> List<Mention> {
-  search = Search(passage, directory, numbers)
+pub fn survey(passage: Passage, directory: Directory) -> Survey {
+  search = Search(passage, directory, [])
+  (mentions, buried) = (search.mentions(), search.buried())
+  var fences = Fences(passage)
+  for span in buried { fences.add_buried(passage, span) }
+  for mention in mentions {
+    if mention.is_listed_handle(directory) {
+      fences.add_handle(passage, mention.span)
+    } else {
+      fences.add_name(passage, mention.span)
+    }
+  }
+
+  Survey { mentions, buried, fences }
+}
+
+// Returns mentions of which none takes in just part of one of `numbers`, as that would leave the
+// rest of it showing. Those that a survey found nearly always do, which saves a second search.
+pub fn beside(
+  numbers: [Span],
+  take surveyed: List<Mention>,
+  passage: Passage,
+  directory: Directory,
+) -> List<Mention> {
+  if surveyed.any(it => is_inside(it.span.start, numbers) or is_inside(it.span.end, numbers)) {
+    return Search(passage, directory, numbers).mentions()
+  }
+
+  surveyed
+}
+
+// The spans are in order, and their edges don't count.
+fn is_inside(offset: Size, spans: [Span]) -> Bool {
+  spans.get(spans.partition_point(span => span.end <= offset)) is some(next) and next.start < offset
+}
+
+// Mentions come back in the order of the text, and don't overlap. The longest one wins.
+fn Search.mentions(self) -> List<Mention> {
   var mentions = List<Mention>(), next = 0
-  for first in 0..passage.words.size {
+  for first in 0..@passage.words.size {
     if first < next { continue }
-    matches = search.unbroken_matches_at(first)
-    best = matches.last_where(found => not search.runs_into_next_name(first, found, matches))
-      else continue
+    matches = @unbroken_matches_at(first)
+    best =
+      matches.last_where(found => not @runs_into_next_name(first, found, matches)) else continue
     mentions.push(best.mention)
     next = best.end
   }
@@ -74,23 +112,22 @@ pub fn find(passage: Passage, directory: Directory, numbers: [Span] = []) -> Lis
 // Returns the words in handles that have a listed name somewhere in them, as "smithfamily" has and
 // "McDonalds" have, and the words of each generic mailbox that's followed by its listed domain.
 // They may overlap each other, or a mention.
-pub fn find_buried(passage: Passage, directory: Directory) -> List<Span> {
-  search = Search(passage, directory, [])
+fn Search.buried(self) -> List<Span> {
   var spans = List<Span>(), next_handle: Size? = none
-  for at, run in reverse search.runs {
+  for at, run in reverse @runs {
     // A name's own punctuation can end a run, so one may start outside it, as in xtom&jerry@.
     if run.kind != :plain {
       next_handle = at
-    } else if next_handle is not none and words.has_blank(search.gap(at + 1)) {
+    } else if next_handle is not none and words.has_blank(@gap(at + 1)) {
       next_handle = none
     }
 
     if next_handle is some(handle) and run.kind != :number {
-      end = search.end_of_buried(at)
-      if end > handle { spans.push(passage.span(at, end)) }
+      end = @end_of_buried(at)
+      if end > handle { spans.push(@passage.span(at, end)) }
     }
 
-    if passage.gap_before(at).has('@') { spans.append(generic_mailbox(passage, directory, at)) }
+    if @passage.gap_before(at).has('@') { spans.append(generic_mailbox(@passage, @directory, at)) }
   }
 
   spans
@@ -205,6 +242,14 @@ pub fn Mention.handle_with(self, written: Str) -> Text {
 
 pub fn Mention.is_only_initials(self) -> Bool { @segments.all(is_initial) }
 
+// "Ann Smith" is only a name, even if ann.smith is listed. A listed address's reading has no
+// pieces.
+fn Mention.is_listed_handle(self, directory: Directory) -> Bool {
+  as_handle =
+    @readings.count(reading => directory.pieces(reading).all(piece => piece.role == :handle))
+  as_handle == @readings.size or (as_handle > 0 and not words.has_blank(@text))
+}
+
 fn Mention.ends_in_initial(self) -> Bool { is_initial(@segments[@segments.size - 1]) }
 
 // Says whether a mention is written as a handle or a file name is, with no room for a space.
@@ -215,14 +260,14 @@ pub fn Mention.is_run_together(self) -> Bool {
     and not words.has_blank(@text)
 }
 
-fn gaps_inside(spans: [Span], all: [Word]) -> List<Bool> {
-  var is_inside = List.filled(all.size + 1, false)
+fn gaps_inside(spans: [Span], passage: Passage) -> List<Bool> {
+  var inside = List.filled(passage.words.size + 1, false)
   for span in spans {
-    second = all.partition_point(word => word.start <= span.start)
-    for at in second..all.partition_point(word => word.start < span.end) { is_inside[at] = true }
+    (first, end) = passage.words_in(span)
+    for at in first + 1..end { inside[at] = true }
   }
 
-  is_inside
+  inside
 }
 
 // Returns the mentions that start at a word, from the shortest to the longest.

@@ -14,7 +14,7 @@ const people: List<Person> = [
 fn marked(text: Str) -> Text {
   var directory = Directory.new(), shown = "", copied = 0
   for person in people { _ = directory.add(person) }
-  for mention in find(words.Passage(text), directory) {
+  for mention in survey(words.Passage(text), directory).mentions {
     Span { start, end } = mention.span
     who = directory.sole_person(mention.readings).map(person => "{person}") else "?"
     shown.add("{text[copied..start]}[{who} {text[start..end]}]")
@@ -86,7 +86,7 @@ test "text that only looks like a name isn't a mention" {
 fn roles_for_each(listed: [Person], text: Str) -> List<List<Role>> {
   var directory = Directory.new()
   for person in listed { _ = directory.add(person) }
-  mention = find(words.Passage(text), directory)[0]
+  mention = survey(words.Passage(text), directory).mentions[0]
   List.filled_by(
     listed.size,
     person => mention.as_form_of(person, directory).segments.map(segment => segment.role),

@@ -43,7 +43,7 @@ test "initials that are real are avoided while there's a choice" (seed: u64) {
 fn rewritten(text: Str) -> Text {
   var directory = Directory.new()
   _ = directory.add(ann)
-  mention = mentions.find(words.Passage(text), directory)[0]
+  mention = mentions.survey(words.Passage(text), directory).mentions[0]
   write_like(mention, [Alias("Émile"), Alias("O'Neil"), Alias("Jo")])
 }
 

@@ -1,6 +1,7 @@
 // Reads the shapes of identifiers, and finds the numbers in a text that fit them.
 
 import ./checks { Check }
+import ./fences { Fences }
 import ./words { Passage, Span }
 
 // Below these sizes, a date or a price would too often spell a known number, or pass a check.
@@ -24,7 +25,7 @@ pub type Template {
 // `template` is a position in the list that was searched for.
 pub data Number { span: Span, key: Text, template: Size }
 
-// A scrap is a word that fits a shape, but only together with part of another number.
+// A scrap is text that fits a shape, but only together with a handle or part of another number.
 // `unknown` has the keys of text that was only passed over because it isn't a known number.
 pub data Found { numbers: List<Number>, scraps: List<Span>, unknown: List<Text> }
 
@@ -39,6 +40,8 @@ type Candidate {
   is_confirmed: Bool,
   is_regrouped: Bool,
   must_be_known: Bool,
+  crosses_fence: Bool,
+  may_win: Bool,
 }
 
 // Returns none if the pattern isn't ASCII, has nothing to vary, or has no # for a check digit.
@@ -93,20 +96,20 @@ pub spec fn is_described(key: Text, at: Size, templates: [Template]) -> Bool {
 }
 
 // Numbers come back in the order of the text, and don't overlap. `known` has the keys of real ones.
-pub fn find(passage: Passage, templates: [Template], known: Set<Text>) -> Found {
+pub fn find(passage: Passage, templates: [Template], known: Set<Text>, fences: Fences) -> Found {
   claim every number in result.numbers { is_described(number.key, number.template, templates) }
 
-  all = find_candidates(passage, templates)
-  (numbers, scraps) = choose(passage, all.filter(it => it.counts(known)))
+  all = find_candidates(passage, templates, fences)
+  (numbers, scraps) = choose(passage, fences, all.filter(it => it.counts(known)))
   unknown = all.filter(it => not it.counts(known)).map(it => it.key)
   Found { numbers, scraps, unknown }
 }
 
-// Returns the keys of the regrouped numbers that are found if they win their overlaps. Once these
-// are known, knowing more can't turn up a new number.
-pub fn contenders(passage: Passage, templates: [Template]) -> List<Text> {
-  find_candidates(passage, templates)
-    .filter(it => it.is_regrouped and not it.must_be_known)
+// Returns the keys of the numbers that are found if they win their overlaps, and could lose to one
+// that becomes known. Once these are known, knowing more can't turn up a new number.
+pub fn contenders(passage: Passage, templates: [Template], fences: Fences) -> List<Text> {
+  find_candidates(passage, templates, fences)
+    .filter(it => (it.is_regrouped or it.crosses_fence) and it.may_win and not it.must_be_known)
     .map(it => it.key)
 }
 
@@ -116,15 +119,16 @@ pub proof fn only_unknown_numbers_matter(
   templates: [Template],
   earlier: Set<Text>,
   later: Set<Text>,
+  fences: Fences,
 ) {
   require every key in earlier { later.has(key) }
 
-  claim if find(passage, templates, earlier) returns before
-      and find(passage, templates, later) returns after {
+  claim if find(passage, templates, earlier, fences) returns before
+      and find(passage, templates, later, fences) returns after {
     if (every key in before.unknown { not later.has(key) }) { identical(before, after) }
   }
 
-  if find_candidates(passage, templates) returns all {
+  if find_candidates(passage, templates, fences) returns all {
     if all.all(it => it.counts(earlier) == it.counts(later)) {
       filter_same(all, it => it.counts(earlier), it => it.counts(later))
       filter_same(all, it => not it.counts(earlier), it => not it.counts(later))
@@ -135,7 +139,11 @@ pub proof fn only_unknown_numbers_matter(
 fn Candidate.counts(self, known: Set<Text>) -> Bool { not @must_be_known or known.has(@key) }
 
 // Settles overlaps, and returns the numbers and the scraps.
-fn choose(passage: Passage, take candidates: List<Candidate>) -> (List<Number>, List<Span>) {
+fn choose(
+  passage: Passage,
+  fences: Fences,
+  take candidates: List<Candidate>,
+) -> (List<Number>, List<Span>) {
   claim every number in result.0 {
     any candidate in old candidates {
       number.key == candidate.key and number.template == candidate.template
@@ -145,11 +153,16 @@ fn choose(passage: Passage, take candidates: List<Candidate>) -> (List<Number>, 
   // "2026 4111 1111 1111 1111" fits a card's shape in two places, and the check digit tells which
   // is meant. Failing that, the longest wins, and then the first.
   candidates.sort_by(
-    candidate => (candidate.is_regrouped, not candidate.is_confirmed, -candidate.key.size)
+    candidate => (
+      candidate.crosses_fence,
+      candidate.is_regrouped,
+      not candidate.is_confirmed,
+      -candidate.key.size,
+    )
   )
   var numbers = List<Number>(), is_taken = List.filled(passage.words.size, false)
   for candidate in candidates {
-    if is_taken[candidate.first..candidate.end].has(true) { continue }
+    if not candidate.may_win or is_taken[candidate.first..candidate.end].has(true) { continue }
     for at in candidate.first..candidate.end { is_taken[at] = true }
     span = passage.span(candidate.first, candidate.end)
     numbers.push(Number { span, key: candidate.key, template: candidate.template })
@@ -158,9 +171,17 @@ fn choose(passage: Passage, take candidates: List<Candidate>) -> (List<Number>, 
   // That choice can be wrong, so what's left of the losers may be part of a real number.
   var scraps = List<Span>()
   for candidate in candidates {
-    for at in candidate.first..candidate.end {
-      if not is_taken[at] { scraps.push(passage.span(at, at + 1)) }
-      is_taken[at] = true
+    for first in candidate.first..candidate.end {
+      if is_taken[first] { continue }
+
+      // What's beside a handle gets one mask, which stops short of any name.
+      var end = first + 1
+      if candidate.crosses_fence and not fences.is_named(first) {
+        while end < candidate.end and not is_taken[end] and not fences.is_named(end) { end += 1 }
+      }
+
+      for at in first..end { is_taken[at] = true }
+      scraps.push(passage.span(first, end))
     }
   }
 
@@ -169,7 +190,7 @@ fn choose(passage: Passage, take candidates: List<Candidate>) -> (List<Number>, 
   (numbers, scraps)
 }
 
-fn find_candidates(passage: Passage, templates: [Template]) -> List<Candidate> {
+fn find_candidates(passage: Passage, templates: [Template], fences: Fences) -> List<Candidate> {
   claim every candidate in result { is_described(candidate.key, candidate.template, templates) }
 
   var candidates = List<Candidate>()
@@ -180,7 +201,8 @@ fn find_candidates(passage: Passage, templates: [Template]) -> List<Candidate> {
       is_confirmed = template.confirms(key)
       must_be_known = not grouping.is_convincing(is_confirmed, key.size)
       if must_be_known and key.size < shortest_known_regrouped { continue }
-      candidates.push(Candidate {
+      crossing = fences.crossing(first, end)
+      candidate = Candidate {
         first,
         end,
         key,
@@ -188,7 +210,17 @@ fn find_candidates(passage: Passage, templates: [Template]) -> List<Candidate> {
         is_confirmed,
         is_regrouped: grouping != :as_pattern,
         must_be_known,
-      })
+        crosses_fence: crossing != :nothing,
+        may_win: crossing == :nothing,
+      }
+
+      // A real number keeps its stand-in, even if one of its groups is someone's handle.
+      if crossing == :whole_handle {
+        is_doubtful = must_be_known or not is_confirmed
+        candidates.push(Candidate { ..candidate, must_be_known: is_doubtful, may_win: true })
+      }
+
+      candidates.push(candidate)
     }
   }
 

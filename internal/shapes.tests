@@ -9,7 +9,8 @@ const shapes: List<Shape> = [
 // Lists the numbers that are found, and then the scraps, which are marked with ?.
 fn found_in(text: Str) -> Text {
   templates = shapes.map(shape => Template.read(shape) else panic("is well formed"))
-  found = find(words.Passage(text), templates, Set())
+  passage = Passage(text)
+  found = find(passage, templates, Set(), Fences(passage))
   numbers = found.numbers.map(number => "{text[number.span.start..number.span.end]}")
   (numbers + found.scraps.map(scrap => "?{text[scrap.start..scrap.end]}")).join("|")
 }

@@ -91,6 +91,14 @@ pub fn Passage.gap_before(self, at: Size) -> Str {
   @text[start..if at == @words.size { @text.size } else { @words[at].start }]
 }
 
+// Returns the first of the words that start in a span, and the one after the last.
+pub fn Passage.words_in(self, span: Span) -> (Size, Size) {
+  (
+    @words.partition_point(word => word.start < span.start),
+    @words.partition_point(word => word.start < span.end),
+  )
+}
+
 // These three are about the words from `first` up to `end`.
 pub fn Passage.span(self, first: Size, end: Size) -> Span {
   Span { start: @words[first].start, end: @words[end - 1].end }

@@ -29,6 +29,32 @@ test "what only fits a shape together with a handle is masked" {
   expect batch.masked == [Masked { text: "20-45", reason: :overlaps_number, places }]
 }
 
+test "a name in such a fit still gets its stand-in" {
+  batch = hide(["jo88 to Ann Smith"], "jo88", Shape { pattern: "## @@ @@@" })
+  expect batch.documents == ["miravarga [number] Mira Varga"]
+}
+
+test "not even a known number takes part of a handle" {
+  expect hide(["sunny_girl88-20-45"], "sunny_girl88", sort_code, ["88-20-45"]).documents
+    == ["mira_varga-[number]"]
+}
+
+test "a number that's known or passes its check keeps its stand-in if one group is a handle" {
+  (handle, shape, number) =
+    each(("1111", card, "4111 1111 1111 1111"), ("45", sort_code, "20-45-67"))
+
+  // The sort code only becomes known in the second document.
+  documents: List<Text> = [number, if shape == card { "" } else { "204567" }]
+  expect hide(documents, handle, shape).documents == hide(documents, "sunny", shape).documents
+}
+
+test "a pattern's own letters aren't a handle, and nor is a name that one is made from" {
+  documents: List<Text> = ["SMITH-1234", "Ann Smith 2027"]
+  shape = Shape { pattern: "SMITH-####" }
+  expect hide(documents, each("smith", "ann.smith"), shape).documents
+    == hide(documents, "sunny", shape).documents
+}
+
 // Each is listed as the first of its pair, and written as the second.
 const handles: List<(Text, Text)> = [
   ("sunny_girl88", "sunny_girl88"),
