@@ -1,4 +1,4 @@
-import standins { LeftAlone, Listing, Mapping, Person, Place }
+import standins { Batch, LeftAlone, Listing, Mapping, Person, Place }
 import ./helpers { only, with_ann }
 
 const will = Person { given: "Will", family: "Price" }
@@ -93,4 +93,26 @@ test "each title counts, but not as the end of a word, however many bytes its le
     batch = with_ann("{start}{title}will", will)
     expect batch.documents == ["{start}{title}will"] and batch.left_alone.size == 1
   }
+}
+
+const doris = Person { given: "Doris", family: "Day" }
+
+fn hide(document: Str, person: Person, ordinary_words: [Text]) -> Batch {
+  listing = Listing { people: [person], ordinary_words }
+  standins.rewrite([document], listing, only("Mira", "Varga"), Mapping.new())
+}
+
+test "an ordinary word that a dash joins to a number is left alone, and reported" {
+  (document, word, batch) = each(
+    ("Your 30-day trial", "day", with_ann("Your 30-day trial", doris)),
+    ("on day-3", "day", with_ann("on day-3", doris)),
+    ("7-May-2027", "May", hide("7-May-2027", Person { given: "Ann", family: "May" }, ["May"])),
+  )
+
+  expect batch.documents == [document] and batch.left_alone.map(it => it.text) == [word]
+}
+
+test "it's still a name where digits touch it, in an address and in a full name" {
+  expect with_ann("day88, 30-day@x.example, doris-day-88", doris).documents
+    == ["varga88, 30-varga@x.example, mira-varga-88"]
 }
