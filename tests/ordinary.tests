@@ -116,3 +116,42 @@ test "it's still a name where digits touch it, in an address and in a full name"
   expect with_ann("day88, 30-day@x.example, doris-day-88", doris).documents
     == ["varga88, 30-varga@x.example, mira-varga-88"]
 }
+
+type Part = Int where 0 <= it < 6
+type Parts = List<Part> where it.size <= 2
+
+const parts: List<Text> = ["30", "1.5", "2nd", "３", "free", "x.y"]
+
+// Each of these is a name, an initial and a name, or has a name in it.
+const common: List<Text> = ["day", "award", "yearly"]
+const alan = Person { given: "Alan", family: "Ward", other_family_names: ["Day", "Early"] }
+
+test "among words and numbers with dashes, an ordinary word is only a name in a handle" (
+  before: Parts,
+  after: Parts,
+) {
+  head = before.map(at => "{parts[at]}-").join("")
+  tail = after.map(at => "-{parts[at]}").join("")
+  for word in common {
+    for text in ["7-{head}{word}{tail}", "{head}{word}{tail}-7"] {
+      batch = hide(text, alan, common)
+      expect batch.documents == [text] and batch.left_alone.map(it => it.text) == [word]
+      expect not hide(text, alan, []).documents[0].contains(word)
+      expect hide(text, Person { ..alan, handles: [text] }, common).left_alone.is_empty()
+      handles: List<Text> = [
+        "{text}@b.example",
+        "@{text}",
+        "z_{text}",
+        "{text}_z",
+        text.replace(word, "{word}8"),
+        text.replace(word, "8{word}"),
+        text.replace(word, "{word}.8"),
+      ]
+
+      for handle in handles {
+        hidden = hide(handle, alan, common)
+        expect not hidden.documents[0].contains(word) and hidden.left_alone.is_empty()
+      }
+    }
+  }
+}
