@@ -49,7 +49,7 @@
 - Such a name gets one mask, which takes in each word that it touches, and any mention that it partly overlaps.
 - With an initial run into it, a surname that has a space needs its capital. "ADe Luca" is a form, but "to Neil" isn't Tom O'Neil.
 - Half of an English contraction isn't a mention, so "don't" stays, unreported, though Don is listed.
-- An ordinary word is a name after all in a handle, or after Mr, Mrs, Ms, Mx, Miss or Dr. The list applies only to the batch that it's passed with.
+- An ordinary word is a name after all if it comes after Mr, Mrs, Ms, Mx, Miss or Dr, or is joined to digits with no dash between, as in "day.88". A listed handle that's just that word doesn't make it one. The list applies only to the batch that it's passed with.
 - In Chinese, Japanese, Korean, Thai, Lao, Khmer and Burmese, a name is found anywhere in the text.
 - A cast lists nothing, isn't saved, and never changes which text is a mention or which words are left alone. An entry that matches nobody fails the batch.
 - Being present uses up no pool name. Only a mention that's taken for that person does.

@@ -145,7 +145,7 @@ Where no stand-in would be safe, the document gets `[name]` or `[number]`, and `
 | `:contains_name` | is a handle with a listed name or handle inside it, such as smithfamily@ or TheMcDonalds@, or a listed address such as info@ that's joined to other text |
 | `:overlaps_number` | fits a shape together with a listed handle, or with part of the number beside it |
 
-Everyday words such as "will", "bill" and "PM" aren't taken for names when they stand alone. They stay in the document, so **read `batch.left_alone` before you share it.** `Listing.ordinary_words` replaces that list, which is `standins.english_words`. With `[]`, every such word is replaced.
+Everyday words such as "will", "bill" and "PM" aren't taken for names when they stand alone, or when dashes join them to a number, as in "30-day". They're still names in an email address, after an @, in a listed handle, in a handle with an underscore, or where digits touch them. Otherwise they stay in the document, so **read `batch.left_alone` before you share it.** `Listing.ordinary_words` replaces that list, which is `standins.english_words`. With `[]`, every such word is replaced.
 
 A batch fails with a `Problem` if the listing or the pool is malformed, or if the pool or a shape has no free stand-in left. Your mapping is then as it was. `Mapping.from_json` fails with `DamagedMapping` if a stand-in is shared, or a number's has the wrong shape, check digit or ending.
 

@@ -177,7 +177,7 @@ fn scan(
   }
 
   claim if mentions.survey(passage, directory) returns survey {
-    every span in survey.buried { is_covered(span, result.finds) }
+    every buried in survey.buried { is_covered(buried.span, result.finds) }
   }
 
   claim if endings.find(passage) returns all { has_just_endings(result.finds, all) }
@@ -197,7 +197,11 @@ fn scan(
   })
 
   finds += found.scraps.map(span => Find { span, subject: :scrap })
-  finds += survey.buried.map(span => Find { span, subject: :buried_name })
+  finds += survey.buried.map(buried => Find {
+    span: buried.span,
+    subject: subject_of_buried(passage, buried, ordinary_words),
+  })
+
   Scan {
     finds: with_endings(merged(finds), endings.find(passage)),
     numbers: found.numbers.map(number => number.key),
@@ -215,14 +219,26 @@ fn subject_of(
 
   // Only a word that the caller calls ordinary is left in the text.
   claim if result is :ordinary_word {
-    not mention.is_handle and any word in ordinary_words {
+    (not mention.is_handle or mention.is_only_dashed) and any word in ordinary_words {
       word == mention.text or word.bytes == mention.text.bytes + ['.']
     }
   }
 
-  if ordinary.is_word(passage, mention, ordinary_words) { return :ordinary_word }
+  if (not mention.is_handle or mention.is_only_dashed)
+      and ordinary.is_word(mention.text, passage.text[..mention.span.start], ordinary_words) {
+    return :ordinary_word
+  }
+
   person = directory.sole_person(mention.readings) else return :several_people(mention)
   :person(person, mention)
+}
+
+// The "yearly" of "2-yearly" may be an ordinary word, though Early is listed.
+fn subject_of_buried(passage: Passage, buried: Buried, ordinary_words: Set<Text>) -> Subject {
+  Span { start, end } = buried.span
+  is_ordinary = buried.is_only_dashed
+    and ordinary.is_word(passage.text[start..end], passage.text[..start], ordinary_words)
+  if is_ordinary { :ordinary_word } else { :buried_name }
 }
 
 // Puts finds in order, so that none overlaps another.

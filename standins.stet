@@ -14,7 +14,7 @@ import ./internal/endings { Ending, Meanings }
 import ./internal/fences { Fences }
 import ./internal/forms
 import ./internal/ledger { Alias, Ledger, Original }
-import ./internal/mentions { Mention }
+import ./internal/mentions { Buried, Mention }
 import ./internal/names { Supply }
 import ./internal/numbers
 import ./internal/ordinary

@@ -11,7 +11,14 @@ import ./words { Passage }
 pub type Kind = plain | mailbox | after_at | number | coded
 
 // Words that are joined without spaces, from `first` up to `end`.
-pub data Run { first: Size, end: Size, kind: Kind }
+pub data Run {
+  first: Size,
+  end: Size,
+  kind: Kind,
+  // This is about one word of the run. It's true of "day" in "30-day", which is only in a handle
+  // because a dash joins it to digits.
+  is_only_dashed: Bool,
+}
 
 // Mailboxes that say nothing about their owner, and only count together with their domain.
 const generic_mailboxes: List<Text> = """
@@ -25,7 +32,17 @@ pub fn runs(passage: Passage) -> List<Run> {
   var found = List<Run>(), first = 0
   for end in 1..=passage.words.size {
     if end < passage.words.size and is_joined(passage, end) { continue }
-    found.grow_to(end, Run { first, end, kind: kind_of(passage, first, end) })
+    kind = kind_of(passage, first, end)
+    if kind == :coded and not passage.slice(first, end).has('_') {
+      for dash in first + 1..=end {
+        if dash < end and not passage.gap_before(dash).has('-') { continue }
+        is_only_dashed = not has_digits(passage, found.size, dash)
+        found.grow_to(dash, Run { first, end, kind, is_only_dashed })
+      }
+    } else {
+      found.grow_to(end, Run { first, end, kind, is_only_dashed: false })
+    }
+
     first = end
   }
 
@@ -66,6 +83,13 @@ fn kind_of(passage: Passage, first: Size, end: Size) -> Kind {
   if end < passage.words.size and after.trim_start_chars("_") == "@" { return :mailbox }
   if passage.gap_before(first).trim_end_chars("_").ends_with("@") { return :after_at }
   if passage.words[first..end].all(word => word.kind == :digits) { return :number }
-  has_digits = passage.words[first..end].any(word => word.kind == :digits)
-  if has_digits or passage.slice(first, end).has('_') { :coded } else { :plain }
+  if has_digits(passage, first, end) or passage.slice(first, end).has('_') {
+    :coded
+  } else {
+    :plain
+  }
+}
+
+fn has_digits(passage: Passage, first: Size, end: Size) -> Bool {
+  passage.words[first..end].any(word => word.kind == :digits)
 }

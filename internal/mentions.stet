@@ -35,12 +35,16 @@ pub data Mention {
   // This is empty if `segments` is right for everyone.
   fits: List<Fit>,
   is_handle: Bool,
+  // It's only in a handle because a dash joins it to digits.
+  is_only_dashed: Bool = false,
   // The keys of the rest of the handle, before and after the mention, such as the 88 of "ann88".
   rest_of_handle: (Text, Text) = ("", ""),
 }
 
+pub data Buried { span: Span, is_only_dashed: Bool = false }
+
 // What a text has of the listed people, before its numbers are known.
-pub data Survey { mentions: List<Mention>, buried: List<Span>, fences: Fences }
+pub data Survey { mentions: List<Mention>, buried: List<Buried>, fences: Fences }
 
 // A mention, and the word after it.
 type Match { mention: Mention, end: Size }
@@ -62,7 +66,7 @@ pub fn survey(passage: Passage, directory: Directory) -> Survey {
   search = Search(passage, directory, [])
   (mentions, buried) = (search.mentions(), search.buried())
   var fences = Fences(passage)
-  for span in buried { fences.add_buried(passage, span) }
+  for name in buried { fences.add_buried(passage, name.span) }
   for mention in mentions {
     if mention.is_listed_handle(directory) {
       fences.add_handle(passage, mention.span)
@@ -112,8 +116,8 @@ fn Search.mentions(self) -> List<Mention> {
 // Returns the words in handles that have a listed name somewhere in them, as "smithfamily" has and
 // "McDonalds" have, and the words of each generic mailbox that's followed by its listed domain.
 // They may overlap each other, or a mention.
-fn Search.buried(self) -> List<Span> {
-  var spans = List<Span>(), next_handle: Size? = none
+fn Search.buried(self) -> List<Buried> {
+  var found = List<Buried>(), next_handle: Size? = none
   for at, run in reverse @runs {
     // A name's own punctuation can end a run, so one may start outside it, as in xtom&jerry@.
     if run.kind != :plain {
@@ -124,13 +128,20 @@ fn Search.buried(self) -> List<Span> {
 
     if next_handle is some(handle) and run.kind != :number {
       end = @end_of_buried(at)
-      if end > handle { spans.push(@passage.span(at, end)) }
+      if end > handle {
+        found.push(Buried {
+          span: @passage.span(at, end),
+          is_only_dashed: @is_only_dashed(at, end),
+        })
+      }
     }
 
-    if @passage.gap_before(at).has('@') { spans.append(generic_mailbox(@passage, @directory, at)) }
+    if @gap(at).has('@') {
+      found += generic_mailbox(@passage, @directory, at).map(span => Buried { span })
+    }
   }
 
-  spans
+  found
 }
 
 // Returns the word after the names that start anywhere in word `first`, or `first` if none does.
@@ -438,6 +449,7 @@ fn Search.mention(self, first: Size, end: Size, candidates: [Size]) -> Mention? 
     segments: first_segments,
     fits,
     is_handle,
+    is_only_dashed: @is_only_dashed(first, end),
     rest_of_handle: if is_handle { @rest_of_run(first, end) } else { ("", "") },
   }
 }
@@ -605,6 +617,10 @@ fn Search.is_attached(self, at: Size, neighbor: Int) -> Bool {
 
 fn Search.is_in_handle(self, first: Size, end: Size) -> Bool {
   @runs[first].kind != :plain and end <= @runs[first].end
+}
+
+fn Search.is_only_dashed(self, first: Size, end: Size) -> Bool {
+  @runs[first..end].all(run => run.is_only_dashed)
 }
 
 fn Search.gap(self, at: Size) -> Str { @passage.gap_before(at) }

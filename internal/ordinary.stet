@@ -2,8 +2,7 @@
 // garble the text: "I mira call you" shows that Mira stands for Will.
 
 import unicode
-import ./mentions { Mention }
-import ./words { Passage }
+import ./words
 
 // The lines are names, then an initial and a surname run together, a surname with an s, and then
 // initials.
@@ -17,11 +16,9 @@ pub const english: List<Text> = """
   .map(word => "{word}")
 
 // A word has to be written exactly as it is in `ordinary`, apart from a closing dot. It's still a
-// name in a handle, or after a title.
-pub fn is_word(passage: Passage, mention: Mention, ordinary: Set<Text>) -> Bool {
-  (ordinary.has(mention.text) or ordinary.has("{mention.text}."))
-    and not mention.is_handle
-    and not ends_with_title(passage.text[..mention.span.start])
+// name after a title.
+pub fn is_word(word: Str, text_before: Str, ordinary: Set<Text>) -> Bool {
+  (ordinary.has(word) or ordinary.has("{word}.")) and not ends_with_title(text_before)
 }
 
 pub fn ends_with_title(text: Str) -> Bool {
