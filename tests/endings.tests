@@ -1,6 +1,6 @@
 // A number's last four digits, after a cue.
 
-import standins { Batch, Document, Listing, Mapping, Masked, Person, Place, Shape }
+import standins { Batch, Document, Listing, Mapping, Masked, Person, Place, Pool, Shape }
 import ./helpers { ann, only, passes_luhn }
 
 const card = "4111 1111 1111 1111"
@@ -198,4 +198,35 @@ test "a number still gets a stand-in if its shape has no free ending" {
   )
   expect batch.documents[0] != "12349999" and batch.documents[0].ends_with("9999")
   expect batch.documents[1] == "**[number], **9999"
+}
+
+// With this, the first number that's drawn for a card ends in 1111.
+const unlucky = Pool { random_numbers: [1145] }
+
+test "a card's stand-in doesn't end as the card does" {
+  is_together = each(false, true)
+  first = standins.rewrite(
+    [card, if is_together { "ending in 1111" } else { "" }],
+    cards([]),
+    unlucky,
+    Mapping.new(),
+  )
+  stand_in = first.documents[0]
+  expect not stand_in.ends_with("1111") and passes_luhn(stand_in.replace(" ", ""))
+  batch = if is_together {
+    first
+  } else {
+    hide(["", "ending in 1111"], Listing {}, reopened(first))
+  }
+
+  expect batch.documents[1] == "ending in {stand_in.last_bytes(4)}"
+}
+
+test "an old stand-in that ends as its card does is kept, and the ending is masked" {
+  saved = `{"people":[],"shapes":[{"pattern":"4### #### #### ####","check":"luhn"}],"numbers":`
+    + `[{"original":"4111111111111111","stand_in":"4660566096441111","ending":"1111"}]}`
+  batch =
+    standins.rewrite(["{card}, ending in 1111"], Listing {}, unlucky, Mapping.from_json(saved))
+  expect batch.documents == ["4660 5660 9644 1111, ending in [number]"]
+  expect batch.masked.map(it => (it.text, it.reason)) == [("1111", :stand_in_is_listed)]
 }
