@@ -38,6 +38,7 @@ pub spec fn Batch.rewrites(
         and are_settled(@mapping.directory, cast, found, finds)
         and are_never_mistaken(@mapping.directory, cast, found, finds)
         and are_approved(@mapping.ledger, @mapping.numbers, document, finds, replacements)
+        and show_no_real_ending(finds, replacements)
         and is_rewritten(document, finds, replacements, @documents[index])
         and @reports(index, document, finds, replacements)
     }
@@ -79,6 +80,15 @@ spec fn are_never_mistaken(
           other == person
         }
       }
+    }
+  }
+}
+
+// Says that no ending is rewritten as the digits that it had, which are its number's real ones.
+spec fn show_no_real_ending(finds: [Find], replacements: [Replacement]) -> Bool {
+  replacements.size == finds.size and every at, find in finds {
+    if find.subject is :ending(digits) and replacements[at] is :stand_in(text) and words.key(text) returns key {
+      key != digits
     }
   }
 }

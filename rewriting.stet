@@ -533,6 +533,7 @@ fn Mapping.ending_replacement(
   proved require endings.are_meanings(meanings, @numbers)
 
   claim @only_reserves(old self) and is_approved_ending(@ledger, @numbers, original, digits, result)
+  claim if result is :stand_in(text) { words.key(text) != digits }
 
   keys = meanings[digits]
   if keys.is_empty() { return :ignored }

@@ -1,7 +1,8 @@
 // A number's last four digits, after a cue.
 
+import random
 import standins { Batch, Document, Listing, Mapping, Masked, Person, Place, Pool, Shape }
-import ./helpers { ann, only, passes_luhn }
+import ./helpers { ann, filled, only, passes_luhn }
 
 const card = "4111 1111 1111 1111"
 const twin = "4000 0000 0006 1111"
@@ -229,4 +230,39 @@ test "an old stand-in that ends as its card does is kept, and the ending is mask
     standins.rewrite(["{card}, ending in 1111"], Listing {}, unlucky, Mapping.from_json(saved))
   expect batch.documents == ["4660 5660 9644 1111, ending in [number]"]
   expect batch.masked.map(it => (it.text, it.reason)) == [("1111", :stand_in_is_listed)]
+}
+
+// Returns every valid number of a shape that has two places to vary.
+fn all_of(shape: Shape) -> List<Text> {
+  [head, middle, tail] = shape.pattern.split('#').list() else panic("it has two")
+  List
+    .filled_by(100, at => "{head}{at / 10}{middle}{at % 10}{tail}")
+    .filter(number => shape.check == :unchecked or passes_luhn(number))
+}
+
+test "a stand-in only ends as its number does if every free number would" (seed: u64) {
+  shape = each(
+    Shape { pattern: "700#000#" },
+    Shape { pattern: "700##000" },
+    Shape { pattern: "70##0000" },
+    Shape { pattern: "700#000#", check: :luhn },
+  )
+
+  var rng = random.new(seed)
+  original = filled(shape.pattern, seed)
+  var others = all_of(shape).filter(number => number != original)
+  rng.shuffle(edit others)
+
+  // Those that end alike are all free, and so are up to two that don't.
+  ending = original[4..]
+  var numbers = others.filter(number => not number.ends_with(ending))
+  choices = numbers.split_off(max(0, numbers.size - rng.below(3)))
+  if numbers.size == others.size { return }
+  documents: List<Text> = [original, if rng.below(2) == 0 { "**{ending}" } else { "" }]
+  listing = Listing { shapes: [shape], numbers }
+  batch = standins.rewrite(documents, listing, Pool { random_numbers: [seed] }, Mapping.new())
+  stand_in = batch.documents[0]
+  expect if choices.is_empty() { stand_in.ends_with(ending) } else { choices.has(stand_in) }
+  expect hide(["**{ending}"], Listing {}, reopened(batch)).documents[0]
+    == if choices.is_empty() { "**[number]" } else { "**{stand_in[4..]}" }
 }
