@@ -1,9 +1,8 @@
 # Notes
 
 ## Open questions about the spec
-1. **May two numbers' endings read alike?** Two stand-ins can end in the same four digits. The ticket on endings would write both, but an ending is a short form, so rule 2 forbids it. For now, the first number to use those digits keeps them, and the other's ending is masked and reported. So is an ending that would become a real number or handle, by rule 3.
-2. **Should a name come apart before a colon, even if that leaves it showing?** "Mc" above "Donald:" would, by the rule for labels, but neither half is a name, so rule 6 forbids it. For now, it stays one mention, unless a whole name ends the line above, or the label is initials or begins with a name after them.
-3. **Is a real number still one, if a whole group of it is someone's handle?** With the handle 1111 listed, the rule for handles would break up 4111 1111 1111 1111, but by rule 1 the card keeps its stand-in. For now, a fit that takes in all of a handle is a number if it's known or passes a check, and overlaps no number that leaves the handle alone.
+1. **Should a name come apart before a colon, even if that leaves it showing?** "Mc" above "Donald:" would, by the rule for labels, but neither half is a name, so rule 6 forbids it. For now, it stays one mention, unless a whole name ends the line above, or the label is initials or begins with a name after them.
+2. **Is a real number still one, if a whole group of it is someone's handle?** With the handle 1111 listed, the rule for handles would break up 4111 1111 1111 1111, but by rule 1 the card keeps its stand-in. For now, a fit that takes in all of a handle is a number if it's known or passes a check, and overlaps no number that leaves the handle alone.
 
 ## Rules that must always hold
 1. A person or a number keeps the same stand-in, in every document and every later batch, however it's written.
@@ -19,6 +18,8 @@
 11. Four digits with no cue before them are never taken for an ending.
 12. A listed name that starts a line, with a colon after it, is never joined to a name on the line above.
 13. Listing a shape never leaves a listed handle showing because of a number beside it.
+14. An ending that's rewritten is never its own number's real ending.
+15. Two numbers' endings never read alike. The first number to use those digits keeps them, and the other's ending is masked and reported.
 
 ## Other rules that a user would notice
 - A later batch can list a real name or number that is already someone's stand-in. The mapping keeps the stand-in, and each form of it that equals an original is masked and reported from then on. Listing everyone, and every known number, in the first batch avoids it.
@@ -67,6 +68,7 @@
 - A cue's words are whole if no letter or digit touches them, so "cardEnding" isn't one. They have one space between them. Any kind of space will do, but not a tab or a line break. As elsewhere, accents are ignored, and the digits can be of any script.
 - An ending is masked from the batch in which a second number that ends that way becomes known.
 - A report on an ambiguous ending names the numbers in capitals, in the order that they became known.
-- A number whose ending is in the batch where it gets its stand-in is given one whose last four digits are free, if a hundred draws find one. Other numbers' stand-ins are chosen without regard to their endings.
+- A number whose ending is in the batch where it gets its stand-in is given one whose last four digits are free, if a hundred draws find one. Other numbers' stand-ins only avoid their own real ending.
+- An ending that would become a real number or handle is masked and reported. One that's masked for being its own real ending leaves those digits free for another number.
 - A number that gets its stand-in from its ending alone counts as found by the shape that it fits with the most fixed letters and digits, or the first of those.
 - Four digits that are part of one of the caller's ordinary words are left alone and reported with it, even after a cue.

@@ -132,7 +132,9 @@ So `4111 1111 1111 1111, ending in 1111, **1111` becomes `4146 7145 5828 9602, e
 
 **The text can't always say what four digits are.** "ending in 2027" may be a year, as may Markdown's `**2027**`, and each is replaced if a known number ends that way.
 
-An ending is a short form, so two numbers never get the same one. If two stand-ins end alike, the first number to use those digits keeps them, and the other's ending is masked and reported. A number whose ending is in the batch where it gets its stand-in is given one that ends differently, unless nearly all of its shape's endings are in use.
+An ending is a short form, so two numbers never get the same one. If two stand-ins end alike, the first number to use those digits keeps them, and the other's ending is masked and reported. A number whose ending is in the batch where it gets its stand-in is given one with a free ending, unless nearly all of its shape's endings are in use.
+
+A new stand-in doesn't end as its own number does, unless every free number of its shape would. If the two do end alike, as they may in an old mapping, the stand-in is kept, and the ending is masked and reported as `:stand_in_is_listed`.
 
 ## Masks and reports
 Where no stand-in would be safe, the document gets `[name]` or `[number]`, and `batch.masked` has the text, its places (byte ranges in the originals) and the reason.
@@ -140,7 +142,7 @@ Where no stand-in would be safe, the document gets `[name]` or `[number]`, and `
 | Reason | The text |
 |-|-|
 | `:ambiguous(people)` | could mean any of these people, who are all present. For an ending, these are numbers, without separators |
-| `:stand_in_is_listed` | would become a real name, handle or number, usually one that was listed in a later batch |
+| `:stand_in_is_listed` | would become a real name, handle or number, usually one that was listed in a later batch. Or it's an ending, and would stay as it is |
 | `:stand_in_is_taken` | would become someone else's short form, usually their initials, or another number's ending |
 | `:contains_name` | is a handle with a listed name or handle inside it, such as smithfamily@ or TheMcDonalds@, or a listed address such as info@ that's joined to other text |
 | `:overlaps_number` | fits a shape together with a listed handle, or with part of the number beside it |
@@ -163,7 +165,7 @@ A *find* is a piece of text that the search takes for a name, a handle, a number
 - Each document is searched with every known number, even one that's first found further on in the batch. No cast changes where the finds are, or which words are left alone.
 - Each document that it returns is the original with just the finds replaced, and every other byte as it was. A find is only passed over if it's wholly inside another, and never for an ending.
 - A find that's linked to a person or a number gets that one's stand-in from the mapping. What's written, taken as a whole, isn't a recorded original, and belongs to that person or number alone, then and in later batches. If it would clash, alone or with the rest of its handle, it's masked, and not otherwise. One word of it may still be real: "Mira Varga" is written even after a later batch lists Mira Holt.
-- An ending stays just if no known number of eight or more letters and digits ends that way, and is masked as ambiguous just if several do. Otherwise it gets the last four of that number's stand-in, in every document and later batch, or a mask if those would clash. Real endings aren't recorded as originals, so those four digits may happen to be one.
+- An ending stays just if no known number of eight or more letters and digits ends that way, and is masked as ambiguous just if several do. Otherwise it gets the last four of that number's stand-in, in every document and later batch, or a mask if those would clash. It's never rewritten as its own real digits. But real endings aren't recorded as originals, so its new digits may happen to be another number's.
   - This leaves out digits that are all or part of another find. With the shape `##/##` listed too, "ending in 1111" is a number of that shape, and its stand-in won't agree with the card's.
 - If a new number fits and passes any listed shapes that have a check, its stand-in fits and passes one of those.
 - A mention isn't linked to a person if a form that it matched is also recorded for someone else who is present in its document. With no cast, that's anyone else at all.
@@ -175,7 +177,7 @@ A *find* is a piece of text that the search takes for a name, a handle, a number
 - Each form that's worked out from one entry for a person is recorded as real, and as possibly meaning them.
 - A number's stand-in fits a listed shape that its original fits, has its letters and digits in the same places, and passes that shape's check.
 
-**Proved of the step that invents a number:** it takes nothing from the real number but which places have letters and which have digits, and otherwise only avoids it, as it does every real one. The step is told which shape to use, and whether the ending has to be free. That shape does depend on which checks the real number passes.
+**Proved of the step that invents a number:** it takes nothing from the real number but which places have letters and which have digits, and whether its first draw ends as that number does. Otherwise it only avoids it, as it does every real one. The step is told which shape to use, and whether the ending has to be free. That shape does depend on which checks the real number passes.
 
 **Checked at run time:** check digits are found by trying them until the check passes, and a saved stand-in is checked as it's read. A number or an ending that's written into a document is checked to read as its stand-in, and the finds are checked to be in order.
 
@@ -186,7 +188,7 @@ A *find* is a piece of text that the search takes for a name, a handle, a number
 - Which one is found, where names or numbers partly overlap. No proof says that the rest of the other is hidden.
 - That a listed address's generic mailbox, such as info, is recorded as real.
 - Writing a stand-in in a mention's form (the settled person's own, if it's shared), or with a number's separators, what the rest of a handle is, and what counts as case, an accent or a separator.
-- Which shape is used, where several qualify, and that a number that needs a free ending gets one.
+- Which shape is used, where several qualify, that a number that needs a free ending gets one, and that a new stand-in ends differently from its number.
 - Reading a pattern, and the check digit formulas, against published numbers and a second version.
 - Which people or numbers an `:ambiguous` report names, how the reports are grouped and ordered, and that they have nothing extra.
 - That someone who is only present uses up no pool name.

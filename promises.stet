@@ -38,7 +38,6 @@ pub spec fn Batch.rewrites(
         and are_settled(@mapping.directory, cast, found, finds)
         and are_never_mistaken(@mapping.directory, cast, found, finds)
         and are_approved(@mapping.ledger, @mapping.numbers, document, finds, replacements)
-        and show_no_real_ending(finds, replacements)
         and is_rewritten(document, finds, replacements, @documents[index])
         and @reports(index, document, finds, replacements)
     }
@@ -80,15 +79,6 @@ spec fn are_never_mistaken(
           other == person
         }
       }
-    }
-  }
-}
-
-// Says that no ending is rewritten as the digits that it had, which are its number's real ones.
-spec fn show_no_real_ending(finds: [Find], replacements: [Replacement]) -> Bool {
-  replacements.size == finds.size and every at, find in finds {
-    if find.subject is :ending(digits) and replacements[at] is :stand_in(text) and words.key(text) returns key {
-      key != digits
     }
   }
 }
@@ -371,11 +361,18 @@ spec fn is_approved(
     :buried_name => replacement is :mask(:other(:contains_name))
     :scrap => replacement is :mask(:other(:overlaps_number))
     :ending(digits) => is_approved_ending(ledger, known, original, digits, replacement)
+      and hides_real_ending(digits, replacement)
   }
 }
 
+// Says that an ending isn't rewritten as the digits that it had, which are its number's real ones.
+spec fn hides_real_ending(digits: Text, replacement: Replacement) -> Bool {
+  if replacement is :stand_in(text) and words.key(text) returns key { key != digits }
+}
+
 // An ending stays if it could mean no known number, and is masked if it could mean two. Otherwise
-// it gets the last four of that number's stand-in in the ledger, unless those would clash.
+// it gets the last four of that number's stand-in in the ledger, unless those are its own, or would
+// clash.
 spec fn is_approved_ending(
   ledger: Ledger,
   known: Set<Text>,
@@ -393,8 +390,12 @@ spec fn is_approved_ending(
         and ledger.stand_ins.get(:number(key)) is some([number, ..])
         and if endings.of(number.key) returns last_four {
           last_four is some(ending)
-            and if numbers.write_like(original, ending) returns text {
-              words.key(text) == ending and is_verdict(ledger, :number(key), text, replacement)
+            and if ending == digits {
+              replacement is :mask(:other(:stand_in_is_listed))
+            } else {
+              if numbers.write_like(original, ending) returns text {
+                words.key(text) == ending and is_verdict(ledger, :number(key), text, replacement)
+              }
             }
         }
     }

@@ -545,6 +545,7 @@ fn Mapping.ending_replacement(
   number = Original.number(keys.key_at(0))
   stand_in =
     endings.of(@ledger.stand_ins[number][0].key) else panic("a stand-in is as long as its number")
+  if stand_in == digits { return :mask(:other(:stand_in_is_listed)) }
   written = numbers.write_like(original, stand_in)
   if words.key(written) != stand_in { panic("an ending reads as the key it was written from") }
   approve(edit @ledger, number, written)

@@ -78,6 +78,9 @@ pub fn of(key: Str) -> Str? {
   if key.size < shortest_with_ending { none } else { key[key.size - ending_size..] }
 }
 
+// Says whether two keys have the same ending.
+pub fn are_alike(a: Str, b: Str) -> Bool { of(a) is some(ending) and of(b) == ending }
+
 fn follows_cue(passage: Passage, at: Size) -> Bool {
   gap = passage.gap_before(at)
   if gap.cut_last('*') is (before, some(after)) {

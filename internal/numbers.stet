@@ -97,22 +97,29 @@ pub fn assign(
     }
   }
 
-  stand_in = choose(ledger, template, outline(key), needs_ending, edit rng) else return false
+  is_digit = outline(key)
+  var stand_in = choose(ledger, template, is_digit, needs_ending, none, edit rng) else return false
+  if endings.are_alike(stand_in, key) and ending_can_vary(template, stand_in) {
+    stand_in =
+      choose(ledger, template, is_digit, needs_ending, endings.of(stand_in), edit rng) else stand_in
+  }
+
   if not ledger.assign(:number(key), [Alias { text: stand_in, key: stand_in }]) { return false }
   if needs_ending { reserve_ending(edit ledger, key) }
   true
 }
 
-// Keeps others from being given the ending of a number's stand-in, if it has one that's free.
+// Keeps others from being given the ending of a number's stand-in, if that can be written.
 pub fn reserve_ending(edit ledger: Ledger, key: Str) {
   claim ledger.keeps(old ledger) and identical(ledger.stand_ins, (old ledger).stand_ins)
 
   aliases = copy (ledger.stand_ins.get(:number(key)) else return)
+  if endings.are_alike(aliases[0].key, key) { return }
   if endings.of(aliases[0].key) is some(ending) { _ = ledger.reserve(:number(key), ending) }
 }
 
-// Two numbers with the same outline would be given the same stand-in, so it tells nothing more
-// about which of them it hides.
+// Two numbers with the same outline would be given the same stand-in, unless the first draw ends as
+// just one of them does. So it tells nothing more about which of them it hides.
 pub fn stand_in_hides_original(
   ledger: Ledger,
   template: Template,
@@ -126,6 +133,12 @@ pub fn stand_in_hides_original(
   proved require not ledger.stand_ins.has(:number(a)) and not ledger.stand_ins.has(:number(b))
 
   claim result
+
+  var rng_first = copy rng
+  first = choose(ledger, template, outline(a), needs_ending, none, edit rng_first)
+  if first is some(drawn) and endings.are_alike(drawn, a) != endings.are_alike(drawn, b) {
+    return proof_only(true)
+  }
 
   var with_a = copy ledger, with_b = copy ledger, rng_a = copy rng, rng_b = copy rng
   has_a = assign(edit with_a, a, template, needs_ending, edit rng_a)
@@ -155,6 +168,7 @@ fn choose(
   template: Template,
   is_digit: [Bool],
   needs_ending: Bool,
+  avoided_ending: Str?,
   edit rng: Rng,
 ) -> Text? {
   proved require is_digit.size == template.slots.size
@@ -164,12 +178,12 @@ fn choose(
 
   if needs_ending {
     for _ in 1..most_draws_for_ending {
-      number = try invent(ledger, template, is_digit, edit rng)
+      number = try invent(ledger, template, is_digit, avoided_ending, edit rng)
       if endings.of(number) is some(ending) and ledger.is_free(ending) { return number }
     }
   }
 
-  invent(ledger, template, is_digit, edit rng)
+  invent(ledger, template, is_digit, avoided_ending, edit rng)
 }
 
 spec fn is_made_from(template: Template, is_digit: [Bool], number: [u8]) -> Bool {
@@ -179,7 +193,13 @@ spec fn is_made_from(template: Template, is_digit: [Bool], number: [u8]) -> Bool
     and template.shape.check.accepts(number)
 }
 
-fn invent(ledger: Ledger, template: Template, is_digit: [Bool], edit rng: Rng) -> Text? {
+fn invent(
+  ledger: Ledger,
+  template: Template,
+  is_digit: [Bool],
+  avoided_ending: Str?,
+  edit rng: Rng,
+) -> Text? {
   proved require is_digit.size == template.slots.size
   proved require every at, slot in template.slots { suits(slot, is_digit[at]) }
 
@@ -219,17 +239,37 @@ fn invent(ledger: Ledger, template: Template, is_digit: [Bool], edit rng: Rng) -
     }
 
     if completed(check, draft) is some(number) {
-      if ledger.is_free(number) { return number }
+      if is_usable(number, ledger, avoided_ending) { return number }
       advance(edit draft, letters)
     }
 
     redraw(edit drawn, varied, edit rng)
-    if completed(check, drawn) is some(number) and ledger.is_free(number) { return number }
+    if completed(check, drawn) is some(number) and is_usable(number, ledger, avoided_ending) {
+      return number
+    }
 
     // If these digits have no check digit, other letters wouldn't help, and they're never tried.
     if letters.all(at => draft[at] == start[at]) { advance(edit draft, digits) }
     if draft == start { return none }
   }
+}
+
+fn is_usable(number: Str, ledger: Ledger, avoided_ending: Str?) -> Bool {
+  ledger.is_free(number) and not (avoided_ending is some(ending) and number.ends_with(ending))
+}
+
+// Says whether a shape has a valid number that doesn't end as this one does, without counting
+// through them all. A place before the ending may still change the check digit.
+fn ending_can_vary(template: Template, number: Str) -> Bool {
+  for at, slot in template.slots {
+    if slot is :fixed(_) { continue }
+    var draft = copy number.bytes
+    advance(edit draft, [at])
+    other = completed(template.shape.check, draft) else return true
+    if not endings.are_alike(other, number) { return true }
+  }
+
+  false
 }
 
 fn completed(check: Check, draft: [u8]) -> Text? {

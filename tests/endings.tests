@@ -187,7 +187,14 @@ const few_endings = Listing { shapes: [Shape { pattern: "####000#" }] }
 test "new stand-ins leave room for the ending of one that was given earlier" {
   first = hide(["12340009"], few_endings)
   later = hide(List.filled_by(10, at => "1234000{at} **000{at}"), Listing {}, first.mapping)
-  expect later.masked.is_empty() and later.documents.all(text => text[4..8] == text[11..])
+  others = later.documents[..8] + later.documents[9..]
+  expect others.all(text => text[4..8] == text[11..])
+
+  // The last number to draw gets the one ending that's left, unless that's its own.
+  last = later.documents[8]
+  is_own_left = not others.any(text => text.ends_with("0008"))
+  expect last[11..] == if is_own_left { "[number]" } else { last[4..8] }
+  expect later.masked.size == if is_own_left { 1 } else { 0 }
 }
 
 test "a number still gets a stand-in if its shape has no free ending" {
@@ -230,6 +237,24 @@ test "an old stand-in that ends as its card does is kept, and the ending is mask
     standins.rewrite(["{card}, ending in 1111"], Listing {}, unlucky, Mapping.from_json(saved))
   expect batch.documents == ["4660 5660 9644 1111, ending in [number]"]
   expect batch.masked.map(it => (it.text, it.reason)) == [("1111", :stand_in_is_listed)]
+}
+
+test "an ending that's masked as real is left free for another number" {
+  saved = alike.replace("9999", "1111")
+  batch = hide(["**1111, **2222"], Listing {}, Mapping.from_json(saved))
+  expect batch.documents == ["**[number], **1111"]
+}
+
+test "a huge shape with just one ending isn't searched for another" {
+  (shape, original) = each(
+    (Shape { pattern: "################9999" }, "12345678901234569999"),
+    (Shape { pattern: "@@@@@@@@@@@@000#", check: :luhn }, "ABCDEFGHIJKL0000"),
+    (Shape { pattern: "#@@@@@@@@@@@@000000000#", check: :mod11 }, "5ABCDEFGHIJKL0000000000"),
+  )
+
+  batch = hide([original, "**{original.last_bytes(4)}"], Listing { shapes: [shape] })
+  expect batch.documents[0] != original and batch.documents[1] == "**[number]"
+  expect batch.masked.map(it => it.reason) == [:stand_in_is_listed]
 }
 
 // Returns every valid number of a shape that has two places to vary.

@@ -45,6 +45,7 @@ fn Model.rewrite(edit self, clause: Clause, known: Set<Text>) -> (Text, Reason?)
   if meant.is_empty() or not clause.is_ending() { return (clause.digits, none) }
   [number] = meant else return ("[number]", Reason.ambiguous(meant))
   ending: Text = @stand_ins[number].last_bytes(4)
+  if ending == clause.digits { return ("[number]", Reason.stand_in_is_listed) }
   if @owners.get_or_insert(ending, number) != number {
     return ("[number]", Reason.stand_in_is_taken)
   }
@@ -123,6 +124,11 @@ test "endings come out as the model says, batch after batch" (seed: u64) {
   var model = Model {}
   for number in json.decode<Saved>(mapping.to_json()).numbers {
     if number.stand_in is some(stand_in) { model.stand_ins[number.original] = stand_in }
+  }
+
+  // Each of these shapes leaves a choice of endings.
+  for original, stand_in in model.stand_ins {
+    expect original.size < 8 or original.last_bytes(4) != stand_in.last_bytes(4)
   }
 
   for round in rounds { model.check(round) }

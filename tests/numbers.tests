@@ -136,10 +136,19 @@ fn stand_in_for(original: Str, shape: Shape, random_numbers: [u64]) -> Text {
   standins.rewrite([original], listing, Pool { random_numbers }, Mapping.new()).documents[0]
 }
 
-test "a stand-in is the same whichever number it hides" (a: u64, b: u64, seed: u64) {
+fn end_alike(a: Str, b: Str) -> Bool {
+  a.replace(" ", "").last_bytes(4) == b.replace(" ", "").last_bytes(4)
+}
+
+test "a stand-in is the same whichever number it hides, unless it would end as that does" (
+  a: u64,
+  b: u64,
+  seed: u64,
+) {
   for shape in long_shapes {
-    expect stand_in_for(filled(shape.pattern, a), shape, [seed])
-      == stand_in_for(filled(shape.pattern, b), shape, [seed])
+    (one, other) = (filled(shape.pattern, a), filled(shape.pattern, b))
+    (for_one, for_other) = (stand_in_for(one, shape, [seed]), stand_in_for(other, shape, [seed]))
+    expect (for_one != for_other) == (end_alike(for_one, other) or end_alike(for_other, one))
   }
 }
 
