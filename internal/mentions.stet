@@ -321,7 +321,9 @@ fn Search.unbroken_matches_at(self, first: Size) -> List<Match> {
 fn Search.separate_line(self, first: Size, end: Size, shorter: [Match]) -> Size? {
   for at in reverse first + 1..end {
     if not words.has_line_break(@gap(at)) { continue }
-    if @matches_at(at).any(next => next.end > end) or @is_label(at, end, shorter) { return at }
+    if @matches_at(at).any(next => @reaches_past(next, end)) or @is_label(at, end, shorter) {
+      return at
+    }
   }
 
   none
@@ -412,11 +414,19 @@ fn Search.runs_into_next_name(self, first: Size, found: Match, all: [Match]) -> 
     starts_given_name =
       found.mention.readings.any(reading => @given_after_family(first, reading, all) == at)
     if starts_handle or starts_given_name or @gap(at).has(',') {
-      if @unbroken_matches_at(at).any(next => next.end > found.end) { return true }
+      if @unbroken_matches_at(at).any(next => @reaches_past(next, found.end)) { return true }
     }
   }
 
   false
+}
+
+// "Ann O" doesn't count in "Ann O Brien", since choosing it would leave Brien showing.
+fn Search.reaches_past(self, found: Match, end: Size) -> Bool {
+  if found.end <= end { return false }
+  not found.mention.ends_in_initial()
+    or @matches_at(found.end - 1)
+      .all(next => next.end == found.end or is_initial(next.mention.segments[0]))
 }
 
 // Says whether gap `at` is part of the name or handle itself, as the & of tom&jerry@mail.com is.

@@ -100,6 +100,17 @@ test "a name stays whole before a colon if neither half would be hidden" {
     == ["Varga: Mira Varga: miravarga:"]
 }
 
+test "a name doesn't reach further by taking the first letter of the next for an initial" {
+  people = [
+    ann,
+    Person { given: "Ann", family: "Oakes" },
+    Person { given: "Olga", family: "Smith" },
+    Person { given: "Pat", family: "O'Brien", handles: ["o.doe"] },
+  ]
+
+  expect_divided("{each("Smith Ann", "Ann\nSmith")}; {each("O Brien", "o.doe")}", people)
+}
+
 // No name reaches across a semicolon, so `divided` shows where its mentions end. This expects the
 // same mentions once those are taken out.
 fn expect_divided(divided: Text, people: [Person]) {
