@@ -80,6 +80,21 @@ fn check_endings(documents: [Text], listing: Listing, pool: Pool) {
   }
 }
 
+// The end of each handle fits a shape together with the start of the number after it.
+fn check_handles_beside_numbers(documents: [Text], listing: Listing, pool: Pool) {
+  texts = documents.map(text => text.replace("@mail.example", " 20-45-67"))
+  with_codes = Listing { ..listing, shapes: listing.shapes + [Shape { pattern: "##-##-##" }] }
+  start = Clock.monotonic()
+  batch = standins.rewrite(texts + ["20-45-67"], with_codes, pool, Mapping.new())
+  timed("the same, with a number beside each handle", start)
+  code = batch.documents[transcripts]
+  if not batch.documents[..transcripts].all(
+    text => text.contains("<y") and text.contains(" {code}>")
+  ) {
+    fail Wrong { what: "a handle and the number beside it each get their stand-in" }
+  }
+}
+
 fn card_in(text: Str) -> Str {
   (text.cut_text("my card is ").1 else panic("each transcript has a card")).cut('.').0
 }
@@ -114,6 +129,7 @@ fn main() {
 
   check_casts(with_casts, listing, pool)
   check_endings(documents, listing, pool)
+  check_handles_beside_numbers(documents, listing, pool)
   check_common_names(pool)
 
   start = Clock.monotonic()
@@ -127,6 +143,11 @@ fn main() {
     "xakkkkk.",
     "Xekkkkk, ",
     "Dr Xekkkkk,\nXakkkkk ",
+    "Xakkkkk\nXekkkkk: ",
+    "Xekkkkk Xakkkkk ",
+    "Xokkkkk88z",
+    "xokkkkk88 11 4111 ",
+    "day-1",
     "4-1 ",
     "**1111",
     "ending in 1111 ",
