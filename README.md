@@ -163,7 +163,7 @@ A *find* is a piece of text that the search takes for a name, a handle, a number
 - It never drops or changes a stand-in in the mapping, or forgets a person, a shape or a real number.
 - Everyone and everything in the listing is recorded, and so is each number that's found in the batch.
 - Each document is searched with every known number, even one that's first found further on in the batch. No cast changes where the finds are, or which words are left alone.
-- Each document that it returns is the original with just the finds replaced, and every other byte as it was. A find is only passed over if it's wholly inside another, and never for an ending.
+- Each document that it returns is the original with just the finds replaced, and every other byte as it was. A find is only passed over if it's wholly inside another, or inside a mask that covers both, and never for an ending.
 - A find that's linked to a person or a number gets that one's stand-in from the mapping. What's written, taken as a whole, isn't a recorded original, and belongs to that person or number alone, then and in later batches. If it would clash, alone or with the rest of its handle, it's masked, and not otherwise. One word of it may still be real: "Mira Varga" is written even after a later batch lists Mira Holt.
 - An ending stays just if no known number of eight or more letters and digits ends that way, and is masked as ambiguous just if several do. Otherwise it gets the last four of that number's stand-in, in every document and later batch, or a mask if those would clash. It's never rewritten as its own real digits. But real endings aren't recorded as originals, so its new digits may happen to be another number's.
   - This leaves out digits that are all or part of another find. With the shape `##/##` listed too, "ending in 1111" is a number of that shape, and its stand-in won't agree with the card's.
@@ -184,8 +184,9 @@ A *find* is a piece of text that the search takes for a name, a handle, a number
 **Only tested,** which is where the proofs stop:
 - Which entries are one person, in a listing or a cast, and the positions in a `CastProblem`. The proofs about different people start from that.
 - Which forms a name has, including those that mix two entries for someone, which text matches them or a shape, and which words are ordinary. So it's tests that say that no listed name stays, nor any known number however it's grouped, that a shared form matches everyone it could mean, and that any other form is linked and not masked.
+- Where one mention ends and the next begins, and which names are inside a longer handle. So it's tests that say that a speaker's label is never joined to the line above.
 - Which text is an ending. So it's tests that say that four digits with no cue are never taken for one.
-- Which one is found, where names or numbers partly overlap. No proof says that the rest of the other is hidden.
+- Which one is found, where names or numbers partly overlap. No proof says that the rest of the other is hidden, or that a listed handle wins against a shape.
 - That a listed address's generic mailbox, such as info, is recorded as real.
 - Writing a stand-in in a mention's form (the settled person's own, if it's shared), or with a number's separators, what the rest of a handle is, and what counts as case, an accent or a separator.
 - Which shape is used, where several qualify, that a number that needs a free ending gets one, and that a new stand-in ends differently from its number.
@@ -195,4 +196,4 @@ A *find* is a piece of text that the search takes for a name, a handle, a number
 - Which pool names are passed over, that all of the pool's random numbers count, and that a name is drawn without regard to the real one, apart from avoiding clashes.
 - That a saved mapping reads back with all that it had.
 
-tests/people_model.tests, tests/numbers_model.tests, tests/regrouped_model.tests and tests/endings_model.tests work out every byte and report of generated batches by models that share no code with the package. tests/rules.tests tries a crowded world and odd text. test/large.stet rewrites 10 MB for 50,000 listed people, which takes about two seconds and 450 MB, and then does so again with a cast on each document and with an ending in each, which take about as long, and with a regrouped number in each.
+tests/people_model.tests, tests/numbers_model.tests, tests/regrouped_model.tests and tests/endings_model.tests work out every byte and report of generated batches by models that share no code with the package. tests/neighbors.tests has a model of how a row of names is divided, and tests/rules.tests tries a crowded world and odd text. test/large.stet rewrites 10 MB for 50,000 listed people, which takes about two seconds and 450 MB, and then does so again with a cast on each document, with an ending in each and with a number beside each handle, which take about as long, and with a regrouped number in each.
