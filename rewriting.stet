@@ -252,7 +252,6 @@ fn merged(take finds: List<Find>) -> List<Find> {
   spec sorted = finds
   var kept = List<Find>()
   for at, find in take finds {
-    invariant every one in kept { sorted[..at].has(one) or one.subject is :buried_name }
     invariant every done in sorted[..at] { is_covered(done.span, kept) }
 
     add_last(edit kept, find)

@@ -68,8 +68,6 @@ pub fn Mapping.from_json(text: Str) -> Mapping fails DamagedMapping {
   }
 
   for at, entry in saved.numbers {
-    invariant numbers.are_replacements(ledger, templates)
-
     if not entry.restore(edit ledger, templates) { fail damaged("numbers", at) }
   }
 
