@@ -1,5 +1,5 @@
 import standins { Listing, Mapping, Person, Reason, Shape }
-import ./helpers { ann, next, only, with_ann }
+import ./helpers { ann, bob, next, only, with_ann }
 
 const online = Person {
   ..ann,
@@ -21,6 +21,12 @@ test "handles that are made from the name keep their form" {
   )
 
   expect with_ann(original).documents[0] == stand_in
+}
+
+test "a plus joins a full name in an address, so a shared surname isn't masked" {
+  listing = Listing { people: [ann, bob] }
+  batch = standins.rewrite(["ann+smith@x.example"], listing, only("Mira", "Varga"), Mapping.new())
+  expect batch.documents == ["mira+varga@x.example"] and batch.masked.is_empty()
 }
 
 test rewritten {
@@ -75,6 +81,13 @@ test "the same mailbox is left alone at another domain, or inside a longer word"
   expect with_ann(document, Person { ..ann, handles: ["jo@b.example"] }).documents == [document]
 }
 
+test "a mailbox of digits only counts in its listed address" {
+  person = Person { ..ann, handles: ["12345678@qq.example"] }
+  batch = with_ann("12345678@qq.example; order 12345678", person)
+  expect batch.documents == ["miravarga@qq.example; order 12345678"]
+  expect batch.masked.is_empty() and batch.left_alone.is_empty()
+}
+
 test "an address that two people list is masked" {
   partner = Person { given: "Jo", family: "Li", handles: ["info@plumbing.example"] }
   batch = next(with_ann("Ann", online), "info@plumbing.example", [partner])
@@ -100,6 +113,11 @@ test "an umlaut may be dropped or spelled out" {
   person = Person { given: "Jürgen", family: "Müller" }
   expect with_ann("juergen.mueller@b.example jmuller@b.example", person).documents
     == ["mira.varga@b.example mvarga@b.example"]
+}
+
+test "ø and å may be spelled out too" {
+  expect with_ann("soeren.aaberg@x.example", Person { given: "Søren", family: "Åberg" }).documents
+    == ["mira.varga@x.example"]
 }
 
 test "a name inside a longer handle is masked, unless it's short enough to be chance" {

@@ -29,6 +29,13 @@ test "what only fits a shape together with a handle is masked" {
   expect batch.masked == [Masked { text: "20-45", reason: :overlaps_number, places }]
 }
 
+test "so is what only fits together with a handle's letters" {
+  batch = hide(["12 jo.sunny"], "jo.sunny", Shape { pattern: "##-@@" })
+  expect batch.documents == ["[number] mira.varga"]
+  expect batch.masked.map(it => (it.text, "{it.reason}"))
+    == [("12", "may be part of the number beside it")]
+}
+
 test "a name in such a fit still gets its stand-in" {
   batch = hide(["jo88 to Ann Smith"], "jo88", Shape { pattern: "## @@ @@@" })
   expect batch.documents == ["miravarga [number] Mira Varga"]

@@ -65,6 +65,14 @@ test "a number has one stand-in however it's written, in this batch and the next
   expect later.documents == ["To {first.documents[0]}."] and later.masked.is_empty()
 }
 
+test "a pattern's break may be a dash, a slash or an underscore, but not a comma" {
+  batch = hide(["20-45-67", "20/45/67", "20_45_67", "20,45,67"], [Shape { pattern: "##-##-##" }])
+  dashed = batch.documents[0]
+  expect dashed != "20-45-67" and outline(dashed) == outline("20-45-67")
+  expect batch.documents[1..] == [dashed.replace("-", "/"), dashed.replace("-", "_"), "20,45,67"]
+  expect batch.masked.is_empty() and batch.left_alone.is_empty()
+}
+
 test "digits of another script stay in that script" {
   batch = hide(["123456", "１２３４５６"], [Shape { pattern: "######" }])
   expect batch.documents[1].char_list().map(c => Int(c) - Int('０'))
@@ -115,6 +123,12 @@ test "a bad listing or pool is refused" {
     Pool { random_numbers: [] },
     Mapping.new(),
   ) fails :no_random_numbers
+}
+
+test "a listed number that fits no shape is only named by its position" {
+  listing = Listing { shapes: [card], numbers: ["4111 1111"] }
+  message = standins.rewrite([], listing, pool, Mapping.new()).mapping.to_json() catch e { "{e}" }
+  expect message == "numbers[0] doesn't fit any shape, as it's written"
 }
 
 test "a listed number has to be written in a way that its shape would find" {

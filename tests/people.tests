@@ -23,6 +23,18 @@ test "a slash or a katakana dot joins a compound name, whose words count alone" 
   expect with_ann("Jones, アン; Smith", person).documents == ["Varga, Mira; Varga"]
 }
 
+test "Jr goes with the surname that it was listed in, and isn't a name alone" {
+  batch = with_ann("Smith Jr; the Jr plan", Person { ..ann, family: "Smith Jr" })
+  expect batch.documents == ["Varga; the Jr plan"]
+  expect batch.masked.is_empty() and batch.left_alone.is_empty()
+}
+
+test "a letter before an apostrophe isn't an initial" {
+  batch = with_ann("Ann S's order")
+  expect batch.documents == ["Mira S's order"]
+  expect batch.masked.is_empty() and batch.left_alone.is_empty()
+}
+
 test "a later batch remembers people, and needs no pool for them" {
   first = with_ann("Ann")
   later = standins.rewrite(["Smith"], Listing {}, Pool { random_numbers: [2] }, first.mapping)
@@ -109,6 +121,16 @@ test "a nameless person, a blank pool name or too small a pool is refused" {
     only("Mira", "-"),
     Mapping.new(),
   ) fails :pool_name_has_no_letter("-")
+}
+
+test "an entry with no name is named by its position" {
+  listing = Listing { people: [ann, Person {}] }
+  message = standins.rewrite([], listing, only("Mira", "Varga"), Mapping.new()).mapping
+      .to_json() catch e {
+    "{e}"
+  }
+
+  expect message == "people[1] has no name"
 }
 
 test "people who are listed by only a handle or a nickname aren't taken for one person" {

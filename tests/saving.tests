@@ -54,6 +54,14 @@ test "a damaged mapping is refused" {
   expect Mapping.from_json(saved.replace(good, bad)) fails DamagedMapping { .. }
 }
 
+test "the failure says which entry is damaged" {
+  text = `{"people":[],"shapes":[{"pattern":"####"}],`
+    + `"numbers":[{"original":"1234"},{"original":"98765"}]}`
+  message = Mapping.from_json(text).to_json() catch e { "{e}" }
+  expect message
+    == "the saved mapping is damaged: numbers[1] is malformed, or clashes with an earlier entry"
+}
+
 // A mapping with a card's shape, two others, and one number.
 fn with_number(fields: Str) -> Text {
   `{"people":[],"shapes":[{"pattern":"4### #### #### ####","check":"luhn"},`
