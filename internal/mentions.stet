@@ -3,9 +3,11 @@
 import unicode
 import ./directory { Directory }
 import ./fences { Fences }
-import ./forms { Piece, Role }
+import ./forms { Piece }
 import ./handles { Run, is_connector }
+import ./initials
 import ./ordinary
+import ./segments { Segment, segments_at }
 import ./words { Passage, Span, Word }
 
 // Shorter names turn up inside other words by chance, as Port does in support@mail.com.
@@ -17,10 +19,6 @@ const contractions: List<Text> = """
   werent wont wouldnt were youre theyre ive weve youve theyve
   """.words()
   .map(word => "{word}")
-
-// The text that one piece of a form matched. It's glued if it starts inside a word, as the surname
-// in "asmith" does.
-pub data Segment { role: Role, span: Span, is_glued: Bool }
 
 // How one reading divides a mention.
 pub data Fit { reading: Size, segments: List<Segment> }
@@ -184,7 +182,7 @@ fn Search.spells_one_name(self, first: Size, start: Size, key: Str) -> Bool {
   readings.any(reading => {
     pieces = @directory.pieces(reading)
     pieces is [Piece { role: :whole(_) | :handle, .. }]
-      and @segments(first, pieces, start) is not none
+      and segments_at(@passage, first, pieces, start) is not none
   })
 }
 
@@ -251,7 +249,7 @@ pub fn Mention.handle_with(self, written: Str) -> Text {
   @rest_of_handle.0 + words.key(written) + @rest_of_handle.1
 }
 
-pub fn Mention.is_only_initials(self) -> Bool { @segments.all(is_initial) }
+pub fn Mention.is_only_initials(self) -> Bool { @segments.all(Segment.is_initial) }
 
 // "Ann Smith" is only a name, even if ann.smith is listed. A listed address's reading has no
 // pieces.
@@ -261,13 +259,13 @@ fn Mention.is_listed_handle(self, directory: Directory) -> Bool {
   as_handle == @readings.size or (as_handle > 0 and not words.has_blank(@text))
 }
 
-fn Mention.ends_in_initial(self) -> Bool { is_initial(@segments[@segments.size - 1]) }
+fn Mention.ends_in_initial(self) -> Bool { @segments[@segments.size - 1].is_initial() }
 
 // Says whether a mention is written as a handle or a file name is, with no room for a space.
 pub fn Mention.is_run_together(self) -> Bool {
   if @is_handle { return true }
   @segments.count(segment => segment.role != :plural) > 1
-    and not @segments.all(is_initial)
+    and not @segments.all(Segment.is_initial)
     and not words.has_blank(@text)
 }
 
@@ -332,7 +330,8 @@ fn Search.separate_line(self, first: Size, end: Size, shorter: [Match]) -> Size?
 // Says whether a mention's words from `at`, which starts a line, are a speaker's label.
 fn Search.is_label(self, at: Size, end: Size, shorter: [Match]) -> Bool {
   // The last dot of "T.J.:" is part of the name.
-  is_abbreviated = @may_be_abbreviated(end - 1) and @matches_at(at).any(next => next.end == end)
+  is_abbreviated =
+    @passage.words[end - 1].may_be_abbreviated() and @matches_at(at).any(next => next.end == end)
   after = if is_abbreviated { @gap(end).trim_prefix(".") } else { @gap(end) }
   if not words.starts_with_colon(after) { return false }
 
@@ -369,8 +368,8 @@ fn Search.given_after_family(self, first: Size, reading: Size, shorter: [Match])
   }
 
   // Each half has to be found by itself, as those of "smithann" and "smith.annm@" wouldn't be.
-  segments = @segments(first, pieces) else panic("a mention's readings fit it")
-  if segments.any(segment => segment.is_glued and is_initial(segment)) { return none }
+  segments = segments_at(@passage, first, pieces) else panic("a mention's readings fit it")
+  if segments.any(segment => segment.is_glued and segment.is_initial()) { return none }
   shorter.first_where(found => found.mention.span == segments[0].span)?.end
 }
 
@@ -426,7 +425,7 @@ fn Search.reaches_past(self, found: Match, end: Size) -> Bool {
   if found.end <= end { return false }
   not found.mention.ends_in_initial()
     or @matches_at(found.end - 1)
-      .all(next => next.end == found.end or is_initial(next.mention.segments[0]))
+      .all(next => next.end == found.end or next.mention.segments[0].is_initial())
 }
 
 // Says whether gap `at` is part of the name or handle itself, as the & of tom&jerry@mail.com is.
@@ -443,7 +442,7 @@ fn Search.mention(self, first: Size, end: Size, candidates: [Size]) -> Mention? 
   var readings = List<Size>(), first_segments = List<Segment>()
   for reading in candidates {
     pieces = @directory.pieces(reading)
-    segments = @segments(first, pieces) else continue
+    segments = segments_at(@passage, first, pieces) else continue
     if not @is_plausible(first, end, pieces, segments) { continue }
     if readings.is_empty() { first_segments = segments }
     readings.push(reading)
@@ -467,7 +466,7 @@ fn Search.mention(self, first: Size, end: Size, candidates: [Size]) -> Mention? 
 fn Search.fits(self, first: Size, readings: [Size]) -> List<Fit> {
   readings.map(reading => Fit {
     reading,
-    segments: @segments(first, @directory.pieces(reading))
+    segments: segments_at(@passage, first, @directory.pieces(reading))
       else panic("a mention's readings fit it"),
   })
 }
@@ -479,49 +478,6 @@ fn Search.rest_of_run(self, first: Size, end: Size) -> (Text, Text) {
   (@passage.key(run.first, first), @passage.key(end, run.end))
 }
 
-// Divides the words from `first` among the pieces of a form that has their key. Returns none if
-// they're broken up in the wrong places, as "to by" is for Toby. `skipped` is how much of the
-// first word's key comes before the form.
-fn Search.segments(self, first: Size, pieces: [Piece], skipped: Int = 0) -> List<Segment>? {
-  var segments = List<Segment>(), at = first, used = skipped
-  for piece in pieces {
-    start = @passage.offset_in(at, used)
-    is_glued = used > 0
-    var filled = 0, end = start
-    while filled < piece.size {
-      if filled > 0 and not @may_join_words(at, piece, filled) { return none }
-      step = min(piece.size - filled, @passage.words[at].key.size - used)
-      filled += step
-      used += step
-      end = @passage.offset_in(at, used)
-      if used == @passage.words[at].key.size {
-        at += 1
-        used = 0
-      }
-    }
-
-    // One character, such as Æ, can't be two pieces.
-    if start == end { return none }
-    segments.push(Segment { role: piece.role, span: Span { start, end }, is_glued })
-  }
-
-  segments
-}
-
-// Says whether the gap before word `at` can be inside a piece, as in "O'Brien" or "St. John".
-fn Search.may_join_words(self, at: Size, piece: Piece, filled: Size) -> Bool {
-  gap = @gap(at)
-  if gap.is_empty() { return true }
-  if not piece.breaks.has(filled) { return false }
-  if piece.joiners.has(gap) { return true }
-  if piece.role == :handle and not words.has_blank(gap) { return not gap.has('@') }
-  rest = if @may_be_abbreviated(at - 1) { gap.trim_prefix(".") } else { gap }
-  is_connector(gap)
-    or rest.char_list().all(c => words.is_blank(c) or words.is_dash(c) or words.is_apostrophe(c))
-}
-
-fn Search.may_be_abbreviated(self, at: Size) -> Bool { @passage.words[at].key.char_count() <= 2 }
-
 fn Search.is_plausible(self, first: Size, end: Size, pieces: [Piece], segments: [Segment]) -> Bool {
   for at in 1..segments.size {
     if not @may_follow(segments[at - 1], segments[at]) { return false }
@@ -532,81 +488,25 @@ fn Search.is_plausible(self, first: Size, end: Size, pieces: [Piece], segments: 
 
     // Two letters are only someone's initials if they're the whole handle, as in as@mail.com.
     run = @runs[first]
-    return not segments.all(is_initial) or (run.first == first and run.end == end)
+    return not segments.all(Segment.is_initial) or (run.first == first and run.end == end)
   }
 
   if @is_in_contraction(first) or @is_in_contraction(end) { return false }
-  if segments.all(is_initial) { return @are_bare_initials(first, end, segments) }
-  (not is_initial(segments[0]) or @may_open_with_initial(first, pieces, segments))
-    and (not is_initial(segments[segments.size - 1]) or @may_close_with_initial(end, segments))
+  initials.are_plausible(@passage, first, end, pieces, segments)
 }
 
 fn Search.may_follow(self, previous: Segment, next: Segment) -> Bool {
   if next.role == :plural {
-    return next.is_glued and words.case_of(@at(previous)) != :lower
+    return next.is_glued and words.case_of(previous.text_in(@passage)) != :lower
   }
 
   gap = @passage.text[previous.span.end..next.span.start]
   is_connector(gap) or match unicode.trim_where(gap, words.is_blank) {
     "" => true
-    "." => is_initial(previous)
+    "." => previous.is_initial()
     "," => previous.role == :whole(:family)
     else => false
   }
-}
-
-// "A.S.", "A. S." and "AS" are initials. "as", "A S", "iOS" and the end of "U.A.S." aren't.
-// A name that was listed as initials is one segment, and needs no dots.
-fn Search.are_bare_initials(self, first: Size, end: Size, segments: [Segment]) -> Bool {
-  words.case_of(@passage.slice(first, end)) == :upper
-    and (segments.size == 1 or every at in first + 1..end { @gap(at).starts_with(".") })
-    and not @is_attached(first, first - 1)
-    and not @is_attached(end, end)
-}
-
-// "A. Smith", "a. smith" and "asmith" open with an initial. "a smith" and "it's Smith" don't.
-fn Search.may_open_with_initial(self, first: Size, pieces: [Piece], segments: [Segment]) -> Bool {
-  // A letter before a very short surname is too often a plain word, as "the" is for Tom He.
-  if segments[1].is_glued {
-    name =
-      segments.find_where(segment => not is_initial(segment)) else panic("it isn't all initials")
-    return @passage.key(first, @end_of_glued(first, pieces[name], segments[name])).char_count() > 3
-  }
-
-  is_a_word = @at(segments[0]) is "a" | "i" | "I" and @gap(first + 1).is_blank()
-  is_suffix = first > 0 and @gap(first).char_list() is [c] and words.is_apostrophe(c)
-  not is_a_word and not is_suffix and not @is_attached(first, first - 1)
-}
-
-// Returns the word after those of a name that are one with the initial in word `first`. That's all
-// of "po'brien" and "ADe Luca", but only the start of "to Neil", which isn't Tom O'Neil.
-fn Search.end_of_glued(self, first: Size, piece: Piece, name: Segment) -> Size {
-  written = @at(name)
-  is_capitalized = unicode.is_upper(written.char_list()[0]) and words.case_of(written) == :mixed
-  var end = first + 1
-  while name.is_glued and @passage.words[end - 1].end < name.span.end {
-    gap = @gap(end)
-    if not (is_capitalized or piece.joiners.has(gap) or gap.char_list().all(words.is_apostrophe)) {
-      break
-    }
-
-    end += 1
-  }
-
-  end
-}
-
-// "Ann S." and "AnnS" close with an initial. "Ann I think", "Ann e-mailed" and "anns" don't.
-fn Search.may_close_with_initial(self, end: Size, segments: [Segment]) -> Bool {
-  last = segments[segments.size - 1]
-  if last.is_glued { return false }
-  after = @gap(end)
-  is_a_word = @at(last) is "a" | "A" | "i" | "I" and not after.starts_with(".")
-  is_prefix = end < @passage.words.size
-    and after.char_list() is [c]
-    and (words.is_apostrophe(c) or words.is_dash(c))
-
-  not is_a_word and not is_prefix and not @is_attached(end, end)
 }
 
 // Says whether gap `at` is the apostrophe of a word such as "don't", which doesn't mention Don.
@@ -618,13 +518,6 @@ fn Search.is_in_contraction(self, at: Size) -> Bool {
     and contractions.has(@passage.key(at - 1, at + 1))
 }
 
-// Says whether gap `at` ties a mention to the word `neighbor`, because they touch, or because
-// they're both part of an abbreviation.
-fn Search.is_attached(self, at: Size, neighbor: Int) -> Bool {
-  word = @passage.words.get(neighbor) else return false
-  word.kind != :glyph and (@gap(at).is_empty() or (@gap(at) == "." and word.key.size == 1))
-}
-
 fn Search.is_in_handle(self, first: Size, end: Size) -> Bool {
   @runs[first].kind != :plain and end <= @runs[first].end
 }
@@ -634,7 +527,3 @@ fn Search.is_only_dashed(self, first: Size, end: Size) -> Bool {
 }
 
 fn Search.gap(self, at: Size) -> Str { @passage.gap_before(at) }
-
-fn Search.at(self, segment: Segment) -> Str { @passage.text[segment.span.start..segment.span.end] }
-
-fn is_initial(segment: Segment) -> Bool { segment.role is :initial(_) }

@@ -1,4 +1,4 @@
-import ./forms { Person }
+import ./forms { Person, Role }
 
 const people: List<Person> = [
   Person { given: "Ann", middle: "Marie", family: "Smith" },

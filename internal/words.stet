@@ -58,6 +58,9 @@ pub fn split(text: Str) -> List<Word> {
 
 pub fn Word.is_one_letter(self) -> Bool { @kind == :letters and @key.char_count() == 1 }
 
+// Says whether a dot after this word could be part of a name, as in "St. John" or "T.J.".
+pub fn Word.may_be_abbreviated(self) -> Bool { @key.char_count() <= 2 }
+
 pub fn Passage.new(text: Str) -> Passage { Passage { text, words: split(text) } }
 
 // Returns the keys of all the words in `text`, joined.
