@@ -7,6 +7,7 @@ part promises, rewriting, saving, settling
 
 import json { Json }
 import random { Rng }
+import ./internal/buried { Buried }
 import ./internal/casts { Company, Groups, brings }
 import ./internal/checks
 import ./internal/directory { Directory, has_every_form, lists_every_form }
@@ -14,7 +15,7 @@ import ./internal/endings { Ending, Meanings }
 import ./internal/fences { Fences }
 import ./internal/forms
 import ./internal/ledger { Alias, Ledger, Original }
-import ./internal/mentions { Buried, Mention }
+import ./internal/mentions { Mention }
 import ./internal/names { Supply }
 import ./internal/numbers
 import ./internal/ordinary

@@ -164,12 +164,6 @@ pub fn Directory.pieces(self, reading: Size) -> [Piece] {
   @layouts.key_at(@readings[reading].layout)
 }
 
-// Says whether a key is someone's name or handle, without any initials.
-pub fn Directory.is_whole_name(self, key: Str) -> Bool {
-  readings = @readings_by_key.get(key) else return false
-  readings.any(reading => @pieces(reading).all(piece => piece.role is :whole(_) | :handle))
-}
-
 // Returns the readings of a key that could mean one person.
 pub fn Directory.readings_of(self, key: Str, person: Size) -> List<Size> {
   readings = @readings_by_key.get(key) else return []

@@ -1,6 +1,7 @@
 // Finds where a text mentions the listed people.
 
 import unicode
+import ./buried { Buried }
 import ./directory { Directory }
 import ./fences { Fences }
 import ./forms { Piece }
@@ -8,10 +9,7 @@ import ./handles { Run, is_connector }
 import ./initials
 import ./ordinary
 import ./segments { Segment, segments_at }
-import ./words { Passage, Span, Word }
-
-// Shorter names turn up inside other words by chance, as Port does in support@mail.com.
-const shortest_buried_name = 5
+import ./words { Passage, Span }
 
 // The keys of the contractions that a name could be half of.
 const contractions: List<Text> = """
@@ -39,8 +37,6 @@ pub data Mention {
   rest_of_handle: (Text, Text) = ("", ""),
 }
 
-pub data Buried { span: Span, is_only_dashed: Bool = false }
-
 // What a text has of the listed people, before its numbers are known.
 pub data Survey { mentions: List<Mention>, buried: List<Buried>, fences: Fences }
 
@@ -62,9 +58,9 @@ fn Search.new(passage: Passage, directory: Directory, numbers: [Span]) -> Search
 
 pub fn survey(passage: Passage, directory: Directory) -> Survey {
   search = Search(passage, directory, [])
-  (mentions, buried) = (search.mentions(), search.buried())
+  (mentions, names) = (search.mentions(), buried.find(passage, search.runs, directory))
   var fences = Fences(passage)
-  for name in buried { fences.add_buried(passage, name.span) }
+  for name in names { fences.add_buried(passage, name.span) }
   for mention in mentions {
     if mention.is_listed_handle(directory) {
       fences.add_handle(passage, mention.span)
@@ -73,7 +69,7 @@ pub fn survey(passage: Passage, directory: Directory) -> Survey {
     }
   }
 
-  Survey { mentions, buried, fences }
+  Survey { mentions, buried: names, fences }
 }
 
 // Returns mentions of which none takes in just part of one of `numbers`, as that would leave the
@@ -109,118 +105,6 @@ fn Search.mentions(self) -> List<Mention> {
   }
 
   mentions
-}
-
-// Returns the words in handles that have a listed name somewhere in them, as "smithfamily" has and
-// "McDonalds" have, and the words of each generic mailbox that's followed by its listed domain.
-// They may overlap each other, or a mention.
-fn Search.buried(self) -> List<Buried> {
-  var found = List<Buried>(), next_handle: Size? = none
-  for at, run in reverse @runs {
-    // A name's own punctuation can end a run, so one may start outside it, as in xtom&jerry@.
-    if run.kind != :plain {
-      next_handle = at
-    } else if next_handle is not none and words.has_blank(@gap(at + 1)) {
-      next_handle = none
-    }
-
-    if next_handle is some(handle) and run.kind != :number {
-      end = @end_of_buried(at)
-      if end > handle {
-        found.push(Buried {
-          span: @passage.span(at, end),
-          is_only_dashed: @is_only_dashed(at, end),
-        })
-      }
-    }
-
-    if @gap(at).has('@') {
-      found += generic_mailbox(@passage, @directory, at).map(span => Buried { span })
-    }
-  }
-
-  found
-}
-
-// Returns the word after the names that start anywhere in word `first`, or `first` if none does.
-fn Search.end_of_buried(self, first: Size) -> Size {
-  key = @passage.words[first].key
-  var end = if has_name_inside(key, @directory) { first + 1 } else { first }
-  for start in max(0, key.size - @directory.longest_key)..key.size {
-    end = max(end, @end_of_name_in_parts(first, start) else continue)
-  }
-
-  end
-}
-
-// The same, for those of several words that start at this offset in its key.
-fn Search.end_of_name_in_parts(self, first: Size, start: Size) -> Size? {
-  word = @passage.words[first]
-  var key: Text = try word.key.slice(start, word.key.size), end: Size? = none
-  for at in first + 1..@passage.words.size {
-    // A capital can be anywhere in a name, but other words only meet where they did as it was
-    // listed.
-    is_at_capital =
-      @gap(at).is_empty() and @passage.words[at - 1..at + 1].all(it => it.kind == :letters)
-    if not is_at_capital and (not @directory.prefixes.has(key) or words.has_blank(@gap(at))) {
-      break
-    }
-
-    for c in @passage.words[at].key.chars {
-      key.push_char(c)
-      if key.size > @directory.longest_key { return end }
-      if key.size >= shortest_buried_name and @spells_one_name(first, start, key) { end = at + 1 }
-    }
-  }
-
-  end
-}
-
-// A given name and a surname don't count together, since the text keeps them apart.
-fn Search.spells_one_name(self, first: Size, start: Size, key: Str) -> Bool {
-  readings = @directory.readings_by_key.get(key) else return false
-  readings.any(reading => {
-    pieces = @directory.pieces(reading)
-    pieces is [Piece { role: :whole(_) | :handle, .. }]
-      and segments_at(@passage, first, pieces, start) is not none
-  })
-}
-
-// A generic mailbox is only a mention if its address stands apart, which jo@mail.com's doesn't.
-// The domain starts at word `at`.
-fn generic_mailbox(passage: Passage, directory: Directory, at: Size) -> List<Span> {
-  var mailbox = "", spans = List<Span>()
-  for first in reverse 0..at {
-    mailbox.insert(0, passage.words[first].key)
-    if mailbox.size > directory.longest_key { break }
-    domains = directory.domains_by_mailbox.get(mailbox) else continue
-    if starts_with_any(passage.words[at..], domains, directory.longest_key) {
-      for word in first..at { spans.push(passage.span(word, word + 1)) }
-    }
-  }
-
-  spans
-}
-
-fn starts_with_any(following: [Word], keys: Set<Text>, longest: Size) -> Bool {
-  var key = ""
-  for word in following {
-    key.add(word.key)
-    if key.size > longest { break }
-    if keys.has(key) { return true }
-  }
-
-  false
-}
-
-fn has_name_inside(key: Str, directory: Directory) -> Bool {
-  for start in 0..key.size {
-    for end in start + shortest_buried_name..=min(key.size, start + directory.longest_key) {
-      if directory.is_whole_name(key.slice(start, end) else continue) { return true }
-    }
-  }
-
-  false
 }
 
 // Returns part of a mention, by its offsets in the whole passage.
