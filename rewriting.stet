@@ -117,7 +117,7 @@ fn Mapping.find_in_one(
       identical(found, again)
     }
   } by {
-    if mentions.survey(passage, @directory) returns survey {
+    if surveys.survey(passage, @directory) returns survey {
       shapes.only_unknown_numbers_matter(passage, @templates, @numbers, later, survey.fences)
     }
   }
@@ -144,7 +144,7 @@ fn Mapping.list_contenders(edit self, documents: [Text]) {
 
   for document in documents {
     passage = Passage(document)
-    survey = mentions.survey(passage, @directory)
+    survey = surveys.survey(passage, @directory)
     for key in shapes.contenders(passage, @templates, survey.fences) { @list_number(key) }
   }
 }
@@ -160,13 +160,13 @@ fn scan(
   claim every find in result.finds { find.subject.is_sound(directory, templates) }
 
   // Nothing that the searches turn up is lost.
-  claim if mentions.survey(passage, directory) returns survey
+  claim if surveys.survey(passage, directory) returns survey
       and shapes.find(passage, templates, known, survey.fences) returns found {
     (every number in found.numbers {
       is_covered(number.span, result.finds) and result.numbers.has(number.key)
     })
       and (every span in found.scraps { is_covered(span, result.finds) })
-      and if mentions.beside(
+      and if surveys.beside(
         found.numbers.map(number => number.span),
         survey.mentions,
         passage,
@@ -176,16 +176,16 @@ fn scan(
       }
   }
 
-  claim if mentions.survey(passage, directory) returns survey {
+  claim if surveys.survey(passage, directory) returns survey {
     every buried in survey.buried { is_covered(buried.span, result.finds) }
   }
 
   claim if endings.find(passage) returns all { has_just_endings(result.finds, all) }
 
-  survey = mentions.survey(passage, directory)
+  survey = surveys.survey(passage, directory)
   found = shapes.find(passage, templates, known, survey.fences)
   number_spans = found.numbers.map(number => number.span)
-  people = mentions.beside(number_spans, take survey.mentions, passage, directory)
+  people = surveys.beside(number_spans, take survey.mentions, passage, directory)
   var finds = people.map(mention => Find {
     span: mention.span,
     subject: subject_of(passage, mention, directory, ordinary_words),

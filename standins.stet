@@ -21,6 +21,7 @@ import ./internal/numbers
 import ./internal/ordinary
 import ./internal/shapes { Template }
 import ./internal/sightings { Sightings }
+import ./internal/surveys
 import ./internal/words { Passage, Span }
 
 pub type Person = forms.Person

@@ -1,4 +1,5 @@
 import ./forms { Person }
+import ./surveys
 
 const ann = Person { given: "Ann", middle: "Marie", family: "Smith" }
 
@@ -43,7 +44,7 @@ test "initials that are real are avoided while there's a choice" (seed: u64) {
 fn rewritten(text: Str) -> Text {
   var directory = Directory.new()
   _ = directory.add(ann)
-  mention = mentions.survey(words.Passage(text), directory).mentions[0]
+  mention = surveys.survey(words.Passage(text), directory).mentions[0]
   write_like(mention, [Alias("Émile"), Alias("O'Neil"), Alias("Jo")])
 }
 

@@ -12,6 +12,10 @@ pub fn Segment.is_initial(self) -> Bool { @role is :initial(_) }
 
 pub fn Segment.text_in(self, passage: Passage) -> Str { passage.text[@span.start..@span.end] }
 
+pub fn as_one_handle(span: Span) -> List<Segment> {
+  [Segment { role: :handle, span, is_glued: false }]
+}
+
 // Divides the words from `first` among the pieces of a form that has their key. Returns none if
 // they're broken up in the wrong places, as "to by" is for Toby. `skipped` is how much of the
 // first word's key comes before the form.

@@ -1,0 +1,48 @@
+// Searches a text for the listed people.
+
+import ./buried { Buried }
+import ./directory { Directory }
+import ./dividing { divide }
+import ./fences { Fences }
+import ./matching { Matcher }
+import ./mentions { Mention }
+import ./words { Passage, Span }
+
+// What a text has of the listed people, before its numbers are known.
+pub data Survey { mentions: List<Mention>, buried: List<Buried>, fences: Fences }
+
+pub fn survey(passage: Passage, directory: Directory) -> Survey {
+  matcher = Matcher(passage, directory, [])
+  (mentions, names) = (divide(matcher), buried.find(passage, matcher.runs, directory))
+  var fences = Fences(passage)
+  for name in names { fences.add_buried(passage, name.span) }
+  for mention in mentions {
+    if mention.is_listed_handle(directory) {
+      fences.add_handle(passage, mention.span)
+    } else {
+      fences.add_name(passage, mention.span)
+    }
+  }
+
+  Survey { mentions, buried: names, fences }
+}
+
+// Returns mentions of which none takes in just part of one of `numbers`, as that would leave the
+// rest of it showing. Those that a survey found nearly always do, which saves a second search.
+pub fn beside(
+  numbers: [Span],
+  take surveyed: List<Mention>,
+  passage: Passage,
+  directory: Directory,
+) -> List<Mention> {
+  if surveyed.any(it => is_inside(it.span.start, numbers) or is_inside(it.span.end, numbers)) {
+    return divide(Matcher(passage, directory, numbers))
+  }
+
+  surveyed
+}
+
+// The spans are in order, and their edges don't count.
+fn is_inside(offset: Size, spans: [Span]) -> Bool {
+  spans.get(spans.partition_point(span => span.end <= offset)) is some(next) and next.start < offset
+}
