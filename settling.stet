@@ -97,15 +97,3 @@ fn company_of(finds: [Find], cast: Set<Size>, directory: Directory) -> Company {
 
   company
 }
-
-fn people_with_settled_initials(finds: [List<Find>]) -> Set<Size> {
-  var people = Set<Size>()
-  for in_document in finds {
-    for find in in_document {
-      :person(person, mention) = find.subject else continue
-      if find.is_settled and mention.is_only_initials() { people.add(person) }
-    }
-  }
-
-  people
-}

@@ -3,7 +3,10 @@
 
 pub module
 
-part promises, rewriting, saving, settling
+// The steps of a batch, in the order that `rewrite_listed` takes them.
+part scanning, settling, assigning, replacing, writing, reporting
+
+part promises, saving
 
 import json { Json }
 import random { Rng }
