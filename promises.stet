@@ -59,7 +59,7 @@ pub spec fn Batch.rewrites_with_cast(
 // The people present are the cast, and the guests that any of the document's mentions brings.
 spec fn is_present(directory: Directory, cast: Set<Size>, found: [Find], person: Size) -> Bool {
   cast.has(person) or any find in found {
-    find.subject is :person(_, mention) | :several_people(mention)
+    find.subject is :person(_, mention) | :several_people(mention, _)
       and brings(directory, cast, mention.readings, person)
   }
 }
@@ -97,16 +97,22 @@ spec fn is_settled_as(
   before: Find,
   after: Find,
 ) -> Bool {
-  :several_people(mention) = before.subject else return after == before
+  :several_people(mention, _) = before.subject else return after == before
   after.span == before.span and match after.subject {
     :person(person, own) => after.is_settled
       and own == Mention { ..mention, segments: own.segments }
       and is_only_one(directory, cast, found, mention, person)
-    :several_present(_) => every person: Size {
-      not is_only_one(directory, cast, found, mention, person)
-    }
-    else => cast.is_empty() and after == before
+    else => only_gains_group(before, after)
+      and (cast.is_empty()
+        or every person: Size { not is_only_one(directory, cast, found, mention, person) })
   }
+}
+
+// Says that an ambiguous mention has been given a group, and that nothing else has changed.
+spec fn only_gains_group(before: Find, after: Find) -> Bool {
+  :several_people(mention, _) = before.subject else return after == before
+  after.subject is :several_people(_, some(group))
+    and after == Find { ..before, subject: :several_people(mention, group) }
 }
 
 spec fn is_only_one(
@@ -152,7 +158,7 @@ spec fn Batch.reports(
 
 spec fn explains(reason: Reason, cause: Cause) -> Bool {
   match cause {
-    :ambiguous(_) | :among(_) | :shared_ending(_) => reason is :ambiguous(_)
+    :shared_name(_) | :shared_ending(_) => reason is :ambiguous(_)
     :other(other) => reason == other
   }
 }
@@ -355,8 +361,8 @@ spec fn is_approved(
       and if numbers.write_like(original, number.key) returns text {
         words.key(text) == number.key and is_verdict(ledger, :number(key), text, replacement)
       }
-    :several_people(mention) => replacement == :mask(:ambiguous(mention.readings))
-    :several_present(group) => replacement == :mask(:among(group))
+    :several_people(_, group) =>
+      group is some(people) and replacement == :mask(:shared_name(people))
     :ordinary_word => replacement is :unchanged
     :buried_name => replacement is :mask(:other(:contains_name))
     :scrap => replacement is :mask(:other(:overlaps_number))

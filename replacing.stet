@@ -6,11 +6,7 @@ part of standins
 type Replacement = stand_in(Text) | mask(Cause) | unchanged | ignored
 
 // A common name can mean thousands of people, so they're only named once, for the report.
-type Cause =
-  | ambiguous(readings: List<Size>)
-  | among(group: Size)
-  | shared_ending(digits: Text)
-  | other(Reason)
+type Cause = shared_name(group: Size) | shared_ending(digits: Text) | other(Reason)
 
 fn Mapping.replacements(
   edit self,
@@ -75,8 +71,6 @@ fn Mapping.replacement(
   proved require endings.are_meanings(meanings, @numbers)
 
   claim @only_reserves(old self) and is_approved(@ledger, @numbers, original, subject, result)
-  claim if subject is :several_people(mention) { result == :mask(:ambiguous(mention.readings)) }
-  claim if subject is :several_present(group) { result == :mask(:among(group)) }
 
   // Whatever the subject, a stand-in isn't a real name or number, and is this subject's alone.
   claim if result is :stand_in(text) { not @ledger.listed.has(words.key(text)) }
@@ -103,8 +97,7 @@ fn Mapping.replacement(
 
       approve(edit @ledger, :person(person), written)
     }
-    :several_people(mention) => :mask(:ambiguous(mention.readings))
-    :several_present(group) => :mask(:among(group))
+    :several_people(_, group) => :mask(:shared_name(group else panic("settling gave it a group")))
     :number(key, _) => {
       stand_in = @ledger.stand_ins[:number(key)][0].key
       written = numbers.write_like(original, stand_in)

@@ -41,7 +41,7 @@ fn Report.add(edit self, index: Size, document: Text, find: Find, replacement: R
 fn Report.entries(
   self,
   directory: Directory,
-  groups: Set<List<Size>>,
+  groups: [List<Size>],
   meanings: Meanings,
 ) -> (List<Masked>, List<LeftAlone>) {
   claim @is_in(result.0, result.1)
@@ -49,8 +49,7 @@ fn Report.entries(
   var masked = List<Masked>(), left_alone = List<LeftAlone>()
   for (text, cause), places in @masks {
     reason: Reason = match cause {
-      :ambiguous(readings) => :ambiguous(directory.labels(directory.people(readings)))
-      :among(group) => :ambiguous(directory.labels(groups.key_at(group)))
+      :shared_name(group) => :ambiguous(directory.labels(groups[group]))
       :shared_ending(digits) => :ambiguous(meanings[digits].map(key => key.upper_ascii()))
       :other(other) => other
     }

@@ -14,9 +14,9 @@ type Scan { finds: List<Find>, numbers: List<Text>, unknown: List<Text> }
 
 type Subject =
   | person(Size, Mention)
-  | several_people(Mention)
-  // Several who are present could be meant. `settle_all` returns the groups.
-  | several_present(group: Size)
+  // A search leaves `group` out. Unless a cast settles the mention, `settle_all` sets it to the
+  // position of the people whom the report will name.
+  | several_people(Mention, group: Size?)
   | ordinary_word
   | buried_name
   | number(key: Text, template: Size)
@@ -207,7 +207,7 @@ fn subject_of(
     return :ordinary_word
   }
 
-  person = directory.sole_person(mention.readings) else return :several_people(mention)
+  person = directory.sole_person(mention.readings) else return :several_people(mention, none)
   :person(person, mention)
 }
 

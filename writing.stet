@@ -29,7 +29,6 @@ fn write(document: Text, finds: [Find], replacements: [Replacement]) -> Text {
 }
 
 table mask_for(subject: Subject) -> Str {
-  :person(_, _) or :several_people(_) or :several_present(_) => "[name]"
-  :ordinary_word or :buried_name                             => "[name]"
-  :number(_, _) or :scrap or :ending(_)                      => "[number]"
+  :person(_, _) or :several_people(_, _) or :ordinary_word or :buried_name => "[name]"
+  :number(_, _) or :scrap or :ending(_)                                    => "[number]"
 }
