@@ -191,12 +191,16 @@ spec fn Report.has(
   place = Place { document: index, start: find.span.start, end: find.span.end }
   document.slice(place.start, place.end) is some(original) and match replacement {
     :stand_in(_) => if find.settled_for() is some(person) {
-      @settled.get((original, person)) is some(places) and places.has(place)
+      @has_place(original, :settled(person), place)
     }
-    :mask(cause) => @masks.get((original, cause)) is some(places) and places.has(place)
-    :unchanged => @words.get(original) is some(places) and places.has(place)
+    :mask(cause) => @has_place(original, :masked(cause), place)
+    :unchanged => @has_place(original, :left_alone, place)
     :ignored => true
   }
+}
+
+spec fn Report.has_place(self, text: Text, topic: Topic, place: Place) -> Bool {
+  @places.get((text, topic)) is some(places) and places.has(place)
 }
 
 spec fn Report.keeps(self, earlier: Report) -> Bool {
@@ -206,21 +210,22 @@ spec fn Report.keeps(self, earlier: Report) -> Bool {
 }
 
 // Says that each of this report's entries is in the lists that a batch returns.
-spec fn Report.is_in(self, masked: [Masked], left_alone: [LeftAlone]) -> Bool {
-  (every (text, cause), places in @masks {
-    any entry in masked {
-      entry.text == text and entry.places == places and explains(entry.reason, cause)
-    }
-  })
-    and (every text, places in @words {
-      any entry in left_alone { entry.text == text and entry.places == places }
-    })
-}
-
-spec fn Report.has_settled_in(self, entries: [Settled], directory: Directory) -> Bool {
-  every (text, person), places in @settled {
-    any entry in entries {
-      entry.text == text and entry.places == places and is_label(entry.person, person, directory)
+spec fn Report.is_in(
+  self,
+  masked: [Masked],
+  left_alone: [LeftAlone],
+  settled: [Settled],
+  directory: Directory,
+) -> Bool {
+  every (text, topic), places in @places {
+    match topic {
+      :masked(cause) => any entry in masked {
+        entry.text == text and entry.places == places and explains(entry.reason, cause)
+      }
+      :left_alone => any entry in left_alone { entry.text == text and entry.places == places }
+      :settled(person) => any entry in settled {
+        entry.text == text and entry.places == places and is_label(entry.person, person, directory)
+      }
     }
   }
 }
@@ -520,8 +525,7 @@ proof fn rewrites_by(
   require are_approved(batch.mapping.ledger, batch.mapping.numbers, document, finds, replacements)
   require is_rewritten(document, finds, replacements, batch.documents[index])
   require report.has_all(index, document, finds, replacements)
-    and report.is_in(batch.masked, batch.left_alone)
-    and report.has_settled_in(batch.settled, batch.mapping.directory)
+    and report.is_in(batch.masked, batch.left_alone, batch.settled, batch.mapping.directory)
 
   claim batch.rewrites(index, document, cast, ordinary_words)
 

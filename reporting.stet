@@ -2,11 +2,11 @@
 
 part of standins
 
-type Report {
-  masks: Map<(Text, Cause), List<Place>> = Map(),
-  words: Map<Text, List<Place>> = Map(),
-  settled: Map<(Text, Size), List<Place>> = Map(),
-}
+// Why a find is reported. Each case goes to one of a Batch's three lists.
+type Topic = masked(Cause) | left_alone | settled(person: Size)
+
+// Each text and topic has one entry, and they're in the order of their first places.
+type Report { places: Map<(Text, Topic), List<Place>> = Map() }
 
 fn Report.add_all(
   edit self,
@@ -27,15 +27,14 @@ fn Report.add(edit self, index: Size, document: Text, find: Find, replacement: R
 
   Span { start, end } = find.span
   original = document[start..end]
-  place = Place { document: index, start, end }
-  match replacement {
-    :stand_in(_) => if find.settled_for() is some(person) {
-      @settled.get_or_insert((original, person), []).push(place)
-    }
-    :mask(cause) => @masks.get_or_insert((original, copy cause), []).push(place)
-    :unchanged => @words.get_or_insert(original, []).push(place)
-    :ignored => {}
+  topic: Topic = match replacement {
+    :stand_in(_) => :settled(find.settled_for() else return)
+    :mask(cause) => :masked(cause)
+    :unchanged => :left_alone
+    :ignored => return
   }
+
+  @places.get_or_insert((original, topic), []).push(Place { document: index, start, end })
 }
 
 fn Report.entries(
@@ -43,31 +42,29 @@ fn Report.entries(
   directory: Directory,
   groups: [List<Size>],
   meanings: Meanings,
-) -> (List<Masked>, List<LeftAlone>) {
-  claim @is_in(result.0, result.1)
+) -> (List<Masked>, List<LeftAlone>, List<Settled>) {
+  claim @is_in(result.0, result.1, result.2, directory)
 
-  var masked = List<Masked>(), left_alone = List<LeftAlone>()
-  for (text, cause), places in @masks {
-    reason: Reason = match cause {
-      :shared_name(group) => :ambiguous(directory.labels(groups[group]))
-      :shared_ending(digits) => :ambiguous(meanings[digits].map(key => key.upper_ascii()))
-      :other(other) => other
+  var masked = List<Masked>(), left_alone = List<LeftAlone>(), settled = List<Settled>()
+  for (text, topic), places in @places {
+    match topic {
+      :masked(cause) =>
+        masked.push(Masked { text, reason: cause.reason(directory, groups, meanings), places })
+      :left_alone => left_alone.push(LeftAlone { text, places })
+      :settled(person) =>
+        settled.push(Settled { text, person: directory.members[person].label, places })
     }
-
-    masked.push(Masked { text, reason, places })
   }
 
-  for text, places in @words { left_alone.push(LeftAlone { text, places }) }
-  (masked, left_alone)
+  (masked, left_alone, settled)
 }
 
-fn Report.settled_entries(self, directory: Directory) -> List<Settled> {
-  claim @has_settled_in(result, directory)
+fn Cause.reason(self, directory: Directory, groups: [List<Size>], meanings: Meanings) -> Reason {
+  claim explains(result, self)
 
-  var entries = List<Settled>()
-  for (text, person), places in @settled {
-    entries.push(Settled { text, person: directory.members[person].label, places })
+  match self {
+    :shared_name(group) => :ambiguous(directory.labels(groups[group]))
+    :shared_ending(digits) => :ambiguous(meanings[digits].map(key => key.upper_ascii()))
+    :other(reason) => reason
   }
-
-  entries
 }

@@ -264,8 +264,7 @@ fn rewrite_listed(
     report.add_all(index, document, finds[index], replacements[index])
   }
 
-  (masked, left_alone) = report.entries(mapping.directory, groups, meanings)
-  settled = report.settled_entries(mapping.directory)
+  (masked, left_alone, settled) = report.entries(mapping.directory, groups, meanings)
   batch = Batch { documents: rewritten, mapping, masked, left_alone, settled }
   prove every index, document in documents {
     batch.rewrites(index, document, all_casts[index], ordinary_words)
