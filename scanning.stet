@@ -9,7 +9,7 @@ const most_exact_rounds = 8
 type Find { span: Span, subject: Subject, is_settled: Bool = false }
 
 // `numbers` has the keys of all that were found, even one that's inside a name. `unknown` has the
-// keys of text that would have counted as a number if it had been a known one.
+// keys of text that would have been judged differently if it had been a known number.
 type Scan { finds: List<Find>, numbers: List<Text>, unknown: List<Text> }
 
 type Subject =
@@ -96,7 +96,7 @@ fn Mapping.find_in_one(
     }
   } by {
     if surveys.survey(passage, @directory) returns survey {
-      shapes.only_unknown_numbers_matter(passage, @templates, @numbers, later, survey.fences)
+      candidates.only_unknown_numbers_matter(passage, @templates, @numbers, later, survey.fences)
     }
   }
 
@@ -123,7 +123,7 @@ fn Mapping.list_contenders(edit self, documents: [Text]) {
   for document in documents {
     passage = Passage(document)
     survey = surveys.survey(passage, @directory)
-    for key in shapes.contenders(passage, @templates, survey.fences) { @list_number(key) }
+    for key in candidates.contenders(passage, @templates, survey.fences) { @list_number(key) }
   }
 }
 
@@ -139,7 +139,7 @@ fn scan(
 
   // Nothing that the searches turn up is lost.
   claim if surveys.survey(passage, directory) returns survey
-      and shapes.find(passage, templates, known, survey.fences) returns found {
+      and candidates.find(passage, templates, known, survey.fences) returns found {
     (every number in found.numbers {
       is_covered(number.span, result.finds) and result.numbers.has(number.key)
     })
@@ -161,7 +161,7 @@ fn scan(
   claim if endings.find(passage) returns all { has_just_endings(result.finds, all) }
 
   survey = surveys.survey(passage, directory)
-  found = shapes.find(passage, templates, known, survey.fences)
+  found = candidates.find(passage, templates, known, survey.fences)
   number_spans = found.numbers.map(number => number.span)
   people = surveys.beside(number_spans, take survey.mentions, passage, directory)
   var finds = people.map(mention => Find {

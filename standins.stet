@@ -11,6 +11,7 @@ part promises, saving
 import json { Json }
 import random { Rng }
 import ./internal/buried { Buried }
+import ./internal/candidates
 import ./internal/casts { Company, Groups, brings }
 import ./internal/checks
 import ./internal/directory { Directory, has_every_form, lists_every_form }
@@ -340,7 +341,7 @@ fn Mapping.list_numbers(edit self, listed: [Text]) fails Problem {
 
     // A number has to be found as it's written, without the help of being known.
     passage = Passage(number)
-    found = shapes.find(passage, @templates, Set(), Fences(passage))
+    found = candidates.find(passage, @templates, Set(), Fences(passage))
     if not found.numbers.any(it => it.key == key) { fail :number_fits_no_shape(at) }
     @list_number(key)
   }

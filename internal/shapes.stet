@@ -1,12 +1,7 @@
-// Reads the shapes of identifiers, and finds the numbers in a text that fit them.
+// Reads the shapes of identifiers, and says which text fits them.
 
 import ./checks { Check }
-import ./fences { Fences }
-import ./words { Passage, Span }
-
-// Below these sizes, a date or a price would too often spell a known number, or pass a check.
-const shortest_known_regrouped = 6
-const shortest_valid_with_dashes = 12
+import ./words { Passage }
 
 // In a pattern, # is a digit, @ is a letter and * is either. Letters and digits stand for
 // themselves, and anything else marks a place where a number may be broken up.
@@ -22,27 +17,8 @@ pub type Template {
 }
   claim every at in @shape.check.positions(@slots.size) { @slots.get(at) == Slot.digit }
 
-// `template` is a position in the list that was searched for.
-pub data Number { span: Span, key: Text, template: Size }
-
-// A scrap is text that fits a shape, but only together with a handle or part of another number.
-// `unknown` has the keys of text that was only passed over because it isn't a known number.
-pub data Found { numbers: List<Number>, scraps: List<Span>, unknown: List<Text> }
-
 // What a number has where its pattern has no break. One that's `dashed` may have spaces too.
-type Grouping = as_pattern | spaced | dashed
-
-type Candidate {
-  first: Size,
-  end: Size,
-  key: Text,
-  template: Size,
-  is_confirmed: Bool,
-  is_regrouped: Bool,
-  must_be_known: Bool,
-  crosses_fence: Bool,
-  may_win: Bool,
-}
+pub type Grouping = as_pattern | spaced | dashed
 
 // Returns none if the pattern isn't ASCII, has nothing to vary, or has no # for a check digit.
 pub fn Template.read(shape: Shape) -> Template? {
@@ -95,150 +71,9 @@ pub spec fn is_described(key: Text, at: Size, templates: [Template]) -> Bool {
   at < templates.size and templates[at].describes(key)
 }
 
-// Numbers come back in the order of the text, and don't overlap. `known` has the keys of real ones.
-pub fn find(passage: Passage, templates: [Template], known: Set<Text>, fences: Fences) -> Found {
-  claim every number in result.numbers { is_described(number.key, number.template, templates) }
-
-  all = find_candidates(passage, templates, fences)
-  (numbers, scraps) = choose(passage, fences, all.filter(it => it.counts(known)))
-  unknown = all.filter(it => not it.counts(known)).map(it => it.key)
-  Found { numbers, scraps, unknown }
-}
-
-// Returns the keys of the numbers that are found if they win their overlaps, and could lose to one
-// that becomes known. Once these are known, knowing more can't turn up a new number.
-pub fn contenders(passage: Passage, templates: [Template], fences: Fences) -> List<Text> {
-  find_candidates(passage, templates, fences)
-    .filter(it => (it.is_regrouped or it.crosses_fence) and it.may_win and not it.must_be_known)
-    .map(it => it.key)
-}
-
-// Getting to know more numbers changes nothing, unless one of them was passed over.
-pub proof fn only_unknown_numbers_matter(
-  passage: Passage,
-  templates: [Template],
-  earlier: Set<Text>,
-  later: Set<Text>,
-  fences: Fences,
-) {
-  require every key in earlier { later.has(key) }
-
-  claim if find(passage, templates, earlier, fences) returns before
-      and find(passage, templates, later, fences) returns after {
-    if (every key in before.unknown { not later.has(key) }) { identical(before, after) }
-  }
-
-  if find_candidates(passage, templates, fences) returns all {
-    if all.all(it => it.counts(earlier) == it.counts(later)) {
-      filter_same(all, it => it.counts(earlier), it => it.counts(later))
-      filter_same(all, it => not it.counts(earlier), it => not it.counts(later))
-    }
-  }
-}
-
-fn Candidate.counts(self, known: Set<Text>) -> Bool { not @must_be_known or known.has(@key) }
-
-// Settles overlaps, and returns the numbers and the scraps.
-fn choose(
-  passage: Passage,
-  fences: Fences,
-  take candidates: List<Candidate>,
-) -> (List<Number>, List<Span>) {
-  claim every number in result.0 {
-    any candidate in old candidates {
-      number.key == candidate.key and number.template == candidate.template
-    }
-  }
-
-  // "2026 4111 1111 1111 1111" fits a card's shape in two places, and the check digit tells which
-  // is meant. Failing that, the longest wins, and then the first.
-  candidates.sort_by(
-    candidate => (
-      candidate.crosses_fence,
-      candidate.is_regrouped,
-      not candidate.is_confirmed,
-      -candidate.key.size,
-    )
-  )
-  var numbers = List<Number>(), is_taken = List.filled(passage.words.size, false)
-  for candidate in candidates {
-    if not candidate.may_win or is_taken[candidate.first..candidate.end].has(true) { continue }
-    for at in candidate.first..candidate.end { is_taken[at] = true }
-    span = passage.span(candidate.first, candidate.end)
-    numbers.push(Number { span, key: candidate.key, template: candidate.template })
-  }
-
-  // That choice can be wrong, so what's left of the losers may be part of a real number.
-  var scraps = List<Span>()
-  for candidate in candidates {
-    for first in candidate.first..candidate.end {
-      if is_taken[first] { continue }
-
-      // What's beside a handle gets one mask, which stops short of any name.
-      var end = first + 1
-      if candidate.crosses_fence and not fences.is_named(first) {
-        while end < candidate.end and not is_taken[end] and not fences.is_named(end) { end += 1 }
-      }
-
-      for at in first..end { is_taken[at] = true }
-      scraps.push(passage.span(first, end))
-    }
-  }
-
-  numbers.sort_by_int(number => number.span.start)
-  scraps.sort_by_int(scrap => scrap.start)
-  (numbers, scraps)
-}
-
-fn find_candidates(passage: Passage, templates: [Template], fences: Fences) -> List<Candidate> {
-  claim every candidate in result { is_described(candidate.key, candidate.template, templates) }
-
-  var candidates = List<Candidate>()
-  for first in 0..passage.words.size {
-    for index, template in templates {
-      (end, grouping) = template.end_of_match(passage, first) else continue
-      key = passage.key(first, end)
-      is_confirmed = template.confirms(key)
-      must_be_known = not grouping.is_convincing(is_confirmed, key.size)
-      if must_be_known and key.size < shortest_known_regrouped { continue }
-      crossing = fences.crossing(first, end)
-      candidate = Candidate {
-        first,
-        end,
-        key,
-        template: index,
-        is_confirmed,
-        is_regrouped: grouping != :as_pattern,
-        must_be_known,
-        crosses_fence: crossing != :nothing,
-        may_win: crossing == :nothing,
-      }
-
-      // A real number keeps its stand-in, even if one of its groups is someone's handle.
-      if crossing == :whole_handle {
-        is_doubtful = must_be_known or not is_confirmed
-        candidates.push(Candidate { ..candidate, must_be_known: is_doubtful, may_win: true })
-      }
-
-      candidates.push(candidate)
-    }
-  }
-
-  candidates
-}
-
-// Says whether text that's grouped this way is taken for a number, even if it isn't a known one.
-fn Grouping.is_convincing(self, is_confirmed: Bool, size: Size) -> Bool {
-  match self {
-    :as_pattern => true
-    :spaced => is_confirmed
-    :dashed => is_confirmed and size >= shortest_valid_with_dashes
-  }
-}
-
 // Returns the word after a number that starts at word `first`, and how it's grouped. Where the
 // pattern has no break, all but a single space or dash is more likely to mean a date or a price.
-fn Template.end_of_match(self, passage: Passage, first: Size) -> (Size, Grouping)? {
+pub fn Template.end_of_match(self, passage: Passage, first: Size) -> (Size, Grouping)? {
   claim if result is some((end, _)) { @describes(words.joined_keys(passage.words, first, end)) }
 
   var filled = 0, grouping = Grouping.as_pattern
