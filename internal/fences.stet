@@ -1,12 +1,29 @@
-// Records which of a passage's words are listed handles, so that no number takes a piece of one.
+// Records which of a passage's words are listed names and handles, so that a number beside one
+// doesn't take words that it shouldn't.
 
 import ./words { Passage, Span }
 
-// How much of a handle some words join to text outside it.
+// A scrap's mask stops short of each of these.
+// - is_unbreakable: no number may take just part of it, together with text outside it.
+// - owns_digits: a number that takes in all of it, digits included, has to show that it's real. A
+//   buried name doesn't ask that, since it may only be there by chance.
+pub table Fence | is_unbreakable: Bool | owns_digits: Bool {
+  name          | false                | false
+  buried_name   | true                 | false
+  listed_handle | true                 | true
+}
+
+// How much of a handle some words join to text outside it. Part of a buried name counts as part of
+// a handle. All of a handle that has no digits counts as nothing, as a pattern's own letters do.
 pub type Crossing = nothing | whole_handle | part_of_handle
 
-// `continues` says that a word is in the same handle as the one before it.
-data Mark { is_named: Bool = false, continues: Bool = false, is_handles_digits: Bool = false }
+data Mark {
+  // The word is inside a fence of any kind.
+  is_named: Bool = false,
+  // It's inside the same unbreakable fence as the word before it.
+  continues: Bool = false,
+  is_handles_digits: Bool = false,
+}
 
 // There's a mark for each word, and one for the end.
 pub type Fences { marks: List<Mark> }
@@ -15,24 +32,14 @@ pub fn Fences.new(passage: Passage) -> Fences {
   Fences { marks: List.filled(passage.words.size + 1, Mark {}) }
 }
 
-pub fn Fences.add_name(edit self, passage: Passage, span: Span) {
-  (first, end) = passage.words_in(span)
-  for at in first..end { @marks[at].is_named = true }
-}
-
-// A number may take in all of a buried name, which may only be there by chance, but not part of it.
-pub fn Fences.add_buried(edit self, passage: Passage, span: Span) {
-  @add_name(passage, span)
-  (first, end) = passage.words_in(span)
-  for at in first + 1..end { @marks[at].continues = true }
-}
-
-// A number may take in all of a handle that has no digits, as it does a pattern's own letters.
-pub fn Fences.add_handle(edit self, passage: Passage, span: Span) {
-  @add_buried(passage, span)
+// Fences may overlap.
+pub fn Fences.add(edit self, passage: Passage, span: Span, fence: Fence) {
   (first, end) = passage.words_in(span)
   for at in first..end {
-    @marks[at].is_handles_digits = passage.words[at].kind == :digits
+    edit mark = @marks[at]
+    mark.is_named = true
+    if fence.is_unbreakable and at > first { mark.continues = true }
+    if fence.owns_digits and passage.words[at].kind == :digits { mark.is_handles_digits = true }
   }
 }
 

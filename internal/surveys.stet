@@ -3,7 +3,7 @@
 import ./buried { Buried }
 import ./directory { Directory }
 import ./dividing { divide }
-import ./fences { Fences }
+import ./fences { Fence, Fences }
 import ./matching { Matcher }
 import ./mentions { Mention }
 import ./words { Passage, Span }
@@ -15,13 +15,10 @@ pub fn survey(passage: Passage, directory: Directory) -> Survey {
   matcher = Matcher(passage, directory, [])
   (mentions, names) = (divide(matcher), buried.find(passage, matcher.runs, directory))
   var fences = Fences(passage)
-  for name in names { fences.add_buried(passage, name.span) }
+  for name in names { fences.add(passage, name.span, :buried_name) }
   for mention in mentions {
-    if mention.is_listed_handle(directory) {
-      fences.add_handle(passage, mention.span)
-    } else {
-      fences.add_name(passage, mention.span)
-    }
+    fence: Fence = if mention.is_listed_handle(directory) { :listed_handle } else { :name }
+    fences.add(passage, mention.span, fence)
   }
 
   Survey { mentions, buried: names, fences }
