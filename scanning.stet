@@ -164,9 +164,10 @@ fn scan(
   found = candidates.find(passage, templates, known, survey.fences)
   number_spans = found.numbers.map(number => number.span)
   people = surveys.beside(number_spans, take survey.mentions, passage, directory)
+  judge = Judge(passage, survey.runs, ordinary_words)
   var finds = people.map(mention => Find {
     span: mention.span,
-    subject: subject_of(passage, mention, directory, ordinary_words),
+    subject: subject_of(mention, directory, judge),
   })
 
   finds += found.numbers.map(number => Find {
@@ -177,7 +178,11 @@ fn scan(
   finds += found.scraps.map(span => Find { span, subject: :scrap })
   finds += survey.buried.map(buried => Find {
     span: buried.span,
-    subject: subject_of_buried(passage, buried, ordinary_words),
+    subject: if judge.leaves_alone(buried.span, buried.setting) {
+      :ordinary_word
+    } else {
+      :buried_name
+    },
   })
 
   Scan {
@@ -187,36 +192,15 @@ fn scan(
   }
 }
 
-fn subject_of(
-  passage: Passage,
-  mention: Mention,
-  directory: Directory,
-  ordinary_words: Set<Text>,
-) -> Subject {
+fn subject_of(mention: Mention, directory: Directory, judge: Judge) -> Subject {
   claim result is not :number(_, _) | :ending(_) and result.is_sound(directory, [])
 
   // Only a word that the caller calls ordinary is left in the text.
-  claim if result is :ordinary_word {
-    (not mention.is_handle or mention.is_only_dashed) and any word in ordinary_words {
-      word == mention.text or word.bytes == mention.text.bytes + ['.']
-    }
-  }
+  claim if result is :ordinary_word { judge.may_stay(mention.span, mention.setting) }
 
-  if (not mention.is_handle or mention.is_only_dashed)
-      and ordinary.is_word(mention.text, passage.text[..mention.span.start], ordinary_words) {
-    return :ordinary_word
-  }
-
+  if judge.leaves_alone(mention.span, mention.setting) { return :ordinary_word }
   person = directory.sole_person(mention.readings) else return :several_people(mention, none)
   :person(person, mention)
-}
-
-// The "yearly" of "2-yearly" may be an ordinary word, though Early is listed.
-fn subject_of_buried(passage: Passage, buried: Buried, ordinary_words: Set<Text>) -> Subject {
-  Span { start, end } = buried.span
-  is_ordinary = buried.is_only_dashed
-    and ordinary.is_word(passage.text[start..end], passage.text[..start], ordinary_words)
-  if is_ordinary { :ordinary_word } else { :buried_name }
 }
 
 // Puts finds in order, so that none overlaps another.

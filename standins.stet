@@ -10,7 +10,6 @@ part promises, saving
 
 import json { Json }
 import random { Rng }
-import ./internal/buried { Buried }
 import ./internal/candidates
 import ./internal/casts { Company, Groups, brings }
 import ./internal/checks
@@ -22,7 +21,7 @@ import ./internal/ledger { Alias, Ledger, Original }
 import ./internal/mentions { Mention }
 import ./internal/names { Supply }
 import ./internal/numbers
-import ./internal/ordinary
+import ./internal/ordinary { Judge }
 import ./internal/shapes { Template }
 import ./internal/sightings { Sightings }
 import ./internal/surveys

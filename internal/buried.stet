@@ -1,14 +1,14 @@
 // Finds the listed names that are buried in longer handles, where they can only be masked.
 
 import ./directory { Directory }
-import ./handles { Run }
+import ./handles { Run, Setting }
 import ./segments { segments_at }
 import ./words { Passage, Span, Word }
 
 // Shorter names turn up inside other words by chance, as Port does in support@mail.com.
 const shortest_name = 5
 
-pub data Buried { span: Span, is_only_dashed: Bool = false }
+pub data Buried { span: Span, setting: Setting }
 
 // A name may start or end anywhere in a word, so it's looked for in `letters`, which has the keys
 // of word `first` and of as many after it as a name could reach.
@@ -30,13 +30,13 @@ pub fn find(passage: Passage, runs: [Run], directory: Directory) -> List<Buried>
     if next_handle is some(handle) and run.kind != :number {
       end = end_of_names(passage, directory, at)
       if end > handle {
-        is_only_dashed = runs[at..end].all(it => it.is_only_dashed)
-        found.push(Buried { span: passage.span(at, end), is_only_dashed })
+        found.push(Buried { span: passage.span(at, end), setting: :handle })
       }
     }
 
     if passage.gap_before(at).has('@') {
-      found += generic_mailbox(passage, directory, at).map(span => Buried { span })
+      found += generic_mailbox(passage, directory, at)
+        .map(span => Buried { span, setting: :listed_address })
     }
   }
 

@@ -7,18 +7,15 @@ import ./words { Passage }
 // - mailbox: what comes before the @ of an address.
 // - after_at: a domain, or a user name such as @ann.
 // - number: digits with no letters, such as a date.
-// - coded: anything else with a digit or an underscore, such as ann_s or anns88.
-pub type Kind = plain | mailbox | after_at | number | coded
+// - underscored: anything else with an underscore, such as ann_s.
+// - with_digits: anything else with a digit, such as anns88 or 30-day.
+pub type Kind = plain | mailbox | after_at | number | underscored | with_digits
+
+// What a name was found in. Any run but a plain one is a handle.
+pub type Setting = prose | handle | listed_address
 
 // Words that are joined without spaces, from `first` up to `end`.
-pub data Run {
-  first: Size,
-  end: Size,
-  kind: Kind,
-  // This is about one word of the run. It's true of "day" in "30-day", which is only in a handle
-  // because a dash joins it to digits.
-  is_only_dashed: Bool,
-}
+pub data Run { first: Size, end: Size, kind: Kind }
 
 // Mailboxes that say nothing about their owner, and only count together with their domain.
 const generic_mailboxes: List<Text> = """
@@ -32,17 +29,7 @@ pub fn runs(passage: Passage) -> List<Run> {
   var found = List<Run>(), first = 0
   for end in 1..=passage.words.size {
     if end < passage.words.size and is_joined(passage, end) { continue }
-    kind = kind_of(passage, first, end)
-    if kind == :coded and not passage.slice(first, end).has('_') {
-      for dash in first + 1..=end {
-        if dash < end and not passage.gap_before(dash).has('-') { continue }
-        is_only_dashed = not has_digits(passage, found.size, dash)
-        found.grow_to(dash, Run { first, end, kind, is_only_dashed })
-      }
-    } else {
-      found.grow_to(end, Run { first, end, kind, is_only_dashed: false })
-    }
-
+    found.grow_to(end, Run { first, end, kind: kind_of(passage, first, end) })
     first = end
   }
 
@@ -83,13 +70,10 @@ fn kind_of(passage: Passage, first: Size, end: Size) -> Kind {
   if end < passage.words.size and after.trim_start_chars("_") == "@" { return :mailbox }
   if passage.gap_before(first).trim_end_chars("_").ends_with("@") { return :after_at }
   if passage.words[first..end].all(word => word.kind == :digits) { return :number }
-  if has_digits(passage, first, end) or passage.slice(first, end).has('_') {
-    :coded
-  } else {
-    :plain
-  }
+  if passage.slice(first, end).has('_') { return :underscored }
+  if has_digits(passage, first, end) { :with_digits } else { :plain }
 }
 
-fn has_digits(passage: Passage, first: Size, end: Size) -> Bool {
+pub fn has_digits(passage: Passage, first: Size, end: Size) -> Bool {
   passage.words[first..end].any(word => word.kind == :digits)
 }

@@ -24,13 +24,17 @@ pub data Match { mention: Mention, first: Size, end: Size }
 pub type Matcher {
   pub readonly passage: read Passage,
   pub readonly directory: read Directory,
-  pub readonly runs: List<Run>,
+  pub readonly runs: [Run],
   splits_number: List<Bool>,
 }
 
 // No match will start or end inside one of `numbers`.
-pub fn Matcher.new(passage: Passage, directory: Directory, numbers: [Span]) -> Matcher {
-  runs = handles.runs(passage)
+pub fn Matcher.new(
+  passage: Passage,
+  runs: [Run],
+  directory: Directory,
+  numbers: [Span],
+) -> Matcher {
   Matcher { passage, directory, runs, splits_number: gaps_inside(numbers, passage) }
 }
 
@@ -86,7 +90,7 @@ fn Matcher.listed_address(self, first: Size) -> Match? {
   names: [Size] = if is_shared { @directory.readings_by_key.get(key) else [] } else { [] }
   fits = @fits(first, @mention(first, end, names)?.readings else [])
   text = @passage.slice(first, end)
-  mention = Mention { span, text, readings: [reading], segments, fits, is_handle: true }
+  mention = Mention { span, text, readings: [reading], segments, fits, setting: :listed_address }
   Match { mention, first, end }
 }
 
@@ -110,8 +114,7 @@ fn Matcher.mention(self, first: Size, end: Size, candidates: [Size]) -> Mention?
     readings,
     segments: first_segments,
     fits,
-    is_handle,
-    is_only_dashed: @is_only_dashed(first, end),
+    setting: if is_handle { :handle } else { :prose },
     rest_of_handle: if is_handle { @rest_of_run(first, end) } else { ("", "") },
   }
 }
@@ -179,10 +182,6 @@ fn Matcher.is_in_contraction(self, at: Size) -> Bool {
 
 fn Matcher.is_in_handle(self, first: Size, end: Size) -> Bool {
   @runs[first].kind != :plain and end <= @runs[first].end
-}
-
-fn Matcher.is_only_dashed(self, first: Size, end: Size) -> Bool {
-  @runs[first..end].all(run => run.is_only_dashed)
 }
 
 pub fn Matcher.gap(self, at: Size) -> Str { @passage.gap_before(at) }

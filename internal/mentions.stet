@@ -1,6 +1,7 @@
 // A place where a text mentions someone who is listed, and the ways in which it can be read.
 
 import ./directory { Directory }
+import ./handles { Setting }
 import ./segments { Segment, as_one_handle }
 import ./words { Span }
 
@@ -16,9 +17,7 @@ pub data Mention {
   // People may divide it differently, since "Lee" can be one's given name and another's surname.
   // This is empty if `segments` is right for everyone.
   fits: List<Fit>,
-  is_handle: Bool,
-  // It's only in a handle because a dash joins it to digits.
-  is_only_dashed: Bool = false,
+  setting: Setting,
   // The keys of the rest of the handle, before and after the mention, such as the 88 of "ann88".
   rest_of_handle: (Text, Text) = ("", ""),
 }
@@ -61,7 +60,7 @@ pub fn Mention.ends_in_initial(self) -> Bool { @segments[@segments.size - 1].is_
 
 // Says whether a mention is written as a handle or a file name is, with no room for a space.
 pub fn Mention.is_run_together(self) -> Bool {
-  if @is_handle { return true }
+  if @setting != :prose { return true }
   @segments.count(segment => segment.role != :plural) > 1
     and not @segments.all(Segment.is_initial)
     and not words.has_blank(@text)

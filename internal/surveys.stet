@@ -4,16 +4,18 @@ import ./buried { Buried }
 import ./directory { Directory }
 import ./dividing { divide }
 import ./fences { Fence, Fences }
+import ./handles { Run }
 import ./matching { Matcher }
 import ./mentions { Mention }
 import ./words { Passage, Span }
 
 // What a text has of the listed people, before its numbers are known.
-pub data Survey { mentions: List<Mention>, buried: List<Buried>, fences: Fences }
+pub data Survey { runs: List<Run>, mentions: List<Mention>, buried: List<Buried>, fences: Fences }
 
 pub fn survey(passage: Passage, directory: Directory) -> Survey {
-  matcher = Matcher(passage, directory, [])
-  (mentions, names) = (divide(matcher), buried.find(passage, matcher.runs, directory))
+  runs = handles.runs(passage)
+  mentions = divide(Matcher(passage, runs, directory, []))
+  names = buried.find(passage, runs, directory)
   var fences = Fences(passage)
   for name in names { fences.add(passage, name.span, :buried_name) }
   for mention in mentions {
@@ -21,7 +23,7 @@ pub fn survey(passage: Passage, directory: Directory) -> Survey {
     fences.add(passage, mention.span, fence)
   }
 
-  Survey { mentions, buried: names, fences }
+  Survey { runs, mentions, buried: names, fences }
 }
 
 // Returns mentions of which none takes in just part of one of `numbers`, as that would leave the
@@ -33,7 +35,7 @@ pub fn beside(
   directory: Directory,
 ) -> List<Mention> {
   if surveyed.any(it => is_inside(it.span.start, numbers) or is_inside(it.span.end, numbers)) {
-    return divide(Matcher(passage, directory, numbers))
+    return divide(Matcher(passage, handles.runs(passage), directory, numbers))
   }
 
   surveyed

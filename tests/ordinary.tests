@@ -117,6 +117,11 @@ test "it's still a name where digits touch it, in an address and in a full name"
     == ["varga88, 30-varga@x.example, mira-varga-88"]
 }
 
+test "it's masked in a listed address, even where only a dash joins it to a number" {
+  batch = hide("7-r&d@b.example", Person { ..doris, handles: ["r&d@b.example"] }, ["r"])
+  expect batch.documents == ["7-[name]&[name]@b.example"] and batch.left_alone.is_empty()
+}
+
 type Part = Int where 0 <= it < 6
 type Parts = List<Part> where it.size <= 2
 
