@@ -2,17 +2,13 @@
 
 import random
 import standins { Batch, Document, Listing, Mapping, Masked, Person, Place, Pool, Shape }
-import ./helpers { ann, filled, only, passes_luhn }
+import ./helpers { ann, filled, hide, only, passes_luhn }
 
 const card = "4111 1111 1111 1111"
 const twin = "4000 0000 0006 1111"
 const card_shape = Shape { pattern: "4### #### #### ####", check: :luhn }
 
 fn cards(numbers: [Text]) -> Listing { Listing { shapes: [card_shape], numbers } }
-
-fn hide(documents: [Text], listing: Listing, take earlier: Mapping = Mapping.new()) -> Batch {
-  standins.rewrite(documents, listing, only("Mira", "Varga"), earlier)
-}
 
 fn reopened(batch: Batch) -> Mapping { Mapping.from_json(batch.mapping.to_json()) }
 

@@ -1,12 +1,10 @@
 // When a family name and the given name after it are one mention, and when they're two.
 
 import standins { Batch, Listing, Mapping, Masked, Person, Place, Pool }
-import ./helpers { ann, bob, only, with_ann }
+import ./helpers { ann, as_mira, bob, hide }
 
 // Ann Smith becomes Mira Varga, and Bob Smith has no stand-in.
-fn with_both(documents: [Text]) -> Batch {
-  standins.rewrite(documents, Listing { people: [ann, bob] }, only("Mira", "Varga"), Mapping.new())
-}
+fn with_both(documents: [Text]) -> Batch { hide(documents, Listing { people: [ann, bob] }) }
 
 test "a shared surname isn't pinned on the person who is named next" {
   batch = with_both(["Mr Smith, Ann is out", "Dear Smith,\nAnn here"])
@@ -23,7 +21,7 @@ test "other names with a comma, a title or a line break are still one mention" {
 }
 
 test "a surname that only one person has is theirs after a title" {
-  batch = with_ann("Mr Smith, Ann is out")
+  batch = as_mira("Mr Smith, Ann is out")
   expect batch.documents == ["Mr Varga, Mira is out"]
   expect batch.masked.is_empty() and batch.left_alone.is_empty()
 }
@@ -92,7 +90,7 @@ test "no other form comes apart after a title or across a line break" {
 test "a listed address stays together, but doesn't hold the name that it's made from together" {
   people = [Person { ..ann, handles: ["smith.ann@b.example"] }, bob]
   documents: List<Text> = ["Ms smith.ann@b.example", "Dear Smith\nAnn here"]
-  batch = standins.rewrite(documents, Listing { people }, only("Mira", "Varga"), Mapping.new())
+  batch = hide(documents, Listing { people })
   expect batch.documents == ["Ms varga.mira@b.example", "Dear [name]\nMira here"]
 }
 
@@ -108,21 +106,21 @@ test "names that are run into one word stay together, since half of it wouldn't 
 test "a name at the end of a line isn't broken up for the one that starts the next" {
   people = [ann, bob, Person { given: "Zed", family: "Ann" }]
   listing = Listing { people, ordinary_words: ["Zed"] }
-  batch = standins.rewrite(["Smith, Ann\nZed"], listing, only("Mira", "Varga"), Mapping.new())
+  batch = hide(["Smith, Ann\nZed"], listing)
   expect batch.documents == ["Varga, Mira\nZed"]
 }
 
 test "words that could be either person's whole name aren't pinned on one of them" {
   people = [Person { given: "Lee", family: "Kim" }, Person { given: "Kim", family: "Lee" }]
   document = each("Mr Lee Kim", "Mr Kim Lee", "Lee\nKim")
-  batch = standins.rewrite([document], Listing { people }, only("Mira", "Varga"), Mapping.new())
+  batch = hide([document], Listing { people })
   expect batch.masked.map(masked => masked.reason) == [:ambiguous(["Lee Kim", "Kim Lee"])]
   expect batch.documents[0].trim_prefix("Mr ") == "[name]"
 }
 
 test "nor are words that could be one person's name or another's handle" {
   listing = Listing { people: [ann, Person { given: "Zed", handles: ["smith.ann"] }] }
-  batch = standins.rewrite(["Ms smith.ann"], listing, only("Mira", "Varga"), Mapping.new())
+  batch = hide(["Ms smith.ann"], listing)
   expect batch.documents == ["Ms [name]"]
 }
 

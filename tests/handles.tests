@@ -1,12 +1,12 @@
-import standins { Listing, Mapping, Person, Reason, Shape }
-import ./helpers { ann, bob, next, only, with_ann }
+import standins { Listing, Person, Reason, Shape }
+import ./helpers { ann, as_mira, bob, hide, next }
 
 const online = Person {
   ..ann,
   handles: ["sunny.girl88@mail.example", "@Gamer#7", "info@plumbing.example", "asmith@a.example"],
 }
 
-fn rewritten(document: Str) -> Text { with_ann(document, online).documents[0] }
+fn rewritten(document: Str) -> Text { as_mira(document, online).documents[0] }
 
 test "handles that are made from the name keep their form" {
   (original, stand_in) = each(
@@ -20,12 +20,12 @@ test "handles that are made from the name keep their form" {
     ("Smith ann@b.example", "Varga mira@b.example"),
   )
 
-  expect with_ann(original).documents[0] == stand_in
+  expect as_mira(original).documents[0] == stand_in
 }
 
 test "a plus joins a full name in an address, so a shared surname isn't masked" {
   listing = Listing { people: [ann, bob] }
-  batch = standins.rewrite(["ann+smith@x.example"], listing, only("Mira", "Varga"), Mapping.new())
+  batch = hide(["ann+smith@x.example"], listing)
   expect batch.documents == ["mira+varga@x.example"] and batch.masked.is_empty()
 }
 
@@ -51,13 +51,13 @@ test "a listed handle is replaced, however long it is and whatever is between it
     ("sunny | girl", "miravarga"),
   )
 
-  batch = with_ann("to {handle} now", Person { ..ann, handles: [handle] })
+  batch = as_mira("to {handle} now", Person { ..ann, handles: [handle] })
   expect batch.documents == ["to {stand_in} now"] and batch.masked.is_empty()
 }
 
 test "a listed address is its owner's, where the mailbox alone could be either's" {
   al = Person { given: "Al", family: "Smith", handles: ["asmith@c.example"] }
-  batch = next(with_ann("Ann", online), "asmith@a.example asmith@c.example asmith@d.example", [al])
+  batch = next(as_mira("Ann", online), "asmith@a.example asmith@c.example asmith@d.example", [al])
   expect batch.documents == ["mvarga@a.example tholt@c.example [name]@d.example"]
   expect batch.masked.map(masked => masked.reason) == [:ambiguous(["Ann Smith", "Al Smith"])]
 }
@@ -72,25 +72,25 @@ test "a listed address with a generic mailbox is masked where it can't be told f
     ("info@xn--bcher-kva.example", "info@xn--bcher-kva.example", "[name]@xn--bcher-kva.example"),
   )
 
-  batch = with_ann(document, Person { ..ann, handles: [handle] })
+  batch = as_mira(document, Person { ..ann, handles: [handle] })
   expect batch.documents == [masked] and batch.masked.all(it => it.reason == :contains_name)
 }
 
 test "the same mailbox is left alone at another domain, or inside a longer word" {
   document = "jo@b.examples, jo@c.example, mojo@b.example, jo b.example"
-  expect with_ann(document, Person { ..ann, handles: ["jo@b.example"] }).documents == [document]
+  expect as_mira(document, Person { ..ann, handles: ["jo@b.example"] }).documents == [document]
 }
 
 test "a mailbox of digits only counts in its listed address" {
   person = Person { ..ann, handles: ["12345678@qq.example"] }
-  batch = with_ann("12345678@qq.example; order 12345678", person)
+  batch = as_mira("12345678@qq.example; order 12345678", person)
   expect batch.documents == ["miravarga@qq.example; order 12345678"]
   expect batch.masked.is_empty() and batch.left_alone.is_empty()
 }
 
 test "an address that two people list is masked" {
   partner = Person { given: "Jo", family: "Li", handles: ["info@plumbing.example"] }
-  batch = next(with_ann("Ann", online), "info@plumbing.example", [partner])
+  batch = next(as_mira("Ann", online), "info@plumbing.example", [partner])
   expect batch.documents == ["[name]@plumbing.example"]
 }
 
@@ -100,28 +100,28 @@ test "a handle with an account number in it goes as a whole" {
     shapes: [Shape { pattern: "######" }],
   }
 
-  batch = standins.rewrite(["sunny123456"], listing, only("Mira", "Varga"), Mapping.new())
+  batch = hide(["sunny123456"], listing)
   expect batch.documents == ["miravarga"]
 }
 
 test "a stand-in's address is never one that's listed" {
   real = Person { given: "Jo", family: "Li", handles: ["mv@b.example"] }
-  expect next(with_ann("Ann"), "as@b.example", [real]).documents == ["[name]@b.example"]
+  expect next(as_mira("Ann"), "as@b.example", [real]).documents == ["[name]@b.example"]
 }
 
 test "an umlaut may be dropped or spelled out" {
   person = Person { given: "Jürgen", family: "Müller" }
-  expect with_ann("juergen.mueller@b.example jmuller@b.example", person).documents
+  expect as_mira("juergen.mueller@b.example jmuller@b.example", person).documents
     == ["mira.varga@b.example mvarga@b.example"]
 }
 
 test "ø and å may be spelled out too" {
-  expect with_ann("soeren.aaberg@x.example", Person { given: "Søren", family: "Åberg" }).documents
+  expect as_mira("soeren.aaberg@x.example", Person { given: "Søren", family: "Åberg" }).documents
     == ["mira.varga@x.example"]
 }
 
 test "a name inside a longer handle is masked, unless it's short enough to be chance" {
-  batch = with_ann("theannsmith@b.example, planning@smithlaw.example, mrsmith7, a blacksmith")
+  batch = as_mira("theannsmith@b.example, planning@smithlaw.example, mrsmith7, a blacksmith")
   expect batch.documents == ["[name]@b.example, planning@[name].example, [name]7, a blacksmith"]
   expect batch.masked.map(masked => masked.reason) == List.filled(3, Reason.contains_name)
 }
@@ -129,8 +129,7 @@ test "a name inside a longer handle is masked, unless it's short enough to be ch
 test "a handle doesn't become a real one by the digits that it keeps" {
   real = Person { given: "Jo", family: "Li", handles: ["mira88@b.example"] }
   listing = Listing { people: [ann, real] }
-  batch =
-    standins.rewrite(["ann88@b.example, ann89, Ann"], listing, only("Mira", "Varga"), Mapping.new())
+  batch = hide(["ann88@b.example, ann89, Ann"], listing)
   expect batch.documents == ["[name]88@b.example, mira89, Mira"]
   expect batch.masked.map(masked => masked.reason) == [:stand_in_is_listed]
 }
@@ -138,7 +137,7 @@ test "a handle doesn't become a real one by the digits that it keeps" {
 test "whatever a handle would become, it's masked once that's listed as real" {
   form = each("ann", "smith", "ann.smith", "asmith", "anns", "Ann_S")
   handle = each("", "7", "the_") + form + each("88", ".shop1", "_x") + each("", "@b.example")
-  first = with_ann(handle)
+  first = as_mira(handle)
   later = next(first, handle, [Person { given: "Jo", family: "Li", handles: first.documents }])
   expect first.masked.is_empty() and later.documents != first.documents
   expect later.masked.map(masked => masked.reason) == [:stand_in_is_listed]

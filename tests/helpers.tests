@@ -1,5 +1,5 @@
 import random
-import standins { Batch, Listing, Mapping, Person, Pool }
+import standins { Batch, Listing, Mapping, Person, Pool, Shape }
 
 pub const ann = Person { given: "Ann", family: "Smith" }
 pub const bob = Person { given: "Bob", family: "Smith" }
@@ -9,9 +9,24 @@ pub fn only(given: Str, family: Str) -> Pool {
   Pool { given_names: [given], family_names: [family], random_numbers: [1] }
 }
 
-// A batch in which Ann Smith has become Mira Varga.
-pub fn with_ann(document: Str, person: Person = ann) -> Batch {
-  standins.rewrite([document], Listing { people: [person] }, only("Mira", "Varga"), Mapping.new())
+// A batch that gives anyone a stand-in fails with this pool.
+pub fn no_names(seed: u64) -> Pool { Pool { random_numbers: [seed] } }
+
+pub fn with_pattern(pattern: Str) -> Listing { Listing { shapes: [Shape { pattern }] } }
+
+// Unless it's told otherwise, this is a first batch, in which one person can become Mira Varga.
+pub fn hide(
+  documents: [Text],
+  listing: Listing,
+  take earlier: Mapping = Mapping.new(),
+  pool: Pool = only("Mira", "Varga"),
+) -> Batch {
+  standins.rewrite(documents, listing, pool, earlier)
+}
+
+// A first batch that lists just `person`, who becomes Mira Varga.
+pub fn as_mira(document: Str, person: Person = ann) -> Batch {
+  hide([document], Listing { people: [person] })
 }
 
 // The batch after `earlier`, in which a newcomer becomes Tom Holt.

@@ -1,8 +1,8 @@
 // Names and handles of several parts, such as McDonald, that are run into other letters.
 
 import random { Rng }
-import standins { Listing, Mapping, Person }
-import ./helpers { ann, only, with_ann }
+import standins { Listing, Person }
+import ./helpers { ann, as_mira, hide }
 
 const joe = Person { given: "Joe", family: "McDonald" }
 const pat = Person { given: "Pat", family: "O'Brien" }
@@ -15,7 +15,7 @@ test "a surname in parts gets the stand-in with its owner's initial run into it"
     (pat, "user PO'Brien", "user MVarga"),
   )
 
-  expect with_ann(document, person).documents == [rewritten]
+  expect as_mira(document, person).documents == [rewritten]
 }
 
 test "a name or a handle in parts is masked inside a longer handle" {
@@ -27,14 +27,14 @@ test "a name or a handle in parts is masked inside a longer handle" {
   )
 
   listing = Listing { people: [joe, pat, Person { ..ann, handles: ["sunnygirl88"] }] }
-  batch = standins.rewrite([document], listing, only("Mira", "Varga"), Mapping.new())
+  batch = hide([document], listing)
   expect batch.documents == [masked] and batch.masked.map(it => it.reason) == [:contains_name]
 }
 
 test "so does one with a space in it, but ordinary words aren't taken for an initial and a part" {
-  expect with_ann("ADe Luca", Person { given: "Ann", family: "De Luca" }).documents == ["MVarga"]
+  expect as_mira("ADe Luca", Person { given: "Ann", family: "De Luca" }).documents == ["MVarga"]
   prose = "talk to Neil, sent-to-Neil"
-  expect with_ann(prose, Person { given: "Tom", family: "O'Neil" }).documents == [prose]
+  expect as_mira(prose, Person { given: "Tom", family: "O'Neil" }).documents == [prose]
 }
 
 test "a name stays if it's too short, in prose, or spelled across punctuation that isn't its own" {
@@ -45,7 +45,7 @@ test "a name stays if it's too short, in prose, or spelled across punctuation th
     ("O'Brien", "to briens@x.example, jo@briens.example"),
   )
 
-  expect with_ann(document, Person { family }).documents == [document]
+  expect as_mira(document, Person { family }).documents == [document]
 }
 
 test "part of a buried name isn't taken for someone else" {
@@ -55,12 +55,12 @@ test "part of a buried name isn't taken for someone else" {
   )
 
   listing = Listing { people: [joe, pat, other] }
-  batch = standins.rewrite([document], listing, only("Mira", "Varga"), Mapping.new())
+  batch = hide([document], listing)
   expect batch.documents == ["[name]@x.example"]
 }
 
 test "a handle of digits is masked inside a longer handle, but not inside a longer number" {
-  batch = with_ann("qq91234567, 91234567@x.example, 91234567", Person { handles: ["123456"] })
+  batch = as_mira("qq91234567, 91234567@x.example, 91234567", Person { handles: ["123456"] })
   expect batch.documents == ["qq[name], [name]@x.example, 91234567"]
 }
 
@@ -84,8 +84,8 @@ test "with an initial run into it, any surname is treated as Smith is" (seed: u6
   (family, written) = draw_name(edit rng)
   for frame in ["user J%", "/home/J%/x", "J%'s", "J%@x.example", "DearJ%", "J%88"] {
     (document, plain) = (frame.replace("%", written), frame.replace("%", "Smith"))
-    expect with_ann(in_each_case(document), Person { ..joe, family }).documents
-      == with_ann(in_each_case(plain), Person { ..joe, family: "Smith" }).documents
+    expect as_mira(in_each_case(document), Person { ..joe, family }).documents
+      == as_mira(in_each_case(plain), Person { ..joe, family: "Smith" }).documents
   }
 }
 
@@ -109,7 +109,7 @@ test "no letter of a name or a handle is left inside a longer handle" (seed: u64
       lower = around.replace("%", written + digits).lower_ascii()
       mixed = Text.from_chars(lower.char_list()
         .map(c => if rng.below(3) == 0 { c.upper_ascii() } else { c }))
-      batch = with_ann(frame.replace("%", mixed), person)
+      batch = as_mira(frame.replace("%", mixed), person)
       expect not has_real_letter(batch.documents[0]) and not batch.documents[0].contains("88")
 
       // Where capitals set the name apart, it's a mention, as Smith is in TheSmithFamily@.

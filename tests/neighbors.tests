@@ -2,7 +2,7 @@
 
 import random
 import standins { Batch, Document, Listing, Mapping, Person, Pool }
-import ./helpers { ann, bob, with_ann }
+import ./helpers { ann, as_mira, bob, hide, no_names }
 
 const roomy = Pool {
   given_names: ["Mira", "Tomas", "Ines", "Piet"],
@@ -14,7 +14,8 @@ const james_brown = Person { given: "James", family: "Brown" }
 const lee_wong = Person { given: "Lee", family: "Wong" }
 const three: List<Person> = [Person { given: "James", family: "Lee" }, james_brown, lee_wong]
 
-fn hide(texts: [Text], people: [Person], cast: [Person] = []) -> Batch {
+// A first batch that lists `people`, in which every text has the same cast.
+fn among(texts: [Text], people: [Person], cast: [Person] = []) -> Batch {
   documents = texts.map(text => Document { text, cast })
   standins.rewrite_with_casts(documents, Listing { people }, roomy, Mapping.new())
 }
@@ -26,26 +27,23 @@ test "a name that ends a line isn't joined to the next speaker's" {
     "Thanks James\nLee Wong: hello",
     "Thanks James\nLee: hello",
   ]
-  batch = hide(texts, three, [james_brown, lee_wong])
+  batch = among(texts, three, [james_brown, lee_wong])
   (james, lee) = (batch.documents[0].cut(' ').0, batch.documents[1])
   expect batch.documents[2] == "Thanks {james}\n{lee}: hello"
   expect batch.documents[3] == "Thanks {james}\n{lee.cut(' ').0}: hello"
   expect batch.masked.is_empty()
 
-  no_names = Pool { random_numbers: [1] }
-  expect standins.rewrite(["James Lee"], Listing {}, no_names, batch.mapping) fails :names_used_up(
-    1
-  )
+  expect hide(["James Lee"], Listing {}, batch.mapping, no_names(1)) fails :names_used_up(1)
 }
 
 test "with no cast, the name that ends the line is ambiguous" {
-  batch = hide(["Lee Wong", "Thanks James\nLee Wong: hello"], three)
+  batch = among(["Lee Wong", "Thanks James\nLee Wong: hello"], three)
   expect batch.documents[1] == "Thanks [name]\n{batch.documents[0]}: hello"
   expect batch.masked.map(it => it.reason) == [:ambiguous(["James Lee", "James Brown"])]
 }
 
 test "a wrapped name is one mention, and so are the first two of three words in a line" {
-  batch = hide(["James Lee", "Wong", "Ask James\nLee about it", "James Lee Wong"], three)
+  batch = among(["James Lee", "Wong", "Ask James\nLee about it", "James Lee Wong"], three)
   (james_lee, wong) = (batch.documents[0], batch.documents[1])
   expect batch.documents[2] == "Ask {james_lee.replace(" ", "\n")} about it"
   expect batch.documents[3] == "{james_lee} {wong}" and batch.masked.is_empty()
@@ -53,7 +51,7 @@ test "a wrapped name is one mention, and so are the first two of three words in 
 
 test "a speaker's letter isn't the initial of the name above it" {
   people = [ann, Person { given: "Ann", family: "Clark" }]
-  batch = hide(["Ann Smith", "A: Hi Ann\nC: Hello"], people, [ann])
+  batch = among(["Ann Smith", "A: Hi Ann\nC: Hello"], people, [ann])
   expect batch.documents[1] == "A: Hi {batch.documents[0].cut(' ').0}\nC: Hello"
   expect batch.settled.map(it => (it.text, it.person)) == [("Ann", "Ann Smith")]
 }
@@ -68,7 +66,7 @@ test "a surname doesn't take the given name of the person who is named next" {
     "Ann Smith Ann Jones",
   ]
 
-  batch = hide(texts, [ann, bob, Person { given: "Ann", family: "Jones" }])
+  batch = among(texts, [ann, bob, Person { given: "Ann", family: "Jones" }])
   (smith, jones) = (batch.documents[0], batch.documents[1])
   expect batch.documents[2] == "Tell [name]{gap}{jones} rang"
   expect batch.documents[3] == "Tell {smith.words().list().reversed().join(" ")} rang"
@@ -83,11 +81,11 @@ test "a label is apart from the line above, whatever else the two could spell" {
     (ann, "Hi Ann\nS\u{200e}: hi", "Hi Mira\nS\u{200e}: hi"),
   )
 
-  expect with_ann(text, person).documents == [rewritten]
+  expect as_mira(text, person).documents == [rewritten]
 }
 
 test "no shorter name crosses the line break at which a longer one came apart" {
-  batch = hide(
+  batch = among(
     ["Ann\nM. Smith: hi"],
     [Person { ..ann, middle: "Marie" }, Person { ..ann, family: "Moore" }],
   )
@@ -96,7 +94,7 @@ test "no shorter name crosses the line break at which a longer one came apart" {
 
 test "a name stays whole before a colon if neither half would be hidden" {
   person = Person { given: "Pat", family: "O'Brien", handles: ["sunny_girl88"] }
-  expect with_ann("O'\nBrien: Pat O\nBrien: sunny\ngirl88:", person).documents
+  expect as_mira("O'\nBrien: Pat O\nBrien: sunny\ngirl88:", person).documents
     == ["Varga: Mira Varga: miravarga:"]
 }
 
@@ -114,7 +112,7 @@ test "a name doesn't reach further by taking the first letter of the next for an
 // No name reaches across a semicolon, so `divided` shows where its mentions end. This expects the
 // same mentions once those are taken out.
 fn expect_divided(divided: Text, people: [Person]) {
-  (apart, batch) = (hide([divided], people), hide([divided.replace(";", "")], people))
+  (apart, batch) = (among([divided], people), among([divided.replace(";", "")], people))
   expect batch.documents[0] == apart.documents[0].replace(";", "")
   expect batch.masked.map(it => (it.text, it.reason))
     == apart.masked.map(it => (it.text, it.reason))
@@ -206,7 +204,7 @@ test "a row of names is divided as the model says" (seed: u64) {
 
   // Everyone has a namesake, so that every mention is reported.
   namesakes = people.map(person => Person { ..person, id: "2" })
-  batch = hide([words.map(word => word.name + word.gap).join("")], people + namesakes)
+  batch = among([words.map(word => word.name + word.gap).join("")], people + namesakes)
   found = batch.masked.flat_map(it => it.places.map(place => (place.start, copy it.text)))
   expect found.sorted().map(it => it.1) == expected
 }

@@ -1,14 +1,10 @@
-import standins { Batch, Listing, Mapping, Masked, Place, Pool, Shape }
+import standins { Listing, Mapping, Masked, Place, Pool, Shape }
 import unicode
-import ./helpers { filled, passes_luhn }
+import ./helpers { filled, hide, passes_luhn, with_pattern }
 
 const card = Shape { pattern: "4### #### #### ####", check: :luhn }
 const iban = Shape { pattern: "GB## @@@@ #### #### #### ##", check: :iban }
 const pool = Pool { random_numbers: [7] }
-
-fn hide(documents: [Text], shapes: [Shape], take earlier: Mapping = Mapping.new()) -> Batch {
-  standins.rewrite(documents, Listing { shapes }, pool, earlier)
-}
 
 // This check is written out again here, in the way that its standard describes it.
 fn passes_iban(number: Str) -> Bool {
@@ -59,14 +55,15 @@ test "an IBAN gets valid check digits" (seed: u64) {
 }
 
 test "a number has one stand-in however it's written, in this batch and the next" {
-  first = hide(["GB82 WEST 1234 5698 7654 32", "gb82west12345698765432"], [iban])
+  first =
+    hide(["GB82 WEST 1234 5698 7654 32", "gb82west12345698765432"], Listing { shapes: [iban] })
   expect first.documents[0].replace(" ", "").lower_ascii() == first.documents[1]
-  later = hide(["To GB82 WEST 1234 5698 7654 32."], [], first.mapping)
+  later = hide(["To GB82 WEST 1234 5698 7654 32."], Listing {}, first.mapping)
   expect later.documents == ["To {first.documents[0]}."] and later.masked.is_empty()
 }
 
 test "a pattern's break may be a dash, a slash or an underscore, but not a comma" {
-  batch = hide(["20-45-67", "20/45/67", "20_45_67", "20,45,67"], [Shape { pattern: "##-##-##" }])
+  batch = hide(["20-45-67", "20/45/67", "20_45_67", "20,45,67"], with_pattern("##-##-##"))
   dashed = batch.documents[0]
   expect dashed != "20-45-67" and outline(dashed) == outline("20-45-67")
   expect batch.documents[1..] == [dashed.replace("-", "/"), dashed.replace("-", "_"), "20,45,67"]
@@ -74,21 +71,21 @@ test "a pattern's break may be a dash, a slash or an underscore, but not a comma
 }
 
 test "digits of another script stay in that script" {
-  batch = hide(["123456", "１２３４５６"], [Shape { pattern: "######" }])
+  batch = hide(["123456", "１２３４５６"], with_pattern("######"))
   expect batch.documents[1].char_list().map(c => Int(c) - Int('０'))
     == batch.documents[0].bytes.map(b => Int(b - '0'))
 }
 
 test "where a shape allows a letter or a digit, the original decides" {
-  expect outline(hide(["a1B2"], [Shape { pattern: "****" }]).documents[0]) == outline("a1B2")
+  expect outline(hide(["a1B2"], with_pattern("****")).documents[0]) == outline("a1B2")
 }
 
 test "the last free numbers are found, and then the batch fails" {
   shapes = [Shape { pattern: "##" }]
   originals = List.filled_by(50, n => (n * 2).zero_pad(2))
-  batch = hide(originals, shapes)
+  batch = hide(originals, Listing { shapes })
   expect batch.documents.sorted() == List.filled_by(50, n => (n * 2 + 1).zero_pad(2))
-  expect hide(originals + ["01"], shapes) fails :numbers_used_up("##")
+  expect hide(originals + ["01"], Listing { shapes }) fails :numbers_used_up("##")
 }
 
 test "a listed number is never invented, though no document has it" {
@@ -98,9 +95,9 @@ test "a listed number is never invented, though no document has it" {
 }
 
 test "a stand-in that turns out to be real is masked from then on" {
-  first = hide(["123456"], [Shape { pattern: "######" }])
+  first = hide(["123456"], with_pattern("######"))
   real = first.documents[0]
-  later = hide(["No. 123456", real], [], first.mapping)
+  later = hide(["No. 123456", real], Listing {}, first.mapping)
   expect later.documents[0] == "No. [number]"
   expect later.documents[1] != real and later.documents[1] != "123456"
   places = [Place { document: 0, start: 4, end: 10 }]
@@ -108,13 +105,13 @@ test "a stand-in that turns out to be real is masked from then on" {
 }
 
 test "what's left of an overlapping number is masked" {
-  batch = hide(["4000 4111 1111 1111 1111", "4111 1111 1111 1111"], [card])
+  batch = hide(["4000 4111 1111 1111 1111", "4111 1111 1111 1111"], Listing { shapes: [card] })
   expect batch.documents[0] == "[number] {batch.documents[1]}"
   expect batch.masked.map(masked => masked.reason) == [:overlaps_number]
 }
 
 test "a bad listing or pool is refused" {
-  expect hide([], [card, Shape { pattern: "ACC" }]) fails :bad_shape(1)
+  expect hide([], Listing { shapes: [card, Shape { pattern: "ACC" }] }) fails :bad_shape(1)
   listing = Listing { shapes: [card], numbers: ["4111 1111"] }
   expect standins.rewrite([], listing, pool, Mapping.new()) fails :number_fits_no_shape(0)
   expect standins.rewrite(
@@ -169,7 +166,7 @@ test "a stand-in is the same whichever number it hides, unless it would end as t
 test "every place that can vary takes every digit or letter" {
   shape = long_shapes[each(0..long_shapes.size)]
   originals = List.filled_by(400, seed => filled(shape.pattern, u64(seed)))
-  stand_ins = hide(originals, [shape]).documents
+  stand_ins = hide(originals, Listing { shapes: [shape] }).documents
   for at, byte in shape.pattern.bytes {
     choices = if byte is not '#' | '@' | '*' {
       1
@@ -186,14 +183,14 @@ test "every place that can vary takes every digit or letter" {
 test "digits that have no check digit are passed over, however many letters follow" (seed: u64) {
   shape = Shape { pattern: "#-@@@@@@@@@@-#", check: :mod11 }
   originals = List.filled_by(30, n => filled(shape.pattern, seed ^ u64(n)))
-  for stand_in in hide(originals, [shape]).documents {
+  for stand_in in hide(originals, Listing { shapes: [shape] }).documents {
     expect (2 * Int(stand_in[0] - '0') + Int(stand_in[13] - '0')) % 11 == 0
   }
 }
 
 test "a shape whose fixed digits have no check digit is used up at once" {
   shape = Shape { pattern: "6-@@@@@@@@@@-#", check: :mod11 }
-  expect hide(["6-ABCDEFGHIJ-0"], [shape]) fails :numbers_used_up(shape.pattern)
+  expect hide(["6-ABCDEFGHIJ-0"], Listing { shapes: [shape] }) fails :numbers_used_up(shape.pattern)
 }
 
 test "the last free number is found among letters and digits" {
@@ -210,24 +207,28 @@ test "the last free number is found among letters and digits" {
 const unspaced_card = Shape { pattern: "4###############", check: :luhn }
 
 test "a card is found with non-breaking spaces, where its pattern has no spaces" {
-  batch = hide(["4111\u{a0}1111\u{a0}1111\u{a0}1111", "4111111111111111"], [unspaced_card])
+  batch = hide(["4111\u{a0}1111\u{a0}1111\u{a0}1111", "4111111111111111"], Listing {
+    shapes: [unspaced_card],
+  })
+
   expect batch.documents[0].replace("\u{a0}", "") == batch.documents[1]
 }
 
 test "every kind of space in a number is treated as a plain one is" {
   shape = each(card, unspaced_card, Shape { pattern: "################" })
   number = each("4111 1111 1111 1111", "41 11 11 11 11 11 11 11", "4111 1111 1111 1112")
-  plain = hide([number], [shape]).documents[0]
+  plain = hide([number], Listing { shapes: [shape] }).documents[0]
   for code in 0..0x1_0000 {
     c = Char.of(u32(code)) else continue
     if unicode.category(c) != :space_separator { continue }
-    expect hide([number.replace(" ", "{c}")], [shape]).documents == [plain.replace(" ", "{c}")]
+    expect hide([number.replace(" ", "{c}")], Listing { shapes: [shape] }).documents
+      == [plain.replace(" ", "{c}")]
   }
 }
 
 test "a long run of consecutive numbers doesn't hold up a batch" {
   originals = List.filled_by(40_000, n => "{10_000 + n}")
-  expect Set.of(hide(originals, [Shape { pattern: "#####" }]).documents).size == originals.size
+  expect Set.of(hide(originals, with_pattern("#####")).documents).size == originals.size
 }
 
 // Counting on from a real number to the next free one is slow, and it shows as a pile of stand-ins.

@@ -1,7 +1,7 @@
 import standins { Listing, Mapping, Masked, Person, Place, Pool, Shape }
-import ./helpers { ann, bob, next, only, with_ann }
+import ./helpers { ann, as_mira, bob, hide, next, only }
 
-fn rewritten(document: Str) -> Text { with_ann(document).documents[0] }
+fn rewritten(document: Str) -> Text { as_mira(document).documents[0] }
 
 test rewritten {
   ""                                 => ""
@@ -14,35 +14,35 @@ test rewritten {
 
 test "a name is found with the punctuation that it was listed with" {
   family = each("Gal·la", "N!xau", "Ke$ha", "Smith/Jones", "ジョン・スミス", "Quy王qu@qu")
-  expect with_ann("Ann {family}, or {family}", Person { ..ann, family }).documents
+  expect as_mira("Ann {family}, or {family}", Person { ..ann, family }).documents
     == ["Mira Varga, or Varga"]
 }
 
 test "a slash or a katakana dot joins a compound name, whose words count alone" {
   person = Person { given: "メアリー・アン", family: "Smith/Jones" }
-  expect with_ann("Jones, アン; Smith", person).documents == ["Varga, Mira; Varga"]
+  expect as_mira("Jones, アン; Smith", person).documents == ["Varga, Mira; Varga"]
 }
 
 test "Jr goes with the surname that it was listed in, and isn't a name alone" {
-  batch = with_ann("Smith Jr; the Jr plan", Person { ..ann, family: "Smith Jr" })
+  batch = as_mira("Smith Jr; the Jr plan", Person { ..ann, family: "Smith Jr" })
   expect batch.documents == ["Varga; the Jr plan"]
   expect batch.masked.is_empty() and batch.left_alone.is_empty()
 }
 
 test "a letter before an apostrophe isn't an initial" {
-  batch = with_ann("Ann S's order")
+  batch = as_mira("Ann S's order")
   expect batch.documents == ["Mira S's order"]
   expect batch.masked.is_empty() and batch.left_alone.is_empty()
 }
 
 test "a later batch remembers people, and needs no pool for them" {
-  first = with_ann("Ann")
+  first = as_mira("Ann")
   later = standins.rewrite(["Smith"], Listing {}, Pool { random_numbers: [2] }, first.mapping)
   expect later.documents == ["Varga"]
 }
 
 test "a surname that two people share is masked and reported" {
-  batch = next(with_ann("Ann"), "Smith? A. Smith and Bob Smith. Smith!", [bob])
+  batch = next(as_mira("Ann"), "Smith? A. Smith and Bob Smith. Smith!", [bob])
   expect batch.documents == ["[name]? M. Varga and Tom Holt. [name]!"]
   places = [Place { document: 0, start: 0, end: 5 }, Place { document: 0, start: 31, end: 36 }]
   expect batch.masked
@@ -52,17 +52,17 @@ test "a surname that two people share is masked and reported" {
 }
 
 test "initials that two people share are masked, even if one is never mentioned" {
-  batch = next(with_ann("Ann"), "A.S., A. Smith", [Person { given: "Al", family: "Sato" }])
+  batch = next(as_mira("Ann"), "A.S., A. Smith", [Person { given: "Al", family: "Sato" }])
   expect batch.documents == ["[name]., M. Varga"]
 }
 
 test "namesakes are masked" {
-  expect next(with_ann("Ann"), "Ann Smith", [Person { ..ann, id: "2" }]).documents == ["[name]"]
+  expect next(as_mira("Ann"), "Ann Smith", [Person { ..ann, id: "2" }]).documents == ["[name]"]
 }
 
 test "listing someone again can add a nickname or a former surname" {
   again = Person { ..ann, nicknames: ["Nan"], other_family_names: ["Jones"] }
-  batch = next(with_ann("Ann"), "Nan Jones, Ann Smith", [again, ann])
+  batch = next(as_mira("Ann"), "Nan Jones, Ann Smith", [again, ann])
   expect batch.documents == ["Mira Varga, Mira Varga"]
 }
 
@@ -71,7 +71,7 @@ test "every nickname and every former surname counts, with each of the others" {
   other_family_names: List<Text> = ["Jones", "Ng", "Okoro", "Weiss"]
   (given, family) = (nicknames[each(0..4)], other_family_names[each(0..4)])
   person = Person { ..ann, nicknames, other_family_names }
-  expect with_ann("{given} {family}; {family}; {given}", person).documents
+  expect as_mira("{given} {family}; {family}; {given}", person).documents
     == ["Mira Varga; Varga; Mira"]
 }
 
@@ -93,28 +93,27 @@ test "a pool name that's anywhere in the batch is passed over" (seed: u64) {
 
 test "a form of a stand-in that's later listed is masked, and the other forms stay" {
   real = Person { given: "Ida", family: "Varga" }
-  batch = next(with_ann("Ann"), "Ann Smith; Smith; Ida Varga", [real])
+  batch = next(as_mira("Ann"), "Ann Smith; Smith; Ida Varga", [real])
   expect batch.documents == ["Mira Varga; [name]; Tom Holt"]
   expect batch.masked.map(masked => masked.reason) == [:stand_in_is_listed]
 }
 
 test "two people never get the same initials" {
   listing = Listing { people: [Person { given: "Bob", family: "Li" }] }
-  batch =
-    standins.rewrite(["Bob Li, BL, AS"], listing, only("Max", "Voss"), with_ann("Ann").mapping)
+  batch = standins.rewrite(["Bob Li, BL, AS"], listing, only("Max", "Voss"), as_mira("Ann").mapping)
   expect batch.documents == ["Max Voss, [name], MV"]
   expect batch.masked.map(masked => masked.reason) == [:stand_in_is_taken]
 }
 
 test "a name doesn't cut a number in two" {
   listing = Listing { people: [ann], shapes: [Shape { pattern: "SMITH-####" }] }
-  batch = standins.rewrite(["Ann Smith-1234"], listing, only("Mira", "Varga"), Mapping.new())
+  batch = hide(["Ann Smith-1234"], listing)
   expect batch.documents[0].starts_with("Mira ") and not batch.documents[0].contains("1234")
 }
 
 test "a nameless person, a blank pool name or too small a pool is refused" {
-  expect next(with_ann(""), "", [bob, Person {}]) fails :person_has_no_name(1)
-  expect next(with_ann(""), "Ann and Bob", [bob]) fails :names_used_up(1)
+  expect next(as_mira(""), "", [bob, Person {}]) fails :person_has_no_name(1)
+  expect next(as_mira(""), "Ann and Bob", [bob]) fails :names_used_up(1)
   expect standins.rewrite(
     ["Ann"],
     Listing { people: [ann] },
@@ -125,23 +124,20 @@ test "a nameless person, a blank pool name or too small a pool is refused" {
 
 test "an entry with no name is named by its position" {
   listing = Listing { people: [ann, Person {}] }
-  message = standins.rewrite([], listing, only("Mira", "Varga"), Mapping.new()).mapping
-      .to_json() catch e {
-    "{e}"
-  }
+  message = hide([], listing).mapping.to_json() catch e { "{e}" }
 
   expect message == "people[1] has no name"
 }
 
 test "people who are listed by only a handle or a nickname aren't taken for one person" {
-  first = with_ann("sunny88@a.example", Person { handles: ["sunny88@a.example"] })
+  first = as_mira("sunny88@a.example", Person { handles: ["sunny88@a.example"] })
   later = next(first, "sunny88@a.example, grumpy@b.example", [Person { handles: ["grumpy"] }])
   expect later.documents == ["miravarga@a.example, tomholt@b.example"]
 }
 
 test "a report calls someone who has no name by what was listed" {
   both = [Person { handles: ["sunny88"] }, Person { nicknames: ["Sun"], handles: ["sunny88"] }]
-  expect next(with_ann(""), "sunny88", both).masked.map(masked => masked.reason)
+  expect next(as_mira(""), "sunny88", both).masked.map(masked => masked.reason)
     == [:ambiguous(["sunny88", "Sun, sunny88"])]
 }
 
@@ -151,12 +147,12 @@ test "someone who goes by their initials is found by them alone" {
     Person { given: "Thomas", family: "Miller", nicknames: ["T.J."] },
   )
 
-  expect with_ann("Thanks, T.J. or TJ, tj@b.example, T. J. Miller", person).documents
+  expect as_mira("Thanks, T.J. or TJ, tj@b.example, T. J. Miller", person).documents
     == ["Thanks, M. or M, m@b.example, M. Varga"]
 }
 
 test "a nickname from one entry goes with a former surname from another" {
-  first = with_ann("Ann", Person { ..ann, nicknames: ["Nan"] })
+  first = as_mira("Ann", Person { ..ann, nicknames: ["Nan"] })
   again = Person { ..ann, other_family_names: ["Jones"] }
   expect next(first, "N. Jones, N.J., njones", [again]).documents == ["M. Varga, M.V., mvarga"]
 

@@ -1,15 +1,11 @@
 // Numbers that aren't grouped as their patterns are.
 
-import standins { Batch, Listing, Mapping, Pool, Shape }
+import standins { Listing, Mapping, Shape }
 import unicode
-import ./helpers { filled, passes_luhn }
+import ./helpers { filled, hide, passes_luhn }
 
 const account = Shape { pattern: "########" }
 const card = Shape { pattern: "4###############", check: :luhn }
-
-fn hide(documents: [Text], listing: Listing, take earlier: Mapping = Mapping.new()) -> Batch {
-  standins.rewrite(documents, listing, Pool { random_numbers: [7] }, earlier)
-}
 
 test "a number is found with a dash in it, though it's only known from a later document" {
   batch = hide(["It's 1234-5678.", "Account 12345678"], Listing { shapes: [account] })

@@ -1,14 +1,14 @@
 // Names and numbers in text that mixes scripts, often with no space where they meet.
 
-import standins { Listing, Mapping, Person, Shape }
+import standins { Listing, Person, Shape }
 import unicode
-import ./helpers { ann, bob, only, with_ann }
+import ./helpers { ann, as_mira, bob, hide }
 
 const shapes: List<Shape> = [Shape { pattern: "AB-####" }, Shape { pattern: "#### ####" }]
 
 fn rewritten(document: Str) -> Text {
   listing = Listing { people: [ann], shapes }
-  standins.rewrite([document], listing, only("Mira", "Varga"), Mapping.new()).documents[0]
+  hide([document], listing).documents[0]
 }
 
 test rewritten {
@@ -53,12 +53,12 @@ test "a name or a number is replaced, whatever letter of another script is on ea
 
 test "a name in another script is found whole, and beside a Latin word" {
   name = each("メアリー", "ジョーンズ", "ﾔﾏﾀﾞｰ", "佐々木", "محمد", "דוד", "शर्मा", "Пётр")
-  batch = with_ann("{name}; ID{name}ok", Person { family: name })
+  batch = as_mira("{name}; ID{name}ok", Person { family: name })
   expect batch.documents == ["Varga; IDVargaok"]
 }
 
 test "an Arabic name is found when it's stretched" {
-  expect with_ann("محـــمد", Person { family: "محمد" }).documents == ["Varga"]
+  expect as_mira("محـــمد", Person { family: "محمد" }).documents == ["Varga"]
 }
 
 test "a title is a word as any other is, whatever script is before it or space is after it" {
@@ -68,7 +68,7 @@ test "a title is a word as any other is, whatever script is before it or space i
   titles = foreign_letters().map(c => "{c}Miss ") + spaces.map(c => "Dr.{c}") + ["DearMr "]
   listing = Listing { people: [ann, bob], ordinary_words: ["ann"] }
   documents = titles.map(title => "{title}Smith, Ann; {title}ann")
-  batch = standins.rewrite(documents, listing, only("Mira", "Varga"), Mapping.new())
+  batch = hide(documents, listing)
   for at, title in titles {
     expect batch.documents[at] == "{title}[name], Mira; {title}mira"
   }

@@ -2,28 +2,16 @@
 
 import random
 import standins { Listing, Mapping, Pool, Shape }
-import ./helpers { passes_luhn }
+import ./helpers { hide, no_names, passes_luhn }
 
 const any_sixteen = Shape { pattern: "#### #### #### ####" }
 const card = Shape { pattern: "4###############", check: :luhn }
 
-fn hide(
-  documents: [Text],
-  shapes: [Shape],
-  seed: u64,
-  take earlier: Mapping = Mapping.new(),
-) -> List<Text> {
-  standins.rewrite(
-    documents,
-    Listing { shapes },
-    Pool { random_numbers: [seed] },
-    earlier,
-  ).documents
-}
-
 test "a valid card gets a valid stand-in, though an unchecked shape found it first" {
+  text = "4111 1111 1111 1111 and 4111111111111111"
+  listing = Listing { shapes: [any_sixteen, card] }
   for seed in 1..=200 {
-    written = hide(["4111 1111 1111 1111 and 4111111111111111"], [any_sixteen, card], u64(seed))[0]
+    written = hide([text], listing, pool: no_names(u64(seed))).documents[0]
     digits = written.last_bytes(16)
     expect written == "{digits[..4]} {digits[4..8]} {digits[8..12]} {digits[12..]} and {digits}"
     expect digits != "4111111111111111" and digits.starts_with("4") and passes_luhn(digits)
@@ -40,7 +28,9 @@ const candidates: List<Shape> = [
 ]
 
 // The stand-in that this shape gives when it's the only one.
-fn alone(shape: Shape, number: Str, seed: u64) -> Text { hide([number], [shape], seed)[0] }
+fn alone(shape: Shape, number: Str, seed: u64) -> Text {
+  hide([number], Listing { shapes: [shape] }, pool: no_names(seed)).documents[0]
+}
 
 test "the shape that found a number is used if its check passes, and else the first whose does" (
   seed: u64,
@@ -56,14 +46,16 @@ test "the shape that found a number is used if its check passes, and else the fi
     ("41-11111111111111", first_valid),
     ("4111111111111111", first_valid),
   ] {
-    expect hide([text], shapes, seed)[0].replace(".", "").replace(" ", "").replace("-", "")
+    written = hide([text], Listing { shapes }, pool: no_names(seed)).documents[0]
+    expect written.replace(".", "").replace(" ", "").replace("-", "")
       == alone(shape, "4111111111111111", seed)
   }
 }
 
 test "a number that passes no check keeps to the shape that found it" (seed: u64) {
-  expect hide(["4111 1111 1111 1112"], [card, any_sixteen], seed)[0].replace(" ", "")
-    == alone(any_sixteen, "4111111111111112", seed)
+  listing = Listing { shapes: [card, any_sixteen] }
+  written = hide(["4111 1111 1111 1112"], listing, pool: no_names(seed)).documents[0]
+  expect written.replace(" ", "") == alone(any_sixteen, "4111111111111112", seed)
 }
 
 test "a stand-in that was given before the checked shape was listed stays, and can be saved" {
@@ -72,5 +64,6 @@ test "a stand-in that was given before the checked shape was listed stays, and c
     standins.rewrite(["4111111111111111"], Listing { shapes: [any_sixteen] }, pool, Mapping.new())
   expect not first.documents[0].starts_with("4")
   saved = standins.rewrite([], Listing { shapes: [card] }, pool, first.mapping).mapping.to_json()
-  expect hide(["4111111111111111"], [], 8, Mapping.from_json(saved)) == first.documents
+  expect hide(["4111111111111111"], Listing {}, Mapping.from_json(saved), no_names(8)).documents
+    == first.documents
 }
