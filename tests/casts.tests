@@ -4,7 +4,7 @@ import standins {
   Batch, CastProblem, Document, LeftAlone, Listing, Mapping, Masked, Person, Place, Pool, Reason,
   Settled, Shape,
 }
-import ./helpers { ann, bob, only }
+import ./helpers { ann, bob, only, reopened }
 
 const ann_jones = Person { given: "Ann", family: "Jones" }
 const bob_lee = Person { given: "Bob", family: "Lee" }
@@ -138,7 +138,7 @@ test "a cast tells namesakes apart, in a later batch too" {
   expect batch.masked.is_empty() and names[0][0] != names[1][0] and names[0][1] != names[1][1]
   expect taken_for(batch) == [("John Smith", "John Smith (1)"), ("John Smith", "John Smith (2)")]
 
-  saved = Mapping.from_json(batch.mapping.to_json())
+  saved = reopened(batch)
   expect after(saved, [starring("Mr Smith", [two]), starring("Mr Smith", [])]).documents
     == ["Mr {names[1][1]}", "Mr [name]"]
 }

@@ -1,19 +1,16 @@
 // A number's last four digits, after a cue.
 
 import random
-import standins { Batch, Document, Listing, Mapping, Masked, Person, Place, Pool, Shape }
-import ./helpers { ann, filled, hide, only, passes_luhn }
+import standins { Document, Listing, Mapping, Masked, Person, Place, Pool, Shape }
+import ./helpers { ann, card_shape, filled, hide, only, passes_luhn, reopened }
 
-const card = "4111 1111 1111 1111"
+const card_number = "4111 1111 1111 1111"
 const twin = "4000 0000 0006 1111"
-const card_shape = Shape { pattern: "4### #### #### ####", check: :luhn }
 
 fn cards(numbers: [Text]) -> Listing { Listing { shapes: [card_shape], numbers } }
 
-fn reopened(batch: Batch) -> Mapping { Mapping.from_json(batch.mapping.to_json()) }
-
 test "an ending becomes the last four digits of its number's stand-in" {
-  batch = hide(["Paid with {card}, the card ending in 1111.", card], cards([]))
+  batch = hide(["Paid with {card_number}, the card ending in 1111.", card_number], cards([]))
   stand_in = batch.documents[1]
   expect not stand_in.ends_with("1111")
   expect batch.documents[0] == "Paid with {stand_in}, the card ending in {stand_in.last_bytes(4)}."
@@ -23,11 +20,11 @@ test "an ending becomes the last four digits of its number's stand-in" {
 test "each cue works before the number is found, with or without casts" {
   text = "Ending 1111, ENDS IN 1111, `**** **** **** 1111`, `**1111`"
   batch = if each(false, true) {
-    documents = [Document { text, cast: [ann] }, Document { text: card, cast: [ann] }]
+    documents = [Document { text, cast: [ann] }, Document { text: card_number, cast: [ann] }]
     listing = Listing { ..cards([]), people: [ann] }
     standins.rewrite_with_casts(documents, listing, only("Mira", "Varga"), Mapping.new())
   } else {
-    hide([text, card], cards([]))
+    hide([text, card_number], cards([]))
   }
 
   ending = batch.documents[1].last_bytes(4)
@@ -36,8 +33,8 @@ test "each cue works before the number is found, with or without casts" {
 }
 
 test "a number that was only listed gets its stand-in from its ending, and keeps it" {
-  first = hide(["ending in 1111"], cards([card]))
-  later = hide([card, "ends in 1111"], Listing {}, reopened(first))
+  first = hide(["ending in 1111"], cards([card_number]))
+  later = hide([card_number, "ends in 1111"], Listing {}, reopened(first))
   stand_in = later.documents[0]
   ending = stand_in.last_bytes(4)
   expect ending != "1111" and stand_in.starts_with("4") and passes_luhn(stand_in.replace(" ", ""))
@@ -45,8 +42,8 @@ test "a number that was only listed gets its stand-in from its ending, and keeps
 }
 
 test "an ending that two numbers have is masked, even beside one of them" {
-  batch = hide(["{card}, ending in 1111", card], cards([card, twin]))
-  expect batch.documents[1] != card
+  batch = hide(["{card_number}, ending in 1111", card_number], cards([card_number, twin]))
+  expect batch.documents[1] != card_number
   expect batch.documents[0] == "{batch.documents[1]}, ending in [number]"
   expect batch.masked == [
     Masked {
@@ -60,9 +57,9 @@ test "an ending that two numbers have is masked, even beside one of them" {
 test "digits that aren't a known number's ending stay, unreported, and use up no stand-in" {
   text = "ending in 2027; room 1111; pending 1111; ending in 11112; ending in 1111A; "
     + "ending in 111; 2*1111"
-  batch = hide([text], cards([card]))
+  batch = hide([text], cards([card_number]))
   expect batch.documents == [text] and batch.masked.is_empty() and batch.left_alone.is_empty()
-  expect batch.mapping.to_json() == hide([], cards([card])).mapping.to_json()
+  expect batch.mapping.to_json() == hide([], cards([card_number])).mapping.to_json()
 }
 
 test "only a number of eight or more letters and digits has an ending" {
@@ -81,7 +78,7 @@ test "only a number of eight or more letters and digits has an ending" {
 
 test "a whole number after a cue gets its own stand-in" {
   listing = cards(["4000 0000 0000 4111"])
-  (batch, plain) = (hide(["ending in {card}"], listing), hide([card], listing))
+  (batch, plain) = (hide(["ending in {card_number}"], listing), hide([card_number], listing))
   expect batch.documents == ["ending in {plain.documents[0]}"] and batch.masked.is_empty()
   expect batch.mapping.to_json() == plain.mapping.to_json()
 }
@@ -94,7 +91,7 @@ test "digits that are a number, a scrap or part of a handle are treated as they 
     ("1111_sunny", Listing { people: [Person { ..ann, handles: ["1111_sunny"] }] }),
   )
 
-  earlier = hide([], cards([card])).mapping
+  earlier = hide([], cards([card_number])).mapping
   (batch, plain) = (hide(["** {text}"], listing, earlier), hide(["-- {text}"], listing, earlier))
   expect not batch.documents[0].contains("1111")
   expect batch.documents[0][2..] == plain.documents[0][2..] and batch.masked == plain.masked
@@ -102,8 +99,8 @@ test "digits that are a number, a scrap or part of a handle are treated as they 
 }
 
 test "an ending is masked once a later batch finds a second number that ends that way" {
-  first = hide([card, "**1111"], cards([]))
-  later = hide([card, "**1111", twin], Listing {}, reopened(first))
+  first = hide([card_number, "**1111"], cards([]))
+  later = hide([card_number, "**1111", twin], Listing {}, reopened(first))
   expect later.documents[..2] == [first.documents[0], "**[number]"]
 }
 
@@ -140,8 +137,8 @@ test "a number that's only met by its ending keeps the fixed part of its shape" 
 
 test "a valid number that's only met by its ending gets a valid stand-in" {
   shapes = [Shape { pattern: "41##############" }, card_shape]
-  first = hide(["**1111"], Listing { shapes, numbers: [card] })
-  expect passes_luhn(hide([card], Listing {}, first.mapping).documents[0].replace(" ", ""))
+  first = hide(["**1111"], Listing { shapes, numbers: [card_number] })
+  expect passes_luhn(hide([card_number], Listing {}, first.mapping).documents[0].replace(" ", ""))
 }
 
 // A mapping from before endings were replaced, in which two stand-ins end alike.
@@ -210,7 +207,7 @@ const unlucky = Pool { random_numbers: [1145] }
 test "a card's stand-in doesn't end as the card does" {
   is_together = each(false, true)
   first = standins.rewrite(
-    [card, if is_together { "ending in 1111" } else { "" }],
+    [card_number, if is_together { "ending in 1111" } else { "" }],
     cards([]),
     unlucky,
     Mapping.new(),
@@ -229,8 +226,12 @@ test "a card's stand-in doesn't end as the card does" {
 test "an old stand-in that ends as its card does is kept, and the ending is masked" {
   saved = `{"people":[],"shapes":[{"pattern":"4### #### #### ####","check":"luhn"}],"numbers":`
     + `[{"original":"4111111111111111","stand_in":"4660566096441111","ending":"1111"}]}`
-  batch =
-    standins.rewrite(["{card}, ending in 1111"], Listing {}, unlucky, Mapping.from_json(saved))
+  batch = standins.rewrite(
+    ["{card_number}, ending in 1111"],
+    Listing {},
+    unlucky,
+    Mapping.from_json(saved),
+  )
   expect batch.documents == ["4660 5660 9644 1111, ending in [number]"]
   expect batch.masked.map(it => (it.text, it.reason)) == [("1111", :stand_in_is_listed)]
 }

@@ -1,10 +1,10 @@
-// Works out what generated batches with endings have to become, by reading their bytes as the
-// ticket words it. The model learns the stand-ins from the last batch's saved mapping.
+// Works out what generated batches with endings have to become, by reading their bytes as
+// README.md describes endings. The model learns the stand-ins from the last batch's saved mapping.
 
-import json { Json }
 import random { Rng }
 import standins { Batch, Listing, Mapping, Place, Pool, Reason, Shape }
-import ./helpers { filled }
+import ./helpers { filled, pick, reopened }
+import ./saved_mapping { as_saved }
 
 // There's one on each side of the limit of eight. With ten endings in all, many are shared.
 const patterns: List<Text> = ["###000#", "####000#", "########000#"]
@@ -17,9 +17,6 @@ const tails: List<Text> = ["", "", "", ".", " x", "x"]
 // `digits` is a whole number, or its last three, four or five.
 data Clause { before: Text, digits: Text, after: Text }
 data Round { documents: List<List<Clause>>, known: Set<Text>, batch: Batch }
-
-data SavedNumber { original: Text, stand_in: Text? }
-data Saved is Json { numbers: List<SavedNumber> }
 
 type Model {
   stand_ins: Map<Text, Text> = Map(),
@@ -78,8 +75,6 @@ fn Model.check(edit self, round: Round) {
   expect round.batch.left_alone.is_empty()
 }
 
-fn pick(texts: [Text], edit rng: Rng) -> Text { texts[rng.below(texts.size)] }
-
 fn draw_clause(numbers: [Text], edit rng: Rng) -> Clause {
   var before = pick(leads, edit rng)
   for c in pick(cues, edit rng).chars {
@@ -112,17 +107,13 @@ test "endings come out as the model says, batch after batch" (seed: u64) {
 
     texts = documents.map(clauses => clauses.map(it => it.before + it.digits + it.after).join(""))
     batch = standins.rewrite(texts, listing, Pool { random_numbers: [seed] }, mapping)
-    mapping = if rng.below(2) == 0 {
-      Mapping.from_json(batch.mapping.to_json())
-    } else {
-      batch.mapping
-    }
+    mapping = if rng.below(2) == 0 { reopened(batch) } else { batch.mapping }
 
     rounds.push(Round { documents, known, batch })
   }
 
   var model = Model {}
-  for number in json.decode<Saved>(mapping.to_json()).numbers {
+  for number in as_saved(mapping).numbers {
     if number.stand_in is some(stand_in) { model.stand_ins[number.original] = stand_in }
   }
 

@@ -4,7 +4,7 @@ import standins { Listing, Masked, Person, Place, Shape }
 import ./helpers { ann, as_mira, filled, hide }
 
 const sort_code = Shape { pattern: "##-##-##" }
-const card = Shape { pattern: "#### #### #### ####", check: :luhn }
+const any_card_shape = Shape { pattern: "#### #### #### ####", check: :luhn }
 
 fn handle_and_shape(handle: Str, shape: Shape, numbers: [Text] = []) -> Listing {
   Listing { people: [Person { ..ann, handles: [handle] }], shapes: [shape], numbers }
@@ -13,7 +13,7 @@ fn handle_and_shape(handle: Str, shape: Shape, numbers: [Text] = []) -> Listing 
 test "a handle and the whole number beside it each get their stand-in" {
   (handle, stand_in, shape, number) = each(
     ("sunny_girl88", "mira_varga", sort_code, "20-45-67"),
-    ("dragon1988", "miravarga", card, "4111 1111 1111 1111"),
+    ("dragon1988", "miravarga", any_card_shape, "4111 1111 1111 1111"),
   )
 
   batch = hide(["{handle} {number}", number], handle_and_shape(handle, shape))
@@ -47,10 +47,10 @@ test "not even a known number takes part of a handle" {
 
 test "a number that's known or passes its check keeps its stand-in if one group is a handle" {
   (handle, shape, number) =
-    each(("1111", card, "4111 1111 1111 1111"), ("45", sort_code, "20-45-67"))
+    each(("1111", any_card_shape, "4111 1111 1111 1111"), ("45", sort_code, "20-45-67"))
 
   // The sort code only becomes known in the second document.
-  documents: List<Text> = [number, if shape == card { "" } else { "204567" }]
+  documents: List<Text> = [number, if shape == any_card_shape { "" } else { "204567" }]
   expect hide(documents, handle_and_shape(handle, shape)).documents
     == hide(documents, handle_and_shape("sunny", shape)).documents
 }
@@ -77,7 +77,7 @@ const handles: List<(Text, Text)> = [
 
 const shapes: List<Shape> = [
   sort_code,
-  card,
+  any_card_shape,
   Shape { pattern: "## ### ###" },
   Shape { pattern: "### ### ##" },
   Shape { pattern: "** *** ###" },

@@ -1,8 +1,11 @@
-import random
+import random { Rng }
 import standins { Batch, Listing, Mapping, Person, Pool, Shape }
 
 pub const ann = Person { given: "Ann", family: "Smith" }
 pub const bob = Person { given: "Bob", family: "Smith" }
+
+pub const card_shape = Shape { pattern: "4### #### #### ####", check: :luhn }
+pub const unspaced_card_shape = Shape { pattern: "4###############", check: :luhn }
 
 // With one name of each kind, a test knows which stand-in it will get.
 pub fn only(given: Str, family: Str) -> Pool {
@@ -31,8 +34,15 @@ pub fn as_mira(document: Str, person: Person = ann) -> Batch {
 
 // The batch after `earlier`, in which a newcomer becomes Tom Holt.
 pub fn next(earlier: Batch, document: Str, people: [Person]) -> Batch {
-  standins.rewrite([document], Listing { people }, only("Tom", "Holt"), earlier.mapping)
+  hide([document], Listing { people }, earlier.mapping, only("Tom", "Holt"))
 }
+
+// The mapping of a batch, saved and read back.
+pub fn reopened(batch: Batch) -> Mapping { Mapping.from_json(batch.mapping.to_json()) }
+
+pub fn capitalized(word: Str) -> Text { word[..1].upper_ascii() + word[1..] }
+
+pub fn pick(texts: [Text], edit rng: Rng) -> Text { texts[rng.below(texts.size)] }
 
 // Fills a pattern's places from a seed. A * is a digit at an even position, and else a letter.
 pub fn filled(pattern: Str, seed: u64) -> Text {

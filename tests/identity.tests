@@ -1,6 +1,7 @@
 // Which entries are one person. The proofs that stand-ins are never shared start from that.
 
 import standins { Listing, Mapping, Person, Pool }
+import ./helpers { reopened }
 
 type Field = nickname | former_family | login | address
 type Placeholder = empty | blank | dash
@@ -47,7 +48,7 @@ test "two entries share a stand-in only if a name or an id says that they're one
 ) {
   sunny = a.person("sunny", missing)
   first = standins.rewrite(["sunny"], Listing { people: [sunny] }, pool, Mapping.new())
-  mapping = if is_saved { Mapping.from_json(first.mapping.to_json()) } else { first.mapping }
+  mapping = if is_saved { reopened(first) } else { first.mapping }
 
   // Listing the same entry again never makes a second person.
   listing = Listing { people: [b.person("grumpy", missing), sunny] }

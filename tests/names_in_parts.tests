@@ -2,7 +2,7 @@
 
 import random { Rng }
 import standins { Listing, Person }
-import ./helpers { ann, as_mira, hide }
+import ./helpers { ann, as_mira, hide, pick }
 
 const joe = Person { given: "Joe", family: "McDonald" }
 const pat = Person { given: "Pat", family: "O'Brien" }
@@ -70,8 +70,6 @@ const ends: List<Text> = ["Cook", "Dubuq", "Busch"]
 const punctuation: List<Text> = ["", "'", "’", "‘", "-", ".", "·", "$"]
 
 fn has_real_letter(text: Str) -> Bool { text.lower_ascii().bytes.any(b => "odustbqckh".has(b)) }
-
-fn pick(texts: [Text], edit rng: Rng) -> Text { texts[rng.below(texts.size)] }
 
 // Returns a name as it's listed, and as it's written, which may be without its punctuation.
 fn draw_name(edit rng: Rng) -> (Text, Text) {

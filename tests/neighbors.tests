@@ -159,7 +159,8 @@ test "a line with a speaker's label, and the line above, are each read as they a
 // A name's word, and what comes after it.
 data Word { name: Text, gap: Text }
 
-// The ticket's rule, for whole given names and surnames. Each method is about two words from `at`.
+// The rules in NOTES.md on where a mention ends, for whole given names and surnames. Each method is
+// about two words from `at`.
 data Model { people: List<Person>, words: List<Word> }
 
 fn Model.has(self, given: Size, family: Size) -> Bool {

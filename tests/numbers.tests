@@ -1,8 +1,7 @@
 import standins { Listing, Mapping, Masked, Place, Pool, Shape }
 import unicode
-import ./helpers { filled, hide, passes_luhn, with_pattern }
+import ./helpers { card_shape, filled, hide, passes_luhn, unspaced_card_shape, with_pattern }
 
-const card = Shape { pattern: "4### #### #### ####", check: :luhn }
 const iban = Shape { pattern: "GB## @@@@ #### #### #### ##", check: :iban }
 const pool = Pool { random_numbers: [7] }
 
@@ -30,7 +29,7 @@ test "a card keeps its layout and prefix, and gets a valid check digit" (seed: u
   original = "4000-11{Int(body).zero_pad(10)}"
   batch = standins.rewrite(
     [original],
-    Listing { shapes: [card] },
+    Listing { shapes: [card_shape] },
     Pool { random_numbers: [seed] },
     Mapping.new(),
   )
@@ -105,14 +104,15 @@ test "a stand-in that turns out to be real is masked from then on" {
 }
 
 test "what's left of an overlapping number is masked" {
-  batch = hide(["4000 4111 1111 1111 1111", "4111 1111 1111 1111"], Listing { shapes: [card] })
+  batch =
+    hide(["4000 4111 1111 1111 1111", "4111 1111 1111 1111"], Listing { shapes: [card_shape] })
   expect batch.documents[0] == "[number] {batch.documents[1]}"
   expect batch.masked.map(masked => masked.reason) == [:overlaps_number]
 }
 
 test "a bad listing or pool is refused" {
-  expect hide([], Listing { shapes: [card, Shape { pattern: "ACC" }] }) fails :bad_shape(1)
-  listing = Listing { shapes: [card], numbers: ["4111 1111"] }
+  expect hide([], Listing { shapes: [card_shape, Shape { pattern: "ACC" }] }) fails :bad_shape(1)
+  listing = Listing { shapes: [card_shape], numbers: ["4111 1111"] }
   expect standins.rewrite([], listing, pool, Mapping.new()) fails :number_fits_no_shape(0)
   expect standins.rewrite(
     [],
@@ -123,7 +123,7 @@ test "a bad listing or pool is refused" {
 }
 
 test "a listed number that fits no shape is only named by its position" {
-  listing = Listing { shapes: [card], numbers: ["4111 1111"] }
+  listing = Listing { shapes: [card_shape], numbers: ["4111 1111"] }
   message = standins.rewrite([], listing, pool, Mapping.new()).mapping.to_json() catch e { "{e}" }
   expect message == "numbers[0] doesn't fit any shape, as it's written"
 }
@@ -134,7 +134,7 @@ test "a listed number has to be written in a way that its shape would find" {
 }
 
 const long_shapes: List<Shape> = [
-  card,
+  card_shape,
   iban,
   Shape { pattern: "#############", check: :ean },
   Shape { pattern: "#########", check: :aba },
@@ -204,18 +204,16 @@ test "the last free number is found among letters and digits" {
   expect standins.rewrite(["M5"], listing, pool, Mapping.new()).documents == [free]
 }
 
-const unspaced_card = Shape { pattern: "4###############", check: :luhn }
-
 test "a card is found with non-breaking spaces, where its pattern has no spaces" {
   batch = hide(["4111\u{a0}1111\u{a0}1111\u{a0}1111", "4111111111111111"], Listing {
-    shapes: [unspaced_card],
+    shapes: [unspaced_card_shape],
   })
 
   expect batch.documents[0].replace("\u{a0}", "") == batch.documents[1]
 }
 
 test "every kind of space in a number is treated as a plain one is" {
-  shape = each(card, unspaced_card, Shape { pattern: "################" })
+  shape = each(card_shape, unspaced_card_shape, Shape { pattern: "################" })
   number = each("4111 1111 1111 1111", "41 11 11 11 11 11 11 11", "4111 1111 1111 1112")
   plain = hide([number], Listing { shapes: [shape] }).documents[0]
   for code in 0..0x1_0000 {

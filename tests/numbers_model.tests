@@ -2,7 +2,7 @@
 // The checks are written out again here, from the left, as their standards describe them.
 
 import standins { Listing, Mapping, Person, Place, Pool, Shape }
-import ./helpers { filled }
+import ./helpers { filled, reopened }
 
 // There are only a hundred valid tickets, so a stand-in is often found as a real one later.
 table Kind | pattern: Str                  | check: standins.Check {
@@ -126,11 +126,7 @@ test "numbers keep valid stand-ins of their own, batch after batch" (
     }
 
     batch = standins.rewrite(documents, listing, pool, mapping)
-    mapping = if round.is_saved {
-      Mapping.from_json(batch.mapping.to_json())
-    } else {
-      batch.mapping
-    }
+    mapping = if round.is_saved { reopened(batch) } else { batch.mapping }
 
     var masks = List<Place>()
     for at, number in numbers {

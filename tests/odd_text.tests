@@ -1,6 +1,7 @@
 // That `rewrite` doesn't panic isn't proved, so this puts awkward characters in every field.
 
 import standins { Listing, Mapping, Person, Pool, Shape }
+import ./helpers { reopened }
 
 // Some of these spell several letters or none, or change their size with their case.
 const alphabet = (
@@ -40,6 +41,6 @@ test "odd names, handles and pools are rewritten alike after the mapping is save
   }
 
   batch = standins.rewrite([document], Listing { people, shapes }, pool, Mapping.new())
-  again = standins.rewrite([document], Listing {}, pool, Mapping.from_json(batch.mapping.to_json()))
+  again = standins.rewrite([document], Listing {}, pool, reopened(batch))
   expect again.documents == batch.documents and again.masked == batch.masked
 }

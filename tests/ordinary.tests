@@ -1,5 +1,5 @@
 import standins { LeftAlone, Listing, Person, Place }
-import ./helpers { as_mira, hide }
+import ./helpers { as_mira, capitalized, hide }
 
 const will = Person { given: "Will", family: "Price" }
 
@@ -36,8 +36,6 @@ const contractions: List<Text> = """
   shouldn't wasn't weren't won't wouldn't we're you're they're I've we've you've they've
   """.words()
   .map(word => "{word}")
-
-fn capitalized(word: Str) -> Text { word[..1].upper_ascii() + word[1..] }
 
 test "half of a contraction isn't a name, though the same word is one elsewhere" {
   contraction = contractions[each(0..contractions.size)]

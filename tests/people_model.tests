@@ -1,8 +1,9 @@
 // Works out what generated transcripts have to become, byte for byte, and what has to be reported.
 // The model shares no code with the package, and learns the stand-ins from the saved mapping.
 
-import json { Json }
 import standins { Batch, Document, Listing, Mapping, Person, Place, Pool, Reason, Settled }
+import ./helpers { capitalized, reopened }
+import ./saved_mapping { as_saved }
 
 // Lee can be any part of a name, and Mira and Varga are in the pool too. After each name come the
 // words of it that count alone.
@@ -80,15 +81,11 @@ data Round {
 
 data Name { given: Text, middle: Text, family: Text }
 
-fn capitalized(word: Str) -> Text { word[..1].upper_ascii() + word[1..] }
-
 fn key_of(text: Str) -> Text {
   Text.from_chars(text.lower_ascii().char_list().filter(c => c is 'a'..='z' | '0'..='9'))
 }
 
 fn variants(names: Str) -> List<Text> { names.split('|').map(name => "{name}") }
-
-fn pick(choices: [Text], number: u8) -> Text { choices[number % choices.size] }
 
 fn Customer.person(self) -> Person {
   Person {
@@ -185,10 +182,11 @@ fn World.add_text(edit self, text: Str, meaning: Meaning) {
 
 // Returns a mention as it's spelled in `meanings`, and how it's then styled.
 fn Mention.plain_text(self, world: World, customer: Customer) -> (Text, Style) {
+  (given_names, family_names) = (world.given_names(customer), world.family_names(customer))
   name = Name {
-    given: pick(world.given_names(customer), @given),
+    given: given_names[@given % given_names.size],
     middle: customer.person().middle,
-    family: pick(world.family_names(customer), @family),
+    family: family_names[@family % family_names.size],
   }
 
   text = match @style {
@@ -211,12 +209,9 @@ fn styled(text: Str, style: Style) -> Text {
   }
 }
 
-data SavedPerson { person: Person, stand_in: List<Text> }
-data Saved is Json { people: List<SavedPerson> }
-
 fn stand_ins_in(mapping: Mapping) -> Map<Text, Name> {
   var found = Map<Text, Name>()
-  for entry in json.decode<Saved>(mapping.to_json()).people {
+  for entry in as_saved(mapping).people {
     [given, family, ..] = entry.stand_in else continue
     found[label(entry.person)] = Name { given, middle: entry.stand_in.get(2) else "", family }
   }
@@ -240,7 +235,7 @@ fn World.parts(self, mention: Mention) -> List<Part> {
     plain,
     style,
     joiner: customer.handle?.joiner else "",
-    after: ending + pick(fillers, mention.filler),
+    after: ending + fillers[mention.filler % fillers.size],
   }
 
   :split(split) = style else return [part]
@@ -411,11 +406,7 @@ fn check_transcripts(rounds: [Round], casts: [[Cast; 6]], seed: u64) {
       standins.rewrite_with_casts(with_casts, listing, pool(seed), mapping)
     }
 
-    mapping = if round.is_saved {
-      Mapping.from_json(batch.mapping.to_json())
-    } else {
-      batch.mapping
-    }
+    mapping = if round.is_saved { reopened(batch) } else { batch.mapping }
 
     history.check_stand_ins(stand_ins_in(mapping), world)
 

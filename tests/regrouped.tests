@@ -2,10 +2,9 @@
 
 import standins { Listing, Mapping, Shape }
 import unicode
-import ./helpers { filled, hide, passes_luhn }
+import ./helpers { filled, hide, passes_luhn, reopened, unspaced_card_shape }
 
 const account = Shape { pattern: "########" }
-const card = Shape { pattern: "4###############", check: :luhn }
 
 test "a number is found with a dash in it, though it's only known from a later document" {
   batch = hide(["It's 1234-5678.", "Account 12345678"], Listing { shapes: [account] })
@@ -19,7 +18,7 @@ test "a saved number is found digit by digit, and text that's only like it stays
   first = hide(["It's 1234-5678.", "Account 12345678"], Listing { shapes: [account] })
   spaced = first.documents[1].trim_prefix("Account ").char_list().map(c => "{c}").join(" ")
   others: List<Text> = ["8765-4321", "1234.5678", "1234/5678", "91234-5678"]
-  later = hide(others + ["1 2 3 4 5 6 7 8"], Listing {}, Mapping.from_json(first.mapping.to_json()))
+  later = hide(others + ["1 2 3 4 5 6 7 8"], Listing {}, reopened(first))
   expect later.documents == others + [spaced]
 }
 
@@ -31,7 +30,8 @@ test "a listed number needs six digits to be found in other groups" {
 }
 
 test "a valid card is found with dashes, though it isn't known" {
-  batch = hide(["4111-1111-1111-1111", "4111-1111-1111-1112"], Listing { shapes: [card] })
+  batch =
+    hide(["4111-1111-1111-1111", "4111-1111-1111-1112"], Listing { shapes: [unspaced_card_shape] })
   stand_in = batch.documents[0]
   expect stand_in != "4111-1111-1111-1111" and stand_in.starts_with("4")
   expect stand_in.split('-').map(group => group.size) == [4, 4, 4, 4]
@@ -64,7 +64,7 @@ type Source = listed | earlier_batch | saved_batch | document_before | document_
 
 const varied_shapes: List<Shape> = [
   account,
-  card,
+  unspaced_card_shape,
   Shape { pattern: "###.###" },
   Shape { pattern: "### ### ####", check: :mod11 },
   Shape { pattern: "ORD/****-@@#" },
@@ -111,7 +111,7 @@ test "every kind of space or dash can split a known number or a valid card, and 
 
   for (listing, start, end) in [
     (Listing { shapes: [account], numbers: ["12345678"] }, "1234", "5678"),
-    (Listing { shapes: [card] }, "41111111", "11111111"),
+    (Listing { shapes: [unspaced_card_shape] }, "41111111", "11111111"),
   ] {
     batch = hide(marks.map(c => "{start}{c}{end}"), listing)
     stand_in = hide([start + end], Listing {}, batch.mapping).documents[0]

@@ -1,10 +1,10 @@
 // Works out what runs of digits have to become, where numbers are grouped anyhow and overlap. The
 // model tries every stretch of a document, and learns the stand-ins from the saved mapping.
 
-import json { Json }
 import random { Rng }
 import standins { Listing, Mapping, Pool, Shape }
 import ./helpers { filled, passes_luhn }
+import ./saved_mapping { as_saved }
 
 // There's one on each side of the limits of six digits and twelve.
 const shapes: List<Shape> = [
@@ -20,9 +20,6 @@ data Group { digits: Text, gap: Text }
 
 // A number that the groups from `first` up to `end` could be.
 data Reading { first: Size, end: Size, digits: Text, is_regrouped: Bool, is_valid: Bool }
-
-data SavedNumber { original: Text, stand_in: Text? }
-data Saved is Json { numbers: List<SavedNumber> }
 
 fn reading(groups: [Group], first: Size, end: Size, shape: Shape, known: Set<Text>) -> Reading? {
   var digits = "", odd_gaps = List<Text>()
@@ -122,7 +119,7 @@ test "regrouped numbers come out as the model says, in any order of the document
     pool = Pool { random_numbers: [seed] }
     batch = standins.rewrite(documents.map(it => text_of(it)), listing, pool, Mapping.new())
     var known = Set<Text>(), stand_ins = Map<Text, Text>()
-    for number in json.decode<Saved>(batch.mapping.to_json()).numbers {
+    for number in as_saved(batch.mapping).numbers {
       known.add(number.original)
       if number.stand_in is some(stand_in) { stand_ins[number.original] = stand_in }
     }

@@ -2,6 +2,7 @@
 // model that shares no code with the package.
 
 import standins { Batch, Document, Listing, Mapping, Person, Place, Pool, Shape }
+import ./helpers { capitalized, reopened }
 
 // Mira and Varga are in the pool too, and Lee is both a given name and a surname.
 type Given = ann | al | lee | mira
@@ -18,8 +19,6 @@ type Rounds = List<Round> where it.size <= 4
 
 // What a stand-in was written for. `owner` is a full name or a number.
 data Use { owner: Text, original: Text, stand_in: Text }
-
-fn capitalized(word: Str) -> Text { word[..1].upper_ascii() + word[1..] }
 
 fn spell(given: Str, family: Str, form: Form) -> Text {
   match form {
@@ -91,11 +90,7 @@ fn check_rules(rounds: [Round], seed: u64) {
     documents = mentions.map(mention => "<{mention.text()}>")
     listing = Listing { people, shapes: [Shape { pattern: "##" }] }
     batch = standins.rewrite(documents, listing, pool(seed), mapping)
-    mapping = if round.is_saved {
-      Mapping.from_json(batch.mapping.to_json())
-    } else {
-      batch.mapping
-    }
+    mapping = if round.is_saved { reopened(batch) } else { batch.mapping }
 
     for at, mention in mentions {
       original = mention.text()
@@ -189,8 +184,7 @@ test "no listed word survives between spaces, whatever is around it" (
   batch = standins.rewrite([document], listing, pool(1), Mapping.new())
   expect not batch.documents[0].contains("Quill") and not batch.documents[0].contains("8642 9753")
 
-  again =
-    standins.rewrite([document], Listing {}, pool(2), Mapping.from_json(batch.mapping.to_json()))
+  again = standins.rewrite([document], Listing {}, pool(2), reopened(batch))
   expect again.documents == batch.documents and again.masked == batch.masked
 }
 

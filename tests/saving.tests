@@ -1,5 +1,5 @@
 import standins { DamagedMapping, Listing, Mapping, Person, Pool, Shape }
-import ./helpers { ann, as_mira, next, only }
+import ./helpers { ann, as_mira, next, only, reopened }
 
 // This is what users have on disk, so it has to go on being read.
 const saved = `{"people":[`
@@ -16,7 +16,7 @@ test "a saved mapping gives the same stand-ins" {
 }
 
 test "saving keeps who has which initials" {
-  mapping = Mapping.from_json(as_mira("Ann").mapping.to_json())
+  mapping = reopened(as_mira("Ann"))
   listing = Listing { people: [Person { given: "Bob", family: "Li" }] }
   batch = standins.rewrite(["BL, AS"], listing, only("Max", "Voss"), mapping)
   expect batch.documents == ["[name], MV"]
@@ -98,7 +98,7 @@ test "a saved number that no shape would find is refused, since it could be inve
 
 test "saving keeps whose a longer short form is" {
   // Ann's "A. Smith" becomes "M. Varga", which rules out "Mvarg A." and the surname Mvarga.
-  mapping = Mapping.from_json(as_mira("A. Smith").mapping.to_json())
+  mapping = reopened(as_mira("A. Smith"))
   listing = Listing { people: [Person { given: "Bob", family: "Li" }] }
   batch = standins.rewrite(["Bob L., A. Smith"], listing, only("Mvarg", "Adler"), mapping)
   expect batch.documents == ["[name]., M. Varga"]

@@ -2,14 +2,13 @@
 
 import random
 import standins { Listing, Mapping, Pool, Shape }
-import ./helpers { hide, no_names, passes_luhn }
+import ./helpers { hide, no_names, passes_luhn, unspaced_card_shape }
 
 const any_sixteen = Shape { pattern: "#### #### #### ####" }
-const card = Shape { pattern: "4###############", check: :luhn }
 
 test "a valid card gets a valid stand-in, though an unchecked shape found it first" {
   text = "4111 1111 1111 1111 and 4111111111111111"
-  listing = Listing { shapes: [any_sixteen, card] }
+  listing = Listing { shapes: [any_sixteen, unspaced_card_shape] }
   for seed in 1..=200 {
     written = hide([text], listing, pool: no_names(u64(seed))).documents[0]
     digits = written.last_bytes(16)
@@ -53,7 +52,7 @@ test "the shape that found a number is used if its check passes, and else the fi
 }
 
 test "a number that passes no check keeps to the shape that found it" (seed: u64) {
-  listing = Listing { shapes: [card, any_sixteen] }
+  listing = Listing { shapes: [unspaced_card_shape, any_sixteen] }
   written = hide(["4111 1111 1111 1112"], listing, pool: no_names(seed)).documents[0]
   expect written.replace(" ", "") == alone(any_sixteen, "4111111111111112", seed)
 }
@@ -63,7 +62,12 @@ test "a stand-in that was given before the checked shape was listed stays, and c
   first =
     standins.rewrite(["4111111111111111"], Listing { shapes: [any_sixteen] }, pool, Mapping.new())
   expect not first.documents[0].starts_with("4")
-  saved = standins.rewrite([], Listing { shapes: [card] }, pool, first.mapping).mapping.to_json()
+  saved = standins.rewrite(
+    [],
+    Listing { shapes: [unspaced_card_shape] },
+    pool,
+    first.mapping,
+  ).mapping.to_json()
   expect hide(["4111111111111111"], Listing {}, Mapping.from_json(saved), no_names(8)).documents
     == first.documents
 }
