@@ -18,6 +18,7 @@
 
 ### Listing and stand-ins
 - A later batch can list a real name or number that is already someone's stand-in. The mapping keeps the stand-in, and each form of it that equals an original is masked and reported from then on. Listing everyone, and every known number, in the first batch avoids it.
+- Entries with no name, such as those with only a handle, are different people unless they're alike or have the same `id`.
 - Nobody can be unlisted, and no shape withdrawn, except by starting a new mapping.
 - A form that becomes ambiguous when a later batch lists someone is masked from then on, unless a cast settles it. Someone who is listed but never mentioned counts too.
 - If a person's stand-in initials would be someone else's, real or invented, their bare initials are masked and reported, and the batch doesn't fail. Someone who shares their initials is only given free ones if a cast settles those initials in the batch where they get their stand-in.
@@ -37,7 +38,10 @@
 
 ### Where a mention ends
 - The longest form wins. "Ann Smith" is masked if Ann Smith and Ann Marie Smith are both listed, unless just one of them is present.
-- A family name and a given name stay one mention, even after a title or across a line break, if they're run into one word (smithann), are a listed address, or could also be read as another name or someone else's handle. So "Mr Lee Kim" gets one mask if Lee Kim and Kim Lee are both listed. But another reading doesn't hold them together before a label's colon, or if the given name begins a name that reaches further.
+- "Smith, Ann" is one mention. But a family name followed by a whole given name is two, each judged by itself, if a title (Mr, Mrs, Ms, Mx, Miss or Dr) comes just before it, or if there's a line break between them. So with Bob Smith listed too, "Mr Smith, Ann is out" becomes "Mr [name], Mira is out". "Ask Smith, Ann is out" and "Mr Smith, A." are taken for Ann alone, and "Ms Smith, Ann M." has its surname masked and keeps its middle initial.
+- Even then, the two stay one mention if they're run into one word (smithann), are a listed address, or could also be read as another name or someone else's handle. So "Mr Lee Kim" gets one mask if Lee Kim and Kim Lee are both listed. But another reading doesn't hold them together before a label's colon, or if the given name begins a name that reaches further.
+- A mention comes apart at a line break if the words after it begin a name that reaches further, or if a colon directly follows the mention. "Thanks James" above "Lee Wong: hello" or "Lee: hello" isn't James Lee. Any other wrapped name is one mention, so "Ask James" above "Lee about it" is.
+- A mention comes apart between a family name and the whole given name after it, if that begins a name that reaches further. "Smith Ann Jones" is Smith, and then Ann Jones. But "James Lee Wong" on one line starts with James Lee, even if he isn't in the cast.
 - A name that comes apart at a line break doesn't break up the one before it in its line. So "Smith Ann" above "Smith Bob" is two whole names.
 - A label's colon may be the wide ：, and may come after the dot that ends a name such as T.J.
 
@@ -49,28 +53,32 @@
 
 ### Ordinary words
 - Any word that spells a listed name and isn't on the list of ordinary words is replaced, even the first of "Will you wait?". The list applies only to the batch that it's passed with.
-- An ordinary word is a name after all if it comes after Mr, Mrs, Ms, Mx, Miss or Dr, or is joined to digits with no dash between, as in "day.88". A listed handle that's just that word doesn't make it one.
+- An ordinary word is a name after all after a title or an @, in an email address, a listed handle or a handle with an underscore, or where it's joined to digits with no dash between, as in "day.88". A listed handle that's just that word doesn't make it one.
 
 ### Casts
+- A cast lists nothing and isn't saved. An empty one is the same as none.
 - Being present uses up no pool name. Only a mention that's taken for that person does.
+- Each different set of people whom a text could mean gets its own report, which names only those who are present. The other reasons for a mask count everyone who is listed, present or not.
+- `batch.settled` has one entry for each text and person, in order of first place.
 - A word that's left alone, a name that's buried in a handle, and a pattern's own letters bring no guests.
 
 ### Numbers
 - A listed number has to be written so that it would be found even if it weren't known. With the pattern `########`, listing "1234-5678" fails with `number_fits_no_shape`.
 - A number never starts or ends in the middle of a run of digits.
-- After digits or a Latin word, the Japanese ー counts as a dash in a number.
+- A number's spaces and dashes may be of any kind. After digits or a Latin word, the Japanese ー counts as a dash.
 - A pattern's own letters are part of the shape and not a mention, even if they spell a listed name. With `SMITH-####` and Ann Smith listed, they stay in each such number, unreported. That includes prose that happens to fit: "Ann Smith 2027" becomes "Mira Smith 5364".
 - Of numbers that overlap, one that's spaced like its pattern wins, then one whose check digit is right, then the longest, then the first.
 - No number takes part of a listed handle, be it digits or letters, together with text outside it. Nor does one take part of a name or a handle that's inside a longer handle. A name that's written with a space doesn't count as the handle that's made from it.
 - A number that becomes known can win an overlap, and so uncover another, which is then known too. If such a chain goes on past eight numbers, every number in the batch that's regrouped or has a handle in it, and only lost an overlap, counts as known.
+- If a new number passes the checks of several shapes, its stand-in comes from the one that found it if that's among them, and else from the first listed. Listing a shape later doesn't change a stand-in that was already given.
 - A number that passes no listed shape's check gets its stand-in from the first shape that found it. So a mistyped card that an unchecked shape finds first gets an unchecked stand-in, even where the card's own shape finds it later. Only the fixed letters and digits of the shape that's used are kept. `*` keeps a digit a digit and a letter a letter.
 - `:iban` keeps the IBAN's own two check digits valid, and not a country's further checks inside it.
 - An invented number is only known not to be one that was listed or found. It may be some stranger's.
 - A saved mapping is refused unless each number fits one of its shapes, and its stand-in is valid for a shape that the number fits. Which shape was used isn't saved, so any of those will do.
 
 ### Endings
-- A cue's words are whole if no letter or digit touches them, so "cardEnding" isn't one. They have one space between them. Any kind of space will do, but not a tab or a line break. As elsewhere, accents are ignored, and the digits can be of any script.
-- An ending is masked from the batch in which a second number that ends that way becomes known. Its report names the numbers in capitals, in the order that they became known.
+- A cue's words are whole if no letter or digit touches them, so "cardEnding" isn't one. They have one space between them. Any kind of space will do, but not a tab or a line break. As elsewhere, case and accents are ignored, and the digits can be of any script.
+- An ending is masked from the batch in which a second number that ends that way becomes known, whatever the casts, and even if one of them is written in full in that document. Its report names the numbers in capitals and without separators, in the order that they became known.
 - A number whose ending is in the batch where it gets its stand-in is given one whose last four digits are free, if a hundred draws find one. Other numbers' stand-ins only avoid their own real ending.
-- An ending that's masked for being its own real ending leaves those digits free for another number.
-- A number that gets its stand-in from its ending alone counts as found by the shape that it fits with the most fixed letters and digits, or the first of those.
+- A new stand-in doesn't end as its own number does, unless every free number of its shape would. If the two do end alike, as they may in an old mapping, the stand-in is kept and the ending is masked, which leaves those digits free for another number.
+- A number that was only listed gets its stand-in as soon as its ending is met. It then counts as found by the shape that it fits with the most fixed letters and digits, or the first of those.
