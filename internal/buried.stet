@@ -46,10 +46,8 @@ pub fn find(passage: Passage, runs: [Run], directory: Directory) -> List<Buried>
 // Returns the word after the names that start anywhere in word `first`, or `first` if none does.
 fn end_of_names(passage: Passage, directory: Directory, first: Size) -> Size {
   key = passage.words[first].key
-  var search = Search { passage, directory, first, letters: key }, end = first
-  for start in 0..key.size {
-    // Once this word has a name, only one that could reach the next word makes a difference.
-    if end > first and start + directory.longest_key <= key.size { continue }
+  var search = Search { passage, directory, first, letters: key }, start = 0, end = first
+  while start < key.size {
     var word_start = 0
     for last in first..passage.words.size {
       word_end = word_start + passage.words[last].key.size
@@ -58,6 +56,10 @@ fn end_of_names(passage: Passage, directory: Directory, first: Size) -> Size {
       if not search.may_go_on(start, word_end, last + 1) { break }
       word_start = word_end
     }
+
+    // Once this word has a name, only one that could reach the next word makes a difference.
+    if end > first { start = max(start, key.size - directory.longest_key) }
+    start += 1
   }
 
   end
