@@ -96,10 +96,12 @@ pub fn Passage.gap_before(self, at: Size) -> Str {
 
 // Returns the first of the words that start in a span, and the one after the last.
 pub fn Passage.words_in(self, span: Span) -> (Size, Size) {
-  (
-    @words.partition_point(word => word.start < span.start),
-    @words.partition_point(word => word.start < span.end),
-  )
+  first = @words.partition_point(word => word.start < span.start)
+  for end in first..@words.size {
+    if @words[end].start >= span.end { return (first, end) }
+  }
+
+  (first, @words.size)
 }
 
 // These three are about the words from `first` up to `end`.
